@@ -1,0 +1,28 @@
+import ./helpers { tags }
+
+expect tags("b=2 a=1 b=2") == tags("a=1 b=2")
+expect "{tags("version=v2 region=eu")}" == "region=eu, version=v2"
+expect "{tags("")}" == "everything"
+
+test "a scope covers the requests that have all of its attributes" {
+  request = tags("region=eu version=v2 flag=a flag=b")
+  expect tags(each("", "region=eu", "flag=a", "flag=b version=v2")).covers(request)
+  expect not tags(each("region=us", "region=EU", "region=eu version=v1", "eu=region"))
+    .covers(request)
+}
+
+test "a name and a value can't be mistaken for another pair that prints the same" {
+  expect Attributes.of([("a=b", "c")]) != Attributes.of([("a", "b=c")])
+}
+
+expect tags("a=1 b=1 c=1").shared_with(tags("a=1 b=2 c=1 d=1")) == tags("a=1 c=1")
+
+test "each combination comes once, and only if they all fit" {
+  expected = ["", "a", "b", "c", "a b", "a c", "b c"].map(text => tags(text))
+  expect tags("a b c").combinations(2, 7).map(found => found.sorted()) == expected.sorted()
+  expect tags("a b c").combinations(2, each(0..7)) is none
+}
+
+test "a huge set is given up on early" {
+  expect Attributes.of(List.filled_by(1000, n => ("{n}", ""))).combinations(1000, 500) is none
+}
