@@ -1,0 +1,19 @@
+// The settings of a breaker.
+
+pub type Positive = Size where it >= 1
+pub type Percent = Int where 1 <= it <= 100
+
+pub data Policy {
+  // No scope is blocked on fewer outcomes than this.
+  min_outcomes: Positive = 20,
+  // A scope is failing when at least this share of its outcomes are failures.
+  failure_percent: Percent = 50,
+  // How long an outcome counts for.
+  window: Duration = 10s,
+  // The most attributes in a combination that's counted.
+  max_width: Size = 3,
+  // The most combinations and outcomes that are kept. At either limit, the oldest outcomes go
+  // early.
+  max_combinations: Positive = 20_000,
+  max_outcomes: Positive = 10_000,
+} where min_outcomes <= max_outcomes and window > 0s
