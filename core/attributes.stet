@@ -15,7 +15,7 @@ pub Attributes is Ordered
 pub Attributes is Shown {
   fn text(self) -> Text {
     if @pairs.is_empty() { return "everything" }
-    @pairs.map(((name, value)) => "{name}={value}").join(", ")
+    @pairs.map(((name, value)) => if value.is_empty() { name } else { "{name}={value}" }).join(", ")
   }
 }
 

@@ -1,0 +1,96 @@
+// Finds the combinations that deserve a block.
+//
+// A fault in one slice raises the failure rate of every combination that overlaps it, so a high
+// rate isn't enough. A combination is only a suspect if it fails throughout, which is judged from
+// its parts: the tracked combinations that add more attributes to it.
+
+import ./attributes { Attributes }
+import ./ledger { Ledger, combinations_of }
+import ./policy { Policy }
+import ./tally { Tally }
+
+must only panic explicitly
+
+// A part is called healthy if luck would make any part look as good less than once in this many
+// tries.
+const odds_against_luck = 20.0
+
+pub data Suspect { combination: Attributes, tally: Tally }
+
+// Returns the suspects, starting with the one whose failures are furthest above the threshold.
+pub fn suspects(ledger: Ledger) -> List<Suspect> {
+  claim every suspect in result { suspect.tally.is_failing(ledger.policy) }
+
+  survey = survey_of(ledger)
+  var found = List<Suspect>()
+  for combination, tally in ledger.tallies {
+    if not tally.is_failing(ledger.policy) or survey.redundant.has(combination) { continue }
+    if fails_throughout(tally, survey.parts.get(combination) else [], ledger.policy) {
+      found.push(Suspect { combination, tally })
+    }
+  }
+
+  found.sorted_by(suspect => (-suspect.tally.excess(ledger.policy), suspect.combination))
+}
+
+type Survey {
+  // The tallies of each failing combination's parts, apart from any that are the whole of it.
+  parts: Map<Attributes, List<Tally>> = Map(),
+  // Combinations that have the same outcomes as a shorter one. The shorter one stands for both,
+  // since more of its parts are tracked. So an attribute that never varies uses up no width.
+  redundant: Set<Attributes> = Set(),
+}
+
+fn survey_of(ledger: Ledger) -> Survey {
+  var survey = Survey {}
+  for part, tally in ledger.tallies {
+    wholes = combinations_of(part, ledger.policy) catch _ {
+      panic("a part has no more combinations than the outcome that it came from")
+    }
+
+    for whole in wholes {
+      whole_tally = ledger.tallies.get(whole) else panic("a part's outcomes count in the whole")
+      if whole == part or not whole_tally.is_failing(ledger.policy) { continue }
+      if tally.outcomes == whole_tally.outcomes {
+        survey.redundant.add(part)
+      } else {
+        survey.parts.get_or_insert(whole, []).push(tally)
+      }
+    }
+  }
+
+  survey
+}
+
+fn fails_throughout(whole: Tally, parts: [Tally], policy: Policy) -> Bool {
+  not parts.any(
+    part => explains(part, whole, policy) or is_healthy(part, whole, parts.size, policy)
+  )
+}
+
+// Whether the fault lies in this part. It does if the rest of the whole is below the threshold, or
+// if the part could be blocked by itself and next to nothing is known about the rest.
+fn explains(part: Tally, whole: Tally, policy: Policy) -> Bool {
+  rest = whole.minus(part)
+  rest.excess(policy) < 0 or (part.is_failing(policy) and 4 * rest.outcomes < policy.min_outcomes)
+}
+
+// Whether a part is below the threshold, and does too much better than the whole for that to be
+// luck. Among the thousand users of a flaky service, a few will always have had a good run.
+fn is_healthy(part: Tally, whole: Tally, part_count: Size, policy: Policy) -> Bool {
+  if part.excess(policy) >= 0 { return false }
+
+  // By the Chernoff bound, a part like the whole does this well with a chance of at most
+  // e^-surprise.
+  surprise = log_ratio(part.failures, part, whole.failures, whole)
+    + log_ratio(part.outcomes - part.failures, part, whole.outcomes - whole.failures, whole)
+  surprise >= (odds_against_luck * F64(part_count)).ln()
+}
+
+// What one kind of outcome adds to the log of the likelihood ratio between a part and its whole.
+fn log_ratio(in_part: Int, part: Tally, in_whole: Int, whole: Tally) -> F64 {
+  if in_part == 0 { return 0.0 }
+  part_share = F64(in_part) / F64(part.outcomes)
+  whole_share = F64(in_whole) / F64(whole.outcomes)
+  F64(in_part) * (part_share / whole_share).ln()
+}

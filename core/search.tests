@@ -1,0 +1,68 @@
+import ./helpers { tags }
+import ./ledger { Report }
+import ./tally { Outcome }
+
+// Each row is some attributes, their number of failures and their number of successes.
+fn best(rows: [(Text, Int, Int)], policy: Policy = Policy {}) -> Text {
+  var ledger = Ledger.new(policy)
+  for (text, failures, successes) in rows {
+    for n in 0..failures + successes {
+      outcome = if n < failures { Outcome.failure } else { Outcome.success }
+      ledger.add(Report { attributes: tags(text), outcome }, MonotonicTime.distant_past())
+    }
+  }
+
+  suspects(ledger).first().map(suspect => "{suspect.combination}") else "nothing"
+}
+
+test "a region is blamed, and not the versions that it drags down" {
+  expect best([("eu v1", 90, 0), ("eu v2", 90, 0), ("us v1", 0, 10), ("us v2", 0, 10)]) == "eu"
+}
+
+test "a pairing is blamed, even if it's most of the traffic" {
+  expect best([("eu v1", 0, 2), ("eu v2", 900, 0), ("us v1", 0, 2), ("us v2", 0, 2)]) == "eu, v2"
+}
+
+test "a pairing with too few outcomes isn't made up for by its neighbors" {
+  expect best([("eu v1", 0, 4), ("eu v2", 19, 0), ("us v2", 0, 4)]) == "nothing"
+}
+
+test "everything is blamed if everything fails" {
+  expect best([("eu v1", 5, 0), ("eu v2", 5, 0), ("us v1", 5, 0), ("us v2", 5, 0)]) == "everything"
+}
+
+test "a small part that works is spared" {
+  expect best([("eu v1", 100, 0), ("eu v2", 90, 0), ("eu v3", 0, 3)]) == "v1"
+}
+
+test "a stray failure elsewhere doesn't widen the blame" {
+  expect best([("eu", 100, 0), ("us", 4, 0)]) == "eu"
+  expect best([("eu", 100, 0), ("us", 5, 0)]) == "everything"
+}
+
+test "requests that work without an attribute are spared" {
+  expect best([("eu beta", 100, 0), ("eu", 1, 9)]) == "beta"
+}
+
+test "one lucky user doesn't clear a flaky service" {
+  var rows = List.filled_by(200, user => ("user={user}", 3, 2))
+  rows.push(("user=lucky", 0, 5))
+  expect best(rows) == "everything"
+}
+
+test "attributes that never vary don't hide a healthy part" {
+  rows: List<(Text, Int, Int)> = [("prod shop v1", 0, 4), ("prod shop v2", 19, 0)]
+  expect best(rows, Policy { max_width: 2 }) == "nothing"
+}
+
+type Side = Int where 0 <= it <= 2
+type Amount = Int where 0 <= it <= 30
+
+test "a slice that always fails is found, if it has enough outcomes" (
+  cells: List<(Side, Side, Amount)>,
+) {
+  rows = cells.first_items(6)
+    .map(((region, version, amount)) => { ("region={region} version={version}", Int(amount), 0) })
+
+  expect (best(rows) != "nothing") == (rows.sum(row => row.1) >= 20)
+}
