@@ -10,6 +10,8 @@ pub data Policy {
   failure_percent: Percent = 50,
   // How long an outcome counts for.
   window: Duration = 10s,
+  // The most scopes that are blocked at once.
+  max_blocks: Positive = 8,
   // The most attributes in a combination that's counted.
   max_width: Size = 3,
   // The most combinations and outcomes that are kept. At either limit, the oldest outcomes go

@@ -5,7 +5,7 @@
 // its parts: the tracked combinations that add more attributes to it.
 
 import ./attributes { Attributes }
-import ./ledger { Ledger, combinations_of }
+import ./ledger { Ledger, Report, combinations_of }
 import ./policy { Policy }
 import ./tally { Tally }
 
@@ -31,6 +31,15 @@ pub fn suspects(ledger: Ledger) -> List<Suspect> {
   }
 
   found.sorted_by(suspect => (-suspect.tally.excess(ledger.policy), suspect.combination))
+}
+
+// Returns the attributes that all of a suspect's outcomes share. They have the same evidence
+// against them as the suspect's own, and blocking them spares requests unlike any that were seen.
+pub fn narrowest_scope(reports: [Report]) -> Attributes {
+  first = reports.first() else panic("a suspect has outcomes")
+  var scope = first.attributes
+  for report in reports { scope = scope.shared_with(report.attributes) }
+  scope
 }
 
 type Survey {
