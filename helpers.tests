@@ -4,6 +4,7 @@ import ./scopebreaker { Attributes, Breaker, Change, Outcome, Policy }
 pub fn tags(text: Str) -> Attributes { core.tags(text) }
 
 pub const grid: List<Text> = ["eu v1", "eu v2", "us v1", "us v2"]
+pub const wide_grid: List<Text> = grid + ["eu v3", "us v3", "ap v1", "ap v2", "ap v3"]
 
 // A caller that sends 100 requests a second through a breaker.
 pub data Caller { breaker: Breaker, now: MonotonicTime, changes: List<Change> = [] }

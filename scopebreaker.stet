@@ -28,7 +28,9 @@ pub type TooManyAttributes = ledger.TooManyAttributes
 pub type Verdict =
   // No block matches. The tally is of the recent outcomes that no block explains.
   | allow(Tally)
-  // Don't send the request. If several blocks match, this is the oldest.
+  // Send the request in spite of this block, to see whether it has recovered.
+  | trial(Block)
+  // Don't send the request.
   | refuse(Block)
 
 // What a report did to the blocks, for a log or an alert.
@@ -36,6 +38,8 @@ pub type Change =
   | blocked(Block)
   // The first block replaces the narrower ones in the list.
   | widened(Block, List<Block>)
+  // Trials showed that the scope works again.
+  | recovered(Block)
 
 pub port type Breaker { ledger: Ledger, holds: List<Hold>, now: MonotonicTime }
 
@@ -43,11 +47,19 @@ pub fn Breaker.new(policy: Policy = Policy {}) -> Breaker {
   Breaker { ledger: Ledger.new(policy), holds: [], now: MonotonicTime.distant_past() }
 }
 
-// Says whether to send a request.
+// Says whether to send a request. If several blocks match it, the verdict names the oldest.
 pub fn Breaker.check(edit self, request: Attributes, now: MonotonicTime) -> Verdict {
   @advance(now)
   oldest = @holds.find_where(each => each.covers(request)) else return :allow(@ledger.total())
-  :refuse(@holds[oldest].block)
+  time = @now
+  is_trial = @holds.all(each => not each.covers(request) or each.wants_trial(time))
+  if not is_trial { return :refuse(@holds[oldest].block) }
+
+  for edit each in @holds {
+    if each.covers(request) { each.start_trial(time, @ledger.policy) }
+  }
+
+  :trial(@holds[oldest].block)
 }
 
 // Records how a request went, and returns the changes to the blocks that this led to.
@@ -61,8 +73,9 @@ pub fn Breaker.report(
   _ = ledger.combinations_of(request, @ledger.policy)
 
   @advance(now)
-  if @is_blocked(request) { return [] }
-  if @ledger.add(Report { attributes: request, outcome }, @now) { @block_suspects() } else { [] }
+  report = Report { attributes: request, outcome }
+  if @is_blocked(request) { return @finish_trials(report) }
+  if @ledger.add(report, @now) { @block_suspects() } else { [] }
 }
 
 // The active blocks, oldest first.
@@ -102,7 +115,7 @@ fn Breaker.block(edit self, suspect: Suspect) -> Change {
   inner = @holds.filter(each => each.is_inside(suspect.combination))
   for each in inner { scope = scope.shared_with(each.block.scope) }
 
-  added = Hold.new(scope, suspect.tally, @now)
+  added = Hold.new(scope, suspect.tally, @now, @ledger.policy)
   @ledger.discount(suspect.combination)
   @holds.retain(each => not each.is_inside(suspect.combination))
   @holds.push(added)
@@ -111,4 +124,19 @@ fn Breaker.block(edit self, suspect: Suspect) -> Change {
   } else {
     :widened(added.block, inner.map(each => each.block))
   }
+}
+
+// Gives an outcome to each block that covers it, and lifts those that have recovered.
+fn Breaker.finish_trials(edit self, report: Report) -> List<Change> {
+  var changes = List<Change>()
+  for at in reverse 0..@holds.size {
+    edit each = @holds[at]
+    if not (each.covers(report.attributes) and each.finish_trial(report, @ledger.policy)) {
+      continue
+    }
+
+    if each.has_recovered(@ledger.policy) { changes.push(:recovered(@holds.remove(at).block)) }
+  }
+
+  changes
 }

@@ -1,4 +1,4 @@
-import ./helpers { Caller, grid, tags }
+import ./helpers { Caller, grid, tags, wide_grid }
 
 test "just the failing slice is blocked, whether or not it had been healthy" {
   (fault, scope) = each(("eu", "eu"), ("v2", "v2"), ("eu v2", "eu, v2"), ("", "everything"))
@@ -84,4 +84,63 @@ test "a block doesn't widen over a part that works" {
   kinds: List<Text> = ["eu v1", "eu v2", "eu v3", "us v1", "us v2", "us v3"]
   expect caller.run(kinds, ["eu v1", "eu v2"], 20s).wrongly_refused == 0
   expect caller.blocked() == "eu, v1; eu, v2"
+}
+
+// Waits long enough for a trial of any kind of request, and reports how it went.
+fn Caller.try_once(edit self, text: Str, outcome: Outcome) {
+  @now += 2s
+  expect @breaker.check(tags(text), @now) is :trial(_)
+  @report(tags(text), outcome)
+}
+
+test "a block lets one trial through in each interval" {
+  var caller = Caller.new()
+  caller.report(tags("eu"), :failure, 20)
+  expect caller.breaker.check(tags("eu"), caller.now + 1s - 1us) is :refuse(_)
+  expect caller.run(["eu"], ["eu"], 60s).failed == 60
+  expect caller.breaker.blocks()[0].trials == Tally { outcomes: 60, failures: 60 }
+}
+
+test "a block is lifted by five successful trials in a row" {
+  var caller = Caller.new()
+  caller.report(tags("eu"), :failure, 20)
+  for _ in 0..4 { caller.try_once("eu", :success) }
+  caller.try_once("eu", :failure)
+  for _ in 0..4 { caller.try_once("eu", :success) }
+  expect caller.blocked() == "eu"
+  caller.try_once("eu", :success)
+  expect caller.blocked() == "" and caller.changes.last() is some(:recovered(_))
+
+  // The failures from before don't bring it back.
+  caller.report(tags("eu"), :failure, 4)
+  expect caller.blocked() == ""
+}
+
+test "requests that were already under way don't lift a block" {
+  var caller = Caller.new()
+  caller.report(tags("eu"), :failure, 20)
+  caller.try_once("eu", :success)
+  caller.report(tags("eu"), :success, 100)
+  expect caller.blocked() == "eu"
+}
+
+test "trials that are slow or never reported don't stop a recovery" {
+  var caller = Caller.new()
+  caller.report(tags("eu"), :failure, 20)
+  for n in 1..=8 {
+    expect caller.breaker.check(tags("eu"), caller.now + n * 2s) is :trial(_)
+  }
+
+  caller.report(tags("eu"), :success, 5)
+  expect caller.blocked() == ""
+}
+
+test "a request in two blocks is only a trial if both are due for one" {
+  var caller = Caller.new()
+  caller.run(wide_grid, ["eu", "v2"], 10s)
+  caller.try_once("eu v1", :failure)
+  expect caller.blocked() == "eu; v2"
+  expect caller.breaker.check(tags("eu v2"), caller.now) is :refuse(_)
+  for _ in 0..5 { caller.try_once("eu v2", :success) }
+  expect caller.blocked() == ""
 }

@@ -1,6 +1,8 @@
 // A block, and what the breaker keeps while it holds one.
 
 import ./attributes { Attributes }
+import ./ledger { Report }
+import ./policy { Policy }
 import ./tally { Tally }
 
 must only panic explicitly
@@ -11,18 +13,57 @@ pub data Block {
   // The outcomes that the scope was blocked on.
   evidence: Tally,
   since: MonotonicTime,
+  // The outcomes of its trials so far.
+  trials: Tally,
+  // No trial is let through before this time.
+  next_trial: MonotonicTime,
 }
 
 pub Block is Shown {
   fn text(self) -> Text { "{@scope} ({@evidence})" }
 }
 
-pub type Hold { pub readonly block: Block }
+pub type Hold {
+  pub readonly block: Block,
+  // The latest trials, oldest first.
+  pub readonly trials: List<Report> = [],
+  // How many trials have been let through and not yet reported.
+  awaited: Int = 0,
+}
 
-pub fn Hold.new(take scope: Attributes, evidence: Tally, now: MonotonicTime) -> Hold {
-  Hold { block: Block { scope, evidence, since: now } }
+pub fn Hold.new(
+  take scope: Attributes,
+  evidence: Tally,
+  now: MonotonicTime,
+  policy: Policy,
+) -> Hold {
+  next_trial = now + policy.trial_interval
+  Hold { block: Block { scope, evidence, since: now, trials: Tally {}, next_trial } }
 }
 
 pub fn Hold.covers(self, request: Attributes) -> Bool { @block.scope.covers(request) }
 
 pub fn Hold.is_inside(self, scope: Attributes) -> Bool { scope.covers(@block.scope) }
+
+pub fn Hold.wants_trial(self, now: MonotonicTime) -> Bool { now >= @block.next_trial }
+
+pub fn Hold.start_trial(edit self, now: MonotonicTime, policy: Policy) {
+  @block.next_trial = now + policy.trial_interval
+  @awaited += 1
+}
+
+// Takes an outcome as a trial's, if one is awaited, and returns whether it did. Any others are from
+// requests that were sent before the block, and a burst of those mustn't pass for a recovery.
+pub fn Hold.finish_trial(edit self, report: Report, policy: Policy) -> Bool {
+  if @awaited <= 0 { return false }
+  @awaited -= 1
+  @block.trials = @block.trials.plus(report.outcome)
+  @trials.push(report)
+  if @trials.size > policy.block_memory() { _ = @trials.remove(0) }
+  true
+}
+
+pub fn Hold.has_recovered(self, policy: Policy) -> Bool {
+  @trials.size >= policy.recovery_trials
+    and @trials.last_items(policy.recovery_trials).all(trial => trial.outcome is :success)
+}

@@ -10,6 +10,10 @@ pub data Policy {
   failure_percent: Percent = 50,
   // How long an outcome counts for.
   window: Duration = 10s,
+  // A block lets a trial request through no more often than this.
+  trial_interval: Duration = 1s,
+  // How many trials in a row have to succeed to show that a slice has recovered.
+  recovery_trials: Positive = 5,
   // The most scopes that are blocked at once.
   max_blocks: Positive = 8,
   // The most attributes in a combination that's counted.
@@ -18,4 +22,8 @@ pub data Policy {
   // early.
   max_combinations: Positive = 20_000,
   max_outcomes: Positive = 10_000,
-} where min_outcomes <= max_outcomes and window > 0s
+} where min_outcomes <= max_outcomes and window > 0s and trial_interval > 0s
+
+// How many of its latest trials a block remembers. That leaves enough to judge several of its
+// parts.
+pub fn Policy.block_memory(self) -> Int { 10 * max(@min_outcomes, @recovery_trials) }
