@@ -8,20 +8,21 @@ pub module
 import ./core/attributes
 import ./core/hold { Hold }
 import ./core/ledger { Ledger, Report }
-import ./core/policy
+import ./core/policy as policies
+import ./core/recovery { Part }
 import ./core/search { Suspect }
 import ./core/tally
 
 must only panic explicitly
 
-pub type Percent = policy.Percent
+pub type Percent = policies.Percent
 
-pub type Positive = policy.Positive
+pub type Positive = policies.Positive
 
 pub type Attributes = attributes.Attributes
 pub type Block = hold.Block
 pub type Outcome = tally.Outcome
-pub type Policy = policy.Policy
+pub type Policy = policies.Policy
 pub type Tally = tally.Tally
 pub type TooManyAttributes = ledger.TooManyAttributes
 
@@ -38,6 +39,9 @@ pub type Change =
   | blocked(Block)
   // The first block replaces the narrower ones in the list.
   | widened(Block, List<Block>)
+  // Trials showed that a part of the first block's scope works again, and the list replaces it.
+  // That's empty if too little is known about the rest, which is then judged by its live traffic.
+  | narrowed(Block, List<Block>)
   // Trials showed that the scope works again.
   | recovered(Block)
 
@@ -111,11 +115,13 @@ fn Breaker.has_room_for(self, suspect: Suspect) -> Bool {
 
 // Blocks a suspect, in place of any blocks inside it.
 fn Breaker.block(edit self, suspect: Suspect) -> Change {
-  var scope = search.narrowest_scope(@ledger.reports_in(suspect.combination))
+  reports = @ledger.reports_in(suspect.combination)
   inner = @holds.filter(each => each.is_inside(suspect.combination))
+  var scope = search.narrowest_scope(reports)
   for each in inner { scope = scope.shared_with(each.block.scope) }
 
-  added = Hold.new(scope, suspect.tally, @now, @ledger.policy)
+  history = inner.flat_map(each => each.history()) + reports
+  added = Hold.new(scope, suspect.tally, history, @now, @ledger.policy)
   @ledger.discount(suspect.combination)
   @holds.retain(each => not each.is_inside(suspect.combination))
   @holds.push(added)
@@ -126,17 +132,44 @@ fn Breaker.block(edit self, suspect: Suspect) -> Change {
   }
 }
 
-// Gives an outcome to each block that covers it, and lifts those that have recovered.
+// Gives an outcome to each block that covers it, and lifts or narrows those that it clears.
 fn Breaker.finish_trials(edit self, report: Report) -> List<Change> {
+  policy = @ledger.policy
   var changes = List<Change>()
+
+  // Going backward, a change only moves the blocks that are done, and new ones are never reached.
   for at in reverse 0..@holds.size {
     edit each = @holds[at]
-    if not (each.covers(report.attributes) and each.finish_trial(report, @ledger.policy)) {
+    if not (each.covers(report.attributes) and each.finish_trial(report, policy)) { continue }
+    if recovery.shows_recovery(each.trials, policy) {
+      changes.push(:recovered(@holds.remove(at).block))
       continue
     }
 
-    if each.has_recovered(@ledger.policy) { changes.push(:recovered(@holds.remove(at).block)) }
+    recovered = recovery.recovered_parts(each.trials, policy)
+    if not recovered.is_empty() { changes.push(@narrow(at, recovered)) }
   }
 
   changes
+}
+
+fn Breaker.narrow(edit self, at: Size, recovered: [Part]) -> Change {
+  require at < @holds.size
+
+  policy = @ledger.policy
+  wide = @holds.remove(at)
+  narrower = recovery.narrow(wide, recovered, @holds, policy.max_blocks - @holds.size, @now, policy)
+  @holds.extend(narrower)
+
+  // A quiet part may send nothing before the rest has failed again. Counting its trials keeps the
+  // next block off it.
+  passed = wide.trials.filter(
+    trial => trial.outcome is :success and recovered.any(part => part.holds(trial))
+  )
+  for trial in passed.last_items(policy.recovery_trials) {
+    if @is_blocked(trial.attributes) { continue }
+    @ledger.add(trial, @now) catch _ { panic("a report with too many attributes is rejected") }
+  }
+
+  :narrowed(wide.block, narrower.map(each => each.block))
 }

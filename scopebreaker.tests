@@ -144,3 +144,56 @@ test "a request in two blocks is only a trial if both are due for one" {
   for _ in 0..5 { caller.try_once("eu v2", :success) }
   expect caller.blocked() == ""
 }
+
+test "a block narrows to the part that still fails, without letting it through" {
+  var caller = Caller.new()
+  caller.run(grid, [], 10s)
+  caller.run(grid, ["eu"], 10s)
+  for _ in 0..5 {
+    expect caller.blocked() == "eu"
+    caller.try_once("eu v2", :failure)
+    caller.try_once("eu v1", :success)
+  }
+
+  expect caller.blocked() == "eu, v2"
+  expect caller.changes.last() is some(:narrowed(wide, [_])) and wide.scope == tags("eu")
+}
+
+test "a block splits around a part that has recovered, as far as there's room" {
+  (max_blocks, expected) = each((8, "v=2; v=3"), (1, "v=2"))
+  kinds: List<Text> = ["v=1", "v=2", "v=3"]
+  var caller = Caller.new(Policy { max_blocks })
+  caller.run(kinds, [""], 1s)
+  for n in 0..60 { caller.try_once(kinds[n % 3], :failure) }
+  for _ in 0..5 {
+    caller.try_once("v=2", :failure)
+    caller.try_once("v=1", :success)
+  }
+
+  expect caller.blocked() == expected
+}
+
+test "a block narrows when the requests without some attribute recover" {
+  var caller = Caller.new()
+  caller.run(["eu", "eu beta"], ["eu"], 1s)
+  for _ in 0..15 { caller.try_once("eu beta", :failure) }
+  for _ in 0..5 {
+    caller.try_once("eu beta", :failure)
+    caller.try_once("eu", :success)
+  }
+
+  expect caller.blocked() == "beta, eu"
+}
+
+test "a block isn't narrowed on too few outcomes, and a quiet part stays clear of the next" {
+  var caller = Caller.new()
+  caller.run(["eu v1", "eu v2"], ["eu"], 1s)
+  for _ in 0..5 {
+    caller.try_once("eu v1", :failure)
+    caller.try_once("eu v3", :success)
+  }
+
+  expect caller.changes.last() is some(:narrowed(_, []))
+  caller.run(["eu v1", "eu v2"], ["eu"], 1s)
+  expect caller.blocked() == "eu, v1; eu, v2"
+}

@@ -25,6 +25,8 @@ pub Block is Shown {
 
 pub type Hold {
   pub readonly block: Block,
+  // The latest of the outcomes that it was made on, which are needed to narrow it.
+  grounds: List<Report>,
   // The latest trials, oldest first.
   pub readonly trials: List<Report> = [],
   // How many trials have been let through and not yet reported.
@@ -34,12 +36,19 @@ pub type Hold {
 pub fn Hold.new(
   take scope: Attributes,
   evidence: Tally,
+  reports: [Report],
   now: MonotonicTime,
   policy: Policy,
 ) -> Hold {
   next_trial = now + policy.trial_interval
-  Hold { block: Block { scope, evidence, since: now, trials: Tally {}, next_trial } }
+  Hold {
+    block: Block { scope, evidence, since: now, trials: Tally {}, next_trial },
+    grounds: reports.last_items(policy.block_memory()),
+  }
 }
+
+// The outcomes that the block remembers.
+pub fn Hold.history(self) -> List<Report> { @grounds + @trials }
 
 pub fn Hold.covers(self, request: Attributes) -> Bool { @block.scope.covers(request) }
 
@@ -61,9 +70,4 @@ pub fn Hold.finish_trial(edit self, report: Report, policy: Policy) -> Bool {
   @trials.push(report)
   if @trials.size > policy.block_memory() { _ = @trials.remove(0) }
   true
-}
-
-pub fn Hold.has_recovered(self, policy: Policy) -> Bool {
-  @trials.size >= policy.recovery_trials
-    and @trials.last_items(policy.recovery_trials).all(trial => trial.outcome is :success)
 }

@@ -24,6 +24,6 @@ pub data Policy {
   max_outcomes: Positive = 10_000,
 } where min_outcomes <= max_outcomes and window > 0s and trial_interval > 0s
 
-// How many of its latest trials a block remembers. That leaves enough to judge several of its
-// parts.
+// How many trials a block remembers, and how many of the outcomes that it was made on. That leaves
+// enough to judge several of its parts.
 pub fn Policy.block_memory(self) -> Int { 10 * max(@min_outcomes, @recovery_trials) }

@@ -1,0 +1,84 @@
+// Reads a block's trials, to see whether all of its scope or a part of it works again.
+
+import ./attributes { Attributes }
+import ./hold { Hold }
+import ./ledger { Ledger, Report, combinations_of }
+import ./policy { Policy }
+import ./search
+
+must only panic explicitly
+
+// Some of the requests in a scope: those with certain attributes, or with no value for a name.
+pub type Part = having(Attributes) | lacking(Text)
+
+pub fn Part.holds(self, report: Report) -> Bool {
+  match self {
+    :having(combination) => combination.covers(report.attributes)
+    :lacking(name) => report.attributes.pairs.all(pair => pair.0 != name)
+  }
+}
+
+// Whether the last few of these trials succeeded.
+pub fn shows_recovery(trials: [Report], policy: Policy) -> Bool {
+  trials.size >= policy.recovery_trials
+    and trials.last_items(policy.recovery_trials).all(trial => trial.outcome is :success)
+}
+
+// Returns the parts that the latest trial has shown to work.
+pub fn recovered_parts(trials: [Report], policy: Policy) -> List<Part> {
+  latest = trials.last() else return []
+  combinations = combinations_of(latest.attributes, policy) catch _ {
+    panic("a report with too many attributes is rejected")
+  }
+
+  var parts = combinations.map(combination => Part.having(combination))
+
+  // If the trials that still fail have something in common, the requests without it may work.
+  failed = trials.filter(trial => trial.outcome is :failure)
+  if failed.size >= policy.recovery_trials {
+    common = search.narrowest_scope(failed.last_items(policy.recovery_trials))
+    for (name, _) in common.pairs { parts.push(:lacking(name)) }
+  }
+
+  parts.filter(part => {
+    part.holds(latest) and shows_recovery(trials.filter(trial => part.holds(trial)), policy)
+  })
+}
+
+// Chooses at most `room` blocks to replace one whose `recovered` parts work again. They're judged
+// by the same rules as any block, on the outcomes that the old one remembers and `others` don't
+// explain.
+pub fn narrow(
+  wide: Hold,
+  recovered: [Part],
+  others: [Hold],
+  room: Size,
+  now: MonotonicTime,
+  policy: Policy,
+) -> List<Hold> {
+  var spared = List<Attributes>(), remaining = Ledger.new(policy)
+  for report in wide.history() {
+    if recovered.any(part => part.holds(report)) {
+      spared.push(report.attributes)
+    } else if not others.any(other => other.covers(report.attributes)) {
+      remaining.add(report, now) catch _ { panic("a report with too many attributes is rejected") }
+    }
+  }
+
+  var narrower = List<Hold>()
+  while narrower.size < room {
+    found = search.suspects(remaining)
+    suspect = found.first_where(each => {
+      scope = search.narrowest_scope(remaining.reports_in(each.combination))
+      not spared.any(request => scope.covers(request))
+    }) else break
+
+    reports = remaining.reports_in(suspect.combination)
+    added = Hold.new(search.narrowest_scope(reports), suspect.tally, reports, now, policy)
+    remaining.discount(suspect.combination)
+    narrower.retain(each => not each.is_inside(added.block.scope))
+    narrower.push(added)
+  }
+
+  narrower
+}
