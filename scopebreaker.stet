@@ -56,14 +56,14 @@ pub fn Breaker.check(edit self, request: Attributes, now: MonotonicTime) -> Verd
   @advance(now)
   oldest = @holds.find_where(each => each.covers(request)) else return :allow(@ledger.total())
   time = @now
-  is_trial = @holds.all(each => not each.covers(request) or each.wants_trial(time))
-  if not is_trial { return :refuse(@holds[oldest].block) }
-
+  policy = @ledger.policy
+  is_trial = @holds.all(each => not each.covers(request) or each.wants_trial(request, time, policy))
   for edit each in @holds {
-    if each.covers(request) { each.start_trial(time, @ledger.policy) }
+    if not each.covers(request) { continue }
+    if is_trial { each.start_trial(time, policy) } else { each.note_refusal(request) }
   }
 
-  :trial(@holds[oldest].block)
+  if is_trial { :trial(@holds[oldest].block) } else { :refuse(@holds[oldest].block) }
 }
 
 // Records how a request went, and returns the changes to the blocks that this led to.

@@ -197,3 +197,33 @@ test "a block isn't narrowed on too few outcomes, and a quiet part stays clear o
   caller.run(["eu v1", "eu v2"], ["eu"], 1s)
   expect caller.blocked() == "eu, v1; eu, v2"
 }
+
+test "a part that's one request in fifty gets enough trials to recover" {
+  kinds =
+    List.filled(49, copy "region=eu version=2") + ["region=eu version=1", "region=us version=2"]
+  var caller = Caller.new()
+  caller.run(kinds, ["region=eu version=1"], 20s)
+  caller.run(kinds, ["region=eu"], 20s)
+  expect caller.blocked() == "region=eu"
+  caller.run(kinds, ["region=eu version=2"], 20s)
+  expect caller.blocked() == "region=eu, version=2"
+}
+
+test "trials reach every pairing, even if the traffic is in step with their interval" {
+  var caller = Caller.new()
+  caller.run(grid, [""], 1s)
+  working = each(0..4)
+  caller.run(grid, grid.filter(kind => kind != grid[working]), 30s)
+  for at, kind in grid {
+    expect (caller.breaker.check(tags(kind), caller.now) is :allow(_)) == (at == working)
+  }
+}
+
+test "a trial doesn't wait long for a kind of request that has stopped" {
+  var caller = Caller.new()
+  caller.run(["eu v1", "eu v2"], ["eu"], 1s)
+  caller.try_once("eu v1", :failure)
+  expect caller.breaker.check(tags("eu v2"), caller.now) is :refuse(_)
+  expect caller.breaker.check(tags("eu v1"), caller.now + 1s) is :refuse(_)
+  expect caller.breaker.check(tags("eu v1"), caller.now + 2s) is :trial(_)
+}

@@ -7,6 +7,9 @@ import ./tally { Tally }
 
 must only panic explicitly
 
+// How many of the latest trials the next one should differ from.
+const trials_to_differ_from = 16
+
 pub data Block {
   // The block applies to the requests that have all of these attributes.
   scope: Attributes,
@@ -31,6 +34,8 @@ pub type Hold {
   pub readonly trials: List<Report> = [],
   // How many trials have been let through and not yet reported.
   awaited: Int = 0,
+  // The lowest familiarity of any request that has been refused since the last trial.
+  least_familiar: Int? = none,
 }
 
 pub fn Hold.new(
@@ -54,11 +59,32 @@ pub fn Hold.covers(self, request: Attributes) -> Bool { @block.scope.covers(requ
 
 pub fn Hold.is_inside(self, scope: Attributes) -> Bool { scope.covers(@block.scope) }
 
-pub fn Hold.wants_trial(self, now: MonotonicTime) -> Bool { now >= @block.next_trial }
+// If the first request to come were always the trial, a busy part of the scope would get them all,
+// and a quiet one could never show that it works. So a trial that's due waits, for one more
+// interval at most, for a request as unlike the last trials as any that was refused.
+pub fn Hold.wants_trial(self, request: Attributes, now: MonotonicTime, policy: Policy) -> Bool {
+  if now < @block.next_trial { return false }
+  least = @least_familiar else return true
+  now >= @block.next_trial + policy.trial_interval or @familiarity(request) <= least
+}
+
+pub fn Hold.note_refusal(edit self, request: Attributes) {
+  familiarity = @familiarity(request)
+  @least_familiar = min(familiarity, @least_familiar else familiarity)
+}
+
+// Squaring makes a new pairing of known attributes less familiar than a repeat of an old one.
+fn Hold.familiarity(self, request: Attributes) -> Int {
+  @trials.last_items(trials_to_differ_from).sum(trial => {
+    shared = request.pairs.count(pair => trial.attributes.pairs.has(pair))
+    shared * shared
+  })
+}
 
 pub fn Hold.start_trial(edit self, now: MonotonicTime, policy: Policy) {
   @block.next_trial = now + policy.trial_interval
   @awaited += 1
+  @least_familiar = none
 }
 
 // Takes an outcome as a trial's, if one is awaited, and returns whether it did. Any others are from
@@ -68,6 +94,7 @@ pub fn Hold.finish_trial(edit self, report: Report, policy: Policy) -> Bool {
   @awaited -= 1
   @block.trials = @block.trials.plus(report.outcome)
   @trials.push(report)
+  @least_familiar = none
   if @trials.size > policy.block_memory() { _ = @trials.remove(0) }
   true
 }
