@@ -44,6 +44,10 @@ pub type Change =
   | narrowed(Block, List<Block>)
   // Trials showed that the scope works again.
   | recovered(Block)
+  // No request had matched the block for the policy's idle_timeout.
+  | expired(Block)
+  // The block gave up its place to a much larger fault, which is the next change.
+  | displaced(Block)
 
 pub port type Breaker { ledger: Ledger, holds: List<Hold>, now: MonotonicTime }
 
@@ -60,7 +64,7 @@ pub fn Breaker.check(edit self, request: Attributes, now: MonotonicTime) -> Verd
   is_trial = @holds.all(each => not each.covers(request) or each.wants_trial(request, time, policy))
   for edit each in @holds {
     if not each.covers(request) { continue }
-    if is_trial { each.start_trial(time, policy) } else { each.note_refusal(request) }
+    if is_trial { each.start_trial(time, policy) } else { each.note_refusal(request, time) }
   }
 
   if is_trial { :trial(@holds[oldest].block) } else { :refuse(@holds[oldest].block) }
@@ -77,9 +81,15 @@ pub fn Breaker.report(
   _ = ledger.combinations_of(request, @ledger.policy)
 
   @advance(now)
+  var changes = @drop_idle_blocks()
   report = Report { attributes: request, outcome }
-  if @is_blocked(request) { return @finish_trials(report) }
-  if @ledger.add(report, @now) { @block_suspects() } else { [] }
+  if @is_blocked(request) {
+    changes.append(@finish_trials(report))
+  } else if @ledger.add(report, @now) {
+    changes.append(@block_suspects())
+  }
+
+  changes
 }
 
 // The active blocks, oldest first.
@@ -97,12 +107,27 @@ fn Breaker.is_blocked(self, request: Attributes) -> Bool {
   @holds.any(each => each.covers(request))
 }
 
+// Without traffic there are no trials, so a retired version would keep its place forever.
+fn Breaker.drop_idle_blocks(edit self) -> List<Change> {
+  var changes = List<Change>()
+  for at in reverse 0..@holds.size {
+    if @holds[at].is_idle(@now, @ledger.policy) { changes.push(:expired(@holds.remove(at).block)) }
+  }
+
+  changes
+}
+
 // Each block takes its outcomes out of the ledger, so the next is chosen from what's unexplained.
 fn Breaker.block_suspects(edit self) -> List<Change> {
   var changes = List<Change>()
   loop {
     found = search.suspects(@ledger)
-    suspect = found.first_where(each => @has_room_for(each)) else break
+    suspect =
+      found.first_where(each => @has_room_for(each) or @outweighed_by(each) is not none) else break
+    if not @has_room_for(suspect) and @outweighed_by(suspect) is some(at) {
+      changes.push(:displaced(@holds.remove(at).block))
+    }
+
     changes.push(@block(suspect))
   }
 
@@ -111,6 +136,13 @@ fn Breaker.block_suspects(edit self) -> List<Change> {
 
 fn Breaker.has_room_for(self, suspect: Suspect) -> Bool {
   @holds.size < @ledger.policy.max_blocks or @holds.any(each => each.is_inside(suspect.combination))
+}
+
+// Finds the block with the fewest failures behind it, if the suspect has more than twice as many.
+// That margin keeps faults of about the same size from taking turns.
+fn Breaker.outweighed_by(self, suspect: Suspect) -> Int? {
+  weakest = try @holds.find_min_by(each => each.block.evidence.failures)
+  if suspect.tally.failures > 2 * @holds[weakest].block.evidence.failures { weakest } else { none }
 }
 
 // Blocks a suspect, in place of any blocks inside it.

@@ -227,3 +227,33 @@ test "a trial doesn't wait long for a kind of request that has stopped" {
   expect caller.breaker.check(tags("eu v1"), caller.now + 1s) is :refuse(_)
   expect caller.breaker.check(tags("eu v1"), caller.now + 2s) is :trial(_)
 }
+
+test "a block is dropped when nothing matches it any more, and only then" {
+  var caller = Caller.new(Policy { idle_timeout: 30s })
+  caller.run(grid, ["v1"], 60s)
+  expect caller.changes.size == 1
+  caller.run(["us v2"], [], 29s)
+  expect caller.blocked() == "v1"
+  caller.run(["us v2"], [], 1s)
+  expect caller.blocked() == "" and caller.changes.last() is some(:expired(_))
+}
+
+test "small faults can't keep a large one from being blocked" {
+  var caller = Caller.new(Policy { max_blocks: 2 })
+  caller.report(tags("us"), :success, 10)
+  for user in ["ann", "bob"] { caller.report(tags(user), :failure, 20) }
+  caller.report(tags("eu"), :failure, 40)
+  expect caller.blocked() == "ann; bob"
+  caller.report(tags("eu"), :failure)
+  expect caller.blocked() == "bob; eu"
+  expect caller.changes.last_items(2) is [:displaced(_), :blocked(_)]
+}
+
+test "more faults than blocks settle down, and what works is spared" {
+  kinds: List<Text> = ["a", "b", "c", "d", "fine"]
+  var caller = Caller.new(Policy { max_blocks: 2 })
+  expect caller.run(kinds, kinds[..4], 30s).wrongly_refused == 0
+  caller.changes.clear()
+  caller.run(kinds, kinds[..4], 30s)
+  expect caller.changes == [] and caller.breaker.blocks().size == 2
+}

@@ -28,6 +28,7 @@ pub Block is Shown {
 
 pub type Hold {
   pub readonly block: Block,
+  last_matched: MonotonicTime,
   // The latest of the outcomes that it was made on, which are needed to narrow it.
   grounds: List<Report>,
   // The latest trials, oldest first.
@@ -48,6 +49,7 @@ pub fn Hold.new(
   next_trial = now + policy.trial_interval
   Hold {
     block: Block { scope, evidence, since: now, trials: Tally {}, next_trial },
+    last_matched: now,
     grounds: reports.last_items(policy.block_memory()),
   }
 }
@@ -59,6 +61,10 @@ pub fn Hold.covers(self, request: Attributes) -> Bool { @block.scope.covers(requ
 
 pub fn Hold.is_inside(self, scope: Attributes) -> Bool { scope.covers(@block.scope) }
 
+pub fn Hold.is_idle(self, now: MonotonicTime, policy: Policy) -> Bool {
+  now - @last_matched >= policy.idle_timeout
+}
+
 // If the first request to come were always the trial, a busy part of the scope would get them all,
 // and a quiet one could never show that it works. So a trial that's due waits, for one more
 // interval at most, for a request as unlike the last trials as any that was refused.
@@ -68,7 +74,8 @@ pub fn Hold.wants_trial(self, request: Attributes, now: MonotonicTime, policy: P
   now >= @block.next_trial + policy.trial_interval or @familiarity(request) <= least
 }
 
-pub fn Hold.note_refusal(edit self, request: Attributes) {
+pub fn Hold.note_refusal(edit self, request: Attributes, now: MonotonicTime) {
+  @last_matched = now
   familiarity = @familiarity(request)
   @least_familiar = min(familiarity, @least_familiar else familiarity)
 }
@@ -83,6 +90,7 @@ fn Hold.familiarity(self, request: Attributes) -> Int {
 
 pub fn Hold.start_trial(edit self, now: MonotonicTime, policy: Policy) {
   @block.next_trial = now + policy.trial_interval
+  @last_matched = now
   @awaited += 1
   @least_familiar = none
 }

@@ -14,6 +14,8 @@ pub data Policy {
   trial_interval: Duration = 1s,
   // How many trials in a row have to succeed to show that a slice has recovered.
   recovery_trials: Positive = 5,
+  // A block is dropped once no request has matched it for this long.
+  idle_timeout: Duration = 5m,
   // The most scopes that are blocked at once.
   max_blocks: Positive = 8,
   // The most attributes in a combination that's counted.
@@ -22,7 +24,7 @@ pub data Policy {
   // early.
   max_combinations: Positive = 20_000,
   max_outcomes: Positive = 10_000,
-} where min_outcomes <= max_outcomes and window > 0s and trial_interval > 0s
+} where min_outcomes <= max_outcomes and window > 0s and trial_interval > 0s and idle_timeout > 0s
 
 // How many trials a block remembers, and how many of the outcomes that it was made on. That leaves
 // enough to judge several of its parts.
