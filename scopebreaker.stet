@@ -8,6 +8,7 @@ pub module
 import ./core/attributes
 import ./core/hold { Hold }
 import ./core/ledger { Ledger, Report }
+import ./core/pacer { Pacer }
 import ./core/policy as policies
 import ./core/recovery { Part }
 import ./core/search { Suspect }
@@ -49,7 +50,12 @@ pub type Change =
   // The block gave up its place to a much larger fault, which is the next change.
   | displaced(Block)
 
-pub port type Breaker { ledger: Ledger, holds: List<Hold>, now: MonotonicTime }
+pub port type Breaker {
+  ledger: Ledger,
+  holds: List<Hold>,
+  now: MonotonicTime,
+  pacer: Pacer = Pacer.new(),
+}
 
 pub fn Breaker.new(policy: Policy = Policy {}) -> Breaker {
   Breaker { ledger: Ledger.new(policy), holds: [], now: MonotonicTime.distant_past() }
@@ -85,8 +91,14 @@ pub fn Breaker.report(
   report = Report { attributes: request, outcome }
   if @is_blocked(request) {
     changes.append(@finish_trials(report))
-  } else if @ledger.add(report, @now) {
-    changes.append(@block_suspects())
+    return changes
+  }
+
+  is_failing = @ledger.add(report, @now)
+  @pacer.note_outcome()
+  if is_failing and @pacer.is_ready(@now) {
+    changes.append(@block_worst_suspect())
+    @pacer.note_search(@ledger.tallies.size, @now)
   }
 
   changes
@@ -117,20 +129,19 @@ fn Breaker.drop_idle_blocks(edit self) -> List<Change> {
   changes
 }
 
-// Each block takes its outcomes out of the ledger, so the next is chosen from what's unexplained.
-fn Breaker.block_suspects(edit self) -> List<Change> {
-  var changes = List<Change>()
-  loop {
-    found = search.suspects(@ledger)
-    suspect =
-      found.first_where(each => @has_room_for(each) or @outweighed_by(each) is not none) else break
-    if not @has_room_for(suspect) and @outweighed_by(suspect) is some(at) {
-      changes.push(:displaced(@holds.remove(at).block))
-    }
+// A block takes its outcomes out of the ledger, which may clear the other suspects. So they're left
+// for the next search, and no report pays for more than one.
+fn Breaker.block_worst_suspect(edit self) -> List<Change> {
+  found = search.suspects(@ledger)
+  suspect = found.first_where(each => @has_room_for(each) or @outweighed_by(each) is not none)
+    else return []
 
-    changes.push(@block(suspect))
+  var changes = List<Change>()
+  if not @has_room_for(suspect) and @outweighed_by(suspect) is some(at) {
+    changes.push(:displaced(@holds.remove(at).block))
   }
 
+  changes.push(@block(suspect))
   changes
 }
 

@@ -257,3 +257,20 @@ test "more faults than blocks settle down, and what works is spared" {
   caller.run(kinds, kinds[..4], 30s)
   expect caller.changes == [] and caller.breaker.blocks().size == 2
 }
+
+test "a search that was put off is made within 100 ms, or once enough outcomes have come" {
+  var caller = Caller.new()
+  for user in 0..640 { caller.report(tags("us user={user}"), :success) }
+  caller.report(tags("ap"), :failure, 20)
+  caller.report(tags("eu"), :failure, 20)
+  caller.report(tags("af"), :failure, 19)
+  expect caller.blocked() == "ap; eu"
+
+  // There are 1,283 combinations now, so searches are 20 outcomes apart.
+  caller.report(tags("sa"), :failure, 20)
+  caller.report(tags("af"), :failure)
+  expect caller.blocked() == "ap; eu; sa"
+  if each(true, false) { caller.now += 100ms } else { caller.report(tags("us"), :success, 18) }
+  caller.report(tags("af"), :failure)
+  expect caller.blocked() == "af; ap; eu; sa"
+}
