@@ -1,0 +1,224 @@
+// Tests of the rules in NOTES.md on generated traffic, through the package's public calls.
+import random
+import tasks
+
+import ./helpers { Caller, tags }
+import ./scopebreaker { Attributes, Block, Breaker, Outcome, Policy, Tally }
+
+type Value = Int where 0 <= it <= 2
+type Burst = Int where 1 <= it <= 6
+data Kind { region: Value, version: Value, beta: Bool }
+
+fn Kind.pairs(self) -> List<(Text, Text)> {
+  var pairs: List<(Text, Text)> = [("region", "{@region}"), ("version", "{@version}")]
+  if @beta { pairs.push(("beta", "")) }
+  pairs
+}
+
+fn matches(scope: Attributes, pairs: [(Text, Text)]) -> Bool {
+  scope.pairs.all(pair => pairs.has(pair))
+}
+
+// `send` asks first and waits a second between requests, while `report` does neither.
+type Step = send(Kind, Outcome, Burst) | report(Kind, Outcome, Burst) | wait(Burst)
+data Sent { pairs: List<(Text, Text)>, outcome: Outcome, at: MonotonicTime }
+
+const small = Policy {
+  min_outcomes: 3,
+  window: 20s,
+  recovery_trials: 2,
+  idle_timeout: 40s,
+  max_blocks: 2,
+}
+
+// Two breakers get the same calls, with the attributes in opposite orders.
+data Witness {
+  policy: Policy,
+  breaker: Breaker,
+  mirror: Breaker,
+  now: MonotonicTime,
+  all: List<Sent> = [],
+  // The outcomes that no block has explained.
+  unexplained: List<Sent> = [],
+}
+
+fn Witness.may_send(edit self, pairs: [(Text, Text)]) -> Bool {
+  matching = @breaker.blocks().filter(block => matches(block.scope, pairs))
+  verdict = @breaker.check(Attributes.of(pairs), @now)
+  expect @mirror.check(Attributes.of(pairs.reversed()), @now) == verdict
+  match verdict {
+    :allow(_) => expect matching.is_empty()
+    :refuse(block) => expect matching.first() == block
+    :trial(block) => expect matching[0].scope == block.scope
+  }
+
+  verdict is not :refuse(_)
+}
+
+fn Witness.report(edit self, pairs: [(Text, Text)], outcome: Outcome) {
+  before = @breaker.blocks()
+  changes = @breaker.report(Attributes.of(pairs), outcome, @now)
+  expect @mirror.report(Attributes.of(pairs.reversed()), outcome, @now) == changes
+  @all.push(Sent { pairs, outcome, at: @now })
+
+  // The changes tell the whole story of the blocks.
+  var scopes = before.map(block => block.scope)
+  for change in changes {
+    if change is :expired(block) { remove(edit scopes, [block]) }
+  }
+
+  is_explained = scopes.any(scope => matches(scope, pairs))
+  if not is_explained { @unexplained.push(Sent { pairs, outcome, at: @now }) }
+  for change in changes {
+    match change {
+      :expired(_) => {}
+      :recovered(block) | :displaced(block) => remove(edit scopes, [block])
+      :blocked(block) => {
+        @check_evidence(block)
+        scopes.push(block.scope)
+      }
+      :widened(block, inner) => {
+        @check_evidence(block)
+        expect inner.all(each => matches(block.scope, each.scope.pairs))
+        remove(edit scopes, inner)
+        scopes.push(block.scope)
+      }
+      :narrowed(wide, narrower) => {
+        remove(edit scopes, [wide])
+        for block in narrower {
+          expect matches(wide.scope, block.scope.pairs) and not matches(block.scope, pairs)
+          expect @policy.min_outcomes <= block.evidence.outcomes <= recount(@all, block).outcomes
+          expect block.evidence.failures <= recount(@all, block).failures
+          scopes.push(block.scope)
+        }
+      }
+    }
+  }
+
+  expect scopes == @breaker.blocks().map(block => block.scope)
+  expect scopes.all(scope => scopes.count(other => matches(other, scope.pairs)) == 1)
+  expect scopes.size <= @policy.max_blocks
+  expect @breaker.tracked_combinations() <= @policy.max_combinations
+}
+
+// A new block rests on enough real outcomes, and on no failure that's old or already explained.
+fn Witness.check_evidence(edit self, block: Block) {
+  evidence = block.evidence
+  expect @policy.min_outcomes <= evidence.outcomes <= recount(@all, block).outcomes
+  expect 2 * evidence.failures >= evidence.outcomes
+
+  recent = recount(@unexplained.filter(sent => @now - sent.at < @policy.window), block)
+  expect evidence.failures <= recent.failures
+  if @policy.max_combinations == small.max_combinations {
+    expect evidence.failures == recent.failures
+  }
+
+  @unexplained.retain(sent => not matches(block.scope, sent.pairs))
+}
+
+fn recount(sent: [Sent], block: Block) -> Tally {
+  inside = sent.filter(each => matches(block.scope, each.pairs))
+  Tally { outcomes: inside.size, failures: inside.count(each => each.outcome is :failure) }
+}
+
+fn remove(edit scopes: List<Attributes>, blocks: [Block]) {
+  for block in blocks {
+    _ = scopes.remove(scopes.find(block.scope) else panic("it wasn't active"))
+  }
+}
+
+fn follow(steps: [Step], is_cramped: Bool) {
+  policy = if is_cramped { Policy { ..small, max_combinations: 12, max_width: 2 } } else { small }
+  var witness = Witness {
+    policy,
+    breaker: Breaker.new(policy),
+    mirror: Breaker.new(policy),
+    now: Clock.monotonic(),
+  }
+
+  for step in steps {
+    match step {
+      :send(kind, outcome, times) => for _ in 0..times {
+        witness.now += 1s
+        if witness.may_send(kind.pairs()) { witness.report(kind.pairs(), outcome) }
+      }
+      :report(kind, outcome, times) => for _ in 0..times { witness.report(kind.pairs(), outcome) }
+      :wait(tens) => witness.now += tens * 10s
+    }
+  }
+}
+
+test "the rules hold after any calls" (steps: List<Step>, is_cramped: Bool) {
+  follow(steps, is_cramped)
+}
+
+fn random_kind(edit rng: random.Rng) -> Kind {
+  Kind { region: Value(rng.below(3)), version: Value(rng.below(3)), beta: rng.below(2) == 0 }
+}
+
+// Any choice of a kind's attributes.
+fn random_fault(edit rng: random.Rng) -> List<(Text, Text)> {
+  random_kind(edit rng).pairs().filter(_ => rng.below(3) > 0)
+}
+
+// Generated lists are too short to reach many narrowings.
+test "the rules hold through long runs with faults that come and go" {
+  var rng = random.new(each(0..10)), steps = List<Step>()
+  for _ in 0..12 {
+    fault = Attributes.of(random_fault(edit rng))
+    for _ in 0..100 {
+      kind = random_kind(edit rng)
+      is_failure = matches(fault, kind.pairs()) != (rng.below(10) == 0)
+      steps.push(:send(kind, if is_failure { :failure } else { :success }, 1))
+    }
+  }
+
+  follow(steps, each(false, true))
+}
+
+test "whatever failed before, the blocks settle on exactly what fails now" {
+  set_time_limit(120s)
+  var rng = random.new(each(0..25)), caller = Caller.new()
+  for phase in 0..4 {
+    faults = List.filled_by(
+      if phase == 3 { 0 } else { 1 + rng.below(2) },
+      _ => Attributes.of(random_fault(edit rng)),
+    )
+    for n in 0..6000 {
+      caller.now += 40ms
+      pairs = random_kind(edit rng).pairs()
+      is_broken = faults.any(fault => matches(fault, pairs))
+      request = Attributes.of(pairs)
+      verdict = caller.breaker.check(request, caller.now)
+      if n >= 5800 { expect (verdict is :allow(_)) != is_broken }
+      if verdict is not :refuse(_) {
+        caller.report(request, if is_broken { :failure } else { :success })
+      }
+    }
+  }
+}
+
+shared port Service = Breaker
+
+// Returns whether the request was sent.
+fn call(region: Str) -> Bool {
+  request = tags(region)
+  if Service.check(request, Clock.monotonic()) is :refuse(_) { return false }
+  _ = tasks.sleep(50ms)
+  _ = Service.report(request, if region == "eu" { :failure } else { :success }, Clock.monotonic())
+  true
+}
+
+test "tasks that share a breaker get one trial between them" with Service = Breaker.new() {
+  regions = List.filled_by(60, n => if n % 2 == 0 { copy "eu" } else { copy "us" })
+  simulate(() => {
+    expect tasks.map(regions, region => call(region)).count(sent => sent) >= 50
+    expect Service.blocks().map(block => block.scope) == [tags("eu")]
+
+    _ = tasks.sleep(2s)
+    now = Clock.monotonic()
+    verdicts = tasks.map(regions, region => Service.check(tags(region), now))
+    expect verdicts.count(verdict => verdict is :trial(_)) == 1
+    expect verdicts.count(verdict => verdict is :allow(_)) == 30
+  })
+}
