@@ -163,7 +163,7 @@ fn Breaker.block(edit self, suspect: Suspect) -> Change {
   var scope = search.narrowest_scope(reports)
   for each in inner { scope = scope.shared_with(each.block.scope) }
 
-  history = inner.flat_map(each => each.history()) + reports
+  history = hold.joint_history(inner) + reports
   added = Hold.new(scope, suspect.tally, history, @now, @ledger.policy)
   @ledger.discount(suspect.combination)
   @holds.retain(each => not each.is_inside(suspect.combination))

@@ -274,3 +274,20 @@ test "a search that was put off is made within 100 ms, or once enough outcomes h
   caller.report(tags("af"), :failure)
   expect caller.blocked() == "af; ap; eu; sa"
 }
+
+test "a trial that two blocks shared counts once after they're merged" {
+  var caller = Caller.new()
+  caller.report(tags("us v1"), :success, 20)
+  for kind in ["eu v1", "eu v3", "us v2", "ap v2"] { caller.report(tags(kind), :failure, 10) }
+  expect caller.blocked() == "eu; v2"
+  for _ in 0..12 { caller.try_once("eu v2", :failure) }
+  caller.report(tags("us v1"), :failure, 20)
+  expect caller.blocked() == "everything"
+
+  caller.try_once("eu v1", :failure)
+  for _ in 0..4 { caller.try_once("us v1", :success) }
+  caller.try_once("eu v1", :failure)
+  caller.try_once("us v1", :success)
+  expect caller.blocked() == "eu"
+  expect caller.breaker.blocks()[0].evidence.outcomes == 20 + 12 + 2
+}

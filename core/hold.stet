@@ -57,6 +57,20 @@ pub fn Hold.new(
 // The outcomes that the block remembers.
 pub fn Hold.history(self) -> List<Report> { @grounds + @trials }
 
+// The outcomes that these blocks remember. Those that overlap have had trials in common, so to
+// count none twice, only the first block to cover a request speaks for it.
+pub fn joint_history(holds: [Hold]) -> List<Report> {
+  var reports = List<Report>()
+  for at, hold in holds {
+    reports.append(
+      hold.history()
+        .filter(report => not holds[..at].any(earlier => earlier.covers(report.attributes)))
+    )
+  }
+
+  reports
+}
+
 pub fn Hold.covers(self, request: Attributes) -> Bool { @block.scope.covers(request) }
 
 pub fn Hold.is_inside(self, scope: Attributes) -> Bool { scope.covers(@block.scope) }
