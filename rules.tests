@@ -178,7 +178,9 @@ test "the rules hold through long runs with faults that come and go" {
 
 test "whatever failed before, the blocks settle on exactly what fails now" {
   set_time_limit(120s)
-  var rng = random.new(each(0..25)), caller = Caller.new()
+
+  // In 30 s, each of the 18 kinds of request has about twice the minimum number of outcomes.
+  var rng = random.new(each(0..25)), caller = Caller.new(Policy { window: 30s })
   for phase in 0..4 {
     faults = List.filled_by(
       if phase == 3 { 0 } else { 1 + rng.below(2) },
