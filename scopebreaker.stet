@@ -16,14 +16,12 @@ import ./core/tally
 
 must only panic explicitly
 
-pub type Percent = policies.Percent
-
-pub type Positive = policies.Positive
-
 pub type Attributes = attributes.Attributes
 pub type Block = hold.Block
 pub type Outcome = tally.Outcome
+pub type Percent = policies.Percent
 pub type Policy = policies.Policy
+pub type Positive = policies.Positive
 pub type Tally = tally.Tally
 pub type TooManyAttributes = ledger.TooManyAttributes
 
@@ -56,13 +54,48 @@ pub port type Breaker {
   now: MonotonicTime,
   pacer: Pacer = Pacer.new(),
 }
+  claim every each in @holds { is_justified(each.block.evidence, @ledger.policy) }
+  claim @holds.size <= @ledger.policy.max_blocks
+  claim every pub method { @policy() == (old self).policy() }
+
+spec fn is_justified(evidence: Tally, policy: Policy) -> Bool {
+  evidence.outcomes >= policy.min_outcomes
+    and 100 * evidence.failures >= policy.failure_percent * evidence.outcomes
+}
+
+spec fn matches(request: Attributes, block: Block) -> Bool {
+  every pair in block.scope.pairs { request.pairs.has(pair) }
+}
 
 pub fn Breaker.new(policy: Policy = Policy {}) -> Breaker {
+  claim result.policy() == policy and result.blocks().is_empty()
+
   Breaker { ledger: Ledger.new(policy), holds: [], now: MonotonicTime.distant_past() }
 }
 
 // Says whether to send a request. If several blocks match it, the verdict names the oldest.
 pub fn Breaker.check(edit self, request: Attributes, now: MonotonicTime) -> Verdict {
+  spec before = (old self).blocks()
+
+  claim match result {
+    :allow(_) => every block in before { not matches(request, block) }
+    :refuse(block) => matches(request, block) and before.has(block)
+    :trial(block) => matches(request, block) and @blocks().has(block)
+  }
+
+  // Asking never adds, removes or changes a scope.
+  claim @blocks().size == before.size
+  claim every at, block in before { @blocks()[at].scope == block.scope }
+
+  // A trial has to be due in every block that it passes, and puts off their next by an interval.
+  claim every at, block in before {
+    if result is :trial(_) and matches(request, block) {
+      block.next_trial <= @now and @blocks()[at].next_trial == @now + @policy().trial_interval
+    } else {
+      @blocks()[at].next_trial == block.next_trial
+    }
+  }
+
   @advance(now)
   oldest = @holds.find_where(each => each.covers(request)) else return :allow(@ledger.total())
   time = @now
@@ -105,9 +138,20 @@ pub fn Breaker.report(
 }
 
 // The active blocks, oldest first.
-pub fn Breaker.blocks(self) -> List<Block> { @holds.map(each => each.block) }
+pub fn Breaker.blocks(self) -> List<Block> {
+  claim result.size <= @policy().max_blocks
+  claim every block in result { is_justified(block.evidence, @policy()) }
 
-pub fn Breaker.tracked_combinations(self) -> Size { @ledger.tallies.size }
+  @holds.map(each => each.block)
+}
+
+pub fn Breaker.tracked_combinations(self) -> Size {
+  claim result <= @policy().max_combinations
+
+  @ledger.tallies.size
+}
+
+pub fn Breaker.policy(self) -> Policy { @ledger.policy }
 
 // Tasks that share a breaker may arrive in a different order than they read the clock in.
 fn Breaker.advance(edit self, now: MonotonicTime) {
@@ -158,6 +202,8 @@ fn Breaker.outweighed_by(self, suspect: Suspect) -> Int? {
 
 // Blocks a suspect, in place of any blocks inside it.
 fn Breaker.block(edit self, suspect: Suspect) -> Change {
+  proved require is_justified(suspect.tally, @ledger.policy) and @has_room_for(suspect)
+
   reports = @ledger.reports_in(suspect.combination)
   inner = @holds.filter(each => each.is_inside(suspect.combination))
   var scope = search.narrowest_scope(reports)

@@ -23,6 +23,7 @@ pub Attributes is Shown {
 pub fn Attributes.of(pairs: [Attribute]) -> Attributes {
   claim every pair in pairs { result.pairs.has(pair) }
   claim every pair in result.pairs { pairs.has(pair) }
+  claim result.pairs.strictly_sorted((x, y) => x < y)
 
   var sorted = pairs.sorted()
   sorted.dedup()
@@ -54,4 +55,14 @@ pub fn Attributes.combinations(self, max_width: Size, limit: Size) -> List<Attri
   }
 
   if found.size <= limit { found } else { none }
+}
+
+// Every call takes its attributes in this form, so their order and repeats can't affect a decision.
+pub proof fn order_is_ignored(a: [Attribute], b: [Attribute]) {
+  require every pair in a { b.has(pair) }
+  require every pair in b { a.has(pair) }
+
+  claim identical(Attributes.of(a), Attributes.of(b))
+
+  same_members_sorted(Attributes.of(a).pairs, Attributes.of(b).pairs, (x, y) => x < y)
 }

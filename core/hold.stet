@@ -36,7 +36,7 @@ pub type Hold {
   // How many trials have been let through and not yet reported.
   awaited: Int = 0,
   // The lowest familiarity of any request that has been refused since the last trial.
-  least_familiar: Int? = none,
+  least_familiar: F64? = none,
 }
 
 pub fn Hold.new(
@@ -95,9 +95,9 @@ pub fn Hold.note_refusal(edit self, request: Attributes, now: MonotonicTime) {
 }
 
 // Squaring makes a new pairing of known attributes less familiar than a repeat of an old one.
-fn Hold.familiarity(self, request: Attributes) -> Int {
+fn Hold.familiarity(self, request: Attributes) -> F64 {
   @trials.last_items(trials_to_differ_from).sum(trial => {
-    shared = request.pairs.count(pair => trial.attributes.pairs.has(pair))
+    shared = F64(request.pairs.count(pair => trial.attributes.pairs.has(pair)))
     shared * shared
   })
 }

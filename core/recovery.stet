@@ -56,6 +56,9 @@ pub fn narrow(
   now: MonotonicTime,
   policy: Policy,
 ) -> List<Hold> {
+  claim result.size <= room
+  claim every each in result { each.block.evidence.is_failing(policy) }
+
   var spared = List<Attributes>(), remaining = Ledger.new(policy)
   for report in wide.history() {
     if recovered.any(part => part.holds(report)) {
