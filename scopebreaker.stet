@@ -209,7 +209,9 @@ fn Breaker.block(edit self, suspect: Suspect) -> Change {
   var scope = search.narrowest_scope(reports)
   for each in inner { scope = scope.shared_with(each.block.scope) }
 
-  history = hold.joint_history(inner) + reports
+  // Either the old blocks or the new part may be the one that stays broken, so both are remembered.
+  share = if inner.is_empty() { reports.size } else { @ledger.policy.block_memory() / 2 }
+  history = hold.joint_history(inner).last_items(share) + reports.last_items(share)
   added = Hold.new(scope, suspect.tally, history, @now, @ledger.policy)
   @ledger.discount(suspect.combination)
   @holds.retain(each => not each.is_inside(suspect.combination))

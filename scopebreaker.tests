@@ -291,3 +291,14 @@ test "a trial that two blocks shared counts once after they're merged" {
   expect caller.blocked() == "eu"
   expect caller.breaker.blocks()[0].evidence.outcomes == 20 + 12 + 2
 }
+
+test "a widened block can narrow straight back, however busy its new part was" {
+  var caller = Caller.new()
+  caller.run(["eu v1", "eu v1", "eu v1", "eu v2", "us v2"], ["eu v2"], 10s)
+  caller.run(["eu v1", "eu v1", "eu v1", "eu v2", "us v2"], ["eu"], 10s)
+  expect caller.blocked() == "eu"
+
+  // Only trials fail: every other one until it narrows after 10 s, and then each one.
+  expect caller.run(grid, ["eu v2"], 15s).failed == 5 + 5
+  expect caller.changes.last() is some(:narrowed(_, [block])) and block.scope == tags("eu v2")
+}
