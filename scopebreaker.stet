@@ -48,6 +48,22 @@ pub type Change =
   // The block gave up its place to a much larger fault, which is the next change.
   | displaced(Block)
 
+pub Change is Shown {
+  fn text(self) -> Text {
+    match self {
+      :blocked(block) => "blocked {block}"
+      :widened(block, inner) => "widened {scopes_of(inner)} to {block}"
+      :narrowed(block, []) => "lifted {block.scope}, since a part of it works"
+      :narrowed(block, narrower) => "narrowed {block.scope} to {scopes_of(narrower)}"
+      :recovered(block) => "lifted {block.scope}, which has recovered"
+      :expired(block) => "lifted {block.scope}, which has no traffic"
+      :displaced(block) => "lifted {block.scope}, to make room"
+    }
+  }
+}
+
+fn scopes_of(blocks: [Block]) -> Text { blocks.map(block => "{block.scope}").join(" and ") }
+
 pub port type Breaker {
   ledger: Ledger,
   holds: List<Hold>,
