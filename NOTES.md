@@ -14,3 +14,21 @@
 4. The order in which I list attributes never changes a decision.
 5. Failures that a block explains are never held against other traffic.
 6. A slice that has recovered gets its traffic back, and until then trials stay occasional.
+
+## Other rules
+- Names and values are compared exactly, so `EU` isn't `eu`.
+- If several blocks match a request, the verdict names the oldest. Its trial counts for them all.
+- A time that's earlier than one already seen counts as the latest one seen.
+- Only `report` adds or removes blocks, and that includes dropping idle ones.
+- A search for a new block follows an outcome in a failing combination, and blocks one scope at
+  most. The next waits for 100 ms, or for one outcome per 64 tracked combinations if that's sooner.
+- A part that could be blocked by itself is preferred to the whole, until the rest has a quarter of
+  `min_outcomes`.
+- When every place is taken, a new fault displaces the block with the fewest failures in its
+  evidence, if it has more than twice as many. Otherwise it isn't blocked.
+- A trial that's due may wait one more interval for a less familiar kind of request.
+- A block counts one matching outcome for each trial that it has let through, and ignores the rest.
+- A block remembers its last trials and the last outcomes that it was made on, each up to ten times
+  the larger of `min_outcomes` and `recovery_trials`. Narrowing uses those, however old they are.
+- What a narrowing leaves without enough evidence, or without room, is let through until it fails
+  again. The successful trials that led to it count as new outcomes in the window.
