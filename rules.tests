@@ -3,7 +3,7 @@ import random
 import tasks
 
 import ./helpers { Caller, tags }
-import ./scopebreaker { Attributes, Block, Breaker, Outcome, Policy, Tally }
+import ./scopebreaker { Attributes, Block, Breaker, Outcome, Policy, Tally, TooManyAttributes }
 
 type Value = Int where 0 <= it <= 2
 type Burst = Int where 1 <= it <= 6
@@ -223,4 +223,10 @@ test "tasks that share a breaker get one trial between them" with Service = Brea
     expect verdicts.count(verdict => verdict is :trial(_)) == 1
     expect verdicts.count(verdict => verdict is :allow(_)) == 30
   })
+}
+
+test "a rejected report reaches the task that made it, and the breaker carries on"
+    with Service = Breaker.new(Policy { max_combinations: 4 }) {
+  expect Service.report(tags("a b c"), :failure, Clock.monotonic()) fails TooManyAttributes { .. }
+  expect call("us") and Service.tracked_combinations() == 2
 }
