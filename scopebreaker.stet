@@ -116,10 +116,14 @@ pub fn Breaker.check(edit self, request: Attributes, now: MonotonicTime) -> Verd
   oldest = @holds.find_where(each => each.covers(request)) else return :allow(@ledger.total())
   time = @now
   policy = @ledger.policy
-  is_trial = @holds.all(each => not each.covers(request) or each.wants_trial(request, time, policy))
+  is_trial = @holds.all(each => not each.covers(request) or each.wants_trial(request, time))
   for edit each in @holds {
     if not each.covers(request) { continue }
-    if is_trial { each.start_trial(time, policy) } else { each.note_refusal(request, time) }
+    if is_trial {
+      each.start_trial(request, time, policy)
+    } else {
+      each.note_refusal(request, time)
+    }
   }
 
   if is_trial { :trial(@holds[oldest].block) } else { :refuse(@holds[oldest].block) }

@@ -2,13 +2,11 @@
 
 import ./attributes { Attributes }
 import ./ledger { Report }
+import ./picker { Picker }
 import ./policy { Policy }
 import ./tally { Tally }
 
 must only panic explicitly
-
-// How many of the latest trials the next one should differ from.
-const trials_to_differ_from = 16
 
 pub data Block {
   // The block applies to the requests that have all of these attributes.
@@ -35,8 +33,7 @@ pub type Hold {
   pub readonly trials: List<Report> = [],
   // How many trials have been let through and not yet reported.
   awaited: Int = 0,
-  // The lowest familiarity of any request that has been refused since the last trial.
-  least_familiar: F64? = none,
+  picker: Picker,
 }
 
 pub fn Hold.new(
@@ -51,6 +48,7 @@ pub fn Hold.new(
     block: Block { scope, evidence, since: now, trials: Tally {}, next_trial },
     last_matched: now,
     grounds: reports.last_items(policy.block_memory()),
+    picker: Picker.new(next_trial, policy),
   }
 }
 
@@ -79,34 +77,20 @@ pub fn Hold.is_idle(self, now: MonotonicTime, policy: Policy) -> Bool {
   now - @last_matched >= policy.idle_timeout
 }
 
-// If the first request to come were always the trial, a busy part of the scope would get them all,
-// and a quiet one could never show that it works. So a trial that's due waits, for one more
-// interval at most, for a request as unlike the last trials as any that was refused.
-pub fn Hold.wants_trial(self, request: Attributes, now: MonotonicTime, policy: Policy) -> Bool {
-  if now < @block.next_trial { return false }
-  least = @least_familiar else return true
-  now >= @block.next_trial + policy.trial_interval or @familiarity(request) <= least
+pub fn Hold.wants_trial(self, request: Attributes, now: MonotonicTime) -> Bool {
+  now >= @block.next_trial and @picker.wants(request, now)
 }
 
 pub fn Hold.note_refusal(edit self, request: Attributes, now: MonotonicTime) {
   @last_matched = now
-  familiarity = @familiarity(request)
-  @least_familiar = min(familiarity, @least_familiar else familiarity)
+  @picker.note_refusal(request)
 }
 
-// Squaring makes a new pairing of known attributes less familiar than a repeat of an old one.
-fn Hold.familiarity(self, request: Attributes) -> F64 {
-  @trials.last_items(trials_to_differ_from).sum(trial => {
-    shared = F64(request.pairs.count(pair => trial.attributes.pairs.has(pair)))
-    shared * shared
-  })
-}
-
-pub fn Hold.start_trial(edit self, now: MonotonicTime, policy: Policy) {
+pub fn Hold.start_trial(edit self, request: Attributes, now: MonotonicTime, policy: Policy) {
   @block.next_trial = now + policy.trial_interval
   @last_matched = now
   @awaited += 1
-  @least_familiar = none
+  @picker.note_trial(request, @block.next_trial, policy)
 }
 
 // Takes an outcome as a trial's, if one is awaited, and returns whether it did. Any others are from
@@ -116,7 +100,6 @@ pub fn Hold.finish_trial(edit self, report: Report, policy: Policy) -> Bool {
   @awaited -= 1
   @block.trials = @block.trials.plus(report.outcome)
   @trials.push(report)
-  @least_familiar = none
   if @trials.size > policy.block_memory() { _ = @trials.remove(0) }
   true
 }
