@@ -27,7 +27,10 @@
 - When every place is taken, a new fault displaces the block with the fewest failures in its
   evidence, if it has more than twice as many. Otherwise it isn't blocked.
 - A trial that's due may wait one more interval for a less familiar kind of request.
-- A block counts one matching outcome for each trial that it has let through, and ignores the rest.
+- A block counts one outcome for each trial that it has let through, which must have exactly that
+  trial's attributes, and ignores the rest.
+- A block waits for its latest `max_outcomes` unreported trials, or as many as it remembers if that's
+  more.
 - A block remembers its last trials and the last outcomes that it was made on, each up to ten times
   the larger of `min_outcomes` and `recovery_trials`. Narrowing uses those, however old they are.
 - What a narrowing leaves without enough evidence, or without room, is let through until it fails

@@ -37,3 +37,43 @@ test "requests whose outcomes are never counted don't keep a recovered scope blo
 
   expect caller.changes is [:blocked(_), :recovered(_)]
 }
+
+fn Caller.start_trial(edit self, text: Str) {
+  @now += @breaker.policy().trial_interval
+  expect @breaker.check(tags(text), @now) is :trial(_)
+}
+
+test "late outcomes of another kind of request don't stand in for a trial's" {
+  (late, real) = each((Outcome.success, Outcome.failure), (Outcome.failure, Outcome.success))
+  other = each("region=eu route=1", "region=eu", "region=eu route=0 beta")
+  var caller = with_eu_blocked()
+  for _ in 0..5 {
+    caller.start_trial("region=eu route=0")
+    caller.report(tags(other), late)
+    caller.report(tags("region=eu route=0"), real)
+  }
+
+  expect caller.breaker.blocks().map(block => block.trials)
+    == if real is :failure { [Tally { outcomes: 5, failures: 5 }] } else { [] }
+}
+
+test "trials that are all different are counted, however many are under way and in any order" {
+  var caller = with_eu_blocked(Policy { trial_interval: 10ms })
+  for id in 0..1000 { caller.start_trial("region=eu id={id}") }
+  for id in [0, 999, 500, 2, 1] {
+    expect caller.blocked() == "region=eu"
+    caller.report(tags("region=eu id={id}"), :success, 2)
+  }
+
+  expect caller.changes is [:blocked(_), :recovered(_)]
+}
+
+test "a block gives up on its oldest trials once too many are unanswered" {
+  (max_outcomes, awaited) = each((20, 200), (300, 300))
+  var caller = with_eu_blocked(Policy { max_outcomes })
+  for id in 0..=awaited { caller.start_trial("region=eu id={id}") }
+  for id in 0..=1 {
+    caller.report(tags("region=eu id={id}"), :success)
+    expect caller.breaker.blocks()[0].trials.outcomes == id
+  }
+}

@@ -31,8 +31,8 @@ pub type Hold {
   grounds: List<Report>,
   // The latest trials, oldest first.
   pub readonly trials: List<Report> = [],
-  // How many trials have been let through and not yet reported.
-  awaited: Int = 0,
+  // The trials that have been let through and not yet reported, oldest first.
+  awaited: List<Attributes> = [],
   picker: Picker,
 }
 
@@ -89,15 +89,16 @@ pub fn Hold.note_refusal(edit self, request: Attributes, now: MonotonicTime) {
 pub fn Hold.start_trial(edit self, request: Attributes, now: MonotonicTime, policy: Policy) {
   @block.next_trial = now + policy.trial_interval
   @last_matched = now
-  @awaited += 1
+  @awaited.push(request)
+  if @awaited.size > policy.max_awaited() { _ = @awaited.remove(0) }
   @picker.note_trial(request, @block.next_trial, policy)
 }
 
-// Takes an outcome as a trial's, if one is awaited, and returns whether it did. Any others are from
-// requests that were sent before the block, and a burst of those mustn't pass for a recovery.
+// Takes an outcome as a trial's, if one with its attributes is awaited, and returns whether it did.
+// Any others are from requests that were sent before the block, and mustn't pass for a recovery.
 pub fn Hold.finish_trial(edit self, report: Report, policy: Policy) -> Bool {
-  if @awaited <= 0 { return false }
-  @awaited -= 1
+  at = @awaited.find(report.attributes) else return false
+  _ = @awaited.remove(at)
   @block.trials = @block.trials.plus(report.outcome)
   @trials.push(report)
   if @trials.size > policy.block_memory() { _ = @trials.remove(0) }

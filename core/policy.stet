@@ -29,3 +29,7 @@ pub data Policy {
 // How many trials a block remembers, and how many of the outcomes that it was made on. That leaves
 // enough to judge several of its parts.
 pub fn Policy.block_memory(self) -> Int { 10 * max(@min_outcomes, @recovery_trials) }
+
+// How many trials a block waits for at once. It's generous, since a block that gave up on each
+// trial before its outcome came could never lift.
+pub fn Policy.max_awaited(self) -> Int { max(@max_outcomes, @block_memory()) }
