@@ -18,8 +18,8 @@
 ## Other rules
 - Names and values are compared exactly, so `EU` isn't `eu`.
 - If several blocks match a request, the verdict names the oldest. Its trial counts for them all.
-- A time that's earlier than one already seen counts as the latest one seen.
-- Only `report` adds or removes blocks, and that includes dropping idle ones.
+- A time that's earlier than one already seen counts as the latest one seen, apart from `sent`.
+- Only a report adds or removes blocks, and that includes dropping idle ones.
 - A search for a new block follows an outcome in a failing combination, and blocks one scope at
   most. The next waits for 100 ms, or for one outcome per 64 tracked combinations if that's sooner.
 - A part that could be blocked by itself is preferred to the whole, until the rest has a quarter of
@@ -28,7 +28,8 @@
   evidence, if it has more than twice as many. Otherwise it isn't blocked.
 - A trial that's due may wait one more interval for a less familiar kind of request.
 - A block counts one outcome for each trial that it has let through, which must have exactly that
-  trial's attributes, and ignores the rest.
+  trial's attributes, and ignores the rest. But a failure that no trial awaits takes the place of
+  the latest success that was counted with the same attributes.
 - A block waits for its latest `max_outcomes` unreported trials, or as many as it remembers if that's
   more.
 - A block remembers its last trials and the last outcomes that it was made on, each up to ten times

@@ -38,6 +38,7 @@ demo/main.stet follows a fault as it spreads and is mended. To watch it, run `st
 | `Breaker.new(policy)` | Makes a breaker. The policy can be left out. |
 | `check(request, now)` | Returns `:allow(tally)` with the recent outcomes that no block explains, or else `:trial(block)` or `:refuse(block)`. A block has its `scope`, the `evidence` for it, its `trials`, `since` and `next_trial`. |
 | `report(request, outcome, now)` | Records a `:success` or a `:failure`, and returns any changes to the blocks. Report every request that you send, trials and timeouts included. It fails with `TooManyAttributes`, and changes nothing, if that one request has more than `max_combinations` combinations (50 attributes, by default). |
+| `report_sent(request, outcome, sent, now)` | The same, where `sent` is the time that you gave to `check`. Prefer it if requests overlap. With `report`, a slow request from before a block can pass for a trial that has the very same attributes, until that trial's own failure comes. |
 | `blocks()`, `tracked_combinations()`, `policy()` | Show the breaker's state. |
 
 The package reads no clock and uses no ports. To share a breaker among tasks, declare `shared port Service = Breaker`, provide it by `with Service = Breaker.new() { … }`, and call `Service.check` and `Service.report`.

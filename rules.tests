@@ -205,9 +205,11 @@ shared port Service = Breaker
 // Returns whether the request was sent.
 fn call(region: Str) -> Bool {
   request = tags(region)
-  if Service.check(request, Clock.monotonic()) is :refuse(_) { return false }
+  sent = Clock.monotonic()
+  if Service.check(request, sent) is :refuse(_) { return false }
   _ = tasks.sleep(50ms)
-  _ = Service.report(request, if region == "eu" { :failure } else { :success }, Clock.monotonic())
+  outcome: Outcome = if region == "eu" { :failure } else { :success }
+  _ = Service.report_sent(request, outcome, sent, Clock.monotonic())
   true
 }
 
@@ -227,6 +229,8 @@ test "tasks that share a breaker get one trial between them" with Service = Brea
 
 test "a rejected report reaches the task that made it, and the breaker carries on"
     with Service = Breaker.new(Policy { max_combinations: 4 }) {
-  expect Service.report(tags("a b c"), :failure, Clock.monotonic()) fails TooManyAttributes { .. }
+  now = Clock.monotonic()
+  expect Service.report(tags("a b c"), :failure, now) fails TooManyAttributes { .. }
+  expect Service.report_sent(tags("a b c"), :failure, now, now) fails TooManyAttributes { .. }
   expect call("us") and Service.tracked_combinations() == 2
 }

@@ -130,10 +130,24 @@ pub fn Breaker.check(edit self, request: Attributes, now: MonotonicTime) -> Verd
 }
 
 // Records how a request went, and returns the changes to the blocks that this led to.
+//
+// If requests overlap, prefer `report_sent`. Here, one that was sent before a block can't be told
+// from a trial that has the very same attributes.
 pub fn Breaker.report(
   edit self,
   request: Attributes,
   outcome: Outcome,
+  now: MonotonicTime,
+) -> ignorable List<Change> fails TooManyAttributes {
+  @report_sent(request, outcome, max(@now, now), now)
+}
+
+// The same as `report`, where `sent` is the time that was given to `check` for this request.
+pub fn Breaker.report_sent(
+  edit self,
+  request: Attributes,
+  outcome: Outcome,
+  sent: MonotonicTime,
   now: MonotonicTime,
 ) -> ignorable List<Change> fails TooManyAttributes {
   // Rejecting it up front gives the same answer whether or not a block matches.
@@ -143,7 +157,7 @@ pub fn Breaker.report(
   var changes = @drop_idle_blocks()
   report = Report { attributes: request, outcome }
   if @is_blocked(request) {
-    changes.append(@finish_trials(report))
+    changes.append(@finish_trials(report, sent))
     return changes
   }
 
@@ -244,13 +258,14 @@ fn Breaker.block(edit self, suspect: Suspect) -> Change {
 }
 
 // Gives an outcome to each block that covers it, and lifts or narrows those that it clears.
-fn Breaker.finish_trials(edit self, report: Report) -> List<Change> {
+fn Breaker.finish_trials(edit self, report: Report, sent: MonotonicTime) -> List<Change> {
   policy = @ledger.policy
   var changes = List<Change>()
 
   // Going backward, a change only moves the blocks that are done, and new ones are never reached.
   for at in reverse 0..@holds.size {
     edit each = @holds[at]
+    if sent <= each.block.since { continue }
     if not (each.covers(report.attributes) and each.finish_trial(report, policy)) { continue }
     if recovery.shows_recovery(each.trials, policy) {
       changes.push(:recovered(@holds.remove(at).block))

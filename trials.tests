@@ -77,3 +77,44 @@ test "a block gives up on its oldest trials once too many are unanswered" {
     expect caller.breaker.blocks()[0].trials.outcomes == id
   }
 }
+
+test "a trial's failure takes the place of a late success that looked the same" {
+  var caller = with_eu_blocked()
+  for _ in 0..8 {
+    caller.start_trial("region=eu route=0")
+    caller.report(tags("region=eu route=0"), :success, 2)
+    caller.report(tags("region=eu route=0"), :failure, 2)
+  }
+
+  expect caller.breaker.blocks().map(block => block.trials) == [Tally { outcomes: 8, failures: 8 }]
+}
+
+test "a late failure of another kind doesn't undo a trial's success" {
+  var caller = with_eu_blocked()
+  for _ in 0..5 {
+    caller.start_trial("region=eu route=0")
+    caller.report(tags("region=eu route=0"), :success)
+    caller.report(tags("region=eu route=1"), :failure)
+  }
+
+  expect caller.changes is [:blocked(_), :recovered(_)]
+}
+
+test "an outcome that says it was sent before the block is never taken for a trial's" {
+  (late, real) = each((Outcome.success, Outcome.failure), (Outcome.failure, Outcome.success))
+  var caller = with_eu_blocked()
+  since = caller.now
+  request = tags("region=eu")
+  for _ in 0..5 { caller.start_trial("region=eu") }
+  for _ in 0..5 {
+    expect caller.breaker.report_sent(request, late, since, caller.now) == []
+  }
+
+  for n in 1..=5 {
+    caller.breaker.report_sent(request, late, since - 1s, caller.now)
+    caller.breaker.report_sent(request, real, since + n * 1s, caller.now)
+  }
+
+  expect caller.breaker.blocks().map(block => block.trials)
+    == if real is :failure { [Tally { outcomes: 5, failures: 5 }] } else { [] }
+}

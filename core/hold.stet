@@ -97,10 +97,23 @@ pub fn Hold.start_trial(edit self, request: Attributes, now: MonotonicTime, poli
 // Takes an outcome as a trial's, if one with its attributes is awaited, and returns whether it did.
 // Any others are from requests that were sent before the block, and mustn't pass for a recovery.
 pub fn Hold.finish_trial(edit self, report: Report, policy: Policy) -> Bool {
-  at = @awaited.find(report.attributes) else return false
+  at = @awaited.find(report.attributes) else {
+    if report.outcome is :failure { @overturn_success(report.attributes) }
+    return false
+  }
+
   _ = @awaited.remove(at)
   @block.trials = @block.trials.plus(report.outcome)
   @trials.push(report)
   if @trials.size > policy.block_memory() { _ = @trials.remove(0) }
   true
+}
+
+// If a trial's attributes get both a success and a failure, either could be from before the block.
+// Believing the failure only delays a recovery, so it takes the success's place.
+fn Hold.overturn_success(edit self, request: Attributes) {
+  success = Report { attributes: request, outcome: :success }
+  at = @trials.find_last_where(trial => trial == success) else return
+  @trials[at] = Report { attributes: request, outcome: :failure }
+  @block.trials = @block.trials.minus(Tally {}.plus(:success)).plus(:failure)
 }
