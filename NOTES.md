@@ -26,7 +26,10 @@
   `min_outcomes`.
 - When every place is taken, a new fault displaces the block with the fewest failures in its
   evidence, if it has more than twice as many. Otherwise it isn't blocked.
-- A trial that's due may wait one more interval for a less familiar kind of request.
+- A trial that's due may wait one more interval for a less familiar kind of request. If no request
+  came during the last trial's wait, this one's starts with the first that does.
+- While a block's latest trial is unanswered, every other trial is drawn by lot from all its traffic,
+  within the same wait.
 - A block counts one outcome for each trial that it has let through, which must have exactly that
   trial's attributes, and ignores the rest. But a failure that no trial awaits takes the place of
   the latest success that was counted with the same attributes.

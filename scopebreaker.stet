@@ -116,7 +116,7 @@ pub fn Breaker.check(edit self, request: Attributes, now: MonotonicTime) -> Verd
   oldest = @holds.find_where(each => each.covers(request)) else return :allow(@ledger.total())
   time = @now
   policy = @ledger.policy
-  is_trial = @holds.all(each => not each.covers(request) or each.wants_trial(request, time))
+  is_trial = @holds.all(each => not each.covers(request) or each.wants_trial(request, time, policy))
   for edit each in @holds {
     if not each.covers(request) { continue }
     if is_trial {

@@ -11,13 +11,25 @@ fn with_eu_blocked(policy: Policy = Policy {}) -> Caller {
 }
 
 // The kinds of request whose outcome the breaker never learns.
-type Silent = oversized | stream
+type Silent = oversized | stream | never_repeated
 
-fn Silent.request(self) -> Attributes {
+fn Silent.request(self, id: Int) -> Attributes {
   match self {
     :oversized => tags("region=eu " + List.filled_by(55, at => "flag={at}").join(" "))
     :stream => tags("region=eu route=stream")
+    :never_repeated => tags("region=eu route=stream/{id}")
   }
+}
+
+fn Caller.send_silent(edit self, silent: Silent, id: Int) {
+  request = silent.request(id)
+  if @breaker.check(request, @now) is not :refuse(_) and silent is :oversized {
+    expect @report(request, :success) fails TooManyAttributes { .. }
+  }
+}
+
+fn Caller.send(edit self, text: Str, outcome: Outcome) {
+  if @breaker.check(tags(text), @now) is not :refuse(_) { @report(tags(text), outcome) }
 }
 
 test "requests whose outcomes are never counted don't keep a recovered scope blocked" {
@@ -26,16 +38,39 @@ test "requests whose outcomes are never counted don't keep a recovered scope blo
   var caller = with_eu_blocked()
   for n in 1..=20s / 10ms {
     caller.now += 10ms
-    request = if n % 50 == place { silent.request() } else { tags("region=eu route=page") }
-    if caller.breaker.check(request, caller.now) is :refuse(_) { continue }
-    if n % 50 != place {
-      caller.report(request, :success)
-    } else if silent is :oversized {
-      expect caller.report(request, :success) fails TooManyAttributes { .. }
+    if n % 50 == place {
+      caller.send_silent(silent, n)
+    } else {
+      caller.send("region=eu route=page", :success)
     }
   }
 
   expect caller.changes is [:blocked(_), :recovered(_)]
+}
+
+test "a scope recovers though each of its bursts begins with requests that are never counted" {
+  silent = each(Silent.all)
+  leading = each(1, 5)
+  var caller = with_eu_blocked()
+  for burst in 0..14 {
+    if caller.blocked() == "" { break }
+    caller.now += 10s
+    for n in 0..leading { caller.send_silent(silent, 100 * burst + n) }
+    for _ in 0..50 { caller.send("region=eu route=page", :success) }
+  }
+
+  expect caller.changes is [:blocked(_), :recovered(_)]
+}
+
+test "a part recovers though each burst begins with a part that still fails" {
+  var caller = with_eu_blocked()
+  for _ in 0..10 {
+    caller.now += 10s
+    for _ in 0..50 { caller.send("region=eu route=0", :failure) }
+    caller.send("region=eu route=1", :success)
+  }
+
+  expect caller.breaker.check(tags("region=eu route=1"), caller.now) is :allow(_)
 }
 
 fn Caller.start_trial(edit self, text: Str) {

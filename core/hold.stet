@@ -48,7 +48,7 @@ pub fn Hold.new(
     block: Block { scope, evidence, since: now, trials: Tally {}, next_trial },
     last_matched: now,
     grounds: reports.last_items(policy.block_memory()),
-    picker: Picker.new(next_trial, policy),
+    picker: Picker.new(),
   }
 }
 
@@ -77,21 +77,22 @@ pub fn Hold.is_idle(self, now: MonotonicTime, policy: Policy) -> Bool {
   now - @last_matched >= policy.idle_timeout
 }
 
-pub fn Hold.wants_trial(self, request: Attributes, now: MonotonicTime) -> Bool {
-  now >= @block.next_trial and @picker.wants(request, now)
+pub fn Hold.wants_trial(self, request: Attributes, now: MonotonicTime, policy: Policy) -> Bool {
+  if now < @block.next_trial { return false }
+  @picker.has_waited(@block.next_trial, now, policy) or @picker.prefers(request, @awaited)
 }
 
 pub fn Hold.note_refusal(edit self, request: Attributes, now: MonotonicTime) {
   @last_matched = now
-  @picker.note_refusal(request)
+  @picker.note_refusal(request, @block.next_trial, now)
 }
 
 pub fn Hold.start_trial(edit self, request: Attributes, now: MonotonicTime, policy: Policy) {
+  @picker.note_trial(request, @awaited, @block.next_trial, now, policy)
   @block.next_trial = now + policy.trial_interval
   @last_matched = now
   @awaited.push(request)
   if @awaited.size > policy.max_awaited() { _ = @awaited.remove(0) }
-  @picker.note_trial(request, @block.next_trial, policy)
 }
 
 // Takes an outcome as a trial's, if one with its attributes is awaited, and returns whether it did.

@@ -3,6 +3,9 @@
 // If the first request to come were always the trial, a busy part of the scope would get them all,
 // and a quiet one could never show that it works. So a trial that's due waits, for one more
 // interval at most, for a request as unlike the last trials as any that was refused.
+//
+// Requests that never repeat are always the least familiar, and if they're never reported either,
+// the block would learn nothing. So while trials go unanswered, every other one is drawn by lot.
 
 import ./attributes { Attributes }
 import ./policy { Policy }
@@ -12,35 +15,77 @@ must only panic explicitly
 // How many of the latest trials the next one should differ from.
 const trials_to_differ_from = 16
 
+// A step near the golden ratio spreads the lots evenly, with no need for random numbers.
+const lot_step = 61
+
+type Lot = Int where 0 <= it < 100
+
 pub type Picker {
   // The latest trials, oldest first. They count whether or not they were reported, or a kind that
   // never is would stay unfamiliar, and take every trial.
   tried: List<Attributes> = [],
   // The lowest familiarity of any request that has been refused since the last trial.
   least_familiar: F64? = none,
-  // From this time on, any request will do.
-  waits_until: MonotonicTime,
+  // How many of those came before the trial was due, and how many after.
+  early: Int = 0,
+  passed_over: Int = 0,
+  // A trial that's drawn by lot passes over this many requests for every hundred early ones.
+  lot: Lot = lot_step,
+  was_drawn: Bool = false,
+  // When the first request was passed over.
+  waiting_since: MonotonicTime? = none,
+  // Whether the last trial had been due for a whole interval before any request came.
+  follows_lull: Bool = false,
 }
 
-pub fn Picker.new(due: MonotonicTime, policy: Policy) -> Picker {
-  Picker { waits_until: due + policy.trial_interval }
+pub fn Picker.new() -> Picker { Picker {} }
+
+// Whether any request will do by now. If traffic comes in bursts, the wait would run out between
+// them, and the first request of each would get every trial. So after a lull, it starts with one.
+pub fn Picker.has_waited(self, due: MonotonicTime, now: MonotonicTime, policy: Policy) -> Bool {
+  start = if @follows_lull { @waiting_since else now } else { due }
+  now >= start + policy.trial_interval
 }
 
-pub fn Picker.wants(self, request: Attributes, now: MonotonicTime) -> Bool {
-  now >= @waits_until or @is_unfamiliar(request)
+// `awaited` has the trials that are still unanswered, oldest first.
+pub fn Picker.prefers(self, request: Attributes, awaited: [Attributes]) -> Bool {
+  if @draws_lot(awaited) { @has_lot_come_up() } else { @is_unfamiliar(request) }
 }
 
-pub fn Picker.note_refusal(edit self, request: Attributes) {
+pub fn Picker.note_refusal(edit self, request: Attributes, due: MonotonicTime, now: MonotonicTime) {
   familiarity = @familiarity(request)
   @least_familiar = min(familiarity, @least_familiar else familiarity)
+  if now < due {
+    @early += 1
+  } else {
+    @passed_over += 1
+    if @waiting_since is none { @waiting_since = now }
+  }
 }
 
-pub fn Picker.note_trial(edit self, request: Attributes, next_due: MonotonicTime, policy: Policy) {
-  @waits_until = next_due + policy.trial_interval
+pub fn Picker.note_trial(
+  edit self,
+  request: Attributes,
+  awaited: [Attributes],
+  due: MonotonicTime,
+  now: MonotonicTime,
+  policy: Policy,
+) {
+  @was_drawn = @draws_lot(awaited)
+  if @was_drawn { @lot = (@lot + lot_step) % 100 }
+  @follows_lull = (@waiting_since else now) >= due + policy.trial_interval
+  @waiting_since = none
+  (@early, @passed_over) = (0, 0)
   @least_familiar = none
   @tried.push(request)
   if @tried.size > trials_to_differ_from { _ = @tried.remove(0) }
 }
+
+fn Picker.draws_lot(self, awaited: [Attributes]) -> Bool {
+  not @was_drawn and not awaited.is_empty() and awaited.last() == @tried.last()
+}
+
+fn Picker.has_lot_come_up(self) -> Bool { 100 * i128(@passed_over) >= i128(@lot) * i128(@early) }
 
 fn Picker.is_unfamiliar(self, request: Attributes) -> Bool {
   least = @least_familiar else return true
