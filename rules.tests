@@ -176,27 +176,76 @@ test "the rules hold through long runs with faults that come and go" {
   follow(steps, each(false, true))
 }
 
+// The percentage of requests that fail outside a fault and inside one, and that are never reported,
+// and the longest that a success and a failure take.
+table Weather | stray: Int | broken: Int | lost: Int | success_ms: Int | failure_ms: Int {
+  calm        | 0          | 100         | 0         | 0               | 0
+  noisy       | 2          | 90          | 2         | 3000            | 3000
+  timeouts    | 2          | 100         | 2         | 200             | 5000
+}
+
+data Pending { request: Attributes, outcome: Outcome, ends: MonotonicTime }
+
+// 25 requests a second, to a service whose faults move.
+data Traffic {
+  caller: Caller,
+  weather: Weather,
+  luck: random.Rng,
+  pending: List<Pending> = [],
+  trials: List<(Attributes, MonotonicTime)> = [],
+}
+
+// Returns whether the request was allowed, other than as a trial.
+fn Traffic.send(edit self, request: Attributes, is_broken: Bool) -> Bool {
+  @caller.now += 40ms
+  now = @caller.now
+  verdict = @caller.breaker.check(request, now)
+  if verdict is :trial(block) {
+    // This includes the trials of the blocks that it replaced.
+    @trials.retain(trial => now - trial.1 < 1s)
+    expect not @trials.any(trial => matches(block.scope, trial.0.pairs))
+    @trials.push((request, now))
+  }
+
+  if verdict is not :refuse(_) and @luck.below(100) >= @weather.lost {
+    is_failure = @luck.below(100) < if is_broken { @weather.broken } else { @weather.stray }
+    longest = if is_failure { @weather.failure_ms } else { @weather.success_ms }
+    ends = now + @luck.below(longest + 1) * 1ms
+    @pending.push(Pending { request, outcome: if is_failure { :failure } else { :success }, ends })
+  }
+
+  for call in @pending {
+    if call.ends <= now { @caller.report(call.request, call.outcome) }
+  }
+
+  @pending.retain(call => call.ends > now)
+  verdict is :allow(_)
+}
+
 test "whatever failed before, the blocks settle on exactly what fails now" {
   set_time_limit(120s)
 
   // In 30 s, each of the 18 kinds of request has about twice the minimum number of outcomes.
-  var rng = random.new(each(0..25)), caller = Caller.new(Policy { window: 30s })
+  seed = each(0..25)
+  caller = Caller.new(Policy { window: 30s })
+  var traffic = Traffic { caller, weather: each(Weather.all), luck: random.new(100 + seed) }
+  var rng = random.new(seed), earlier = List<Attributes>()
   for phase in 0..4 {
     faults = List.filled_by(
       if phase == 3 { 0 } else { 1 + rng.below(2) },
       _ => Attributes.of(random_fault(edit rng)),
     )
-    for n in 0..6000 {
-      caller.now += 40ms
+    for n in 0..240s / 40ms {
       pairs = random_kind(edit rng).pairs()
       is_broken = faults.any(fault => matches(fault, pairs))
-      request = Attributes.of(pairs)
-      verdict = caller.breaker.check(request, caller.now)
-      if n >= 5800 { expect (verdict is :allow(_)) != is_broken }
-      if verdict is not :refuse(_) {
-        caller.report(request, if is_broken { :failure } else { :success })
-      }
+      is_allowed = traffic.send(Attributes.of(pairs), is_broken)
+      if n * 40ms >= 90s { expect is_allowed != is_broken }
+
+      // Even while the blocks move, they keep off what worked before and works now.
+      if not is_broken and not earlier.any(fault => matches(fault, pairs)) { expect is_allowed }
     }
+
+    earlier = faults
   }
 }
 
