@@ -37,5 +37,7 @@
   more.
 - A block remembers its last trials and the last outcomes that it was made on, each up to ten times
   the larger of `min_outcomes` and `recovery_trials`. Narrowing uses those, however old they are.
+- A block's evidence leaves out what the blocks inside it explained, even those that a narrowing
+  chose and then widened in the same report.
 - What a narrowing leaves without enough evidence, or without room, is let through until it fails
   again. The successful trials that led to it count as new outcomes in the window.

@@ -3,6 +3,7 @@ import random
 import tasks
 
 import ./helpers { Caller, tags }
+import ./model { Model, Sent }
 import ./scopebreaker { Attributes, Block, Breaker, Outcome, Policy, Tally, TooManyAttributes }
 
 type Value = Int where 0 <= it <= 2
@@ -19,9 +20,14 @@ fn matches(scope: Attributes, pairs: [(Text, Text)]) -> Bool {
   scope.pairs.all(pair => pairs.has(pair))
 }
 
-// `send` asks first and waits a second between requests, while `report` does neither.
-type Step = send(Kind, Outcome, Burst) | report(Kind, Outcome, Burst) | wait(Burst)
-data Sent { pairs: List<(Text, Text)>, outcome: Outcome, at: MonotonicTime }
+type Step =
+  // Asks once a second, and reports each request that isn't refused.
+  | send(Kind, Outcome, Burst)
+  // Asks once a second, and leaves the outcomes for later.
+  | ask(Kind, Burst)
+  // Reports without asking or waiting.
+  | report(Kind, Outcome, Burst)
+  | wait(Burst)
 
 const small = Policy {
   min_outcomes: 3,
@@ -36,6 +42,7 @@ data Witness {
   policy: Policy,
   breaker: Breaker,
   mirror: Breaker,
+  model: Model,
   now: MonotonicTime,
   all: List<Sent> = [],
   // The outcomes that no block has explained.
@@ -46,6 +53,8 @@ fn Witness.may_send(edit self, pairs: [(Text, Text)]) -> Bool {
   matching = @breaker.blocks().filter(block => matches(block.scope, pairs))
   verdict = @breaker.check(Attributes.of(pairs), @now)
   expect @mirror.check(Attributes.of(pairs.reversed()), @now) == verdict
+  @model.check(pairs, verdict, @now)
+  expect @breaker.blocks() == @model.blocks()
   match verdict {
     :allow(_) => expect matching.is_empty()
     :refuse(block) => expect matching.first() == block
@@ -60,6 +69,8 @@ fn Witness.report(edit self, pairs: [(Text, Text)], outcome: Outcome) {
   changes = @breaker.report(Attributes.of(pairs), outcome, @now)
   expect @mirror.report(Attributes.of(pairs.reversed()), outcome, @now) == changes
   @all.push(Sent { pairs, outcome, at: @now })
+  @model.report(Sent { pairs, outcome, at: @now }, changes)
+  expect @breaker.blocks() == @model.blocks()
 
   // The changes tell the whole story of the blocks.
   var scopes = before.map(block => block.scope)
@@ -133,6 +144,7 @@ fn follow(steps: [Step], is_cramped: Bool) {
     policy,
     breaker: Breaker.new(policy),
     mirror: Breaker.new(policy),
+    model: Model.new(policy),
     now: Clock.monotonic(),
   }
 
@@ -141,6 +153,10 @@ fn follow(steps: [Step], is_cramped: Bool) {
       :send(kind, outcome, times) => for _ in 0..times {
         witness.now += 1s
         if witness.may_send(kind.pairs()) { witness.report(kind.pairs(), outcome) }
+      }
+      :ask(kind, times) => for _ in 0..times {
+        witness.now += 1s
+        _ = witness.may_send(kind.pairs())
       }
       :report(kind, outcome, times) => for _ in 0..times { witness.report(kind.pairs(), outcome) }
       :wait(tens) => witness.now += tens * 10s
@@ -163,13 +179,33 @@ fn random_fault(edit rng: random.Rng) -> List<(Text, Text)> {
 
 // Generated lists are too short to reach many narrowings.
 test "the rules hold through long runs with faults that come and go" {
-  var rng = random.new(each(0..10)), steps = List<Step>()
+  // With 286, a narrowing widens one of the scopes that it has just chosen.
+  var rng = random.new(each(0, 1, 2, 3, 4, 5, 6, 7, 8, 9, 286)), steps = List<Step>()
   for _ in 0..12 {
     fault = Attributes.of(random_fault(edit rng))
     for _ in 0..100 {
       kind = random_kind(edit rng)
       is_failure = matches(fault, kind.pairs()) != (rng.below(10) == 0)
       steps.push(:send(kind, if is_failure { :failure } else { :success }, 1))
+    }
+  }
+
+  follow(steps, each(false, true))
+}
+
+test "the rules hold through long runs whose outcomes are late, lost or never asked for" {
+  var rng = random.new(each(0..10)), steps = List<Step>(), late = List<Step>()
+  for _ in 0..12 {
+    fault = Attributes.of(random_fault(edit rng))
+    for _ in 0..100 {
+      kind = random_kind(edit rng)
+      is_failure = matches(fault, kind.pairs()) != (rng.below(10) == 0)
+      if rng.below(10) > 0 { steps.push(:ask(kind, 1)) }
+      if rng.below(10) > 0 {
+        late.push(:report(kind, if is_failure { :failure } else { :success }, 1))
+      }
+
+      if late.size > 3 { steps.push(late.remove(rng.below(late.size))) }
     }
   }
 

@@ -1,0 +1,217 @@
+// A plain account of which outcomes a breaker should be holding, written from NOTES.md. It's told
+// which scopes were chosen, and works out every count, and when a block has to lift or narrow.
+import ./scopebreaker { Block, Change, Outcome, Policy, Tally, Verdict }
+
+type Pairs = List<(Text, Text)>
+
+pub data Sent { pairs: List<(Text, Text)>, outcome: Outcome, at: MonotonicTime }
+
+data Held {
+  block: Block,
+  grounds: List<Sent>,
+  trials: List<Sent> = [],
+  awaited: List<Pairs> = [],
+  last_matched: MonotonicTime,
+}
+
+pub type Model { policy: Policy, window: List<Sent> = [], held: List<Held> = [] }
+
+pub fn Model.new(policy: Policy) -> Model { Model { policy } }
+
+pub fn Model.blocks(self) -> List<Block> { @held.map(held => held.block) }
+
+pub fn Model.check(edit self, pairs: [(Text, Text)], verdict: Verdict, now: MonotonicTime) {
+  @window.retain(sent => now - sent.at < @policy.window)
+  if verdict is :allow(tally) { expect tally == count(@window) }
+
+  interval = @policy.trial_interval
+  for edit held in @held {
+    if not held.matches(pairs) { continue }
+    held.last_matched = now
+    if verdict is not :trial(_) { continue }
+    expect now >= held.block.next_trial
+    held.block.next_trial = now + interval
+    held.awaited.push(copy pairs)
+  }
+}
+
+pub fn Model.report(edit self, sent: Sent, changes: [Change]) {
+  @window.retain(earlier => sent.at - earlier.at < @policy.window)
+  @held.retain(held => sent.at - held.last_matched < @policy.idle_timeout)
+  if @is_blocked(sent) {
+    for at in reverse 0..@held.size { @finish_trial(at, sent, changes) }
+    return
+  }
+
+  @window = @newest_that_fit(@window + [sent])
+  for change in changes {
+    if change is :displaced(block) { @held.retain(held => held.block != block) }
+    if change is :blocked(block) | :widened(block, _) { @block(block, sent.at) }
+  }
+}
+
+fn Model.block(edit self, block: Block, now: MonotonicTime) {
+  scope = block.scope.pairs
+  inside = @window.filter(sent => covers(scope, sent.pairs))
+  @window.retain(sent => not covers(scope, sent.pairs))
+
+  inner = @held.filter(held => covers(scope, held.block.scope.pairs))
+  @held.retain(held => not covers(scope, held.block.scope.pairs))
+  var inherited = List<Sent>()
+  for at, held in inner {
+    history = held.grounds + held.trials
+    inherited += history.filter(sent => inner.find_where(one => one.matches(sent.pairs)) == at)
+  }
+
+  share = if inner.is_empty() { @memory() } else { @memory() / 2 }
+  @hold(block, inside, inherited.last_items(share) + inside.last_items(share), now)
+}
+
+fn Model.hold(edit self, chosen: Block, evidence: [Sent], grounds: [Sent], now: MonotonicTime) {
+  block = Block {
+    scope: chosen.scope,
+    evidence: count(evidence),
+    since: now,
+    trials: Tally {},
+    next_trial: now + @policy.trial_interval,
+  }
+
+  expect chosen == block
+  @held.push(Held { block, grounds, last_matched: now })
+}
+
+fn Model.finish_trial(edit self, at: Int, sent: Sent, changes: [Change]) {
+  memory = @memory()
+  edit held = @held[at]
+  place = held.awaited.find(sent.pairs) else {
+    twin = held.trials.find_last_where(one => one.pairs == sent.pairs and one.outcome is :success)
+    if sent.outcome is :failure and twin is some(found) {
+      held.trials[found] = sent
+      held.block.trials.failures += 1
+    }
+
+    return
+  }
+
+  _ = held.awaited.remove(place)
+  held.trials = (held.trials + [sent]).last_items(memory)
+  held.block.trials.outcomes += 1
+  if sent.outcome is :failure { held.block.trials.failures += 1 }
+
+  working = @working_parts(@held[at].trials, sent)
+  if working.is_empty() { return }
+  wide = @held.remove(at)
+  if working.has(:having([])) {
+    expect changes.has(:recovered(wide.block))
+    return
+  }
+
+  found = changes.first_where(change => change is :narrowed(block, _) and block == wide.block)
+  some(:narrowed(_, narrower)) = found else panic("{wide.block} should have been narrowed")
+  @narrow(wide, working, narrower, sent.at)
+}
+
+fn Model.narrow(edit self, wide: Held, working: [Part], narrower: [Block], now: MonotonicTime) {
+  history = wide.grounds + wide.trials
+  spared = history.filter(sent => is_in_any(working, sent))
+  var left =
+    @newest_that_fit(history.filter(sent => not spared.has(sent) and not @is_blocked(sent)))
+  for at, block in narrower {
+    scope = block.scope.pairs
+    expect not spared.any(sent => covers(scope, sent.pairs))
+    if @swallowed(left, narrower[at..]) is some(inner) {
+      left.retain(sent => not covers(inner, sent.pairs))
+    }
+
+    inside = left.filter(sent => covers(scope, sent.pairs))
+    left.retain(sent => not covers(scope, sent.pairs))
+    @hold(block, inside, inside.last_items(@memory()), now)
+  }
+
+  passed = wide.trials.filter(sent => sent.outcome is :success and is_in_any(working, sent))
+  for sent in passed.last_items(@policy.recovery_trials) {
+    if not @is_blocked(sent) {
+      @window = @newest_that_fit(@window + [Sent { ..sent, at: now }])
+    }
+  }
+}
+
+// A narrowing may choose a scope and then widen it, and its change only shows the wider one.
+// Returns such a scope, if that accounts for what the first of these blocks left out of its
+// evidence.
+fn Model.swallowed(self, left: [Sent], blocks: [Block]) -> Pairs? {
+  inside = left.filter(sent => covers(blocks[0].scope.pairs, sent.pairs))
+  if count(inside) == blocks[0].evidence { return none }
+  scopes = inside.flat_map(sent => @combinations(sent.pairs) + [sent.pairs])
+  scopes.first_where(inner => {
+    own = count(left.filter(sent => covers(inner, sent.pairs)))
+    own.outcomes >= @policy.min_outcomes
+      and 100 * own.failures >= @policy.failure_percent * own.outcomes
+      and blocks.any(block => covers(block.scope.pairs, inner))
+      and count(inside.filter(sent => not covers(inner, sent.pairs))) == blocks[0].evidence
+  })
+}
+
+type Part = having(Pairs) | lacking(Text)
+
+fn is_in_any(parts: [Part], sent: Sent) -> Bool {
+  parts.any(part => match part {
+    :having(pairs) => covers(pairs, sent.pairs)
+    :lacking(name) => not sent.pairs.any(pair => pair.0 == name)
+  })
+}
+
+fn Model.working_parts(self, trials: [Sent], latest: Sent) -> List<Part> {
+  needed = @policy.recovery_trials
+  var parts = @combinations(latest.pairs).map(pairs => Part.having(pairs))
+  failures = trials.filter(sent => sent.outcome is :failure)
+  if failures.size >= needed {
+    recent = failures.last_items(needed)
+    for pair in recent[0].pairs {
+      if recent.all(sent => sent.pairs.has(pair)) { parts.push(:lacking(pair.0)) }
+    }
+  }
+
+  parts.filter(part => {
+    inside = trials.filter(sent => is_in_any([part], sent))
+    is_in_any([part], latest) and count(inside.last_items(needed)) == Tally { outcomes: needed }
+  })
+}
+
+fn Model.newest_that_fit(self, outcomes: [Sent]) -> List<Sent> {
+  var seen = Set<Pairs>()
+  for at, sent in reverse outcomes {
+    seen.extend(@combinations(sent.pairs))
+    if seen.size > @policy.max_combinations { return outcomes[at + 1..] }
+  }
+
+  outcomes
+}
+
+fn Model.combinations(self, pairs: [(Text, Text)]) -> List<Pairs> {
+  var all = List<Pairs>()
+  for mask in 0..(1 << pairs.size) {
+    var chosen: Pairs = []
+    for at, pair in pairs {
+      if ((mask >> at) & 1) == 1 { chosen.push(pair) }
+    }
+
+    if chosen.size <= @policy.max_width { all.push(chosen) }
+  }
+
+  all
+}
+
+fn Model.memory(self) -> Int { 10 * max(@policy.min_outcomes, @policy.recovery_trials) }
+
+fn Model.is_blocked(self, sent: Sent) -> Bool { @held.any(held => held.matches(sent.pairs)) }
+
+fn Held.matches(self, pairs: [(Text, Text)]) -> Bool { covers(@block.scope.pairs, pairs) }
+
+fn covers(scope: [(Text, Text)], pairs: [(Text, Text)]) -> Bool {
+  scope.all(pair => pairs.has(pair))
+}
+
+fn count(outcomes: [Sent]) -> Tally {
+  Tally { outcomes: outcomes.size, failures: outcomes.count(sent => sent.outcome is :failure) }
+}
