@@ -73,6 +73,22 @@ pub port type Breaker {
   claim every each in @holds { is_justified(each.block.evidence, @ledger.policy) }
   claim @holds.size <= @ledger.policy.max_blocks
   claim every pub method { @policy() == (old self).policy() }
+  // Nothing brings a trial forward. A block's next trial is never more than an interval away, and
+  // each call either leaves that time alone or sets it a whole interval away, as for a new block.
+  claim every each in @holds {
+    each.block.next_trial <= @now + @ledger.policy.trial_interval
+  }
+  claim every method {
+    @now >= old @now and keeps_spacing(old @holds, @holds, @now + @ledger.policy.trial_interval)
+  }
+
+spec fn keeps_spacing(before: [Hold], after: [Hold], put_off: MonotonicTime) -> Bool {
+  every each in after {
+    each.block.next_trial == put_off or any was in before {
+      was.block.scope == each.block.scope and was.block.next_trial == each.block.next_trial
+    }
+  }
+}
 
 spec fn is_justified(evidence: Tally, policy: Policy) -> Bool {
   evidence.outcomes >= policy.min_outcomes
