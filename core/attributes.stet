@@ -8,6 +8,7 @@ pub type Attribute = (Text, Text)
 
 // The pairs are sorted and have no repeats, so nothing that follows can see the caller's order.
 pub type Attributes { pub readonly pairs: List<Attribute> }
+  claim @pairs.strictly_sorted((x, y) => x < y)
 
 pub Attributes is Equal
 pub Attributes is Ordered
@@ -23,7 +24,6 @@ pub Attributes is Shown {
 pub fn Attributes.of(pairs: [Attribute]) -> Attributes {
   claim every pair in pairs { result.pairs.has(pair) }
   claim every pair in result.pairs { pairs.has(pair) }
-  claim result.pairs.strictly_sorted((x, y) => x < y)
 
   var sorted = pairs.sorted()
   sorted.dedup()
@@ -39,22 +39,101 @@ pub fn Attributes.covers(self, other: Attributes) -> Bool {
 
 // Returns the narrowest scope that covers both.
 pub fn Attributes.shared_with(self, other: Attributes) -> Attributes {
+  claim result.covers(self) and result.covers(other)
+  claim every wider: Attributes {
+    if wider.covers(self) and wider.covers(other) { wider.covers(result) }
+  }
+
   Attributes { pairs: @pairs.filter(pair => other.pairs.has(pair)) }
 }
 
 // Returns each way to choose up to `max_width` of the attributes, starting with the empty one.
 // Returns none, without building them all, if there are more than `limit`.
 pub fn Attributes.combinations(self, max_width: Size, limit: Size) -> List<Attributes>? {
+  claim if result is some(found) {
+    every scope: Attributes {
+      found.count_of(scope) == Int(is_choice(scope, @pairs, max_width))
+    }
+  }
+
   var found: List<Attributes> = [Attributes { pairs: [] }]
-  for pair in @pairs {
+  for done, pair in @pairs {
+    invariant every scope: Attributes {
+      found.count_of(scope) == Int(is_choice(scope, @pairs[..done], max_width))
+    }
+
+    spec before = found
+    prove every scope in before { is_choice(scope, @pairs[..done], max_width) } by {
+      count_of_positive(before, scope)
+    }
+
     for at in 0..found.size {
+      invariant before.is_prefix_of(found)
+      invariant every scope: Attributes {
+        found.count_of(scope)
+          == before.count_of(scope)
+            + if ends_with(scope, pair, max_width) {
+              before[..at].count_of(shortened(scope))
+            } else {
+              0
+            }
+      }
+
       if found[at].pairs.size >= max_width { continue }
       if found.size >= limit { return none }
-      found.push(Attributes { pairs: found[at].pairs + [pair] })
+      longer = Attributes { pairs: found[at].pairs + [pair] }
+      prove every scope: Attributes {
+        identical(scope, longer)
+          == (ends_with(scope, pair, max_width) and identical(shortened(scope), before[at]))
+      }
+
+      found.push(longer)
+    }
+
+    prove every scope: Attributes {
+      found.count_of(scope) == Int(is_choice(scope, @pairs[..done + 1], max_width))
+    } by {
+      one_more_pair(scope, self, done, max_width)
     }
   }
 
   if found.size <= limit { found } else { none }
+}
+
+spec fn is_choice(scope: Attributes, pairs: [Attribute], max_width: Int) -> Bool {
+  scope.pairs.size <= max_width and every pair in scope.pairs { pairs.has(pair) }
+}
+
+spec fn ends_with(scope: Attributes, pair: Attribute, max_width: Int) -> Bool {
+  0 < scope.pairs.size <= max_width and scope.pairs[scope.pairs.size - 1] == pair
+}
+
+spec fn shortened(scope: Attributes) -> Attributes {
+  Attributes { pairs: scope.pairs[..max(scope.pairs.size - 1, 0)] }
+}
+
+// Both are sorted, so a choice either leaves out the newest pair or ends with it.
+proof fn one_more_pair(scope: Attributes, all: Attributes, at: Int, max_width: Int) {
+  require 0 <= at < all.pairs.size
+
+  claim Int(is_choice(scope, all.pairs[..at + 1], max_width))
+    == Int(is_choice(scope, all.pairs[..at], max_width)) + Int(
+      ends_with(scope, all.pairs[at], max_width)
+        and is_choice(shortened(scope), all.pairs[..at], max_width)
+    )
+
+  prove not all.pairs[..at].has(all.pairs[at])
+
+  if is_choice(scope, all.pairs[..at + 1], max_width) {
+    prove every pair in scope.pairs { not (all.pairs[at] < pair) }
+    prove every i in 0..scope.pairs.size - 1 { scope.pairs[i] != all.pairs[at] }
+    prove is_choice(shortened(scope), all.pairs[..at], max_width)
+    prove ends_with(scope, all.pairs[at], max_width) != is_choice(scope, all.pairs[..at], max_width)
+  } else {
+    prove not is_choice(scope, all.pairs[..at], max_width)
+    prove not (ends_with(scope, all.pairs[at], max_width)
+      and is_choice(shortened(scope), all.pairs[..at], max_width))
+  }
 }
 
 // Every call takes its attributes in this form, so their order and repeats can't affect a decision.

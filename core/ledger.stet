@@ -30,24 +30,93 @@ pub type Ledger {
 }
   claim @tallies.size <= @policy.max_combinations
   claim @entries.size <= @policy.max_outcomes
+  // Every combination that's narrow enough has the true count of its outcomes, and no other is
+  // kept.
+  claim every scope: Attributes {
+    if scope.pairs.size <= @policy.max_width {
+      is_count_in(tally_at(@tallies, scope), reports_of(@entries), scope)
+    } else {
+      not @tallies.has(scope)
+    }
+  }
 
-pub fn Ledger.new(policy: Policy) -> Ledger { Ledger { policy, tallies: Map(), entries: Deque() } }
+pub spec fn is_count_in(tally: Tally, reports: [Report], scope: Attributes) -> Bool {
+  tally.outcomes == outcomes_in(reports, scope) and tally.failures == failures_in(reports, scope)
+}
+
+pub spec fn outcomes_in(reports: [Report], scope: Attributes) -> Int {
+  reports.count(report => scope.covers(report.attributes))
+}
+
+pub spec fn failures_in(reports: [Report], scope: Attributes) -> Int {
+  reports.count(report => scope.covers(report.attributes) and report.outcome is :failure)
+}
+
+// Whether each of `part` can be paired with its own one of `whole`.
+pub spec fn is_drawn_from(part: [Report], whole: [Report]) -> Bool {
+  every report: Report { part.count_of(report) <= whole.count_of(report) }
+}
+
+// The outcomes that are kept, oldest first.
+pub spec fn Ledger.reports(self) -> [Report] { reports_of(@entries) }
+
+spec fn reports_of(entries: Deque<Entry>) -> [Report] { entries.items().map(entry => entry.report) }
+
+spec fn tally_at(tallies: Map<Attributes, Tally>, scope: Attributes) -> Tally {
+  tallies.get(scope) else Tally {}
+}
+
+// Whether `more` is `fewer` with an outcome counted this many more times.
+spec fn differs_by(more: Tally, fewer: Tally, outcome: Outcome, times: Int) -> Bool {
+  more.outcomes == fewer.outcomes + times
+    and more.failures == fewer.failures + if outcome is :failure { times } else { 0 }
+}
+
+pub fn Ledger.new(policy: Policy) -> Ledger {
+  claim result.reports().size == 0 and result.policy == policy
+
+  Ledger { policy, tallies: Map(), entries: Deque() }
+}
 
 // The tally of every outcome that's kept.
-pub fn Ledger.total(self) -> Tally { @tallies.get(Attributes.of([])) else Tally {} }
+pub fn Ledger.total(self) -> Tally {
+  claim result.outcomes == @reports().size
+  claim result.failures == @reports().count(report => report.outcome is :failure)
+
+  @tallies.get(Attributes.of([])) else Tally {}
+}
 
 // Counts an outcome, and returns whether any of its combinations is now failing.
 pub fn Ledger.add(edit self, take report: Report, now: MonotonicTime) -> ignorable Bool
     fails TooManyAttributes {
+  claim is_drawn_from(@reports(), (old self).reports() + [report])
+
   combinations = combinations_of(report.attributes, @policy)
-  if @entries.size >= @policy.max_outcomes { @forget_oldest() }
+  if @entries.size >= @policy.max_outcomes { forget_oldest(edit @entries, edit @tallies, @policy) }
 
   var is_failing = false
-  for combination in combinations {
+  for at, combination in combinations {
+    invariant is_drawn_from(reports_of(@entries), reports_of(old @entries))
+    invariant is_partly_counted(
+      @tallies,
+      reports_of(@entries),
+      report.outcome,
+      combinations[..at],
+      @policy,
+    )
+
     while @tallies.size >= @policy.max_combinations and not @tallies.has(combination) {
       decreases @entries.size
+      invariant is_drawn_from(reports_of(@entries), reports_of(old @entries))
+      invariant is_partly_counted(
+        @tallies,
+        reports_of(@entries),
+        report.outcome,
+        combinations[..at],
+        @policy,
+      )
 
-      @forget_oldest()
+      forget_oldest(edit @entries, edit @tallies, @policy)
     }
 
     edit tally = @tallies.get_or_insert(combination, Tally {})
@@ -59,17 +128,43 @@ pub fn Ledger.add(edit self, take report: Report, now: MonotonicTime) -> ignorab
   is_failing
 }
 
+// Whether the tallies count the reports, and also a new outcome in the combinations that are
+// `done`.
+spec fn is_partly_counted(
+  tallies: Map<Attributes, Tally>,
+  reports: [Report],
+  outcome: Outcome,
+  done: [Attributes],
+  policy: Policy,
+) -> Bool {
+  every scope: Attributes {
+    if scope.pairs.size <= policy.max_width {
+      tally_at(tallies, scope).outcomes == outcomes_in(reports, scope) + done.count_of(scope)
+        and tally_at(tallies, scope).failures
+          == failures_in(reports, scope)
+            + if outcome is :failure { done.count_of(scope) } else { 0 }
+    } else {
+      not tallies.has(scope)
+    }
+  }
+}
+
 // Forgets the outcomes that have left the window.
 pub fn Ledger.expire(edit self, now: MonotonicTime) {
+  claim is_drawn_from(@reports(), (old self).reports())
+
   while @entries.first() is some(oldest) and oldest.expires <= now {
     decreases @entries.size
+    invariant is_drawn_from(reports_of(@entries), reports_of(old @entries))
 
-    @forget_oldest()
+    forget_oldest(edit @entries, edit @tallies, @policy)
   }
 }
 
 // Returns the outcomes in a scope, oldest first.
 pub fn Ledger.reports_in(self, scope: Attributes) -> List<Report> {
+  claim result == @reports().filter(report => scope.covers(report.attributes))
+
   @entries.filter_map(entry => {
     if scope.covers(entry.report.attributes) { entry.report } else { none }
   })
@@ -77,31 +172,101 @@ pub fn Ledger.reports_in(self, scope: Attributes) -> List<Report> {
 
 // Takes the outcomes in a scope out of every tally.
 pub fn Ledger.discount(edit self, scope: Attributes) {
-  for report in @reports_in(scope) { @subtract(report) }
+  claim @reports() == (old self).reports().filter(report => not scope.covers(report.attributes))
+
+  spec before = @reports()
+  inside = @reports_in(scope)
+  for at, report in inside {
+    invariant @tallies.size <= old @tallies.size
+    invariant every other: Attributes {
+      if other.pairs.size <= @policy.max_width {
+        tally_at(@tallies, other).outcomes
+            == outcomes_in(before, other) - outcomes_in(inside[..at], other)
+          and tally_at(@tallies, other).failures
+            == failures_in(before, other) - failures_in(inside[..at], other)
+      } else {
+        not @tallies.has(other)
+      }
+    }
+
+    subtract(edit @tallies, report, @policy)
+  }
+
   @entries.retain(entry => not scope.covers(entry.report.attributes))
+  spec outside = before.filter(report => not scope.covers(report.attributes))
+  prove reports_of(@entries) == outside
+  prove every other: Attributes {
+    outcomes_in(before, other) == outcomes_in(inside, other) + outcomes_in(outside, other)
+      and failures_in(before, other) == failures_in(inside, other) + failures_in(outside, other)
+  } by {
+    counts_split(before, scope, other)
+  }
+}
+
+proof fn counts_split(reports: [Report], scope: Attributes, other: Attributes) {
+  spec inside = reports.filter(report => scope.covers(report.attributes))
+  spec outside = reports.filter(report => not scope.covers(report.attributes))
+
+  claim outcomes_in(reports, other) == outcomes_in(inside, other) + outcomes_in(outside, other)
+  claim failures_in(reports, other) == failures_in(inside, other) + failures_in(outside, other)
 }
 
 pub fn combinations_of(attributes: Attributes, policy: Policy) -> List<Attributes>
     fails TooManyAttributes {
+  claim if succeeds {
+    every scope: Attributes {
+      result.count_of(scope)
+        == Int(scope.pairs.size <= policy.max_width and scope.covers(attributes))
+    }
+  }
+
   attributes.combinations(policy.max_width, policy.max_combinations) else fail TooManyAttributes {
     attributes: attributes.pairs.size,
     max_combinations: policy.max_combinations,
   }
 }
 
-fn Ledger.forget_oldest(edit self) {
-  oldest = @entries.pop_front() else panic("one outcome's combinations fit in an empty ledger")
-  @subtract(oldest.report)
+fn forget_oldest(edit entries: Deque<Entry>, edit tallies: Map<Attributes, Tally>, policy: Policy) {
+  claim entries.size < old entries.size and tallies.size <= old tallies.size
+  claim is_drawn_from(reports_of(entries), reports_of(old entries))
+  claim every scope: Attributes {
+    if scope.pairs.size <= policy.max_width {
+      tally_at(tallies, scope).outcomes - outcomes_in(reports_of(entries), scope)
+          == tally_at(old tallies, scope).outcomes - outcomes_in(reports_of(old entries), scope)
+        and tally_at(tallies, scope).failures - failures_in(reports_of(entries), scope)
+          == tally_at(old tallies, scope).failures - failures_in(reports_of(old entries), scope)
+    } else {
+      (old tallies).has(scope) or not tallies.has(scope)
+    }
+  }
+
+  oldest = entries.pop_front() else panic("one outcome's combinations fit in an empty ledger")
+  prove reports_of(old entries) == [oldest.report] + reports_of(entries)
+  subtract(edit tallies, oldest.report, policy)
 }
 
-fn Ledger.subtract(edit self, report: Report) {
-  combinations = combinations_of(report.attributes, @policy) catch _ {
+fn subtract(edit tallies: Map<Attributes, Tally>, report: Report, policy: Policy) {
+  claim tallies.size <= old tallies.size
+  claim every scope: Attributes { (old tallies).has(scope) or not tallies.has(scope) }
+  claim every scope: Attributes {
+    times = Int(scope.pairs.size <= policy.max_width and scope.covers(report.attributes))
+    differs_by(tally_at(old tallies, scope), tally_at(tallies, scope), report.outcome, times)
+  }
+
+  combinations = combinations_of(report.attributes, policy) catch _ {
     panic("the combinations fit when they were counted")
   }
 
-  for combination in combinations {
-    edit tally = @tallies.get(combination) else panic("a kept outcome's combinations are counted")
+  for at, combination in combinations {
+    invariant tallies.size <= old tallies.size
+    invariant every scope: Attributes { (old tallies).has(scope) or not tallies.has(scope) }
+    invariant every scope: Attributes {
+      times = combinations[..at].count_of(scope)
+      differs_by(tally_at(old tallies, scope), tally_at(tallies, scope), report.outcome, times)
+    }
+
+    edit tally = tallies.get(combination) else panic("a kept outcome's combinations are counted")
     tally = tally.minus(Tally {}.plus(report.outcome))
-    if tally.outcomes == 0 { @tallies.swap_remove(combination) }
+    if tally.outcomes == 0 { tallies.swap_remove(combination) }
   }
 }
