@@ -6,6 +6,7 @@
 pub module
 
 import ./core/attributes
+import ./core/counting { is_backed_by, is_count_in, is_drawn_from, stays_backed }
 import ./core/hold { Hold }
 import ./core/ledger { Ledger, Report }
 import ./core/pacer { Pacer }
@@ -69,10 +70,18 @@ pub port type Breaker {
   holds: List<Hold>,
   now: MonotonicTime,
   pacer: Pacer = Pacer.new(),
+  // Every report that has been accepted.
+  reported: ProofOnly<List<Report>> = proof_only([]),
 }
+  // No outcome is made up, counted twice in one tally, or counted for a scope that it wasn't in.
+  claim every each in @holds { rests_on(each, @reported) }
+  claim is_drawn_from(@ledger.reports(), @reported)
+  // The outcomes that other traffic is judged by include none from a blocked scope.
+  claim every each in @holds { is_discounted(each, @ledger.reports()) }
   claim every each in @holds { is_justified(each.block.evidence, @ledger.policy) }
   claim @holds.size <= @ledger.policy.max_blocks
   claim every pub method { @policy() == (old self).policy() }
+  claim every method except [report, report_sent, finish_trials] { @reported == old @reported }
   // Nothing brings a trial forward. A block's next trial is never more than an interval away, and
   // each call either leaves that time alone or sets it a whole interval away, as for a new block.
   claim every each in @holds {
@@ -81,6 +90,17 @@ pub port type Breaker {
   claim every method {
     @now >= old @now and keeps_spacing(old @holds, @holds, @now + @ledger.policy.trial_interval)
   }
+
+spec fn rests_on(each: Hold, reported: [Report]) -> Bool {
+  is_backed_by(each.block.evidence, reported, each.block.scope)
+    and is_drawn_from(each.remembered(), reported)
+}
+
+spec fn is_discounted(each: Hold, reports: [Report]) -> Bool {
+  every report: Report {
+    if each.covers(report.attributes) { reports.count_of(report) == 0 }
+  }
+}
 
 spec fn keeps_spacing(before: [Hold], after: [Hold], put_off: MonotonicTime) -> Bool {
   every each in after {
@@ -133,7 +153,20 @@ pub fn Breaker.check(edit self, request: Attributes, now: MonotonicTime) -> Verd
   time = @now
   policy = @ledger.policy
   is_trial = @holds.all(each => not each.covers(request) or each.wants_trial(request, time, policy))
-  for edit each in @holds {
+  spec asked = @holds
+  for at, edit each in @holds {
+    invariant every done in 0..at {
+      is_answered(
+        asked[done],
+        @holds[done],
+        if is_trial and asked[done].covers(request) {
+          time + policy.trial_interval
+        } else {
+          asked[done].block.next_trial
+        },
+      )
+    }
+
     if not each.covers(request) { continue }
     if is_trial {
       each.start_trial(request, time, policy)
@@ -143,6 +176,11 @@ pub fn Breaker.check(edit self, request: Attributes, now: MonotonicTime) -> Verd
   }
 
   if is_trial { :trial(@holds[oldest].block) } else { :refuse(@holds[oldest].block) }
+}
+
+// Whether a block and what it remembers are as they were, apart from its next trial.
+spec fn is_answered(was: Hold, each: Hold, next_trial: MonotonicTime) -> Bool {
+  each.block == Block { ..was.block, next_trial } and each.remembered() == was.remembered()
 }
 
 // Records how a request went, and returns the changes to the blocks that this led to.
@@ -155,6 +193,12 @@ pub fn Breaker.report(
   outcome: Outcome,
   now: MonotonicTime,
 ) -> ignorable List<Change> fails TooManyAttributes {
+  claim if succeeds {
+    @reported == old @reported + [Report { attributes: request, outcome }]
+  } else {
+    identical(self, old self)
+  }
+
   @report_sent(request, outcome, max(@now, now), now)
 }
 
@@ -166,6 +210,12 @@ pub fn Breaker.report_sent(
   sent: MonotonicTime,
   now: MonotonicTime,
 ) -> ignorable List<Change> fails TooManyAttributes {
+  claim if succeeds {
+    @reported == old @reported + [Report { attributes: request, outcome }]
+  } else {
+    identical(self, old self)
+  }
+
   // Rejecting it up front gives the same answer whether or not a block matches.
   _ = ledger.combinations_of(request, @ledger.policy)
 
@@ -177,6 +227,7 @@ pub fn Breaker.report_sent(
     return changes
   }
 
+  @reported = proof_only(@reported + [report])
   is_failing = @ledger.add(report, @now)
   @pacer.note_outcome()
   if is_failing and @pacer.is_ready(@now) {
@@ -253,17 +304,45 @@ fn Breaker.outweighed_by(self, suspect: Suspect) -> Int? {
 // Blocks a suspect, in place of any blocks inside it.
 fn Breaker.block(edit self, suspect: Suspect) -> Change {
   proved require is_justified(suspect.tally, @ledger.policy) and @has_room_for(suspect)
+  proved require is_count_in(suspect.tally, @ledger.reports(), suspect.combination)
 
+  // Its evidence is the exact count of its scope in the window.
+  claim result is :blocked(block) | :widened(block, _)
+    and is_count_in(block.evidence, (old @ledger).reports(), block.scope)
+
+  spec window = @ledger.reports()
   reports = @ledger.reports_in(suspect.combination)
   inner = @holds.filter(each => each.is_inside(suspect.combination))
   var scope = search.narrowest_scope(reports)
-  for each in inner { scope = scope.shared_with(each.block.scope) }
+  for at, each in inner {
+    invariant suspect.combination.covers(scope)
+    invariant every report in reports { scope.covers(report.attributes) }
+    invariant every done in inner[..at] { done.is_inside(scope) }
+
+    scope = scope.shared_with(each.block.scope)
+  }
+
+  proof search.narrowing_keeps_count(suspect, window, scope)
+  proof stays_backed(suspect.tally, window, @reported, scope)
 
   // Either the old blocks or the new part may be the one that stays broken, so both are remembered.
   share = if inner.is_empty() { reports.size } else { @ledger.policy.block_memory() / 2 }
-  history = hold.joint_history(inner).last_items(share) + reports.last_items(share)
+  inherited = hold.joint_history(inner)
+  history = inherited.last_items(share) + reports.last_items(share)
+  prove every report in inherited { scope.covers(report.attributes) } by {
+    count_of_positive(inherited, report)
+  }
+
+  prove every each in inner { rests_on(each, @reported) and is_discounted(each, window) }
+  prove is_drawn_from(reports, window)
+  prove is_drawn_from(inherited + window, @reported)
+  prove is_drawn_from(history, inherited + reports)
+  prove is_drawn_from(history, @reported)
   added = Hold.new(scope, suspect.tally, history, @now, @ledger.policy)
   @ledger.discount(suspect.combination)
+  prove rests_on(added, @reported)
+  prove is_drawn_from(@ledger.reports(), window)
+  prove is_discounted(added, @ledger.reports())
   @holds.retain(each => not each.is_inside(suspect.combination))
   @holds.push(added)
   if inner.is_empty() {
@@ -275,11 +354,16 @@ fn Breaker.block(edit self, suspect: Suspect) -> Change {
 
 // Gives an outcome to each block that covers it, and lifts or narrows those that it clears.
 fn Breaker.finish_trials(edit self, report: Report, sent: MonotonicTime) -> List<Change> {
+  claim @reported == old @reported + [report]
+
   policy = @ledger.policy
   var changes = List<Change>()
+  @reported = proof_only(@reported + [report])
 
   // Going backward, a change only moves the blocks that are done, and new ones are never reached.
   for at in reverse 0..@holds.size {
+    invariant at <= @holds.size and identical(@holds[..at], (old @holds)[..at])
+
     edit each = @holds[at]
     if sent <= each.block.since { continue }
     if not (each.covers(report.attributes) and each.finish_trial(report, policy)) { continue }
@@ -298,9 +382,17 @@ fn Breaker.finish_trials(edit self, report: Report, sent: MonotonicTime) -> List
 fn Breaker.narrow(edit self, at: Size, recovered: [Part]) -> Change {
   require at < @holds.size
 
+  claim at <= @holds.size and identical(@holds[..at], (old @holds)[..at])
+
   policy = @ledger.policy
   wide = @holds.remove(at)
   narrower = recovery.narrow(wide, recovered, @holds, policy.max_blocks - @holds.size, @now, policy)
+  prove rests_on(wide, @reported) and is_discounted(wide, @ledger.reports())
+  prove every each in narrower { rests_on(each, @reported) } by {
+    stays_backed(each.block.evidence, wide.remembered(), @reported, each.block.scope)
+  }
+
+  prove every each in narrower { is_discounted(each, @ledger.reports()) }
   @holds.extend(narrower)
 
   // A quiet part may send nothing before the rest has failed again. Counting its trials keeps the
@@ -308,7 +400,20 @@ fn Breaker.narrow(edit self, at: Size, recovered: [Part]) -> Change {
   passed = wide.trials.filter(
     trial => trial.outcome is :success and recovered.any(part => part.holds(trial))
   )
-  for trial in passed.last_items(policy.recovery_trials) {
+  latest = passed.last_items(policy.recovery_trials)
+  spec window = @ledger.reports()
+  prove is_drawn_from(latest, passed) and is_drawn_from(passed, wide.trials)
+  prove every trial: Report {
+    wide.covers(trial.attributes) or wide.trials.count_of(trial) == 0
+  } by {
+    count_of_positive(wide.trials, trial)
+  }
+
+  prove is_drawn_from(window + latest, @reported)
+  for done, trial in latest {
+    invariant is_drawn_from(@ledger.reports(), window + latest[..done])
+    invariant every each in @holds { is_discounted(each, @ledger.reports()) }
+
     if @is_blocked(trial.attributes) { continue }
     @ledger.add(trial, @now) catch _ { panic("a report with too many attributes is rejected") }
   }

@@ -65,7 +65,9 @@ test "a request with too many attributes is rejected, even inside a block" {
   caller.report(tags("eu"), :failure, each(0, 20))
   before = caller.breaker
   expect caller.breaker.report(tags("eu a b"), :failure, caller.now) fails TooManyAttributes { .. }
-  expect caller.breaker == before
+  after = caller.breaker
+  expect after.ledger == before.ledger and after.holds == before.holds
+  expect after.now == before.now and after.pacer == before.pacer
 }
 
 test "a block widens as the fault spreads, even with no room for another" {

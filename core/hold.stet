@@ -1,6 +1,7 @@
 // A block, and what the breaker keeps while it holds one.
 
 import ./attributes { Attributes }
+import ./counting { is_drawn_from }
 import ./ledger { Report }
 import ./picker { Picker }
 import ./policy { Policy }
@@ -35,6 +36,10 @@ pub type Hold {
   awaited: List<Attributes> = [],
   picker: Picker,
 }
+  claim every report in @grounds { @block.scope.covers(report.attributes) }
+  claim every report in @trials { @block.scope.covers(report.attributes) }
+
+pub spec fn Hold.remembered(self) -> [Report] { @grounds + @trials }
 
 pub fn Hold.new(
   take scope: Attributes,
@@ -43,6 +48,12 @@ pub fn Hold.new(
   now: MonotonicTime,
   policy: Policy,
 ) -> Hold {
+  proved require every report in reports { scope.covers(report.attributes) }
+
+  claim result.block.scope == scope and result.block.evidence == evidence
+  claim result.block.next_trial == now + policy.trial_interval
+  claim is_drawn_from(result.remembered(), reports)
+
   next_trial = now + policy.trial_interval
   Hold {
     block: Block { scope, evidence, since: now, trials: Tally {}, next_trial },
@@ -58,8 +69,12 @@ pub fn Hold.history(self) -> List<Report> { @grounds + @trials }
 // The outcomes that these blocks remember. Those that overlap have had trials in common, so to
 // count none twice, only the first block to cover a request speaks for it.
 pub fn joint_history(holds: [Hold]) -> List<Report> {
+  claim every report: Report { is_in_one(result.count_of(report), report, holds) }
+
   var reports = List<Report>()
   for at, hold in holds {
+    invariant every report: Report { is_in_one(reports.count_of(report), report, holds[..at]) }
+
     reports.append(
       hold.history()
         .filter(report => not holds[..at].any(earlier => earlier.covers(report.attributes)))
@@ -67,6 +82,13 @@ pub fn joint_history(holds: [Hold]) -> List<Report> {
   }
 
   reports
+}
+
+// Whether some one of these blocks remembers a report this many times.
+pub spec fn is_in_one(times: Int, report: Report, holds: [Hold]) -> Bool {
+  times == 0 or any hold in holds {
+    hold.covers(report.attributes) and times <= hold.remembered().count_of(report)
+  }
 }
 
 pub fn Hold.covers(self, request: Attributes) -> Bool { @block.scope.covers(request) }
@@ -98,6 +120,11 @@ pub fn Hold.start_trial(edit self, request: Attributes, now: MonotonicTime, poli
 // Takes an outcome as a trial's, if one with its attributes is awaited, and returns whether it did.
 // Any others are from requests that were sent before the block, and mustn't pass for a recovery.
 pub fn Hold.finish_trial(edit self, report: Report, policy: Policy) -> Bool {
+  proved require @covers(report.attributes)
+
+  claim @block == Block { ..old @block, trials: @block.trials }
+  claim is_drawn_from(@remembered(), (old self).remembered() + [report])
+
   at = @awaited.find(report.attributes) else {
     if report.outcome is :failure { @overturn_success(report.attributes) }
     return false
@@ -113,6 +140,8 @@ pub fn Hold.finish_trial(edit self, report: Report, policy: Policy) -> Bool {
 // If a trial's attributes get both a success and a failure, either could be from before the block.
 // Believing the failure only delays a recovery, so it takes the success's place.
 fn Hold.overturn_success(edit self, request: Attributes) {
+  claim is_drawn_from(@trials, old @trials + [Report { attributes: request, outcome: :failure }])
+
   success = Report { attributes: request, outcome: :success }
   at = @trials.find_last_where(trial => trial == success) else return
   @trials[at] = Report { attributes: request, outcome: :failure }

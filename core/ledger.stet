@@ -5,6 +5,7 @@
 // combination, so all the tallies describe the same traffic and can be subtracted from each other.
 
 import ./attributes { Attributes }
+import ./counting { counts_split, failures_in, is_count_in, is_drawn_from, outcomes_in }
 import ./policy { Policy }
 import ./tally { Outcome, Tally }
 
@@ -39,23 +40,6 @@ pub type Ledger {
       not @tallies.has(scope)
     }
   }
-
-pub spec fn is_count_in(tally: Tally, reports: [Report], scope: Attributes) -> Bool {
-  tally.outcomes == outcomes_in(reports, scope) and tally.failures == failures_in(reports, scope)
-}
-
-pub spec fn outcomes_in(reports: [Report], scope: Attributes) -> Int {
-  reports.count(report => scope.covers(report.attributes))
-}
-
-pub spec fn failures_in(reports: [Report], scope: Attributes) -> Int {
-  reports.count(report => scope.covers(report.attributes) and report.outcome is :failure)
-}
-
-// Whether each of `part` can be paired with its own one of `whole`.
-pub spec fn is_drawn_from(part: [Report], whole: [Report]) -> Bool {
-  every report: Report { part.count_of(report) <= whole.count_of(report) }
-}
 
 // The outcomes that are kept, oldest first.
 pub spec fn Ledger.reports(self) -> [Report] { reports_of(@entries) }
@@ -201,14 +185,6 @@ pub fn Ledger.discount(edit self, scope: Attributes) {
   } by {
     counts_split(before, scope, other)
   }
-}
-
-proof fn counts_split(reports: [Report], scope: Attributes, other: Attributes) {
-  spec inside = reports.filter(report => scope.covers(report.attributes))
-  spec outside = reports.filter(report => not scope.covers(report.attributes))
-
-  claim outcomes_in(reports, other) == outcomes_in(inside, other) + outcomes_in(outside, other)
-  claim failures_in(reports, other) == failures_in(inside, other) + failures_in(outside, other)
 }
 
 pub fn combinations_of(attributes: Attributes, policy: Policy) -> List<Attributes>

@@ -1,6 +1,7 @@
 // Reads a block's trials, to see whether all of its scope or a part of it works again.
 
 import ./attributes { Attributes }
+import ./counting { is_backed_by, is_count_in, is_drawn_from, stays_backed }
 import ./hold { Hold }
 import ./ledger { Ledger, Report, combinations_of }
 import ./policy { Policy }
@@ -58,9 +59,13 @@ pub fn narrow(
 ) -> List<Hold> {
   claim result.size <= room
   claim every each in result { each.block.evidence.is_failing(policy) }
+  claim every each in result { each.block.next_trial == now + policy.trial_interval }
+  claim every each in result { is_cut_from(each, wide) }
 
   var spared = List<Attributes>(), remaining = Ledger.new(policy)
-  for report in wide.history() {
+  for at, report in wide.history() {
+    invariant is_drawn_from(remaining.reports(), wide.remembered()[..at])
+
     if recovered.any(part => part.holds(report)) {
       spared.push(report.attributes)
     } else if not others.any(other => other.covers(report.attributes)) {
@@ -70,6 +75,9 @@ pub fn narrow(
 
   var narrower = List<Hold>()
   while narrower.size < room {
+    invariant is_drawn_from(remaining.reports(), wide.remembered())
+    invariant every each in narrower { is_cut_from(each, wide) }
+
     found = search.suspects(remaining)
     suspect = found.first_where(each => {
       scope = search.narrowest_scope(remaining.reports_in(each.combination))
@@ -78,10 +86,26 @@ pub fn narrow(
 
     reports = remaining.reports_in(suspect.combination)
     added = Hold.new(search.narrowest_scope(reports), suspect.tally, reports, now, policy)
+    proof search.narrowing_keeps_count(suspect, remaining.reports(), added.block.scope)
+    proof stays_backed(suspect.tally, remaining.reports(), wide.remembered(), added.block.scope)
+    prove is_drawn_from(reports, wide.remembered())
+    prove every report in reports { wide.covers(report.attributes) } by {
+      count_of_positive(reports, report)
+      count_of_positive(wide.remembered(), report)
+    }
+
+    prove is_cut_from(added, wide)
     remaining.discount(suspect.combination)
     narrower.retain(each => not each.is_inside(added.block.scope))
     narrower.push(added)
   }
 
   narrower
+}
+
+// Whether a block lies inside a wider one, and rests only on what that remembers of its scope.
+pub spec fn is_cut_from(part: Hold, wide: Hold) -> Bool {
+  part.is_inside(wide.block.scope)
+    and is_backed_by(part.block.evidence, wide.remembered(), part.block.scope)
+    and is_drawn_from(part.remembered(), wide.remembered())
 }

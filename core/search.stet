@@ -5,6 +5,7 @@
 // its parts: the tracked combinations that add more attributes to it.
 
 import ./attributes { Attributes }
+import ./counting { is_count_in }
 import ./ledger { Ledger, Report, combinations_of }
 import ./policy { Policy }
 import ./tally { Tally }
@@ -20,6 +21,9 @@ pub data Suspect { combination: Attributes, tally: Tally }
 // Returns the suspects, starting with the one whose failures are furthest above the threshold.
 pub fn suspects(ledger: Ledger) -> List<Suspect> {
   claim every suspect in result { suspect.tally.is_failing(ledger.policy) }
+  claim every suspect in result {
+    is_count_in(suspect.tally, ledger.reports(), suspect.combination)
+  }
 
   survey = survey_of(ledger)
   var found = List<Suspect>()
@@ -36,10 +40,38 @@ pub fn suspects(ledger: Ledger) -> List<Suspect> {
 // Returns the attributes that all of a suspect's outcomes share. They have the same evidence
 // against them as the suspect's own, and blocking them spares requests unlike any that were seen.
 pub fn narrowest_scope(reports: [Report]) -> Attributes {
+  claim every report in reports { result.covers(report.attributes) }
+  claim every wider: Attributes {
+    if every report in reports { wider.covers(report.attributes) } { wider.covers(result) }
+  }
+
   first = reports.first() else panic("a suspect has outcomes")
   var scope = first.attributes
-  for report in reports { scope = scope.shared_with(report.attributes) }
+  for at, report in reports {
+    invariant every done in reports[..at] { scope.covers(done.attributes) }
+    invariant every wider: Attributes {
+      if every each in reports { wider.covers(each.attributes) } { wider.covers(scope) }
+    }
+
+    scope = scope.shared_with(report.attributes)
+  }
+
   scope
+}
+
+// A suspect's tally is also the count of any narrower scope that has all of its outcomes.
+pub proof fn narrowing_keeps_count(suspect: Suspect, reports: [Report], scope: Attributes) {
+  spec inside = reports.filter(report => suspect.combination.covers(report.attributes))
+
+  require is_count_in(suspect.tally, reports, suspect.combination),
+    suspect.combination.covers(scope)
+  require every report in inside { scope.covers(report.attributes) }
+
+  claim is_count_in(suspect.tally, reports, scope)
+
+  prove every report in reports {
+    scope.covers(report.attributes) == suspect.combination.covers(report.attributes)
+  }
 }
 
 type Survey {
