@@ -12,6 +12,8 @@ data Held {
   trials: List<Sent> = [],
   awaited: List<Pairs> = [],
   last_matched: MonotonicTime,
+  // The first request since its trial fell due.
+  first_chance: MonotonicTime? = none,
 }
 
 pub type Model { policy: Policy, window: List<Sent> = [], held: List<Held> = [] }
@@ -25,10 +27,17 @@ pub fn Model.check(edit self, pairs: [(Text, Text)], verdict: Verdict, now: Mono
   if verdict is :allow(tally) { expect tally == count(@window) }
 
   interval = @policy.trial_interval
+  if verdict is :refuse(_) {
+    // A trial can't be put off for more than an interval after it could have been made.
+    expect @held.any(held => held.matches(pairs) and now < (held.first_chance else now) + interval)
+  }
+
   for edit held in @held {
     if not held.matches(pairs) { continue }
     held.last_matched = now
+    if now >= held.block.next_trial and held.first_chance is none { held.first_chance = now }
     if verdict is not :trial(_) { continue }
+    held.first_chance = none
     expect now >= held.block.next_trial
     held.block.next_trial = now + interval
     held.awaited.push(copy pairs)

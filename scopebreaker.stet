@@ -82,6 +82,10 @@ pub port type Breaker {
   claim @holds.size <= @ledger.policy.max_blocks
   claim every pub method { @policy() == (old self).policy() }
   claim every method except [report, report_sent, finish_trials] { @reported == old @reported }
+  // Only `check` gives a block a trial to wait for.
+  claim every method except [check] {
+    every each in @holds { awaits_nothing_new(each, old @holds) }
+  }
   // Nothing brings a trial forward. A block's next trial is never more than an interval away, and
   // each call either leaves that time alone or sets it a whole interval away, as for a new block.
   claim every each in @holds {
@@ -99,6 +103,14 @@ spec fn rests_on(each: Hold, reported: [Report]) -> Bool {
 spec fn is_discounted(each: Hold, reports: [Report]) -> Bool {
   every report: Report {
     if each.covers(report.attributes) { reports.count_of(report) == 0 }
+  }
+}
+
+spec fn awaits_nothing_new(each: Hold, before: [Hold]) -> Bool {
+  every request: Attributes {
+    each.unanswered(request) == 0 or any was in before {
+      was.block.scope == each.block.scope and each.unanswered(request) <= was.unanswered(request)
+    }
   }
 }
 
@@ -148,6 +160,14 @@ pub fn Breaker.check(edit self, request: Attributes, now: MonotonicTime) -> Verd
     }
   }
 
+  // A block waits for just the trials that it has let through.
+  claim every at, was in old @holds {
+    every other: Attributes {
+      is_sent = result is :trial(_) and matches(request, was.block) and other == request
+      @holds[at].unanswered(other) <= was.unanswered(other) + Int(is_sent)
+    }
+  }
+
   @advance(now)
   oldest = @holds.find_where(each => each.covers(request)) else return :allow(@ledger.total())
   time = @now
@@ -165,6 +185,14 @@ pub fn Breaker.check(edit self, request: Attributes, now: MonotonicTime) -> Verd
           asked[done].block.next_trial
         },
       )
+    }
+
+    invariant every done in 0..at {
+      every other: Attributes {
+        @holds[done].unanswered(other)
+          <= asked[done].unanswered(other)
+            + Int(is_trial and asked[done].covers(request) and other == request)
+      }
     }
 
     if not each.covers(request) { continue }
@@ -199,6 +227,12 @@ pub fn Breaker.report(
     identical(self, old self)
   }
 
+  claim if succeeds {
+    every change in result {
+      is_earned(change, old @holds, Report { attributes: request, outcome }, max(old @now, now))
+    }
+  }
+
   @report_sent(request, outcome, max(@now, now), now)
 }
 
@@ -214,6 +248,12 @@ pub fn Breaker.report_sent(
     @reported == old @reported + [Report { attributes: request, outcome }]
   } else {
     identical(self, old self)
+  }
+
+  claim if succeeds {
+    every change in result {
+      is_earned(change, old @holds, Report { attributes: request, outcome }, sent)
+    }
   }
 
   // Rejecting it up front gives the same answer whether or not a block matches.
@@ -236,6 +276,20 @@ pub fn Breaker.report_sent(
   }
 
   changes
+}
+
+// A block only recovers or narrows on a success, of a request that was sent after it was made and
+// has the attributes of one of its unanswered trials.
+spec fn is_earned(change: Change, before: [Hold], report: Report, sent: MonotonicTime) -> Bool {
+  if change is :recovered(block) | :narrowed(block, _) {
+    report.outcome is :success and any was in before {
+      was.block.scope == block.scope
+        and was.block.since < sent
+        and was.unanswered(report.attributes) > 0
+    }
+  } else {
+    true
+  }
 }
 
 // The active blocks, oldest first.
@@ -266,6 +320,11 @@ fn Breaker.is_blocked(self, request: Attributes) -> Bool {
 
 // Without traffic there are no trials, so a retired version would keep its place forever.
 fn Breaker.drop_idle_blocks(edit self) -> List<Change> {
+  claim every change in result { change is :expired(_) }
+  claim every each in @holds {
+    any was in old @holds { identical(was, each) }
+  }
+
   var changes = List<Change>()
   for at in reverse 0..@holds.size {
     if @holds[at].is_idle(@now, @ledger.policy) { changes.push(:expired(@holds.remove(at).block)) }
@@ -355,6 +414,7 @@ fn Breaker.block(edit self, suspect: Suspect) -> Change {
 // Gives an outcome to each block that covers it, and lifts or narrows those that it clears.
 fn Breaker.finish_trials(edit self, report: Report, sent: MonotonicTime) -> List<Change> {
   claim @reported == old @reported + [report]
+  claim every change in result { is_earned(change, old @holds, report, sent) }
 
   policy = @ledger.policy
   var changes = List<Change>()
@@ -363,6 +423,7 @@ fn Breaker.finish_trials(edit self, report: Report, sent: MonotonicTime) -> List
   // Going backward, a change only moves the blocks that are done, and new ones are never reached.
   for at in reverse 0..@holds.size {
     invariant at <= @holds.size and identical(@holds[..at], (old @holds)[..at])
+    invariant every change in changes { is_earned(change, old @holds, report, sent) }
 
     edit each = @holds[at]
     if sent <= each.block.since { continue }
@@ -382,6 +443,7 @@ fn Breaker.finish_trials(edit self, report: Report, sent: MonotonicTime) -> List
 fn Breaker.narrow(edit self, at: Size, recovered: [Part]) -> Change {
   require at < @holds.size
 
+  claim result is :narrowed(block, _) and block == (old @holds)[at].block
   claim at <= @holds.size and identical(@holds[..at], (old @holds)[..at])
 
   policy = @ledger.policy

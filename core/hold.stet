@@ -41,6 +41,9 @@ pub type Hold {
 
 pub spec fn Hold.remembered(self) -> [Report] { @grounds + @trials }
 
+// How many trials with exactly these attributes are unanswered.
+pub spec fn Hold.unanswered(self, request: Attributes) -> Int { @awaited.count_of(request) }
+
 pub fn Hold.new(
   take scope: Attributes,
   evidence: Tally,
@@ -53,6 +56,7 @@ pub fn Hold.new(
   claim result.block.scope == scope and result.block.evidence == evidence
   claim result.block.next_trial == now + policy.trial_interval
   claim is_drawn_from(result.remembered(), reports)
+  claim result.trials.is_empty() and every request: Attributes { result.unanswered(request) == 0 }
 
   next_trial = now + policy.trial_interval
   Hold {
@@ -124,6 +128,19 @@ pub fn Hold.finish_trial(edit self, report: Report, policy: Policy) -> Bool {
 
   claim @block == Block { ..old @block, trials: @block.trials }
   claim is_drawn_from(@remembered(), (old self).remembered() + [report])
+
+  // Each trial is answered once, and a success is only counted as the answer to one.
+  claim result == ((old self).unanswered(report.attributes) > 0)
+  claim every request: Attributes {
+    @unanswered(request)
+      == (old self).unanswered(request) - Int(result and request == report.attributes)
+  }
+
+  claim if result {
+    @trials.last() == report
+  } else {
+    report.outcome is :failure or @trials == old @trials
+  }
 
   at = @awaited.find(report.attributes) else {
     if report.outcome is :failure { @overturn_success(report.attributes) }

@@ -74,6 +74,7 @@ pub fn Ledger.total(self) -> Tally {
 pub fn Ledger.add(edit self, take report: Report, now: MonotonicTime) -> ignorable Bool
     fails TooManyAttributes {
   claim is_drawn_from(@reports(), (old self).reports() + [report])
+  claim if combinations_of(report.attributes, @policy) succeeds { succeeds }
 
   combinations = combinations_of(report.attributes, @policy)
   if @entries.size >= @policy.max_outcomes { forget_oldest(edit @entries, edit @tallies, @policy) }

@@ -27,6 +27,8 @@ pub fn shows_recovery(trials: [Report], policy: Policy) -> Bool {
 
 // Returns the parts that the latest trial has shown to work.
 pub fn recovered_parts(trials: [Report], policy: Policy) -> List<Part> {
+  claim result.is_empty() or (trials.last() is some(trial) and trial.outcome is :success)
+
   latest = trials.last() else return []
   combinations = combinations_of(latest.attributes, policy) catch _ {
     panic("a report with too many attributes is rejected")
@@ -39,6 +41,12 @@ pub fn recovered_parts(trials: [Report], policy: Policy) -> List<Part> {
   if failed.size >= policy.recovery_trials {
     common = search.narrowest_scope(failed.last_items(policy.recovery_trials))
     for (name, _) in common.pairs { parts.push(:lacking(name)) }
+  }
+
+  prove every part: Part {
+    if part.holds(latest) { trials.filter(trial => part.holds(trial)).last() == latest }
+  } by {
+    prove trials == trials[..trials.size - 1] + [latest]
   }
 
   parts.filter(part => {
@@ -61,6 +69,9 @@ pub fn narrow(
   claim every each in result { each.block.evidence.is_failing(policy) }
   claim every each in result { each.block.next_trial == now + policy.trial_interval }
   claim every each in result { is_cut_from(each, wide) }
+  claim every each in result {
+    every request: Attributes { each.unanswered(request) == 0 }
+  }
 
   var spared = List<Attributes>(), remaining = Ledger.new(policy)
   for at, report in wide.history() {
