@@ -147,6 +147,9 @@ pub fn Breaker.check(edit self, request: Attributes, now: MonotonicTime) -> Verd
     :trial(block) => matches(request, block) and @blocks().has(block)
   }
 
+  claim if result is :allow(total) { is_count_in(total, @ledger.reports(), Attributes.of([])) }
+  claim @now == max(old @now, now)
+
   // Asking never adds, removes or changes a scope.
   claim @blocks().size == before.size
   claim every at, block in before { @blocks()[at].scope == block.scope }
@@ -296,6 +299,12 @@ spec fn is_earned(change: Change, before: [Hold], report: Report, sent: Monotoni
 pub fn Breaker.blocks(self) -> List<Block> {
   claim result.size <= @policy().max_blocks
   claim every block in result { is_justified(block.evidence, @policy()) }
+  claim every block in result { is_backed_by(block.evidence, @reported, block.scope) }
+
+  // Rule 2, without a word about what the evidence says.
+  claim every block in result {
+    @reported.count(report => block.scope.covers(report.attributes)) >= @policy().min_outcomes
+  }
 
   @holds.map(each => each.block)
 }
