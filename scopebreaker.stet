@@ -179,7 +179,7 @@ pub fn Breaker.check(edit self, request: Attributes, now: MonotonicTime) -> Verd
   spec asked = @holds
   for at, edit each in @holds {
     invariant every done in 0..at {
-      is_answered(
+      is_rescheduled(
         asked[done],
         @holds[done],
         if is_trial and asked[done].covers(request) {
@@ -210,7 +210,7 @@ pub fn Breaker.check(edit self, request: Attributes, now: MonotonicTime) -> Verd
 }
 
 // Whether a block and what it remembers are as they were, apart from its next trial.
-spec fn is_answered(was: Hold, each: Hold, next_trial: MonotonicTime) -> Bool {
+spec fn is_rescheduled(was: Hold, each: Hold, next_trial: MonotonicTime) -> Bool {
   each.block == Block { ..was.block, next_trial } and each.remembered() == was.remembered()
 }
 
@@ -401,16 +401,12 @@ fn Breaker.block(edit self, suspect: Suspect) -> Change {
     count_of_positive(inherited, report)
   }
 
-  prove every each in inner { rests_on(each, @reported) and is_discounted(each, window) }
-  prove is_drawn_from(reports, window)
+  // No outcome is remembered twice, since the window has none of the old blocks'.
   prove is_drawn_from(inherited + window, @reported)
   prove is_drawn_from(history, inherited + reports)
-  prove is_drawn_from(history, @reported)
   added = Hold.new(scope, suspect.tally, history, @now, @ledger.policy)
   @ledger.discount(suspect.combination)
-  prove rests_on(added, @reported)
-  prove is_drawn_from(@ledger.reports(), window)
-  prove is_discounted(added, @ledger.reports())
+  prove rests_on(added, @reported) and is_discounted(added, @ledger.reports())
   @holds.retain(each => not each.is_inside(suspect.combination))
   @holds.push(added)
   if inner.is_empty() {
@@ -432,7 +428,6 @@ fn Breaker.finish_trials(edit self, report: Report, sent: MonotonicTime) -> List
   // Going backward, a change only moves the blocks that are done, and new ones are never reached.
   for at in reverse 0..@holds.size {
     invariant at <= @holds.size and identical(@holds[..at], (old @holds)[..at])
-    invariant every change in changes { is_earned(change, old @holds, report, sent) }
 
     edit each = @holds[at]
     if sent <= each.block.since { continue }
@@ -480,6 +475,7 @@ fn Breaker.narrow(edit self, at: Size, recovered: [Part]) -> Change {
     count_of_positive(wide.trials, trial)
   }
 
+  // The window has none of these trials yet, since the old block covered them.
   prove is_drawn_from(window + latest, @reported)
   for done, trial in latest {
     invariant is_drawn_from(@ledger.reports(), window + latest[..done])

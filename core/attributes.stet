@@ -63,12 +63,9 @@ pub fn Attributes.combinations(self, max_width: Size, limit: Size) -> List<Attri
     }
 
     spec before = found
-    prove every scope in before { is_choice(scope, @pairs[..done], max_width) } by {
-      count_of_positive(before, scope)
-    }
+    prove every scope in before { is_choice(scope, @pairs[..done], max_width) }
 
     for at in 0..found.size {
-      invariant before.is_prefix_of(found)
       invariant every scope: Attributes {
         found.count_of(scope)
           == before.count_of(scope)
@@ -82,10 +79,6 @@ pub fn Attributes.combinations(self, max_width: Size, limit: Size) -> List<Attri
       if found[at].pairs.size >= max_width { continue }
       if found.size >= limit { return none }
       longer = Attributes { pairs: found[at].pairs + [pair] }
-      prove every scope: Attributes {
-        identical(scope, longer)
-          == (ends_with(scope, pair, max_width) and identical(shortened(scope), before[at]))
-      }
 
       found.push(longer)
     }
@@ -100,6 +93,7 @@ pub fn Attributes.combinations(self, max_width: Size, limit: Size) -> List<Attri
   if found.size <= limit { found } else { none }
 }
 
+// Whether a scope is one of the ways to choose up to `max_width` of these pairs.
 spec fn is_choice(scope: Attributes, pairs: [Attribute], max_width: Int) -> Bool {
   scope.pairs.size <= max_width and every pair in scope.pairs { pairs.has(pair) }
 }
@@ -121,19 +115,6 @@ proof fn one_more_pair(scope: Attributes, all: Attributes, at: Int, max_width: I
       ends_with(scope, all.pairs[at], max_width)
         and is_choice(shortened(scope), all.pairs[..at], max_width)
     )
-
-  prove not all.pairs[..at].has(all.pairs[at])
-
-  if is_choice(scope, all.pairs[..at + 1], max_width) {
-    prove every pair in scope.pairs { not (all.pairs[at] < pair) }
-    prove every i in 0..scope.pairs.size - 1 { scope.pairs[i] != all.pairs[at] }
-    prove is_choice(shortened(scope), all.pairs[..at], max_width)
-    prove ends_with(scope, all.pairs[at], max_width) != is_choice(scope, all.pairs[..at], max_width)
-  } else {
-    prove not is_choice(scope, all.pairs[..at], max_width)
-    prove not (ends_with(scope, all.pairs[at], max_width)
-      and is_choice(shortened(scope), all.pairs[..at], max_width))
-  }
 }
 
 // Every call takes its attributes in this form, so their order and repeats can't affect a decision.

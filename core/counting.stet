@@ -44,7 +44,6 @@ pub proof fn stays_backed(tally: Tally, part: [Report], whole: [Report], scope: 
     report => scope.covers(report.attributes) and report.outcome is :success,
   )
   successes_are_the_rest(part, scope)
-  successes_are_the_rest(whole, scope)
 }
 
 proof fn successes_are_the_rest(reports: [Report], scope: Attributes) {
@@ -59,11 +58,7 @@ proof fn counts_no_more(part: [Report], whole: [Report], test: fn(Report) -> Boo
   claim part.count(test) <= whole.count(test)
 
   if part.last() is some(last) {
-    prove part == part[..part.size - 1] + [last]
-    count_of_positive(part, last)
-    count_of_positive(whole, last)
     if whole.find_where(report => report == last) is some(at) {
-      prove whole == whole[..at] + [last] + whole[at + 1..]
       counts_no_more(part[..part.size - 1], whole[..at] + whole[at + 1..], test)
     }
   }

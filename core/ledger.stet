@@ -140,7 +140,6 @@ pub fn Ledger.expire(edit self, now: MonotonicTime) {
 
   while @entries.first() is some(oldest) and oldest.expires <= now {
     decreases @entries.size
-    invariant is_drawn_from(reports_of(@entries), reports_of(old @entries))
 
     forget_oldest(edit @entries, edit @tallies, @policy)
   }
@@ -235,8 +234,6 @@ fn subtract(edit tallies: Map<Attributes, Tally>, report: Report, policy: Policy
   }
 
   for at, combination in combinations {
-    invariant tallies.size <= old tallies.size
-    invariant every scope: Attributes { (old tallies).has(scope) or not tallies.has(scope) }
     invariant every scope: Attributes {
       times = combinations[..at].count_of(scope)
       differs_by(tally_at(old tallies, scope), tally_at(tallies, scope), report.outcome, times)

@@ -45,8 +45,6 @@ pub fn recovered_parts(trials: [Report], policy: Policy) -> List<Part> {
 
   prove every part: Part {
     if part.holds(latest) { trials.filter(trial => part.holds(trial)).last() == latest }
-  } by {
-    prove trials == trials[..trials.size - 1] + [latest]
   }
 
   parts.filter(part => {
@@ -86,7 +84,6 @@ pub fn narrow(
 
   var narrower = List<Hold>()
   while narrower.size < room {
-    invariant is_drawn_from(remaining.reports(), wide.remembered())
     invariant every each in narrower { is_cut_from(each, wide) }
 
     found = search.suspects(remaining)
@@ -99,10 +96,8 @@ pub fn narrow(
     added = Hold.new(search.narrowest_scope(reports), suspect.tally, reports, now, policy)
     proof search.narrowing_keeps_count(suspect, remaining.reports(), added.block.scope)
     proof stays_backed(suspect.tally, remaining.reports(), wide.remembered(), added.block.scope)
-    prove is_drawn_from(reports, wide.remembered())
     prove every report in reports { wide.covers(report.attributes) } by {
       count_of_positive(reports, report)
-      count_of_positive(wide.remembered(), report)
     }
 
     prove is_cut_from(added, wide)

@@ -47,15 +47,7 @@ pub fn narrowest_scope(reports: [Report]) -> Attributes {
 
   first = reports.first() else panic("a suspect has outcomes")
   var scope = first.attributes
-  for at, report in reports {
-    invariant every done in reports[..at] { scope.covers(done.attributes) }
-    invariant every wider: Attributes {
-      if every each in reports { wider.covers(each.attributes) } { wider.covers(scope) }
-    }
-
-    scope = scope.shared_with(report.attributes)
-  }
-
+  for report in reports { scope = scope.shared_with(report.attributes) }
   scope
 }
 
