@@ -133,6 +133,7 @@ spec fn matches(request: Attributes, block: Block) -> Bool {
 
 pub fn Breaker.new(policy: Policy = Policy {}) -> Breaker {
   claim result.policy() == policy and result.blocks().is_empty()
+  claim result.reported.size == 0
 
   Breaker { ledger: Ledger.new(policy), holds: [], now: MonotonicTime.distant_past() }
 }

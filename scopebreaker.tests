@@ -304,3 +304,24 @@ test "a widened block can narrow straight back, however busy its new part was" {
   expect caller.run(grid, ["eu v2"], 15s).failed == 5 + 5
   expect caller.changes.last() is some(:narrowed(_, [block])) and block.scope == tags("eu v2")
 }
+
+test "a narrowing doesn't count its trials as new outcomes while another block covers them" {
+  var caller = Caller.new()
+  caller.report(tags("us v1"), :success, 20)
+  for kind in ["eu v1", "eu v3", "us v2", "ap v2"] { caller.report(tags(kind), :failure, 10) }
+  expect caller.blocked() == "eu; v2"
+  caller.try_once("eu v2 beta", :success)
+  caller.try_once("eu v1", :failure)
+  for _ in 0..4 { caller.try_once("eu v1 beta", :success) }
+  expect caller.changes.last() is some(:narrowed(_, _))
+  expect caller.breaker.check(tags("us v1"), caller.now) == :allow(Tally { outcomes: 4 })
+}
+
+test "each way for a block to go without a recovery says why" {
+  var caller = Caller.new()
+  caller.report(tags("eu"), :failure, 20)
+  block = caller.breaker.blocks()[0]
+  expect "{Change.narrowed(block, [])}" == "lifted eu, since a part of it works"
+  expect "{Change.expired(block)}" == "lifted eu, which has no traffic"
+  expect "{Change.displaced(block)}" == "lifted eu, to make room"
+}

@@ -153,3 +153,37 @@ test "an outcome that says it was sent before the block is never taken for a tri
   expect caller.breaker.blocks().map(block => block.trials)
     == if real is :failure { [Tally { outcomes: 5, failures: 5 }] } else { [] }
 }
+
+test "slow failures keep breaking a run of late successes that look the same" {
+  var caller = with_eu_blocked()
+  for _ in 0..4 { caller.start_trial("region=eu") }
+  caller.report(tags("region=eu"), :success, 4)
+  caller.report(tags("region=eu"), :failure)
+  for _ in 0..4 { caller.start_trial("region=eu") }
+  caller.report(tags("region=eu"), :success, 4)
+  expect caller.blocked() == "region=eu"
+}
+
+test "a scope recovers wherever in its bursts the only counted requests come" {
+  place = each(0..5)
+  var caller = with_eu_blocked()
+  for burst in 0..80 {
+    caller.now += 10s
+    for n in 0..50 {
+      if n / 10 == place {
+        caller.send("region=eu route=page", :success)
+      } else {
+        caller.send_silent(:never_repeated, 100 * burst + n)
+      }
+    }
+  }
+
+  expect caller.changes is [:blocked(_), :recovered(_)]
+}
+
+test "one lost trial doesn't slow down the later ones" {
+  var caller = with_eu_blocked()
+  caller.start_trial("region=eu route=stream")
+  caller.run(["region=eu"], ["region=eu"], 5s)
+  expect caller.run(["region=eu"], ["region=eu"], 30s).failed == 30
+}
