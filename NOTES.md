@@ -6,6 +6,11 @@
   would let attribute order change a decision.
 - The spec doesn't say whether a breaker may block everything. Here it may, as the widest scope,
   but only when no part of the traffic is seen to work.
+- The spec doesn't say what a trial with no outcome means. Here it means nothing, since it may have
+  hung. So a block stays for as long as all of its traffic is unreported or has too many attributes.
+- The spec tags an outcome with attributes alone, which can't tell a trial from an older request
+  that has the same ones. With `report`, `recovery_trials` such late successes lift a block if they
+  all come before a trial's failure does. `report_sent` rules that out. Should it replace `report`?
 
 ## Rules that must always hold
 1. My request is refused only if it matches an active scope, and the verdict names that scope.
@@ -14,6 +19,7 @@
 4. The order in which I list attributes never changes a decision.
 5. Failures that a block explains are never held against other traffic.
 6. A slice that has recovered gets its traffic back, and until then trials stay occasional.
+7. An outcome that can be told apart from a block's trials never passes for its recovery.
 
 ## Other rules
 - Names and values are compared exactly, so `EU` isn't `eu`.
