@@ -77,7 +77,7 @@ With five attributes and full tables, test/load.stet measures about 15 µs a req
 - **Limits.** The tracked combinations never exceed `max_combinations`, nor the blocks `max_blocks`. (Narrowing briefly uses a second table, under the same limit.) A rejected report changes nothing. Which reports are rejected is only tested.
 - **Order.** The same attributes in any order make identical `Attributes`, which is all that a breaker sees of a request.
 - **Spacing.** A trial is let through only when every block that it matches is due for one, and it puts their next trials off by `trial_interval`. No call brings a trial forward, and a new block, even one that replaces others, waits a whole interval for its first.
-- **Lifting.** A block is only reported as recovered or narrowed on a success that has the exact attributes of one of its unanswered trials. With `report_sent`, its `sent` is also later than the block's start. That it takes `recovery_trials` of those in a row, and that no block goes unreported, are only tested.
+- **Lifting.** A block is only reported as recovered or narrowed on a success that has the exact attributes of one of its unanswered trials. With `report_sent`, its `sent` is also later than the block's start. That it takes `recovery_trials` of those in a row, and that the changes name every block that goes, are only tested.
 
 No proof says that a fault ever gets blocked, or that a block ever gets a trial or lifts.
 
