@@ -240,6 +240,15 @@ test "a block is dropped when nothing matches it any more, and only then" {
   expect caller.blocked() == "" and caller.changes.last() is some(:expired(_))
 }
 
+test "a block is gone after its idle timeout, though nothing was reported in between" {
+  var caller = Caller.new()
+  caller.report(tags("job"), :failure, 20)
+  block = caller.breaker.blocks()[0]
+  caller.now += 1h
+  expect caller.run(["job"], [], 500ms).wrongly_refused == 0
+  expect caller.changes == [:blocked(block), :expired(block)]
+}
+
 test "small faults can't keep a large one from being blocked" {
   var caller = Caller.new(Policy { max_blocks: 2 })
   caller.report(tags("us"), :success, 10)
