@@ -22,8 +22,15 @@ pub fn Model.new(policy: Policy) -> Model { Model { policy } }
 
 pub fn Model.blocks(self) -> List<Block> { @held.map(held => held.block) }
 
-pub fn Model.check(edit self, pairs: [(Text, Text)], verdict: Verdict, now: MonotonicTime) {
+// Time does the same, whichever call comes next.
+fn Model.pass_time(edit self, now: MonotonicTime) {
   @window.retain(sent => now - sent.at < @policy.window)
+  @held.retain(held => now - held.last_matched < @policy.idle_timeout)
+}
+
+pub fn Model.check(edit self, pairs: [(Text, Text)], verdict: Verdict, now: MonotonicTime) {
+  @pass_time(now)
+  expect (verdict is :allow(_)) == not @held.any(held => held.matches(pairs))
   if verdict is :allow(tally) { expect tally == count(@window) }
 
   interval = @policy.trial_interval
@@ -45,8 +52,7 @@ pub fn Model.check(edit self, pairs: [(Text, Text)], verdict: Verdict, now: Mono
 }
 
 pub fn Model.report(edit self, sent: Sent, changes: [Change]) {
-  @window.retain(earlier => sent.at - earlier.at < @policy.window)
-  @held.retain(held => sent.at - held.last_matched < @policy.idle_timeout)
+  @pass_time(sent.at)
   if @is_blocked(sent) {
     for at in reverse 0..@held.size { @finish_trial(at, sent, changes) }
     return

@@ -148,6 +148,11 @@ pub fn Breaker.check(edit self, request: Attributes, now: MonotonicTime) -> Verd
     :trial(block) => matches(request, block) and @blocks().has(block)
   }
 
+  // A block that has outlasted the idle timeout holds nothing back.
+  claim result is :allow(_) or any was in old @holds {
+    matches(request, was.block) and not was.is_idle(@now, @policy())
+  }
+
   claim if result is :allow(total) { is_count_in(total, @ledger.reports(), Attributes.of([])) }
   claim @now == max(old @now, now)
 
