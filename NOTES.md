@@ -25,7 +25,8 @@
 - Names and values are compared exactly, so `EU` isn't `eu`.
 - If several blocks match a request, the verdict names the oldest. Its trial counts for them all.
 - A time that's earlier than one already seen counts as the latest one seen, apart from `sent`.
-- Only a report adds or removes blocks, and that includes dropping idle ones.
+- Any call that's given the time drops idle blocks, and the next report announces them. Only a report
+  makes any other change to the scopes.
 - A search for a new block follows an outcome in a failing combination, and blocks one scope at
   most. The next waits for 100 ms, or for one outcome per 64 tracked combinations if that's sooner.
 - A part that could be blocked by itself is preferred to the whole, until the rest has a quarter of

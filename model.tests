@@ -23,7 +23,7 @@ pub fn Model.new(policy: Policy) -> Model { Model { policy } }
 pub fn Model.blocks(self) -> List<Block> { @held.map(held => held.block) }
 
 // Time does the same, whichever call comes next.
-fn Model.pass_time(edit self, now: MonotonicTime) {
+pub fn Model.pass_time(edit self, now: MonotonicTime) {
   @window.retain(sent => now - sent.at < @policy.window)
   @held.retain(held => now - held.last_matched < @policy.idle_timeout)
 }

@@ -47,10 +47,13 @@ data Witness {
   all: List<Sent> = [],
   // The outcomes that no block has explained.
   unexplained: List<Sent> = [],
+  // The blocked scopes, according to the changes so far.
+  announced: List<Attributes> = [],
 }
 
 fn Witness.may_send(edit self, pairs: [(Text, Text)]) -> Bool {
-  matching = @breaker.blocks().filter(block => matches(block.scope, pairs))
+  @model.pass_time(@now)
+  matching = @model.blocks().filter(block => matches(block.scope, pairs))
   verdict = @breaker.check(Attributes.of(pairs), @now)
   expect @mirror.check(Attributes.of(pairs.reversed()), @now) == verdict
   @model.check(pairs, verdict, @now)
@@ -65,7 +68,6 @@ fn Witness.may_send(edit self, pairs: [(Text, Text)]) -> Bool {
 }
 
 fn Witness.report(edit self, pairs: [(Text, Text)], outcome: Outcome) {
-  before = @breaker.blocks()
   changes = @breaker.report(Attributes.of(pairs), outcome, @now)
   expect @mirror.report(Attributes.of(pairs.reversed()), outcome, @now) == changes
   @all.push(Sent { pairs, outcome, at: @now })
@@ -73,7 +75,7 @@ fn Witness.report(edit self, pairs: [(Text, Text)], outcome: Outcome) {
   expect @breaker.blocks() == @model.blocks()
 
   // The changes tell the whole story of the blocks.
-  var scopes = before.map(block => block.scope)
+  var scopes = @announced
   for change in changes {
     if change is :expired(block) { remove(edit scopes, [block]) }
   }
@@ -106,6 +108,7 @@ fn Witness.report(edit self, pairs: [(Text, Text)], outcome: Outcome) {
     }
   }
 
+  @announced = scopes
   expect scopes == @breaker.blocks().map(block => block.scope)
   expect scopes.all(scope => scopes.count(other => matches(other, scope.pairs)) == 1)
   expect scopes.size <= @policy.max_blocks

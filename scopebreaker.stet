@@ -70,6 +70,8 @@ pub port type Breaker {
   holds: List<Hold>,
   now: MonotonicTime,
   pacer: Pacer = Pacer.new(),
+  // The idle blocks that have been dropped since the last report, which will announce them.
+  expired: List<Block> = [],
   // Every report that has been accepted.
   reported: ProofOnly<List<Report>> = proof_only([]),
 }
@@ -138,9 +140,15 @@ pub fn Breaker.new(policy: Policy = Policy {}) -> Breaker {
   Breaker { ledger: Ledger.new(policy), holds: [], now: MonotonicTime.distant_past() }
 }
 
+// The blocks that won't have gone idle by this time.
+spec fn Breaker.active_at(self, now: MonotonicTime) -> [Hold] {
+  @holds.filter(each => not each.is_idle(max(@now, now), @ledger.policy))
+}
+
 // Says whether to send a request. If several blocks match it, the verdict names the oldest.
 pub fn Breaker.check(edit self, request: Attributes, now: MonotonicTime) -> Verdict {
-  spec before = (old self).blocks()
+  spec active = (old self).active_at(now)
+  spec before = active.map(each => each.block)
 
   claim match result {
     :allow(_) => every block in before { not matches(request, block) }
@@ -148,15 +156,10 @@ pub fn Breaker.check(edit self, request: Attributes, now: MonotonicTime) -> Verd
     :trial(block) => matches(request, block) and @blocks().has(block)
   }
 
-  // A block that has outlasted the idle timeout holds nothing back.
-  claim result is :allow(_) or any was in old @holds {
-    matches(request, was.block) and not was.is_idle(@now, @policy())
-  }
-
   claim if result is :allow(total) { is_count_in(total, @ledger.reports(), Attributes.of([])) }
   claim @now == max(old @now, now)
 
-  // Asking never adds, removes or changes a scope.
+  // Asking never adds, removes or changes an active scope.
   claim @blocks().size == before.size
   claim every at, block in before { @blocks()[at].scope == block.scope }
 
@@ -170,7 +173,7 @@ pub fn Breaker.check(edit self, request: Attributes, now: MonotonicTime) -> Verd
   }
 
   // A block waits for just the trials that it has let through.
-  claim every at, was in old @holds {
+  claim every at, was in active {
     every other: Attributes {
       is_sent = result is :trial(_) and matches(request, was.block) and other == request
       @holds[at].unanswered(other) <= was.unanswered(other) + Int(is_sent)
@@ -269,7 +272,8 @@ pub fn Breaker.report_sent(
   _ = ledger.combinations_of(request, @ledger.policy)
 
   @advance(now)
-  var changes = @drop_idle_blocks()
+  var changes = @expired.map(block => Change.expired(block))
+  @expired.clear()
   report = Report { attributes: request, outcome }
   if @is_blocked(request) {
     changes.append(@finish_trials(report, sent))
@@ -325,27 +329,26 @@ pub fn Breaker.policy(self) -> Policy { @ledger.policy }
 
 // Tasks that share a breaker may arrive in a different order than they read the clock in.
 fn Breaker.advance(edit self, now: MonotonicTime) {
-  @now = max(@now, now)
-  @ledger.expire(@now)
-}
-
-fn Breaker.is_blocked(self, request: Attributes) -> Bool {
-  @holds.any(each => each.covers(request))
-}
-
-// Without traffic there are no trials, so a retired version would keep its place forever.
-fn Breaker.drop_idle_blocks(edit self) -> List<Change> {
-  claim every change in result { change is :expired(_) }
+  claim @now == max(old @now, now) and identical(@holds, (old self).active_at(now))
   claim every each in @holds {
     any was in old @holds { identical(was, each) }
   }
 
-  var changes = List<Change>()
-  for at in reverse 0..@holds.size {
-    if @holds[at].is_idle(@now, @ledger.policy) { changes.push(:expired(@holds.remove(at).block)) }
+  @now = max(@now, now)
+  @ledger.expire(@now)
+
+  // Without traffic there are no trials, so a retired version would keep its place forever.
+  time = @now
+  policy = @ledger.policy
+  for each in @holds {
+    if each.is_idle(time, policy) { @expired.push(each.block) }
   }
 
-  changes
+  @holds.retain(each => not each.is_idle(time, policy))
+}
+
+fn Breaker.is_blocked(self, request: Attributes) -> Bool {
+  @holds.any(each => each.covers(request))
 }
 
 // A block takes its outcomes out of the ledger, which may clear the other suspects. So they're left
