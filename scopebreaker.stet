@@ -441,13 +441,13 @@ fn Breaker.finish_trials(edit self, report: Report, sent: MonotonicTime) -> List
     edit each = @holds[at]
     if sent <= each.block.since { continue }
     if not (each.covers(report.attributes) and each.finish_trial(report, policy)) { continue }
-    if recovery.shows_recovery(each.trials, policy) {
-      changes.push(:recovered(@holds.remove(at).block))
-      continue
-    }
 
     recovered = recovery.recovered_parts(each.trials, policy)
-    if not recovered.is_empty() { changes.push(@narrow(at, recovered)) }
+    if recovered.any(part => part.is_whole()) {
+      changes.push(:recovered(@holds.remove(at).block))
+    } else if not recovered.is_empty() {
+      changes.push(@narrow(at, recovered))
+    }
   }
 
   changes

@@ -12,6 +12,10 @@ must only panic explicitly
 // Some of the requests in a scope: those with certain attributes, or with no value for a name.
 pub type Part = having(Attributes) | lacking(Text)
 
+pub fn Part.is_whole(self) -> Bool {
+  self is :having(combination) and combination.pairs.is_empty()
+}
+
 pub fn Part.holds(self, report: Report) -> Bool {
   match self {
     :having(combination) => combination.covers(report.attributes)
@@ -19,10 +23,18 @@ pub fn Part.holds(self, report: Report) -> Bool {
   }
 }
 
-// Whether the last few of these trials succeeded.
-pub fn shows_recovery(trials: [Report], policy: Policy) -> Bool {
-  trials.size >= policy.recovery_trials
-    and trials.last_items(policy.recovery_trials).all(trial => trial.outcome is :success)
+// Whether the last few trials in this part succeeded. It's asked of each of a trial's combinations,
+// so it copies nothing, and stops as soon as it knows.
+fn Part.has_recovered(self, trials: [Report], policy: Policy) -> Bool {
+  var successes = 0
+  for trial in reverse trials {
+    if not @holds(trial) { continue }
+    if trial.outcome is :failure { return false }
+    successes += 1
+    if successes == policy.recovery_trials { return true }
+  }
+
+  false
 }
 
 // Returns the parts that the latest trial has shown to work.
@@ -30,6 +42,8 @@ pub fn recovered_parts(trials: [Report], policy: Policy) -> List<Part> {
   claim result.is_empty() or (trials.last() is some(trial) and trial.outcome is :success)
 
   latest = trials.last() else return []
+  if latest.outcome is :failure { return [] }
+
   combinations = combinations_of(latest.attributes, policy) catch _ {
     panic("a report with too many attributes is rejected")
   }
@@ -43,13 +57,7 @@ pub fn recovered_parts(trials: [Report], policy: Policy) -> List<Part> {
     for (name, _) in common.pairs { parts.push(:lacking(name)) }
   }
 
-  prove every part: Part {
-    if part.holds(latest) { trials.filter(trial => part.holds(trial)).last() == latest }
-  }
-
-  parts.filter(part => {
-    part.holds(latest) and shows_recovery(trials.filter(trial => part.holds(trial)), policy)
-  })
+  parts.filter(part => part.holds(latest) and part.has_recovered(trials, policy))
 }
 
 // Chooses at most `room` blocks to replace one whose `recovered` parts work again. They're judged
