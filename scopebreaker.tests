@@ -29,6 +29,16 @@ test "a request unlike any that failed is allowed" {
   expect caller.breaker.check(tags("us v2 prod shop web"), caller.now) is :allow(_)
 }
 
+test "a combination of the widest kind isn't blocked for the failures of one region in it" {
+  var caller = Caller.new()
+  for kind in ["eu v2 shop", "eu v2 web", "eu shop web"] { caller.report(tags(kind), :success, 20) }
+  caller.report(tags("us v2 shop web"), :success, 8)
+  caller.report(tags("eu v2 shop web"), :failure, 12)
+  expect caller.blocked() == ""
+  caller.report(tags("eu v2 shop web"), :failure, 8)
+  expect caller.blocked() == "eu, shop, v2, web"
+}
+
 test "failures that a block explains aren't held against other traffic" {
   var caller = Caller.new()
   caller.report(tags("us v1"), :success, 2)
