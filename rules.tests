@@ -215,6 +215,34 @@ test "the rules hold through long runs whose outcomes are late, lost or never as
   follow(steps, each(false, true))
 }
 
+// Five attributes, each of which is 0 in `percent` of requests.
+fn skewed_pairs(percent: Int, edit rng: random.Rng) -> List<(Text, Text)> {
+  List.filled_by(
+    5,
+    at => ("name{at}", "{if rng.below(100) < percent { 0 } else { 1 + rng.below(2) }}"),
+  )
+}
+
+test "if one slice is all that fails, nothing outside it is blocked, whatever the widths" {
+  (max_width, fault_width) = (each(0..=3), each(1..=4))
+  percent = each(40, 70, 90)
+  var rng = random.new(each(0..3)), caller = Caller.new(Policy { max_width })
+  fault = Attributes.of(skewed_pairs(100, edit rng)[..fault_width])
+  for n in 0..1500 {
+    caller.now += 10ms
+    request = Attributes.of(skewed_pairs(percent, edit rng))
+    if caller.breaker.check(request, caller.now) is :refuse(_) { continue }
+    caller.report(request, if n >= 300 and fault.covers(request) { :failure } else { :success })
+    expect caller.breaker.blocks().all(block => fault.covers(block.scope))
+  }
+
+  // What's most of the traffic is found, even if it's wider than any tracked combination.
+  commonest = Attributes.of(skewed_pairs(100, edit rng))
+  if percent == 90 {
+    expect caller.breaker.blocks().any(block => block.scope.covers(commonest))
+  }
+}
+
 // The percentage of requests that fail outside a fault and inside one, and that are never reported,
 // and the longest that a success and a failure take.
 table Weather | stray: Int | broken: Int | lost: Int | success_ms: Int | failure_ms: Int {
