@@ -29,6 +29,9 @@
   makes any other change to the scopes.
 - A search for a new block follows an outcome in a failing combination, and blocks one scope at
   most. The next waits for 100 ms, or for one outcome per 64 tracked combinations if that's sooner.
+- A combination of `max_width` attributes is judged on parts that are counted from its outcomes. If
+  it doesn't fail throughout, its worst part is judged in its place. A search gives up once it has
+  turned down 16 suspects in this way.
 - A part that could be blocked by itself is preferred to the whole, until the rest has a quarter of
   `min_outcomes`.
 - When every place is taken, a new fault displaces the block with the fewest failures in its

@@ -55,7 +55,7 @@ Change any of these, as in `Breaker.new(Policy { min_outcomes: 50, window: 30s }
 | `recovery_trials` | 5 | How many trials in a row have to succeed |
 | `idle_timeout` | 5m | How long a block lasts with no request matching it |
 | `max_blocks` | 8 | The most scopes that are blocked at once |
-| `max_width` | 3 | The most attributes in a combination that's counted |
+| `max_width` | 3 | The most attributes in a combination that's tracked. A wider one is only found inside a tracked one that's failing |
 | `max_combinations` | 20,000 | The most combinations that are tracked |
 | `max_outcomes` | 10,000 | The most outcomes that are kept in the window |
 

@@ -354,8 +354,7 @@ fn Breaker.is_blocked(self, request: Attributes) -> Bool {
 // A block takes its outcomes out of the ledger, which may clear the other suspects. So they're left
 // for the next search, and no report pays for more than one.
 fn Breaker.block_worst_suspect(edit self) -> List<Change> {
-  found = search.suspects(@ledger)
-  suspect = found.first_where(each => @has_room_for(each) or @outweighed_by(each) is not none)
+  suspect = search.worst(@ledger, each => @has_room_for(each) or @outweighed_by(each) is not none)
     else return []
 
   var changes = List<Change>()

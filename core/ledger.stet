@@ -154,6 +154,14 @@ pub fn Ledger.reports_in(self, scope: Attributes) -> List<Report> {
   })
 }
 
+// Counts the outcomes in a scope, which needn't be tracked.
+pub fn Ledger.count_in(self, scope: Attributes) -> Tally {
+  claim is_count_in(result, @reports(), scope)
+
+  reports = @reports_in(scope)
+  Tally { outcomes: reports.size, failures: reports.count(report => report.outcome is :failure) }
+}
+
 // Takes the outcomes in a scope out of every tally.
 pub fn Ledger.discount(edit self, scope: Attributes) {
   claim @reports() == (old self).reports().filter(report => not scope.covers(report.attributes))

@@ -18,7 +18,7 @@ pub data Policy {
   idle_timeout: Duration = 5m,
   // The most scopes that are blocked at once.
   max_blocks: Positive = 8,
-  // The most attributes in a combination that's counted.
+  // The most attributes in a combination that's tracked.
   max_width: Size = 3,
   // The most combinations and outcomes that are kept. At either limit, the oldest outcomes go
   // early.

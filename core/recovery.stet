@@ -94,8 +94,7 @@ pub fn narrow(
   while narrower.size < room {
     invariant every each in narrower { is_cut_from(each, wide) }
 
-    found = search.suspects(remaining)
-    suspect = found.first_where(each => {
+    suspect = search.worst(remaining, each => {
       scope = search.narrowest_scope(remaining.reports_in(each.combination))
       not spared.any(request => scope.covers(request))
     }) else break

@@ -2,9 +2,10 @@
 //
 // A fault in one slice raises the failure rate of every combination that overlaps it, so a high
 // rate isn't enough. A combination is only a suspect if it fails throughout, which is judged from
-// its parts: the tracked combinations that add more attributes to it.
+// its parts: the tracked combinations that add more attributes to it. The parts that aren't tracked
+// are counted from its outcomes, just before it's chosen.
 
-import ./attributes { Attributes }
+import ./attributes { Attribute, Attributes }
 import ./counting { is_count_in }
 import ./ledger { Ledger, Report, combinations_of }
 import ./policy { Policy }
@@ -16,14 +17,72 @@ must only panic explicitly
 // tries.
 const odds_against_luck = 20.0
 
+// The most suspects that a search takes a closer look at, since each look reads every outcome.
+const max_closer_looks = 16
+
 pub data Suspect { combination: Attributes, tally: Tally }
 
-// Returns the suspects, starting with the one whose failures are furthest above the threshold.
-pub fn suspects(ledger: Ledger) -> List<Suspect> {
-  claim every suspect in result { suspect.tally.is_failing(ledger.policy) }
-  claim every suspect in result {
-    is_count_in(suspect.tally, ledger.reports(), suspect.combination)
+// Returns the worst suspect that the caller can use, and that stands up to a closer look.
+pub fn worst(ledger: Ledger, is_usable: pure fn(Suspect) -> Bool) -> Suspect? {
+  claim if result is some(suspect) { is_usable(suspect) and is_sound(suspect, ledger) }
+
+  var looks = 0
+  for suspect in suspects(ledger) {
+    if not is_usable(suspect) { continue }
+    if narrowed_down(suspect, ledger) is some(found) and is_usable(found) { return found }
+    looks += 1
+    if looks == max_closer_looks { break }
   }
+
+  none
+}
+
+spec fn is_sound(suspect: Suspect, ledger: Ledger) -> Bool {
+  suspect.tally.is_failing(ledger.policy)
+    and is_count_in(suspect.tally, ledger.reports(), suspect.combination)
+}
+
+// A combination of the widest kind has no tracked parts. If it turns out not to fail throughout,
+// its worst part takes its place.
+fn narrowed_down(suspect: Suspect, ledger: Ledger) -> Suspect? {
+  proved require is_sound(suspect, ledger)
+
+  claim if result is some(found) { is_sound(found, ledger) }
+
+  policy = ledger.policy
+  var found = suspect
+  while found.combination.pairs.size >= policy.max_width {
+    invariant is_sound(found, ledger)
+
+    parts = parts_by_attribute(ledger.reports_in(found.combination))
+    if fails_throughout(found.tally, parts.values(), policy) { break }
+
+    part = try parts.entry_list().max_by(each => each.value.excess(policy))
+    combination = Attributes.of(found.combination.pairs + [part.key])
+    found = Suspect { combination, tally: ledger.count_in(combination) }
+    if not found.tally.is_failing(policy) { return none }
+  }
+
+  found
+}
+
+// Tallies the outcomes that have each attribute, apart from those that they all have.
+fn parts_by_attribute(reports: [Report]) -> Map<Attribute, Tally> {
+  var parts = Map<Attribute, Tally>()
+  for report in reports {
+    for pair in report.attributes.pairs {
+      edit tally = parts.get_or_insert(pair, Tally {})
+      tally = tally.plus(report.outcome)
+    }
+  }
+
+  parts.retain((_, tally) => tally.outcomes < reports.size)
+  parts
+}
+
+// Returns the suspects, starting with the one whose failures are furthest above the threshold.
+fn suspects(ledger: Ledger) -> List<Suspect> {
+  claim every suspect in result { is_sound(suspect, ledger) }
 
   survey = survey_of(ledger)
   var found = List<Suspect>()

@@ -12,7 +12,7 @@ fn best(rows: [(Text, Int, Int)], policy: Policy = Policy {}) -> Text {
     }
   }
 
-  suspects(ledger).first().map(suspect => "{suspect.combination}") else "nothing"
+  worst(ledger, _ => true).map(suspect => "{suspect.combination}") else "nothing"
 }
 
 test "a region is blamed, and not the versions that it drags down" {
@@ -53,6 +53,11 @@ test "one lucky user doesn't clear a flaky service" {
 test "attributes that never vary don't hide a healthy part" {
   rows: List<(Text, Int, Int)> = [("prod shop v1", 0, 4), ("prod shop v2", 19, 0)]
   expect best(rows, Policy { max_width: 2 }) == "nothing"
+}
+
+test "a suspect that doesn't stand up to a closer look doesn't hide the next one" {
+  rows: List<(Text, Int, Int)> = [("a x", 19, 0), ("a y", 0, 1), ("b", 12, 8), ("c", 0, 50)]
+  expect best(rows, Policy { max_width: 1 }) == "b"
 }
 
 type Side = Int where 0 <= it <= 2
