@@ -210,6 +210,25 @@ test "a block isn't narrowed on too few outcomes, and a quiet part stays clear o
   expect caller.blocked() == "eu, v1; eu, v2"
 }
 
+test "a part that trials have cleared isn't blocked again for the failures around it" {
+  var caller = Caller.new()
+  for n in 0..20 {
+    caller.report(tags("region={n % 4} route={n % 5} user={n}"), :failure)
+  }
+
+  for n in 0..5 {
+    caller.try_once("region=0 route={n} user={n}", :failure)
+    caller.try_once("region=ok route={n} user={n}", :success)
+  }
+
+  expect caller.changes is [:blocked(_), :narrowed(_, [])]
+  for n in 0..80 {
+    caller.report(tags("region={n % 4} route={n % 5} user={n}"), :failure)
+  }
+
+  expect caller.breaker.check(tags("region=ok route=0 user=0"), caller.now) is :allow(_)
+}
+
 test "a part that's one request in fifty gets enough trials to recover" {
   kinds =
     List.filled(49, copy "region=eu version=2") + ["region=eu version=1", "region=us version=2"]
