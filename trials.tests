@@ -1,5 +1,7 @@
 // Tests of rule 6 when a caller's traffic is awkward: outcomes that are late or never come, and
 // requests that keep step with the trials.
+import random
+
 import ./helpers { Caller, tags }
 import ./scopebreaker { Attributes, Outcome, Policy, Tally, TooManyAttributes }
 
@@ -186,4 +188,35 @@ test "one lost trial doesn't slow down the later ones" {
   caller.start_trial("region=eu route=stream")
   caller.run(["region=eu"], ["region=eu"], 5s)
   expect caller.run(["region=eu"], ["region=eu"], 30s).failed == 30
+}
+
+// Sends 50 requests a second through an outage. After 10 s, the `percent` of them that are
+// `working` succeed.
+fn follow_partial_recovery(working: Str, percent: Int, regions: Int, others: Int, seed: Int) {
+  var caller = Caller.new(), rng = random.new(seed), last_allowed = MonotonicTime.distant_past()
+  policy = caller.breaker.policy()
+  fills_window = percent * (policy.window / 20ms) >= 100 * policy.min_outcomes
+  part = tags(working)
+  for n in 0..240s / 20ms {
+    caller.now += 20ms
+    is_in_part = rng.below(100) < percent
+    region = if is_in_part { copy working } else { "region={rng.below(regions)}" }
+    request = tags(region + List.filled_by(others, at => " name{at}={rng.below(4)}").join(""))
+    works = is_in_part and n * 20ms >= 10s
+    verdict = caller.breaker.check(request, caller.now)
+    if works and fills_window and n * 20ms >= 180s { expect verdict is :allow(_) }
+    if verdict is :refuse(_) { continue }
+
+    if works and verdict is :allow(_) { last_allowed = caller.now }
+    caller.report(request, if works { :success } else { :failure })
+
+    // A slice of it that was never seen to work may be blocked for a while, but not all of it.
+    if caller.now < last_allowed + policy.window {
+      expect not caller.breaker.blocks().any(block => block.scope.covers(part))
+    }
+  }
+}
+
+test "a part that has recovered keeps its traffic, however much fails around it" {
+  follow_partial_recovery("region=ok", each(2, 5, 20), each(2, 4, 7), each(0, 2, 4), each(0..2))
 }
