@@ -51,3 +51,6 @@
   chose and then widened in the same report.
 - What a narrowing leaves without enough evidence, or without room, is let through until it fails
   again. The successful trials that led to it count as new outcomes in the window.
+- For one window after a narrowing, no new block may overlap the part that recovered, unless a
+  request in it fails. That part has the attributes that its trials share, and no name that they all
+  lack. The latest `max_blocks` such parts are kept.

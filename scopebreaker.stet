@@ -6,6 +6,7 @@
 pub module
 
 import ./core/attributes
+import ./core/clearance { Clearance }
 import ./core/counting { is_backed_by, is_count_in, is_drawn_from, stays_backed }
 import ./core/hold { Hold }
 import ./core/ledger { Ledger, Report }
@@ -70,6 +71,8 @@ pub port type Breaker {
   holds: List<Hold>,
   now: MonotonicTime,
   pacer: Pacer = Pacer.new(),
+  // The parts that have lately been shown to work, oldest first.
+  clearances: List<Clearance> = [],
   // The idle blocks that have been dropped since the last report, which will announce them.
   expired: List<Block> = [],
   // Every report that has been accepted.
@@ -281,6 +284,7 @@ pub fn Breaker.report_sent(
   }
 
   @reported = proof_only(@reported + [report])
+  if outcome is :failure { @clearances.retain(each => not each.includes(request)) }
   is_failing = @ledger.add(report, @now)
   @pacer.note_outcome()
   if is_failing and @pacer.is_ready(@now) {
@@ -335,11 +339,12 @@ fn Breaker.advance(edit self, now: MonotonicTime) {
   }
 
   @now = max(@now, now)
-  @ledger.expire(@now)
-
-  // Without traffic there are no trials, so a retired version would keep its place forever.
   time = @now
   policy = @ledger.policy
+  @ledger.expire(time)
+  @clearances.retain(each => time < each.ends)
+
+  // Without traffic there are no trials, so a retired version would keep its place forever.
   for each in @holds {
     if each.is_idle(time, policy) { @expired.push(each.block) }
   }
@@ -354,8 +359,7 @@ fn Breaker.is_blocked(self, request: Attributes) -> Bool {
 // A block takes its outcomes out of the ledger, which may clear the other suspects. So they're left
 // for the next search, and no report pays for more than one.
 fn Breaker.block_worst_suspect(edit self) -> List<Change> {
-  suspect = search.worst(@ledger, each => @has_room_for(each) or @outweighed_by(each) is not none)
-    else return []
+  suspect = search.worst(@ledger, each => @may_block(each)) else return []
 
   var changes = List<Change>()
   if not @has_room_for(suspect) and @outweighed_by(suspect) is some(at) {
@@ -364,6 +368,11 @@ fn Breaker.block_worst_suspect(edit self) -> List<Change> {
 
   changes.push(@block(suspect))
   changes
+}
+
+fn Breaker.may_block(self, suspect: Suspect) -> Bool {
+  not @clearances.any(each => each.overlaps(suspect.combination))
+    and (@has_room_for(suspect) or @outweighed_by(suspect) is not none)
 }
 
 fn Breaker.has_room_for(self, suspect: Suspect) -> Bool {
@@ -460,7 +469,19 @@ fn Breaker.narrow(edit self, at: Size, recovered: [Part]) -> Change {
 
   policy = @ledger.policy
   wide = @holds.remove(at)
-  narrower = recovery.narrow(wide, recovered, @holds, policy.max_blocks - @holds.size, @now, policy)
+  passed = wide.trials.filter(
+    trial => trial.outcome is :success and recovered.any(part => part.holds(trial))
+  )
+  latest = passed.last_items(policy.recovery_trials)
+  clearance = Clearance {
+    scope: search.narrowest_scope(latest),
+    trials: latest,
+    ends: @now + policy.window,
+  }
+
+  room = policy.max_blocks - @holds.size
+  narrower = recovery.narrow(wide, recovered, clearance, @holds, room, @now, policy)
+  @keep_clear(clearance)
   prove rests_on(wide, @reported) and is_discounted(wide, @ledger.reports())
   prove every each in narrower { rests_on(each, @reported) } by {
     stays_backed(each.block.evidence, wide.remembered(), @reported, each.block.scope)
@@ -469,12 +490,7 @@ fn Breaker.narrow(edit self, at: Size, recovered: [Part]) -> Change {
   prove every each in narrower { is_discounted(each, @ledger.reports()) }
   @holds.extend(narrower)
 
-  // A quiet part may send nothing before the rest has failed again. Counting its trials keeps the
-  // next block off it.
-  passed = wide.trials.filter(
-    trial => trial.outcome is :success and recovered.any(part => part.holds(trial))
-  )
-  latest = passed.last_items(policy.recovery_trials)
+  // A quiet part may send nothing before the rest has failed again, so its trials stand in for it.
   spec window = @ledger.reports()
   prove is_drawn_from(latest, passed) and is_drawn_from(passed, wide.trials)
   prove every trial: Report {
@@ -494,4 +510,9 @@ fn Breaker.narrow(edit self, at: Size, recovered: [Part]) -> Change {
   }
 
   :narrowed(wide.block, narrower.map(each => each.block))
+}
+
+fn Breaker.keep_clear(edit self, take clearance: Clearance) {
+  @clearances.push(clearance)
+  if @clearances.size > @ledger.policy.max_blocks { _ = @clearances.remove(0) }
 }

@@ -229,6 +229,31 @@ test "a part that trials have cleared isn't blocked again for the failures aroun
   expect caller.breaker.check(tags("region=ok route=0 user=0"), caller.now) is :allow(_)
 }
 
+test "new blocks keep off a cleared part until it fails, or for a window" {
+  var caller = Caller.new()
+  for n in 0..20 {
+    caller.report(tags("region={n % 4} route={n % 5}"), :failure)
+  }
+
+  for n in 0..5 {
+    caller.try_once("region=0 route={n}", :failure)
+    caller.try_once("region=ok route={n}", :success)
+  }
+
+  // Nothing is known of route 9 in the region that works.
+  caller.now += 10s - 1us
+  for n in 0..40 { caller.report(tags("region={n % 4} route=9"), :failure) }
+  expect caller.blocked() == ""
+  if each(true, false) {
+    caller.now += 1us
+  } else {
+    caller.report(tags("region=ok route=9"), :failure)
+  }
+
+  caller.report(tags("region=0 route=9"), :failure)
+  expect caller.blocked() == "route=9"
+}
+
 test "a part that's one request in fifty gets enough trials to recover" {
   kinds =
     List.filled(49, copy "region=eu version=2") + ["region=eu version=1", "region=us version=2"]

@@ -37,6 +37,8 @@ pub fn Attributes.covers(self, other: Attributes) -> Bool {
   @pairs.all(pair => other.pairs.has(pair))
 }
 
+pub fn Attributes.has_name(self, name: Str) -> Bool { @pairs.any(pair => pair.0 == name) }
+
 // Returns the narrowest scope that covers both.
 pub fn Attributes.shared_with(self, other: Attributes) -> Attributes {
   claim result.covers(self) and result.covers(other)

@@ -1,6 +1,7 @@
 // Reads a block's trials, to see whether all of its scope or a part of it works again.
 
 import ./attributes { Attributes }
+import ./clearance { Clearance }
 import ./counting { is_backed_by, is_count_in, is_drawn_from, stays_backed }
 import ./hold { Hold }
 import ./ledger { Ledger, Report, combinations_of }
@@ -19,7 +20,7 @@ pub fn Part.is_whole(self) -> Bool {
 pub fn Part.holds(self, report: Report) -> Bool {
   match self {
     :having(combination) => combination.covers(report.attributes)
-    :lacking(name) => report.attributes.pairs.all(pair => pair.0 != name)
+    :lacking(name) => not report.attributes.has_name(name)
   }
 }
 
@@ -66,6 +67,7 @@ pub fn recovered_parts(trials: [Report], policy: Policy) -> List<Part> {
 pub fn narrow(
   wide: Hold,
   recovered: [Part],
+  clearance: Clearance,
   others: [Hold],
   room: Size,
   now: MonotonicTime,
@@ -96,7 +98,7 @@ pub fn narrow(
 
     suspect = search.worst(remaining, each => {
       scope = search.narrowest_scope(remaining.reports_in(each.combination))
-      not spared.any(request => scope.covers(request))
+      not clearance.overlaps(scope) and not spared.any(request => scope.covers(request))
     }) else break
 
     reports = remaining.reports_in(suspect.combination)
