@@ -197,6 +197,32 @@ test "a block narrows when the requests without some attribute recover" {
   expect caller.blocked() == "beta, eu"
 }
 
+test "requests that work without a name aren't blocked when all of its values fail" {
+  var caller = Caller.new()
+  caller.report(tags("shop"), :success, 200)
+  for n in 0..450 { caller.report(tags("shop tenant={n % 30}"), :failure) }
+  expect caller.blocked() == ""
+}
+
+test "a block narrows when the requests without a name recover, whichever of its values fail" {
+  var caller = Caller.new()
+  caller.run(["shop plan=free", "shop plan=pro"], ["shop"], 1s)
+  for n in 0..20 {
+    caller.try_once(if n % 2 == 0 { "shop plan=free" } else { "shop plan=pro" }, :failure)
+  }
+
+  is_alternating = each(true, false)
+  for n in 0..5 {
+    if is_alternating {
+      caller.try_once(if n % 2 == 0 { "shop plan=free" } else { "shop plan=pro" }, :failure)
+    }
+
+    caller.try_once("shop", :success)
+  }
+
+  expect caller.blocked() == "plan=free, shop; plan=pro, shop"
+}
+
 test "a block isn't narrowed on too few outcomes, and a quiet part stays clear of the next" {
   var caller = Caller.new()
   caller.run(["eu v1", "eu v2"], ["eu"], 1s)
