@@ -218,5 +218,9 @@ fn follow_partial_recovery(working: Str, percent: Int, regions: Int, others: Int
 }
 
 test "a part that has recovered keeps its traffic, however much fails around it" {
-  follow_partial_recovery("region=ok", each(2, 5, 20), each(2, 4, 7), each(0, 2, 4), each(0..2))
+  set_time_limit(120s)
+
+  // What works either has a region of its own, or has none.
+  working = each("region=ok", "")
+  follow_partial_recovery(working, each(2, 5, 20), each(2, 4, 7), each(0, 2, 4), each(0..2))
 }

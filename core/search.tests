@@ -71,3 +71,18 @@ test "a slice that always fails is found, if it has enough outcomes" (
 
   expect (best(rows) != "nothing") == (rows.sum(row => row.1) >= 20)
 }
+
+type Tenants = Int where 1 <= it <= 40
+type Successes = Int where 10 <= it <= 60
+
+test "a part that works is spared, whether it has its own value for a name or none" (
+  tenants: Tenants,
+  failures: Amount,
+  successes: Successes,
+  has_value: Bool,
+) {
+  working = if has_value { "shop tenant=ok" } else { "shop" }
+  var rows = List.filled_by(tenants, tenant => ("shop tenant={tenant}", Int(failures), 0))
+  rows.push((working, 0, successes))
+  expect best(rows) == if failures >= 20 { "tenant=0" } else { "nothing" }
+}
