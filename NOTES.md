@@ -29,9 +29,10 @@
   makes any other change to the scopes.
 - A search for a new block follows an outcome in a failing combination, and blocks one scope at
   most. The next waits for 100 ms, or for one outcome per 64 tracked combinations if that's sooner.
-- A combination of `max_width` attributes is judged on parts that are counted from its outcomes. If
-  it doesn't fail throughout, its worst part is judged in its place. A search gives up once it has
-  turned down 16 suspects in this way.
+- Before it's blocked, a combination is judged again on parts that are counted from its outcomes,
+  which include those beyond `max_width` and the requests that lack some name. If it doesn't fail
+  throughout, its worst part is judged in its place. A search gives up once it has turned down 16
+  suspects in this way.
 - A part that could be blocked by itself is preferred to the whole, until the rest has a quarter of
   `min_outcomes`.
 - When every place is taken, a new fault displaces the block with the fewest failures in its
@@ -47,6 +48,8 @@
   more.
 - A block remembers its last trials and the last outcomes that it was made on, each up to ten times
   the larger of `min_outcomes` and `recovery_trials`. Narrowing uses those, however old they are.
+- The requests that lack a name can recover as a part, if the last `recovery_trials` failed trials
+  all had it.
 - A block's evidence leaves out what the blocks inside it explained, even those that a narrowing
   chose and then widened in the same report.
 - What a narrowing leaves without enough evidence, or without room, is let through until it fails

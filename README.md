@@ -66,7 +66,7 @@ At either of the last two limits, the oldest outcomes are forgotten early. So le
 - **Discounting.** A block takes its outcomes out of every other count. A broken region doesn't make the versions that run there look bad.
 - **Widening.** If the rest of a wider scope fails too, one block replaces those inside it.
 - **Narrowing.** Trials are spread over the kinds of request in a scope. When those in one part succeed, the block is replaced by narrower ones around what still fails. A working part that's one of hundreds of values, such as a single user, may not get enough trials to be found.
-- **Lifting.** A block lifts when `recovery_trials` trials in a row succeed. One that's never reported counts neither way, so it slows a recovery down. While trials go unanswered, every other one is drawn from all of the scope's traffic, so that such a kind of request can't take them all.
+- **Lifting.** A block lifts when `recovery_trials` trials in a row succeed. If they all lack a name that most of its traffic had, it only narrows. One that's never reported counts neither way, so it slows a recovery down. While trials go unanswered, every other one is drawn from all of the scope's traffic, so that such a kind of request can't take them all.
 
 With five attributes and full tables, test/load.stet measures about 15 µs a request and 14 MB. A report that searches for a scope to block took up to 40 ms.
 

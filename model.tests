@@ -113,7 +113,7 @@ fn Model.finish_trial(edit self, at: Int, sent: Sent, changes: [Change]) {
   held.block.trials.outcomes += 1
   if sent.outcome is :failure { held.block.trials.failures += 1 }
 
-  working = @working_parts(@held[at].trials, sent)
+  working = @working_parts(@held[at], sent)
   if working.is_empty() { return }
   wide = @held.remove(at)
   if working.has(:having([])) {
@@ -176,19 +176,29 @@ fn is_in_any(parts: [Part], sent: Sent) -> Bool {
   })
 }
 
-fn Model.working_parts(self, trials: [Sent], latest: Sent) -> List<Part> {
+fn Model.working_parts(self, held: Held, latest: Sent) -> List<Part> {
   needed = @policy.recovery_trials
+  run = held.trials.last_items(needed)
+  untried = held.grounds
+    .flat_map(sent => sent.pairs.map(pair => Part.lacking(pair.0)))
+    .filter(part => {
+      run.all(sent => is_in_any([part], sent))
+        and 2 * held.grounds.count(sent => is_in_any([part], sent)) < held.grounds.size
+    })
+
+  if count(run) == Tally { outcomes: needed } and not untried.is_empty() { return untried }
+
   var parts = @combinations(latest.pairs).map(pairs => Part.having(pairs))
-  failures = trials.filter(sent => sent.outcome is :failure)
+  failures = held.trials.filter(sent => sent.outcome is :failure)
   if failures.size >= needed {
     recent = failures.last_items(needed)
-    for pair in recent[0].pairs {
-      if recent.all(sent => sent.pairs.has(pair)) { parts.push(:lacking(pair.0)) }
+    for (name, _) in recent[0].pairs {
+      if not recent.any(sent => is_in_any([:lacking(name)], sent)) { parts.push(:lacking(name)) }
     }
   }
 
   parts.filter(part => {
-    inside = trials.filter(sent => is_in_any([part], sent))
+    inside = held.trials.filter(sent => is_in_any([part], sent))
     is_in_any([part], latest) and count(inside.last_items(needed)) == Tally { outcomes: needed }
   })
 }

@@ -450,7 +450,7 @@ fn Breaker.finish_trials(edit self, report: Report, sent: MonotonicTime) -> List
     if sent <= each.block.since { continue }
     if not (each.covers(report.attributes) and each.finish_trial(report, policy)) { continue }
 
-    recovered = recovery.recovered_parts(each.trials, policy)
+    recovered = recovery.recovered_parts(each, policy)
     if recovered.any(part => part.is_whole()) {
       changes.push(:recovered(@holds.remove(at).block))
     } else if not recovered.is_empty() {

@@ -29,7 +29,7 @@ pub type Hold {
   pub readonly block: Block,
   last_matched: MonotonicTime,
   // The latest of the outcomes that it was made on, which are needed to narrow it.
-  grounds: List<Report>,
+  pub readonly grounds: List<Report>,
   // The latest trials, oldest first.
   pub readonly trials: List<Report> = [],
   // The trials that have been let through and not yet reported, oldest first.

@@ -38,10 +38,11 @@ fn Part.has_recovered(self, trials: [Report], policy: Policy) -> Bool {
   false
 }
 
-// Returns the parts that the latest trial has shown to work.
-pub fn recovered_parts(trials: [Report], policy: Policy) -> List<Part> {
-  claim result.is_empty() or (trials.last() is some(trial) and trial.outcome is :success)
+// Returns the parts that a block's latest trial has shown to work.
+pub fn recovered_parts(hold: Hold, policy: Policy) -> List<Part> {
+  claim result.is_empty() or (hold.trials.last() is some(trial) and trial.outcome is :success)
 
+  trials = hold.trials
   latest = trials.last() else return []
   if latest.outcome is :failure { return [] }
 
@@ -51,14 +52,25 @@ pub fn recovered_parts(trials: [Report], policy: Policy) -> List<Part> {
 
   var parts = combinations.map(combination => Part.having(combination))
 
-  // If the trials that still fail have something in common, the requests without it may work.
-  failed = trials.filter(trial => trial.outcome is :failure)
-  if failed.size >= policy.recovery_trials {
-    common = search.narrowest_scope(failed.last_items(policy.recovery_trials))
-    for (name, _) in common.pairs { parts.push(:lacking(name)) }
+  // If the trials that still fail all have some name, the requests without it may work.
+  failed = trials.filter(trial => trial.outcome is :failure).last_items(policy.recovery_trials)
+  for name, tally in search.tallies_by_name(failed) {
+    if tally.outcomes == policy.recovery_trials { parts.push(:lacking(name)) }
   }
 
-  parts.filter(part => part.holds(latest) and part.has_recovered(trials, policy))
+  recovered = parts.filter(part => part.holds(latest) and part.has_recovered(trials, policy))
+  if not recovered.any(part => part.is_whole()) { return recovered }
+
+  // Trials favor requests with few attributes, so a run of them may have missed most of the scope.
+  missed = usual_names_missed(hold, trials.last_items(policy.recovery_trials))
+  if missed.is_empty() { recovered } else { missed.map(name => Part.lacking(name)) }
+}
+
+// The names that most of the outcomes behind a block had, and none of these trials has.
+fn usual_names_missed(hold: Hold, trials: [Report]) -> List<Text> {
+  var names = search.tallies_by_name(hold.grounds)
+  names.retain((_, tally) => 2 * tally.outcomes > hold.grounds.size)
+  names.keys().filter(name => not trials.any(trial => trial.attributes.has_name(name)))
 }
 
 // Chooses at most `room` blocks to replace one whose `recovered` parts work again. They're judged

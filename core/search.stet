@@ -17,7 +17,7 @@ must only panic explicitly
 // tries.
 const odds_against_luck = 20.0
 
-// The most suspects that a search takes a closer look at, since each look reads every outcome.
+// The most suspects that a search turns down on a closer look, since each look reads every outcome.
 const max_closer_looks = 16
 
 pub data Suspect { combination: Attributes, tally: Tally }
@@ -42,8 +42,9 @@ spec fn is_sound(suspect: Suspect, ledger: Ledger) -> Bool {
     and is_count_in(suspect.tally, ledger.reports(), suspect.combination)
 }
 
-// A combination of the widest kind has no tracked parts. If it turns out not to fail throughout,
-// its worst part takes its place.
+// Judges a suspect on its own outcomes, which show the parts that aren't tracked: those beyond
+// `max_width`, and those that lack a name. If it doesn't fail throughout, its worst part takes its
+// place.
 fn narrowed_down(suspect: Suspect, ledger: Ledger) -> Suspect? {
   proved require is_sound(suspect, ledger)
 
@@ -51,19 +52,22 @@ fn narrowed_down(suspect: Suspect, ledger: Ledger) -> Suspect? {
 
   policy = ledger.policy
   var found = suspect
-  while found.combination.pairs.size >= policy.max_width {
+  loop {
     invariant is_sound(found, ledger)
 
-    parts = parts_by_attribute(ledger.reports_in(found.combination))
-    if fails_throughout(found.tally, parts.values(), policy) { break }
+    reports = ledger.reports_in(found.combination)
+    var parts = parts_by_attribute(reports)
+    if name_that_fails(reports, found.tally, parts.size, policy) is some(name) {
+      parts.retain((pair, _) => pair.0 == name)
+    } else if fails_throughout(found.tally, parts.values(), policy) {
+      return found
+    }
 
     part = try parts.entry_list().max_by(each => each.value.excess(policy))
     combination = Attributes.of(found.combination.pairs + [part.key])
     found = Suspect { combination, tally: ledger.count_in(combination) }
     if not found.tally.is_failing(policy) { return none }
   }
-
-  found
 }
 
 // Tallies the outcomes that have each attribute, apart from those that they all have.
@@ -78,6 +82,31 @@ fn parts_by_attribute(reports: [Report]) -> Map<Attribute, Tally> {
 
   parts.retain((_, tally) => tally.outcomes < reports.size)
   parts
+}
+
+// Returns a name without which these requests are healthy, if there is one.
+fn name_that_fails(reports: [Report], whole: Tally, part_count: Size, policy: Policy) -> Text? {
+  for name, tally in tallies_by_name(reports) {
+    if is_healthy(whole.minus(tally), whole, part_count, policy) { return name }
+  }
+
+  none
+}
+
+// Tallies the outcomes that have each name, whatever its value.
+pub fn tallies_by_name(reports: [Report]) -> Map<Text, Tally> {
+  var tallies = Map<Text, Tally>()
+  for report in reports {
+    pairs = report.attributes.pairs
+    for at, pair in pairs {
+      // The pairs are sorted, so this counts a name once, however many values it has.
+      if at > 0 and pairs[at - 1].0 == pair.0 { continue }
+      edit tally = tallies.get_or_insert(pair.0, Tally {})
+      tally = tally.plus(report.outcome)
+    }
+  }
+
+  tallies
 }
 
 // Returns the suspects, starting with the one whose failures are furthest above the threshold.

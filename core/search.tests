@@ -44,6 +44,10 @@ test "requests that work without an attribute are spared" {
   expect best([("eu beta", 100, 0), ("eu", 1, 9)]) == "beta"
 }
 
+test "a name with several values is counted once for each request" {
+  expect best([("tag=a tag=b", 10, 0), ("tag=c tag=d", 10, 0), ("", 0, 10)]) == "nothing"
+}
+
 test "one lucky user doesn't clear a flaky service" {
   var rows = List.filled_by(200, user => ("user={user}", 3, 2))
   rows.push(("user=lucky", 0, 5))
