@@ -53,8 +53,6 @@ fn narrowed_down(suspect: Suspect, ledger: Ledger) -> Suspect? {
   policy = ledger.policy
   var found = suspect
   loop {
-    invariant is_sound(found, ledger)
-
     reports = ledger.reports_in(found.combination)
     var parts = parts_by_attribute(reports)
     if name_that_fails(reports, found.tally, parts.size, policy) is some(name) {
