@@ -5,7 +5,17 @@
   `feature=a, feature=b` matches a scope that names either. Keeping only the first or the last
   would let attribute order change a decision.
 - The spec doesn't say whether a breaker may block everything. Here it may, as the widest scope,
-  but only when no part of the traffic is seen to work.
+  but only when no part of the traffic is seen to work better than luck would explain. So if two
+  users who both fail are all the traffic in a window, everyone is blocked until trials show
+  otherwise. Should a block on everything need more evidence than that?
+- When more slices fail than `max_blocks` can hold, the breaker blocks wider ones that cut across
+  them, and a small part that works can be refused for most of the outage. With 30 failing regions
+  and two other attributes, a working region with 5% of the traffic loses about 85% of its requests.
+  Sparing it would let most of the failing traffic through. Which is worse? Rule 6 doesn't hold here,
+  nor for a working part that's one of a hundred values, which never has enough trials remembered.
+- The limit on combinations can leave fewer than `min_outcomes` in the window. Then even a total
+  outage is never blocked, and nothing says so. By default that can happen from 19 attributes up.
+  Should `report` reject such requests, or the breaker track narrower combinations?
 - The spec doesn't say what a trial with no outcome means. Here it means nothing, since it may have
   hung. So a block stays for as long as all of its traffic is unreported or has too many attributes.
 - The spec tags an outcome with attributes alone, which can't tell a trial from an older request
@@ -45,7 +55,7 @@
   trial's attributes, and ignores the rest. But a failure that no trial awaits takes the place of
   the latest success that was counted with the same attributes.
 - A block waits for its latest `max_outcomes` unreported trials, or as many as it remembers if that's
-  more.
+  more. With five attributes, the default limits let those take up about 35 MB in all.
 - A block remembers its last trials and the last outcomes that it was made on, each up to ten times
   the larger of `min_outcomes` and `recovery_trials`. Narrowing uses those, however old they are.
 - The requests that lack a name can recover as a part, if the last `recovery_trials` failed trials

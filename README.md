@@ -59,22 +59,22 @@ Change any of these, as in `Breaker.new(Policy { min_outcomes: 50, window: 30s }
 | `max_combinations` | 20,000 | The most combinations that are tracked |
 | `max_outcomes` | 10,000 | The most outcomes that are kept in the window |
 
-At either of the last two limits, the oldest outcomes are forgotten early. So leave out attributes that never repeat, such as a request id: they shorten the breaker's memory, and a small slice may then never reach the minimum.
+At either of the last two limits, the oldest outcomes are forgotten early. So leave out attributes that never repeat, such as a request id: they shorten the breaker's memory, and a small slice may then never reach the minimum. **With more than 18 attributes, the default limits may keep too few outcomes to block even a total outage,** so lower `max_width` or raise `max_combinations`.
 
 ## How it decides
-- **Blocking.** A combination is blocked if it's over the threshold, no one part of it explains that, and no part does better than luck would allow. The scope is every attribute that those outcomes share, so it can be longer than `max_width`.
+- **Blocking.** A combination is blocked if it's over the threshold, no one part of it explains that, and no part does better than luck would allow. The requests that lack some name count as a part. The scope is every attribute that those outcomes share, so it can be longer than `max_width`.
 - **Discounting.** A block takes its outcomes out of every other count. A broken region doesn't make the versions that run there look bad.
 - **Widening.** If the rest of a wider scope fails too, one block replaces those inside it.
-- **Narrowing.** Trials are spread over the kinds of request in a scope. When those in one part succeed, the block is replaced by narrower ones around what still fails. A working part that's one of hundreds of values, such as a single user, may not get enough trials to be found.
+- **Narrowing.** Trials are spread over the kinds of request in a scope. When those in one part succeed, the block is replaced by narrower ones around what still fails. For one window, or until it fails, new blocks keep off that part. A working part that's one of a hundred values, such as a single user, may never be found, and a small one may be blocked again if more slices fail than `max_blocks` can hold.
 - **Lifting.** A block lifts when `recovery_trials` trials in a row succeed. If they all lack a name that most of its traffic had, it only narrows. One that's never reported counts neither way, so it slows a recovery down. While trials go unanswered, every other one is drawn from all of the scope's traffic, so that such a kind of request can't take them all.
 
-With five attributes and full tables, test/load.stet measures about 15 µs a request and 14 MB. A report that searches for a scope to block took up to 40 ms.
+With five attributes and full tables, test/load.stet measures about 15 µs a request and 14 MB. A report that searches for a scope to block took up to 40 ms. While a service fails at just under the threshold, searches keep running, and a request costs about ten times as much.
 
 ## What's proved
-- **Refusals.** A request is refused only if it matches an active block, which the verdict names. It's allowed, other than as a trial, exactly when it matches none.
+- **Refusals.** A request is refused only if it matches an active block, which the verdict names. It's allowed, other than as a trial, exactly when it matches none. A block that has gone idle isn't active, though when it goes idle is only tested.
 - **Evidence.** Every block's evidence shows at least `min_outcomes` outcomes, failing at the threshold or above. It never shows more failures or more successes than were reported in its scope, however often the block has widened or narrowed. A new or widened block's evidence is the exact count of the window's outcomes in its scope. Which outcomes stay in the window, and which ones a narrowed block counts, are only tested.
 - **Discounting.** The window only holds outcomes that were reported, and none from a scope that's blocked. Every tracked combination's tally is a true count of the window, as is the one in `:allow`. That a narrowing leaves out what other blocks explain is only tested.
-- **Limits.** The tracked combinations never exceed `max_combinations`, nor the blocks `max_blocks`. (Narrowing briefly uses a second table, under the same limit.) A rejected report changes nothing. Which reports are rejected is only tested.
+- **Limits.** The tracked combinations never exceed `max_combinations`, nor the blocks `max_blocks`. (A search or a narrowing briefly counts in tables of its own, which aren't included.) A rejected report changes nothing. Which reports are rejected is only tested.
 - **Order.** The same attributes in any order make identical `Attributes`, which is all that a breaker sees of a request.
 - **Spacing.** A trial is let through only when every block that it matches is due for one, and it puts their next trials off by `trial_interval`. No call brings a trial forward, and a new block, even one that replaces others, waits a whole interval for its first.
 - **Lifting.** A block is only reported as recovered or narrowed on a success that has the exact attributes of one of its unanswered trials. With `report_sent`, its `sent` is also later than the block's start. That it takes `recovery_trials` of those in a row, and that the changes name every block that goes, are only tested.
@@ -83,9 +83,10 @@ No proof says that a fault ever gets blocked, or that a block ever gets a trial 
 
 ## What's only tested
 - Every block's exact evidence and trials, and when it has to lift, narrow or expire, against a plain model (model.tests). A trial that's due comes within an interval of the first request that could have had it.
-- Which scopes are chosen. One test moves random faults around every 240 s, with and without stray failures, slow outcomes and lost ones. From 90 s on, it expects exactly the failing requests to be blocked, and traffic that keeps working is never refused.
+- Which scopes are chosen. One test moves random faults around every 240 s, with and without stray failures, slow outcomes and lost ones. From 90 s on, it expects exactly the failing requests to be blocked, and traffic that keeps working is never refused. Another checks that a lone fault gets nothing outside it blocked, at any `max_width` up to 3. With two faults or stray failures, a slice that works can be blocked until trials clear it, most often in a breaker's first outcomes.
+- That a part which recovers keeps its traffic while up to seven others stay down.
 - That a recovered slice gets its traffic back when some outcomes are late, rejected or never reported, or the traffic comes in bursts.
-- Tasks that share a breaker, and heavy traffic.
+- Tasks that share a breaker, heavy traffic, and the cost of requests with up to 30 attributes.
 
 ## What's checked at run time
 A `Policy` is checked where it's built. The counts are also checked against each other as they're subtracted, and a mismatch would panic. The proofs cover the calls that return.
