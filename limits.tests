@@ -1,0 +1,70 @@
+// Tests of rule 3 and of which reports are rejected: a breaker either copes with wide requests, or
+// says that it can't.
+import random
+
+import ./helpers { Caller, tags }
+import ./scopebreaker { Attributes, Policy, TooManyAttributes }
+
+// No two ids have an attribute in common.
+fn unique_request(width: Int, id: Int) -> Attributes {
+  Attributes.of(List.filled_by(width, at => ("name{at}", "{id}")))
+}
+
+fn random_request(width: Int, edit rng: random.Rng) -> Attributes {
+  Attributes.of(List.filled_by(width, at => ("name{at}", "{rng.below(5)}")))
+}
+
+test "the first report that's too wide for the policy is rejected, with what to do about it" {
+  var caller = Caller.new(), rng = random.new(1), message = ""
+  caller.report(random_request(20, edit rng), :failure) catch e { message = "{e}" }
+  expect message.contains("lower max_width or raise max_combinations")
+}
+
+test "with a lower max_width, an outage of the same requests is blocked" {
+  var caller = Caller.new(Policy { max_width: 2 }), rng = random.new(1)
+  for _ in 0..20 {
+    expect caller.blocked() == ""
+    caller.now += 10ms
+    caller.report(random_request(20, edit rng), :failure)
+  }
+
+  expect caller.blocked() == "everything"
+}
+
+test "an outage of the widest requests is blocked, though their values never repeat" {
+  var caller = Caller.new()
+  for id in 0..20 {
+    expect caller.blocked() == ""
+    caller.report(unique_request(18, id), :failure)
+  }
+
+  expect caller.blocked() == "everything"
+}
+
+test "a request is accepted up to the width at which min_outcomes like it fit" {
+  (policy, widest) = each(
+    (Policy {}, 18),
+    (Policy { max_width: 2 }, 44),
+    (Policy { min_outcomes: 5, max_combinations: 16 }, 2),
+    (Policy { min_outcomes: 5, max_combinations: 15 }, 1),
+    (Policy { min_outcomes: 5, max_combinations: 1 }, 0),
+  )
+
+  var caller = Caller.new(policy)
+  expect caller.report(unique_request(widest, 0), :failure) succeeds
+  expect caller.report(unique_request(widest + 1, 0), :failure) fails TooManyAttributes { .. }
+}
+
+test "a request with 19 attributes is checked as any other, but its report changes nothing" {
+  is_blocked = each(false, true)
+  var caller = Caller.new()
+  caller.report(tags("name0=0"), :failure, if is_blocked { 20 } else { 19 })
+  caller.now += 2s
+  request = unique_request(19, 0)
+  verdict = caller.breaker.check(request, caller.now)
+  expect if is_blocked { verdict is :trial(_) } else { verdict is :allow(_) }
+
+  before = (caller.breaker.blocks(), caller.breaker.tracked_combinations())
+  expect caller.breaker.report(request, :failure, caller.now + 1h) fails TooManyAttributes { .. }
+  expect (caller.breaker.blocks(), caller.breaker.tracked_combinations()) == before
+}
