@@ -68,3 +68,31 @@ test "a request with 19 attributes is checked as any other, but its report chang
   expect caller.breaker.report(request, :failure, caller.now + 1h) fails TooManyAttributes { .. }
   expect (caller.breaker.blocks(), caller.breaker.tracked_combinations()) == before
 }
+
+type Few = Int where 0 <= it <= 6
+type Minimum = Int where 1 <= it <= 8
+type Spare = Int where -1 <= it <= 40
+
+// The combinations of 1 to `max_width` attributes. Each bit of a mask stands for one attribute.
+fn combination_count(width: Int, max_width: Int) -> Int {
+  List.filled_by(1 << width, mask => u64(mask).count_ones()).count(size => 1 <= size <= max_width)
+}
+
+test "whatever the policy, a total outage is either blocked or rejected from the first" (
+  width: Few,
+  max_width: Few,
+  min_outcomes: Minimum,
+  spare: Spare,
+  is_roomy: Bool,
+) {
+  needed = 1 + min_outcomes * combination_count(width, max_width)
+  max_combinations = max(1, if is_roomy { needed + spare } else { spare })
+  var caller = Caller.new(Policy { min_outcomes, max_width, max_combinations })
+  if needed > max_combinations {
+    expect caller.report(unique_request(width, 0), :failure) fails TooManyAttributes { .. }
+    return
+  }
+
+  for id in 0..min_outcomes { caller.report(unique_request(width, id), :failure) }
+  expect caller.breaker.blocks().map(block => block.evidence.outcomes) == [Int(min_outcomes)]
+}

@@ -9,7 +9,7 @@ import ./core/attributes
 import ./core/clearance { Clearance }
 import ./core/counting { is_backed_by, is_count_in, is_drawn_from, stays_backed }
 import ./core/hold { Hold }
-import ./core/ledger { Ledger, Report }
+import ./core/ledger { Ledger, Report, is_too_wide }
 import ./core/pacer { Pacer }
 import ./core/policy as policies
 import ./core/recovery { Part }
@@ -236,6 +236,7 @@ pub fn Breaker.report(
   outcome: Outcome,
   now: MonotonicTime,
 ) -> ignorable List<Change> fails TooManyAttributes {
+  claim fails == is_too_wide(request, (old self).policy())
   claim if succeeds {
     @reported == old @reported + [Report { attributes: request, outcome }]
   } else {
@@ -259,6 +260,7 @@ pub fn Breaker.report_sent(
   sent: MonotonicTime,
   now: MonotonicTime,
 ) -> ignorable List<Change> fails TooManyAttributes {
+  claim fails == is_too_wide(request, (old self).policy())
   claim if succeeds {
     @reported == old @reported + [Report { attributes: request, outcome }]
   } else {

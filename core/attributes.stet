@@ -52,6 +52,8 @@ pub fn Attributes.shared_with(self, other: Attributes) -> Attributes {
 // Returns each way to choose up to `max_width` of the attributes, starting with the empty one.
 // Returns none, without building them all, if there are more than `limit`.
 pub fn Attributes.combinations(self, max_width: Size, limit: Size) -> List<Attributes>? {
+  claim (result is none) == (choices(@pairs.size, max_width) > limit)
+  claim if result is some(found) { found.size == choices(@pairs.size, max_width) }
   claim if result is some(found) {
     every scope: Attributes {
       found.count_of(scope) == Int(is_choice(scope, @pairs, max_width))
@@ -63,6 +65,9 @@ pub fn Attributes.combinations(self, max_width: Size, limit: Size) -> List<Attri
     invariant every scope: Attributes {
       found.count_of(scope) == Int(is_choice(scope, @pairs[..done], max_width))
     }
+
+    invariant found.size == choices(done, max_width)
+    invariant every width in 0..=max_width { narrow_count(found, width) == choices(done, width) }
 
     spec before = found
     prove every scope in before { is_choice(scope, @pairs[..done], max_width) }
@@ -78,8 +83,20 @@ pub fn Attributes.combinations(self, max_width: Size, limit: Size) -> List<Attri
             }
       }
 
+      invariant found[..before.size] == before
+      invariant found.size == before.size + narrow_count(before[..at], max_width - 1)
+      invariant every width in 0..=max_width {
+        narrow_count(found, width) == choices(done, width) + narrow_count(before[..at], width - 1)
+      }
+
       if found[at].pairs.size >= max_width { continue }
-      if found.size >= limit { return none }
+      if found.size >= limit {
+        prove narrow_count(before[..at], max_width - 1) < narrow_count(before, max_width - 1)
+        prove found.size < choices(done + 1, max_width)
+        proof choices_grow(done + 1, @pairs.size, max_width)
+        return none
+      }
+
       longer = Attributes { pairs: found[at].pairs + [pair] }
 
       found.push(longer)
@@ -93,6 +110,27 @@ pub fn Attributes.combinations(self, max_width: Size, limit: Size) -> List<Attri
   }
 
   if found.size <= limit { found } else { none }
+}
+
+// How many ways there are to choose up to `width` of `count` things, by Pascal's rule.
+pub spec fn choices(count: Int, width: Int) -> Int {
+  claim result >= Int(width >= 0)
+
+  if width < 0 { return 0 }
+  if count <= 0 { 1 } else { choices(count - 1, width) + choices(count - 1, width - 1) }
+}
+
+proof fn choices_grow(fewer: Int, more: Int, width: Int) {
+  require fewer <= more
+  decreases more - fewer
+
+  claim choices(fewer, width) <= choices(more, width)
+
+  if fewer < more { choices_grow(fewer, more - 1, width) }
+}
+
+spec fn narrow_count(scopes: [Attributes], width: Int) -> Int {
+  scopes.count(scope => scope.pairs.size <= width)
 }
 
 // Whether a scope is one of the ways to choose up to `max_width` of these pairs.
@@ -117,6 +155,37 @@ proof fn one_more_pair(scope: Attributes, all: Attributes, at: Int, max_width: I
       ends_with(scope, all.pairs[at], max_width)
         and is_choice(shortened(scope), all.pairs[..at], max_width)
     )
+}
+
+// There are no more different choices from the first `count` pairs than `choices` says.
+pub proof fn few_choices(scopes: [Attributes], all: Attributes, count: Int, width: Int) {
+  require 0 <= count <= all.pairs.size, scopes.all_distinct(scope => scope)
+  require every scope in scopes { is_choice(scope, all.pairs[..count], width) }
+  decreases count
+
+  claim scopes.size <= choices(count, width)
+
+  if count == 0 {
+    prove every scope in scopes { scope.pairs.size == 0 }
+    pigeonhole(scopes, scope => scope, [Attributes { pairs: [] }])
+  } else {
+    pair = all.pairs[count - 1]
+    ending = scopes.filter(scope => ends_with(scope, pair, width))
+    others = scopes.filter(scope => not ends_with(scope, pair, width))
+    prove every scope in others { is_choice(scope, all.pairs[..count - 1], width) } by {
+      one_more_pair(scope, all, count - 1, width)
+    }
+
+    prove every scope in ending {
+      is_choice(shortened(scope), all.pairs[..count - 1], width - 1)
+    } by {
+      one_more_pair(scope, all, count - 1, width)
+    }
+
+    prove every scope in ending { scope.pairs == shortened(scope).pairs + [pair] }
+    few_choices(others, all, count - 1, width)
+    few_choices(ending.map(scope => shortened(scope)), all, count - 1, width - 1)
+  }
 }
 
 // Every call takes its attributes in this form, so their order and repeats can't affect a decision.

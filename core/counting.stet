@@ -1,6 +1,6 @@
 // Terms and lemmas for claims about lists of outcomes. None of this runs.
 
-import ./attributes { Attributes }
+import ./attributes { Attributes, choices, few_choices }
 import ./ledger { Report }
 import ./tally { Tally }
 
@@ -70,4 +70,31 @@ pub proof fn counts_split(reports: [Report], scope: Attributes, other: Attribute
 
   claim outcomes_in(reports, other) == outcomes_in(inside, other) + outcomes_in(outside, other)
   claim failures_in(reports, other) == failures_in(inside, other) + failures_in(outside, other)
+}
+
+// If no report has more than `share` combinations besides the empty one, that limits them all.
+pub proof fn few_scopes(scopes: [Attributes], reports: [Report], max_width: Int, share: Int) {
+  require max_width >= 0, share >= 0, scopes.all_distinct(scope => scope)
+  require every report in reports {
+    choices(report.attributes.pairs.size, max_width) <= 1 + share
+  }
+
+  require every scope in scopes {
+    scope.pairs.is_empty() or (scope.pairs.size <= max_width and outcomes_in(reports, scope) > 0)
+  }
+
+  decreases reports.size
+
+  claim scopes.size <= 1 + reports.size * share
+
+  empty = Attributes.of([])
+  if reports.last() is some(last) {
+    own = scopes.filter(scope => scope != empty and scope.covers(last.attributes))
+    rest = scopes.filter(scope => scope == empty or not scope.covers(last.attributes))
+    few_scopes(rest, reports[..reports.size - 1], max_width, share)
+    prove scopes.size == own.size + rest.size
+    few_choices(own + [empty], last.attributes, last.attributes.pairs.size, max_width)
+  } else {
+    pigeonhole(scopes, scope => scope, [empty])
+  }
 }

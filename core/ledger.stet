@@ -4,8 +4,8 @@
 // grow old or a block explains them. Room is made by forgetting whole outcomes and never a single
 // combination, so all the tallies describe the same traffic and can be subtracted from each other.
 
-import ./attributes { Attributes }
-import ./counting { counts_split, failures_in, is_count_in, is_drawn_from, outcomes_in }
+import ./attributes { Attributes, choices }
+import ./counting { counts_split, failures_in, few_scopes, is_count_in, is_drawn_from, outcomes_in }
 import ./policy { Policy }
 import ./tally { Outcome, Tally }
 
@@ -31,6 +31,10 @@ pub type Ledger {
 }
   claim @tallies.size <= @policy.max_combinations
   claim @entries.size <= @policy.max_outcomes
+  claim every report: Report {
+    if is_too_wide(report.attributes, @policy) { reports_of(@entries).count_of(report) == 0 }
+  }
+  claim has_no_empty_tally(@tallies)
   // Every combination that's narrow enough has the true count of its outcomes, and no other is
   // kept.
   claim every scope: Attributes {
@@ -48,6 +52,12 @@ spec fn reports_of(entries: Deque<Entry>) -> [Report] { entries.items().map(entr
 
 spec fn tally_at(tallies: Map<Attributes, Tally>, scope: Attributes) -> Tally {
   tallies.get(scope) else Tally {}
+}
+
+spec fn has_no_empty_tally(tallies: Map<Attributes, Tally>) -> Bool {
+  every scope: Attributes {
+    not tallies.has(scope) or tally_at(tallies, scope).outcomes > 0
+  }
 }
 
 // Whether `more` is `fewer` with an outcome counted this many more times.
@@ -74,13 +84,20 @@ pub fn Ledger.total(self) -> Tally {
 pub fn Ledger.add(edit self, take report: Report, now: MonotonicTime) -> ignorable Bool
     fails TooManyAttributes {
   claim is_drawn_from(@reports(), (old self).reports() + [report])
-  claim if combinations_of(report.attributes, @policy) succeeds { succeeds }
+  claim fails == is_too_wide(report.attributes, @policy)
+
+  // No limit leaves too few outcomes to block on.
+  claim if succeeds {
+    @reports().size >= min((old self).reports().size + 1, @policy.min_outcomes)
+  }
 
   combinations = combinations_of(report.attributes, @policy)
   if @entries.size >= @policy.max_outcomes { forget_oldest(edit @entries, edit @tallies, @policy) }
 
   var is_failing = false
   for at, combination in combinations {
+    invariant @entries.size >= min(old @entries.size, @policy.min_outcomes - 1)
+    invariant has_no_empty_tally(@tallies)
     invariant is_drawn_from(reports_of(@entries), reports_of(old @entries))
     invariant is_partly_counted(
       @tallies,
@@ -92,6 +109,8 @@ pub fn Ledger.add(edit self, take report: Report, now: MonotonicTime) -> ignorab
 
     while @tallies.size >= @policy.max_combinations and not @tallies.has(combination) {
       decreases @entries.size
+      invariant @entries.size >= min(old @entries.size, @policy.min_outcomes - 1)
+      invariant has_no_empty_tally(@tallies)
       invariant is_drawn_from(reports_of(@entries), reports_of(old @entries))
       invariant is_partly_counted(
         @tallies,
@@ -101,6 +120,7 @@ pub fn Ledger.add(edit self, take report: Report, now: MonotonicTime) -> ignorab
         @policy,
       )
 
+      proof full_means_enough(@tallies, reports_of(@entries), report, combination, @policy)
       forget_oldest(edit @entries, edit @tallies, @policy)
     }
 
@@ -132,6 +152,28 @@ spec fn is_partly_counted(
       not tallies.has(scope)
     }
   }
+}
+
+// If a new outcome's combination doesn't fit, there are `min_outcomes` others.
+proof fn full_means_enough(
+  tallies: Map<Attributes, Tally>,
+  reports: [Report],
+  report: Report,
+  combination: Attributes,
+  policy: Policy,
+) {
+  require tallies.size >= policy.max_combinations and not tallies.has(combination)
+  require every each in reports + [report] { not is_too_wide(each.attributes, policy) }
+  require every scope: Attributes {
+    if tallies.has(scope) or scope == combination {
+      scope.pairs.size <= policy.max_width and outcomes_in(reports + [report], scope) > 0
+    }
+  }
+
+  claim reports.size >= policy.min_outcomes
+
+  share = (policy.max_combinations - 1) / policy.min_outcomes
+  few_scopes(tallies.keys() + [combination], reports + [report], policy.max_width, share)
 }
 
 // Forgets the outcomes that have left the window.
@@ -169,7 +211,7 @@ pub fn Ledger.discount(edit self, scope: Attributes) {
   spec before = @reports()
   inside = @reports_in(scope)
   for at, report in inside {
-    invariant @tallies.size <= old @tallies.size
+    invariant @tallies.size <= old @tallies.size and has_no_empty_tally(@tallies)
     invariant every other: Attributes {
       if other.pairs.size <= @policy.max_width {
         tally_at(@tallies, other).outcomes
@@ -195,8 +237,16 @@ pub fn Ledger.discount(edit self, scope: Attributes) {
   }
 }
 
+// Whether `min_outcomes` such requests wouldn't fit, if all that they shared was the empty
+// combination.
+pub spec fn is_too_wide(request: Attributes, policy: Policy) -> Bool {
+  own = choices(request.pairs.size, policy.max_width) - 1
+  1 + policy.min_outcomes * own > policy.max_combinations
+}
+
 pub fn combinations_of(attributes: Attributes, policy: Policy) -> List<Attributes>
     fails TooManyAttributes {
+  claim fails == is_too_wide(attributes, policy)
   claim if succeeds {
     every scope: Attributes {
       result.count_of(scope)
@@ -211,7 +261,8 @@ pub fn combinations_of(attributes: Attributes, policy: Policy) -> List<Attribute
 }
 
 fn forget_oldest(edit entries: Deque<Entry>, edit tallies: Map<Attributes, Tally>, policy: Policy) {
-  claim entries.size < old entries.size and tallies.size <= old tallies.size
+  claim entries.size == old entries.size - 1 and tallies.size <= old tallies.size
+  claim if has_no_empty_tally(old tallies) { has_no_empty_tally(tallies) }
   claim is_drawn_from(reports_of(entries), reports_of(old entries))
   claim every scope: Attributes {
     if scope.pairs.size <= policy.max_width {
@@ -231,6 +282,7 @@ fn forget_oldest(edit entries: Deque<Entry>, edit tallies: Map<Attributes, Tally
 
 fn subtract(edit tallies: Map<Attributes, Tally>, report: Report, policy: Policy) {
   claim tallies.size <= old tallies.size
+  claim if has_no_empty_tally(old tallies) { has_no_empty_tally(tallies) }
   claim every scope: Attributes { (old tallies).has(scope) or not tallies.has(scope) }
   claim every scope: Attributes {
     times = Int(scope.pairs.size <= policy.max_width and scope.covers(report.attributes))
@@ -242,6 +294,7 @@ fn subtract(edit tallies: Map<Attributes, Tally>, report: Report, policy: Policy
   }
 
   for at, combination in combinations {
+    invariant if has_no_empty_tally(old tallies) { has_no_empty_tally(tallies) }
     invariant every scope: Attributes {
       times = combinations[..at].count_of(scope)
       differs_by(tally_at(old tallies, scope), tally_at(tallies, scope), report.outcome, times)
