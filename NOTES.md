@@ -13,9 +13,6 @@
   and two other attributes, a working region with 5% of the traffic loses about 85% of its requests.
   Sparing it would let most of the failing traffic through. Which is worse? Rule 6 doesn't hold here,
   nor for a working part that's one of a hundred values, which never has enough trials remembered.
-- The limit on combinations can leave fewer than `min_outcomes` in the window. Then even a total
-  outage is never blocked, and nothing says so. By default that can happen from 19 attributes up.
-  Should `report` reject such requests, or the breaker track narrower combinations?
 - The spec doesn't say what a trial with no outcome means. Here it means nothing, since it may have
   hung. So a block stays for as long as all of its traffic is unreported or has too many attributes.
 - The spec tags an outcome with attributes alone, which can't tell a trial from an older request
@@ -25,11 +22,14 @@
 ## Rules that must always hold
 1. My request is refused only if it matches an active scope, and the verdict names that scope.
 2. No scope is blocked on fewer than the minimum number of outcomes.
-3. The breaker never tracks more combinations than its limit.
+3. The breaker never tracks more combinations than its limit, and that limit never forces the window
+   below `min_outcomes`.
 4. The order in which I list attributes never changes a decision.
 5. Failures that a block explains are never held against other traffic.
 6. A slice that has recovered gets its traffic back, and until then trials stay occasional.
 7. An outcome that can be told apart from a block's trials never passes for its recovery.
+8. My report is rejected only if `min_outcomes` such requests, with no attribute in common, wouldn't
+   fit in `max_combinations`. It then changes nothing.
 
 ## Other rules
 - Names and values are compared exactly, so `EU` isn't `eu`.

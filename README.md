@@ -37,7 +37,7 @@ demo/main.stet follows a fault as it spreads and is mended. To watch it, run `st
 | `Attributes.of(pairs)` | Describes a request by names and values, in any order. A scope has the same type, and matches each request that has all of its attributes. |
 | `Breaker.new(policy)` | Makes a breaker. The policy can be left out. |
 | `check(request, now)` | Returns `:allow(tally)` with the recent outcomes that no block explains, or else `:trial(block)` or `:refuse(block)`. A block has its `scope`, the `evidence` for it, its `trials`, `since` and `next_trial`. |
-| `report(request, outcome, now)` | Records a `:success` or a `:failure`, and returns any changes to the blocks. Report every request that you send, trials and timeouts included. It fails with `TooManyAttributes`, and changes nothing, if that one request has more than `max_combinations` combinations (50 attributes, by default). |
+| `report(request, outcome, now)` | Records a `:success` or a `:failure`, and returns any changes to the blocks. Report every request that you send, trials and timeouts included. It fails with `TooManyAttributes`, and changes nothing, if the request is too wide for the policy (19 attributes or more, by default). |
 | `report_sent(request, outcome, sent, now)` | The same, where `sent` is the time that you gave to `check`. Prefer it if requests overlap. With `report`, a slow request from before a block can pass for a trial that has the very same attributes, until that trial's own failure comes. |
 | `blocks()`, `tracked_combinations()`, `policy()` | Show the breaker's state. |
 
@@ -59,7 +59,9 @@ Change any of these, as in `Breaker.new(Policy { min_outcomes: 50, window: 30s }
 | `max_combinations` | 20,000 | The most combinations that are tracked |
 | `max_outcomes` | 10,000 | The most outcomes that are kept in the window |
 
-At either of the last two limits, the oldest outcomes are forgotten early. So leave out attributes that never repeat, such as a request id: they shorten the breaker's memory, and a small slice may then never reach the minimum. **With more than 18 attributes, the default limits may keep too few outcomes to block even a total outage,** so lower `max_width` or raise `max_combinations`.
+At either of the last two limits, the oldest outcomes are forgotten early. So leave out attributes that never repeat, such as a request id: they shorten the breaker's memory, and a small slice may then never reach the minimum.
+
+The window always has room for `min_outcomes`. To keep that so, a report is rejected if 1 + `min_outcomes` × C exceeds `max_combinations`, where C counts the request's combinations of 1 to `max_width` attributes. The defaults admit 18 attributes, and a `max_width` of 2 admits 44. For more, lower `max_width` or raise `max_combinations`. `check` takes any request.
 
 ## How it decides
 - **Blocking.** A combination is blocked if it's over the threshold, no one part of it explains that, and no part does better than luck would allow. The requests that lack some name count as a part. The scope is every attribute that those outcomes share, so it can be longer than `max_width`.
@@ -74,7 +76,7 @@ With five attributes and full tables, test/load.stet measures about 15 µs a req
 - **Refusals.** A request is refused only if it matches an active block, which the verdict names. It's allowed, other than as a trial, exactly when it matches none. A block that has gone idle isn't active, though when it goes idle is only tested.
 - **Evidence.** Every block's evidence shows at least `min_outcomes` outcomes, failing at the threshold or above. It never shows more failures or more successes than were reported in its scope, however often the block has widened or narrowed. A new or widened block's evidence is the exact count of the window's outcomes in its scope. Which outcomes stay in the window, and which ones a narrowed block counts, are only tested.
 - **Discounting.** The window only holds outcomes that were reported, and none from a scope that's blocked. Every tracked combination's tally is a true count of the window, as is the one in `:allow`. That a narrowing leaves out what other blocks explain is only tested.
-- **Limits.** The tracked combinations never exceed `max_combinations`, nor the blocks `max_blocks`. (A search or a narrowing briefly counts in tables of its own, which aren't included.) A rejected report changes nothing. Which reports are rejected is only tested.
+- **Limits.** The tracked combinations never exceed `max_combinations`, nor the blocks `max_blocks`. (A search or a narrowing briefly counts in tables of its own, which aren't included.) Making room for an outcome never leaves the window with fewer than `min_outcomes`. A report is rejected exactly when it's too wide by the rule above, and then changes nothing.
 - **Order.** The same attributes in any order make identical `Attributes`, which is all that a breaker sees of a request.
 - **Spacing.** A trial is let through only when every block that it matches is due for one, and it puts their next trials off by `trial_interval`. No call brings a trial forward, and a new block, even one that replaces others, waits a whole interval for its first.
 - **Lifting.** A block is only reported as recovered or narrowed on a success that has the exact attributes of one of its unanswered trials. With `report_sent`, its `sent` is also later than the block's start. That it takes `recovery_trials` of those in a row, and that the changes name every block that goes, are only tested.

@@ -142,7 +142,8 @@ fn remove(edit scopes: List<Attributes>, blocks: [Block]) {
 }
 
 fn follow(steps: [Step], is_cramped: Bool) {
-  policy = if is_cramped { Policy { ..small, max_combinations: 12, max_width: 2 } } else { small }
+  // The kinds have 23 combinations between them, and 19 is the least room that admits them all.
+  policy = if is_cramped { Policy { ..small, max_combinations: 19, max_width: 2 } } else { small }
   var witness = Witness {
     policy,
     breaker: Breaker.new(policy),
@@ -344,7 +345,7 @@ test "tasks that share a breaker get one trial between them" with Service = Brea
 }
 
 test "a rejected report reaches the task that made it, and the breaker carries on"
-    with Service = Breaker.new(Policy { max_combinations: 4 }) {
+    with Service = Breaker.new(Policy { max_combinations: 61 }) {
   now = Clock.monotonic()
   expect Service.report(tags("a b c"), :failure, now) fails TooManyAttributes { .. }
   expect Service.report_sent(tags("a b c"), :failure, now, now) fails TooManyAttributes { .. }

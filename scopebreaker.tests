@@ -71,7 +71,7 @@ test "a time from the past counts as the latest one" {
 }
 
 test "a request with too many attributes is rejected, even inside a block" {
-  var caller = Caller.new(Policy { max_combinations: 4 })
+  var caller = Caller.new(Policy { max_combinations: 61 })
   caller.report(tags("eu"), :failure, each(0, 20))
   before = caller.breaker
   expect caller.breaker.report(tags("eu a b"), :failure, caller.now) fails TooManyAttributes { .. }

@@ -13,12 +13,14 @@ must only panic explicitly
 
 pub data Report { attributes: Attributes, outcome: Outcome }
 
-// One request has more combinations of attributes than the policy allows in all.
+// A request has so many combinations of attributes that the window might not hold `min_outcomes`
+// like it. Then even a total outage would never be blocked.
 pub data TooManyAttributes { attributes: Size, max_combinations: Size }
 
 pub TooManyAttributes is Shown {
   fn text(self) -> Text {
-    "{@attributes} attributes make more than {@max_combinations} combinations (max_combinations)"
+    "min_outcomes requests with {@attributes.with_noun("attribute", "attributes")} may not fit in "
+      + "{@max_combinations} combinations: lower max_width or raise max_combinations"
   }
 }
 
@@ -254,7 +256,8 @@ pub fn combinations_of(attributes: Attributes, policy: Policy) -> List<Attribute
     }
   }
 
-  attributes.combinations(policy.max_width, policy.max_combinations) else fail TooManyAttributes {
+  share = (policy.max_combinations - 1) / policy.min_outcomes
+  attributes.combinations(policy.max_width, 1 + share) else fail TooManyAttributes {
     attributes: attributes.pairs.size,
     max_combinations: policy.max_combinations,
   }

@@ -13,14 +13,14 @@ test "an outcome counts until the window has passed" {
 }
 
 test "a flood of new values pushes out the oldest outcomes" {
-  var ledger = Ledger.new(Policy { max_combinations: 22 })
+  var ledger = Ledger.new(Policy { min_outcomes: 7, max_combinations: 22 })
   for id in 0..1000 { ledger.add(failure("region=eu id={id}"), Clock.monotonic()) }
   expect ledger.tallies.size == 22 and ledger.total().outcomes == 10
   expect ledger.tallies.has(tags("id=990")) and not ledger.tallies.has(tags("id=989"))
 }
 
 test "a request that could never fit is rejected, and changes nothing" {
-  var ledger = Ledger.new(Policy { max_combinations: 4 })
+  var ledger = Ledger.new(Policy { min_outcomes: 1, max_combinations: 4 })
   now = Clock.monotonic()
   ledger.add(failure("a b"), now)
   before = ledger
@@ -57,8 +57,9 @@ fn recount(kept: [Kept]) -> Map<Attributes, Tally> {
 }
 
 test "the tallies equal a recount of the newest outcomes that fit" (steps: List<Step>, room: Room) {
+  min_outcomes = each(1, 2)
   policy = Policy {
-    min_outcomes: 2,
+    min_outcomes,
     window: 3s,
     max_width: 2,
     max_combinations: room,
@@ -71,7 +72,7 @@ test "the tallies equal a recount of the newest outcomes that fit" (steps: List<
     match step {
       :add(mask, outcome) => {
         report = Report { attributes: from_mask(mask), outcome }
-        if recount([Kept { mask, outcome, second }]).size > room {
+        if 1 + min_outcomes * (recount([Kept { mask, outcome, second }]).size - 1) > room {
           expect ledger.add(report, start + second * 1s) fails TooManyAttributes { .. }
           continue
         }

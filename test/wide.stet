@@ -1,7 +1,7 @@
 // Follows a fault from its block to its recovery, for requests with many attributes, and fails if
 // any stage's calls take far longer than an ordinary report. Tasks that share a breaker all wait.
 import random
-import scopebreaker { Attributes, Breaker }
+import scopebreaker { Attributes, Breaker, Policy }
 
 const most_times_slower = 25
 
@@ -21,10 +21,10 @@ fn request_with(flags: Int, values: Int, version: Int, edit rng: random.Rng) -> 
   Attributes.of(pairs + [("version", "{version}")])
 }
 
-fn run(flags: Int, values: Int) {
-  var breaker = Breaker.new(), rng = random.new(1), now = Clock.monotonic()
+fn run(flags: Int, values: Int, policy: Policy) {
+  var breaker = Breaker.new(policy), rng = random.new(1), now = Clock.monotonic()
   for _ in 0..200 {
-    Breaker.new().report(request_with(flags, values, 0, edit rng), :success, now)
+    Breaker.new(policy).report(request_with(flags, values, 0, edit rng), :success, now)
   }
 
   ordinary = (Clock.monotonic() - now) / 200
@@ -49,5 +49,9 @@ fn run(flags: Int, values: Int) {
 }
 
 fn main() {
-  for (flags, values) in [(9, 2), (14, 10), (19, 1), (19, 2), (29, 1)] { run(flags, values) }
+  for (flags, values) in [(9, 2), (14, 10), (17, 10)] { run(flags, values, Policy {}) }
+
+  // These limits are the least that admit 20 and 30 attributes.
+  for values in [1, 2] { run(19, values, Policy { max_combinations: 27_001 }) }
+  run(29, 1, Policy { max_combinations: 90_501 })
 }
