@@ -41,6 +41,13 @@ pub fn Caller.report(edit self, request: Attributes, outcome: Outcome, times: In
   for _ in 0..times { @changes.append(@breaker.report(request, outcome, @now)) }
 }
 
+// Waits long enough for a trial of any kind of request, and reports how it went.
+pub fn Caller.try_once(edit self, text: Str, outcome: Outcome) {
+  @now += 2s
+  expect @breaker.check(tags(text), @now) is :trial(_)
+  @report(tags(text), outcome)
+}
+
 // The blocked scopes, as in "eu, v1; us".
 pub fn Caller.blocked(self) -> Text {
   @breaker.blocks().map(block => "{block.scope}").sorted().join("; ")

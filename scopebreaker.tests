@@ -98,13 +98,6 @@ test "a block doesn't widen over a part that works" {
   expect caller.blocked() == "eu, v1; eu, v2"
 }
 
-// Waits long enough for a trial of any kind of request, and reports how it went.
-fn Caller.try_once(edit self, text: Str, outcome: Outcome) {
-  @now += 2s
-  expect @breaker.check(tags(text), @now) is :trial(_)
-  @report(tags(text), outcome)
-}
-
 test "a block lets one trial through in each interval" {
   var caller = Caller.new()
   caller.report(tags("eu"), :failure, 20)
