@@ -2,7 +2,7 @@
 import random
 
 import ./helpers { Caller, tags }
-import ./scopebreaker { Policy }
+import ./scopebreaker { Attributes, Policy }
 
 // 50 requests a second, to 30 regions that are down. One in twenty goes to region=ok instead.
 data Outage {
@@ -89,4 +89,61 @@ test "after the first window, a value that the freed part doesn't send can be bl
   }
 
   expect caller.blocked() == "route=9"
+}
+
+// How the requests that work differ from those that are down, which each have a region.
+table Working | attributes: Str {
+  own_region  | "region=ok"
+  no_region   | ""
+  two_regions | "region=ok region=near"
+}
+
+fn shared_by(requests: [Attributes]) -> Attributes {
+  Attributes.of(requests[0].pairs.filter(pair => requests.all(each => each.pairs.has(pair))))
+}
+
+type Regions = Int where 2 <= it <= 40
+type Others = Int where 0 <= it <= 3
+type Places = Int where 1 <= it <= 10
+type Width = Int where 0 <= it <= 3
+
+test "whatever stays down, no new block refuses what a freed part has just sent with success" (
+  working: Working,
+  regions: Regions,
+  others: Others,
+  max_blocks: Places,
+  max_width: Width,
+  seed: u8,
+) {
+  set_time_limit(120s)
+  var caller = Caller.new(Policy { max_blocks, max_width, trial_interval: 100ms })
+  var rng = random.new(seed)
+  var trials = List<Attributes>()
+  var served = List<(Attributes, MonotonicTime)>()
+  for n in 0..60s / 20ms {
+    caller.now += 20ms
+    is_in_part = n % 20 == 0
+    region = if is_in_part { copy working.attributes } else { "region={rng.below(regions)}" }
+    request = tags(region + List.filled_by(others, at => " name{at}={rng.below(4)}").join(""))
+    if caller.breaker.check(request, caller.now) is :refuse(_) { continue }
+
+    works = is_in_part and n * 20ms >= 10s
+    was_freed = caller.changes.any(change => change is :narrowed(_, _))
+    if works and not was_freed { trials = (trials + [request]).last_items(5) }
+
+    // What's freed is the requests that have all the attributes that its trials share.
+    if works and was_freed and shared_by(trials).covers(request) {
+      served.push((request, caller.now))
+    }
+
+    served.retain(each => caller.now - each.1 < 10s)
+
+    earlier = caller.changes.size
+    caller.report(request, if works { :success } else { :failure })
+    for change in caller.changes[earlier..] {
+      if change is :blocked(block) | :widened(block, _) {
+        expect not served.any(each => block.scope.covers(each.0))
+      }
+    }
+  }
 }

@@ -1,5 +1,6 @@
 // A plain account of which outcomes a breaker should be holding, written from NOTES.md. It's told
-// which scopes were chosen, and works out every count, and when a block has to lift or narrow.
+// which scopes were chosen, and works out every count, when a block has to lift or narrow, and
+// which scopes may not be blocked.
 import ./scopebreaker { Block, Change, Outcome, Policy, Tally, Verdict }
 
 type Pairs = List<(Text, Text)>
@@ -16,7 +17,21 @@ data Held {
   first_chance: MonotonicTime? = none,
 }
 
-pub type Model { policy: Policy, window: List<Sent> = [], held: List<Held> = [] }
+// A part that some trials freed from a scope.
+data Freed {
+  scope: Pairs,
+  trials: List<Sent>,
+  at: MonotonicTime,
+  renewed: MonotonicTime,
+  successes: List<Sent>,
+}
+
+pub type Model {
+  policy: Policy,
+  window: List<Sent> = [],
+  held: List<Held> = [],
+  freed: List<Freed> = [],
+}
 
 pub fn Model.new(policy: Policy) -> Model { Model { policy } }
 
@@ -26,6 +41,7 @@ pub fn Model.blocks(self) -> List<Block> { @held.map(held => held.block) }
 pub fn Model.pass_time(edit self, now: MonotonicTime) {
   @window.retain(sent => now - sent.at < @policy.window)
   @held.retain(held => now - held.last_matched < @policy.idle_timeout)
+  @freed.retain(freed => now - freed.renewed < @policy.window)
 }
 
 pub fn Model.check(edit self, pairs: [(Text, Text)], verdict: Verdict, now: MonotonicTime) {
@@ -53,20 +69,59 @@ pub fn Model.check(edit self, pairs: [(Text, Text)], verdict: Verdict, now: Mono
 
 pub fn Model.report(edit self, sent: Sent, changes: [Change]) {
   @pass_time(sent.at)
-  if @is_blocked(sent) {
+  is_blocked = @is_blocked(sent)
+  if not is_blocked { @window = @newest_that_fit(@window + [sent]) }
+  if sent.outcome is :success { @renew(sent) }
+  if is_blocked {
     for at in reverse 0..@held.size { @finish_trial(at, sent, changes) }
     return
   }
 
-  @window = @newest_that_fit(@window + [sent])
   for change in changes {
     if change is :displaced(block) { @held.retain(held => held.block != block) }
     if change is :blocked(block) | :widened(block, _) { @block(block, sent.at) }
   }
 }
 
+fn Model.renew(edit self, success: Sent) {
+  memory = @memory()
+  for edit freed in @freed {
+    if not freed.includes(success.pairs) { continue }
+    freed.successes = (freed.successes + [success]).last_items(memory)
+    around = count(@window.filter(sent => covers(freed.scope, sent.pairs)))
+    if around.outcomes >= @policy.min_outcomes and is_over(around, @policy) {
+      freed.renewed = success.at
+    }
+  }
+}
+
+fn Model.holds_back(self, freed: Freed, scope: [(Text, Text)], now: MonotonicTime) -> Bool {
+  both = count(@window.filter(sent => freed.includes(sent.pairs) and covers(scope, sent.pairs)))
+  if both.outcomes > 0 and is_over(both, @policy) { return false }
+
+  shared = freed.shared()
+  scope.all(pair => {
+    is_free_to_vary = freed.has_name(pair.0) and not shared.any(one => one.0 == pair.0)
+    freed.successes.any(sent => sent.pairs.has(pair))
+      or (now - freed.at < @policy.window and is_free_to_vary)
+  })
+}
+
+fn Freed.shared(self) -> Pairs {
+  @trials[0].pairs.filter(pair => @trials.all(trial => trial.pairs.has(pair)))
+}
+
+fn Freed.has_name(self, name: Str) -> Bool {
+  @trials.any(trial => trial.pairs.any(pair => pair.0 == name))
+}
+
+fn Freed.includes(self, pairs: [(Text, Text)]) -> Bool {
+  covers(@shared(), pairs) and pairs.all(pair => @has_name(pair.0))
+}
+
 fn Model.block(edit self, block: Block, now: MonotonicTime) {
   scope = block.scope.pairs
+  expect not @freed.any(freed => @holds_back(freed, scope, now))
   inside = @window.filter(sent => covers(scope, sent.pairs))
   @window.retain(sent => not covers(scope, sent.pairs))
 
@@ -144,7 +199,16 @@ fn Model.narrow(edit self, wide: Held, working: [Part], narrower: [Block], now: 
   }
 
   passed = wide.trials.filter(sent => sent.outcome is :success and is_in_any(working, sent))
-  for sent in passed.last_items(@policy.recovery_trials) {
+  trials = passed.last_items(@policy.recovery_trials)
+  @freed.push(Freed {
+    scope: wide.block.scope.pairs,
+    trials,
+    at: now,
+    renewed: now,
+    successes: trials,
+  })
+
+  for sent in trials {
     if not @is_blocked(sent) {
       @window = @newest_that_fit(@window + [Sent { ..sent, at: now }])
     }
@@ -239,4 +303,8 @@ fn covers(scope: [(Text, Text)], pairs: [(Text, Text)]) -> Bool {
 
 fn count(outcomes: [Sent]) -> Tally {
   Tally { outcomes: outcomes.size, failures: outcomes.count(sent => sent.outcome is :failure) }
+}
+
+fn is_over(tally: Tally, policy: Policy) -> Bool {
+  100 * tally.failures >= policy.failure_percent * tally.outcomes
 }
