@@ -8,11 +8,6 @@
   but only when no part of the traffic is seen to work better than luck would explain. So if two
   users who both fail are all the traffic in a window, everyone is blocked until trials show
   otherwise. Should a block on everything need more evidence than that?
-- When more slices fail than `max_blocks` can hold, the breaker blocks wider ones that cut across
-  them, and a small part that works can be refused for most of the outage. With 30 failing regions
-  and two other attributes, a working region with 5% of the traffic loses about 85% of its requests.
-  Sparing it would let most of the failing traffic through. Which is worse? Rule 6 doesn't hold here,
-  nor for a working part that's one of a hundred values, which never has enough trials remembered.
 - The spec doesn't say what a trial with no outcome means. Here it means nothing, since it may have
   hung. So a block stays for as long as all of its traffic is unreported or has too many attributes.
 - The spec tags an outcome with attributes alone, which can't tell a trial from an older request
@@ -30,6 +25,8 @@
 7. An outcome that can be told apart from a block's trials never passes for its recovery.
 8. My report is rejected only if `min_outcomes` such requests, with no attribute in common, wouldn't
    fit in `max_combinations`. It then changes nothing.
+9. While the outage around it lasts, no new block cuts across what a freed part is successfully
+   sending, unless that overlap is failing.
 
 ## Other rules
 - Names and values are compared exactly, so `EU` isn't `eu`.
@@ -64,6 +61,9 @@
   chose and then widened in the same report.
 - What a narrowing leaves without enough evidence, or without room, is let through until it fails
   again. The successful trials that led to it count as new outcomes in the window.
-- For one window after a narrowing, no new block may overlap the part that recovered, unless a
-  request in it fails. That part has the attributes that its trials share, and no name that they all
-  lack. The latest `max_blocks` such parts are kept.
+- The part that a narrowing frees has the attributes that its last `recovery_trials` trials share,
+  and no name that they all lack. Those trials are its first successes.
+- A freed part's window starts afresh with each success that's reported in it, even of a blocked
+  request, if the scope that it was freed from is then failing. That takes `min_outcomes` in the
+  window, as for a block. Once its window has run out, a part is forgotten.
+- Any number of freed parts are spared at once.

@@ -67,7 +67,10 @@ The window always has room for `min_outcomes`. To keep that so, a report is reje
 - **Blocking.** A combination is blocked if it's over the threshold, no one part of it explains that, and no part does better than luck would allow. The requests that lack some name count as a part. The scope is every attribute that those outcomes share, so it can be longer than `max_width`.
 - **Discounting.** A block takes its outcomes out of every other count. A broken region doesn't make the versions that run there look bad.
 - **Widening.** If the rest of a wider scope fails too, one block replaces those inside it.
-- **Narrowing.** Trials are spread over the kinds of request in a scope. When those in one part succeed, the block is replaced by narrower ones around what still fails. For one window, or until it fails, new blocks keep off that part. A working part that's one of a hundred values, such as a single user, may never be found, and a small one may be blocked again if more slices fail than `max_blocks` can hold.
+- **Narrowing.** Trials are spread over the kinds of request in a scope. When those in one part succeed, the block is replaced by narrower ones around what still fails. A working part that's one of a hundred values, such as a single user, may never be found.
+- **Sparing.** A part that trials have freed comes first, even if failing traffic then gets through. New and widened blocks keep off it for one window. That starts afresh with each of its successes, if the scope that it was freed from is then still failing. There are two exceptions:
+  - A block may overlap the part if the window has outcomes in both, however few, and these fail at `failure_percent` or more.
+  - After the first window, a block may name a value that none of the part's latest successes had. It remembers ten times the larger of `min_outcomes` and `recovery_trials`, which is 200 by default.
 - **Lifting.** A block lifts when `recovery_trials` trials in a row succeed. If they all lack a name that most of its traffic had, it only narrows. One that's never reported counts neither way, so it slows a recovery down. While trials go unanswered, every other one is drawn from all of the scope's traffic, so that such a kind of request can't take them all.
 
 With five attributes and full tables, test/load.stet measures about 15 µs a request and 14 MB. A report that searches for a scope to block took up to 40 ms. While a service fails at just under the threshold, searches keep running, and a request costs about ten times as much.
@@ -86,7 +89,7 @@ No proof says that a fault ever gets blocked, or that a block ever gets a trial 
 ## What's only tested
 - Every block's exact evidence and trials, and when it has to lift, narrow or expire, against a plain model (model.tests). A trial that's due comes within an interval of the first request that could have had it.
 - Which scopes are chosen. One test moves random faults around every 240 s, with and without stray failures, slow outcomes and lost ones. From 90 s on, it expects exactly the failing requests to be blocked, and traffic that keeps working is never refused. Another checks that a lone fault gets nothing outside it blocked, at any `max_width` up to 3. With two faults or stray failures, a slice that works can be blocked until trials clear it, most often in a breaker's first outcomes.
-- That a part which recovers keeps its traffic while up to seven others stay down.
+- That a part which recovers keeps its traffic while up to 40 others stay down. The model checks each new block against the rules for sparing.
 - That a recovered slice gets its traffic back when some outcomes are late, rejected or never reported, or the traffic comes in bursts.
 - Tasks that share a breaker, heavy traffic, and the cost of requests with up to 30 attributes.
 

@@ -91,6 +91,83 @@ test "after the first window, a value that the freed part doesn't send can be bl
   expect caller.blocked() == "route=9"
 }
 
+// Reports a failure in each of 30 regions, which is too few to block any one of them.
+fn Caller.fail_around(edit self, text: Str) {
+  for region in 0..30 { @report(tags("region={region} {text}"), :failure) }
+}
+
+test "a success starts the window afresh, if the old scope is then failing" {
+  is_failing = each(true, false)
+  var caller = with_region_freed()
+  caller.now += 5s
+  caller.fail_around("route=1")
+  if not is_failing { caller.report(tags("region=other route=7"), :success, 25) }
+  caller.report(tags("region=ok route=0"), :success)
+
+  caller.now += 10s - 1us
+  caller.fail_around("route=1")
+  expect (caller.blocked() == "") == is_failing
+  caller.now += 1us
+  caller.report(tags("region=0 route=1"), :failure)
+  expect caller.blocked() == "route=1"
+}
+
+test "a failure in a freed part only lets in a block whose overlap with it is failing" {
+  var caller = with_region_freed()
+  caller.report(tags("region=ok route=1"), :failure)
+  caller.report(tags("region=ok route=0"), :failure)
+  caller.report(tags("region=ok route=1"), :success)
+
+  // With its trial, route 1 has two successes and a failure in the part.
+  caller.fail_around("route=1")
+  expect caller.blocked() == ""
+  caller.report(tags("region=ok route=1"), :failure)
+  expect caller.blocked() == "route=1"
+}
+
+// Keeps region=ok succeeding on route 0 until its first window is over, while route 0 fails
+// elsewhere.
+fn Caller.outlast_first_window(edit self) {
+  for _ in 0..2 {
+    @now += 6s
+    @fail_around("route=0")
+    @report(tags("region=ok route=0"), :success)
+  }
+}
+
+test "a freed part's last 200 successes say which values it sends" {
+  (later, expected) = each((199, ""), (200, "route=4"))
+  var caller = with_region_freed()
+  caller.report(tags("region=ok route=0"), :success, later - 3)
+  caller.now += 9s
+  for _ in 0..8 { caller.fail_around("route=0") }
+  caller.report(tags("region=ok route=0"), :success)
+  caller.outlast_first_window()
+  caller.fail_around("route=4")
+  expect caller.blocked() == expected
+}
+
+test "a second value that a freed part sends for its own name is spared too" {
+  var caller = with_region_freed()
+  caller.report(tags("region=ok region=near route=0"), :success)
+  caller.now += 5s
+  for n in 0..60 { caller.report(tags("region=near route={n % 30}"), :failure) }
+  expect caller.blocked() == ""
+}
+
+test "a freed part is still spared after more than max_blocks others are freed" {
+  var caller = with_region_freed(Policy { max_blocks: 1, trial_interval: 10ms })
+  for n in 0..20 { caller.report(tags("region=0 route={n % 5}"), :failure) }
+  for _ in 0..5 {
+    caller.try_once("region=0 route=0", :failure)
+    caller.try_once("region=0 route=1", :success)
+  }
+
+  expect caller.changes.last() is some(:narrowed(_, _))
+  for _ in 0..2 { caller.fail_around("route=2") }
+  expect caller.blocked() == ""
+}
+
 // How the requests that work differ from those that are down, which each have a region.
 table Working | attributes: Str {
   own_region  | "region=ok"

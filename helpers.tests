@@ -43,7 +43,7 @@ pub fn Caller.report(edit self, request: Attributes, outcome: Outcome, times: In
 
 // Waits long enough for a trial of any kind of request, and reports how it went.
 pub fn Caller.try_once(edit self, text: Str, outcome: Outcome) {
-  @now += 2s
+  @now += 2 * @breaker.policy().trial_interval
   expect @breaker.check(tags(text), @now) is :trial(_)
   @report(tags(text), outcome)
 }

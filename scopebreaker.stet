@@ -6,7 +6,7 @@
 pub module
 
 import ./core/attributes
-import ./core/clearance { Clearance }
+import ./core/clearance { Clearance, Shield }
 import ./core/counting { is_backed_by, is_count_in, is_drawn_from, stays_backed }
 import ./core/hold { Hold }
 import ./core/ledger { Ledger, Report, is_too_wide }
@@ -281,13 +281,14 @@ pub fn Breaker.report_sent(
   @expired.clear()
   report = Report { attributes: request, outcome }
   if @is_blocked(request) {
+    @renew_clearances(report)
     changes.append(@finish_trials(report, sent))
     return changes
   }
 
   @reported = proof_only(@reported + [report])
-  if outcome is :failure { @clearances.retain(each => not each.includes(request)) }
   is_failing = @ledger.add(report, @now)
+  @renew_clearances(report)
   @pacer.note_outcome()
   if is_failing and @pacer.is_ready(@now) {
     changes.append(@block_worst_suspect())
@@ -358,10 +359,16 @@ fn Breaker.is_blocked(self, request: Attributes) -> Bool {
   @holds.any(each => each.covers(request))
 }
 
+fn Breaker.renew_clearances(edit self, report: Report) {
+  if report.outcome is :failure { return }
+  for edit each in @clearances { each.note_success(report.attributes, @ledger, @now) }
+}
+
 // A block takes its outcomes out of the ledger, which may clear the other suspects. So they're left
 // for the next search, and no report pays for more than one.
 fn Breaker.block_worst_suspect(edit self) -> List<Change> {
-  suspect = search.worst(@ledger, each => @may_block(each)) else return []
+  shields = @clearances.map(each => each.shield(@ledger))
+  suspect = search.worst(@ledger, each => @may_block(each, shields)) else return []
 
   var changes = List<Change>()
   if not @has_room_for(suspect) and @outweighed_by(suspect) is some(at) {
@@ -372,9 +379,9 @@ fn Breaker.block_worst_suspect(edit self) -> List<Change> {
   changes
 }
 
-fn Breaker.may_block(self, suspect: Suspect) -> Bool {
-  not @clearances.any(each => each.overlaps(suspect.combination))
-    and (@has_room_for(suspect) or @outweighed_by(suspect) is not none)
+fn Breaker.may_block(self, suspect: Suspect, shields: [Shield]) -> Bool {
+  (@has_room_for(suspect) or @outweighed_by(suspect) is not none)
+    and not shields.any(each => each.holds_back(suspect.combination, @now, @ledger.policy))
 }
 
 fn Breaker.has_room_for(self, suspect: Suspect) -> Bool {
@@ -475,15 +482,10 @@ fn Breaker.narrow(edit self, at: Size, recovered: [Part]) -> Change {
     trial => trial.outcome is :success and recovered.any(part => part.holds(trial))
   )
   latest = passed.last_items(policy.recovery_trials)
-  clearance = Clearance {
-    scope: search.narrowest_scope(latest),
-    trials: latest,
-    ends: @now + policy.window,
-  }
-
+  clearance = Clearance.new(wide.block.scope, latest, @now, policy)
   room = policy.max_blocks - @holds.size
   narrower = recovery.narrow(wide, recovered, clearance, @holds, room, @now, policy)
-  @keep_clear(clearance)
+  @clearances.push(clearance)
   prove rests_on(wide, @reported) and is_discounted(wide, @ledger.reports())
   prove every each in narrower { rests_on(each, @reported) } by {
     stays_backed(each.block.evidence, wide.remembered(), @reported, each.block.scope)
@@ -512,9 +514,4 @@ fn Breaker.narrow(edit self, at: Size, recovered: [Part]) -> Change {
   }
 
   :narrowed(wide.block, narrower.map(each => each.block))
-}
-
-fn Breaker.keep_clear(edit self, take clearance: Clearance) {
-  @clearances.push(clearance)
-  if @clearances.size > @ledger.policy.max_blocks { _ = @clearances.remove(0) }
 }

@@ -1,32 +1,85 @@
-// A part of a scope that trials have just shown to work, which new blocks keep off for a window.
+// A part of a scope that trials have shown to work, which new blocks keep off for as long as it
+// succeeds and the outage around it lasts.
 //
-// That gives the parts that still fail time to be blocked by themselves. Otherwise the first
-// outcomes after the lift would be mostly failures, the few successes among them would look like
-// luck, and the scope would be blocked again, whole or in slices that cut across the part.
+// When the rest of the scope can't all be blocked by name, the window is mostly failures, and the
+// part's few successes look like luck. The scope would then be blocked again, whole or in slices
+// that cut across the part.
 
-import ./attributes { Attributes }
-import ./ledger { Report }
+import ./attributes { Attribute, Attributes }
+import ./ledger { Ledger, Report }
+import ./policy { Policy }
+import ./search
+import ./tally { Tally }
 
 must only panic explicitly
 
-pub data Clearance {
-  // The part is the requests in this scope that have no names but those of the trials.
+pub type Clearance {
+  // The part is the requests in this scope that have none but these names.
   scope: Attributes,
-  trials: List<Report>,
-  ends: MonotonicTime,
+  names: Set<Text>,
+  // The scope of the block that it was freed from.
+  freed_from: Attributes,
+  // The part's latest successes, oldest first.
+  successes: Deque<Attributes>,
+  first_window_ends: MonotonicTime,
+  pub readonly ends: MonotonicTime,
+}
+
+pub fn Clearance.new(
+  take freed_from: Attributes,
+  trials: [Report],
+  now: MonotonicTime,
+  policy: Policy,
+) -> Clearance {
+  Clearance {
+    scope: search.narrowest_scope(trials),
+    names: Set.of(search.tallies_by_name(trials).keys()),
+    freed_from,
+    successes: Deque.of(trials.map(trial => trial.attributes)),
+    first_window_ends: now + policy.window,
+    ends: now + policy.window,
+  }
 }
 
 pub fn Clearance.includes(self, request: Attributes) -> Bool {
-  @scope.covers(request) and request.pairs.all(pair => @was_tried(pair.0))
+  @scope.covers(request) and request.pairs.all(pair => @names.has(pair.0))
+}
+
+pub fn Clearance.note_success(edit self, request: Attributes, ledger: Ledger, now: MonotonicTime) {
+  if not @includes(request) { return }
+  @successes.push_back(request)
+  if @successes.size > ledger.policy.block_memory() { @successes.pop_front() }
+  if ledger.count_in(@freed_from).is_failing(ledger.policy) { @ends = now + ledger.policy.window }
 }
 
 // Whether a block on this scope could refuse some of the part.
-pub fn Clearance.overlaps(self, scope: Attributes) -> Bool {
-  scope.pairs.all(pair => {
-    if @scope.has_name(pair.0) { @scope.pairs.has(pair) } else { @was_tried(pair.0) }
-  })
+pub fn Clearance.overlaps(self, scope: Attributes, now: MonotonicTime) -> Bool {
+  scope.pairs.all(pair => @may_send(pair, now))
 }
 
-fn Clearance.was_tried(self, name: Str) -> Bool {
-  @trials.any(trial => trial.attributes.has_name(name))
+// In its first window, the part hasn't had time to show which values it sends.
+fn Clearance.may_send(self, pair: Attribute, now: MonotonicTime) -> Bool {
+  (now < @first_window_ends and @names.has(pair.0) and not @scope.has_name(pair.0))
+    or @successes.any(request => request.pairs.has(pair))
+}
+
+// A clearance and its part's outcomes in the window, which are gathered once for a whole search.
+pub type Shield { clearance: read Clearance, reports: List<Report> }
+
+pub fn Clearance.shield(self, ledger: Ledger) -> Shield {
+  var reports = ledger.reports_in(@scope)
+  reports.retain(report => @includes(report.attributes))
+  Shield { clearance: self, reports }
+}
+
+// A block may only overlap the part where that's failing, on however few outcomes.
+pub fn Shield.holds_back(self, scope: Attributes, now: MonotonicTime, policy: Policy) -> Bool {
+  if not @clearance.overlaps(scope, now) { return false }
+
+  var overlap = Tally {}
+  for report in @reports {
+    if scope.covers(report.attributes) { overlap = overlap.plus(report.outcome) }
+  }
+
+  overlap.outcomes == 0 or overlap.excess(policy) < 0
 }

@@ -110,7 +110,7 @@ pub fn narrow(
 
     suspect = search.worst(remaining, each => {
       scope = search.narrowest_scope(remaining.reports_in(each.combination))
-      not clearance.overlaps(scope) and not spared.any(request => scope.covers(request))
+      not clearance.overlaps(scope, now) and not spared.any(request => scope.covers(request))
     }) else break
 
     reports = remaining.reports_in(suspect.combination)
