@@ -39,7 +39,8 @@
 - Before it's blocked, a combination is judged again on parts that are counted from its outcomes,
   which include those beyond `max_width` and the requests that lack some name. If it doesn't fail
   throughout, its worst part is judged in its place. A search gives up once it has turned down 16
-  suspects in this way.
+  suspects in this way. Those that a freed part holds back come last, and are only blocked if the
+  scope that this leads to isn't held back.
 - A part that could be blocked by itself is preferred to the whole, until the rest has a quarter of
   `min_outcomes`.
 - When every place is taken, a new fault displaces the block with the fewest failures in its

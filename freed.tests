@@ -147,6 +147,26 @@ test "a freed part's last 200 successes say which values it sends" {
   expect caller.blocked() == expected
 }
 
+test "a fault that's only found inside a scope that's held back is still blocked" {
+  var caller = with_region_freed(Policy { max_width: 1 })
+  caller.outlast_first_window()
+
+  // Route 0 is all that's tracked of this fault, and the freed part sends it.
+  for _ in 0..40 { caller.report(tags("region=0 route=7"), :success) }
+  for _ in 0..25 { caller.report(tags("region=0 route=0"), :failure) }
+  expect caller.blocked() == "region=0, route=0"
+}
+
+test "a block is judged by all that it names, and not just by the combination that was suspected" {
+  var caller = with_region_freed()
+  caller.outlast_first_window()
+
+  // Every failure of route 1 is in region 0, so that pairing is no suspect of its own.
+  for _ in 0..40 { caller.report(tags("region=0 route=7"), :success) }
+  for _ in 0..20 { caller.report(tags("region=0 route=1"), :failure) }
+  expect caller.blocked() == "region=0, route=1"
+}
+
 test "a second value that a freed part sends for its own name is spared too" {
   var caller = with_region_freed()
   caller.report(tags("region=ok region=near route=0"), :success)

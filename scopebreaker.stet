@@ -367,8 +367,7 @@ fn Breaker.renew_clearances(edit self, report: Report) {
 // A block takes its outcomes out of the ledger, which may clear the other suspects. So they're left
 // for the next search, and no report pays for more than one.
 fn Breaker.block_worst_suspect(edit self) -> List<Change> {
-  shields = @clearances.map(each => each.shield(@ledger))
-  suspect = search.worst(@ledger, each => @may_block(each, shields)) else return []
+  suspect = @worst_suspect() else return []
 
   var changes = List<Change>()
   if not @has_room_for(suspect) and @outweighed_by(suspect) is some(at) {
@@ -379,9 +378,39 @@ fn Breaker.block_worst_suspect(edit self) -> List<Change> {
   changes
 }
 
-fn Breaker.may_block(self, suspect: Suspect, shields: [Shield]) -> Bool {
-  (@has_room_for(suspect) or @outweighed_by(suspect) is not none)
-    and not shields.any(each => each.holds_back(suspect.combination, @now, @ledger.policy))
+fn Breaker.worst_suspect(self) -> Suspect? {
+  claim if result is some(suspect) { search.is_sound(suspect, @ledger) and @can_place(suspect) }
+
+  shields = @clearances.map(each => each.shield(@ledger))
+
+  // A suspect that's held back may hide a narrower fault that isn't. But it can be held back for a
+  // whole outage, so it mustn't use up the closer looks before the others have had theirs.
+  var ranked = List<Suspect>(), held_back = List<Suspect>()
+  for suspect in search.suspects(@ledger) {
+    if not @can_place(suspect) { continue }
+    if @is_held_back(suspect.combination, shields) {
+      held_back.push(suspect)
+    } else {
+      ranked.push(suspect)
+    }
+  }
+
+  search.first_upheld(
+    ranked + held_back,
+    @ledger,
+    _ => true,
+    found => {
+      @can_place(found) and (shields.is_empty() or not @is_held_back(@scope_for(found), shields))
+    },
+  )
+}
+
+fn Breaker.is_held_back(self, scope: Attributes, shields: [Shield]) -> Bool {
+  shields.any(each => each.holds_back(scope, @now, @ledger.policy))
+}
+
+fn Breaker.can_place(self, suspect: Suspect) -> Bool {
+  @has_room_for(suspect) or @outweighed_by(suspect) is not none
 }
 
 fn Breaker.has_room_for(self, suspect: Suspect) -> Bool {
@@ -393,6 +422,29 @@ fn Breaker.has_room_for(self, suspect: Suspect) -> Bool {
 fn Breaker.outweighed_by(self, suspect: Suspect) -> Int? {
   weakest = try @holds.find_min_by(each => each.block.evidence.failures)
   if suspect.tally.failures > 2 * @holds[weakest].block.evidence.failures { weakest } else { none }
+}
+
+// The narrowest scope that has all of a suspect's outcomes, and all of the blocks inside it.
+fn Breaker.scope_for(self, suspect: Suspect) -> Attributes {
+  claim suspect.combination.covers(result)
+  claim every report in @ledger.reports_in(suspect.combination) { result.covers(report.attributes) }
+  claim every each in @holds {
+    if each.is_inside(suspect.combination) { each.is_inside(result) }
+  }
+
+  reports = @ledger.reports_in(suspect.combination)
+  var scope = search.narrowest_scope(reports)
+  for at, each in @holds {
+    invariant suspect.combination.covers(scope)
+    invariant every report in reports { scope.covers(report.attributes) }
+    invariant every done in @holds[..at] {
+      if done.is_inside(suspect.combination) { done.is_inside(scope) }
+    }
+
+    if each.is_inside(suspect.combination) { scope = scope.shared_with(each.block.scope) }
+  }
+
+  scope
 }
 
 // Blocks a suspect, in place of any blocks inside it.
@@ -407,15 +459,7 @@ fn Breaker.block(edit self, suspect: Suspect) -> Change {
   spec window = @ledger.reports()
   reports = @ledger.reports_in(suspect.combination)
   inner = @holds.filter(each => each.is_inside(suspect.combination))
-  var scope = search.narrowest_scope(reports)
-  for at, each in inner {
-    invariant suspect.combination.covers(scope)
-    invariant every report in reports { scope.covers(report.attributes) }
-    invariant every done in inner[..at] { done.is_inside(scope) }
-
-    scope = scope.shared_with(each.block.scope)
-  }
-
+  scope = @scope_for(suspect)
   proof search.narrowing_keeps_count(suspect, window, scope)
   proof stays_backed(suspect.tally, window, @reported, scope)
 

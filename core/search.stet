@@ -26,9 +26,23 @@ pub data Suspect { combination: Attributes, tally: Tally }
 pub fn worst(ledger: Ledger, is_usable: pure fn(Suspect) -> Bool) -> Suspect? {
   claim if result is some(suspect) { is_usable(suspect) and is_sound(suspect, ledger) }
 
+  first_upheld(suspects(ledger), ledger, is_usable, is_usable)
+}
+
+// Takes a closer look at each suspect that's worth one, until that finds one the caller can use.
+pub fn first_upheld(
+  ranked: [Suspect],
+  ledger: Ledger,
+  is_worth_a_look: pure fn(Suspect) -> Bool,
+  is_usable: pure fn(Suspect) -> Bool,
+) -> Suspect? {
+  proved require every suspect in ranked { is_sound(suspect, ledger) }
+
+  claim if result is some(suspect) { is_usable(suspect) and is_sound(suspect, ledger) }
+
   var looks = 0
-  for suspect in suspects(ledger) {
-    if not is_usable(suspect) { continue }
+  for suspect in ranked {
+    if not is_worth_a_look(suspect) { continue }
     if narrowed_down(suspect, ledger) is some(found) and is_usable(found) { return found }
     looks += 1
     if looks == max_closer_looks { break }
@@ -37,7 +51,7 @@ pub fn worst(ledger: Ledger, is_usable: pure fn(Suspect) -> Bool) -> Suspect? {
   none
 }
 
-spec fn is_sound(suspect: Suspect, ledger: Ledger) -> Bool {
+pub spec fn is_sound(suspect: Suspect, ledger: Ledger) -> Bool {
   suspect.tally.is_failing(ledger.policy)
     and is_count_in(suspect.tally, ledger.reports(), suspect.combination)
 }
@@ -108,7 +122,7 @@ pub fn tallies_by_name(reports: [Report]) -> Map<Text, Tally> {
 }
 
 // Returns the suspects, starting with the one whose failures are furthest above the threshold.
-fn suspects(ledger: Ledger) -> List<Suspect> {
+pub fn suspects(ledger: Ledger) -> List<Suspect> {
   claim every suspect in result { is_sound(suspect, ledger) }
 
   survey = survey_of(ledger)
