@@ -73,13 +73,13 @@ The window always has room for `min_outcomes`. To keep that so, a report is reje
   - After the first window, a block may name a value that none of the part's latest successes had. It remembers ten times the larger of `min_outcomes` and `recovery_trials`, which is 200 by default.
 - **Lifting.** A block lifts when `recovery_trials` trials in a row succeed. If they all lack a name that most of its traffic had, it only narrows. One that's never reported counts neither way, so it slows a recovery down. While trials go unanswered, every other one is drawn from all of the scope's traffic, so that such a kind of request can't take them all.
 
-With five attributes and full tables, test/load.stet measures about 15 µs a request and 14 MB. A report that searches for a scope to block took up to 40 ms. While a service fails at just under the threshold, searches keep running, and a request costs about ten times as much.
+With five attributes and full tables, test/load.stet measures about 15 µs a request and 14 MB. A report that searches for a scope to block took up to 40 ms. While a service fails at just under the threshold, searches keep running, and a request costs about ten times as much. They also keep running while a freed part lets failing traffic through, where test/freed.stet measures 50 to 120 µs a request.
 
 ## What's proved
 - **Refusals.** A request is refused only if it matches an active block, which the verdict names. It's allowed, other than as a trial, exactly when it matches none. A block that has gone idle isn't active, though when it goes idle is only tested.
 - **Evidence.** Every block's evidence shows at least `min_outcomes` outcomes, failing at the threshold or above. It never shows more failures or more successes than were reported in its scope, however often the block has widened or narrowed. A new or widened block's evidence is the exact count of the window's outcomes in its scope. Which outcomes stay in the window, and which ones a narrowed block counts, are only tested.
 - **Discounting.** The window only holds outcomes that were reported, and none from a scope that's blocked. Every tracked combination's tally is a true count of the window, as is the one in `:allow`. That a narrowing leaves out what other blocks explain is only tested.
-- **Limits.** The tracked combinations never exceed `max_combinations`, nor the blocks `max_blocks`. (A search or a narrowing briefly counts in tables of its own, which aren't included.) Making room for an outcome never leaves the window with fewer than `min_outcomes`. A report is rejected exactly when it's too wide by the rule above, and then changes nothing.
+- **Limits.** The tracked combinations never exceed `max_combinations`, nor the blocks `max_blocks`. (A search or a narrowing briefly counts in tables of its own, and a scope wider than `max_width` gets one tally while a part freed from it is succeeding. Those aren't included.) Making room for an outcome never leaves the window with fewer than `min_outcomes`. A report is rejected exactly when it's too wide by the rule above, and then changes nothing.
 - **Order.** The same attributes in any order make identical `Attributes`, which is all that a breaker sees of a request.
 - **Spacing.** A trial is let through only when every block that it matches is due for one, and it puts their next trials off by `trial_interval`. No call brings a trial forward, and a new block, even one that replaces others, waits a whole interval for its first.
 - **Lifting.** A block is only reported as recovered or narrowed on a success that has the exact attributes of one of its unanswered trials. With `report_sent`, its `sent` is also later than the block's start. That it takes `recovery_trials` of those in a row, and that the changes name every block that goes, are only tested.

@@ -361,7 +361,7 @@ fn Breaker.is_blocked(self, request: Attributes) -> Bool {
 
 fn Breaker.renew_clearances(edit self, report: Report) {
   if report.outcome is :failure { return }
-  for edit each in @clearances { each.note_success(report.attributes, @ledger, @now) }
+  for edit each in @clearances { each.note_success(report.attributes, edit @ledger, @now) }
 }
 
 // A block takes its outcomes out of the ledger, which may clear the other suspects. So they're left

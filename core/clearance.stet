@@ -45,11 +45,20 @@ pub fn Clearance.includes(self, request: Attributes) -> Bool {
   @scope.covers(request) and request.pairs.all(pair => @names.has(pair.0))
 }
 
-pub fn Clearance.note_success(edit self, request: Attributes, ledger: Ledger, now: MonotonicTime) {
+pub fn Clearance.note_success(
+  edit self,
+  request: Attributes,
+  edit ledger: Ledger,
+  now: MonotonicTime,
+) {
+  claim ledger.reports() == (old ledger).reports()
+
   if not @includes(request) { return }
   @successes.push_back(request)
   if @successes.size > ledger.policy.block_memory() { @successes.pop_front() }
-  if ledger.count_in(@freed_from).is_failing(ledger.policy) { @ends = now + ledger.policy.window }
+  if ledger.running_count(@freed_from, now).is_failing(ledger.policy) {
+    @ends = now + ledger.policy.window
+  }
 }
 
 // Whether a block on this scope could refuse some of the part.

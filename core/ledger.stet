@@ -26,11 +26,16 @@ pub TooManyAttributes is Shown {
 
 type Entry { report: Report, expires: MonotonicTime }
 
+// A scope that's too wide to be tracked, and is counted anyway while it's being asked about.
+type Watch { scope: Attributes, tally: Tally, expires: MonotonicTime }
+
 pub type Ledger {
   pub readonly policy: Policy,
   pub readonly tallies: Map<Attributes, Tally>,
   entries: Deque<Entry>,
+  watches: List<Watch> = [],
 }
+  claim are_counts_of(@watches, reports_of(@entries))
   claim @tallies.size <= @policy.max_combinations
   claim @entries.size <= @policy.max_outcomes
   claim every report: Report {
@@ -54,6 +59,10 @@ spec fn reports_of(entries: Deque<Entry>) -> [Report] { entries.items().map(entr
 
 spec fn tally_at(tallies: Map<Attributes, Tally>, scope: Attributes) -> Tally {
   tallies.get(scope) else Tally {}
+}
+
+spec fn are_counts_of(watches: [Watch], reports: [Report]) -> Bool {
+  every watch in watches { is_count_in(watch.tally, reports, watch.scope) }
 }
 
 spec fn has_no_empty_tally(tallies: Map<Attributes, Tally>) -> Bool {
@@ -94,12 +103,14 @@ pub fn Ledger.add(edit self, take report: Report, now: MonotonicTime) -> ignorab
   }
 
   combinations = combinations_of(report.attributes, @policy)
-  if @entries.size >= @policy.max_outcomes { forget_oldest(edit @entries, edit @tallies, @policy) }
+  if @entries.size >= @policy.max_outcomes {
+    forget_oldest(edit @entries, edit @tallies, edit @watches, @policy)
+  }
 
   var is_failing = false
   for at, combination in combinations {
     invariant @entries.size >= min(old @entries.size, @policy.min_outcomes - 1)
-    invariant has_no_empty_tally(@tallies)
+    invariant has_no_empty_tally(@tallies) and are_counts_of(@watches, reports_of(@entries))
     invariant is_drawn_from(reports_of(@entries), reports_of(old @entries))
     invariant is_partly_counted(
       @tallies,
@@ -112,7 +123,7 @@ pub fn Ledger.add(edit self, take report: Report, now: MonotonicTime) -> ignorab
     while @tallies.size >= @policy.max_combinations and not @tallies.has(combination) {
       decreases @entries.size
       invariant @entries.size >= min(old @entries.size, @policy.min_outcomes - 1)
-      invariant has_no_empty_tally(@tallies)
+      invariant has_no_empty_tally(@tallies) and are_counts_of(@watches, reports_of(@entries))
       invariant is_drawn_from(reports_of(@entries), reports_of(old @entries))
       invariant is_partly_counted(
         @tallies,
@@ -123,12 +134,16 @@ pub fn Ledger.add(edit self, take report: Report, now: MonotonicTime) -> ignorab
       )
 
       proof full_means_enough(@tallies, reports_of(@entries), report, combination, @policy)
-      forget_oldest(edit @entries, edit @tallies, @policy)
+      forget_oldest(edit @entries, edit @tallies, edit @watches, @policy)
     }
 
     edit tally = @tallies.get_or_insert(combination, Tally {})
     tally = tally.plus(report.outcome)
     if tally.is_failing(@policy) { is_failing = true }
+  }
+
+  for edit watch in @watches {
+    if watch.scope.covers(report.attributes) { watch.tally = watch.tally.plus(report.outcome) }
   }
 
   @entries.push_back(Entry { report, expires: now + @policy.window })
@@ -182,10 +197,11 @@ proof fn full_means_enough(
 pub fn Ledger.expire(edit self, now: MonotonicTime) {
   claim is_drawn_from(@reports(), (old self).reports())
 
+  @watches.retain(watch => now < watch.expires)
   while @entries.first() is some(oldest) and oldest.expires <= now {
     decreases @entries.size
 
-    forget_oldest(edit @entries, edit @tallies, @policy)
+    forget_oldest(edit @entries, edit @tallies, edit @watches, @policy)
   }
 }
 
@@ -206,12 +222,33 @@ pub fn Ledger.count_in(self, scope: Attributes) -> Tally {
   Tally { outcomes: reports.size, failures: reports.count(report => report.outcome is :failure) }
 }
 
+// The same as `count_in`, for a scope that will be asked about again and again. Only the first call
+// reads every outcome, unless a whole window passes without one.
+pub fn Ledger.running_count(edit self, scope: Attributes, now: MonotonicTime) -> Tally {
+  claim @reports() == (old self).reports() and is_count_in(result, @reports(), scope)
+
+  if scope.pairs.size <= @policy.max_width { return @tallies.get(scope) else Tally {} }
+
+  expires = now + @policy.window
+  if @watches.find_where(watch => watch.scope == scope) is some(at) {
+    @watches[at].expires = expires
+    return @watches[at].tally
+  }
+
+  tally = @count_in(scope)
+  @watches.push(Watch { scope, tally, expires })
+  tally
+}
+
 // Takes the outcomes in a scope out of every tally.
 pub fn Ledger.discount(edit self, scope: Attributes) {
   claim @reports() == (old self).reports().filter(report => not scope.covers(report.attributes))
 
   spec before = @reports()
   inside = @reports_in(scope)
+
+  // Blocks are rare, so these can be counted afresh.
+  @watches.clear()
   for at, report in inside {
     invariant @tallies.size <= old @tallies.size and has_no_empty_tally(@tallies)
     invariant every other: Attributes {
@@ -263,7 +300,15 @@ pub fn combinations_of(attributes: Attributes, policy: Policy) -> List<Attribute
   }
 }
 
-fn forget_oldest(edit entries: Deque<Entry>, edit tallies: Map<Attributes, Tally>, policy: Policy) {
+fn forget_oldest(
+  edit entries: Deque<Entry>,
+  edit tallies: Map<Attributes, Tally>,
+  edit watches: List<Watch>,
+  policy: Policy,
+) {
+  proved require are_counts_of(watches, reports_of(entries))
+
+  claim are_counts_of(watches, reports_of(entries))
   claim entries.size == old entries.size - 1 and tallies.size <= old tallies.size
   claim if has_no_empty_tally(old tallies) { has_no_empty_tally(tallies) }
   claim is_drawn_from(reports_of(entries), reports_of(old entries))
@@ -281,6 +326,11 @@ fn forget_oldest(edit entries: Deque<Entry>, edit tallies: Map<Attributes, Tally
   oldest = entries.pop_front() else panic("one outcome's combinations fit in an empty ledger")
   prove reports_of(old entries) == [oldest.report] + reports_of(entries)
   subtract(edit tallies, oldest.report, policy)
+  for edit watch in watches {
+    if watch.scope.covers(oldest.report.attributes) {
+      watch.tally = watch.tally.minus(Tally {}.plus(oldest.report.outcome))
+    }
+  }
 }
 
 fn subtract(edit tallies: Map<Attributes, Tally>, report: Report, policy: Policy) {

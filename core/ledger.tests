@@ -93,5 +93,12 @@ test "the tallies equal a recount of the newest outcomes that fit" (steps: List<
     }
 
     expect ledger.tallies == recount(kept)
+
+    // The first of these is tracked, and the others are too wide for that.
+    for mask in [u8(3), 7, 15] {
+      inside = kept.filter(each => (each.mask & mask) == mask)
+      expect ledger.running_count(from_mask(mask), start + second * 1s)
+        == Tally { outcomes: inside.size, failures: inside.count(each => each.outcome is :failure) }
+    }
   }
 }
