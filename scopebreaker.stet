@@ -529,7 +529,7 @@ fn Breaker.narrow(edit self, at: Size, recovered: [Part]) -> Change {
   clearance = Clearance.new(wide.block.scope, latest, @now, policy)
   room = policy.max_blocks - @holds.size
   narrower = recovery.narrow(wide, recovered, clearance, @holds, room, @now, policy)
-  @clearances.push(clearance)
+  @keep_clear(clearance)
   prove rests_on(wide, @reported) and is_discounted(wide, @ledger.reports())
   prove every each in narrower { rests_on(each, @reported) } by {
     stays_backed(each.block.evidence, wide.remembered(), @reported, each.block.scope)
@@ -558,4 +558,13 @@ fn Breaker.narrow(edit self, at: Size, recovered: [Part]) -> Change {
   }
 
   :narrowed(wide.block, narrower.map(each => each.block))
+}
+
+// A part that keeps being blocked and freed would otherwise be kept once for each time.
+fn Breaker.keep_clear(edit self, take clearance: Clearance) {
+  if @clearances.find_where(each => each.is_same_as(clearance)) is some(at) {
+    @clearances[at].restart(@now, @ledger.policy)
+  } else {
+    @clearances.push(clearance)
+  }
 }

@@ -273,6 +273,28 @@ test "new blocks keep off a cleared part until it fails, or for a window" {
   expect caller.blocked() == "route=9"
 }
 
+test "a part that's freed again and again is kept once, and gets a new first window" {
+  var caller = Caller.new(Policy { trial_interval: 10ms })
+  for _ in 0..20 {
+    for n in 0..20 { caller.report(tags("region=ok route={n % 5}"), :failure) }
+    for n in 0..60 {
+      caller.report(tags("region={n % 30} route={n % 5}"), :failure)
+    }
+
+    expect caller.blocked() == "everything"
+    for n in 0..5 {
+      caller.try_once("region=0 route={n}", :failure)
+      caller.try_once("region=ok route={n}", :success)
+    }
+
+    caller.now += 4s
+    for n in 0..30 { caller.report(tags("region={n} route=9"), :failure) }
+    caller.report(tags("region=ok route=0"), :success)
+    expect not caller.breaker.blocks().any(block => block.scope == tags("route=9"))
+    expect caller.breaker.clearances.size == 1
+  }
+}
+
 test "a part that's one request in fifty gets enough trials to recover" {
   kinds =
     List.filled(49, copy "region=eu version=2") + ["region=eu version=1", "region=us version=2"]

@@ -41,6 +41,16 @@ pub fn Clearance.new(
   }
 }
 
+pub fn Clearance.is_same_as(self, other: Clearance) -> Bool {
+  @scope == other.scope and @names == other.names and @freed_from == other.freed_from
+}
+
+// Gives a part that's been freed again a new first window.
+pub fn Clearance.restart(edit self, now: MonotonicTime, policy: Policy) {
+  @first_window_ends = now + policy.window
+  @ends = now + policy.window
+}
+
 pub fn Clearance.includes(self, request: Attributes) -> Bool {
   @scope.covers(request) and request.pairs.all(pair => @names.has(pair.0))
 }
