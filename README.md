@@ -80,6 +80,7 @@ With five attributes and full tables, test/load.stet measures about 15 µs a req
 - **Evidence.** Every block's evidence shows at least `min_outcomes` outcomes, failing at the threshold or above. It never shows more failures or more successes than were reported in its scope, however often the block has widened or narrowed. A new or widened block's evidence is the exact count of the window's outcomes in its scope. Which outcomes stay in the window, and which ones a narrowed block counts, are only tested.
 - **Discounting.** The window only holds outcomes that were reported, and none from a scope that's blocked. Every tracked combination's tally is a true count of the window, as is the one in `:allow`. That a narrowing leaves out what other blocks explain is only tested.
 - **Limits.** The tracked combinations never exceed `max_combinations`, nor the blocks `max_blocks`. (A search or a narrowing briefly counts in tables of its own, and a scope wider than `max_width` gets one tally while a part freed from it is succeeding. Those aren't included.) Making room for an outcome never leaves the window with fewer than `min_outcomes`. A report is rejected exactly when it's too wide by the rule above, and then changes nothing.
+- **Sparing.** While a freed part is being spared, no new or widened block matches any of the successes that it remembers, unless the window's outcomes in both fail at the threshold or above. How long a part is spared, which requests are in it and which successes it remembers are only tested, as is the wider protection of its first window.
 - **Order.** The same attributes in any order make identical `Attributes`, which is all that a breaker sees of a request.
 - **Spacing.** A trial is let through only when every block that it matches is due for one, and it puts their next trials off by `trial_interval`. No call brings a trial forward, and a new block, even one that replaces others, waits a whole interval for its first.
 - **Lifting.** A block is only reported as recovered or narrowed on a success that has the exact attributes of one of its unanswered trials. With `report_sent`, its `sent` is also later than the block's start. That it takes `recovery_trials` of those in a row, and that the changes name every block that goes, are only tested.

@@ -367,21 +367,33 @@ fn Breaker.renew_clearances(edit self, report: Report) {
 // A block takes its outcomes out of the ledger, which may clear the other suspects. So they're left
 // for the next search, and no report pays for more than one.
 fn Breaker.block_worst_suspect(edit self) -> List<Change> {
+  // Rule 9, for the parts that are being spared.
+  claim every change in result {
+    if change is :blocked(block) | :widened(block, _) {
+      every each in @clearances { not each.is_cut_by(block.scope, old @ledger) }
+    }
+  }
+
   suspect = @worst_suspect() else return []
+  scope = @scope_for(suspect)
 
   var changes = List<Change>()
   if not @has_room_for(suspect) and @outweighed_by(suspect) is some(at) {
     changes.push(:displaced(@holds.remove(at).block))
   }
 
-  changes.push(@block(suspect))
+  changes.push(@block(suspect, scope))
   changes
 }
 
 fn Breaker.worst_suspect(self) -> Suspect? {
   claim if result is some(suspect) { search.is_sound(suspect, @ledger) and @can_place(suspect) }
+  claim if result is some(suspect) {
+    every each in @clearances { not each.is_cut_by(@scope_for(suspect), @ledger) }
+  }
 
   shields = @clearances.map(each => each.shield(@ledger))
+  prove every at, each in @clearances { shields[at].stands_for(each, @ledger) }
 
   // A suspect that's held back may hide a narrower fault that isn't. But it can be held back for a
   // whole outage, so it mustn't use up the closer looks before the others have had theirs.
@@ -406,7 +418,7 @@ fn Breaker.worst_suspect(self) -> Suspect? {
 }
 
 fn Breaker.is_held_back(self, scope: Attributes, shields: [Shield]) -> Bool {
-  shields.any(each => each.holds_back(scope, @now, @ledger.policy))
+  shields.any(each => each.holds_back(scope, @now, @ledger))
 }
 
 fn Breaker.can_place(self, suspect: Suspect) -> Bool {
@@ -420,17 +432,15 @@ fn Breaker.has_room_for(self, suspect: Suspect) -> Bool {
 // Finds the block with the fewest failures behind it, if the suspect has more than twice as many.
 // That margin keeps faults of about the same size from taking turns.
 fn Breaker.outweighed_by(self, suspect: Suspect) -> Int? {
+  claim if result is some(at) { 0 <= at < @holds.size }
+
   weakest = try @holds.find_min_by(each => each.block.evidence.failures)
   if suspect.tally.failures > 2 * @holds[weakest].block.evidence.failures { weakest } else { none }
 }
 
 // The narrowest scope that has all of a suspect's outcomes, and all of the blocks inside it.
 fn Breaker.scope_for(self, suspect: Suspect) -> Attributes {
-  claim suspect.combination.covers(result)
-  claim every report in @ledger.reports_in(suspect.combination) { result.covers(report.attributes) }
-  claim every each in @holds {
-    if each.is_inside(suspect.combination) { each.is_inside(result) }
-  }
+  claim @is_scope_for(result, suspect)
 
   reports = @ledger.reports_in(suspect.combination)
   var scope = search.narrowest_scope(reports)
@@ -447,19 +457,31 @@ fn Breaker.scope_for(self, suspect: Suspect) -> Attributes {
   scope
 }
 
+spec fn Breaker.is_scope_for(self, scope: Attributes, suspect: Suspect) -> Bool {
+  suspect.combination.covers(scope)
+    and every report in @ledger.reports() {
+      if suspect.combination.covers(report.attributes) { scope.covers(report.attributes) }
+    }
+    and every each in @holds {
+      if each.is_inside(suspect.combination) { each.is_inside(scope) }
+    }
+}
+
 // Blocks a suspect, in place of any blocks inside it.
-fn Breaker.block(edit self, suspect: Suspect) -> Change {
+fn Breaker.block(edit self, suspect: Suspect, scope: Attributes) -> Change {
+  proved require @is_scope_for(scope, suspect)
   proved require is_justified(suspect.tally, @ledger.policy) and @has_room_for(suspect)
   proved require is_count_in(suspect.tally, @ledger.reports(), suspect.combination)
 
   // Its evidence is the exact count of its scope in the window.
   claim result is :blocked(block) | :widened(block, _)
+    and block.scope == scope
     and is_count_in(block.evidence, (old @ledger).reports(), block.scope)
 
   spec window = @ledger.reports()
   reports = @ledger.reports_in(suspect.combination)
   inner = @holds.filter(each => each.is_inside(suspect.combination))
-  scope = @scope_for(suspect)
+  prove every each in inner { each.is_inside(scope) }
   proof search.narrowing_keeps_count(suspect, window, scope)
   proof stays_backed(suspect.tally, window, @reported, scope)
 

@@ -6,6 +6,7 @@
 // that cut across the part.
 
 import ./attributes { Attribute, Attributes }
+import ./counting { failures_in, is_count_in, outcomes_in }
 import ./ledger { Ledger, Report }
 import ./policy { Policy }
 import ./search
@@ -73,6 +74,10 @@ pub fn Clearance.note_success(
 
 // Whether a block on this scope could refuse some of the part.
 pub fn Clearance.overlaps(self, scope: Attributes, now: MonotonicTime) -> Bool {
+  claim every success in @successes.items() {
+    if scope.covers(success) { result }
+  }
+
   scope.pairs.all(pair => @may_send(pair, now))
 }
 
@@ -82,23 +87,48 @@ fn Clearance.may_send(self, pair: Attribute, now: MonotonicTime) -> Bool {
     or @successes.any(request => request.pairs.has(pair))
 }
 
+// Whether a block on this scope would refuse one of the part's latest successes, though the window
+// doesn't show the part to be failing there.
+pub spec fn Clearance.is_cut_by(self, scope: Attributes, ledger: Ledger) -> Bool {
+  reports = ledger.reports().filter(report => @includes(report.attributes))
+  not fails_in(reports, scope, ledger.policy)
+    and any success in @successes.items() { scope.covers(success) }
+}
+
+spec fn fails_in(reports: [Report], scope: Attributes, policy: Policy) -> Bool {
+  outcomes = outcomes_in(reports, scope)
+  outcomes > 0 and 100 * failures_in(reports, scope) >= policy.failure_percent * outcomes
+}
+
 // A clearance and its part's outcomes in the window, which are gathered once for a whole search.
 pub type Shield { clearance: read Clearance, reports: List<Report> }
 
+pub spec fn Shield.stands_for(self, clearance: Clearance, ledger: Ledger) -> Bool {
+  identical(@clearance, clearance)
+    and @reports == ledger.reports().filter(report => clearance.includes(report.attributes))
+}
+
 pub fn Clearance.shield(self, ledger: Ledger) -> Shield {
-  var reports = ledger.reports_in(@scope)
-  reports.retain(report => @includes(report.attributes))
+  claim result.stands_for(self, ledger)
+
+  reports = ledger.reports_where(request => @includes(request))
   Shield { clearance: self, reports }
 }
 
 // A block may only overlap the part where that's failing, on however few outcomes.
-pub fn Shield.holds_back(self, scope: Attributes, now: MonotonicTime, policy: Policy) -> Bool {
+pub fn Shield.holds_back(self, scope: Attributes, now: MonotonicTime, ledger: Ledger) -> Bool {
+  claim every clearance: Clearance {
+    if @stands_for(clearance, ledger) and clearance.is_cut_by(scope, ledger) { result }
+  }
+
   if not @clearance.overlaps(scope, now) { return false }
 
   var overlap = Tally {}
-  for report in @reports {
+  for at, report in @reports {
+    invariant is_count_in(overlap, @reports[..at], scope)
+
     if scope.covers(report.attributes) { overlap = overlap.plus(report.outcome) }
   }
 
-  overlap.outcomes == 0 or overlap.excess(policy) < 0
+  overlap.outcomes == 0 or overlap.excess(ledger.policy) < 0
 }

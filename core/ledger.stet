@@ -209,8 +209,14 @@ pub fn Ledger.expire(edit self, now: MonotonicTime) {
 pub fn Ledger.reports_in(self, scope: Attributes) -> List<Report> {
   claim result == @reports().filter(report => scope.covers(report.attributes))
 
+  @reports_where(request => scope.covers(request))
+}
+
+pub fn Ledger.reports_where(self, is_wanted: pure fn(Attributes) -> Bool) -> List<Report> {
+  claim result == @reports().filter(report => is_wanted(report.attributes))
+
   @entries.filter_map(entry => {
-    if scope.covers(entry.report.attributes) { entry.report } else { none }
+    if is_wanted(entry.report.attributes) { entry.report } else { none }
   })
 }
 
