@@ -101,7 +101,7 @@ spec fn fails_in(reports: [Report], scope: Attributes, policy: Policy) -> Bool {
 }
 
 // A clearance and its part's outcomes in the window, which are gathered once for a whole search.
-pub type Shield { clearance: read Clearance, reports: List<Report> }
+pub type Shield { clearance: read Clearance, reports: List<Report>, failures: List<Report> }
 
 pub spec fn Shield.stands_for(self, clearance: Clearance, ledger: Ledger) -> Bool {
   identical(@clearance, clearance)
@@ -112,7 +112,8 @@ pub fn Clearance.shield(self, ledger: Ledger) -> Shield {
   claim result.stands_for(self, ledger)
 
   reports = ledger.reports_where(request => @includes(request))
-  Shield { clearance: self, reports }
+  failures = reports.filter(report => report.outcome is :failure)
+  Shield { clearance: self, reports, failures }
 }
 
 // A block may only overlap the part where that's failing, on however few outcomes.
@@ -122,6 +123,9 @@ pub fn Shield.holds_back(self, scope: Attributes, now: MonotonicTime, ledger: Le
   }
 
   if not @clearance.overlaps(scope, now) { return false }
+
+  // A part that works has few failures, so they settle most suspects without a count.
+  if not @failures.any(report => scope.covers(report.attributes)) { return true }
 
   var overlap = Tally {}
   for at, report in @reports {
