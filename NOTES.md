@@ -1,18 +1,13 @@
 # Notes
 
 ## Open questions
-- The spec doesn't say whether a request may give one name two values. Here it may, as tags do:
-  `feature=a, feature=b` matches a scope that names either. Keeping only the first or the last
-  would let attribute order change a decision.
-- The spec doesn't say whether a breaker may block everything. Here it may, as the widest scope,
-  but only when no part of the traffic is seen to work better than luck would explain. So if two
-  users who both fail are all the traffic in a window, everyone is blocked until trials show
-  otherwise. Should a block on everything need more evidence than that?
-- The spec doesn't say what a trial with no outcome means. Here it means nothing, since it may have
-  hung. So a block stays for as long as all of its traffic is unreported or has too many attributes.
-- The spec tags an outcome with attributes alone, which can't tell a trial from an older request
-  that has the same ones. With `report`, `recovery_trials` such late successes lift a block if they
-  all come before a trial's failure does. `report_sent` rules that out. Should it replace `report`?
+- A freed part is what its five trials share, and they may share more by chance, such as a route.
+  Then the rest of a working region isn't spared until its own trials free it. That's rare with two
+  other attributes of four values, but usual with a dozen flags. Should the part be the widest one
+  that recovered instead?
+- After the first window, a value that's missing from a part's latest successes can be blocked, even
+  if an older success in the window had it. So a part with hundreds of users loses some of them for
+  a while. Here that exception outranks rule 9. Should the window's successes count too?
 
 ## Rules that must always hold
 1. My request is refused only if it matches an active scope, and the verdict names that scope.
@@ -21,12 +16,15 @@
    below `min_outcomes`.
 4. The order in which I list attributes never changes a decision.
 5. Failures that a block explains are never held against other traffic.
-6. A slice that has recovered gets its traffic back, and until then trials stay occasional.
+6. A slice that has recovered gets its traffic back, and until then trials stay occasional. But
+   trials may never find a working part that's one of very many values, and one that's too quiet to
+   succeed in every window may be blocked again. A stray failure can cost a freed part a slice for a
+   while.
 7. An outcome that can be told apart from a block's trials never passes for its recovery.
 8. My report is rejected only if `min_outcomes` such requests, with no attribute in common, wouldn't
    fit in `max_combinations`. It then changes nothing.
 9. While the outage around it lasts, no new block cuts across what a freed part is successfully
-   sending, unless that overlap is failing.
+   sending, unless that overlap is failing. What it's sending is judged by its latest successes.
 
 ## Other rules
 - Names and values are compared exactly, so `EU` isn't `eu`.
@@ -67,4 +65,5 @@
 - A freed part's window starts afresh with each success that's reported in it, even of a blocked
   request, if the scope that it was freed from is then failing. That takes `min_outcomes` in the
   window, as for a block. Once its window has run out, a part is forgotten.
-- Any number of freed parts are spared at once.
+- Any number of freed parts are spared at once. A narrowing only keeps off the part that it frees,
+  since its blocks refuse nothing new.

@@ -14,13 +14,15 @@ fn main() {
   for _ in 0..21 {
     for region in ["eu", "us"] {
       request = Attributes.of([("region", region), ("version", "v2")])
-      if breaker.check(request, Clock.monotonic()) is :refuse(block) {
+      sent = Clock.monotonic()
+      if breaker.check(request, sent) is :refuse(block) {
         Console.print("refused by {block}")
         continue
       }
 
       outcome = send(region)
-      for change in breaker.report(request, outcome, Clock.monotonic()) { Console.print("{change}") }
+      changes = breaker.report_sent(request, outcome, sent, Clock.monotonic())
+      for change in changes { Console.print("{change}") }
     }
   }
 }
@@ -34,14 +36,14 @@ demo/main.stet follows a fault as it spreads and is mended. To watch it, run `st
 ## Calls
 | Call | What it does |
 |-|-|
-| `Attributes.of(pairs)` | Describes a request by names and values, in any order. A scope has the same type, and matches each request that has all of its attributes. |
+| `Attributes.of(pairs)` | Describes a request by names and values, in any order. A scope has the same type, and matches each request that has all of its attributes. A name may have several values, so `feature=a, feature=b` matches a scope that names either. |
 | `Breaker.new(policy)` | Makes a breaker. The policy can be left out. |
 | `check(request, now)` | Returns `:allow(tally)` with the recent outcomes that no block explains, or else `:trial(block)` or `:refuse(block)`. A block has its `scope`, the `evidence` for it, its `trials`, `since` and `next_trial`. |
-| `report(request, outcome, now)` | Records a `:success` or a `:failure`, and returns any changes to the blocks. Report every request that you send, trials and timeouts included. It fails with `TooManyAttributes`, and changes nothing, if the request is too wide for the policy (19 attributes or more, by default). |
-| `report_sent(request, outcome, sent, now)` | The same, where `sent` is the time that you gave to `check`. Prefer it if requests overlap. With `report`, a slow request from before a block can pass for a trial that has the very same attributes, until that trial's own failure comes. |
+| `report_sent(request, outcome, sent, now)` | Records a `:success` or a `:failure`, and returns any changes to the blocks. `sent` is the time that you gave to `check`. Report every request that you send, trials and timeouts included. It fails with `TooManyAttributes`, and changes nothing, if the request is too wide for the policy (19 attributes or more, by default). |
+| `report(request, outcome, now)` | The same, for requests that never overlap. Here a slow request from before a block can pass for a trial that has the very same attributes. `recovery_trials` such late successes lift the block, if they all come before a trial's failure does. |
 | `blocks()`, `tracked_combinations()`, `policy()` | Show the breaker's state. |
 
-The package reads no clock and uses no ports. To share a breaker among tasks, declare `shared port Service = Breaker`, provide it by `with Service = Breaker.new() { … }`, and call `Service.check` and `Service.report`.
+The package reads no clock and uses no ports. To share a breaker among tasks, declare `shared port Service = Breaker`, provide it by `with Service = Breaker.new() { … }`, and call `Service.check` and `Service.report_sent`.
 
 ## Policy
 Change any of these, as in `Breaker.new(Policy { min_outcomes: 50, window: 30s })`. A policy that makes no sense, such as an empty window or a `min_outcomes` above `max_outcomes`, panics where it's built.
@@ -64,16 +66,22 @@ At either of the last two limits, the oldest outcomes are forgotten early. So le
 The window always has room for `min_outcomes`. To keep that so, a report is rejected if 1 + `min_outcomes` × C exceeds `max_combinations`, where C counts the request's combinations of 1 to `max_width` attributes. The defaults admit 18 attributes, and a `max_width` of 2 admits 44. For more, lower `max_width` or raise `max_combinations`. `check` takes any request.
 
 ## How it decides
-- **Blocking.** A combination is blocked if it's over the threshold, no one part of it explains that, and no part does better than luck would allow. The requests that lack some name count as a part. The scope is every attribute that those outcomes share, so it can be longer than `max_width`.
+- **Blocking.** A combination is blocked if it's over the threshold, no one part of it explains that, and no part does better than luck would allow. The requests that lack some name count as a part. The scope is every attribute that those outcomes share, so it can be longer than `max_width`. A block on everything needs no extra evidence, so if two failing users are all the traffic in a window, everyone is blocked until trials show otherwise.
 - **Discounting.** A block takes its outcomes out of every other count. A broken region doesn't make the versions that run there look bad.
 - **Widening.** If the rest of a wider scope fails too, one block replaces those inside it.
-- **Narrowing.** Trials are spread over the kinds of request in a scope. When those in one part succeed, the block is replaced by narrower ones around what still fails. A working part that's one of a hundred values, such as a single user, may never be found.
+- **Narrowing.** Trials are spread over the kinds of request in a scope. When those in one part succeed, the block is replaced by narrower ones around what still fails.
 - **Sparing.** A part that trials have freed comes first, even if failing traffic then gets through. New and widened blocks keep off it for one window. That starts afresh with each of its successes, if the scope that it was freed from is then still failing. There are two exceptions:
   - A block may overlap the part if the window has outcomes in both, however few, and these fail at `failure_percent` or more.
   - After the first window, a block may name a value that none of the part's latest successes had. It remembers ten times the larger of `min_outcomes` and `recovery_trials`, which is 200 by default.
-- **Lifting.** A block lifts when `recovery_trials` trials in a row succeed. If they all lack a name that most of its traffic had, it only narrows. One that's never reported counts neither way, so it slows a recovery down. While trials go unanswered, every other one is drawn from all of the scope's traffic, so that such a kind of request can't take them all.
+- **Lifting.** A block lifts when `recovery_trials` trials in a row succeed. If they all lack a name that most of its traffic had, it only narrows. A trial with no outcome means nothing, since it may have hung. So it slows a recovery down, and a block stays for as long as all of its traffic is unreported or rejected. While trials go unanswered, every other one is drawn from all of the scope's traffic, so that such a kind of request can't take them all.
 
-With five attributes and full tables, test/load.stet measures about 15 µs a request and 14 MB. A report that searches for a scope to block took up to 40 ms. While a service fails at just under the threshold, searches keep running, and a request costs about ten times as much. They also keep running while a freed part lets failing traffic through, where test/freed.stet measures 50 to 120 µs a request.
+Recovery has these limits:
+- A working part that's one of very many values, such as one user in a hundred, may never be found by trials.
+- A part that's too quiet to succeed in every window may be blocked again.
+- A stray failure can cost a freed part a slice for a while. If 1% of a small region's requests fail while 30 others are down, it typically loses about an eighth of them, and seldom over a third.
+- A freed part is the requests with all the attributes that its trials share. If they share one by chance, or the part hasn't lately sent some value, that slice has to be freed by its own trials.
+
+With five attributes and full tables, test/load.stet measures about 15 µs a request and 14 MB. A report that searches for a scope to block took up to 40 ms. While a service fails at just under the threshold, searches keep running, and a request costs about ten times as much. They also keep running while a freed part lets failing traffic through, where test/freed.stet measures 50 to 120 µs a request. With 14 attributes, that was about 1 ms, and a search took up to 0.2 s.
 
 ## What's proved
 - **Refusals.** A request is refused only if it matches an active block, which the verdict names. It's allowed, other than as a trial, exactly when it matches none. A block that has gone idle isn't active, though when it goes idle is only tested.
@@ -90,7 +98,7 @@ No proof says that a fault ever gets blocked, or that a block ever gets a trial 
 ## What's only tested
 - Every block's exact evidence and trials, and when it has to lift, narrow or expire, against a plain model (model.tests). A trial that's due comes within an interval of the first request that could have had it.
 - Which scopes are chosen. One test moves random faults around every 240 s, with and without stray failures, slow outcomes and lost ones. From 90 s on, it expects exactly the failing requests to be blocked, and traffic that keeps working is never refused. Another checks that a lone fault gets nothing outside it blocked, at any `max_width` up to 3. With two faults or stray failures, a slice that works can be blocked until trials clear it, most often in a breaker's first outcomes.
-- That a part which recovers keeps its traffic while up to 40 others stay down. The model checks each new block against the rules for sparing.
+- That a part which recovers gets its traffic back while up to seven others stay down, or in one shape of outage, 30. With up to 40 down, no new block refuses what it has just sent. The model checks each new block against the rules for sparing.
 - That a recovered slice gets its traffic back when some outcomes are late, rejected or never reported, or the traffic comes in bursts.
 - Tasks that share a breaker, heavy traffic, and the cost of requests with up to 30 attributes.
 

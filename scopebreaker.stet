@@ -1,7 +1,7 @@
 // A circuit breaker that finds which combination of request attributes is failing, and blocks only
 // that slice of the traffic.
 //
-// Call `check` before a request, and unless it's refused, call `report` with how it went.
+// Call `check` before a request, and unless it's refused, call `report_sent` with how it went.
 
 pub module
 
