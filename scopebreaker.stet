@@ -393,7 +393,6 @@ fn Breaker.worst_suspect(self) -> Suspect? {
   }
 
   shields = @clearances.map(each => each.shield(@ledger))
-  prove every at, each in @clearances { shields[at].stands_for(each, @ledger) }
 
   // A suspect that's held back may hide a narrower fault that isn't. But it can be held back for a
   // whole outage, so it mustn't use up the closer looks before the others have had theirs.
@@ -446,7 +445,6 @@ fn Breaker.scope_for(self, suspect: Suspect) -> Attributes {
   var scope = search.narrowest_scope(reports)
   for at, each in @holds {
     invariant suspect.combination.covers(scope)
-    invariant every report in reports { scope.covers(report.attributes) }
     invariant every done in @holds[..at] {
       if done.is_inside(suspect.combination) { done.is_inside(scope) }
     }

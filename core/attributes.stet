@@ -165,24 +165,17 @@ pub proof fn few_choices(scopes: [Attributes], all: Attributes, count: Int, widt
 
   claim scopes.size <= choices(count, width)
 
-  if count == 0 {
-    prove every scope in scopes { scope.pairs.size == 0 }
-    pigeonhole(scopes, scope => scope, [Attributes { pairs: [] }])
-  } else {
+  // Those that end with the last pair are narrower choices from the others, once it's taken off.
+  if count > 0 {
     pair = all.pairs[count - 1]
     ending = scopes.filter(scope => ends_with(scope, pair, width))
     others = scopes.filter(scope => not ends_with(scope, pair, width))
-    prove every scope in others { is_choice(scope, all.pairs[..count - 1], width) } by {
-      one_more_pair(scope, all, count - 1, width)
-    }
+    prove every scope in others { is_choice(scope, all.pairs[..count - 1], width) }
 
     prove every scope in ending {
       is_choice(shortened(scope), all.pairs[..count - 1], width - 1)
-    } by {
-      one_more_pair(scope, all, count - 1, width)
     }
 
-    prove every scope in ending { scope.pairs == shortened(scope).pairs + [pair] }
     few_choices(others, all, count - 1, width)
     few_choices(ending.map(scope => shortened(scope)), all, count - 1, width - 1)
   }

@@ -92,9 +92,6 @@ pub proof fn few_scopes(scopes: [Attributes], reports: [Report], max_width: Int,
     own = scopes.filter(scope => scope != empty and scope.covers(last.attributes))
     rest = scopes.filter(scope => scope == empty or not scope.covers(last.attributes))
     few_scopes(rest, reports[..reports.size - 1], max_width, share)
-    prove scopes.size == own.size + rest.size
     few_choices(own + [empty], last.attributes, last.attributes.pairs.size, max_width)
-  } else {
-    pigeonhole(scopes, scope => scope, [empty])
   }
 }
