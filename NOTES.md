@@ -1,14 +1,5 @@
 # Notes
 
-## Open questions
-- A freed part is what its five trials share, and they may share more by chance, such as a route.
-  Then the rest of a working region isn't spared until its own trials free it. That's rare with two
-  other attributes of four values, but usual with a dozen flags. Should the part be the widest one
-  that recovered instead?
-- After the first window, a value that's missing from a part's latest successes can be blocked, even
-  if an older success in the window had it. So a part with hundreds of users loses some of them for
-  a while. Here that exception outranks rule 9. Should the window's successes count too?
-
 ## Rules that must always hold
 1. My request is refused only if it matches an active scope, and the verdict names that scope.
 2. No scope is blocked on fewer than the minimum number of outcomes.
@@ -24,11 +15,18 @@
 8. My report is rejected only if `min_outcomes` such requests, with no attribute in common, wouldn't
    fit in `max_combinations`. It then changes nothing.
 9. While the outage around it lasts, no new block cuts across what a freed part is successfully
-   sending, unless that overlap is failing. What it's sending is judged by its latest successes.
+   sending, unless that overlap is failing. What it's sending is judged by its latest successes. A
+   relapse isn't a new block, and nothing holds it back.
+10. A step never admits more than its share of the requests that it has decided, rounded up.
+11. A ramp moves only on outcomes of requests that it admitted, and never moves up early or skips a
+    step.
+12. No new or widened block matches a success that a ramp remembers from less than a window ago.
+13. With no `ramp`, no block ever ramps, and I pay nothing for the feature.
 
 ## Other rules
 - Names and values are compared exactly, so `EU` isn't `eu`.
-- If several blocks match a request, the verdict names the oldest. Its trial counts for them all.
+- If several closed blocks match a request, the verdict names the oldest. Its trial counts for them
+  all.
 - A time that's earlier than one already seen counts as the latest one seen, apart from `sent`.
 - Any call that's given the time drops idle blocks, and the next report announces them. Only a report
   makes any other change to the scopes.
@@ -67,3 +65,20 @@
   window, as for a block. Once its window has run out, a part is forgotten.
 - Any number of freed parts are spared at once. A narrowing only keeps off the part that it frees,
   since its blocks refuse nothing new.
+- A ramping block keeps its `since`, and the `trials` and `next_trial` that it had when it was closed.
+  It stops waiting for its unanswered trials. Any request that matches it keeps it from going idle,
+  even one that another block decides.
+- Which requests a step admits depends only on their order, and not on their attributes or times.
+- A ramp waits for as many unreported requests as a block does trials. A failure that it doesn't await
+  takes no success's place.
+- An outcome counts in one ramp at most. If several await its attributes, it goes to the one that
+  admitted such a request at exactly its `sent`, or else to the one that would decide among them.
+- If a closed block matches an admitted request by the time it's reported, the outcome isn't counted.
+  The ramp stops waiting for it if its `sent` is exactly when it was admitted.
+- A block that relapses becomes the youngest.
+- The successes that a ramp remembers are those that it counted, in any step, and its last
+  `recovery_trials` trials. Their age runs from their report, or from the ramp's start for the trials.
+  They don't hold back a narrowing, whose blocks refuse nothing new.
+- If a suspect's scope would match a ramp's recent successes, its failing part that matches the fewest
+  is judged in its place. Such suspects come last in a search, unless one is the worst. The new block
+  then takes in each block inside the suspect, oldest first, that it can without matching one.

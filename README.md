@@ -79,7 +79,8 @@ Recovery has these limits:
 - A working part that's one of very many values, such as one user in a hundred, may never be found by trials.
 - A part that's too quiet to succeed in every window may be blocked again.
 - A stray failure can cost a freed part a slice for a while. If 1% of a small region's requests fail while 30 others are down, it typically loses about an eighth of them, and seldom over a third.
-- A freed part is the requests with all the attributes that its trials share. If they share one by chance, or the part hasn't lately sent some value, that slice has to be freed by its own trials.
+- A freed part is the requests with all the attributes that its trials share. If they share one by chance, such as a route, the rest has to be freed by its own trials. That's rare with two other attributes of four values, but usual with a dozen flags.
+- Only a freed part's latest successes count. After its first window, a value that's missing from them can be blocked, even if an older success in the window had it. So a part with hundreds of users loses some of them for a while.
 
 With five attributes and full tables, test/load.stet measures about 15 µs a request and 14 MB. A report that searches for a scope to block took up to 40 ms. While a service fails at just under the threshold, searches keep running, and a request costs about ten times as much. They also keep running while a freed part lets failing traffic through, where test/freed.stet measures 50 to 120 µs a request. With 14 attributes, that was about 1 ms, and a search took up to 0.2 s.
 
