@@ -24,7 +24,19 @@ pub data Policy {
   // early.
   max_combinations: Positive = 20_000,
   max_outcomes: Positive = 10_000,
-} where min_outcomes <= max_outcomes and window > 0s and trial_interval > 0s and idle_timeout > 0s
+  // The percentages of its traffic that a recovered scope gets back in turn, such as 10, 25, 50.
+  // With none, its block lifts at once.
+  ramp: List<Int> = [],
+  // The least time that a step of the ramp lasts before it moves up.
+  ramp_step: Duration = 5s,
+}
+  where min_outcomes <= max_outcomes
+    and window > 0s
+    and trial_interval > 0s
+    and idle_timeout > 0s
+    and ramp_step > 0s
+    and every share in ramp { 1 <= share <= 99 }
+    and every at in 1..ramp.size { ramp[at - 1] < ramp[at] }
 
 // How many trials a block remembers, and how many of the outcomes that it was made on. That leaves
 // enough to judge several of its parts.
