@@ -62,6 +62,7 @@ fn Witness.may_send(edit self, pairs: [(Text, Text)]) -> Bool {
     :allow(_) => expect matching.is_empty()
     :refuse(block) => expect matching.first() == block
     :trial(block) => expect matching[0].scope == block.scope
+    :admit(_) => panic("the policy has no ramp")
   }
 
   verdict is not :refuse(_)
@@ -85,6 +86,7 @@ fn Witness.report(edit self, pairs: [(Text, Text)], outcome: Outcome) {
   for change in changes {
     match change {
       :expired(_) => {}
+      :ramping(_) | :relapsed(_) => panic("the policy has no ramp")
       :recovered(block) | :displaced(block) => remove(edit scopes, [block])
       :blocked(block) => {
         @check_evidence(block)

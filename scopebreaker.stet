@@ -12,6 +12,7 @@ import ./core/hold { Hold }
 import ./core/ledger { Ledger, Report, is_too_wide }
 import ./core/pacer { Pacer }
 import ./core/policy as policies
+import ./core/quota { Share }
 import ./core/recovery { Part }
 import ./core/search { Suspect }
 import ./core/tally
@@ -32,6 +33,8 @@ pub type Verdict =
   | allow(Tally)
   // Send the request in spite of this block, to see whether it has recovered.
   | trial(Block)
+  // Send the request, which is within the share that this ramping block gives back.
+  | admit(Block)
   // Don't send the request.
   | refuse(Block)
 
@@ -43,7 +46,11 @@ pub type Change =
   // Trials showed that a part of the first block's scope works again, and the list replaces it.
   // That's empty if too little is known about the rest, which is then judged by its live traffic.
   | narrowed(Block, List<Block>)
-  // Trials showed that the scope works again.
+  // The block has begun a step of its ramp, whether that's the first, a higher or a lower one.
+  | ramping(Block)
+  // The first step of a ramp failed, and this closed block replaces it.
+  | relapsed(Block)
+  // Trials, and any ramp after them, showed that the scope works again.
   | recovered(Block)
   // No request had matched the block for the policy's idle_timeout.
   | expired(Block)
@@ -57,6 +64,8 @@ pub Change is Shown {
       :widened(block, inner) => "widened {scopes_of(inner)} to {block}"
       :narrowed(block, []) => "lifted {block.scope}, since a part of it works"
       :narrowed(block, narrower) => "narrowed {block.scope} to {scopes_of(narrower)}"
+      :ramping(block) => "ramping {block.scope} at {block.share}%"
+      :relapsed(block) => "closed {block} again"
       :recovered(block) => "lifted {block.scope}, which has recovered"
       :expired(block) => "lifted {block.scope}, which has no traffic"
       :displaced(block) => "lifted {block.scope}, to make room"
@@ -86,7 +95,9 @@ pub port type Breaker {
   claim every each in @holds { is_justified(each.block.evidence, @ledger.policy) }
   claim @holds.size <= @ledger.policy.max_blocks
   claim every pub method { @policy() == (old self).policy() }
-  claim every method except [report, report_sent, finish_trials] { @reported == old @reported }
+  claim every method except [report, report_sent, finish_trials, finish_admitted] {
+    @reported == old @reported
+  }
   // Only `check` gives a block a trial to wait for.
   claim every method except [check] {
     every each in @holds { awaits_nothing_new(each, old @holds) }
@@ -148,14 +159,15 @@ spec fn Breaker.active_at(self, now: MonotonicTime) -> [Hold] {
   @holds.filter(each => not each.is_idle(max(@now, now), @ledger.policy))
 }
 
-// Says whether to send a request. If several blocks match it, the verdict names the oldest.
+// Says whether to send a request. If any closed blocks match it, they decide, and the verdict names
+// the oldest. Otherwise the ramping block with the lowest share does.
 pub fn Breaker.check(edit self, request: Attributes, now: MonotonicTime) -> Verdict {
   spec active = (old self).active_at(now)
   spec before = active.map(each => each.block)
 
   claim match result {
     :allow(_) => every block in before { not matches(request, block) }
-    :refuse(block) => matches(request, block) and before.has(block)
+    :refuse(block) | :admit(block) => matches(request, block) and before.has(block)
     :trial(block) => matches(request, block) and @blocks().has(block)
   }
 
@@ -184,10 +196,14 @@ pub fn Breaker.check(edit self, request: Attributes, now: MonotonicTime) -> Verd
   }
 
   @advance(now)
-  oldest = @holds.find_where(each => each.covers(request)) else return :allow(@ledger.total())
+  named = @find_strictest(each => each.covers(request)) else return :allow(@ledger.total())
   time = @now
   policy = @ledger.policy
-  is_trial = @holds.all(each => not each.covers(request) or each.wants_trial(request, time, policy))
+  is_closed = @holds[named].is_closed()
+  is_trial = is_closed and @holds.all(each => {
+    not (each.is_closed() and each.covers(request)) or each.wants_trial(request, time, policy)
+  })
+
   spec asked = @holds
   for at, edit each in @holds {
     invariant every done in 0..at {
@@ -211,14 +227,31 @@ pub fn Breaker.check(edit self, request: Attributes, now: MonotonicTime) -> Verd
     }
 
     if not each.covers(request) { continue }
-    if is_trial {
+    if not each.is_closed() {
+      each.note_match(time)
+    } else if is_trial {
       each.start_trial(request, time, policy)
     } else {
       each.note_refusal(request, time)
     }
   }
 
-  if is_trial { :trial(@holds[oldest].block) } else { :refuse(@holds[oldest].block) }
+  is_admitted = not is_closed and @holds[named].decide(request, policy)
+  block = @holds[named].block
+  if is_trial { :trial(block) } else if is_admitted { :admit(block) } else { :refuse(block) }
+}
+
+// Of the blocks that are wanted, finds the oldest with the lowest share. So closed ones come first.
+fn Breaker.find_strictest(self, is_wanted: pure fn(Hold) -> Bool) -> Int? {
+  var found: Int? = none, lowest = 100
+  for at, each in @holds {
+    if each.block.share < lowest and is_wanted(each) {
+      found = at
+      lowest = each.block.share
+    }
+  }
+
+  found
 }
 
 // Whether a block and what it remembers are as they were, apart from its next trial.
@@ -280,9 +313,14 @@ pub fn Breaker.report_sent(
   var changes = @expired.map(block => Change.expired(block))
   @expired.clear()
   report = Report { attributes: request, outcome }
-  if @is_blocked(request) {
+  if @find_strictest(each => each.covers(request)) is some(at) {
     @renew_clearances(report)
-    changes.append(@finish_trials(report, sent))
+    if @holds[at].is_closed() {
+      changes.append(@finish_trials(report, sent))
+    } else if @finish_admitted(report, sent) is some(change) {
+      changes.push(change)
+    }
+
     return changes
   }
 
@@ -343,8 +381,8 @@ fn Breaker.advance(edit self, now: MonotonicTime) {
 
   @now = max(@now, now)
   time = @now
-  policy = @ledger.policy
   @ledger.expire(time)
+  policy = @ledger.policy
   @clearances.retain(each => time < each.ends)
 
   // Without traffic there are no trials, so a retired version would keep its place forever.
@@ -506,7 +544,8 @@ fn Breaker.block(edit self, suspect: Suspect, scope: Attributes) -> Change {
   }
 }
 
-// Gives an outcome to each block that covers it, and lifts or narrows those that it clears.
+// Gives an outcome to each closed block that covers it, and lifts, ramps or narrows those that it
+// clears.
 fn Breaker.finish_trials(edit self, report: Report, sent: MonotonicTime) -> List<Change> {
   claim @reported == old @reported + [report]
   claim every change in result { is_earned(change, old @holds, report, sent) }
@@ -520,18 +559,43 @@ fn Breaker.finish_trials(edit self, report: Report, sent: MonotonicTime) -> List
     invariant at <= @holds.size and identical(@holds[..at], (old @holds)[..at])
 
     edit each = @holds[at]
-    if sent <= each.block.since { continue }
+    if not each.is_closed() or sent <= each.block.since { continue }
     if not (each.covers(report.attributes) and each.finish_trial(report, policy)) { continue }
 
     recovered = recovery.recovered_parts(each, policy)
     if recovered.any(part => part.is_whole()) {
-      changes.push(:recovered(@holds.remove(at).block))
+      changes.push(@reopen(at))
     } else if not recovered.is_empty() {
       changes.push(@narrow(at, recovered))
     }
   }
 
   changes
+}
+
+// Starts the ramp of a block that has passed its trials, or lifts it if the policy has none.
+fn Breaker.reopen(edit self, at: Size) -> Change {
+  require at < @holds.size
+
+  share = @ledger.policy.ramp.first() else return :recovered(@holds.remove(at).block)
+  @holds[at].start_ramp(Share(share), @now)
+  :ramping(@holds[at].block)
+}
+
+// Gives an outcome to the ramp that admitted its request, if any did.
+fn Breaker.finish_admitted(edit self, report: Report, sent: MonotonicTime) -> Change? {
+  @reported = proof_only(@reported + [report])
+  at = try @find_strictest(each => each.awaits_admitted(report.attributes, sent))
+  match @holds[at].finish_admitted(report, @now, @ledger.policy) {
+    :stay => none
+    :new_step => :ramping(@holds[at].block)
+    :lift => :recovered(@holds.remove(at).block)
+    :relapse => {
+      closed = @holds.remove(at).relapsed(@now, @ledger.policy)
+      @holds.push(closed)
+      :relapsed(closed.block)
+    }
+  }
 }
 
 fn Breaker.narrow(edit self, at: Size, recovered: [Part]) -> Change {

@@ -5,6 +5,8 @@ import ./counting { is_drawn_from }
 import ./ledger { Report }
 import ./picker { Picker }
 import ./policy { Policy }
+import ./quota { Share }
+import ./ramp { Move, Ramp }
 import ./tally { Tally }
 
 must only panic explicitly
@@ -19,6 +21,10 @@ pub data Block {
   trials: Tally,
   // No trial is let through before this time.
   next_trial: MonotonicTime,
+  // The percentage of requests that it admits while it's ramping. That's 0 while it's closed.
+  share: Int = 0,
+  // The outcomes of its ramp's current step. There are none while it's closed.
+  step: Tally = Tally {},
 }
 
 pub Block is Shown {
@@ -35,6 +41,8 @@ pub type Hold {
   // The trials that have been let through and not yet reported, oldest first.
   awaited: List<Attributes> = [],
   picker: Picker,
+  // This is none while the block is closed.
+  pub readonly ramp: Ramp? = none,
 }
   claim every report in @grounds { @block.scope.covers(report.attributes) }
   claim every report in @trials { @block.scope.covers(report.attributes) }
@@ -98,6 +106,8 @@ pub spec fn is_in_one(times: Int, report: Report, holds: [Hold]) -> Bool {
 pub fn Hold.covers(self, request: Attributes) -> Bool { @block.scope.covers(request) }
 
 pub fn Hold.is_inside(self, scope: Attributes) -> Bool { scope.covers(@block.scope) }
+
+pub fn Hold.is_closed(self) -> Bool { @ramp is none }
 
 pub fn Hold.is_idle(self, now: MonotonicTime, policy: Policy) -> Bool {
   now - @last_matched >= policy.idle_timeout
@@ -163,4 +173,38 @@ fn Hold.overturn_success(edit self, request: Attributes) {
   at = @trials.find_last_where(trial => trial == success) else return
   @trials[at] = Report { attributes: request, outcome: :failure }
   @block.trials = @block.trials.minus(Tally {}.plus(:success)).plus(:failure)
+}
+
+pub fn Hold.start_ramp(edit self, share: Share, now: MonotonicTime) {
+  @ramp = Ramp.new(share, now)
+  @block.share = share
+  @awaited.clear()
+}
+
+// Keeps a ramping block from going idle, whichever block decides the request.
+pub fn Hold.note_match(edit self, now: MonotonicTime) { @last_matched = now }
+
+// Returns whether a ramping block admits a request.
+pub fn Hold.decide(edit self, request: Attributes, policy: Policy) -> Bool {
+  edit current = @ramp else panic("the block is ramping")
+  current.decide(request, policy)
+}
+
+pub fn Hold.awaits_admitted(self, request: Attributes, sent: MonotonicTime) -> Bool {
+  @ramp is some(current) and current.awaits(request, sent)
+}
+
+// Counts an outcome that its ramp awaits.
+pub fn Hold.finish_admitted(edit self, report: Report, now: MonotonicTime, policy: Policy) -> Move {
+  edit current = @ramp else panic("the block is ramping")
+  move = current.finish(report, now, policy)
+  @block.share = current.step.quota.share
+  @block.step = current.step.tally
+  move
+}
+
+// The fresh block that replaces one whose first step has failed.
+pub fn Hold.relapsed(self, now: MonotonicTime, policy: Policy) -> Hold {
+  current = @ramp else panic("the block is ramping")
+  Hold.new(@block.scope, current.step.tally, current.step.reports, now, policy)
 }

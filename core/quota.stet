@@ -8,41 +8,33 @@ import random
 
 must only panic explicitly
 
-// The seed is fixed, so that the same calls always get the same answers.
-const seed = 1
-
 pub type Share = Int where 1 <= it <= 99
-
-pub spec data Counts { decided: Int, admitted: Int }
 
 pub type Quota {
   pub readonly share: Share,
-  // How far the admissions are behind the share, in hundredths of a request.
-  owed: Int = 0,
-  // The next request is admitted once more than this is owed.
+  pub readonly decided: Int = 0,
+  pub readonly admitted: Int = 0,
+  // The next request is admitted once more than this many hundredths of one are owed.
   lot: Int = 0,
-  rng: random.Rng,
-  pub readonly counts: ProofOnly<Counts> = proof_only(Counts { decided: 0, admitted: 0 }),
 }
-  claim @owed == @share * @counts.decided - 100 * @counts.admitted
-  claim -100 < @owed < 100 and 0 <= @lot < 100
+  // Rule 10, and the same from below.
+  claim -100 < @share * @decided - 100 * @admitted < 100
+  claim 0 <= @lot < 100
 
-pub fn Quota.new(share: Share) -> Quota { Quota { share, rng: random.new(seed) } }
+pub fn Quota.new(share: Share) -> Quota { Quota { share } }
 
 // Returns whether to admit the next request.
 pub fn Quota.decide(edit self) -> Bool {
-  claim @share == old @share and @counts.decided == old @counts.decided + 1
-  claim @counts.admitted == old @counts.admitted + Int(result)
+  claim @share == old @share and @decided == old @decided + 1
+  claim @admitted == old @admitted + Int(result)
 
-  @owed += @share
-  is_admitted = @owed > @lot
-  if is_admitted {
-    @owed -= 100
-    @lot = @rng.below(100)
-  }
+  @decided += 1
+  owed = i128(@share) * i128(@decided) - 100 * i128(@admitted)
+  if owed <= @lot { return false }
+  @admitted += 1
 
-  @counts = proof_only(
-    Counts { decided: @counts.decided + 1, admitted: @counts.admitted + Int(is_admitted) }
-  )
-  is_admitted
+  // With the count as its seed, the same calls always get the same answers.
+  var rng = random.new(@admitted)
+  @lot = rng.below(100)
+  true
 }

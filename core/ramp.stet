@@ -1,0 +1,76 @@
+// Gives a scope that has passed its trials its traffic back, a step at a time.
+
+import ./attributes { Attributes }
+import ./ledger { Report }
+import ./policy { Policy }
+import ./quota { Quota, Share }
+import ./tally { Tally }
+
+must only panic explicitly
+
+// What an outcome does to a ramp.
+pub type Move = stay | new_step | lift | relapse
+
+pub data Step {
+  quota: Quota,
+  since: MonotonicTime,
+  tally: Tally = Tally {},
+  // Its latest outcomes, which a relapse is made on.
+  reports: List<Report> = [],
+}
+
+fn Step.new(share: Share, now: MonotonicTime) -> Step {
+  Step { quota: Quota.new(share), since: now }
+}
+
+pub type Ramp {
+  pub readonly since: MonotonicTime,
+  pub readonly step: Step,
+  // The requests that any step has admitted, and that haven't been reported, oldest first.
+  awaited: List<Attributes> = [],
+}
+
+pub fn Ramp.new(share: Share, now: MonotonicTime) -> Ramp {
+  Ramp { since: now, step: Step.new(share, now) }
+}
+
+// Returns whether to admit a request.
+pub fn Ramp.decide(edit self, request: Attributes, policy: Policy) -> Bool {
+  if not @step.quota.decide() { return false }
+  @awaited.push(request)
+  if @awaited.size > policy.max_awaited() { _ = @awaited.remove(0) }
+  true
+}
+
+pub fn Ramp.awaits(self, request: Attributes, sent: MonotonicTime) -> Bool {
+  sent > @since and @awaited.has(request)
+}
+
+// Counts an outcome that it awaits, and judges the step.
+pub fn Ramp.finish(edit self, report: Report, now: MonotonicTime, policy: Policy) -> Move {
+  _ = @awaited.remove(@awaited.find(report.attributes) else panic("the outcome is awaited"))
+  @step.tally = @step.tally.plus(report.outcome)
+  @step.reports.push(report)
+  if @step.reports.size > policy.block_memory() { _ = @step.reports.remove(0) }
+  @judge(now, policy)
+}
+
+fn Ramp.judge(edit self, now: MonotonicTime, policy: Policy) -> Move {
+  share = @step.quota.share
+  next = if @step.tally.is_failing(policy) {
+    policy.ramp.last_where(each => each < share) else return :relapse
+  } else if @step.has_passed(now, policy) {
+    policy.ramp.first_where(each => each > share) else return :lift
+  } else {
+    return :stay
+  }
+
+  @step = Step.new(Share(next), now)
+  :new_step
+}
+
+fn Step.has_passed(self, now: MonotonicTime, policy: Policy) -> Bool {
+  @tally.outcomes >= policy.recovery_trials
+    and @tally.excess(policy) < 0
+    and now - @since >= policy.ramp_step
+}

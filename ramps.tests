@@ -1,0 +1,203 @@
+// Tests of rules 10 to 13: how a recovered scope gets its traffic back in steps.
+import ./helpers { tags }
+import ./scopebreaker { Block, Breaker, Change, Outcome, Policy, Tally, Verdict }
+
+const eu = "region=eu"
+const two_steps = Policy { ramp: [10, 50] }
+
+// A breaker whose calls are given their times from a common zero.
+data Run { breaker: Breaker, zero: MonotonicTime }
+
+fn Run.new(policy: Policy = two_steps) -> Run {
+  Run { breaker: Breaker.new(policy), zero: Clock.monotonic() }
+}
+
+fn Run.check(edit self, text: Str, at: Duration) -> Verdict {
+  @breaker.check(tags(text), @zero + at)
+}
+
+// Returns how many of the checks were admitted. The rest have to be refused.
+fn Run.ask(edit self, times: Int, text: Str, at: Duration) -> ignorable Int {
+  var admitted = 0
+  for _ in 0..times {
+    verdict = @check(text, at)
+    expect verdict is :admit(_) | :refuse(_)
+    if verdict is :admit(_) { admitted += 1 }
+  }
+
+  admitted
+}
+
+// Returns the last report's changes. The others have to make none.
+fn Run.report(
+  edit self,
+  times: Int,
+  text: Str,
+  outcome: Outcome,
+  sent: Duration,
+  at: Duration,
+) -> ignorable List<Change> {
+  var changes = List<Change>()
+  for _ in 0..times {
+    expect changes == []
+    changes = @breaker.report_sent(tags(text), outcome, @zero + sent, @zero + at)
+  }
+
+  changes
+}
+
+// Makes a successful trial in each of the five seconds after this time.
+fn Run.pass_trials(edit self, text: Str, after: Duration) -> ignorable List<Change> {
+  var changes = List<Change>()
+  for n in 1..=5 {
+    at = after + n * 1s
+    expect changes == [] and @check(text, at) is :trial(_)
+    changes = @report(1, text, :success, at, at)
+  }
+
+  changes
+}
+
+fn Run.block(self, scope: Str) -> Block {
+  @breaker.blocks().first_where(block => block.scope == tags(scope)) else panic("it isn't blocked")
+}
+
+// The blocks in order, as in "region=eu at 10; region=us at 0".
+fn Run.shares(self) -> Text {
+  @breaker.blocks().map(block => "{block.scope} at {block.share}").join("; ")
+}
+
+// region=eu starts ramping at 5 s.
+fn started(policy: Policy = two_steps) -> Run {
+  var run = Run.new(policy)
+  run.report(20, eu, :failure, 0s, 0s)
+  expect run.pass_trials(eu, 0s) is [:ramping(block)] and block == run.block(eu)
+  run
+}
+
+// region=eu moves up to 50 at 10 s.
+fn at_half() -> Run {
+  var run = started()
+  expect run.ask(100, eu, 6s) == 10
+  expect run.report(9, eu, :success, 6s, 9999ms) == []
+  expect run.block(eu).step == Tally { outcomes: 9 }
+  expect run.report(1, eu, :success, 6s, 10s) is [:ramping(block)]
+    and block.share == 50
+    and block.step == Tally {}
+  run
+}
+
+test "trials start a ramp, or lift the block if there's none" {
+  block = started().block(eu)
+  expect block.share == 10 and block.step == Tally {}
+  expect block.evidence == Tally { outcomes: 20, failures: 20 }
+  expect "{Change.ramping(block)}" == "ramping region=eu at 10%"
+
+  var run = Run.new(Policy {})
+  run.report(20, eu, :failure, 0s, 0s)
+  expect run.block(eu).share == 0 and run.block(eu).step == Tally {}
+  expect run.pass_trials(eu, 0s) is [:recovered(_)]
+}
+
+test "a ramp climbs each step and then lifts" {
+  var run = at_half()
+  expect run.ask(100, eu, 11s) == 50
+  expect run.report(4, eu, :success, 11s, 15s) == []
+  expect run.report(1, eu, :success, 11s, 15s) is [:recovered(_)]
+  expect run.check(eu, 15s) == :allow(Tally {})
+}
+
+test "a failing step moves down, and the first one closes the block again" {
+  var run = at_half()
+  expect run.ask(100, eu, 11s) == 50
+  expect run.report(20, eu, :failure, 11s, 12s) is [:ramping(lower)] and lower.share == 10
+  expect run.report(10, eu, :success, 11s, 12s) == []
+  closed = Block {
+    scope: tags(eu),
+    evidence: Tally { outcomes: 20, failures: 10 },
+    since: run.zero + 12s,
+    trials: Tally {},
+    next_trial: run.zero + 13s,
+    share: 0,
+    step: Tally {},
+  }
+
+  expect run.report(10, eu, :failure, 11s, 12s) == [:relapsed(closed)]
+  expect run.report(10, eu, each(Outcome.all), 11s, 12s) == []
+  expect run.breaker.blocks() == [closed]
+  expect "{Change.relapsed(closed)}" == "closed region=eu (10 of 20 failed) again"
+}
+
+test "a ramp ignores the outcomes of requests that it didn't admit" {
+  var run = started()
+  expect run.ask(100, eu, 6s) == 10
+  run.report(30, eu, :failure, each(4s, 5s), 11s)
+  run.report(30, "region=eu route=1", :success, 6s, 11s)
+  expect run.block(eu).share == 10 and run.block(eu).step == Tally {}
+  expect run.check("region=us", 11s) == :allow(Tally {})
+}
+
+test "a ramp counts one outcome for each request, and nothing else moves it" {
+  var run = started()
+  run.ask(100, eu, 6s)
+  run.report(30, eu, :success, 6s, 7s)
+  expect run.report(30, eu, each(Outcome.all), 6s, 60s) == []
+  expect run.ask(100, eu, 60s) == 10
+  expect run.block(eu).share == 10 and run.block(eu).step == Tally { outcomes: 10 }
+}
+
+test "a step that's at the threshold on too few outcomes stays where it is" {
+  var run = started()
+  run.ask(200, eu, 6s)
+  run.report(5, eu, :failure, 6s, 20s)
+  expect run.report(5, eu, :success, 6s, 20s) == []
+  expect run.report(1, eu, :success, 6s, 20s) is [:ramping(_)]
+}
+
+test "a ramp gives up on its oldest requests once too many are unanswered" {
+  var run = started(Policy { ..two_steps, max_outcomes: 300 })
+  for id in 0..=300 { expect run.ask(10, "region=eu id={id}", 6s) == 1 }
+  for id in 0..=1 {
+    run.report(1, "region=eu id={id}", :success, 6s, 6s)
+    expect run.block(eu).step.outcomes == id
+  }
+}
+
+test "kinds of request in strict rotation all get a turn" {
+  var run = started(), routes = List.filled(10, 0)
+  for n in 0..2000 { routes[n % 10] += run.ask(1, "region=eu route={n % 10}", 6s) }
+  expect routes.sum() == 200 and routes.all(admitted => admitted >= 1)
+
+  var half = at_half(), versions = List.filled(2, 0)
+  for n in 0..1000 {
+    versions[n % 2] += half.ask(1, "region=eu version={n % 2}", 11s)
+  }
+
+  expect versions.sum() == 500 and versions.all(admitted => admitted >= 100)
+}
+
+// Offers 200 requests a second to a region that has room for 80 from 20 s to 320 s. Returns how
+// many succeed in that time.
+fn served_in_overload(policy: Policy) -> Int {
+  var run = Run.new(policy), recent = Deque<Duration>(), served = 0
+  for n in 0..400s / 5ms {
+    at = n * 5ms
+    verdict = run.check(eu, at)
+    if at >= 360s { expect verdict is :allow(_) }
+    if verdict is :refuse(_) { continue }
+
+    while recent.first() is some(oldest) and at - oldest >= 1s { recent.pop_front() }
+    is_limited = 20s <= at < 320s
+    is_failure = is_limited and recent.size >= 80
+    recent.push_back(at)
+    if is_limited and not is_failure { served += 1 }
+    run.report(1, eu, if is_failure { :failure } else { :success }, at, at)
+  }
+
+  served
+}
+
+test "an overloaded region serves far more with a ramp" {
+  expect (served_in_overload(Policy {}) + 150) / 300 == 14
+  expect served_in_overload(Policy { ramp: [10, 25, 50] }) >= 25 * 300
+}
