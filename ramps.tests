@@ -201,3 +201,58 @@ test "an overloaded region serves far more with a ramp" {
   expect (served_in_overload(Policy {}) + 150) / 300 == 14
   expect served_in_overload(Policy { ramp: [10, 25, 50] }) >= 25 * 300
 }
+
+test "a fault beside a ramp gets a block of its own, until the ramp's successes are a window old" {
+  var run = started()
+  at = each(6s, 15s - 1us, 15s)
+  changes = run.report(20, "region=us", :failure, at, at)
+  if at < 15s {
+    expect changes is [:blocked(_)] and run.shares() == "region=eu at 10; region=us at 0"
+  } else {
+    expect changes is [:widened(_, [_])] and run.shares() == "everything at 0"
+  }
+}
+
+test "a success that a ramp counts is spared for a window from its report, in later steps too" {
+  var run = at_half()
+  run.report(1, eu, :success, 19s, 19s)
+  (at, expected) = each((20s - 1us, "region=eu at 50; region=us at 0"), (20s, "everything at 0"))
+  run.report(20, "region=us", :failure, at, at)
+  expect run.shares() == expected
+}
+
+test "a ramp spares only its latest 200 successes, and none of its failures" {
+  (outcome, later, expected) = each(
+    (Outcome.success, 199, "region=eu at 10"),
+    (Outcome.success, 200, "region=eu at 10; beta at 0"),
+    (Outcome.failure, 0, "region=eu at 10; beta at 0"),
+  )
+
+  var run = started()
+  run.ask(10, "region=eu beta", 6s)
+  run.ask(2000, eu, 6s)
+  run.report(1, "region=eu beta", outcome, 6s, 6s)
+  run.report(later, eu, :success, 6s, 6s)
+  run.report(20, "beta", :failure, 6s, 6s)
+  expect run.shares() == expected
+}
+
+test "a block beside a ramp still widens, as far as the ramp's successes let it" {
+  var run = started(Policy { ..two_steps, max_blocks: each(2, 8) })
+  run.report(20, "region=us version=v1", :failure, 6s, 6s)
+  expect run.report(20, "region=us version=v2", :failure, 6s, 6s) is [:widened(_, [_])]
+  expect run.shares() == "region=eu at 10; region=us at 0"
+}
+
+test "a ramp keeps its place until a much larger fault displaces it" {
+  var run = started(Policy { ..two_steps, max_blocks: 1 })
+  expect run.report(41, "region=us", :failure, 6s, 6s) is [:displaced(_), :blocked(_)]
+  expect run.shares() == "region=us at 0"
+}
+
+test "a ramp expires once no request has matched it for the idle timeout" {
+  var run = started()
+  run.ask(1, eu, 300s)
+  expect run.report(1, "region=us", :success, 599s, 599s) == []
+  expect run.report(1, "region=us", :success, 600s, 600s) is [:expired(block)] and block.share == 10
+}

@@ -412,11 +412,12 @@ fn Breaker.block_worst_suspect(edit self) -> List<Change> {
     }
   }
 
-  suspect = @worst_suspect() else return []
-  scope = @scope_for(suspect)
+  spared = hold.recent_successes(@holds, @now, @ledger.policy)
+  suspect = @worst_suspect(spared) else return []
+  scope = @scope_for(suspect, spared)
 
   var changes = List<Change>()
-  if not @has_room_for(suspect) and @outweighed_by(suspect) is some(at) {
+  if not @has_room_for(scope) and @outweighed_by(suspect) is some(at) {
     changes.push(:displaced(@holds.remove(at).block))
   }
 
@@ -424,10 +425,14 @@ fn Breaker.block_worst_suspect(edit self) -> List<Change> {
   changes
 }
 
-fn Breaker.worst_suspect(self) -> Suspect? {
-  claim if result is some(suspect) { search.is_sound(suspect, @ledger) and @can_place(suspect) }
+// Finds the worst suspect that can be blocked without matching any of the `spared` requests.
+fn Breaker.worst_suspect(self, spared: [Attributes]) -> Suspect? {
   claim if result is some(suspect) {
-    every each in @clearances { not each.is_cut_by(@scope_for(suspect), @ledger) }
+    scope = @scope_for(suspect, spared)
+    search.is_sound(suspect, @ledger)
+      and @can_place(suspect, scope)
+      and not scope.covers_any(spared)
+      and every each in @clearances { not each.is_cut_by(scope, @ledger) }
   }
 
   shields = @clearances.map(each => each.shield(@ledger))
@@ -436,8 +441,11 @@ fn Breaker.worst_suspect(self) -> Suspect? {
   // whole outage, so it mustn't use up the closer looks before the others have had theirs.
   var ranked = List<Suspect>(), held_back = List<Suspect>()
   for suspect in search.suspects(@ledger) {
-    if not @can_place(suspect) { continue }
-    if @is_held_back(suspect.combination, shields) {
+    if not @can_place(suspect, suspect.combination) { continue }
+
+    // The worst often stands for a narrower scope that keeps off the ramps, so it keeps its place.
+    if @is_held_back(suspect.combination, shields)
+        or (not ranked.is_empty() and suspect.combination.covers_any(spared)) {
       held_back.push(suspect)
     } else {
       ranked.push(suspect)
@@ -449,7 +457,12 @@ fn Breaker.worst_suspect(self) -> Suspect? {
     @ledger,
     _ => true,
     found => {
-      @can_place(found) and (shields.is_empty() or not @is_held_back(@scope_for(found), shields))
+      if not @can_place(found, found.combination) { return false }
+      if shields.is_empty() and spared.is_empty() { return true }
+      scope = @scope_for(found, spared)
+      @can_place(found, scope)
+        and not scope.covers_any(spared)
+        and not @is_held_back(scope, shields)
     },
   )
 }
@@ -458,12 +471,12 @@ fn Breaker.is_held_back(self, scope: Attributes, shields: [Shield]) -> Bool {
   shields.any(each => each.holds_back(scope, @now, @ledger))
 }
 
-fn Breaker.can_place(self, suspect: Suspect) -> Bool {
-  @has_room_for(suspect) or @outweighed_by(suspect) is not none
+fn Breaker.can_place(self, suspect: Suspect, scope: Attributes) -> Bool {
+  @has_room_for(scope) or @outweighed_by(suspect) is not none
 }
 
-fn Breaker.has_room_for(self, suspect: Suspect) -> Bool {
-  @holds.size < @ledger.policy.max_blocks or @holds.any(each => each.is_inside(suspect.combination))
+fn Breaker.has_room_for(self, scope: Attributes) -> Bool {
+  @holds.size < @ledger.policy.max_blocks or @holds.any(each => each.is_inside(scope))
 }
 
 // Finds the block with the fewest failures behind it, if the suspect has more than twice as many.
@@ -475,38 +488,40 @@ fn Breaker.outweighed_by(self, suspect: Suspect) -> Int? {
   if suspect.tally.failures > 2 * @holds[weakest].block.evidence.failures { weakest } else { none }
 }
 
-// The narrowest scope that has all of a suspect's outcomes, and all of the blocks inside it.
-fn Breaker.scope_for(self, suspect: Suspect) -> Attributes {
+// The narrowest scope that has all of a suspect's outcomes, and each block inside it that can be
+// taken in without matching any of the `spared` requests.
+fn Breaker.scope_for(self, suspect: Suspect, spared: [Attributes]) -> Attributes {
   claim @is_scope_for(result, suspect)
+  claim every each in @holds {
+    if spared.is_empty() and each.is_inside(suspect.combination) { each.is_inside(result) }
+  }
 
   reports = @ledger.reports_in(suspect.combination)
   var scope = search.narrowest_scope(reports)
   for at, each in @holds {
     invariant suspect.combination.covers(scope)
     invariant every done in @holds[..at] {
-      if done.is_inside(suspect.combination) { done.is_inside(scope) }
+      if spared.is_empty() and done.is_inside(suspect.combination) { done.is_inside(scope) }
     }
 
-    if each.is_inside(suspect.combination) { scope = scope.shared_with(each.block.scope) }
+    if not each.is_inside(suspect.combination) { continue }
+    wider = scope.shared_with(each.block.scope)
+    if not wider.covers_any(spared) { scope = wider }
   }
 
   scope
 }
 
 spec fn Breaker.is_scope_for(self, scope: Attributes, suspect: Suspect) -> Bool {
-  suspect.combination.covers(scope)
-    and every report in @ledger.reports() {
-      if suspect.combination.covers(report.attributes) { scope.covers(report.attributes) }
-    }
-    and every each in @holds {
-      if each.is_inside(suspect.combination) { each.is_inside(scope) }
-    }
+  suspect.combination.covers(scope) and every report in @ledger.reports() {
+    if suspect.combination.covers(report.attributes) { scope.covers(report.attributes) }
+  }
 }
 
 // Blocks a suspect, in place of any blocks inside it.
 fn Breaker.block(edit self, suspect: Suspect, scope: Attributes) -> Change {
   proved require @is_scope_for(scope, suspect)
-  proved require is_justified(suspect.tally, @ledger.policy) and @has_room_for(suspect)
+  proved require is_justified(suspect.tally, @ledger.policy) and @has_room_for(scope)
   proved require is_count_in(suspect.tally, @ledger.reports(), suspect.combination)
 
   // Its evidence is the exact count of its scope in the window.
@@ -516,8 +531,7 @@ fn Breaker.block(edit self, suspect: Suspect, scope: Attributes) -> Change {
 
   spec window = @ledger.reports()
   reports = @ledger.reports_in(suspect.combination)
-  inner = @holds.filter(each => each.is_inside(suspect.combination))
-  prove every each in inner { each.is_inside(scope) }
+  inner = @holds.filter(each => each.is_inside(scope))
   proof search.narrowing_keeps_count(suspect, window, scope)
   proof stays_backed(suspect.tally, window, @reported, scope)
 
@@ -535,7 +549,7 @@ fn Breaker.block(edit self, suspect: Suspect, scope: Attributes) -> Change {
   added = Hold.new(scope, suspect.tally, history, @now, @ledger.policy)
   @ledger.discount(suspect.combination)
   prove rests_on(added, @reported) and is_discounted(added, @ledger.reports())
-  @holds.retain(each => not each.is_inside(suspect.combination))
+  @holds.retain(each => not each.is_inside(scope))
   @holds.push(added)
   if inner.is_empty() {
     :blocked(added.block)
@@ -578,7 +592,7 @@ fn Breaker.reopen(edit self, at: Size) -> Change {
   require at < @holds.size
 
   share = @ledger.policy.ramp.first() else return :recovered(@holds.remove(at).block)
-  @holds[at].start_ramp(Share(share), @now)
+  @holds[at].start_ramp(Share(share), @now, @ledger.policy)
   :ramping(@holds[at].block)
 }
 

@@ -37,6 +37,10 @@ pub fn Attributes.covers(self, other: Attributes) -> Bool {
   @pairs.all(pair => other.pairs.has(pair))
 }
 
+pub fn Attributes.covers_any(self, requests: [Attributes]) -> Bool {
+  requests.any(request => @covers(request))
+}
+
 pub fn Attributes.has_name(self, name: Str) -> Bool { @pairs.any(pair => pair.0 == name) }
 
 // Returns the narrowest scope that covers both.

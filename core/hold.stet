@@ -175,8 +175,8 @@ fn Hold.overturn_success(edit self, request: Attributes) {
   @block.trials = @block.trials.minus(Tally {}.plus(:success)).plus(:failure)
 }
 
-pub fn Hold.start_ramp(edit self, share: Share, now: MonotonicTime) {
-  @ramp = Ramp.new(share, now)
+pub fn Hold.start_ramp(edit self, share: Share, now: MonotonicTime, policy: Policy) {
+  @ramp = Ramp.new(share, @trials.last_items(policy.recovery_trials), now)
   @block.share = share
   @awaited.clear()
 }
@@ -207,4 +207,17 @@ pub fn Hold.finish_admitted(edit self, report: Report, now: MonotonicTime, polic
 pub fn Hold.relapsed(self, now: MonotonicTime, policy: Policy) -> Hold {
   current = @ramp else panic("the block is ramping")
   Hold.new(@block.scope, current.step.tally, current.step.reports, now, policy)
+}
+
+// The successes that these blocks' ramps remember from less than a window ago.
+pub fn recent_successes(holds: [Hold], now: MonotonicTime, policy: Policy) -> List<Attributes> {
+  var requests = List<Attributes>()
+  for hold in holds {
+    current = hold.ramp else continue
+    for success in current.successes {
+      if now - success.at < policy.window { requests.push(success.request) }
+    }
+  }
+
+  requests
 }

@@ -23,15 +23,21 @@ fn Step.new(share: Share, now: MonotonicTime) -> Step {
   Step { quota: Quota.new(share), since: now }
 }
 
+pub data Success { request: Attributes, at: MonotonicTime }
+
 pub type Ramp {
   pub readonly since: MonotonicTime,
   pub readonly step: Step,
   // The requests that any step has admitted, and that haven't been reported, oldest first.
   awaited: List<Attributes> = [],
+  // Its latest successes, oldest first. They aren't in the window, so without these, any fault
+  // beside it would look like a fault of everything.
+  pub readonly successes: List<Success>,
 }
 
-pub fn Ramp.new(share: Share, now: MonotonicTime) -> Ramp {
-  Ramp { since: now, step: Step.new(share, now) }
+pub fn Ramp.new(share: Share, trials: [Report], now: MonotonicTime) -> Ramp {
+  successes = trials.map(trial => Success { request: trial.attributes, at: now })
+  Ramp { since: now, step: Step.new(share, now), successes }
 }
 
 // Returns whether to admit a request.
@@ -52,6 +58,11 @@ pub fn Ramp.finish(edit self, report: Report, now: MonotonicTime, policy: Policy
   @step.tally = @step.tally.plus(report.outcome)
   @step.reports.push(report)
   if @step.reports.size > policy.block_memory() { _ = @step.reports.remove(0) }
+  if report.outcome is :success {
+    @successes.push(Success { request: report.attributes, at: now })
+    if @successes.size > policy.block_memory() { _ = @successes.remove(0) }
+  }
+
   @judge(now, policy)
 }
 
