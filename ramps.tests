@@ -256,3 +256,15 @@ test "a ramp expires once no request has matched it for the idle timeout" {
   expect run.report(1, "region=us", :success, 599s, 599s) == []
   expect run.report(1, "region=us", :success, 600s, 600s) is [:expired(block)] and block.share == 10
 }
+
+test "a fault beside a ramp is blocked, even if no tracked combination keeps off its successes" {
+  var run = Run.new(Policy { ..two_steps, max_width: each(0, 1, 3) })
+  for version in ["v1", "v2"] { run.report(10, "eu {version}", :failure, 0s, 0s) }
+  run.pass_trials("eu v2", 0s)
+  for region in ["us", "ap"] { run.report(10, "{region} v1", :success, 6s, 6s) }
+  for _ in 0..20 {
+    for region in ["us", "ap"] { run.report(1, "{region} v2", :failure, 6s, 6s) }
+  }
+
+  expect run.shares() == "eu at 10; us, v2 at 0; ap, v2 at 0"
+}

@@ -455,6 +455,7 @@ fn Breaker.worst_suspect(self, spared: [Attributes]) -> Suspect? {
   search.first_upheld(
     ranked + held_back,
     @ledger,
+    spared,
     _ => true,
     found => {
       if not @can_place(found, found.combination) { return false }

@@ -26,13 +26,14 @@ pub data Suspect { combination: Attributes, tally: Tally }
 pub fn worst(ledger: Ledger, is_usable: pure fn(Suspect) -> Bool) -> Suspect? {
   claim if result is some(suspect) { is_usable(suspect) and is_sound(suspect, ledger) }
 
-  first_upheld(suspects(ledger), ledger, is_usable, is_usable)
+  first_upheld(suspects(ledger), ledger, [], is_usable, is_usable)
 }
 
 // Takes a closer look at each suspect that's worth one, until that finds one the caller can use.
 pub fn first_upheld(
   ranked: [Suspect],
   ledger: Ledger,
+  spared: [Attributes],
   is_worth_a_look: pure fn(Suspect) -> Bool,
   is_usable: pure fn(Suspect) -> Bool,
 ) -> Suspect? {
@@ -43,7 +44,7 @@ pub fn first_upheld(
   var looks = 0
   for suspect in ranked {
     if not is_worth_a_look(suspect) { continue }
-    if narrowed_down(suspect, ledger) is some(found) and is_usable(found) { return found }
+    if narrowed_down(suspect, ledger, spared) is some(found) and is_usable(found) { return found }
     looks += 1
     if looks == max_closer_looks { break }
   }
@@ -58,8 +59,8 @@ pub spec fn is_sound(suspect: Suspect, ledger: Ledger) -> Bool {
 
 // Judges a suspect on its own outcomes, which show the parts that aren't tracked: those beyond
 // `max_width`, and those that lack a name. If it doesn't fail throughout, its worst part takes its
-// place.
-fn narrowed_down(suspect: Suspect, ledger: Ledger) -> Suspect? {
+// place. A part also does if a block on the whole would match some of the `spared` requests.
+fn narrowed_down(suspect: Suspect, ledger: Ledger, spared: [Attributes]) -> Suspect? {
   proved require is_sound(suspect, ledger)
 
   claim if result is some(found) { is_sound(found, ledger) }
@@ -72,7 +73,14 @@ fn narrowed_down(suspect: Suspect, ledger: Ledger) -> Suspect? {
     if name_that_fails(reports, found.tally, parts.size, policy) is some(name) {
       parts.retain((pair, _) => pair.0 == name)
     } else if fails_throughout(found.tally, parts.values(), policy) {
-      return found
+      if spared.is_empty() { return found }
+      scope = narrowest_scope(reports)
+      matched = spared.filter(request => scope.covers(request))
+      if matched.is_empty() { return found }
+
+      parts.retain((_, tally) => tally.is_failing(policy))
+      fewest = try parts.map((pair, _) => count_having(pair, matched)).min()
+      parts.retain((pair, _) => count_having(pair, matched) == fewest)
     }
 
     part = try parts.entry_list().max_by(each => each.value.excess(policy))
@@ -80,6 +88,10 @@ fn narrowed_down(suspect: Suspect, ledger: Ledger) -> Suspect? {
     found = Suspect { combination, tally: ledger.count_in(combination) }
     if not found.tally.is_failing(policy) { return none }
   }
+}
+
+fn count_having(pair: Attribute, requests: [Attributes]) -> Int {
+  requests.count(request => request.pairs.has(pair))
 }
 
 // Tallies the outcomes that have each attribute, apart from those that they all have.
