@@ -1,4 +1,6 @@
 // Tests of rules 10 to 13: how a recovered scope gets its traffic back in steps.
+import tasks
+
 import ./helpers { tags }
 import ./scopebreaker { Block, Breaker, Change, Outcome, Policy, Tally, Verdict }
 
@@ -267,4 +269,111 @@ test "a fault beside a ramp is blocked, even if no tracked combination keeps off
   }
 
   expect run.shares() == "eu at 10; us, v2 at 0; ap, v2 at 0"
+}
+
+const v2 = "version=v2"
+const both = "region=eu version=v2"
+
+// region=eu is at 50, and has admitted five requests with both when version=v2 is blocked at 12 s.
+fn with_v2_closed() -> Run {
+  var run = at_half()
+  expect run.ask(10, both, 11s) == 5
+  run.report(20, v2, :failure, 12s, 12s)
+  expect run.shares() == "region=eu at 50; version=v2 at 0"
+  run
+}
+
+test "a closed block decides alone, and no ramp counts what it matches" {
+  var run = with_v2_closed()
+  expect run.check(both, 12s) == :refuse(run.block(v2))
+  before = run.block(eu)
+  expect run.check(both, 13s) is :trial(block) and block.scope == tags(v2)
+  run.report(1, both, :failure, 13s, 13s)
+  run.report(5, both, :failure, 11s, 13s)
+  expect run.block(eu) == before
+  expect run.block(v2).trials == Tally { outcomes: 1, failures: 1 }
+}
+
+test "of two ramps, the one with the lower share decides, and counts the outcomes" {
+  var run = with_v2_closed()
+  expect run.pass_trials(both, 12s) is [:ramping(_)]
+  var admitted = 0, in_eu = 0
+  for n in 1..=100 {
+    verdict = run.check(both, 18s)
+    expect verdict is :admit(block) | :refuse(block) and block.scope == tags(v2)
+    if verdict is :admit(_) { admitted += 1 }
+
+    // They use none of the other's share.
+    in_eu += run.ask(1, eu, 18s)
+    expect n / 2 <= in_eu <= n.ceil_div(2)
+  }
+
+  expect admitted == 10
+  run.report(10, both, :failure, each(18s, 19s), 19s)
+  expect run.block(eu).step == Tally {} and run.block(v2).step.failures == 10
+}
+
+test "a late outcome goes to the ramp that admitted it, though another decides by now" {
+  var run = with_v2_closed()
+  run.pass_trials(both, 12s)
+  run.ask(100, both, 18s)
+  run.report(5, both, :failure, 11s, 19s)
+  expect run.block(eu).step.failures == 5 and run.block(v2).step == Tally {}
+}
+
+test "an outcome that a closed block kept from a ramp leaves no place for another" {
+  var run = with_v2_closed()
+  run.report(5, both, :failure, 11s, 12s)
+  expect run.check(both, 13s) is :trial(_)
+  run.pass_trials(both, 13s)
+  run.report(1, both, :success, 13s, 19s)
+  expect run.block(eu).step == Tally {} and run.block(v2).step == Tally {}
+}
+
+test "of two ramps at the same share the oldest decides, and a relapse makes it the youngest" {
+  var run = started()
+  run.report(20, v2, :failure, 6s, 6s)
+  run.pass_trials(both, 6s)
+  expect run.check(both, 12s) == :admit(run.block(eu))
+
+  // The successes of version=v2 don't hold it back.
+  run.ask(200, both, 12s)
+  expect run.report(20, both, :failure, 12s, 12s) is [:relapsed(_)]
+  expect run.shares() == "version=v2 at 10; region=eu at 0"
+}
+
+test "a request that another block decides keeps a ramp from going idle" {
+  var run = with_v2_closed()
+  _ = run.check(both, 300s)
+  _ = run.check(both, 500s)
+  expect run.shares() == "region=eu at 50; version=v2 at 0"
+}
+
+test "a relapsed block narrows on its step's outcomes, and the freed part has no ramp" {
+  var run = started()
+  run.ask(200, both, 6s)
+  expect run.report(20, both, :failure, 6s, 6s) is [:relapsed(block)] and block.scope == tags(eu)
+  expect run.check(both, 7s) is :trial(_)
+  run.report(1, both, :failure, 7s, 7s)
+  expect run.pass_trials(eu, 7s) is [:narrowed(_, [narrower])]
+    and "{narrower}" == "region=eu, version=v2 (21 of 21 failed)"
+  expect run.check(eu, 12s) is :allow(_)
+}
+
+shared port Service = Breaker
+
+test "tasks that share a breaker get one share between them" with Service = take started().breaker {
+  _ = tasks.sleep(6s)
+  simulate(() => {
+    admitted = tasks.map(List.filled(60, tags(eu)), request => {
+      sent = Clock.monotonic()
+      if Service.check(request, sent) is :refuse(_) { return false }
+      _ = tasks.sleep(50ms)
+      _ = Service.report_sent(request, :failure, sent, Clock.monotonic())
+      true
+    })
+
+    expect admitted.count(is_sent => is_sent) == 6
+    expect Service.blocks().map(block => block.step) == [Tally { outcomes: 6, failures: 6 }]
+  })
 }

@@ -236,7 +236,7 @@ pub fn Breaker.check(edit self, request: Attributes, now: MonotonicTime) -> Verd
     }
   }
 
-  is_admitted = not is_closed and @holds[named].decide(request, policy)
+  is_admitted = not is_closed and @holds[named].decide(request, now, policy)
   block = @holds[named].block
   if is_trial { :trial(block) } else if is_admitted { :admit(block) } else { :refuse(block) }
 }
@@ -316,6 +316,7 @@ pub fn Breaker.report_sent(
   if @find_strictest(each => each.covers(request)) is some(at) {
     @renew_clearances(report)
     if @holds[at].is_closed() {
+      @give_up_admitted(request, sent)
       changes.append(@finish_trials(report, sent))
     } else if @finish_admitted(report, sent) is some(change) {
       changes.push(change)
@@ -600,8 +601,8 @@ fn Breaker.reopen(edit self, at: Size) -> Change {
 // Gives an outcome to the ramp that admitted its request, if any did.
 fn Breaker.finish_admitted(edit self, report: Report, sent: MonotonicTime) -> Change? {
   @reported = proof_only(@reported + [report])
-  at = try @find_strictest(each => each.awaits_admitted(report.attributes, sent))
-  match @holds[at].finish_admitted(report, @now, @ledger.policy) {
+  at = try @find_admitter(report.attributes, sent)
+  match @holds[at].finish_admitted(report, sent, @now, @ledger.policy) {
     :stay => none
     :new_step => :ramping(@holds[at].block)
     :lift => :recovered(@holds.remove(at).block)
@@ -611,6 +612,18 @@ fn Breaker.finish_admitted(edit self, report: Report, sent: MonotonicTime) -> Ch
       :relapsed(closed.block)
     }
   }
+}
+
+// Ramps that overlap may await the same attributes, and then only `sent` can tell whose they are.
+fn Breaker.find_admitter(self, request: Attributes, sent: MonotonicTime) -> Int? {
+  exact = @find_strictest(each => each.ramp is some(ramp) and ramp.awaits_exactly(request, sent))
+  at = exact else return @find_strictest(each => each.awaits_admitted(request, sent))
+  if @holds[at].awaits_admitted(request, sent) { at } else { none }
+}
+
+// No ramp counts an outcome that a closed block matches.
+fn Breaker.give_up_admitted(edit self, request: Attributes, sent: MonotonicTime) {
+  for edit each in @holds { each.give_up_admitted(request, sent) }
 }
 
 fn Breaker.narrow(edit self, at: Size, recovered: [Part]) -> Change {

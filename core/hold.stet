@@ -185,19 +185,29 @@ pub fn Hold.start_ramp(edit self, share: Share, now: MonotonicTime, policy: Poli
 pub fn Hold.note_match(edit self, now: MonotonicTime) { @last_matched = now }
 
 // Returns whether a ramping block admits a request.
-pub fn Hold.decide(edit self, request: Attributes, policy: Policy) -> Bool {
+pub fn Hold.decide(edit self, request: Attributes, sent: MonotonicTime, policy: Policy) -> Bool {
   edit current = @ramp else panic("the block is ramping")
-  current.decide(request, policy)
+  current.decide(request, sent, policy)
 }
 
 pub fn Hold.awaits_admitted(self, request: Attributes, sent: MonotonicTime) -> Bool {
-  @ramp is some(current) and current.awaits(request, sent)
+  @ramp is some(current) and @covers(request) and current.awaits(request, sent)
+}
+
+pub fn Hold.give_up_admitted(edit self, request: Attributes, sent: MonotonicTime) {
+  if edit @ramp is some(current) { current.give_up(request, sent) }
 }
 
 // Counts an outcome that its ramp awaits.
-pub fn Hold.finish_admitted(edit self, report: Report, now: MonotonicTime, policy: Policy) -> Move {
+pub fn Hold.finish_admitted(
+  edit self,
+  report: Report,
+  sent: MonotonicTime,
+  now: MonotonicTime,
+  policy: Policy,
+) -> Move {
   edit current = @ramp else panic("the block is ramping")
-  move = current.finish(report, now, policy)
+  move = current.finish(report, sent, now, policy)
   @block.share = current.step.quota.share
   @block.step = current.step.tally
   move

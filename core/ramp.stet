@@ -23,13 +23,16 @@ fn Step.new(share: Share, now: MonotonicTime) -> Step {
   Step { quota: Quota.new(share), since: now }
 }
 
+// A request that was admitted, and the time that was given to `check` for it.
+data Admission { sent: MonotonicTime, request: Attributes }
+
 pub data Success { request: Attributes, at: MonotonicTime }
 
 pub type Ramp {
   pub readonly since: MonotonicTime,
   pub readonly step: Step,
   // The requests that any step has admitted, and that haven't been reported, oldest first.
-  awaited: List<Attributes> = [],
+  awaited: List<Admission> = [],
   // Its latest successes, oldest first. They aren't in the window, so without these, any fault
   // beside it would look like a fault of everything.
   pub readonly successes: List<Success>,
@@ -41,25 +44,47 @@ pub fn Ramp.new(share: Share, trials: [Report], now: MonotonicTime) -> Ramp {
 }
 
 // Returns whether to admit a request.
-pub fn Ramp.decide(edit self, request: Attributes, policy: Policy) -> Bool {
+pub fn Ramp.decide(edit self, request: Attributes, sent: MonotonicTime, policy: Policy) -> Bool {
   if not @step.quota.decide() { return false }
-  @awaited.push(request)
+  @awaited.push(Admission { sent, request })
   if @awaited.size > policy.max_awaited() { _ = @awaited.remove(0) }
   true
 }
 
 pub fn Ramp.awaits(self, request: Attributes, sent: MonotonicTime) -> Bool {
-  sent > @since and @awaited.has(request)
+  sent > @since and @awaited.find_last_where(each => each.request == request) is not none
+}
+
+pub fn Ramp.awaits_exactly(self, request: Attributes, sent: MonotonicTime) -> Bool {
+  @find_exact(request, sent) is not none
+}
+
+// The oldest are the likeliest never to be reported, so this starts with the newest.
+fn Ramp.find_exact(self, request: Attributes, sent: MonotonicTime) -> Int? {
+  @awaited.find_last_where(each => each.sent == sent and each.request == request)
+}
+
+// Stops waiting for an outcome that can't be counted, or another request's could pass for it.
+pub fn Ramp.give_up(edit self, request: Attributes, sent: MonotonicTime) {
+  if @find_exact(request, sent) is some(at) { _ = @awaited.remove(at) }
 }
 
 // Counts an outcome that it awaits, and judges the step.
-pub fn Ramp.finish(edit self, report: Report, now: MonotonicTime, policy: Policy) -> Move {
-  _ = @awaited.remove(@awaited.find(report.attributes) else panic("the outcome is awaited"))
+pub fn Ramp.finish(
+  edit self,
+  report: Report,
+  sent: MonotonicTime,
+  now: MonotonicTime,
+  policy: Policy,
+) -> Move {
+  request = report.attributes
+  at = @find_exact(request, sent) else @awaited.find_where(each => each.request == request)
+  _ = @awaited.remove(at else panic("the outcome is awaited"))
   @step.tally = @step.tally.plus(report.outcome)
   @step.reports.push(report)
   if @step.reports.size > policy.block_memory() { _ = @step.reports.remove(0) }
   if report.outcome is :success {
-    @successes.push(Success { request: report.attributes, at: now })
+    @successes.push(Success { request, at: now })
     if @successes.size > policy.block_memory() { _ = @successes.remove(0) }
   }
 
