@@ -1,7 +1,7 @@
 // A plain account of which outcomes a breaker should be holding, written from NOTES.md. It's told
-// which scopes were chosen, and works out every count, when a block has to lift or narrow, and
-// which scopes may not be blocked.
-import ./scopebreaker { Block, Change, Outcome, Policy, Tally, Verdict }
+// which scopes were chosen, and works out every count, when a block has to lift, narrow or move
+// on its ramp, and which scopes may not be blocked.
+import ./scopebreaker { Attributes, Block, Change, Outcome, Policy, Tally, Verdict }
 
 type Pairs = List<(Text, Text)>
 
@@ -15,6 +15,18 @@ data Held {
   last_matched: MonotonicTime,
   // The first request since its trial fell due.
   first_chance: MonotonicTime? = none,
+  ramp: Climb? = none,
+}
+
+data Climb {
+  began: MonotonicTime,
+  successes: List<Sent>,
+  awaited: List<(Pairs, MonotonicTime)> = [],
+  // The rest is about its current step.
+  level: Int = 0,
+  step_began: MonotonicTime,
+  admissions: List<Bool> = [],
+  outcomes: List<Sent> = [],
 }
 
 // A part that some trials freed from a scope.
@@ -49,15 +61,24 @@ pub fn Model.check(edit self, pairs: [(Text, Text)], verdict: Verdict, now: Mono
   expect (verdict is :allow(_)) == not @held.any(held => held.matches(pairs))
   if verdict is :allow(tally) { expect tally == count(@window) }
 
+  for edit held in @held {
+    if held.matches(pairs) { held.last_matched = now }
+  }
+
+  if not @held.any(held => held.closes(pairs)) {
+    @check_ramps(pairs, verdict, now)
+    return
+  }
+
+  expect verdict is not :admit(_)
   interval = @policy.trial_interval
   if verdict is :refuse(_) {
     // A trial can't be put off for more than an interval after it could have been made.
-    expect @held.any(held => held.matches(pairs) and now < (held.first_chance else now) + interval)
+    expect @held.any(held => held.closes(pairs) and now < (held.first_chance else now) + interval)
   }
 
   for edit held in @held {
-    if not held.matches(pairs) { continue }
-    held.last_matched = now
+    if not held.closes(pairs) { continue }
     if now >= held.block.next_trial and held.first_chance is none { held.first_chance = now }
     if verdict is not :trial(_) { continue }
     held.first_chance = none
@@ -67,13 +88,51 @@ pub fn Model.check(edit self, pairs: [(Text, Text)], verdict: Verdict, now: Mono
   }
 }
 
-pub fn Model.report(edit self, sent: Sent, changes: [Change]) {
+fn Model.check_ramps(edit self, pairs: [(Text, Text)], verdict: Verdict, now: MonotonicTime) {
+  at = @lowest_ramp(held => held.matches(pairs)) else return
+  edit held = @held[at]
+  expect verdict == :admit(held.block) or verdict == :refuse(held.block)
+  edit climb = held.ramp else panic("it's ramping")
+  climb.admissions.push(verdict is :admit(_))
+  if verdict is :admit(_) { climb.awaited.push((copy pairs, now)) }
+  due = climb.admissions.size * held.block.share
+  expect due / 100 <= climb.admissions.count(is_admitted => is_admitted) <= due.ceil_div(100)
+}
+
+fn Model.lowest_ramp(self, is_wanted: fn(Held) -> Bool) -> Int? {
+  for share in @policy.ramp {
+    if @held.find_where(held => held.block.share == share and is_wanted(held)) is some(at) {
+      return at
+    }
+  }
+
+  none
+}
+
+// `asked` is the time that the request was checked at.
+pub fn Model.report(edit self, sent: Sent, asked: MonotonicTime, changes: [Change]) {
   @pass_time(sent.at)
   is_blocked = @is_blocked(sent)
   if not is_blocked { @window = @newest_that_fit(@window + [sent]) }
   if sent.outcome is :success { @renew(sent) }
+  if @held.any(held => held.closes(sent.pairs)) {
+    for edit held in @held {
+      edit climb = held.ramp else continue
+      if climb.awaited.find((sent.pairs, asked)) is some(place) { _ = climb.awaited.remove(place) }
+    }
+
+    for at in reverse 0..@held.size {
+      if @held[at].ramp is none and asked > @held[at].block.since {
+        @finish_trial(at, sent, changes)
+      }
+    }
+
+    return
+  }
+
   if is_blocked {
-    for at in reverse 0..@held.size { @finish_trial(at, sent, changes) }
+    expected = @finish_admitted(sent, asked)
+    expect changes.filter(change => change is not :expired(_)) == expected
     return
   }
 
@@ -81,6 +140,51 @@ pub fn Model.report(edit self, sent: Sent, changes: [Change]) {
     if change is :displaced(block) { @held.retain(held => held.block != block) }
     if change is :blocked(block) | :widened(block, _) { @block(block, sent.at) }
   }
+}
+
+fn Model.finish_admitted(edit self, sent: Sent, asked: MonotonicTime) -> List<Change> {
+  exact = @lowest_ramp(held => held.ramp is some(climb) and climb.awaited.has((sent.pairs, asked)))
+  alike = @lowest_ramp(held => {
+    held.ramp is some(climb)
+      and asked > climb.began
+      and climb.awaited.any(one => one.0 == sent.pairs)
+  })
+
+  at = (exact else alike) else return []
+  (policy, memory) = (@policy, @memory())
+  edit held = @held[at]
+  edit climb = held.ramp else panic("it's ramping")
+  if asked <= climb.began { return [] }
+  place = climb.awaited.find((sent.pairs, asked))
+    else climb.awaited.find_where(one => one.0 == sent.pairs)
+  _ = climb.awaited.remove(place else panic("it's awaited"))
+  climb.outcomes.push(sent)
+  if sent.outcome is :success { climb.successes.push(sent) }
+  step = count(climb.outcomes)
+  held.block.step = step
+
+  var level = climb.level
+  if is_over(step, policy) {
+    if step.outcomes >= policy.min_outcomes { level -= 1 }
+  } else if step.outcomes >= policy.recovery_trials
+      and sent.at >= climb.step_began + policy.ramp_step {
+    level += 1
+  }
+
+  if level == climb.level { return [] }
+  if level == policy.ramp.size { return [:recovered(@held.remove(at).block)] }
+  if level < 0 {
+    (scope, outcomes) = (held.block.scope, climb.outcomes)
+    _ = @held.remove(at)
+    block = @fresh_block(scope, outcomes, sent.at)
+    @hold(block, outcomes, outcomes.last_items(memory), sent.at)
+    return [:relapsed(block)]
+  }
+
+  climb = Climb { ..climb, level, step_began: sent.at, admissions: [], outcomes: [] }
+  held.block.share = policy.ramp[level]
+  held.block.step = Tally {}
+  [:ramping(held.block)]
 }
 
 fn Model.renew(edit self, success: Sent) {
@@ -122,6 +226,13 @@ fn Freed.includes(self, pairs: [(Text, Text)]) -> Bool {
 fn Model.block(edit self, block: Block, now: MonotonicTime) {
   scope = block.scope.pairs
   expect not @freed.any(freed => @holds_back(freed, scope, now))
+  for held in @held {
+    climb = held.ramp else continue
+    for sent in climb.successes.last_items(@memory()) {
+      expect now >= sent.at + @policy.window or not covers(scope, sent.pairs)
+    }
+  }
+
   inside = @window.filter(sent => covers(scope, sent.pairs))
   @window.retain(sent => not covers(scope, sent.pairs))
 
@@ -137,15 +248,20 @@ fn Model.block(edit self, block: Block, now: MonotonicTime) {
   @hold(block, inside, inherited.last_items(share) + inside.last_items(share), now)
 }
 
-fn Model.hold(edit self, chosen: Block, evidence: [Sent], grounds: [Sent], now: MonotonicTime) {
-  block = Block {
-    scope: chosen.scope,
+fn Model.fresh_block(self, scope: Attributes, evidence: [Sent], now: MonotonicTime) -> Block {
+  Block {
+    scope,
     evidence: count(evidence),
     since: now,
     trials: Tally {},
     next_trial: now + @policy.trial_interval,
+    share: 0,
+    step: Tally {},
   }
+}
 
+fn Model.hold(edit self, chosen: Block, evidence: [Sent], grounds: [Sent], now: MonotonicTime) {
+  block = @fresh_block(chosen.scope, evidence, now)
   expect chosen == block
   @held.push(Held { block, grounds, last_matched: now })
 }
@@ -170,6 +286,15 @@ fn Model.finish_trial(edit self, at: Int, sent: Sent, changes: [Change]) {
 
   working = @working_parts(@held[at], sent)
   if working.is_empty() { return }
+  if working.has(:having([])) and not @policy.ramp.is_empty() {
+    trials = @held[at].trials.last_items(@policy.recovery_trials)
+    successes = trials.map(trial => Sent { ..trial, at: sent.at })
+    @held[at].ramp = Climb { began: sent.at, step_began: sent.at, successes }
+    @held[at].block.share = @policy.ramp[0]
+    expect changes.has(:ramping(@held[at].block))
+    return
+  }
+
   wide = @held.remove(at)
   if working.has(:having([])) {
     expect changes.has(:recovered(wide.block))
@@ -296,6 +421,8 @@ fn Model.memory(self) -> Int { 10 * max(@policy.min_outcomes, @policy.recovery_t
 fn Model.is_blocked(self, sent: Sent) -> Bool { @held.any(held => held.matches(sent.pairs)) }
 
 fn Held.matches(self, pairs: [(Text, Text)]) -> Bool { covers(@block.scope.pairs, pairs) }
+
+fn Held.closes(self, pairs: [(Text, Text)]) -> Bool { @ramp is none and @matches(pairs) }
 
 fn covers(scope: [(Text, Text)], pairs: [(Text, Text)]) -> Bool {
   scope.all(pair => pairs.has(pair))

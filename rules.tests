@@ -4,7 +4,9 @@ import tasks
 
 import ./helpers { Caller, tags }
 import ./model { Model, Sent }
-import ./scopebreaker { Attributes, Block, Breaker, Outcome, Policy, Tally, TooManyAttributes }
+import ./scopebreaker {
+  Attributes, Block, Breaker, Change, Outcome, Policy, Tally, TooManyAttributes,
+}
 
 type Value = Int where 0 <= it <= 2
 type Burst = Int where 1 <= it <= 6
@@ -27,6 +29,8 @@ type Step =
   | ask(Kind, Burst)
   // Reports without asking or waiting.
   | report(Kind, Outcome, Burst)
+  // Reports one of the latest requests that were asked for, with the time that it was sent.
+  | answer(Value, Outcome)
   | wait(Burst)
 
 const small = Policy {
@@ -49,30 +53,44 @@ data Witness {
   unexplained: List<Sent> = [],
   // The blocked scopes, according to the changes so far.
   announced: List<Attributes> = [],
+  under_way: List<(List<(Text, Text)>, MonotonicTime)> = [],
+  changes: List<Change> = [],
 }
 
 fn Witness.may_send(edit self, pairs: [(Text, Text)]) -> Bool {
   @model.pass_time(@now)
-  matching = @model.blocks().filter(block => matches(block.scope, pairs))
+  matching =
+    @model.blocks().filter(block => matches(block.scope, pairs)).sorted_by(block => block.share)
   verdict = @breaker.check(Attributes.of(pairs), @now)
   expect @mirror.check(Attributes.of(pairs.reversed()), @now) == verdict
   @model.check(pairs, verdict, @now)
   expect @breaker.blocks() == @model.blocks()
   match verdict {
     :allow(_) => expect matching.is_empty()
-    :refuse(block) => expect matching.first() == block
+    :refuse(block) | :admit(block) => expect matching.first() == block
     :trial(block) => expect matching[0].scope == block.scope
-    :admit(_) => panic("the policy has no ramp")
   }
 
   verdict is not :refuse(_)
 }
 
-fn Witness.report(edit self, pairs: [(Text, Text)], outcome: Outcome) {
-  changes = @breaker.report(Attributes.of(pairs), outcome, @now)
-  expect @mirror.report(Attributes.of(pairs.reversed()), outcome, @now) == changes
+fn Witness.report(
+  edit self,
+  pairs: [(Text, Text)],
+  outcome: Outcome,
+  asked: MonotonicTime? = none,
+) {
+  sent = asked else @now
+  changes = if asked is none {
+    @breaker.report(Attributes.of(pairs), outcome, @now)
+  } else {
+    @breaker.report_sent(Attributes.of(pairs), outcome, sent, @now)
+  }
+
+  expect @mirror.report_sent(Attributes.of(pairs.reversed()), outcome, sent, @now) == changes
+  @changes.extend(changes)
   @all.push(Sent { pairs, outcome, at: @now })
-  @model.report(Sent { pairs, outcome, at: @now }, changes)
+  @model.report(Sent { pairs, outcome, at: @now }, sent, changes)
   expect @breaker.blocks() == @model.blocks()
 
   // The changes tell the whole story of the blocks.
@@ -86,7 +104,11 @@ fn Witness.report(edit self, pairs: [(Text, Text)], outcome: Outcome) {
   for change in changes {
     match change {
       :expired(_) => {}
-      :ramping(_) | :relapsed(_) => panic("the policy has no ramp")
+      :ramping(block) => expect scopes.has(block.scope) and @policy.ramp.has(block.share)
+      :relapsed(block) => {
+        remove(edit scopes, [block])
+        scopes.push(block.scope)
+      }
       :recovered(block) | :displaced(block) => remove(edit scopes, [block])
       :blocked(block) => {
         @check_evidence(block)
@@ -143,9 +165,10 @@ fn remove(edit scopes: List<Attributes>, blocks: [Block]) {
   }
 }
 
-fn follow(steps: [Step], is_cramped: Bool) {
+fn follow(steps: [Step], is_cramped: Bool, ramp: [Int] = []) -> ignorable List<Change> {
   // The kinds have 23 combinations between them, and 19 is the least room that admits them all.
-  policy = if is_cramped { Policy { ..small, max_combinations: 19, max_width: 2 } } else { small }
+  roomy = Policy { ..small, ramp }
+  policy = if is_cramped { Policy { ..roomy, max_combinations: 19, max_width: 2 } } else { roomy }
   var witness = Witness {
     policy,
     breaker: Breaker.new(policy),
@@ -162,16 +185,25 @@ fn follow(steps: [Step], is_cramped: Bool) {
       }
       :ask(kind, times) => for _ in 0..times {
         witness.now += 1s
-        _ = witness.may_send(kind.pairs())
+        if witness.may_send(kind.pairs()) {
+          witness.under_way.insert(0, (kind.pairs(), witness.now))
+        }
+      }
+      :answer(at, outcome) => if at < witness.under_way.size {
+        (pairs, sent) = witness.under_way.remove(at)
+        witness.report(pairs, outcome, sent)
       }
       :report(kind, outcome, times) => for _ in 0..times { witness.report(kind.pairs(), outcome) }
       :wait(tens) => witness.now += tens * 10s
     }
   }
+
+  witness.changes
 }
 
 test "the rules hold after any calls" (steps: List<Step>, is_cramped: Bool) {
   follow(steps, is_cramped)
+  follow(steps, is_cramped, [40, 80])
 }
 
 fn random_kind(edit rng: random.Rng) -> Kind {
@@ -216,6 +248,28 @@ test "the rules hold through long runs whose outcomes are late, lost or never as
   }
 
   follow(steps, each(false, true))
+}
+
+test "the rules hold through long runs of ramps that overlap, fall back and lift" {
+  var rng = random.new(each(0..10)), steps = List<Step>()
+  for _ in 0..40 {
+    faults = List.filled_by(rng.below(3), _ => Attributes.of(random_fault(edit rng)))
+    for _ in 0..40 {
+      kind = random_kind(edit rng)
+      is_failure = faults.any(fault => matches(fault, kind.pairs())) != (rng.below(10) == 0)
+      outcome: Outcome = if is_failure { :failure } else { :success }
+      steps.push(match rng.below(10) {
+        0 | 1 => :ask(kind, 1)
+        2 | 3 => :answer(Value(rng.below(3)), outcome)
+        4 => :report(kind, outcome, 1)
+        else => :send(kind, outcome, 2)
+      })
+    }
+  }
+
+  changes = follow(steps, each(false, true), [40, 60, 90])
+  expect changes.any(change => change is :relapsed(_))
+  expect changes.any(change => change is :recovered(_))
 }
 
 // Five attributes, each of which is 0 in `percent` of requests.
