@@ -243,12 +243,10 @@ pub fn Breaker.check(edit self, request: Attributes, now: MonotonicTime) -> Verd
 
 // Of the blocks that are wanted, finds the oldest with the lowest share. So closed ones come first.
 fn Breaker.find_strictest(self, is_wanted: pure fn(Hold) -> Bool) -> Int? {
-  var found: Int? = none, lowest = 100
-  for at, each in @holds {
-    if each.block.share < lowest and is_wanted(each) {
-      found = at
-      lowest = each.block.share
-    }
+  var found = try @holds.find_where(is_wanted)
+  if @holds[found].is_closed() { return found }
+  for at in found + 1..@holds.size {
+    if @holds[at].block.share < @holds[found].block.share and is_wanted(@holds[at]) { found = at }
   }
 
   found
@@ -566,7 +564,6 @@ fn Breaker.finish_trials(edit self, report: Report, sent: MonotonicTime) -> List
   claim @reported == old @reported + [report]
   claim every change in result { is_earned(change, old @holds, report, sent) }
 
-  policy = @ledger.policy
   var changes = List<Change>()
   @reported = proof_only(@reported + [report])
 
@@ -574,6 +571,7 @@ fn Breaker.finish_trials(edit self, report: Report, sent: MonotonicTime) -> List
   for at in reverse 0..@holds.size {
     invariant at <= @holds.size and identical(@holds[..at], (old @holds)[..at])
 
+    policy = @ledger.policy
     edit each = @holds[at]
     if not each.is_closed() or sent <= each.block.since { continue }
     if not (each.covers(report.attributes) and each.finish_trial(report, policy)) { continue }
@@ -623,6 +621,7 @@ fn Breaker.find_admitter(self, request: Attributes, sent: MonotonicTime) -> Int?
 
 // No ramp counts an outcome that a closed block matches.
 fn Breaker.give_up_admitted(edit self, request: Attributes, sent: MonotonicTime) {
+  if @ledger.policy.ramp.is_empty() { return }
   for edit each in @holds { each.give_up_admitted(request, sent) }
 }
 
