@@ -1,8 +1,8 @@
 // Two minutes in the life of a service, at 200 requests a second. A bad version breaks one region,
-// takes the rest of that region with it, and is mended in two stages. The time is made up, so this
-// runs at once.
+// takes the rest of that region with it, and is mended in two stages. The last slice to recover
+// gets its traffic back in steps. The time is made up, so this runs at once.
 import random
-import scopebreaker { Attributes, Breaker, Outcome }
+import scopebreaker { Attributes, Breaker, Outcome, Policy }
 
 const regions: List<Text> = ["eu", "us", "asia"]
 const versions: List<Text> = ["v1", "v2"]
@@ -27,7 +27,7 @@ fn send(region: Str, version: Str, phase: Phase) -> Outcome {
 }
 
 fn main() {
-  var breaker = Breaker.new(), rng = random.new(7), elapsed = 0s
+  var breaker = Breaker.new(Policy { ramp: [10, 25, 50] }), rng = random.new(7), elapsed = 0s
   start = Clock.monotonic()
   for phase in Phase.all {
     say(elapsed, "-- {phase.news}")

@@ -1,6 +1,6 @@
 import system { FakeLog, FakeStdout }
 
-test "the block follows the fault as it spreads and shrinks" {
+test "the block follows the fault as it spreads and shrinks, and then ramps" {
   var stdout = FakeStdout.new()
   _ = with Console = edit stdout, Log = FakeLog.new() { main() }
   expect stdout.out.utf8_lossy() == """
@@ -15,8 +15,11 @@ test "the block follows the fault as it spreads and shrinks" {
      81s narrowed region=eu to region=eu, version=v2
      96s 1082 requests were refused
      96s -- v2 is fixed
-    100s lifted region=eu, version=v2, which has recovered
-    120s 149 requests were refused
+    100s ramping region=eu, version=v2 at 10%
+    105s ramping region=eu, version=v2 at 25%
+    111s ramping region=eu, version=v2 at 50%
+    116s lifted region=eu, version=v2, which has recovered
+    120s 540 requests were refused
 
     """
 }
