@@ -94,11 +94,14 @@ pub port type Breaker {
   claim every each in @holds { is_discounted(each, @ledger.reports()) }
   claim every each in @holds { is_justified(each.block.evidence, @ledger.policy) }
   claim @holds.size <= @ledger.policy.max_blocks
+  claim every each in @holds {
+    each.is_closed() or @ledger.policy.ramp.has(each.block.share)
+  }
   claim every pub method { @policy() == (old self).policy() }
   claim every method except [report, report_sent, finish_trials, finish_admitted] {
     @reported == old @reported
   }
-  // Only `check` gives a block a trial to wait for.
+  // Only `check` gives a block a request to wait for.
   claim every method except [check] {
     every each in @holds { awaits_nothing_new(each, old @holds) }
   }
@@ -114,6 +117,8 @@ pub port type Breaker {
 spec fn rests_on(each: Hold, reported: [Report]) -> Bool {
   is_backed_by(each.block.evidence, reported, each.block.scope)
     and is_drawn_from(each.remembered(), reported)
+    and is_backed_by(each.block.step, reported, each.block.scope)
+    and is_drawn_from(hold.reports_of(each.ramp), reported)
 }
 
 spec fn is_discounted(each: Hold, reports: [Report]) -> Bool {
@@ -167,8 +172,22 @@ pub fn Breaker.check(edit self, request: Attributes, now: MonotonicTime) -> Verd
 
   claim match result {
     :allow(_) => every block in before { not matches(request, block) }
-    :refuse(block) | :admit(block) => matches(request, block) and before.has(block)
-    :trial(block) => matches(request, block) and @blocks().has(block)
+    :refuse(block) => matches(request, block) and before.has(block)
+    :admit(block) => matches(request, block) and before.has(block) and block.share > 0
+    :trial(block) => matches(request, block) and @blocks().has(block) and block.share == 0
+  }
+
+  // Rule 10. The block that's named decides, and only its step counts the request.
+  claim if result is :refuse(block) | :admit(block) | :trial(block) {
+    any at in 0..active.size { decides(at, active, request) and @holds[at].block == block }
+  }
+
+  claim every at, was in active {
+    if decides(at, active, request) and not was.is_closed() {
+      hold.has_decided(was, @holds[at], result is :admit(_))
+    } else {
+      @holds[at].ramp == was.ramp
+    }
   }
 
   claim if result is :allow(total) { is_count_in(total, @ledger.reports(), Attributes.of([])) }
@@ -178,20 +197,26 @@ pub fn Breaker.check(edit self, request: Attributes, now: MonotonicTime) -> Verd
   claim @blocks().size == before.size
   claim every at, block in before { @blocks()[at].scope == block.scope }
 
-  // A trial has to be due in every block that it passes, and puts off their next by an interval.
+  // A trial has to be due in every closed block that it passes, and puts off their next by an
+  // interval.
   claim every at, block in before {
-    if result is :trial(_) and matches(request, block) {
+    if result is :trial(_) and block.share == 0 and matches(request, block) {
       block.next_trial <= @now and @blocks()[at].next_trial == @now + @policy().trial_interval
     } else {
       @blocks()[at].next_trial == block.next_trial
     }
   }
 
-  // A block waits for just the trials that it has let through.
+  // A block waits for just the requests that it has let through.
   claim every at, was in active {
     every other: Attributes {
-      is_sent = result is :trial(_) and matches(request, was.block) and other == request
-      @holds[at].unanswered(other) <= was.unanswered(other) + Int(is_sent)
+      is_sent = if was.is_closed() {
+        result is :trial(_) and matches(request, was.block)
+      } else {
+        result is :admit(_)
+      }
+
+      @holds[at].unanswered(other) <= was.unanswered(other) + Int(is_sent and other == request)
     }
   }
 
@@ -205,12 +230,17 @@ pub fn Breaker.check(edit self, request: Attributes, now: MonotonicTime) -> Verd
   })
 
   spec asked = @holds
+  prove every at in 0..asked.size { decides(at, asked, request) == (at == named) }
+  prove every at, block in before {
+    block == asked[at].block and (block.share == 0) == asked[at].is_closed()
+  }
+
   for at, edit each in @holds {
     invariant every done in 0..at {
       is_rescheduled(
         asked[done],
         @holds[done],
-        if is_trial and asked[done].covers(request) {
+        if is_trial and asked[done].is_closed() and asked[done].covers(request) {
           time + policy.trial_interval
         } else {
           asked[done].block.next_trial
@@ -221,8 +251,12 @@ pub fn Breaker.check(edit self, request: Attributes, now: MonotonicTime) -> Verd
     invariant every done in 0..at {
       every other: Attributes {
         @holds[done].unanswered(other)
-          <= asked[done].unanswered(other)
-            + Int(is_trial and asked[done].covers(request) and other == request)
+          <= asked[done].unanswered(other) + Int(
+            is_trial
+              and asked[done].is_closed()
+              and asked[done].covers(request)
+              and other == request
+          )
       }
     }
 
@@ -241,20 +275,18 @@ pub fn Breaker.check(edit self, request: Attributes, now: MonotonicTime) -> Verd
   if is_trial { :trial(block) } else if is_admitted { :admit(block) } else { :refuse(block) }
 }
 
-// Of the blocks that are wanted, finds the oldest with the lowest share. So closed ones come first.
-fn Breaker.find_strictest(self, is_wanted: pure fn(Hold) -> Bool) -> Int? {
-  var found = try @holds.find_where(is_wanted)
-  if @holds[found].is_closed() { return found }
-  for at in found + 1..@holds.size {
-    if @holds[at].block.share < @holds[found].block.share and is_wanted(@holds[at]) { found = at }
-  }
-
-  found
-}
-
 // Whether a block and what it remembers are as they were, apart from its next trial.
 spec fn is_rescheduled(was: Hold, each: Hold, next_trial: MonotonicTime) -> Bool {
-  each.block == Block { ..was.block, next_trial } and each.remembered() == was.remembered()
+  each.block == Block { ..was.block, next_trial }
+    and each.remembered() == was.remembered()
+    and identical(each.ramp, was.ramp)
+}
+
+// Whether this is the oldest of the blocks with the lowest share that match a request.
+spec fn decides(at: Int, holds: [Hold], request: Attributes) -> Bool {
+  holds.get(at) is some(named) and named.covers(request) and every place, other in holds {
+    if other.covers(request) { named.block.share + Int(place < at) <= other.block.share }
+  }
 }
 
 // Records how a request went, and returns the changes to the blocks that this led to.
@@ -276,7 +308,14 @@ pub fn Breaker.report(
 
   claim if succeeds {
     every change in result {
-      is_earned(change, old @holds, Report { attributes: request, outcome }, max(old @now, now))
+      is_earned(
+        change,
+        old @holds,
+        Report { attributes: request, outcome },
+        max(old @now, now),
+        max(old @now, now),
+        @policy(),
+      )
     }
   }
 
@@ -300,7 +339,14 @@ pub fn Breaker.report_sent(
 
   claim if succeeds {
     every change in result {
-      is_earned(change, old @holds, Report { attributes: request, outcome }, sent)
+      is_earned(
+        change,
+        old @holds,
+        Report { attributes: request, outcome },
+        sent,
+        max(old @now, now),
+        @policy(),
+      )
     }
   }
 
@@ -314,8 +360,8 @@ pub fn Breaker.report_sent(
   if @find_strictest(each => each.covers(request)) is some(at) {
     @renew_clearances(report)
     if @holds[at].is_closed() {
-      @give_up_admitted(request, sent)
       changes.append(@finish_trials(report, sent))
+      @give_up_admitted(request, sent)
     } else if @finish_admitted(report, sent) is some(change) {
       changes.push(change)
     }
@@ -335,17 +381,57 @@ pub fn Breaker.report_sent(
   changes
 }
 
-// A block only recovers or narrows on a success, of a request that was sent after it was made and
-// has the attributes of one of its unanswered trials.
-spec fn is_earned(change: Change, before: [Hold], report: Report, sent: MonotonicTime) -> Bool {
-  if change is :recovered(block) | :narrowed(block, _) {
-    report.outcome is :success and any was in before {
-      was.block.scope == block.scope
-        and was.block.since < sent
-        and was.unanswered(report.attributes) > 0
+// A block only narrows, lifts or changes its share on the outcome of a request that it let through.
+spec fn is_earned(
+  change: Change,
+  before: [Hold],
+  report: Report,
+  sent: MonotonicTime,
+  now: MonotonicTime,
+  policy: Policy,
+) -> Bool {
+  match change {
+    :narrowed(block, _) => passes_trial(block, before, report, sent)
+    :ramping(block) => (policy.ramp.first() == block.share
+        and passes_trial(block, before, report, sent))
+      or moves_ramp(block, block.share, before, report, sent, now, policy)
+    :relapsed(block) => block.share == 0 and moves_ramp(block, 0, before, report, sent, now, policy)
+    :recovered(block) => if policy.ramp.is_empty() {
+      passes_trial(block, before, report, sent)
+    } else {
+      moves_ramp(block, 100, before, report, sent, now, policy)
     }
-  } else {
-    true
+    :blocked(_) | :widened(_, _) | :expired(_) | :displaced(_) => true
+  }
+}
+
+// Whether this is a success, of a request that was sent after a closed block was made and has the
+// attributes of one of its unanswered trials.
+spec fn passes_trial(block: Block, before: [Hold], report: Report, sent: MonotonicTime) -> Bool {
+  report.outcome is :success and any was in before {
+    was.block.scope == block.scope
+      and was.is_closed()
+      and was.block.since < sent
+      and was.unanswered(report.attributes) > 0
+  }
+}
+
+// Whether a block's ramp awaits this outcome, which takes it to this share.
+spec fn moves_ramp(
+  block: Block,
+  share: Int,
+  before: [Hold],
+  report: Report,
+  sent: MonotonicTime,
+  now: MonotonicTime,
+  policy: Policy,
+) -> Bool {
+  any was in before {
+    was.block.scope == block.scope
+      and was.ramp is some(ramp)
+      and ramp.since < sent
+      and ramp.unanswered(report.attributes) > 0
+      and ramp.step.leads_to(share, report.outcome, now, policy)
   }
 }
 
@@ -396,6 +482,34 @@ fn Breaker.is_blocked(self, request: Attributes) -> Bool {
   @holds.any(each => each.covers(request))
 }
 
+// Of the blocks that are wanted, finds the oldest with the lowest share. So closed ones come first.
+fn Breaker.find_strictest(self, is_wanted: pure fn(Hold) -> Bool) -> Int? {
+  claim if result is some(at) {
+    0 <= at < @holds.size and is_wanted(@holds[at]) and every place, other in @holds {
+      if is_wanted(other) {
+        @holds[at].block.share + Int(place < at) <= other.block.share
+      }
+    }
+  } else {
+    every each in @holds { not is_wanted(each) }
+  }
+
+  var found = try @holds.find_where(is_wanted)
+  if @holds[found].is_closed() { return found }
+  for at in found + 1..@holds.size {
+    invariant 0 <= found < at and is_wanted(@holds[found])
+    invariant every place, other in @holds[..at] {
+      if is_wanted(other) {
+        @holds[found].block.share + Int(place < found) <= other.block.share
+      }
+    }
+
+    if @holds[at].block.share < @holds[found].block.share and is_wanted(@holds[at]) { found = at }
+  }
+
+  found
+}
+
 fn Breaker.renew_clearances(edit self, report: Report) {
   if report.outcome is :failure { return }
   for edit each in @clearances { each.note_success(report.attributes, edit @ledger, @now) }
@@ -404,10 +518,13 @@ fn Breaker.renew_clearances(edit self, report: Report) {
 // A block takes its outcomes out of the ledger, which may clear the other suspects. So they're left
 // for the next search, and no report pays for more than one.
 fn Breaker.block_worst_suspect(edit self) -> List<Change> {
-  // Rule 9, for the parts that are being spared.
+  claim every change in result { change is :blocked(_) | :widened(_, _) | :displaced(_) }
+
+  // Rule 9, for the parts that are being spared, and rule 12.
   claim every change in result {
     if change is :blocked(block) | :widened(block, _) {
       every each in @clearances { not each.is_cut_by(block.scope, old @ledger) }
+        and every each in old @holds { not each.is_cut_by(block.scope, @now, @policy()) }
     }
   }
 
@@ -427,11 +544,16 @@ fn Breaker.block_worst_suspect(edit self) -> List<Change> {
 // Finds the worst suspect that can be blocked without matching any of the `spared` requests.
 fn Breaker.worst_suspect(self, spared: [Attributes]) -> Suspect? {
   claim if result is some(suspect) {
+    search.is_sound(suspect, @ledger) and @can_place(suspect, suspect.combination)
+  }
+
+  claim if result is some(suspect) {
+    every each in @clearances { not each.is_cut_by(@scope_for(suspect, spared), @ledger) }
+  }
+
+  claim if result is some(suspect) and not spared.is_empty() {
     scope = @scope_for(suspect, spared)
-    search.is_sound(suspect, @ledger)
-      and @can_place(suspect, scope)
-      and not scope.covers_any(spared)
-      and every each in @clearances { not each.is_cut_by(scope, @ledger) }
+    @can_place(suspect, scope) and not scope.covers_any(spared)
   }
 
   shields = @clearances.map(each => each.shield(@ledger))
@@ -562,7 +684,7 @@ fn Breaker.block(edit self, suspect: Suspect, scope: Attributes) -> Change {
 // clears.
 fn Breaker.finish_trials(edit self, report: Report, sent: MonotonicTime) -> List<Change> {
   claim @reported == old @reported + [report]
-  claim every change in result { is_earned(change, old @holds, report, sent) }
+  claim every change in result { is_earned(change, old @holds, report, sent, @now, @policy()) }
 
   var changes = List<Change>()
   @reported = proof_only(@reported + [report])
@@ -589,7 +711,14 @@ fn Breaker.finish_trials(edit self, report: Report, sent: MonotonicTime) -> List
 
 // Starts the ramp of a block that has passed its trials, or lifts it if the policy has none.
 fn Breaker.reopen(edit self, at: Size) -> Change {
-  require at < @holds.size
+  proved require at < @holds.size and @holds[at].is_closed()
+
+  claim at <= @holds.size and identical(@holds[..at], (old @holds)[..at])
+  claim if @policy().ramp.first() is some(share) {
+    result is :ramping(block) and block == Block { ..(old @holds)[at].block, share }
+  } else {
+    result == :recovered((old @holds)[at].block)
+  }
 
   share = @ledger.policy.ramp.first() else return :recovered(@holds.remove(at).block)
   @holds[at].start_ramp(Share(share), @now, @ledger.policy)
@@ -598,6 +727,9 @@ fn Breaker.reopen(edit self, at: Size) -> Change {
 
 // Gives an outcome to the ramp that admitted its request, if any did.
 fn Breaker.finish_admitted(edit self, report: Report, sent: MonotonicTime) -> Change? {
+  claim @reported == old @reported + [report]
+  claim if result is some(change) { is_earned(change, old @holds, report, sent, @now, @policy()) }
+
   @reported = proof_only(@reported + [report])
   at = try @find_admitter(report.attributes, sent)
   match @holds[at].finish_admitted(report, sent, @now, @ledger.policy) {
@@ -614,6 +746,10 @@ fn Breaker.finish_admitted(edit self, report: Report, sent: MonotonicTime) -> Ch
 
 // Ramps that overlap may await the same attributes, and then only `sent` can tell whose they are.
 fn Breaker.find_admitter(self, request: Attributes, sent: MonotonicTime) -> Int? {
+  claim if result is some(at) {
+    0 <= at < @holds.size and @holds[at].awaits_admitted(request, sent)
+  }
+
   exact = @find_strictest(each => each.ramp is some(ramp) and ramp.awaits_exactly(request, sent))
   at = exact else return @find_strictest(each => each.awaits_admitted(request, sent))
   if @holds[at].awaits_admitted(request, sent) { at } else { none }

@@ -46,11 +46,25 @@ pub type Hold {
 }
   claim every report in @grounds { @block.scope.covers(report.attributes) }
   claim every report in @trials { @block.scope.covers(report.attributes) }
+  claim every report in reports_of(@ramp) { @block.scope.covers(report.attributes) }
+  claim if @ramp is some(current) {
+    @block.share == current.step.quota.share and @block.step == current.step.tally
+  } else {
+    @block.share == 0 and @block.step == Tally {}
+  }
+
+// The outcomes that a ramp remembers of its current step.
+pub spec fn reports_of(current: Ramp?) -> [Report] {
+  if current is some(each) { each.step.reports } else { [] }
+}
 
 pub spec fn Hold.remembered(self) -> [Report] { @grounds + @trials }
 
-// How many trials with exactly these attributes are unanswered.
-pub spec fn Hold.unanswered(self, request: Attributes) -> Int { @awaited.count_of(request) }
+// How many requests with exactly these attributes are unanswered: its trials while it's closed, and
+// then those that its ramp has admitted.
+pub spec fn Hold.unanswered(self, request: Attributes) -> Int {
+  if @ramp is some(current) { current.unanswered(request) } else { @awaited.count_of(request) }
+}
 
 pub fn Hold.new(
   take scope: Attributes,
@@ -62,7 +76,7 @@ pub fn Hold.new(
   proved require every report in reports { scope.covers(report.attributes) }
 
   claim result.block.scope == scope and result.block.evidence == evidence
-  claim result.block.next_trial == now + policy.trial_interval
+  claim result.is_closed() and result.block.next_trial == now + policy.trial_interval
   claim is_drawn_from(result.remembered(), reports)
   claim result.trials.is_empty() and every request: Attributes { result.unanswered(request) == 0 }
 
@@ -134,7 +148,7 @@ pub fn Hold.start_trial(edit self, request: Attributes, now: MonotonicTime, poli
 // Takes an outcome as a trial's, if one with its attributes is awaited, and returns whether it did.
 // Any others are from requests that were sent before the block, and mustn't pass for a recovery.
 pub fn Hold.finish_trial(edit self, report: Report, policy: Policy) -> Bool {
-  proved require @covers(report.attributes)
+  proved require @is_closed() and @covers(report.attributes)
 
   claim @block == Block { ..old @block, trials: @block.trials }
   claim is_drawn_from(@remembered(), (old self).remembered() + [report])
@@ -176,6 +190,10 @@ fn Hold.overturn_success(edit self, request: Attributes) {
 }
 
 pub fn Hold.start_ramp(edit self, share: Share, now: MonotonicTime, policy: Policy) {
+  proved require @is_closed()
+
+  claim @ramp is some(current) and current.since == now and current.step.since == now
+
   @ramp = Ramp.new(share, @trials.last_items(policy.recovery_trials), now)
   @block.share = share
   @awaited.clear()
@@ -184,8 +202,23 @@ pub fn Hold.start_ramp(edit self, share: Share, now: MonotonicTime, policy: Poli
 // Keeps a ramping block from going idle, whichever block decides the request.
 pub fn Hold.note_match(edit self, now: MonotonicTime) { @last_matched = now }
 
+// Whether a ramp's step is as it was, apart from having decided one more request.
+pub spec fn has_decided(was: Hold, each: Hold, is_admitted: Bool) -> Bool {
+  was.ramp is some(before)
+    and each.ramp is some(after)
+    and each.block == was.block
+    and after.step.since == before.step.since
+    and after.step.quota.decided == before.step.quota.decided + 1
+    and after.step.quota.admitted == before.step.quota.admitted + Int(is_admitted)
+}
+
 // Returns whether a ramping block admits a request.
 pub fn Hold.decide(edit self, request: Attributes, sent: MonotonicTime, policy: Policy) -> Bool {
+  claim has_decided(old self, self, result)
+  claim every other: Attributes {
+    @unanswered(other) <= (old self).unanswered(other) + Int(result and other == request)
+  }
+
   edit current = @ramp else panic("the block is ramping")
   current.decide(request, sent, policy)
 }
@@ -206,6 +239,8 @@ pub fn Hold.finish_admitted(
   now: MonotonicTime,
   policy: Policy,
 ) -> Move {
+  proved require @covers(report.attributes)
+
   edit current = @ramp else panic("the block is ramping")
   move = current.finish(report, sent, now, policy)
   @block.share = current.step.quota.share
@@ -219,8 +254,21 @@ pub fn Hold.relapsed(self, now: MonotonicTime, policy: Policy) -> Hold {
   Hold.new(@block.scope, current.step.tally, current.step.reports, now, policy)
 }
 
+// Whether a block on this scope would match a success that its ramp has had within a window.
+pub spec fn Hold.is_cut_by(self, scope: Attributes, now: MonotonicTime, policy: Policy) -> Bool {
+  @ramp is some(current) and any success in current.successes {
+    now - success.at < policy.window and scope.covers(success.request)
+  }
+}
+
 // The successes that these blocks' ramps remember from less than a window ago.
 pub fn recent_successes(holds: [Hold], now: MonotonicTime, policy: Policy) -> List<Attributes> {
+  claim every scope: Attributes {
+    every hold in holds {
+      if hold.is_cut_by(scope, now, policy) { scope.covers_any(result) }
+    }
+  }
+
   var requests = List<Attributes>()
   for hold in holds {
     current = hold.ramp else continue

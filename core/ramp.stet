@@ -1,15 +1,25 @@
 // Gives a scope that has passed its trials its traffic back, a step at a time.
 
 import ./attributes { Attributes }
+import ./counting { is_drawn_from }
 import ./ledger { Report }
 import ./policy { Policy }
 import ./quota { Quota, Share }
-import ./tally { Tally }
+import ./tally { Outcome, Tally }
 
 must only panic explicitly
 
 // What an outcome does to a ramp.
 pub type Move = stay | new_step | lift | relapse
+
+// The percentage of its traffic that a scope gets after this move.
+pub spec fn Move.share(self, step_share: Int) -> Int {
+  match self {
+    :stay | :new_step => step_share
+    :lift => 100
+    :relapse => 0
+  }
+}
 
 pub data Step {
   quota: Quota,
@@ -21,6 +31,32 @@ pub data Step {
 
 fn Step.new(share: Share, now: MonotonicTime) -> Step {
   Step { quota: Quota.new(share), since: now }
+}
+
+// Rule 11: whether one more outcome should take a step to the `next` share, where 0 means closed
+// and 100 means lifted.
+pub spec fn Step.leads_to(
+  self,
+  next: Int,
+  outcome: Outcome,
+  now: MonotonicTime,
+  policy: Policy,
+) -> Bool {
+  outcomes = @tally.outcomes + 1
+  is_over = 100 * (@tally.failures + Int(outcome is :failure)) >= policy.failure_percent * outcomes
+  if is_over and outcomes >= policy.min_outcomes {
+    (next == 0 or policy.ramp.has(next)) and are_neighbors(next, @quota.share, policy)
+  } else if not is_over
+      and outcomes >= policy.recovery_trials
+      and now - @since >= policy.ramp_step {
+    (next == 100 or policy.ramp.has(next)) and are_neighbors(@quota.share, next, policy)
+  } else {
+    next == @quota.share
+  }
+}
+
+spec fn are_neighbors(lower: Int, higher: Int, policy: Policy) -> Bool {
+  lower < higher and every share in policy.ramp { share <= lower or higher <= share }
 }
 
 // A request that was admitted, and the time that was given to `check` for it.
@@ -38,6 +74,11 @@ pub type Ramp {
   pub readonly successes: List<Success>,
 }
 
+// How many admitted requests with exactly these attributes are unanswered.
+pub spec fn Ramp.unanswered(self, request: Attributes) -> Int {
+  @awaited.count(each => each.request == request)
+}
+
 pub fn Ramp.new(share: Share, trials: [Report], now: MonotonicTime) -> Ramp {
   successes = trials.map(trial => Success { request: trial.attributes, at: now })
   Ramp { since: now, step: Step.new(share, now), successes }
@@ -45,6 +86,10 @@ pub fn Ramp.new(share: Share, trials: [Report], now: MonotonicTime) -> Ramp {
 
 // Returns whether to admit a request.
 pub fn Ramp.decide(edit self, request: Attributes, sent: MonotonicTime, policy: Policy) -> Bool {
+  claim every other: Attributes {
+    @unanswered(other) <= (old self).unanswered(other) + Int(result and other == request)
+  }
+
   if not @step.quota.decide() { return false }
   @awaited.push(Admission { sent, request })
   if @awaited.size > policy.max_awaited() { _ = @awaited.remove(0) }
@@ -52,6 +97,8 @@ pub fn Ramp.decide(edit self, request: Attributes, sent: MonotonicTime, policy: 
 }
 
 pub fn Ramp.awaits(self, request: Attributes, sent: MonotonicTime) -> Bool {
+  claim result == (sent > @since and @unanswered(request) > 0)
+
   sent > @since and @awaited.find_last_where(each => each.request == request) is not none
 }
 
@@ -77,6 +124,23 @@ pub fn Ramp.finish(
   now: MonotonicTime,
   policy: Policy,
 ) -> Move {
+  claim (old @step).leads_to(result.share(@step.quota.share), report.outcome, now, policy)
+  claim if result is :new_step {
+    @step == Step.new(@step.quota.share, now) and policy.ramp.has(@step.quota.share)
+  } else {
+    @step.quota == old @step.quota
+      and @step.since == old @step.since
+      and @step.tally.outcomes == old @step.tally.outcomes + 1
+      and @step.tally.failures == old @step.tally.failures + Int(report.outcome is :failure)
+  }
+
+  claim is_drawn_from(@step.reports, old @step.reports + [report])
+
+  // Each admitted request is answered once.
+  claim every other: Attributes {
+    @unanswered(other) == (old self).unanswered(other) - Int(other == report.attributes)
+  }
+
   request = report.attributes
   at = @find_exact(request, sent) else @awaited.find_where(each => each.request == request)
   _ = @awaited.remove(at else panic("the outcome is awaited"))

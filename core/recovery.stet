@@ -89,6 +89,7 @@ pub fn narrow(
   claim every each in result { each.block.evidence.is_failing(policy) }
   claim every each in result { each.block.next_trial == now + policy.trial_interval }
   claim every each in result { is_cut_from(each, wide) }
+  claim every each in result { each.is_closed() }
   claim every each in result {
     every request: Attributes { each.unanswered(request) == 0 }
   }
