@@ -346,13 +346,10 @@ fn Traffic.send(edit self, request: Attributes, is_broken: Bool) -> Bool {
   verdict is :allow(_)
 }
 
-test "whatever failed before, the blocks settle on exactly what fails now" {
-  set_time_limit(120s)
-
+fn follow_moving_faults(seed: Int, weather: Weather, ramp: [Int], settled: Duration) {
   // In 30 s, each of the 18 kinds of request has about twice the minimum number of outcomes.
-  seed = each(0..25)
-  caller = Caller.new(Policy { window: 30s })
-  var traffic = Traffic { caller, weather: each(Weather.all), luck: random.new(100 + seed) }
+  caller = Caller.new(Policy { window: 30s, ramp })
+  var traffic = Traffic { caller, weather, luck: random.new(100 + seed) }
   var rng = random.new(seed), earlier = List<Attributes>()
   for phase in 0..4 {
     faults = List.filled_by(
@@ -363,7 +360,7 @@ test "whatever failed before, the blocks settle on exactly what fails now" {
       pairs = random_kind(edit rng).pairs()
       is_broken = faults.any(fault => matches(fault, pairs))
       is_allowed = traffic.send(Attributes.of(pairs), is_broken)
-      if n * 40ms >= 90s { expect is_allowed != is_broken }
+      if n * 40ms >= settled { expect is_allowed != is_broken }
 
       // Even while the blocks move, they keep off what worked before and works now.
       if not is_broken and not earlier.any(fault => matches(fault, pairs)) { expect is_allowed }
@@ -371,6 +368,16 @@ test "whatever failed before, the blocks settle on exactly what fails now" {
 
     earlier = faults
   }
+}
+
+test "whatever failed before, the blocks settle on exactly what fails now" {
+  set_time_limit(120s)
+  follow_moving_faults(each(0..25), each(Weather.all), [], 90s)
+}
+
+test "with a ramp, the blocks settle too, though a quiet slice takes longer to climb" {
+  set_time_limit(120s)
+  follow_moving_faults(each(0..25), each(Weather.all), [25, 50], 180s)
 }
 
 shared port Service = Breaker
