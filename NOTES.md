@@ -32,6 +32,8 @@
   makes any other change to the scopes.
 - A search for a new block follows an outcome in a failing combination, and blocks one scope at
   most. The next waits for 100 ms, or for one outcome per 64 tracked combinations if that's sooner.
+  If it blocks nothing while some block ramps, that count is at least one per 8 of the window's
+  failures beyond the first 256.
 - Before it's blocked, a combination is judged again on parts that are counted from its outcomes,
   which include those beyond `max_width` and the requests that lack some name. If it doesn't fail
   throughout, its worst part is judged in its place. A search gives up once it has turned down 16

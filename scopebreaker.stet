@@ -374,8 +374,13 @@ pub fn Breaker.report_sent(
   @renew_clearances(report)
   @pacer.note_outcome()
   if is_failing and @pacer.is_ready(@now) {
-    changes.append(@block_worst_suspect())
+    found = @block_worst_suspect()
     @pacer.note_search(@ledger.tallies.size, @now)
+    if found.is_empty() and @holds.any(each => not each.is_closed()) {
+      @pacer.note_failed_search(@ledger.total().failures)
+    }
+
+    changes.append(found)
   }
 
   changes

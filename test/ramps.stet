@@ -1,5 +1,5 @@
 // Times a long step of a ramp at 5,000 requests a second. It fails if the step miscounts its
-// outcomes, or if the wrong scopes are blocked beside it.
+// outcomes, if the wrong scopes are blocked beside it, or if most reports pay for a search.
 import random
 import scopebreaker { Attributes, Breaker, Outcome, Policy }
 
@@ -14,6 +14,7 @@ table Traffic | lost: Int | fault: Str  | blocked: Str {
 }
 
 data Miscounted { traffic: Text, reported: Int, counted: Int }
+data TooSlow { median: Duration, slowest: Duration }
 data WrongBlocks { expected: Text, found: Text }
 
 fn request_in(region: Int, id: Int, edit rng: random.Rng) -> Attributes {
@@ -56,6 +57,35 @@ fn run(traffic: Traffic) {
   if counted != reported { fail Miscounted { traffic: "{traffic}", reported, counted } }
 }
 
+// The requests without `beta` all fail, and any scope that has them would match the ramp's
+// successes.
+fn run_held_back() {
+  var breaker = Breaker.new(Policy { ramp: [50] }), taken = List<Duration>()
+  (plain, beta) = (Attributes.of([("shop", "")]), Attributes.of([("shop", ""), ("beta", "")]))
+  var now = Clock.monotonic()
+  for _ in 0..20 { breaker.report(beta, :failure, now) }
+  for _ in 0..5 {
+    now += 1s
+    _ = breaker.check(beta, now)
+    breaker.report(beta, :success, now)
+  }
+
+  for _ in 0..5s / 200us {
+    now += 200us
+    before = Clock.monotonic()
+    breaker.report(plain, :failure, now)
+    taken.push(Clock.monotonic() - before)
+  }
+
+  taken.sort()
+  (median, slowest) = (taken[taken.size / 2], taken[taken.size - 1])
+  Console.print("held back: {median} for the usual report, and at worst {slowest}")
+  found = breaker.blocks().map(block => "{block.scope}").join("; ")
+  if found != "{beta}" { fail WrongBlocks { expected: "{beta}", found } }
+  if median > 50us { fail TooSlow { median, slowest } }
+}
+
 fn main() {
+  run_held_back()
   for traffic in Traffic.all { run(traffic) }
 }
