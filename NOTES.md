@@ -81,6 +81,6 @@
 - The successes that a ramp remembers are those that it counted, in any step, and its last
   `recovery_trials` trials. Their age runs from their report, or from the ramp's start for the trials.
   They don't hold back a narrowing, whose blocks refuse nothing new.
-- If a suspect's scope would match a ramp's recent successes, its failing part that matches the fewest
-  is judged in its place. Such suspects come last in a search, unless one is the worst. The new block
-  then takes in each block inside the suspect, oldest first, that it can without matching one.
+- If a suspect's scope would match a ramp's recent successes, its worst part with an attribute that
+  they all lack is judged in its place. Such suspects come last in a search, unless one is the worst.
+  The new block takes in each block inside its suspect, oldest first, that it can without matching one.

@@ -377,3 +377,14 @@ test "tasks that share a breaker get one share between them" with Service = take
     expect Service.blocks().map(block => block.step) == [Tally { outcomes: 6, failures: 6 }]
   })
 }
+
+test "a fault isn't cut into slices that only miss a ramp's successes by chance" {
+  var run = started(Policy { ..two_steps, max_width: 0 })
+  for kind in ["a=0 b=0", "a=1 b=1"] {
+    run.ask(10, "region=eu {kind}", 6s)
+    run.report(1, "region=eu {kind}", :success, 6s, 6s)
+  }
+
+  for n in 0..100 { run.report(1, "a={n % 2} b={n / 2 % 2}", :failure, 6s, 6s) }
+  expect run.shares() == "region=eu at 10"
+}

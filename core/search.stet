@@ -78,9 +78,10 @@ fn narrowed_down(suspect: Suspect, ledger: Ledger, spared: [Attributes]) -> Susp
       matched = spared.filter(request => scope.covers(request))
       if matched.is_empty() { return found }
 
-      parts.retain((_, tally) => tally.is_failing(policy))
-      fewest = try parts.map((pair, _) => count_having(pair, matched)).min()
-      parts.retain((pair, _) => count_having(pair, matched) == fewest)
+      // One attribute has to set it apart. With several, some slice would miss them all by chance.
+      parts.retain((pair, tally) => {
+        tally.is_failing(policy) and not matched.any(request => request.pairs.has(pair))
+      })
     }
 
     part = try parts.entry_list().max_by(each => each.value.excess(policy))
@@ -88,10 +89,6 @@ fn narrowed_down(suspect: Suspect, ledger: Ledger, spared: [Attributes]) -> Susp
     found = Suspect { combination, tally: ledger.count_in(combination) }
     if not found.tally.is_failing(policy) { return none }
   }
-}
-
-fn count_having(pair: Attribute, requests: [Attributes]) -> Int {
-  requests.count(request => request.pairs.has(pair))
 }
 
 // Tallies the outcomes that have each attribute, apart from those that they all have.
