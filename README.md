@@ -31,14 +31,14 @@ fn main() {
 blocked region=eu, version=v2 (20 of 20 failed)
 refused by region=eu, version=v2 (20 of 20 failed)
 ```
-demo/main.stet follows a fault as it spreads and is mended. To watch it, run `stet build demo/main.stet -o tmp/demo && tmp/demo`.
+demo/main.stet follows a fault as it spreads and is mended, and then a ramp. To watch it, run `stet build demo/main.stet -o tmp/demo && tmp/demo`.
 
 ## Calls
 | Call | What it does |
 |-|-|
 | `Attributes.of(pairs)` | Describes a request by names and values, in any order. A scope has the same type, and matches each request that has all of its attributes. A name may have several values, so `feature=a, feature=b` matches a scope that names either. |
 | `Breaker.new(policy)` | Makes a breaker. The policy can be left out. |
-| `check(request, now)` | Returns `:allow(tally)` with the recent outcomes that no block explains, or else `:trial(block)` or `:refuse(block)`. A block has its `scope`, the `evidence` for it, its `trials`, `since` and `next_trial`. |
+| `check(request, now)` | Returns `:allow(tally)` with the recent outcomes that no block explains, or else `:trial(block)`, `:admit(block)` or `:refuse(block)`. Send the request unless it's refused. A block has its `scope`, the `evidence` for it, its `trials`, `since` and `next_trial`. While it ramps, it also has its `share` and the tally of its `step`, which are otherwise 0 and empty. |
 | `report_sent(request, outcome, sent, now)` | Records a `:success` or a `:failure`, and returns any changes to the blocks. `sent` is the time that you gave to `check`. Report every request that you send, trials and timeouts included. It fails with `TooManyAttributes`, and changes nothing, if the request is too wide for the policy (19 attributes or more, by default). |
 | `report(request, outcome, now)` | The same, for requests that never overlap. Here a slow request from before a block can pass for a trial that has the very same attributes. `recovery_trials` such late successes lift the block, if they all come before a trial's failure does. |
 | `blocks()`, `tracked_combinations()`, `policy()` | Show the breaker's state. |
@@ -55,6 +55,8 @@ Change any of these, as in `Breaker.new(Policy { min_outcomes: 50, window: 30s }
 | `window` | 10s | How long an outcome counts. Lengthen it if a slice gets fewer than `min_outcomes` in that time |
 | `trial_interval` | 1s | The least time between a block's trials |
 | `recovery_trials` | 5 | How many trials in a row have to succeed |
+| `ramp` | empty | The percentages of traffic that a recovered scope gets back in turn. They must rise strictly, from 1 to 99 |
+| `ramp_step` | 5s | The least time before a ramp moves up. It must be positive |
 | `idle_timeout` | 5m | How long a block lasts with no request matching it |
 | `max_blocks` | 8 | The most scopes that are blocked at once |
 | `max_width` | 3 | The most attributes in a combination that's tracked. A wider one is only found inside a tracked one that's failing |
@@ -73,7 +75,7 @@ The window always has room for `min_outcomes`. To keep that so, a report is reje
 - **Sparing.** A part that trials have freed comes first, even if failing traffic then gets through. New and widened blocks keep off it for one window. That starts afresh with each of its successes, if the scope that it was freed from is then still failing. There are two exceptions:
   - A block may overlap the part if the window has outcomes in both, however few, and these fail at `failure_percent` or more.
   - After the first window, a block may name a value that none of the part's latest successes had. It remembers ten times the larger of `min_outcomes` and `recovery_trials`, which is 200 by default.
-- **Lifting.** A block lifts when `recovery_trials` trials in a row succeed. If they all lack a name that most of its traffic had, it only narrows. A trial with no outcome means nothing, since it may have hung. So it slows a recovery down, and a block stays for as long as all of its traffic is unreported or rejected. While trials go unanswered, every other one is drawn from all of the scope's traffic, so that such a kind of request can't take them all.
+- **Lifting.** A block lifts, or starts its ramp, when `recovery_trials` trials in a row succeed. If they all lack a name that most of its traffic had, it only narrows. A trial with no outcome means nothing, since it may have hung. So it slows a recovery down, and a block stays for as long as all of its traffic is unreported or rejected. While trials go unanswered, every other one is drawn from all of the scope's traffic, so that such a kind of request can't take them all.
 
 Recovery has these limits:
 - A working part that's one of very many values, such as one user in a hundred, may never be found by trials.
@@ -84,23 +86,39 @@ Recovery has these limits:
 
 With five attributes and full tables, test/load.stet measures about 15 µs a request and 14 MB. A report that searches for a scope to block took up to 40 ms. While a service fails at just under the threshold, searches keep running, and a request costs about ten times as much. They also keep running while a freed part lets failing traffic through, where test/freed.stet measures 50 to 120 µs a request. With 14 attributes, that was about 1 ms, and a search took up to 0.2 s.
 
+## Ramps
+Use a ramp if a scope can fail from too much load. An overloaded region passes its trials because it's idle, gets all its traffic at once, and falls over again. `Policy { ramp: [10, 25, 50] }` gives that traffic back in steps. Offered 200 requests a second, a region with room for 80 serves 14 without a ramp, and 34 with that one.
+
+A scope that flaps, failing and recovering whatever its load, will serve less with a ramp, since it spends its good spells on a part of its traffic. Every recovery also takes at least `ramp_step` longer for each step, and more if the scope is quiet.
+
+- **Steps.** A block starts closed. When its trials would lift it, it starts ramping instead, and has no more trials. Each step admits its share of the requests and refuses the rest. Their places are drawn by lot, so kinds of request that come in rotation all get a turn. A part that a narrowing frees gets its traffic at once.
+- **Moves.** Only the outcome of an admitted request moves a ramp, and its `sent` must be later than the ramp's start. A step that's failing on `min_outcomes` moves down. One that's below the threshold on `recovery_trials` outcomes moves up, once it has lasted `ramp_step`. Each step starts afresh, and is announced as `:ramping`. Above the last, the block lifts as `:recovered`. Below the first, it's `:relapsed`, and is a fresh closed block made on that step's outcomes.
+- **Other blocks.** If closed blocks match a request, they alone decide it, and no ramp counts its outcome. Otherwise the ramp with the lowest share decides, or the oldest on a tie. A ramping block keeps its place and its evidence, its outcomes stay out of the window, and it can expire or be displaced.
+- **Faults beside a ramp.** A ramp remembers its latest successes (200 by default), starting with the trials that began it. No new or widened block may match one that's less than a window old, so a fault is blocked by a scope that keeps off them. Where there's none, as when the failing requests only lack an attribute that the ramp has, those get through until the ramp ends.
+
+With five attributes, test/ramps.stet measures about 10 µs a request during a ramp. While a ramp holds back a fault, searches keep running. That took 40 µs to about 1 ms a request, and with 18 attributes a search took up to 0.2 s.
+
 ## What's proved
-- **Refusals.** A request is refused only if it matches an active block, which the verdict names. It's allowed, other than as a trial, exactly when it matches none. A block that has gone idle isn't active, though when it goes idle is only tested.
-- **Evidence.** Every block's evidence shows at least `min_outcomes` outcomes, failing at the threshold or above. It never shows more failures or more successes than were reported in its scope, however often the block has widened or narrowed. A new or widened block's evidence is the exact count of the window's outcomes in its scope. Which outcomes stay in the window, and which ones a narrowed block counts, are only tested.
+- **Refusals.** A request is refused only if it matches an active block, which the verdict names. It's allowed, other than as a trial or by a ramp, exactly when it matches none. A block that has gone idle isn't active, though when it goes idle is only tested.
+- **Evidence.** Every block's evidence shows at least `min_outcomes` outcomes, failing at the threshold or above. It never shows more failures or more successes than were reported in its scope, however often the block has widened, narrowed or relapsed. A new or widened block's evidence is the exact count of the window's outcomes in its scope. Which outcomes stay in the window, and which ones a narrowed or relapsed block counts, are only tested.
 - **Discounting.** The window only holds outcomes that were reported, and none from a scope that's blocked. Every tracked combination's tally is a true count of the window, as is the one in `:allow`. That a narrowing leaves out what other blocks explain is only tested.
 - **Limits.** The tracked combinations never exceed `max_combinations`, nor the blocks `max_blocks`. (A search or a narrowing briefly counts in tables of its own, and a scope wider than `max_width` gets one tally while a part freed from it is succeeding. Those aren't included.) Making room for an outcome never leaves the window with fewer than `min_outcomes`. A report is rejected exactly when it's too wide by the rule above, and then changes nothing.
 - **Sparing.** While a freed part is being spared, no new or widened block matches any of the successes that it remembers, unless the window's outcomes in both fail at the threshold or above. How long a part is spared, which requests are in it and which successes it remembers are only tested, as is the wider protection of its first window.
 - **Order.** The same attributes in any order make identical `Attributes`, which is all that a breaker sees of a request.
-- **Spacing.** A trial is let through only when every block that it matches is due for one, and it puts their next trials off by `trial_interval`. No call brings a trial forward, and a new block, even one that replaces others, waits a whole interval for its first.
-- **Lifting.** A block is only reported as recovered or narrowed on a success that has the exact attributes of one of its unanswered trials. With `report_sent`, its `sent` is also later than the block's start. That it takes `recovery_trials` of those in a row, and that the changes name every block that goes, are only tested.
+- **Spacing.** A trial is let through only when every closed block that it matches is due for one, and it puts their next trials off by `trial_interval`. No call brings a trial forward, and a new block, even one that replaces others, waits a whole interval for its first.
+- **Lifting.** A closed block is only reported as recovered, ramping or narrowed on a success that has the exact attributes of one of its unanswered trials. With `report_sent`, its `sent` is also later than the block's start. That it takes `recovery_trials` of those in a row, and that the changes name every block that goes, are only tested.
+- **Shares.** A step has always admitted its share of the requests that it has decided, rounded up or down. A request is decided by the oldest matching block with the lowest share, and uses no other's share. With no `ramp`, no block ever ramps.
+- **Moves.** A ramp is announced at the first step. It's only reported to move, lift or relapse on an outcome with the exact attributes of an admitted request that's unanswered, and a `sent` after its start. The move is then by one step, and is the one that the step's tally and age call for. That every move is announced, that a closed block keeps an outcome from the ramps, and which of two overlapping ramps gets one, are only tested.
+- **Faults beside a ramp.** No new or widened block matches a success that a ramp remembers from less than a window ago. Which successes it remembers is only tested. A relapse or a narrowing isn't held back by them.
 
-No proof says that a fault ever gets blocked, or that a block ever gets a trial or lifts.
+No proof says that a fault ever gets blocked, or that a block ever gets a trial, moves up or lifts.
 
 ## What's only tested
-- Every block's exact evidence and trials, and when it has to lift, narrow or expire, against a plain model (model.tests). A trial that's due comes within an interval of the first request that could have had it.
-- Which scopes are chosen. One test moves random faults around every 240 s, with and without stray failures, slow outcomes and lost ones. From 90 s on, it expects exactly the failing requests to be blocked, and traffic that keeps working is never refused. Another checks that a lone fault gets nothing outside it blocked, at any `max_width` up to 3. With two faults or stray failures, a slice that works can be blocked until trials clear it, most often in a breaker's first outcomes.
+- Every block's exact evidence, trials and step, and when it has to lift, narrow, move on its ramp or expire, against a plain model (model.tests). A trial that's due comes within an interval of the first request that could have had it.
+- Which scopes are chosen. One test moves random faults around every 240 s, with and without stray failures, slow outcomes and lost ones. From 90 s on (180 s with a ramp), it expects exactly the failing requests to be blocked, and traffic that keeps working is never refused. Another checks that a lone fault gets nothing outside it blocked, at any `max_width` up to 3. With two faults or stray failures, a slice that works can be blocked until trials clear it, most often in a breaker's first outcomes.
 - That a part which recovers gets its traffic back while up to seven others stay down, or in one shape of outage, 30. With up to 40 down, no new block refuses what it has just sent. The model checks each new block against the rules for sparing.
 - That a recovered slice gets its traffic back when some outcomes are late, rejected or never reported, or the traffic comes in bursts.
+- That kinds of request in rotation all get a turn, for every share and up to 64 kinds, and some rotations of up to 1,000. That an overloaded region serves more with a ramp, and that a fault beside one is still blocked.
 - Tasks that share a breaker, heavy traffic, and the cost of requests with up to 30 attributes.
 
 ## What's checked at run time
