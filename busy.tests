@@ -1,0 +1,137 @@
+// Tests of rule 14: quiet traffic that works gets through, though busier parts stay broken.
+import random
+
+import ./helpers { Caller, tags }
+import ./scopebreaker { Attributes, Outcome, Policy }
+
+const no_ramp: List<Int> = []
+const three_steps: List<Int> = [10, 25, 50]
+
+// How the requests are shared out. The broken ones are those whose tenant or route has a name, and
+// not a number.
+type Mix =
+  | one_big(Int)
+  | busy_route
+  | two_big
+  | five_big
+  // This many tenants have this percentage each.
+  | drawn(Int, Int)
+
+const big_tenants: List<Text> = ["a", "b", "c", "d", "e", "f", "g", "h"]
+
+fn Mix.request(self, i: Int, edit rng: random.Rng) -> Attributes {
+  tenant = match self {
+    :busy_route => {
+      route = if i % 5 < 3 { copy "search" } else { "{i / 5 % 11}" }
+      return tags("region={i % 3} route={route}")
+    }
+    :one_big(small) => if i % 10 < 7 { copy "big" } else { "{i / 10 % small}" }
+    :two_big => if i % 10 < 7 { big_tenants[Int(i % 10 >= 4)] } else { "{i / 10 % 200}" }
+    :five_big => if i % 7 < 5 { big_tenants[i % 7] } else { "{i / 7 % 200}" }
+    :drawn(count, percent) => {
+      at = rng.below(100) / percent
+      name = if at < count { big_tenants[at] } else { "{rng.below(200)}" }
+      "{name} route={rng.below(4)}"
+    }
+  }
+
+  tags("region=eu tenant={tenant}")
+}
+
+fn is_broken(request: Attributes) -> Bool {
+  request.pairs.any(((name, value)) => name != "region" and value.to_int() is none)
+}
+
+// Sends 200 requests a second. They all fail from 20 s to 50 s, and the broken ones go on failing.
+// From 180 s on, only those may be refused. Returns the percentage of them that's sent by then,
+// rounded up.
+fn Caller.settle(edit self, length: Duration, request_at: fn(Int) -> Attributes) -> ignorable Int {
+  var broken = 0, sent = 0
+  for i in 0..length / 5ms {
+    @now += 5ms
+    (at, request) = (i * 5ms, request_at(i))
+    is_refused = @breaker.check(request, @now) is :refuse(_)
+    if at >= 180s {
+      expect is_broken(request) or not is_refused
+      broken += Int(is_broken(request))
+      sent += Int(is_broken(request) and not is_refused)
+    }
+
+    if is_refused { continue }
+    is_failure = at >= 20s and (at < 50s or is_broken(request))
+    @breaker.report_sent(request, if is_failure { :failure } else { :success }, @now, @now)
+  }
+
+  (100 * sent).ceil_div(broken)
+}
+
+// Returns the blocks that this mix settles on.
+fn settled(mix: Mix, ramp: [Int]) -> Text {
+  var caller = Caller.new(Policy { ramp }), rng = random.new(1)
+  expect caller.settle(400s, i => mix.request(i, edit rng)) <= 5
+  caller.blocked()
+}
+
+fn blocks_on(tenants: [Text]) -> Text {
+  tenants.map(tenant => "region=eu, tenant={tenant}").join("; ")
+}
+
+test "small tenants get their traffic back while a big one stays broken" {
+  set_time_limit(120s)
+  expect settled(:one_big(each(200, 5)), each(no_ramp, three_steps)) == "region=eu, tenant=big"
+}
+
+test "quiet routes get their traffic back while a busy one stays broken" {
+  set_time_limit(120s)
+  expect settled(:busy_route, each(no_ramp, three_steps)) == "route=search"
+}
+
+test "small tenants get their traffic back while several big ones stay broken" {
+  set_time_limit(120s)
+  (mix, count) = each((Mix.two_big, 2), (Mix.five_big, 5))
+  expect settled(mix, each(no_ramp, three_steps)) == blocks_on(big_tenants[..count])
+}
+
+test "the blocks settle when tenants and routes are drawn at random" {
+  set_time_limit(120s)
+  (count, percent) = each((1, 70), (2, 45), (5, 14))
+  expect settled(:drawn(count, percent), each(no_ramp, three_steps))
+    == blocks_on(big_tenants[..count])
+}
+
+// From 20 s to 320 s, `is_failure` decides each outcome from how many requests were sent in the
+// second before it. Returns those outcomes.
+fn outcomes_in_trouble(ramp: [Int], is_failure: fn(Int) -> Bool) -> List<Outcome> {
+  var caller = Caller.new(Policy { ramp }), rng = random.new(1)
+  var recent = Deque<Duration>(), outcomes = List<Outcome>()
+  for i in 0..400s / 5ms {
+    caller.now += 5ms
+    (at, request) = (i * 5ms, Mix.two_big.request(i, edit rng))
+    verdict = caller.breaker.check(request, caller.now)
+    if at >= 360s { expect verdict is :allow(_) }
+    if verdict is :refuse(_) { continue }
+
+    while recent.first() is some(oldest) and at - oldest >= 1s { recent.pop_front() }
+    is_troubled = 20s <= at < 320s
+    outcome: Outcome = if is_troubled and is_failure(recent.size) { :failure } else { :success }
+    recent.push_back(at)
+    if is_troubled { outcomes.push(outcome) }
+    caller.breaker.report_sent(request, outcome, caller.now, caller.now)
+  }
+
+  outcomes
+}
+
+test "an overloaded region with big and small tenants is still protected" {
+  set_time_limit(120s)
+  (ramp, least) = each((no_ramp, 12), (three_steps, 30))
+  outcomes = outcomes_in_trouble(ramp, load => load >= 80)
+  expect outcomes.count(outcome => outcome is :success) >= 300 * least
+}
+
+test "a region that fails whatever the tenant is still protected" {
+  set_time_limit(120s)
+  var rng = random.new(each(0..2))
+  outcomes = outcomes_in_trouble(each(no_ramp, three_steps), _ => rng.below(100) < 70)
+  expect outcomes.count(outcome => outcome is :failure) <= 2000
+}
