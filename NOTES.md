@@ -22,6 +22,8 @@
     step.
 12. No new or widened block matches a success that a ramp remembers from less than a window ago.
 13. With no `ramp`, no block ever ramps, and I pay nothing for the feature.
+14. Traffic that keeps passing its trials gets through in the end, even if a few busier parts of its
+    scope stay broken, with or without a ramp. Rule 2 holds for each of those parts.
 
 ## Other rules
 - Names and values are compared exactly, so `EU` isn't `eu`.

@@ -99,6 +99,44 @@ test "the blocks settle when tenants and routes are drawn at random" {
     == blocks_on(big_tenants[..count])
 }
 
+// Up to eight busy values of one name are broken. Quiet values share the other places in a cycle,
+// which the requests either draw from or go through in runs.
+data Crowd { name: Text, cycle: List<Text?>, run: Int?, quiet_values: Int, versions: Int }
+
+fn Crowd.new(edit rng: random.Rng) -> Crowd {
+  var cycle = List<Text?>()
+  for value in big_tenants[..1 + rng.below(8)] { cycle.grow_by(1 + rng.below(4), value) }
+  cycle.grow_by(1 + rng.below(cycle.size.ceil_div(2)), none)
+  if rng.below(2) == 0 { rng.shuffle(edit cycle) }
+  runs: List<Int?> = [none, 1, 1 + rng.below(200 / cycle.size)]
+  Crowd {
+    name: ["account", "route", "zone"][rng.below(3)],
+    cycle,
+    run: runs[rng.below(3)],
+    quiet_values: [5, 30, 200, 5000][rng.below(4)],
+    versions: 1 + rng.below(4),
+  }
+}
+
+fn Crowd.request(self, i: Int, edit rng: random.Rng) -> Attributes {
+  place = if @run is some(run) { i / run % @cycle.size } else { rng.below(@cycle.size) }
+  value = @cycle[place] else "{rng.below(@quiet_values)}"
+  tags("region=eu {@name}={value} version={rng.below(@versions)}")
+}
+
+test "whichever busy values stay broken, and in any order, the blocks settle on just those" {
+  set_time_limit(120s)
+  var rng = random.new(each(0..60))
+  var caller = Caller.new(Policy { ramp: each(no_ramp, three_steps) })
+  crowd = Crowd.new(edit rng)
+  caller.settle(200s, i => crowd.request(i, edit rng))
+  scopes = caller.breaker.blocks().map(block => block.scope)
+  for i in 0..1000 {
+    request = crowd.request(i, edit rng)
+    expect scopes.any(scope => scope.covers(request)) == is_broken(request)
+  }
+}
+
 // From 20 s to 320 s, `is_failure` decides each outcome from how many requests were sent in the
 // second before it. Returns those outcomes.
 fn outcomes_in_trouble(ramp: [Int], is_failure: fn(Int) -> Bool) -> List<Outcome> {
