@@ -58,12 +58,19 @@
   the larger of `min_outcomes` and `recovery_trials`. Narrowing uses those, however old they are.
 - The requests that lack a name can recover as a part, if the last `recovery_trials` failed trials
   all had it.
+- An attribute's streak is how many of the outcomes that a block remembers have failed with it since
+  one succeeded. It's stuck from 3 on. Of equal streaks, the attribute that sorts last is the longest.
+- If a success frees no other part, the rest of the scope is tried. Going back through the trials,
+  each failure in it leaves out its attribute with the longest streak, which has to be stuck. Up to 16
+  can be left out, or `max_blocks` if that's more.
+- After a rest is freed, as many of its failures again each leave out the attributes that none of
+  its latest successes had.
 - A block's evidence leaves out what the blocks inside it explained, even those that a narrowing
   chose and then widened in the same report.
 - What a narrowing leaves without enough evidence, or without room, is let through until it fails
   again. The successful trials that led to it count as new outcomes in the window.
-- The part that a narrowing frees has the attributes that its last `recovery_trials` trials share,
-  and no name that they all lack. Those trials are its first successes.
+- The part that a narrowing frees has the attributes that its last `recovery_trials` trials share
+  (twice as many for a rest), and no name that they all lack. Those trials are its first successes.
 - A freed part's window starts afresh with each success that's reported in it, even of a blocked
   request, if the scope that it was freed from is then failing. That takes `min_outcomes` in the
   window, as for a block. Once its window has run out, a part is forgotten.

@@ -173,3 +173,62 @@ test "a region that fails whatever the tenant is still protected" {
   outcomes = outcomes_in_trouble(each(no_ramp, three_steps), _ => rng.below(100) < 70)
   expect outcomes.count(outcome => outcome is :failure) <= 2000
 }
+
+// region=eu is blocked on ten failures each of tenants a and b.
+fn with_eu_blocked(policy: Policy = Policy {}) -> Caller {
+  var caller = Caller.new(policy)
+  caller.fail_big_tenants()
+  caller
+}
+
+fn Caller.fail_big_tenants(edit self) {
+  for tenant in ["a", "b"] { @report(tags("region=eu tenant={tenant}"), :failure, 10) }
+  expect @blocked() == "region=eu"
+}
+
+// Ten small tenants each pass a trial, after one that's `failing` doesn't.
+fn Caller.alternate_trials(edit self, failing: fn(Int) -> Text) {
+  for n in 0..10 {
+    expect @blocked() == "region=eu"
+    @try_once("region=eu tenant={failing(n)}", :failure)
+    @try_once("region=eu tenant={n}", :success)
+  }
+}
+
+test "the rest of a scope is freed by ten trials, though a stuck tenant breaks every run" {
+  var caller = with_eu_blocked(Policy { ramp: each(no_ramp, three_steps) })
+  caller.alternate_trials(_ => "a")
+  expect caller.changes.last() is some(:narrowed(_, [block]))
+    and "{block}" == "region=eu, tenant=a (20 of 20 failed)"
+}
+
+test "a failed trial counts against the rest, unless its tenant has failed three times running" {
+  var caller = with_eu_blocked()
+  (tenants, expected) = each((3, ""), (4, "region=eu"))
+  caller.alternate_trials(n => "new{n % tenants}")
+  expect caller.blocked() == expected
+}
+
+test "broken tenants that the trials never met are each blocked on outcomes of their own" {
+  var caller = with_eu_blocked()
+  caller.alternate_trials(_ => "a")
+  for _ in 0..20 {
+    expect caller.blocked() == "region=eu, tenant=a"
+    for tenant in big_tenants[1..] { caller.report(tags("region=eu tenant={tenant}"), :failure) }
+  }
+
+  expect caller.blocked() == blocks_on(big_tenants)
+}
+
+test "a freed rest is blocked again once more than a few of its tenants fail" {
+  var caller = with_eu_blocked()
+  caller.alternate_trials(_ => "a")
+
+  // The first 16 are left out, and the others have to match its ten trials.
+  for n in 0..16 + 10 {
+    expect caller.blocked() == "region=eu, tenant=a"
+    caller.report(tags("region=eu tenant={100 + n}"), :failure)
+  }
+
+  expect caller.blocked() == "region=eu"
+}

@@ -36,6 +36,8 @@ data Freed {
   at: MonotonicTime,
   renewed: MonotonicTime,
   successes: List<Sent>,
+  // If it's the rest of the scope, what its trials left out, and then what each failure did.
+  left_out: List<Pairs>,
 }
 
 pub type Model {
@@ -114,7 +116,7 @@ pub fn Model.report(edit self, sent: Sent, asked: MonotonicTime, changes: [Chang
   @pass_time(sent.at)
   is_blocked = @is_blocked(sent)
   if not is_blocked { @window = @newest_that_fit(@window + [sent]) }
-  if sent.outcome is :success { @renew(sent) }
+  if sent.outcome is :success { @renew(sent) } else { @excuse(sent) }
   if @held.any(held => held.closes(sent.pairs)) {
     for edit held in @held {
       edit climb = held.ramp else continue
@@ -199,13 +201,24 @@ fn Model.renew(edit self, success: Sent) {
   }
 }
 
+fn Model.excuse(edit self, failure: Sent) {
+  few = @few()
+  for edit freed in @freed {
+    if not (1 <= freed.left_out.size <= few and freed.includes(failure.pairs)) { continue }
+    untried = failure.pairs.filter(pair => not freed.successes.any(sent => sent.pairs.has(pair)))
+    if not untried.is_empty() { freed.left_out.push(untried) }
+  }
+}
+
 fn Model.holds_back(self, freed: Freed, scope: [(Text, Text)], now: MonotonicTime) -> Bool {
   both = count(@window.filter(sent => freed.includes(sent.pairs) and covers(scope, sent.pairs)))
   if both.outcomes > 0 and is_over(both, @policy) { return false }
 
   shared = freed.shared()
   scope.all(pair => {
-    is_free_to_vary = freed.has_name(pair.0) and not shared.any(one => one.0 == pair.0)
+    is_free_to_vary = freed.has_name(pair.0)
+      and not shared.any(one => one.0 == pair.0)
+      and not freed.leaves_out(pair)
     freed.successes.any(sent => sent.pairs.has(pair))
       or (now - freed.at < @policy.window and is_free_to_vary)
   })
@@ -219,8 +232,10 @@ fn Freed.has_name(self, name: Str) -> Bool {
   @trials.any(trial => trial.pairs.any(pair => pair.0 == name))
 }
 
+fn Freed.leaves_out(self, pair: (Text, Text)) -> Bool { @left_out.any(pairs => pairs.has(pair)) }
+
 fn Freed.includes(self, pairs: [(Text, Text)]) -> Bool {
-  covers(@shared(), pairs) and pairs.all(pair => @has_name(pair.0))
+  covers(@shared(), pairs) and pairs.all(pair => @has_name(pair.0) and not @leaves_out(pair))
 }
 
 fn Model.block(edit self, block: Block, now: MonotonicTime) {
@@ -331,6 +346,7 @@ fn Model.narrow(edit self, wide: Held, working: [Part], narrower: [Block], now: 
     at: now,
     renewed: now,
     successes: trials,
+    left_out: if working is [:rest(broken)] { [broken] } else { [] },
   })
 
   for sent in trials {
@@ -356,16 +372,44 @@ fn Model.swallowed(self, left: [Sent], blocks: [Block]) -> Pairs? {
   })
 }
 
-type Part = having(Pairs) | lacking(Text)
+type Part = having(Pairs) | lacking(Text) | rest(Pairs)
 
 fn is_in_any(parts: [Part], sent: Sent) -> Bool {
   parts.any(part => match part {
     :having(pairs) => covers(pairs, sent.pairs)
     :lacking(name) => not sent.pairs.any(pair => pair.0 == name)
+    :rest(broken) => not sent.pairs.any(pair => broken.has(pair))
   })
 }
 
+// The failures with an attribute since its last success.
+fn streak(pair: (Text, Text), history: [Sent]) -> Int {
+  own = history.filter(sent => sent.pairs.has(pair))
+  own.size - 1 - (own.find_last_where(sent => sent.outcome is :success) else -1)
+}
+
 fn Model.working_parts(self, held: Held, latest: Sent) -> List<Part> {
+  if latest.outcome is :failure { return [] }
+  named = @named_parts(held, latest)
+  if named.is_empty() { @working_rest(held) } else { named }
+}
+
+fn Model.working_rest(self, held: Held) -> List<Part> {
+  (needed, history) = (2 * @policy.recovery_trials, held.grounds + held.trials)
+  var broken: Pairs = []
+  while broken.size <= @few() {
+    run = held.trials.filter(sent => is_in_any([:rest(broken)], sent)).last_items(needed)
+    if run.size < needed { break }
+    failure = run.last_where(sent => sent.outcome is :failure) else return [:rest(broken)]
+    worst = failure.pairs.max_by(pair => (streak(pair, history), pair)) else break
+    if streak(worst, history) < 3 { break }
+    broken.push(worst)
+  }
+
+  []
+}
+
+fn Model.named_parts(self, held: Held, latest: Sent) -> List<Part> {
   needed = @policy.recovery_trials
   run = held.trials.last_items(needed)
   untried = held.grounds
@@ -417,6 +461,8 @@ fn Model.combinations(self, pairs: [(Text, Text)]) -> List<Pairs> {
 }
 
 fn Model.memory(self) -> Int { 10 * max(@policy.min_outcomes, @policy.recovery_trials) }
+
+fn Model.few(self) -> Int { max(16, @policy.max_blocks) }
 
 fn Model.is_blocked(self, sent: Sent) -> Bool { @held.any(held => held.matches(sent.pairs)) }
 

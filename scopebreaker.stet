@@ -5,7 +5,7 @@
 
 pub module
 
-import ./core/attributes
+import ./core/attributes { Attribute }
 import ./core/clearance { Clearance, Shield }
 import ./core/counting { is_backed_by, is_count_in, is_drawn_from, stays_backed }
 import ./core/hold { Hold }
@@ -358,7 +358,7 @@ pub fn Breaker.report_sent(
   @expired.clear()
   report = Report { attributes: request, outcome }
   if @find_strictest(each => each.covers(request)) is some(at) {
-    @renew_clearances(report)
+    @update_clearances(report)
     if @holds[at].is_closed() {
       changes.append(@finish_trials(report, sent))
       @give_up_admitted(request, sent)
@@ -371,7 +371,7 @@ pub fn Breaker.report_sent(
 
   @reported = proof_only(@reported + [report])
   is_failing = @ledger.add(report, @now)
-  @renew_clearances(report)
+  @update_clearances(report)
   @pacer.note_outcome()
   if is_failing and @pacer.is_ready(@now) {
     found = @block_worst_suspect()
@@ -515,9 +515,13 @@ fn Breaker.find_strictest(self, is_wanted: pure fn(Hold) -> Bool) -> Int? {
   found
 }
 
-fn Breaker.renew_clearances(edit self, report: Report) {
-  if report.outcome is :failure { return }
-  for edit each in @clearances { each.note_success(report.attributes, edit @ledger, @now) }
+fn Breaker.update_clearances(edit self, report: Report) {
+  for edit each in @clearances {
+    match report.outcome {
+      :success => each.note_success(report.attributes, edit @ledger, @now)
+      :failure => each.note_failure(report.attributes)
+    }
+  }
 }
 
 // A block takes its outcomes out of the ledger, which may clear the other suspects. So they're left
@@ -774,11 +778,9 @@ fn Breaker.narrow(edit self, at: Size, recovered: [Part]) -> Change {
 
   policy = @ledger.policy
   wide = @holds.remove(at)
-  passed = wide.trials.filter(
-    trial => trial.outcome is :success and recovered.any(part => part.holds(trial))
-  )
-  latest = passed.last_items(policy.recovery_trials)
-  clearance = Clearance.new(wide.block.scope, latest, @now, policy)
+  latest = recovery.passed_trials(wide, recovered, policy)
+  left_out: List<Attribute> = if recovered is [:rest(broken)] { broken } else { [] }
+  clearance = Clearance.new(wide.block.scope, latest, left_out, @now, policy)
   room = policy.max_blocks - @holds.size
   narrower = recovery.narrow(wide, recovered, clearance, @holds, room, @now, policy)
   @keep_clear(clearance)
@@ -792,7 +794,6 @@ fn Breaker.narrow(edit self, at: Size, recovered: [Part]) -> Change {
 
   // A quiet part may send nothing before the rest has failed again, so its trials stand in for it.
   spec window = @ledger.reports()
-  prove is_drawn_from(latest, passed) and is_drawn_from(passed, wide.trials)
   prove every trial: Report {
     wide.covers(trial.attributes) or wide.trials.count_of(trial) == 0
   } by {

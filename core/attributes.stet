@@ -41,6 +41,8 @@ pub fn Attributes.covers_any(self, requests: [Attributes]) -> Bool {
   requests.any(request => @covers(request))
 }
 
+pub fn Attributes.has_any(self, pairs: [Attribute]) -> Bool { pairs.any(pair => @pairs.has(pair)) }
+
 pub fn Attributes.has_name(self, name: Str) -> Bool { @pairs.any(pair => pair.0 == name) }
 
 // Returns the narrowest scope that covers both.

@@ -15,9 +15,12 @@ import ./tally { Tally }
 must only panic explicitly
 
 pub type Clearance {
-  // The part is the requests in this scope that have none but these names.
+  // The part is the requests in this scope that have none but these names, and nothing left out.
   scope: Attributes,
   names: Set<Text>,
+  left_out: List<Attribute>,
+  // How many more failures may be put down to attributes that the part hasn't sent.
+  excuses: Int,
   // The scope of the block that it was freed from.
   freed_from: Attributes,
   // The part's latest successes, oldest first.
@@ -29,12 +32,15 @@ pub type Clearance {
 pub fn Clearance.new(
   take freed_from: Attributes,
   trials: [Report],
+  left_out: [Attribute],
   now: MonotonicTime,
   policy: Policy,
 ) -> Clearance {
   Clearance {
     scope: search.narrowest_scope(trials),
     names: Set.of(search.tallies_by_name(trials).keys()),
+    left_out,
+    excuses: if left_out.is_empty() { 0 } else { policy.max_broken() },
     freed_from,
     successes: Deque.of(trials.map(trial => trial.attributes)),
     first_window_ends: now + policy.window,
@@ -43,7 +49,10 @@ pub fn Clearance.new(
 }
 
 pub fn Clearance.is_same_as(self, other: Clearance) -> Bool {
-  @scope == other.scope and @names == other.names and @freed_from == other.freed_from
+  @scope == other.scope
+    and @names == other.names
+    and @left_out == other.left_out
+    and @freed_from == other.freed_from
 }
 
 // Gives a part that's been freed again a new first window.
@@ -53,7 +62,19 @@ pub fn Clearance.restart(edit self, now: MonotonicTime, policy: Policy) {
 }
 
 pub fn Clearance.includes(self, request: Attributes) -> Bool {
-  @scope.covers(request) and request.pairs.all(pair => @names.has(pair.0))
+  @scope.covers(request)
+    and request.pairs.all(pair => @names.has(pair.0))
+    and not request.has_any(@left_out)
+}
+
+// The trials that freed the rest of a scope may not have met every broken attribute, and a busy one
+// that they missed would make the whole part look as if it had failed.
+pub fn Clearance.note_failure(edit self, request: Attributes) {
+  if @excuses <= 0 or not @includes(request) { return }
+  untried = request.pairs.filter(pair => not @has_sent(pair))
+  if untried.is_empty() { return }
+  @left_out.append(untried)
+  @excuses -= 1
 }
 
 pub fn Clearance.note_success(
@@ -83,8 +104,15 @@ pub fn Clearance.overlaps(self, scope: Attributes, now: MonotonicTime) -> Bool {
 
 // In its first window, the part hasn't had time to show which values it sends.
 fn Clearance.may_send(self, pair: Attribute, now: MonotonicTime) -> Bool {
-  (now < @first_window_ends and @names.has(pair.0) and not @scope.has_name(pair.0))
-    or @successes.any(request => request.pairs.has(pair))
+  (now < @first_window_ends and @may_vary_to(pair)) or @has_sent(pair)
+}
+
+fn Clearance.may_vary_to(self, pair: Attribute) -> Bool {
+  @names.has(pair.0) and not @scope.has_name(pair.0) and not @left_out.has(pair)
+}
+
+fn Clearance.has_sent(self, pair: Attribute) -> Bool {
+  @successes.any(request => request.pairs.has(pair))
 }
 
 // Whether a block on this scope would refuse one of the part's latest successes, though the window

@@ -42,6 +42,10 @@ pub data Policy {
 // enough to judge several of its parts.
 pub fn Policy.block_memory(self) -> Int { 10 * max(@min_outcomes, @recovery_trials) }
 
+// How many broken attributes the rest of a scope can be told apart from. That may be more than can
+// be blocked, since the traffic that works comes first.
+pub fn Policy.max_broken(self) -> Int { max(@max_blocks, 16) }
+
 // How many trials a block waits for at once. It's generous, since a block that gave up on each
 // trial before its outcome came could never lift.
 pub fn Policy.max_awaited(self) -> Int { max(@max_outcomes, @block_memory()) }

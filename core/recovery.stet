@@ -1,17 +1,19 @@
 // Reads a block's trials, to see whether all of its scope or a part of it works again.
 
-import ./attributes { Attributes }
+import ./attributes { Attribute, Attributes }
 import ./clearance { Clearance }
 import ./counting { is_backed_by, is_count_in, is_drawn_from, stays_backed }
 import ./hold { Hold }
 import ./ledger { Ledger, Report, combinations_of }
 import ./policy { Policy }
 import ./search
+import ./streaks { stuck_in }
 
 must only panic explicitly
 
-// Some of the requests in a scope: those with certain attributes, or with no value for a name.
-pub type Part = having(Attributes) | lacking(Text)
+// Some of the requests in a scope: those with certain attributes, those with no value for a name,
+// or the rest once a few broken attributes are left out.
+pub type Part = having(Attributes) | lacking(Text) | rest(List<Attribute>)
 
 pub fn Part.is_whole(self) -> Bool {
   self is :having(combination) and combination.pairs.is_empty()
@@ -21,6 +23,7 @@ pub fn Part.holds(self, report: Report) -> Bool {
   match self {
     :having(combination) => combination.covers(report.attributes)
     :lacking(name) => not report.attributes.has_name(name)
+    :rest(broken) => not report.attributes.has_any(broken)
   }
 }
 
@@ -42,10 +45,19 @@ fn Part.has_recovered(self, trials: [Report], policy: Policy) -> Bool {
 pub fn recovered_parts(hold: Hold, policy: Policy) -> List<Part> {
   claim result.is_empty() or (hold.trials.last() is some(trial) and trial.outcome is :success)
 
-  trials = hold.trials
-  latest = trials.last() else return []
+  latest = hold.trials.last() else return []
   if latest.outcome is :failure { return [] }
 
+  recovered = named_parts(hold, latest, policy)
+  if not recovered.is_empty() { return recovered }
+  rest = recovered_rest(hold, policy) else return []
+  [rest]
+}
+
+// Returns the parts around the latest trial that have a run of successes, and that their own
+// attributes or names set apart.
+fn named_parts(hold: Hold, latest: Report, policy: Policy) -> List<Part> {
+  trials = hold.trials
   combinations = combinations_of(latest.attributes, policy) catch _ {
     panic("a report with too many attributes is rejected")
   }
@@ -71,6 +83,43 @@ fn usual_names_missed(hold: Hold, trials: [Report]) -> List<Text> {
   var names = search.tallies_by_name(hold.grounds)
   names.retain((_, tally) => 2 * tally.outcomes > hold.grounds.size)
   names.keys().filter(name => not trials.any(trial => trial.attributes.has_name(name)))
+}
+
+// The rest of a scope is drawn around whichever trials failed, so it has to pass more than another
+// part does.
+fn rest_trials(policy: Policy) -> Int { 2 * policy.recovery_trials }
+
+// Returns the rest of a scope, if that works without a few stuck attributes. Hundreds of small
+// tenants have nothing in common but that they aren't the big ones.
+fn recovered_rest(hold: Hold, policy: Policy) -> Part? {
+  stuck = stuck_in(hold.history())
+  var broken = List<Attribute>(), passed = List<Attributes>()
+  for trial in reverse hold.trials {
+    if trial.attributes.has_any(broken) { continue }
+    if trial.outcome is :success {
+      passed.push(trial.attributes)
+      if passed.size == rest_trials(policy) { return :rest(broken) }
+    } else {
+      if broken.size == policy.max_broken() { break }
+      blamed = try stuck.first_where(pair => trial.attributes.pairs.has(pair))
+      broken.push(blamed)
+      passed.retain(request => not request.pairs.has(blamed))
+    }
+  }
+
+  none
+}
+
+// The trials that showed these parts to work.
+pub fn passed_trials(hold: Hold, recovered: [Part], policy: Policy) -> List<Report> {
+  claim is_drawn_from(result, hold.trials)
+
+  passed = hold.trials.filter(
+    trial => trial.outcome is :success and recovered.any(part => part.holds(trial))
+  )
+  passed.last_items(
+    if recovered is [:rest(_)] { rest_trials(policy) } else { policy.recovery_trials }
+  )
 }
 
 // Chooses at most `room` blocks to replace one whose `recovered` parts work again. They're judged
