@@ -63,6 +63,11 @@
 - If a success frees no other part, the rest of the scope is tried. Going back through the trials,
   each failure in it leaves out its attribute with the longest streak, which has to be stuck. Up to 16
   can be left out, or `max_blocks` if that's more.
+- A wary block doubts the attribute outside its scope with the longest streak, if that's at least 2,
+  and over a sixteenth of the failures that it remembers (or one part in `max_blocks`, if that's less).
+  It aims a trial at it after `recovery_trials` - 1 successes in a row, and at least one.
+- If a wary block's trial lacks a stuck attribute that was in doubt, it frees no part that has a
+  remembered failure with any stuck attribute. It can still free the rest, without the one in doubt.
 - After a rest is freed, as many of its failures again each leave out the attributes that none of
   its latest successes had.
 - A block's evidence leaves out what the blocks inside it explained, even those that a narrowing

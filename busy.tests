@@ -232,3 +232,52 @@ test "a freed rest is blocked again once more than a few of its tenants fail" {
 
   expect caller.blocked() == "region=eu"
 }
+
+fn Caller.pass_small_tenants(edit self, count: Int) {
+  for n in 0..count { @try_once("region=eu tenant={n}", :success) }
+}
+
+// Small tenants have passed the trials of region=eu, and then a and b have failed its first step.
+fn with_eu_relapsed() -> Caller {
+  var caller = with_eu_blocked(Policy { ramp: [10] })
+  caller.pass_small_tenants(5)
+  caller.run(["region=eu tenant=a"], ["tenant=a"], 1200ms)
+  caller.run(["region=eu tenant=b"], ["tenant=b"], 800ms)
+  expect caller.changes is [:blocked(_), :ramping(_), :relapsed(_)]
+  caller
+}
+
+test "a relapsed block aims its last trial at the tenant that failed most, and then ramps" {
+  var caller = with_eu_relapsed()
+  caller.pass_small_tenants(4)
+  expect caller.breaker.check(tags("region=eu tenant=a"), caller.now) is :refuse(_)
+  caller.now += 1s
+  for tenant in ["new", "b", "a"] {
+    verdict = caller.breaker.check(tags("region=eu tenant={tenant}"), caller.now)
+    expect (verdict is :trial(_)) == (tenant == "a")
+  }
+
+  caller.report(tags("region=eu tenant=a"), :success)
+  expect caller.changes.last() is some(:ramping(_))
+}
+
+test "a trial that's aimed at a tenant prefers the route that it last failed on" {
+  var caller = with_eu_relapsed()
+  caller.try_once("region=eu tenant=a route=2", :failure)
+  caller.pass_small_tenants(4)
+  kinds = List.filled_by(4, route => "region=eu tenant=a route={route}")
+  expect caller.run(kinds, ["route=2"], 1500ms).failed == 1
+}
+
+test "if the tenant in doubt is away or slow to fail, just the rest is freed" {
+  var caller = with_eu_relapsed()
+  if each(false, true) {
+    expect caller.breaker.check(tags("region=eu tenant=a"), caller.now + 2s) is :trial(_)
+  }
+
+  caller.now += 2s
+  caller.pass_small_tenants(9)
+  expect caller.changes.last() is some(:relapsed(_))
+  caller.pass_small_tenants(1)
+  expect caller.changes.last() is some(:narrowed(_, []))
+}

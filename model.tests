@@ -16,6 +16,7 @@ data Held {
   // The first request since its trial fell due.
   first_chance: MonotonicTime? = none,
   ramp: Climb? = none,
+  is_wary: Bool,
 }
 
 data Climb {
@@ -179,7 +180,7 @@ fn Model.finish_admitted(edit self, sent: Sent, asked: MonotonicTime) -> List<Ch
     (scope, outcomes) = (held.block.scope, climb.outcomes)
     _ = @held.remove(at)
     block = @fresh_block(scope, outcomes, sent.at)
-    @hold(block, outcomes, outcomes.last_items(memory), sent.at)
+    @hold(block, outcomes, outcomes.last_items(memory), sent.at, is_wary: true)
     return [:relapsed(block)]
   }
 
@@ -275,10 +276,17 @@ fn Model.fresh_block(self, scope: Attributes, evidence: [Sent], now: MonotonicTi
   }
 }
 
-fn Model.hold(edit self, chosen: Block, evidence: [Sent], grounds: [Sent], now: MonotonicTime) {
+fn Model.hold(
+  edit self,
+  chosen: Block,
+  evidence: [Sent],
+  grounds: [Sent],
+  now: MonotonicTime,
+  is_wary: Bool = false,
+) {
   block = @fresh_block(chosen.scope, evidence, now)
   expect chosen == block
-  @held.push(Held { block, grounds, last_matched: now })
+  @held.push(Held { block, grounds, last_matched: now, is_wary })
 }
 
 fn Model.finish_trial(edit self, at: Int, sent: Sent, changes: [Change]) {
@@ -339,7 +347,7 @@ fn Model.narrow(edit self, wide: Held, working: [Part], narrower: [Block], now: 
   }
 
   passed = wide.trials.filter(sent => sent.outcome is :success and is_in_any(working, sent))
-  trials = passed.last_items(@policy.recovery_trials)
+  trials = passed.last_items(@policy.recovery_trials * if working is [:rest(_)] { 2 } else { 1 })
   @freed.push(Freed {
     scope: wide.block.scope.pairs,
     trials,
@@ -390,13 +398,27 @@ fn streak(pair: (Text, Text), history: [Sent]) -> Int {
 
 fn Model.working_parts(self, held: Held, latest: Sent) -> List<Part> {
   if latest.outcome is :failure { return [] }
-  named = @named_parts(held, latest)
-  if named.is_empty() { @working_rest(held) } else { named }
+  (untried, history) = (@untried(held, latest), held.grounds + held.trials)
+  named = @named_parts(held, latest).filter(part => {
+    failures = history.filter(sent => sent.outcome is :failure and is_in_any([part], sent))
+    untried.is_empty() or failures.all(sent => sent.pairs.all(pair => streak(pair, history) < 3))
+  })
+
+  if named.is_empty() { @working_rest(held, untried) } else { named }
 }
 
-fn Model.working_rest(self, held: Held) -> List<Part> {
+// The stuck, busy attribute that a wary block's latest trial should have had, if it didn't.
+fn Model.untried(self, held: Held, latest: Sent) -> Pairs {
+  if not held.is_wary { return [] }
+  before = held.grounds + held.trials[..held.trials.size - 1]
+  pairs = Set.of(before.flat_map(sent => sent.pairs)).difference(Set.of(held.block.scope.pairs))
+  (length, worst) = pairs.keys().map(pair => (streak(pair, before), pair)).max() else return []
+  is_busy = @few() * length > count(before).failures
+  if length >= 3 and is_busy and not latest.pairs.has(worst) { [worst] } else { [] }
+}
+
+fn Model.working_rest(self, held: Held, take broken: Pairs) -> List<Part> {
   (needed, history) = (2 * @policy.recovery_trials, held.grounds + held.trials)
-  var broken: Pairs = []
   while broken.size <= @few() {
     run = held.trials.filter(sent => is_in_any([:rest(broken)], sent)).last_items(needed)
     if run.size < needed { break }

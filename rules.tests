@@ -57,6 +57,16 @@ data Witness {
   changes: List<Change> = [],
 }
 
+fn Witness.new(policy: Policy) -> Witness {
+  Witness {
+    policy,
+    breaker: Breaker.new(policy),
+    mirror: Breaker.new(policy),
+    model: Model.new(policy),
+    now: Clock.monotonic(),
+  }
+}
+
 fn Witness.may_send(edit self, pairs: [(Text, Text)]) -> Bool {
   @model.pass_time(@now)
   matching =
@@ -169,14 +179,7 @@ fn follow(steps: [Step], is_cramped: Bool, ramp: [Int] = []) -> ignorable List<C
   // The kinds have 23 combinations between them, and 19 is the least room that admits them all.
   roomy = Policy { ..small, ramp }
   policy = if is_cramped { Policy { ..roomy, max_combinations: 19, max_width: 2 } } else { roomy }
-  var witness = Witness {
-    policy,
-    breaker: Breaker.new(policy),
-    mirror: Breaker.new(policy),
-    model: Model.new(policy),
-    now: Clock.monotonic(),
-  }
-
+  var witness = Witness.new(policy)
   for step in steps {
     match step {
       :send(kind, outcome, times) => for _ in 0..times {
@@ -270,6 +273,25 @@ test "the rules hold through long runs of ramps that overlap, fall back and lift
   changes = follow(steps, each(false, true), [40, 60, 90])
   expect changes.any(change => change is :relapsed(_))
   expect changes.any(change => change is :recovered(_))
+}
+
+test "the rules hold through outages that end for the small tenants and not the big ones" {
+  set_time_limit(120s)
+  ramp: List<Int> = if each(false, true) { [40, 80] } else { [] }
+  var rng = random.new(each(0..10))
+  var witness = Witness.new(Policy { ..small, min_outcomes: 6, ramp })
+  for _ in 0..8 {
+    (big_tenants, percent) = (1 + rng.below(4), 30 + rng.below(60))
+    for n in 0..150 {
+      is_big = rng.below(100) < percent
+      tenant = if is_big { "big{rng.below(big_tenants)}" } else { "{rng.below(50)}" }
+      pairs = tags("tenant={tenant} route={rng.below(6)}").pairs
+      witness.now += 500ms
+      if witness.may_send(pairs) {
+        witness.report(pairs, if is_big or n < 40 { :failure } else { :success })
+      }
+    }
+  }
 }
 
 // Five attributes, each of which is 0 in `percent` of requests.

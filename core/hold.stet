@@ -7,6 +7,7 @@ import ./picker { Picker }
 import ./policy { Policy }
 import ./quota { Share }
 import ./ramp { Move, Ramp }
+import ./streaks { Streak, streaks_in }
 import ./tally { Tally }
 
 must only panic explicitly
@@ -41,6 +42,8 @@ pub type Hold {
   // The trials that have been let through and not yet reported, oldest first.
   awaited: List<Attributes> = [],
   picker: Picker,
+  // Whether its traffic has lately passed trials, only to fail again.
+  is_wary: Bool,
   // This is none while the block is closed.
   pub readonly ramp: Ramp? = none,
 }
@@ -72,6 +75,7 @@ pub fn Hold.new(
   reports: [Report],
   now: MonotonicTime,
   policy: Policy,
+  is_wary: Bool = false,
 ) -> Hold {
   proved require every report in reports { scope.covers(report.attributes) }
 
@@ -86,6 +90,7 @@ pub fn Hold.new(
     last_matched: now,
     grounds: reports.last_items(policy.block_memory()),
     picker: Picker.new(),
+    is_wary,
   }
 }
 
@@ -175,7 +180,33 @@ pub fn Hold.finish_trial(edit self, report: Report, policy: Policy) -> Bool {
   @block.trials = @block.trials.plus(report.outcome)
   @trials.push(report)
   if @trials.size > policy.block_memory() { _ = @trials.remove(0) }
+  @aim_last_trial(policy)
   true
+}
+
+// Trials favor quiet traffic, so they can all pass while most of the scope is broken. This finds
+// the busy attribute that a wary block has most reason to doubt after these trials.
+pub fn Hold.doubt_after(self, trials: [Report], policy: Policy) -> Streak? {
+  if not @is_wary { return none }
+  history = @grounds + trials
+  streaks = streaks_in(history)
+  longest = try streaks.first_where(streak => not @block.scope.pairs.has(streak.attribute))
+
+  // If a few attributes are behind all the failures, one of them has at least an even share.
+  even_share = history.count(report => report.outcome is :failure) / policy.max_broken()
+  if longest.failures > max(even_share, 1) { longest } else { none }
+}
+
+// Aims the trial that would complete a run at what's in doubt. By then, the others have cleared the
+// attributes that quiet traffic has too.
+fn Hold.aim_last_trial(edit self, policy: Policy) {
+  needed = max(policy.recovery_trials - 1, 1)
+  if @trials.last_items(needed).count(trial => trial.outcome is :success) < needed { return }
+  doubt = @doubt_after(@trials, policy) else return
+  history = @history()
+  failed = history.last_where(report => report.attributes.pairs.has(doubt.attribute))
+    else panic("a streak has failures")
+  @picker.aim_at(doubt.attribute, failed.attributes)
 }
 
 // If a trial's attributes get both a success and a failure, either could be from before the block.
@@ -251,7 +282,7 @@ pub fn Hold.finish_admitted(
 // The fresh block that replaces one whose first step has failed.
 pub fn Hold.relapsed(self, now: MonotonicTime, policy: Policy) -> Hold {
   current = @ramp else panic("the block is ramping")
-  Hold.new(@block.scope, current.step.tally, current.step.reports, now, policy)
+  Hold.new(@block.scope, current.step.tally, current.step.reports, now, policy, is_wary: true)
 }
 
 // Whether a block on this scope would match a success that its ramp has had within a window.

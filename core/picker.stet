@@ -7,7 +7,7 @@
 // Requests that never repeat are always the least familiar, and if they're never reported either,
 // the block would learn nothing. So while trials go unanswered, every other one is drawn by lot.
 
-import ./attributes { Attributes }
+import ./attributes { Attribute, Attributes }
 import ./policy { Policy }
 
 must only panic explicitly
@@ -19,6 +19,10 @@ const trials_to_differ_from = 16
 const lot_step = 61
 
 type Lot = Int where 0 <= it < 100
+
+// An attribute that's in doubt, and the latest request that failed with it. The fault may need some
+// more of that request's attributes.
+data Target { attribute: Attribute, failed: Attributes }
 
 pub type Picker {
   // The latest trials, oldest first. They count whether or not they were reported, or a kind that
@@ -36,6 +40,7 @@ pub type Picker {
   waiting_since: MonotonicTime? = none,
   // Whether the last trial had been due for a whole interval before any request came.
   follows_lull: Bool = false,
+  target: Target? = none,
 }
 
 pub fn Picker.new() -> Picker { Picker {} }
@@ -50,6 +55,11 @@ pub fn Picker.has_waited(self, due: MonotonicTime, now: MonotonicTime, policy: P
 // `awaited` has the trials that are still unanswered, oldest first.
 pub fn Picker.prefers(self, request: Attributes, awaited: [Attributes]) -> Bool {
   if @draws_lot(awaited) { @has_lot_come_up() } else { @is_unfamiliar(request) }
+}
+
+// Has the next trial prefer a request with this attribute, as much like the `failed` one as any.
+pub fn Picker.aim_at(edit self, take attribute: Attribute, take failed: Attributes) {
+  @target = Target { attribute, failed }
 }
 
 pub fn Picker.note_refusal(edit self, request: Attributes, due: MonotonicTime, now: MonotonicTime) {
@@ -77,6 +87,7 @@ pub fn Picker.note_trial(
   @waiting_since = none
   (@early, @passed_over) = (0, 0)
   @least_familiar = none
+  @target = none
   @tried.push(request)
   if @tried.size > trials_to_differ_from { _ = @tried.remove(0) }
 }
@@ -92,10 +103,19 @@ fn Picker.is_unfamiliar(self, request: Attributes) -> Bool {
   @familiarity(request) <= least
 }
 
-// Squaring makes a new pairing of known attributes less familiar than a repeat of an old one.
 fn Picker.familiarity(self, request: Attributes) -> F64 {
+  // What's aimed at ranks below everything else.
+  if @target is some(target) and request.pairs.has(target.attribute) {
+    return -shared_count(request, target.failed)
+  }
+
+  // Squaring makes a new pairing of known attributes less familiar than a repeat of an old one.
   @tried.sum(trial => {
-    shared = F64(request.pairs.count(pair => trial.pairs.has(pair)))
+    shared = shared_count(request, trial)
     shared * shared
   })
+}
+
+fn shared_count(request: Attributes, other: Attributes) -> F64 {
+  F64(request.pairs.count(pair => other.pairs.has(pair)))
 }

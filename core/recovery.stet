@@ -48,10 +48,25 @@ pub fn recovered_parts(hold: Hold, policy: Policy) -> List<Part> {
   latest = hold.trials.last() else return []
   if latest.outcome is :failure { return [] }
 
-  recovered = named_parts(hold, latest, policy)
+  var recovered = named_parts(hold, latest, policy), untried = List<Attribute>()
+
+  // The busy traffic may be away for now, or slow to fail. Then the others can't speak for it.
+  if hold.doubt_after(hold.trials[..hold.trials.size - 1], policy) is some(doubt)
+      and doubt.is_stuck()
+      and not latest.attributes.pairs.has(doubt.attribute) {
+    untried.push(doubt.attribute)
+    failures = stuck_failures(hold.history())
+    recovered.retain(part => not failures.any(failure => part.holds(failure)))
+  }
+
   if not recovered.is_empty() { return recovered }
-  rest = recovered_rest(hold, policy) else return []
+  rest = recovered_rest(hold, untried, policy) else return []
   [rest]
+}
+
+fn stuck_failures(reports: [Report]) -> List<Report> {
+  stuck = stuck_in(reports)
+  reports.filter(report => report.outcome is :failure and report.attributes.has_any(stuck))
 }
 
 // Returns the parts around the latest trial that have a run of successes, and that their own
@@ -90,10 +105,11 @@ fn usual_names_missed(hold: Hold, trials: [Report]) -> List<Text> {
 fn rest_trials(policy: Policy) -> Int { 2 * policy.recovery_trials }
 
 // Returns the rest of a scope, if that works without a few stuck attributes. Hundreds of small
-// tenants have nothing in common but that they aren't the big ones.
-fn recovered_rest(hold: Hold, policy: Policy) -> Part? {
+// tenants have nothing in common but that they aren't the big ones. Some may be known to be
+// `broken`.
+fn recovered_rest(hold: Hold, take broken: List<Attribute>, policy: Policy) -> Part? {
   stuck = stuck_in(hold.history())
-  var broken = List<Attribute>(), passed = List<Attributes>()
+  var passed = List<Attributes>()
   for trial in reverse hold.trials {
     if trial.attributes.has_any(broken) { continue }
     if trial.outcome is :success {
