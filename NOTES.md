@@ -63,6 +63,9 @@
 - If a success frees no other part, the rest of the scope is tried. Going back through the trials,
   each failure in it leaves out its attribute with the longest streak, which has to be stuck. Up to 16
   can be left out, or `max_blocks` if that's more.
+- A block is wary if it's a relapse. So is a new or widened one that matches a trial which lifted,
+  ramped or narrowed a block less than `idle_timeout` ago. The breaker remembers as many of those as a
+  block does trials.
 - A wary block doubts the attribute outside its scope with the longest streak, if that's at least 2,
   and over a sixteenth of the failures that it remembers (or one part in `max_blocks`, if that's less).
   It aims a trial at it after `recovery_trials` - 1 successes in a row, and at least one.

@@ -281,3 +281,28 @@ test "if the tenant in doubt is away or slow to fail, just the rest is freed" {
   caller.pass_small_tenants(1)
   expect caller.changes.last() is some(:narrowed(_, []))
 }
+
+test "small tenants can't lift a block that has come back within the idle timeout" {
+  var caller = with_eu_blocked()
+  caller.pass_small_tenants(5)
+  expect caller.blocked() == ""
+  (pause, expected) = each((5m - 1us, "region=eu"), (5m, ""))
+  caller.now += pause
+  caller.fail_big_tenants()
+  caller.pass_small_tenants(5)
+  expect caller.blocked() == expected
+}
+
+test "small tenants keep their traffic, though the big ones are away for whole runs of trials" {
+  var caller = Caller.new(Policy { ramp: each(no_ramp, three_steps) })
+  for round in 0..12 {
+    caller.run(["region=eu tenant=a", "region=eu tenant=b"], [""], 2500ms)
+    for n in 0..7 {
+      caller.now += 1s
+      totals = caller.run(["region=eu tenant={10 * round + n}"], [], 10ms)
+      if round >= 6 { expect totals.wrongly_refused == 0 }
+    }
+  }
+
+  expect caller.blocked() == blocks_on(["a", "b"])
+}

@@ -46,6 +46,8 @@ pub type Model {
   window: List<Sent> = [],
   held: List<Held> = [],
   freed: List<Freed> = [],
+  // The trials that have given traffic back, with the time that they did.
+  passed: List<Sent> = [],
 }
 
 pub fn Model.new(policy: Policy) -> Model { Model { policy } }
@@ -261,7 +263,9 @@ fn Model.block(edit self, block: Block, now: MonotonicTime) {
   }
 
   share = if inner.is_empty() { @memory() } else { @memory() / 2 }
-  @hold(block, inside, inherited.last_items(share) + inside.last_items(share), now)
+  is_wary = @passed.last_items(@memory())
+    .any(sent => covers(scope, sent.pairs) and now < sent.at + @policy.idle_timeout)
+  @hold(block, inside, inherited.last_items(share) + inside.last_items(share), now, is_wary)
 }
 
 fn Model.fresh_block(self, scope: Attributes, evidence: [Sent], now: MonotonicTime) -> Block {
@@ -309,9 +313,10 @@ fn Model.finish_trial(edit self, at: Int, sent: Sent, changes: [Change]) {
 
   working = @working_parts(@held[at], sent)
   if working.is_empty() { return }
+  trials = @held[at].trials.last_items(@policy.recovery_trials)
+  successes = trials.map(trial => Sent { ..trial, at: sent.at })
+  if working.has(:having([])) { @passed += successes }
   if working.has(:having([])) and not @policy.ramp.is_empty() {
-    trials = @held[at].trials.last_items(@policy.recovery_trials)
-    successes = trials.map(trial => Sent { ..trial, at: sent.at })
     @held[at].ramp = Climb { began: sent.at, step_began: sent.at, successes }
     @held[at].block.share = @policy.ramp[0]
     expect changes.has(:ramping(@held[at].block))
@@ -348,6 +353,7 @@ fn Model.narrow(edit self, wide: Held, working: [Part], narrower: [Block], now: 
 
   passed = wide.trials.filter(sent => sent.outcome is :success and is_in_any(working, sent))
   trials = passed.last_items(@policy.recovery_trials * if working is [:rest(_)] { 2 } else { 1 })
+  @passed += trials.map(trial => Sent { ..trial, at: now })
   @freed.push(Freed {
     scope: wide.block.scope.pairs,
     trials,

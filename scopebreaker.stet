@@ -13,6 +13,7 @@ import ./core/ledger { Ledger, Report, is_too_wide }
 import ./core/pacer { Pacer }
 import ./core/policy as policies
 import ./core/quota { Share }
+import ./core/ramp { Success }
 import ./core/recovery { Part }
 import ./core/search { Suspect }
 import ./core/tally
@@ -82,6 +83,8 @@ pub port type Breaker {
   pacer: Pacer = Pacer.new(),
   // The parts that have lately been shown to work, oldest first.
   clearances: List<Clearance> = [],
+  // The latest trials that have lifted, ramped or narrowed a block, oldest first.
+  passed: List<Success> = [],
   // The idle blocks that have been dropped since the last report, which will announce them.
   expired: List<Block> = [],
   // Every report that has been accepted.
@@ -677,7 +680,7 @@ fn Breaker.block(edit self, suspect: Suspect, scope: Attributes) -> Change {
   // No outcome is remembered twice, since the window has none of the old blocks'.
   prove is_drawn_from(inherited + window, @reported)
   prove is_drawn_from(history, inherited + reports)
-  added = Hold.new(scope, suspect.tally, history, @now, @ledger.policy)
+  added = Hold.new(scope, suspect.tally, history, @now, @ledger.policy, @undoes_recovery(scope))
   @ledger.discount(suspect.combination)
   prove rests_on(added, @reported) and is_discounted(added, @ledger.reports())
   @holds.retain(each => not each.is_inside(scope))
@@ -687,6 +690,21 @@ fn Breaker.block(edit self, suspect: Suspect, scope: Attributes) -> Change {
   } else {
     :widened(added.block, inner.map(each => each.block))
   }
+}
+
+// Whether a block on this scope would take back traffic that has lately passed its trials.
+fn Breaker.undoes_recovery(self, scope: Attributes) -> Bool {
+  @passed.any(
+    trial => @now - trial.at < @ledger.policy.idle_timeout and scope.covers(trial.request)
+  )
+}
+
+fn Breaker.note_passed(edit self, take trials: List<Report>) {
+  for trial in trials {
+    @passed.push(Success { request: trial.attributes, at: @now })
+  }
+
+  @passed = @passed.last_items(@ledger.policy.block_memory())
 }
 
 // Gives an outcome to each closed block that covers it, and lifts, ramps or narrows those that it
@@ -729,6 +747,7 @@ fn Breaker.reopen(edit self, at: Size) -> Change {
     result == :recovered((old @holds)[at].block)
   }
 
+  @note_passed(@holds[at].trials.last_items(@ledger.policy.recovery_trials))
   share = @ledger.policy.ramp.first() else return :recovered(@holds.remove(at).block)
   @holds[at].start_ramp(Share(share), @now, @ledger.policy)
   :ramping(@holds[at].block)
@@ -784,6 +803,7 @@ fn Breaker.narrow(edit self, at: Size, recovered: [Part]) -> Change {
   room = policy.max_blocks - @holds.size
   narrower = recovery.narrow(wide, recovered, clearance, @holds, room, @now, policy)
   @keep_clear(clearance)
+  @note_passed(latest)
   prove rests_on(wide, @reported) and is_discounted(wide, @ledger.reports())
   prove every each in narrower { rests_on(each, @reported) } by {
     stays_backed(each.block.evidence, wide.remembered(), @reported, each.block.scope)
