@@ -99,6 +99,15 @@ test "the blocks settle when tenants and routes are drawn at random" {
     == blocks_on(big_tenants[..count])
 }
 
+test "a ramp ends, though runs of a broken tenant keep failing its higher steps" {
+  var caller = Caller.new(Policy { ramp: three_steps })
+  caller.settle(
+    200s,
+    i => tags(if i % 150 < 50 { "region=eu tenant=a" } else { "region=eu tenant={i % 199}" }),
+  )
+  expect caller.blocked() == "region=eu, tenant=a"
+}
+
 // Up to eight busy values of one name are broken. Quiet values share the other places in a cycle,
 // which the requests either draw from or go through in runs.
 data Crowd { name: Text, cycle: List<Text?>, run: Int?, quiet_values: Int, versions: Int }
