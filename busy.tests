@@ -115,7 +115,7 @@ data Crowd { name: Text, cycle: List<Text?>, run: Int?, quiet_values: Int, versi
 fn Crowd.new(edit rng: random.Rng) -> Crowd {
   var cycle = List<Text?>()
   for value in big_tenants[..1 + rng.below(8)] { cycle.grow_by(1 + rng.below(4), value) }
-  cycle.grow_by(1 + rng.below(cycle.size.ceil_div(2)), none)
+  cycle.grow_by(1 + rng.below(2 * cycle.size), none)
   if rng.below(2) == 0 { rng.shuffle(edit cycle) }
   runs: List<Int?> = [none, 1, 1 + rng.below(200 / cycle.size)]
   Crowd {
