@@ -83,7 +83,7 @@
   request, if the scope that it was freed from is then failing. That takes `min_outcomes` in the
   window, as for a block. Once its window has run out, a part is forgotten.
 - Any number of freed parts are spared at once. A narrowing only keeps off the part that it frees,
-  since its blocks refuse nothing new.
+  since its blocks match nothing new.
 - A ramping block keeps its `since`, and the `trials` and `next_trial` that it had when it was closed.
   It stops waiting for its unanswered trials. Any request that matches it keeps it from going idle,
   even one that another block decides.
@@ -94,10 +94,12 @@
   admitted such a request at exactly its `sent`, or else to the one that would decide among them.
 - If a closed block matches an admitted request by the time it's reported, the outcome isn't counted.
   The ramp stops waiting for it if its `sent` is exactly when it was admitted.
+- The outcomes that a ramp counts join the trials that its block remembers. When it moves to a lower
+  step, it then narrows if a rest has every success among those, and twice `recovery_trials` or more.
 - A block that relapses becomes the youngest.
 - The successes that a ramp remembers are those that it counted, in any step, and its last
   `recovery_trials` trials. Their age runs from their report, or from the ramp's start for the trials.
-  They don't hold back a narrowing, whose blocks refuse nothing new.
+  They don't hold back a narrowing, whose blocks match nothing new.
 - If a suspect's scope would match a ramp's recent successes, its worst part with an attribute that
   they all lack is judged in its place. Such suspects come last in a search, unless one is the worst.
   The new block takes in each block inside its suspect, oldest first, that it can without matching one.

@@ -136,7 +136,7 @@ pub fn Model.report(edit self, sent: Sent, asked: MonotonicTime, changes: [Chang
   }
 
   if is_blocked {
-    expected = @finish_admitted(sent, asked)
+    expected = @finish_admitted(sent, asked, changes)
     expect changes.filter(change => change is not :expired(_)) == expected
     return
   }
@@ -147,7 +147,12 @@ pub fn Model.report(edit self, sent: Sent, asked: MonotonicTime, changes: [Chang
   }
 }
 
-fn Model.finish_admitted(edit self, sent: Sent, asked: MonotonicTime) -> List<Change> {
+fn Model.finish_admitted(
+  edit self,
+  sent: Sent,
+  asked: MonotonicTime,
+  changes: [Change],
+) -> List<Change> {
   exact = @lowest_ramp(held => held.ramp is some(climb) and climb.awaited.has((sent.pairs, asked)))
   alike = @lowest_ramp(held => {
     held.ramp is some(climb)
@@ -164,6 +169,7 @@ fn Model.finish_admitted(edit self, sent: Sent, asked: MonotonicTime) -> List<Ch
     else climb.awaited.find_where(one => one.0 == sent.pairs)
   _ = climb.awaited.remove(place else panic("it's awaited"))
   climb.outcomes.push(sent)
+  held.trials = (held.trials + [sent]).last_items(memory)
   if sent.outcome is :success { climb.successes.push(sent) }
   step = count(climb.outcomes)
   held.block.step = step
@@ -186,10 +192,15 @@ fn Model.finish_admitted(edit self, sent: Sent, asked: MonotonicTime) -> List<Ch
     return [:relapsed(block)]
   }
 
+  has_fallen = level < climb.level
   climb = Climb { ..climb, level, step_began: sent.at, admissions: [], outcomes: [] }
   held.block.share = policy.ramp[level]
   held.block.step = Tally {}
-  [:ramping(held.block)]
+  moved = Change.ramping(held.block)
+  successes = held.trials.count(one => one.outcome is :success)
+  rest = @working_rest(@held[at], [], max(successes, 2 * policy.recovery_trials))
+  if not has_fallen or rest.is_empty() { return [moved] }
+  [moved, @narrow(at, rest, changes, sent.at)]
 }
 
 fn Model.renew(edit self, success: Sent) {
@@ -323,18 +334,23 @@ fn Model.finish_trial(edit self, at: Int, sent: Sent, changes: [Change]) {
     return
   }
 
-  wide = @held.remove(at)
   if working.has(:having([])) {
-    expect changes.has(:recovered(wide.block))
-    return
+    expect changes.has(:recovered(@held.remove(at).block))
+  } else {
+    _ = @narrow(at, working, changes, sent.at)
   }
-
-  found = changes.first_where(change => change is :narrowed(block, _) and block == wide.block)
-  some(:narrowed(_, narrower)) = found else panic("{wide.block} should have been narrowed")
-  @narrow(wide, working, narrower, sent.at)
 }
 
-fn Model.narrow(edit self, wide: Held, working: [Part], narrower: [Block], now: MonotonicTime) {
+fn Model.narrow(
+  edit self,
+  place: Int,
+  working: [Part],
+  changes: [Change],
+  now: MonotonicTime,
+) -> Change {
+  wide = @held.remove(place)
+  found = changes.first_where(change => change is :narrowed(block, _) and block == wide.block)
+  some(:narrowed(_, narrower)) = found else panic("{wide.block} should have been narrowed")
   history = wide.grounds + wide.trials
   spared = history.filter(sent => is_in_any(working, sent))
   var left =
@@ -368,6 +384,8 @@ fn Model.narrow(edit self, wide: Held, working: [Part], narrower: [Block], now: 
       @window = @newest_that_fit(@window + [Sent { ..sent, at: now }])
     }
   }
+
+  :narrowed(wide.block, narrower)
 }
 
 // A narrowing may choose a scope and then widen it, and its change only shows the wider one.
@@ -410,7 +428,7 @@ fn Model.working_parts(self, held: Held, latest: Sent) -> List<Part> {
     untried.is_empty() or failures.all(sent => sent.pairs.all(pair => streak(pair, history) < 3))
   })
 
-  if named.is_empty() { @working_rest(held, untried) } else { named }
+  if named.is_empty() { @working_rest(held, untried, 2 * @policy.recovery_trials) } else { named }
 }
 
 // The stuck, busy attribute that a wary block's latest trial should have had, if it didn't.
@@ -423,8 +441,8 @@ fn Model.untried(self, held: Held, latest: Sent) -> Pairs {
   if length >= 3 and is_busy and not latest.pairs.has(worst) { [worst] } else { [] }
 }
 
-fn Model.working_rest(self, held: Held, take broken: Pairs) -> List<Part> {
-  (needed, history) = (2 * @policy.recovery_trials, held.grounds + held.trials)
+fn Model.working_rest(self, held: Held, take broken: Pairs, needed: Int) -> List<Part> {
+  history = held.grounds + held.trials
   while broken.size <= @few() {
     run = held.trials.filter(sent => is_in_any([:rest(broken)], sent)).last_items(needed)
     if run.size < needed { break }

@@ -388,3 +388,19 @@ test "a fault isn't cut into slices that only miss a ramp's successes by chance"
   for n in 0..100 { run.report(1, "a={n % 2} b={n / 2 % 2}", :failure, 6s, 6s) }
   expect run.shares() == "region=eu at 10"
 }
+
+test "a ramp that falls back narrows, unless the tenant that failed has also succeeded" {
+  has_succeeded = each(false, true)
+  var run = at_half()
+  run.ask(42, "region=eu tenant=a", 11s)
+  run.report(Int(has_succeeded), "region=eu tenant=a", :success, 11s, 11s)
+  changes = run.report(20 - Int(has_succeeded), "region=eu tenant=a", :failure, 11s, 11s)
+  expect changes[0] is :ramping(lower) and lower.share == 10
+  if has_succeeded {
+    expect run.shares() == "region=eu at 10"
+  } else {
+    expect changes is [_, :narrowed(_, [block])]
+      and "{block}" == "region=eu, tenant=a (20 of 20 failed)"
+    expect run.check(eu, 11s) is :allow(_)
+  }
+}

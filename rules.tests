@@ -133,7 +133,8 @@ fn Witness.report(
       :narrowed(wide, narrower) => {
         remove(edit scopes, [wide])
         for block in narrower {
-          expect matches(wide.scope, block.scope.pairs) and not matches(block.scope, pairs)
+          expect matches(wide.scope, block.scope.pairs)
+          expect not matches(block.scope, pairs) or (wide.share > 0 and outcome is :failure)
           expect @policy.min_outcomes <= block.evidence.outcomes <= recount(@all, block).outcomes
           expect block.evidence.failures <= recount(@all, block).failures
           scopes.push(block.scope)

@@ -44,7 +44,7 @@ pub type Change =
   | blocked(Block)
   // The first block replaces the narrower ones in the list.
   | widened(Block, List<Block>)
-  // Trials showed that a part of the first block's scope works again, and the list replaces it.
+  // Trials or a ramp showed that a part of the first block's scope works, and the list replaces it.
   // That's empty if too little is known about the rest, which is then judged by its live traffic.
   | narrowed(Block, List<Block>)
   // The block has begun a step of its ramp, whether that's the first, a higher or a lower one.
@@ -365,8 +365,8 @@ pub fn Breaker.report_sent(
     if @holds[at].is_closed() {
       changes.append(@finish_trials(report, sent))
       @give_up_admitted(request, sent)
-    } else if @finish_admitted(report, sent) is some(change) {
-      changes.push(change)
+    } else {
+      changes.append(@finish_admitted(report, sent))
     }
 
     return changes
@@ -400,6 +400,9 @@ spec fn is_earned(
 ) -> Bool {
   match change {
     :narrowed(block, _) => passes_trial(block, before, report, sent)
+      or (moves_ramp(block, block.share, before, report, sent, now, policy) and any was in before {
+        was.block.scope == block.scope and 0 < block.share < was.block.share
+      })
     :ramping(block) => (policy.ramp.first() == block.share
         and passes_trial(block, before, report, sent))
       or moves_ramp(block, block.share, before, report, sent, now, policy)
@@ -754,20 +757,30 @@ fn Breaker.reopen(edit self, at: Size) -> Change {
 }
 
 // Gives an outcome to the ramp that admitted its request, if any did.
-fn Breaker.finish_admitted(edit self, report: Report, sent: MonotonicTime) -> Change? {
+fn Breaker.finish_admitted(edit self, report: Report, sent: MonotonicTime) -> List<Change> {
   claim @reported == old @reported + [report]
-  claim if result is some(change) { is_earned(change, old @holds, report, sent, @now, @policy()) }
+  claim every change in result { is_earned(change, old @holds, report, sent, @now, @policy()) }
 
   @reported = proof_only(@reported + [report])
-  at = try @find_admitter(report.attributes, sent)
+  at = @find_admitter(report.attributes, sent) else return []
+  share = @holds[at].block.share
   match @holds[at].finish_admitted(report, sent, @now, @ledger.policy) {
-    :stay => none
-    :new_step => :ramping(@holds[at].block)
-    :lift => :recovered(@holds.remove(at).block)
+    :stay => []
+    :new_step => {
+      block = @holds[at].block
+
+      // A broken part may keep failing the higher steps, and never the first.
+      if block.share < share and recovery.working_rest(@holds[at], @ledger.policy) is some(rest) {
+        [:ramping(block), @narrow(at, [rest])]
+      } else {
+        [:ramping(block)]
+      }
+    }
+    :lift => [:recovered(@holds.remove(at).block)]
     :relapse => {
       closed = @holds.remove(at).relapsed(@now, @ledger.policy)
       @holds.push(closed)
-      :relapsed(closed.block)
+      [:relapsed(closed.block)]
     }
   }
 }

@@ -37,7 +37,7 @@ pub type Hold {
   last_matched: MonotonicTime,
   // The latest of the outcomes that it was made on, which are needed to narrow it.
   pub readonly grounds: List<Report>,
-  // The latest trials, oldest first.
+  // The latest trials, oldest first. The outcomes that a ramp counts join them.
   pub readonly trials: List<Report> = [],
   // The trials that have been let through and not yet reported, oldest first.
   awaited: List<Attributes> = [],
@@ -178,10 +178,16 @@ pub fn Hold.finish_trial(edit self, report: Report, policy: Policy) -> Bool {
 
   _ = @awaited.remove(at)
   @block.trials = @block.trials.plus(report.outcome)
-  @trials.push(report)
-  if @trials.size > policy.block_memory() { _ = @trials.remove(0) }
+  @remember(report, policy)
   @aim_last_trial(policy)
   true
+}
+
+fn Hold.remember(edit self, report: Report, policy: Policy) {
+  proved require @covers(report.attributes)
+
+  @trials.push(report)
+  if @trials.size > policy.block_memory() { _ = @trials.remove(0) }
 }
 
 // Trials favor quiet traffic, so they can all pass while most of the scope is broken. This finds
@@ -276,6 +282,7 @@ pub fn Hold.finish_admitted(
   move = current.finish(report, sent, now, policy)
   @block.share = current.step.quota.share
   @block.step = current.step.tally
+  @remember(report, policy)
   move
 }
 

@@ -60,7 +60,7 @@ pub fn recovered_parts(hold: Hold, policy: Policy) -> List<Part> {
   }
 
   if not recovered.is_empty() { return recovered }
-  rest = recovered_rest(hold, untried, policy) else return []
+  rest = recovered_rest(hold, untried, rest_trials(policy), policy) else return []
   [rest]
 }
 
@@ -107,14 +107,14 @@ fn rest_trials(policy: Policy) -> Int { 2 * policy.recovery_trials }
 // Returns the rest of a scope, if that works without a few stuck attributes. Hundreds of small
 // tenants have nothing in common but that they aren't the big ones. Some may be known to be
 // `broken`.
-fn recovered_rest(hold: Hold, take broken: List<Attribute>, policy: Policy) -> Part? {
+fn recovered_rest(hold: Hold, take broken: List<Attribute>, needed: Int, policy: Policy) -> Part? {
   stuck = stuck_in(hold.history())
   var passed = List<Attributes>()
   for trial in reverse hold.trials {
     if trial.attributes.has_any(broken) { continue }
     if trial.outcome is :success {
       passed.push(trial.attributes)
-      if passed.size == rest_trials(policy) { return :rest(broken) }
+      if passed.size == needed { return :rest(broken) }
     } else {
       if broken.size == policy.max_broken() { break }
       blamed = try stuck.first_where(pair => trial.attributes.pairs.has(pair))
@@ -124,6 +124,13 @@ fn recovered_rest(hold: Hold, take broken: List<Attribute>, policy: Policy) -> P
   }
 
   none
+}
+
+// Returns the rest of a ramping block's scope, if its failures come from a few stuck attributes
+// that none of its successes has. Load would have failed the same traffic that had been succeeding.
+pub fn working_rest(hold: Hold, policy: Policy) -> Part? {
+  successes = hold.trials.count(trial => trial.outcome is :success)
+  recovered_rest(hold, [], max(successes, rest_trials(policy)), policy)
 }
 
 // The trials that showed these parts to work.
