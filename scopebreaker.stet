@@ -705,9 +705,8 @@ fn Breaker.undoes_recovery(self, scope: Attributes) -> Bool {
 fn Breaker.note_passed(edit self, take trials: List<Report>) {
   for trial in trials {
     @passed.push(Success { request: trial.attributes, at: @now })
+    if @passed.size > @ledger.policy.block_memory() { _ = @passed.remove(0) }
   }
-
-  @passed = @passed.last_items(@ledger.policy.block_memory())
 }
 
 // Gives an outcome to each closed block that covers it, and lifts, ramps or narrows those that it
@@ -764,7 +763,10 @@ fn Breaker.finish_admitted(edit self, report: Report, sent: MonotonicTime) -> Li
   @reported = proof_only(@reported + [report])
   at = @find_admitter(report.attributes, sent) else return []
   share = @holds[at].block.share
-  match @holds[at].finish_admitted(report, sent, @now, @ledger.policy) {
+  move = @holds[at].finish_admitted(report, sent, @now, @ledger.policy)
+  prove every each in @holds { rests_on(each, @reported) }
+
+  match move {
     :stay => []
     :new_step => {
       block = @holds[at].block

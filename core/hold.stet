@@ -278,6 +278,8 @@ pub fn Hold.finish_admitted(
 ) -> Move {
   proved require @covers(report.attributes)
 
+  claim is_drawn_from(@remembered(), (old self).remembered() + [report])
+
   edit current = @ramp else panic("the block is ramping")
   move = current.finish(report, sent, now, policy)
   @block.share = current.step.quota.share
