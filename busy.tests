@@ -7,8 +7,7 @@ import ./scopebreaker { Attributes, Outcome, Policy }
 const no_ramp: List<Int> = []
 const three_steps: List<Int> = [10, 25, 50]
 
-// How the requests are shared out. The broken ones are those whose tenant or route has a name, and
-// not a number.
+// How the requests are shared out.
 type Mix =
   | one_big(Int)
   | busy_route
@@ -38,8 +37,10 @@ fn Mix.request(self, i: Int, edit rng: random.Rng) -> Attributes {
   tags("region=eu tenant={tenant}")
 }
 
+// The values that are words, and not numbers, are broken in every cell but 0.
 fn is_broken(request: Attributes) -> Bool {
   request.pairs.any(((name, value)) => name != "region" and value.to_int() is none)
+    and not request.pairs.has(("cell", "0"))
 }
 
 // Sends 200 requests a second. They all fail from 20 s to 50 s, and the broken ones go on failing.
@@ -106,6 +107,17 @@ test "a ramp ends, though runs of a broken tenant keep failing its higher steps"
     i => tags(if i % 150 < 50 { "region=eu tenant=a" } else { "region=eu tenant={i % 199}" }),
   )
   expect caller.blocked() == "region=eu, tenant=a"
+}
+
+test "the blocks settle on a busy pairing, though each half of it works elsewhere" {
+  (period, big) = each((5, 4), (10, 9), (13, 12), (300, 150))
+  var caller = Caller.new(Policy { ramp: three_steps })
+  caller.settle(200s, i => {
+    tenant = if i % period < big { copy "a" } else { "{i % 199}" }
+    tags("region=eu tenant={tenant} cell={Int(i % 3 > 0)}")
+  })
+
+  expect caller.blocked() == "cell=1, region=eu, tenant=a"
 }
 
 // Up to eight busy values of one name are broken. Quiet values share the other places in a cycle,
