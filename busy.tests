@@ -120,13 +120,13 @@ test "the blocks settle on a busy pairing, though each half of it works elsewher
   expect caller.blocked() == "cell=1, region=eu, tenant=a"
 }
 
-// Up to eight busy values of one name are broken. Quiet values share the other places in a cycle,
+// A few busy values of one name are broken. Quiet values share the other places in a cycle,
 // which the requests either draw from or go through in runs.
 data Crowd { name: Text, cycle: List<Text?>, run: Int?, quiet_values: Int, versions: Int }
 
-fn Crowd.new(edit rng: random.Rng) -> Crowd {
+fn Crowd.new(most_busy: Int, edit rng: random.Rng) -> Crowd {
   var cycle = List<Text?>()
-  for value in big_tenants[..1 + rng.below(8)] { cycle.grow_by(1 + rng.below(4), value) }
+  for value in big_tenants[..1 + rng.below(most_busy)] { cycle.grow_by(1 + rng.below(4), value) }
   cycle.grow_by(1 + rng.below(2 * cycle.size), none)
   if rng.below(2) == 0 { rng.shuffle(edit cycle) }
   runs: List<Int?> = [none, 1, 1 + rng.below(200 / cycle.size)]
@@ -145,17 +145,31 @@ fn Crowd.request(self, i: Int, edit rng: random.Rng) -> Attributes {
   tags("region=eu {@name}={value} version={rng.below(@versions)}")
 }
 
+fn expect_exact_blocks(ramp: [Int], request_at: fn(Int) -> Attributes) {
+  var caller = Caller.new(Policy { ramp })
+  caller.settle(200s, request_at)
+  scopes = caller.breaker.blocks().map(block => block.scope)
+  for i in 0..1000 {
+    request = request_at(i)
+    expect scopes.any(scope => scope.covers(request)) == is_broken(request)
+  }
+}
+
 test "whichever busy values stay broken, and in any order, the blocks settle on just those" {
   set_time_limit(120s)
   var rng = random.new(each(0..60))
-  var caller = Caller.new(Policy { ramp: each(no_ramp, three_steps) })
-  crowd = Crowd.new(edit rng)
-  caller.settle(200s, i => crowd.request(i, edit rng))
-  scopes = caller.breaker.blocks().map(block => block.scope)
-  for i in 0..1000 {
-    request = crowd.request(i, edit rng)
-    expect scopes.any(scope => scope.covers(request)) == is_broken(request)
-  }
+  crowd = Crowd.new(8, edit rng)
+  expect_exact_blocks(each(no_ramp, three_steps), i => crowd.request(i, edit rng))
+}
+
+test "the same holds if the busy values still work in one cell" {
+  set_time_limit(120s)
+  var rng = random.new(each(0..30))
+  crowd = Crowd.new(2, edit rng)
+  period = 3 + rng.below(3)
+  expect_exact_blocks(each(no_ramp, three_steps), i => {
+    Attributes.of(crowd.request(i, edit rng).pairs + tags("cell={Int(i % period > 0)}").pairs)
+  })
 }
 
 // From 20 s to 320 s, `is_failure` decides each outcome from how many requests were sent in the
