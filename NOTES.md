@@ -59,20 +59,21 @@
 - The requests that lack a name can recover as a part, if the last `recovery_trials` failed trials
   all had it.
 - An attribute's streak is how many of the outcomes that a block remembers have failed with it since
-  one succeeded. It's stuck from 3 on. Of equal streaks, the attribute that sorts last is the longest.
+  one succeeded. If `max_width` is 2 or more, a pairing has one too, which counts half, rounded down.
+  From 3 on it's stuck. A tie goes to a single attribute, and then to the one that sorts last.
 - If a success frees no other part, the rest of the scope is tried. Going back through the trials,
-  each failure in it leaves out its attribute with the longest streak, which has to be stuck. Up to 16
-  can be left out, or `max_blocks` if that's more.
+  each failure in it leaves out its longest streak, which has to be stuck. A few can be left out,
+  where "a few" is 16, or `max_blocks` if that's more.
+- After a rest is freed, its first few failures with attributes that none of its latest successes had
+  each leave those out too.
 - A block is wary if it's a relapse. So is a new or widened one that matches a trial which lifted,
   ramped or narrowed a block less than `idle_timeout` ago. The breaker remembers as many of those as a
   block does trials.
-- A wary block doubts the attribute outside its scope with the longest streak, if that's at least 2,
-  and over a sixteenth of the failures that it remembers (or one part in `max_blocks`, if that's less).
-  It aims a trial at it after `recovery_trials` - 1 successes in a row, and at least one.
-- If a wary block's trial lacks a stuck attribute that was in doubt, it frees no part that has a
-  remembered failure with any stuck attribute. It can still free the rest, without the one in doubt.
-- After a rest is freed, as many of its failures again each leave out the attributes that none of
-  its latest successes had.
+- A wary block doubts the longest streak that isn't of its whole scope, if that's at least 2, and a few
+  like it would outnumber the failures that it remembers. It aims a trial there after
+  `recovery_trials` - 1 successes in a row (at least one), preferring a request like the last to fail.
+- If what's in doubt is stuck and a trial isn't in it, that trial frees no part that has a remembered
+  failure in any stuck streak. It can still free the rest, without what's in doubt.
 - A block's evidence leaves out what the blocks inside it explained, even those that a narrowing
   chose and then widened in the same report.
 - What a narrowing leaves without enough evidence, or without room, is let through until it fails

@@ -38,7 +38,7 @@ data Freed {
   renewed: MonotonicTime,
   successes: List<Sent>,
   // If it's the rest of the scope, what its trials left out, and then what each failure did.
-  left_out: List<Pairs>,
+  left_out: List<List<Pairs>>,
 }
 
 pub type Model {
@@ -197,8 +197,8 @@ fn Model.finish_admitted(
   held.block.share = policy.ramp[level]
   held.block.step = Tally {}
   moved = Change.ramping(held.block)
-  successes = held.trials.count(one => one.outcome is :success)
-  rest = @working_rest(@held[at], [], max(successes, 2 * policy.recovery_trials))
+  successes = held.trials.filter(one => one.outcome is :success).map(one => one.pairs)
+  rest = @working_rest(@held[at], [], max(successes.size, 2 * policy.recovery_trials), successes)
   if not has_fallen or rest.is_empty() { return [moved] }
   [moved, @narrow(at, rest, changes, sent.at)]
 }
@@ -220,7 +220,9 @@ fn Model.excuse(edit self, failure: Sent) {
   for edit freed in @freed {
     if not (1 <= freed.left_out.size <= few and freed.includes(failure.pairs)) { continue }
     untried = failure.pairs.filter(pair => not freed.successes.any(sent => sent.pairs.has(pair)))
-    if not untried.is_empty() { freed.left_out.push(untried) }
+    if not untried.is_empty() {
+      freed.left_out.push(untried.map(pair => List.filled(1, pair)))
+    }
   }
 }
 
@@ -228,11 +230,13 @@ fn Model.holds_back(self, freed: Freed, scope: [(Text, Text)], now: MonotonicTim
   both = count(@window.filter(sent => freed.includes(sent.pairs) and covers(scope, sent.pairs)))
   if both.outcomes > 0 and is_over(both, @policy) { return false }
 
+  if freed.leaves_out(scope) {
+    return freed.successes.any(sent => covers(scope, sent.pairs))
+  }
+
   shared = freed.shared()
   scope.all(pair => {
-    is_free_to_vary = freed.has_name(pair.0)
-      and not shared.any(one => one.0 == pair.0)
-      and not freed.leaves_out(pair)
+    is_free_to_vary = freed.has_name(pair.0) and not shared.any(one => one.0 == pair.0)
     freed.successes.any(sent => sent.pairs.has(pair))
       or (now - freed.at < @policy.window and is_free_to_vary)
   })
@@ -246,10 +250,12 @@ fn Freed.has_name(self, name: Str) -> Bool {
   @trials.any(trial => trial.pairs.any(pair => pair.0 == name))
 }
 
-fn Freed.leaves_out(self, pair: (Text, Text)) -> Bool { @left_out.any(pairs => pairs.has(pair)) }
+fn Freed.leaves_out(self, pairs: [(Text, Text)]) -> Bool {
+  @left_out.any(scopes => scopes.any(scope => covers(scope, pairs)))
+}
 
 fn Freed.includes(self, pairs: [(Text, Text)]) -> Bool {
-  covers(@shared(), pairs) and pairs.all(pair => @has_name(pair.0) and not @leaves_out(pair))
+  covers(@shared(), pairs) and pairs.all(pair => @has_name(pair.0)) and not @leaves_out(pairs)
 }
 
 fn Model.block(edit self, block: Block, now: MonotonicTime) {
@@ -404,20 +410,34 @@ fn Model.swallowed(self, left: [Sent], blocks: [Block]) -> Pairs? {
   })
 }
 
-type Part = having(Pairs) | lacking(Text) | rest(Pairs)
+type Part = having(Pairs) | lacking(Text) | rest(List<Pairs>)
 
 fn is_in_any(parts: [Part], sent: Sent) -> Bool {
   parts.any(part => match part {
     :having(pairs) => covers(pairs, sent.pairs)
     :lacking(name) => not sent.pairs.any(pair => pair.0 == name)
-    :rest(broken) => not sent.pairs.any(pair => broken.has(pair))
+    :rest(broken) => not broken.any(pairs => covers(pairs, sent.pairs))
   })
 }
 
-// The failures with an attribute since its last success.
-fn streak(pair: (Text, Text), history: [Sent]) -> Int {
-  own = history.filter(sent => sent.pairs.has(pair))
-  own.size - 1 - (own.find_last_where(sent => sent.outcome is :success) else -1)
+// The longest streak among the attributes and pairings of these requests, apart from those in
+// anything that's `spared`.
+fn Model.longest_streak(
+  self,
+  requests: [Sent],
+  history: [Sent],
+  spared: [Pairs] = [],
+) -> (Int, Pairs) {
+  var longest: (Int, Int, Pairs) = (0, 0, [])
+  for pairs in Set.of(requests.flat_map(sent => @combinations(sent.pairs))) {
+    if pairs.size is not 1 | 2 or spared.any(other => covers(pairs, other)) { continue }
+    own = history.filter(sent => covers(pairs, sent.pairs))
+    failures = own.size - 1 - (own.find_last_where(sent => sent.outcome is :success) else -1)
+    rank = (failures / pairs.size, -pairs.size, pairs)
+    if rank > longest { longest = rank }
+  }
+
+  (longest.0, longest.2)
 }
 
 fn Model.working_parts(self, held: Held, latest: Sent) -> List<Part> {
@@ -425,30 +445,39 @@ fn Model.working_parts(self, held: Held, latest: Sent) -> List<Part> {
   (untried, history) = (@untried(held, latest), held.grounds + held.trials)
   named = @named_parts(held, latest).filter(part => {
     failures = history.filter(sent => sent.outcome is :failure and is_in_any([part], sent))
-    untried.is_empty() or failures.all(sent => sent.pairs.all(pair => streak(pair, history) < 3))
+    untried.is_empty() or @longest_streak(failures, history).0 < 3
   })
 
-  if named.is_empty() { @working_rest(held, untried, 2 * @policy.recovery_trials) } else { named }
+  if named.is_empty() {
+    @working_rest(held, untried, 2 * @policy.recovery_trials, [])
+  } else {
+    named
+  }
 }
 
-// The stuck, busy attribute that a wary block's latest trial should have had, if it didn't.
-fn Model.untried(self, held: Held, latest: Sent) -> Pairs {
+// The stuck, busy combination that a wary block's latest trial should have had, if it didn't.
+fn Model.untried(self, held: Held, latest: Sent) -> List<Pairs> {
   if not held.is_wary { return [] }
   before = held.grounds + held.trials[..held.trials.size - 1]
-  pairs = Set.of(before.flat_map(sent => sent.pairs)).difference(Set.of(held.block.scope.pairs))
-  (length, worst) = pairs.keys().map(pair => (streak(pair, before), pair)).max() else return []
+  (length, worst) = @longest_streak(before, before, [held.block.scope.pairs])
   is_busy = @few() * length > count(before).failures
-  if length >= 3 and is_busy and not latest.pairs.has(worst) { [worst] } else { [] }
+  if length >= 3 and is_busy and not covers(worst, latest.pairs) { [worst] } else { [] }
 }
 
-fn Model.working_rest(self, held: Held, take broken: Pairs, needed: Int) -> List<Part> {
-  history = held.grounds + held.trials
+// Nothing that a `spared` request has may be left out.
+fn Model.working_rest(
+  self,
+  held: Held,
+  take broken: List<Pairs>,
+  needed: Int,
+  spared: [Pairs],
+) -> List<Part> {
   while broken.size <= @few() {
     run = held.trials.filter(sent => is_in_any([:rest(broken)], sent)).last_items(needed)
     if run.size < needed { break }
     failure = run.last_where(sent => sent.outcome is :failure) else return [:rest(broken)]
-    worst = failure.pairs.max_by(pair => (streak(pair, history), pair)) else break
-    if streak(worst, history) < 3 { break }
+    (length, worst) = @longest_streak([failure], held.grounds + held.trials, spared)
+    if length < 3 { break }
     broken.push(worst)
   }
 

@@ -5,7 +5,7 @@
 
 pub module
 
-import ./core/attributes { Attribute }
+import ./core/attributes
 import ./core/clearance { Clearance, Shield }
 import ./core/counting { is_backed_by, is_count_in, is_drawn_from, stays_backed }
 import ./core/hold { Hold }
@@ -813,7 +813,7 @@ fn Breaker.narrow(edit self, at: Size, recovered: [Part]) -> Change {
   policy = @ledger.policy
   wide = @holds.remove(at)
   latest = recovery.passed_trials(wide, recovered, policy)
-  left_out: List<Attribute> = if recovered is [:rest(broken)] { broken } else { [] }
+  left_out: List<Attributes> = if recovered is [:rest(broken)] { broken } else { [] }
   clearance = Clearance.new(wide.block.scope, latest, left_out, @now, policy)
   room = policy.max_blocks - @holds.size
   narrower = recovery.narrow(wide, recovered, clearance, @holds, room, @now, policy)

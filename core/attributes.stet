@@ -41,7 +41,9 @@ pub fn Attributes.covers_any(self, requests: [Attributes]) -> Bool {
   requests.any(request => @covers(request))
 }
 
-pub fn Attributes.has_any(self, pairs: [Attribute]) -> Bool { pairs.any(pair => @pairs.has(pair)) }
+pub fn Attributes.is_in_any(self, scopes: [Attributes]) -> Bool {
+  scopes.any(scope => scope.covers(self))
+}
 
 pub fn Attributes.has_name(self, name: Str) -> Bool { @pairs.any(pair => pair.0 == name) }
 

@@ -18,7 +18,7 @@ pub type Clearance {
   // The part is the requests in this scope that have none but these names, and nothing left out.
   scope: Attributes,
   names: Set<Text>,
-  left_out: List<Attribute>,
+  left_out: List<Attributes>,
   // How many more failures may be put down to attributes that the part hasn't sent.
   excuses: Int,
   // The scope of the block that it was freed from.
@@ -32,7 +32,7 @@ pub type Clearance {
 pub fn Clearance.new(
   take freed_from: Attributes,
   trials: [Report],
-  left_out: [Attribute],
+  left_out: [Attributes],
   now: MonotonicTime,
   policy: Policy,
 ) -> Clearance {
@@ -64,7 +64,7 @@ pub fn Clearance.restart(edit self, now: MonotonicTime, policy: Policy) {
 pub fn Clearance.includes(self, request: Attributes) -> Bool {
   @scope.covers(request)
     and request.pairs.all(pair => @names.has(pair.0))
-    and not request.has_any(@left_out)
+    and not request.is_in_any(@left_out)
 }
 
 // The trials that freed the rest of a scope may not have met every broken attribute, and a busy one
@@ -73,7 +73,7 @@ pub fn Clearance.note_failure(edit self, request: Attributes) {
   if @excuses <= 0 or not @includes(request) { return }
   untried = request.pairs.filter(pair => not @has_sent(pair))
   if untried.is_empty() { return }
-  @left_out.append(untried)
+  @left_out.append(untried.map(pair => Attributes.of([pair])))
   @excuses -= 1
 }
 
@@ -99,16 +99,14 @@ pub fn Clearance.overlaps(self, scope: Attributes, now: MonotonicTime) -> Bool {
     if scope.covers(success) { result }
   }
 
+  if scope.is_in_any(@left_out) { return @successes.any(request => scope.covers(request)) }
   scope.pairs.all(pair => @may_send(pair, now))
 }
 
 // In its first window, the part hasn't had time to show which values it sends.
 fn Clearance.may_send(self, pair: Attribute, now: MonotonicTime) -> Bool {
-  (now < @first_window_ends and @may_vary_to(pair)) or @has_sent(pair)
-}
-
-fn Clearance.may_vary_to(self, pair: Attribute) -> Bool {
-  @names.has(pair.0) and not @scope.has_name(pair.0) and not @left_out.has(pair)
+  (now < @first_window_ends and @names.has(pair.0) and not @scope.has_name(pair.0))
+    or @has_sent(pair)
 }
 
 fn Clearance.has_sent(self, pair: Attribute) -> Bool {

@@ -191,16 +191,16 @@ fn Hold.remember(edit self, report: Report, policy: Policy) {
 }
 
 // Trials favor quiet traffic, so they can all pass while most of the scope is broken. This finds
-// the busy attribute that a wary block has most reason to doubt after these trials.
+// the busy part that a wary block has most reason to doubt after these trials.
 pub fn Hold.doubt_after(self, trials: [Report], policy: Policy) -> Streak? {
   if not @is_wary { return none }
   history = @grounds + trials
-  streaks = streaks_in(history)
-  longest = try streaks.first_where(streak => not @block.scope.pairs.has(streak.attribute))
+  streaks = streaks_in(history, policy)
+  longest = try streaks.first_where(streak => not @is_inside(streak.combination))
 
-  // If a few attributes are behind all the failures, one of them has at least an even share.
+  // If a few parts are behind all the failures, one of them has at least an even share.
   even_share = history.count(report => report.outcome is :failure) / policy.max_broken()
-  if longest.failures > max(even_share, 1) { longest } else { none }
+  if longest.length > even_share { longest } else { none }
 }
 
 // Aims the trial that would complete a run at what's in doubt. By then, the others have cleared the
@@ -210,9 +210,9 @@ fn Hold.aim_last_trial(edit self, policy: Policy) {
   if @trials.last_items(needed).count(trial => trial.outcome is :success) < needed { return }
   doubt = @doubt_after(@trials, policy) else return
   history = @history()
-  failed = history.last_where(report => report.attributes.pairs.has(doubt.attribute))
+  failed = history.last_where(report => doubt.combination.covers(report.attributes))
     else panic("a streak has failures")
-  @picker.aim_at(doubt.attribute, failed.attributes)
+  @picker.aim_at(doubt.combination, failed.attributes)
 }
 
 // If a trial's attributes get both a success and a failure, either could be from before the block.

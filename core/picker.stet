@@ -7,7 +7,7 @@
 // Requests that never repeat are always the least familiar, and if they're never reported either,
 // the block would learn nothing. So while trials go unanswered, every other one is drawn by lot.
 
-import ./attributes { Attribute, Attributes }
+import ./attributes { Attributes }
 import ./policy { Policy }
 
 must only panic explicitly
@@ -20,9 +20,9 @@ const lot_step = 61
 
 type Lot = Int where 0 <= it < 100
 
-// An attribute that's in doubt, and the latest request that failed with it. The fault may need some
+// A combination that's in doubt, and the latest request that failed in it. The fault may need some
 // more of that request's attributes.
-data Target { attribute: Attribute, failed: Attributes }
+data Target { combination: Attributes, failed: Attributes }
 
 pub type Picker {
   // The latest trials, oldest first. They count whether or not they were reported, or a kind that
@@ -57,9 +57,9 @@ pub fn Picker.prefers(self, request: Attributes, awaited: [Attributes]) -> Bool 
   if @draws_lot(awaited) { @has_lot_come_up() } else { @is_unfamiliar(request) }
 }
 
-// Has the next trial prefer a request with this attribute, as much like the `failed` one as any.
-pub fn Picker.aim_at(edit self, take attribute: Attribute, take failed: Attributes) {
-  @target = Target { attribute, failed }
+// Has the next trial prefer a request in this combination, as much like the `failed` one as any.
+pub fn Picker.aim_at(edit self, take combination: Attributes, take failed: Attributes) {
+  @target = Target { combination, failed }
 }
 
 pub fn Picker.note_refusal(edit self, request: Attributes, due: MonotonicTime, now: MonotonicTime) {
@@ -105,7 +105,7 @@ fn Picker.is_unfamiliar(self, request: Attributes) -> Bool {
 
 fn Picker.familiarity(self, request: Attributes) -> F64 {
   // What's aimed at ranks below everything else.
-  if @target is some(target) and request.pairs.has(target.attribute) {
+  if @target is some(target) and target.combination.covers(request) {
     return -shared_count(request, target.failed)
   }
 

@@ -42,8 +42,8 @@ pub data Policy {
 // enough to judge several of its parts.
 pub fn Policy.block_memory(self) -> Int { 10 * max(@min_outcomes, @recovery_trials) }
 
-// How many broken attributes the rest of a scope can be told apart from. That may be more than can
-// be blocked, since the traffic that works comes first.
+// How many broken parts the rest of a scope can be told apart from. That may be more than can be
+// blocked, since the traffic that works comes first.
 pub fn Policy.max_broken(self) -> Int { max(@max_blocks, 16) }
 
 // How many trials a block waits for at once. It's generous, since a block that gave up on each

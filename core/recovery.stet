@@ -1,6 +1,6 @@
 // Reads a block's trials, to see whether all of its scope or a part of it works again.
 
-import ./attributes { Attribute, Attributes }
+import ./attributes { Attributes }
 import ./clearance { Clearance }
 import ./counting { is_backed_by, is_count_in, is_drawn_from, stays_backed }
 import ./hold { Hold }
@@ -12,8 +12,9 @@ import ./streaks { stuck_in }
 must only panic explicitly
 
 // Some of the requests in a scope: those with certain attributes, those with no value for a name,
-// or the rest once a few broken attributes are left out.
-pub type Part = having(Attributes) | lacking(Text) | rest(List<Attribute>)
+// or the rest once a few broken combinations are left out. Hundreds of small tenants have nothing
+// in common but that they aren't the big ones.
+pub type Part = having(Attributes) | lacking(Text) | rest(List<Attributes>)
 
 pub fn Part.is_whole(self) -> Bool {
   self is :having(combination) and combination.pairs.is_empty()
@@ -23,7 +24,7 @@ pub fn Part.holds(self, report: Report) -> Bool {
   match self {
     :having(combination) => combination.covers(report.attributes)
     :lacking(name) => not report.attributes.has_name(name)
-    :rest(broken) => not report.attributes.has_any(broken)
+    :rest(broken) => not report.attributes.is_in_any(broken)
   }
 }
 
@@ -48,25 +49,23 @@ pub fn recovered_parts(hold: Hold, policy: Policy) -> List<Part> {
   latest = hold.trials.last() else return []
   if latest.outcome is :failure { return [] }
 
-  var recovered = named_parts(hold, latest, policy), untried = List<Attribute>()
+  history = hold.history()
+  stuck = stuck_in(history, policy)
+  var recovered = named_parts(hold, latest, policy), untried = List<Attributes>()
 
   // The busy traffic may be away for now, or slow to fail. Then the others can't speak for it.
   if hold.doubt_after(hold.trials[..hold.trials.size - 1], policy) is some(doubt)
       and doubt.is_stuck()
-      and not latest.attributes.pairs.has(doubt.attribute) {
-    untried.push(doubt.attribute)
-    failures = stuck_failures(hold.history())
+      and not doubt.combination.covers(latest.attributes) {
+    untried.push(doubt.combination)
+    failures =
+      history.filter(report => report.outcome is :failure and report.attributes.is_in_any(stuck))
     recovered.retain(part => not failures.any(failure => part.holds(failure)))
   }
 
   if not recovered.is_empty() { return recovered }
-  rest = recovered_rest(hold, untried, rest_trials(policy), policy) else return []
+  rest = recovered_rest(hold.trials, stuck, untried, rest_trials(policy), policy) else return []
   [rest]
-}
-
-fn stuck_failures(reports: [Report]) -> List<Report> {
-  stuck = stuck_in(reports)
-  reports.filter(report => report.outcome is :failure and report.attributes.has_any(stuck))
 }
 
 // Returns the parts around the latest trial that have a run of successes, and that their own
@@ -104,33 +103,39 @@ fn usual_names_missed(hold: Hold, trials: [Report]) -> List<Text> {
 // part does.
 fn rest_trials(policy: Policy) -> Int { 2 * policy.recovery_trials }
 
-// Returns the rest of a scope, if that works without a few stuck attributes. Hundreds of small
-// tenants have nothing in common but that they aren't the big ones. Some may be known to be
-// `broken`.
-fn recovered_rest(hold: Hold, take broken: List<Attribute>, needed: Int, policy: Policy) -> Part? {
-  stuck = stuck_in(hold.history())
+// Returns the rest of a scope, if the last `needed` trials passed once a few `stuck` combinations
+// are left out. Some may already be known to be `broken`.
+fn recovered_rest(
+  trials: [Report],
+  stuck: [Attributes],
+  take broken: List<Attributes>,
+  needed: Int,
+  policy: Policy,
+) -> Part? {
   var passed = List<Attributes>()
-  for trial in reverse hold.trials {
-    if trial.attributes.has_any(broken) { continue }
+  for trial in reverse trials {
+    if trial.attributes.is_in_any(broken) { continue }
     if trial.outcome is :success {
       passed.push(trial.attributes)
       if passed.size == needed { return :rest(broken) }
     } else {
       if broken.size == policy.max_broken() { break }
-      blamed = try stuck.first_where(pair => trial.attributes.pairs.has(pair))
+      blamed = try stuck.first_where(combination => combination.covers(trial.attributes))
       broken.push(blamed)
-      passed.retain(request => not request.pairs.has(blamed))
+      passed.retain(request => not blamed.covers(request))
     }
   }
 
   none
 }
 
-// Returns the rest of a ramping block's scope, if its failures come from a few stuck attributes
+// Returns the rest of a ramping block's scope, if its failures come from a few stuck combinations
 // that none of its successes has. Load would have failed the same traffic that had been succeeding.
 pub fn working_rest(hold: Hold, policy: Policy) -> Part? {
-  successes = hold.trials.count(trial => trial.outcome is :success)
-  recovered_rest(hold, [], max(successes, rest_trials(policy)), policy)
+  successes = hold.trials.filter(trial => trial.outcome is :success).map(trial => trial.attributes)
+  stuck =
+    stuck_in(hold.history(), policy).filter(combination => not combination.covers_any(successes))
+  recovered_rest(hold.trials, stuck, [], max(successes.size, rest_trials(policy)), policy)
 }
 
 // The trials that showed these parts to work.
