@@ -97,6 +97,7 @@
   The ramp stops waiting for it if its `sent` is exactly when it was admitted.
 - The outcomes that a ramp counts join the trials that its block remembers. When it moves to a lower
   step, it then narrows if a rest has every success among those, and twice `recovery_trials` or more.
+  Some outcome that it leaves out has to be older than the latest success.
 - A block that relapses becomes the youngest.
 - The successes that a ramp remembers are those that it counted, in any step, and its last
   `recovery_trials` trials. Their age runs from their report, or from the ramp's start for the trials.

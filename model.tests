@@ -200,6 +200,9 @@ fn Model.finish_admitted(
   successes = held.trials.filter(one => one.outcome is :success).map(one => one.pairs)
   rest = @working_rest(@held[at], [], max(successes.size, 2 * policy.recovery_trials), successes)
   if not has_fallen or rest.is_empty() { return [moved] }
+  var earlier = @held[at].grounds + @held[at].trials
+  while earlier.last() is some(one) and one.outcome is :failure { earlier.pop() }
+  if earlier.all(one => is_in_any(rest, one)) { return [moved] }
   [moved, @narrow(at, rest, changes, sent.at)]
 }
 

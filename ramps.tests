@@ -389,18 +389,24 @@ test "a fault isn't cut into slices that only miss a ramp's successes by chance"
   expect run.shares() == "region=eu at 10"
 }
 
-test "a ramp that falls back narrows, unless the tenant that failed has also succeeded" {
-  has_succeeded = each(false, true)
+test "a ramp that falls back narrows, if one tenant only fails, and others succeed meanwhile" {
+  (first, between, expected) = each(
+    (Outcome.failure, 1, "region=eu, tenant=a at 0"),
+    (Outcome.failure, 0, "region=eu at 10"),
+    (Outcome.success, 1, "region=eu at 10"),
+  )
+
   var run = at_half()
-  run.ask(42, "region=eu tenant=a", 11s)
-  run.report(Int(has_succeeded), "region=eu tenant=a", :success, 11s, 11s)
-  changes = run.report(20 - Int(has_succeeded), "region=eu tenant=a", :failure, 11s, 11s)
+  run.ask(50, "region=eu tenant=a", 11s)
+  run.ask(50, eu, 11s)
+  run.report(20 - between - Int(first is :success), eu, :success, 11s, 11s)
+  run.report(1, "region=eu tenant=a", first, 11s, 11s)
+  run.report(between, eu, :success, 11s, 11s)
+  changes = run.report(19 + Int(first is :success), "region=eu tenant=a", :failure, 11s, 11s)
   expect changes[0] is :ramping(lower) and lower.share == 10
-  if has_succeeded {
-    expect run.shares() == "region=eu at 10"
-  } else {
-    expect changes is [_, :narrowed(_, [block])]
-      and "{block}" == "region=eu, tenant=a (20 of 20 failed)"
+  expect run.shares() == expected
+  if changes is [_, :narrowed(_, [block])] {
+    expect "{block}" == "region=eu, tenant=a (20 of 20 failed)"
     expect run.check(eu, 11s) is :allow(_)
   }
 }

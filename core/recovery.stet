@@ -132,10 +132,15 @@ fn recovered_rest(
 // Returns the rest of a ramping block's scope, if its failures come from a few stuck combinations
 // that none of its successes has. Load would have failed the same traffic that had been succeeding.
 pub fn working_rest(hold: Hold, policy: Policy) -> Part? {
+  history = hold.history()
   successes = hold.trials.filter(trial => trial.outcome is :success).map(trial => trial.attributes)
-  stuck =
-    stuck_in(hold.history(), policy).filter(combination => not combination.covers_any(successes))
-  recovered_rest(hold.trials, stuck, [], max(successes.size, rest_trials(policy)), policy)
+  stuck = stuck_in(history, policy).filter(combination => not combination.covers_any(successes))
+  rest =
+    try recovered_rest(hold.trials, stuck, [], max(successes.size, rest_trials(policy)), policy)
+
+  // Load also fails whichever newcomers happen to come last, so some part must have failed earlier.
+  last_success = try history.find_last_where(report => report.outcome is :success)
+  if history[..last_success].all(report => rest.holds(report)) { none } else { rest }
 }
 
 // The trials that showed these parts to work.
