@@ -72,13 +72,21 @@ The window always has room for `min_outcomes`. To keep that so, a report is reje
 - **Discounting.** A block takes its outcomes out of every other count. A broken region doesn't make the versions that run there look bad.
 - **Widening.** If the rest of a wider scope fails too, one block replaces those inside it.
 - **Narrowing.** Trials are spread over the kinds of request in a scope. When those in one part succeed, the block is replaced by narrower ones around what still fails.
+- **Busy parts that stay broken.** A part can also be the rest of a scope, such as every tenant but a few big ones. It's freed by twice `recovery_trials` successes, if each trial that failed among them has an attribute, or a pairing, that keeps failing. The broken parts are then blocked one by one, each on `min_outcomes` of its own. With five broken tenants and 200 small ones, that typically takes 30 s.
 - **Sparing.** A part that trials have freed comes first, even if failing traffic then gets through. New and widened blocks keep off it for one window. That starts afresh with each of its successes, if the scope that it was freed from is then still failing. There are two exceptions:
   - A block may overlap the part if the window has outcomes in both, however few, and these fail at `failure_percent` or more.
   - After the first window, a block may name a value that none of the part's latest successes had. It remembers ten times the larger of `min_outcomes` and `recovery_trials`, which is 200 by default.
 - **Lifting.** A block lifts, or starts its ramp, when `recovery_trials` trials in a row succeed. If they all lack a name that most of its traffic had, it only narrows. A trial with no outcome means nothing, since it may have hung. So it slows a recovery down, and a block stays for as long as all of its traffic is unreported or rejected. While trials go unanswered, every other one is drawn from all of the scope's traffic, so that such a kind of request can't take them all.
+- **A second recovery.** Quiet traffic can pass the trials for a scope that's mostly broken. So a block that has relapsed, or come back within `idle_timeout`, aims the last trial of a run at the busy attribute or pairing that has failed most. If that fails or doesn't come, only the rest is freed. An overloaded scope passes that trial like any other.
 
 Recovery has these limits:
-- A working part that's one of very many values, such as one user in a hundred, may never be found by trials.
+- A working part that's one of very many values, such as one user in a hundred, may never be found by trials. The same goes for one that only comes in short bursts, more than two trial intervals apart, amid steady traffic that fails.
+- Outcomes can't always tell the broken parts from the rest:
+  - If the broken requests only lack an attribute, no scope names them, and the rest may stay shut out with them. It also may if they're in more than 16 parts (or `max_blocks`, if that's more), or if only three or more attributes together set them apart.
+  - A part that fails only three times in four often passes a trial, so settling can take minutes.
+  - If one tenant sends for seconds on end, an overload or a flap during its run looks like a fault of its own. The others may then be freed with no ramp, as they are if a busy part goes away after a relapse.
+  - A value that the rest's trials happened not to have, such as a route, can be blocked along with the broken parts until its own trials clear it. That can take a minute or two, and uses a place meanwhile.
+- With more broken parts than places, the rest is freed, but the whole scope may be blocked again once it's no longer spared.
 - A part that's too quiet to succeed in every window may be blocked again.
 - A stray failure can cost a freed part a slice for a while. If 1% of a small region's requests fail while 30 others are down, it typically loses about an eighth of them, and seldom over a third.
 - A freed part is the requests with all the attributes that its trials share. If they share one by chance, such as a route, the rest has to be freed by its own trials. That's rare with two other attributes of four values, but usual with a dozen flags.
@@ -93,6 +101,7 @@ A scope that flaps, failing and recovering whatever its load, will serve less wi
 
 - **Steps.** A block starts closed. When its trials would lift it, it starts ramping instead, and has no more trials. Each step admits its share of the requests and refuses the rest. Their places are drawn by lot, so kinds of request that come in rotation all get a turn. A part that a narrowing frees gets its traffic at once.
 - **Moves.** Only the outcome of an admitted request moves a ramp, and its `sent` must be later than the ramp's start. A step that's failing on `min_outcomes` moves down. One that's below the threshold on `recovery_trials` outcomes moves up, once it has lasted `ramp_step`. Each step starts afresh, and is announced as `:ramping`. Above the last, the block lifts as `:recovered`. Below the first, it's `:relapsed`, and is a fresh closed block made on that step's outcomes.
+- **A broken part.** A ramp that has moved down a step also narrows, if the failures that it remembers are all in a few parts that never succeed, while other requests do. Otherwise such a part could keep it between steps for good.
 - **Other blocks.** If closed blocks match a request, they alone decide it, and no ramp counts its outcome. Otherwise the ramp with the lowest share decides, or the oldest on a tie. A ramping block keeps its place and its evidence, its outcomes stay out of the window, and it can expire or be displaced.
 - **Faults beside a ramp.** A ramp remembers its latest successes (200 by default), starting with the trials that began it. No new or widened block may match one that's less than a window old, so a fault is blocked by a scope that keeps off them. Where there's none, as when the failing requests only lack an attribute that the ramp has, those get through until the ramp ends.
 
@@ -108,15 +117,16 @@ With five attributes, test/ramps.stet measures about 10 µs a request during a r
 - **Spacing.** A trial is let through only when every closed block that it matches is due for one, and it puts their next trials off by `trial_interval`. No call brings a trial forward, and a new block, even one that replaces others, waits a whole interval for its first.
 - **Lifting.** A closed block is only reported as recovered, ramping or narrowed on a success that has the exact attributes of one of its unanswered trials. With `report_sent`, its `sent` is also later than the block's start. That it takes `recovery_trials` of those in a row, and that the changes name every block that goes, are only tested.
 - **Shares.** A step has always admitted its share of the requests that it has decided, rounded up or down. A request is decided by the oldest matching block with the lowest share, and uses no other's share. With no `ramp`, no block ever ramps.
-- **Moves.** A ramp is announced at the first step. It's only reported to move, lift or relapse on an outcome with the exact attributes of an admitted request that's unanswered, and a `sent` after its start. The move is then by one step, and is the one that the step's tally and age call for. That every move is announced, that a closed block keeps an outcome from the ramps, and which of two overlapping ramps gets one, are only tested.
+- **Moves.** A ramp is announced at the first step. It's only reported to move, lift or relapse on an outcome with the exact attributes of an admitted request that's unanswered, and a `sent` after its start. The move is then by one step, and is the one that the step's tally and age call for. A ramping block is only reported to narrow on an outcome that moves it down a step. That every move is announced, that a closed block keeps an outcome from the ramps, and which of two overlapping ramps gets one, are only tested.
 - **Faults beside a ramp.** No new or widened block matches a success that a ramp remembers from less than a window ago. Which successes it remembers is only tested. A relapse or a narrowing isn't held back by them.
 
-No proof says that a fault ever gets blocked, or that a block ever gets a trial, moves up or lifts.
+No proof says that a fault ever gets blocked, or that a block ever gets a trial, moves up, narrows or lifts.
 
 ## What's only tested
 - Every block's exact evidence, trials and step, and when it has to lift, narrow, move on its ramp or expire, against a plain model (model.tests). A trial that's due comes within an interval of the first request that could have had it.
 - Which scopes are chosen. One test moves random faults around every 240 s, with and without stray failures, slow outcomes and lost ones. From 90 s on (180 s with a ramp), it expects exactly the failing requests to be blocked, and traffic that keeps working is never refused. Another checks that a lone fault gets nothing outside it blocked, at any `max_width` up to 3. With two faults or stray failures, a slice that works can be blocked until trials clear it, most often in a breaker's first outcomes.
 - That a part which recovers gets its traffic back while up to seven others stay down, or in one shape of outage, 30. With up to 40 down, no new block refuses what it has just sent. The model checks each new block against the rules for sparing.
+- That quiet traffic gets through, and just the broken requests end up blocked, while up to eight busy values or two pairings stay broken. The requests come at random, in rotation or in runs, with and without a ramp. Regions that are overloaded or fail throughout are still protected.
 - That a recovered slice gets its traffic back when some outcomes are late, rejected or never reported, or the traffic comes in bursts.
 - That kinds of request in rotation all get a turn, for every share and up to 64 kinds, and some rotations of up to 1,000. That an overloaded region serves more with a ramp, and that a fault beside one is still blocked.
 - Tasks that share a breaker, heavy traffic, and the cost of requests with up to 30 attributes.
