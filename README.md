@@ -92,7 +92,7 @@ Recovery has these limits:
 - A freed part is the requests with all the attributes that its trials share. If they share one by chance, such as a route, the rest has to be freed by its own trials. That's rare with two other attributes of four values, but usual with a dozen flags.
 - Only a freed part's latest successes count. After its first window, a value that's missing from them can be blocked, even if an older success in the window had it. So a part with hundreds of users loses some of them for a while.
 
-With five attributes and full tables, test/load.stet measures about 15 µs a request and 14 MB. A report that searches for a scope to block took up to 40 ms. While a service fails at just under the threshold, searches keep running, and a request costs about ten times as much. They also keep running while a freed part lets failing traffic through, where test/freed.stet measures 50 to 120 µs a request. With 14 attributes, that was about 1 ms, and a search took up to 0.2 s.
+With five attributes and full tables, test/load.stet measures about 15 µs a request and 14 MB. A report that searches for a scope to block took up to 40 ms. While a service fails at just under the threshold, searches keep running, and a request costs about ten times as much. They also keep running while a freed part lets failing traffic through, where test/freed.stet measures 50 to 120 µs a request. With 14 attributes, that was about 1 ms, and a search took up to 0.2 s. With 18 of 30 values each, the window is too short to block a broken tenant at all, and at 20 requests a second, each cost about 20 ms.
 
 ## Ramps
 Use a ramp if a scope can fail from too much load. An overloaded region passes its trials because it's idle, gets all its traffic at once, and falls over again. `Policy { ramp: [10, 25, 50] }` gives that traffic back in steps. Offered 200 requests a second, a region with room for 80 serves 14 without a ramp, and 34 with that one.
