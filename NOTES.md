@@ -1,10 +1,21 @@
 # Notes
 
+## Open questions
+- Should a block outlast thresholds that its evidence doesn't meet? `set_thresholds` isn't meant to
+  start afresh, but rule 2 outranks that. So such a block is withdrawn, even if it's ramping or its
+  trials keep failing. Raising `min_outcomes` in a real outage lets that many more requests fail.
+- Should `set_thresholds` refuse a `min_outcomes` that makes my usual requests too wide (rule 8)? With
+  five attributes and the default limits, that's 800 or more. It's accepted, and their reports are
+  then rejected, even for requests under way. A block with only such traffic can't pass its trials.
+- The window may already have such outcomes, and `min_outcomes` of them may not fit. They count until
+  the table of combinations is about to fill. Then they're all forgotten, so that rule 3 holds for the
+  others. Is that better than forgetting them at once?
+
 ## Rules that must always hold
 1. My request is refused only if it matches an active scope, and the verdict names that scope.
-2. No scope is blocked on fewer than the minimum number of outcomes.
+2. No scope is blocked on fewer than the minimum number of outcomes that's now in force.
 3. The breaker never tracks more combinations than its limit, and that limit never forces the window
-   below `min_outcomes`.
+   below `min_outcomes`, counting the outcomes that the values in force would accept.
 4. The order in which I list attributes never changes a decision.
 5. Failures that a block explains are never held against other traffic.
 6. A slice that has recovered gets its traffic back, and until then trials stay occasional. But
@@ -24,14 +35,26 @@
 13. With no `ramp`, no block ever ramps, and I pay nothing for the feature.
 14. Traffic that keeps passing its trials gets through in the end, even if a few busier parts of its
     scope stay broken, with or without a ramp. Rule 2 holds for each of those parts.
+15. A breaker whose thresholds are set before its first request answers exactly as one that was made
+    with them.
+16. Setting the thresholds that are already in force changes nothing, beyond what the passing of time
+    does.
+17. Setting the thresholds blocks nothing new. Numbers that are out of range give an error, and change
+    nothing.
 
 ## Other rules
 - Names and values are compared exactly, so `EU` isn't `eu`.
 - If several closed blocks match a request, the verdict names the oldest. Its trial counts for them
   all.
-- A time that's earlier than one already seen counts as the latest one seen, apart from `sent`.
-- Any call that's given the time drops idle blocks, and the next report announces them. Only a report
-  makes any other change to the scopes.
+- A time that's earlier than one already seen counts as the latest one seen, apart from `sent`. A
+  breaker that has had no request ignores the time that's given to `set_thresholds`.
+- Any call that's given the time drops idle blocks, and the next report or `set_thresholds` announces
+  them, before its other changes. Only those calls make any other change to the scopes.
+- New thresholds judge a block by its `evidence` alone, and not by its trials or its ramp. The outcomes
+  of a block that's withdrawn don't return to the window, but those still under way count there.
+- A ramp's step is judged by new thresholds on its next outcome.
+- What's remembered up to ten times `min_outcomes` is cut to a lower limit when it's next added to. A
+  block keeps the outcomes that it was made on, and a waiting list only stops growing.
 - A search for a new block follows an outcome in a failing combination, and blocks one scope at
   most. The next waits for 100 ms, or for one outcome per 64 tracked combinations if that's sooner.
   If it blocks nothing while some block ramps, that count is at least one per 8 of the window's
@@ -77,7 +100,8 @@
 - A block's evidence leaves out what the blocks inside it explained, even those that a narrowing
   chose and then widened in the same report.
 - What a narrowing leaves without enough evidence, or without room, is let through until it fails
-  again. The successful trials that led to it count as new outcomes in the window.
+  again. The successful trials that led to it count as new outcomes in the window, unless they're too
+  wide by now.
 - The part that a narrowing frees has the attributes that its last `recovery_trials` trials share
   (twice as many for a rest), and no name that they all lack. Those trials are its first successes.
 - A freed part's window starts afresh with each success that's reported in it, even of a blocked
