@@ -6,7 +6,7 @@
 
 import ./attributes { Attributes, choices }
 import ./counting { counts_split, failures_in, few_scopes, is_count_in, is_drawn_from, outcomes_in }
-import ./policy { Policy }
+import ./policy { Percent, Policy, Positive }
 import ./tally { Outcome, Tally }
 
 must only panic explicitly
@@ -34,12 +34,16 @@ pub type Ledger {
   pub readonly tallies: Map<Attributes, Tally>,
   entries: Deque<Entry>,
   watches: List<Watch> = [],
+  // Whether `min_outcomes` has risen since some outcomes came, so that they may be too wide for it.
+  may_hold_too_wide: Bool = false,
 }
   claim are_counts_of(@watches, reports_of(@entries))
   claim @tallies.size <= @policy.max_combinations
   claim @entries.size <= @policy.max_outcomes
   claim every report: Report {
-    if is_too_wide(report.attributes, @policy) { reports_of(@entries).count_of(report) == 0 }
+    if is_too_wide(report.attributes, @policy) and not @may_hold_too_wide {
+      reports_of(@entries).count_of(report) == 0
+    }
   }
   claim has_no_empty_tally(@tallies)
   // Every combination that's narrow enough has the true count of its outcomes, and no other is
@@ -83,6 +87,17 @@ pub fn Ledger.new(policy: Policy) -> Ledger {
   Ledger { policy, tallies: Map(), entries: Deque() }
 }
 
+// Judges the outcomes that are kept, and any that follow, by new thresholds.
+pub fn Ledger.set_thresholds(edit self, min_outcomes: Positive, failure_percent: Percent) {
+  proved require min_outcomes <= @policy.max_outcomes
+
+  claim @policy == Policy { ..old @policy, min_outcomes, failure_percent }
+  claim @reports() == (old self).reports()
+
+  if min_outcomes > @policy.min_outcomes and not @entries.is_empty() { @may_hold_too_wide = true }
+  @policy = Policy { ..@policy, min_outcomes, failure_percent }
+}
+
 // The tally of every outcome that's kept.
 pub fn Ledger.total(self) -> Tally {
   claim result.outcomes == @reports().size
@@ -97,12 +112,17 @@ pub fn Ledger.add(edit self, take report: Report, now: MonotonicTime) -> ignorab
   claim is_drawn_from(@reports(), (old self).reports() + [report])
   claim fails == is_too_wide(report.attributes, @policy)
 
-  // No limit leaves too few outcomes to block on.
+  // No limit leaves too few outcomes to block on, unless it's for want of those that are too wide.
   claim if succeeds {
-    @reports().size >= min((old self).reports().size + 1, @policy.min_outcomes)
+    acceptable = (old self).reports().count(each => not is_too_wide(each.attributes, @policy))
+    @reports().size >= min(acceptable + 1, @policy.min_outcomes)
   }
 
   combinations = combinations_of(report.attributes, @policy)
+  if @may_hold_too_wide and @tallies.size + combinations.size > @policy.max_combinations {
+    @forget_too_wide()
+  }
+
   if @entries.size >= @policy.max_outcomes {
     forget_oldest(edit @entries, edit @tallies, edit @watches, @policy)
   }
@@ -250,10 +270,24 @@ pub fn Ledger.running_count(edit self, scope: Attributes, now: MonotonicTime) ->
 pub fn Ledger.discount(edit self, scope: Attributes) {
   claim @reports() == (old self).reports().filter(report => not scope.covers(report.attributes))
 
-  spec before = @reports()
-  inside = @reports_in(scope)
+  @forget_where(request => scope.covers(request))
+}
 
-  // Blocks are rare, so these can be counted afresh.
+// Outcomes that are too wide could fill the table before there are `min_outcomes`, and making room
+// would then cost the others their place.
+fn Ledger.forget_too_wide(edit self) {
+  policy = @policy
+  @forget_where(request => not is_acceptable(request, policy))
+  @may_hold_too_wide = false
+}
+
+fn Ledger.forget_where(edit self, is_unwanted: pure fn(Attributes) -> Bool) {
+  claim @reports() == (old self).reports().filter(report => not is_unwanted(report.attributes))
+
+  spec before = @reports()
+  inside = @reports_where(is_unwanted)
+
+  // This is rare, so these can be counted afresh.
   @watches.clear()
   for at, report in inside {
     invariant @tallies.size <= old @tallies.size and has_no_empty_tally(@tallies)
@@ -271,14 +305,14 @@ pub fn Ledger.discount(edit self, scope: Attributes) {
     subtract(edit @tallies, report, @policy)
   }
 
-  @entries.retain(entry => not scope.covers(entry.report.attributes))
-  spec outside = before.filter(report => not scope.covers(report.attributes))
-  prove reports_of(@entries) == outside
+  @entries.retain(entry => not is_unwanted(entry.report.attributes))
+  spec outside = reports_of(@entries)
+  prove outside == before.filter(report => not is_unwanted(report.attributes))
   prove every other: Attributes {
     outcomes_in(before, other) == outcomes_in(inside, other) + outcomes_in(outside, other)
       and failures_in(before, other) == failures_in(inside, other) + failures_in(outside, other)
   } by {
-    counts_split(before, scope, other)
+    counts_split(before, is_unwanted, other)
   }
 }
 
@@ -304,6 +338,23 @@ pub fn combinations_of(attributes: Attributes, policy: Policy) -> List<Attribute
     attributes: attributes.pairs.size,
     max_combinations: policy.max_combinations,
   }
+}
+
+pub fn is_acceptable(request: Attributes, policy: Policy) -> Bool {
+  claim result == not is_too_wide(request, policy)
+
+  _ = combinations_of(request, policy) catch _ { return false }
+  true
+}
+
+// The combinations of attributes that have been counted, though they may be too wide by now.
+pub fn counted_combinations(attributes: Attributes, policy: Policy) -> List<Attributes> {
+  claim every scope: Attributes {
+    result.count_of(scope) == Int(scope.pairs.size <= policy.max_width and scope.covers(attributes))
+  }
+
+  attributes.combinations(policy.max_width, policy.max_combinations)
+    else panic("the combinations fit when they were counted")
 }
 
 fn forget_oldest(
@@ -348,10 +399,7 @@ fn subtract(edit tallies: Map<Attributes, Tally>, report: Report, policy: Policy
     differs_by(tally_at(old tallies, scope), tally_at(tallies, scope), report.outcome, times)
   }
 
-  combinations = combinations_of(report.attributes, policy) catch _ {
-    panic("the combinations fit when they were counted")
-  }
-
+  combinations = counted_combinations(report.attributes, policy)
   for at, combination in combinations {
     invariant if has_no_empty_tally(old tallies) { has_no_empty_tally(tallies) }
     invariant every scope: Attributes {

@@ -32,9 +32,22 @@ test "a request that could never fit is rejected, and changes nothing" {
   expect ledger == before
 }
 
+test "outcomes that have become too wide count until their room is needed, and then only they go" {
+  var ledger = Ledger.new(Policy { min_outcomes: 1, max_combinations: 12 })
+  now = Clock.monotonic()
+  for text in ["first", "a b c"] { ledger.add(failure(text), now) }
+  ledger.set_thresholds(6, 50)
+  for id in 0..2 { ledger.add(failure("id={id}"), now) }
+  expect ledger.total().outcomes == 4 and ledger.tallies.has(tags("a b c"))
+  ledger.add(failure("id=2"), now)
+  expect ledger.total().outcomes == 4 and ledger.tallies.has(tags("first"))
+  expect not ledger.tallies.has(tags("a"))
+}
+
 // Each bit of a Mask stands for one attribute, which lets the model count without the real code.
 type Mask = u8 where it < 16
-type Step = add(Mask, Outcome) | discount(Mask) | wait
+type Step = add(Mask, Outcome) | discount(Mask) | wait | set_minimum(Minimum)
+type Minimum = Int where 1 <= it <= 4
 type Room = Int where 1 <= it <= 12
 data Kept { mask: u8, outcome: Outcome, second: Int }
 
@@ -56,8 +69,13 @@ fn recount(kept: [Kept]) -> Map<Attributes, Tally> {
   tallies
 }
 
+// The combinations of one outcome, apart from the empty one.
+fn own_count(mask: u8) -> Int {
+  recount([Kept { mask, outcome: :failure, second: 0 }]).size - 1
+}
+
 test "the tallies equal a recount of the newest outcomes that fit" (steps: List<Step>, room: Room) {
-  min_outcomes = each(1, 2)
+  var min_outcomes = each(1, 2)
   policy = Policy {
     min_outcomes,
     window: 3s,
@@ -72,18 +90,26 @@ test "the tallies equal a recount of the newest outcomes that fit" (steps: List<
     match step {
       :add(mask, outcome) => {
         report = Report { attributes: from_mask(mask), outcome }
-        if 1 + min_outcomes * (recount([Kept { mask, outcome, second }]).size - 1) > room {
+        if 1 + min_outcomes * own_count(mask) > room {
           expect ledger.add(report, start + second * 1s) fails TooManyAttributes { .. }
           continue
         }
 
         ledger.add(report, start + second * 1s)
+        if recount(kept).size + 1 + own_count(mask) > room {
+          kept.retain(each => 1 + min_outcomes * own_count(each.mask) <= room)
+        }
+
         kept.push(Kept { mask, outcome, second })
         while kept.size > 6 or recount(kept).size > room { _ = kept.remove(0) }
       }
       :discount(mask) => {
         ledger.discount(from_mask(mask))
         kept.retain(each => (each.mask & mask) != mask)
+      }
+      :set_minimum(minimum) => {
+        ledger.set_thresholds(minimum, 50)
+        min_outcomes = minimum
       }
       :wait => {
         second += 1
