@@ -41,6 +41,10 @@ pub fn Caller.report(edit self, request: Attributes, outcome: Outcome, times: In
   for _ in 0..times { @changes.append(@breaker.report(request, outcome, @now)) }
 }
 
+pub fn Caller.set(edit self, min_outcomes: Int, failure_percent: Int) -> ignorable List<Change> {
+  @breaker.set_thresholds(min_outcomes, failure_percent, @now)
+}
+
 // Waits long enough for a trial of any kind of request, and reports how it went.
 pub fn Caller.try_once(edit self, text: Str, outcome: Outcome) {
   @now += 2 * @breaker.policy().trial_interval

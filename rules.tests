@@ -119,7 +119,7 @@ fn Witness.report(
         remove(edit scopes, [block])
         scopes.push(block.scope)
       }
-      :recovered(block) | :displaced(block) => remove(edit scopes, [block])
+      :recovered(block) | :displaced(block) | :withdrawn(block) => remove(edit scopes, [block])
       :blocked(block) => {
         @check_evidence(block)
         scopes.push(block.scope)

@@ -39,7 +39,7 @@ pub type Verdict =
   // Don't send the request.
   | refuse(Block)
 
-// What a report did to the blocks, for a log or an alert.
+// What a call did to the blocks, for a log or an alert.
 pub type Change =
   | blocked(Block)
   // The first block replaces the narrower ones in the list.
@@ -57,6 +57,8 @@ pub type Change =
   | expired(Block)
   // The block gave up its place to a much larger fault, which is the next change.
   | displaced(Block)
+  // The block's evidence falls short of the thresholds that have just been set.
+  | withdrawn(Block)
 
 pub Change is Shown {
   fn text(self) -> Text {
@@ -70,11 +72,22 @@ pub Change is Shown {
       :recovered(block) => "lifted {block.scope}, which has recovered"
       :expired(block) => "lifted {block.scope}, which has no traffic"
       :displaced(block) => "lifted {block.scope}, to make room"
+      :withdrawn(block) => "lifted {block}, which is short of the new thresholds"
     }
   }
 }
 
 fn scopes_of(blocks: [Block]) -> Text { blocks.map(block => "{block.scope}").join(" and ") }
+
+// The numbers that `set_thresholds` refused, and the most that `min_outcomes` may be.
+pub data InvalidThresholds { min_outcomes: Int, failure_percent: Int, max_outcomes: Int }
+
+pub InvalidThresholds is Shown {
+  fn text(self) -> Text {
+    "min_outcomes must be from 1 to {@max_outcomes} and failure_percent from 1 to 100, "
+      + "but they're {@min_outcomes} and {@failure_percent}"
+  }
+}
 
 pub port type Breaker {
   ledger: Ledger,
@@ -85,7 +98,7 @@ pub port type Breaker {
   clearances: List<Clearance> = [],
   // The latest trials that have lifted, ramped or narrowed a block, oldest first.
   passed: List<Success> = [],
-  // The idle blocks that have been dropped since the last report, which will announce them.
+  // The idle blocks that have been dropped and not yet announced.
   expired: List<Block> = [],
   // Every report that has been accepted.
   reported: ProofOnly<List<Report>> = proof_only([]),
@@ -100,7 +113,7 @@ pub port type Breaker {
   claim every each in @holds {
     each.is_closed() or @ledger.policy.ramp.has(each.block.share)
   }
-  claim every pub method { @policy() == (old self).policy() }
+  claim every pub method except [set_thresholds] { @policy() == (old self).policy() }
   claim every method except [report, report_sent, finish_trials, finish_admitted] {
     @reported == old @reported
   }
@@ -357,8 +370,7 @@ pub fn Breaker.report_sent(
   _ = ledger.combinations_of(request, @ledger.policy)
 
   @advance(now)
-  var changes = @expired.map(block => Change.expired(block))
-  @expired.clear()
+  var changes = @announce_expired()
   report = Report { attributes: request, outcome }
   if @find_strictest(each => each.covers(request)) is some(at) {
     @update_clearances(report)
@@ -413,6 +425,7 @@ spec fn is_earned(
       moves_ramp(block, 100, before, report, sent, now, policy)
     }
     :blocked(_) | :widened(_, _) | :expired(_) | :displaced(_) => true
+    :withdrawn(_) => false
   }
 }
 
@@ -444,6 +457,64 @@ spec fn moves_ramp(
       and ramp.unanswered(report.attributes) > 0
       and ramp.step.leads_to(share, report.outcome, now, policy)
   }
+}
+
+// Changes two of the policy's settings, and returns the changes to the blocks that this led to.
+//
+// The breaker keeps what it knows. But no scope may be blocked on less than the thresholds ask for,
+// so a block whose evidence falls short of the new ones is withdrawn.
+pub fn Breaker.set_thresholds(
+  edit self,
+  min_outcomes: Int,
+  failure_percent: Int,
+  now: MonotonicTime,
+) -> ignorable List<Change> fails InvalidThresholds {
+  spec was = (old self).policy()
+  spec active = (old self).active_at(now)
+
+  claim succeeds == (1 <= min_outcomes <= was.max_outcomes and 1 <= failure_percent <= 100)
+  claim if succeeds {
+    @policy() == Policy { ..was, min_outcomes, failure_percent }
+  } else {
+    identical(self, old self)
+  }
+
+  // Nothing new is blocked, and a block that meets the new values is untouched.
+  claim if succeeds {
+    identical(@holds, active.filter(each => is_justified(each.block.evidence, @policy())))
+  }
+
+  claim if succeeds {
+    every each in active {
+      is_justified(each.block.evidence, @policy()) or result.has(:withdrawn(each.block))
+    }
+  }
+
+  claim if succeeds {
+    every change in result { change is :expired(_) | :withdrawn(_) }
+  }
+
+  // Rule 15.
+  claim if succeeds and identical(old self, Breaker.new(was)) {
+    result.is_empty() and identical(self, Breaker.new(@policy()))
+  }
+
+  max_outcomes = @ledger.policy.max_outcomes
+  if not (1 <= min_outcomes <= max_outcomes and 1 <= failure_percent <= 100) {
+    fail InvalidThresholds { min_outcomes, failure_percent, max_outcomes }
+  }
+
+  // A new breaker has seen no time, so its first request's would be taken as it's given.
+  if not @is_unused() { @advance(now) }
+  var changes = @announce_expired()
+  @ledger.set_thresholds(min_outcomes, failure_percent)
+  policy = @ledger.policy
+  for each in @holds {
+    if not each.block.evidence.is_failing(policy) { changes.push(:withdrawn(each.block)) }
+  }
+
+  @holds.retain(each => each.block.evidence.is_failing(policy))
+  changes
 }
 
 // The active blocks, oldest first.
@@ -487,6 +558,16 @@ fn Breaker.advance(edit self, now: MonotonicTime) {
   }
 
   @holds.retain(each => not each.is_idle(time, policy))
+}
+
+fn Breaker.announce_expired(edit self) -> List<Change> {
+  changes = @expired.map(block => Change.expired(block))
+  @expired.clear()
+  changes
+}
+
+fn Breaker.is_unused(self) -> Bool {
+  @now == MonotonicTime.distant_past() and @holds.is_empty() and @ledger.tallies.is_empty()
 }
 
 fn Breaker.is_blocked(self, request: Attributes) -> Bool {
@@ -842,7 +923,10 @@ fn Breaker.narrow(edit self, at: Size, recovered: [Part]) -> Change {
     invariant every each in @holds { is_discounted(each, @ledger.reports()) }
 
     if @is_blocked(trial.attributes) { continue }
-    @ledger.add(trial, @now) catch _ { panic("a report with too many attributes is rejected") }
+
+    // Like any new outcome, it's left out if it's too wide for the thresholds that are now in
+    // force.
+    _ = @ledger.add(trial, @now) catch TooManyAttributes(_) { continue }
   }
 
   :narrowed(wide.block, narrower.map(each => each.block))

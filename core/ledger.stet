@@ -340,7 +340,7 @@ pub fn combinations_of(attributes: Attributes, policy: Policy) -> List<Attribute
   }
 }
 
-pub fn is_acceptable(request: Attributes, policy: Policy) -> Bool {
+fn is_acceptable(request: Attributes, policy: Policy) -> Bool {
   claim result == not is_too_wide(request, policy)
 
   _ = combinations_of(request, policy) catch _ { return false }

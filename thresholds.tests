@@ -1,0 +1,198 @@
+// Tests of rules 15 to 17: changing the thresholds of a breaker that's running.
+import tasks
+
+import ./helpers { Caller, tags }
+import ./scopebreaker { Breaker, Change, InvalidThresholds, Outcome, Policy, Tally, Verdict }
+
+const eu = "region=eu"
+const us = "region=us"
+
+// Makes the next request, 10 ms after the last, and reports it unless it's refused.
+fn Caller.send(edit self, text: Str, outcome: Outcome) -> Verdict {
+  @now += 10ms
+  verdict = @breaker.check(tags(text), @now)
+  if verdict is not :refuse(_) { @report(tags(text), outcome) }
+  verdict
+}
+
+// Sends requests that all have to be allowed.
+fn Caller.allowed(edit self, times: Int, text: Str, outcome: Outcome) {
+  for _ in 0..times { expect @send(text, outcome) is :allow(_) }
+}
+
+// Sends requests to eu until this many have been let through.
+fn Caller.let_through(edit self, times: Int, outcome: Outcome) {
+  for _ in 0..times {
+    while @send(eu, outcome) is :refuse(_) {}
+  }
+}
+
+fn Caller.evidence(self) -> Text { @breaker.blocks().map(block => "{block}").join("; ") }
+
+fn healthy(policy: Policy = Policy {}) -> Caller {
+  var caller = Caller.new(policy)
+  caller.allowed(100, us, :success)
+  caller
+}
+
+fn blocked(policy: Policy = Policy {}) -> Caller {
+  var caller = healthy(policy)
+  caller.allowed(20, eu, :failure)
+  expect caller.evidence() == "region=eu (20 of 20 failed)"
+  caller
+}
+
+test "case 1: a lower minimum blocks nothing until the next report" {
+  var caller = healthy()
+  caller.allowed(10, eu, :failure)
+  expect caller.set(10, 50) == [] and caller.blocked() == ""
+  expect caller.send(eu, :failure) == :allow(Tally { outcomes: 110, failures: 10 })
+  expect caller.evidence() == "region=eu (11 of 11 failed)"
+}
+
+test "case 2: the outcomes so far count toward a higher minimum" {
+  var caller = healthy()
+  caller.allowed(19, eu, :failure)
+  expect caller.set(50, 50) == []
+  caller.allowed(31, eu, :failure)
+  expect caller.evidence() == "region=eu (50 of 50 failed)"
+}
+
+test "case 3: the outcomes so far count toward a higher percentage" {
+  var caller = healthy()
+  caller.allowed(10, eu, :success)
+  caller.allowed(9, eu, :failure)
+  expect caller.set(20, 80) == []
+  caller.allowed(31, eu, :failure)
+  expect caller.evidence() == "region=eu (40 of 50 failed)"
+}
+
+test "case 4: a lower percentage blocks nothing until the next report" {
+  var caller = healthy()
+  caller.allowed(18, eu, :success)
+  caller.allowed(12, eu, :failure)
+  expect caller.set(20, 30) == [] and caller.blocked() == ""
+  caller.allowed(1, eu, :failure)
+  expect caller.evidence() == "region=eu (13 of 31 failed)"
+}
+
+test "case 5: a block that meets the new values keeps its trials" {
+  var caller = blocked()
+  caller.let_through(3, :success)
+  before = caller.breaker.blocks()
+  expect caller.set(10, 80) == [] and caller.breaker.blocks() == before
+  caller.let_through(2, :success)
+  expect caller.changes is [:blocked(_), :recovered(block)]
+    and block.trials == Tally { outcomes: 5 }
+    and caller.now == block.since + 5s
+}
+
+test "case 6: a ramp carries on, and relapses by the new values" {
+  var caller = blocked(Policy { ramp: [10, 25, 50] })
+  caller.let_through(5, :success)
+  expect caller.set(10, 50) == []
+  for _ in 0..10 {
+    expect caller.breaker.blocks().map(block => block.share) == [10]
+    caller.let_through(1, :failure)
+  }
+
+  expect caller.changes is [:blocked(_), :ramping(_), :relapsed(_)]
+  expect caller.evidence() == "region=eu (10 of 10 failed)"
+}
+
+test "case 7: numbers that are out of range give an error" {
+  var caller = Caller.new()
+  (min_outcomes, failure_percent) = each((0, 50), (10_001, 50), (10, 0), (10, 101))
+  expect caller.set(min_outcomes, failure_percent) fails InvalidThresholds { .. }
+  expect caller.breaker.policy() == Policy {}
+  expect caller.set(1, 1) == []
+  expect caller.breaker.policy() == Policy { min_outcomes: 1, failure_percent: 1 }
+  expect caller.set(10_000, 100) == []
+  expect caller.breaker.policy() == Policy { min_outcomes: 10_000, failure_percent: 100 }
+}
+
+shared port Service = Breaker
+
+test "case 8: one task's values apply to another's reports" with Service = Breaker.new() {
+  _ = tasks.map([true, false], is_admin => {
+    if is_admin {
+      expect Service.set_thresholds(0, 50, Clock.monotonic()) fails InvalidThresholds { .. }
+      expect Service.set_thresholds(5, 50, Clock.monotonic()) == []
+      return
+    }
+
+    for n in 0..105 {
+      _ = tasks.sleep(10ms)
+      request = tags(if n < 100 { us } else { eu })
+      outcome: Outcome = if n < 100 { :success } else { :failure }
+      expect Service.check(request, Clock.monotonic()) is :allow(_)
+      _ = Service.report(request, outcome, Clock.monotonic())
+    }
+  })
+
+  expect Service.blocks().map(block => "{block}") == ["region=eu (5 of 5 failed)"]
+}
+
+test "an error says what's allowed, and doesn't even move the time on" {
+  var caller = blocked(Policy { max_outcomes: 500 }), message = ""
+  wild = each(-1, 501, Int.min_value(), Int.max_value())
+  caller.now += 1h
+  expect caller.set(50, wild) fails InvalidThresholds { .. }
+  caller.set(wild, 50) catch e { message = "{e}" }
+  expect message
+    == "min_outcomes must be from 1 to 500 and failure_percent from 1 to 100, "
+      + "but they're {wild} and 50"
+  expect caller.blocked() == eu and caller.breaker.policy() == Policy { max_outcomes: 500 }
+}
+
+test "just the blocks whose evidence falls short of the new values are withdrawn" {
+  (min_outcomes, failure_percent, left) =
+    each((20, 50, "region=ap; region=eu"), (21, 50, "region=ap"), (20, 51, eu), (31, 50, ""))
+  var caller = blocked()
+  caller.allowed(15, "region=ap", :success)
+  caller.allowed(15, "region=ap", :failure)
+  before = caller.breaker.blocks()
+  changes = caller.set(min_outcomes, failure_percent)
+  expect caller.blocked() == left
+  gone = before.filter(block => not caller.breaker.blocks().has(block))
+  expect changes == gone.map(block => Change.withdrawn(block))
+}
+
+test "a withdrawn block, closed or ramping, returns on enough new outcomes" {
+  var caller = blocked(Policy { ramp: [10] })
+  caller.let_through(each(0, 5), :success)
+  expect caller.set(50, 50).map(change => "{change}")
+    == ["lifted region=eu (20 of 20 failed), which is short of the new thresholds"]
+  caller.allowed(50, eu, :failure)
+  expect caller.evidence() == "region=eu (50 of 50 failed)"
+}
+
+test "a trial that's under way counts for its block, or in the window if that's withdrawn" {
+  var caller = blocked()
+  sent = caller.now + 1s
+  expect caller.breaker.check(tags(eu), sent) is :trial(_)
+  is_withdrawn = each(false, true)
+  caller.set(if is_withdrawn { 21 } else { 10 }, 50)
+  caller.breaker.report_sent(tags(eu), :failure, sent, sent + 1s)
+  expect match caller.breaker.check(tags(eu), sent + 1s) {
+    :allow(tally) => is_withdrawn and tally == Tally { outcomes: 101, failures: 1 }
+    :trial(block) => not is_withdrawn and block.trials == Tally { outcomes: 1, failures: 1 }
+    else => false
+  }
+}
+
+test "the call announces an idle block as expired, and only once" {
+  var caller = blocked()
+  block = caller.breaker.blocks()[0]
+  caller.now += 5m
+  if each(false, true) { _ = caller.breaker.check(tags(us), caller.now) }
+  expect caller.set(each(20, 50), 50) == [:expired(block)]
+  expect caller.breaker.report(tags(us), :success, caller.now) == []
+}
+
+test "a breaker that's set before its first request takes that request's time as given" {
+  var made = Caller.new(Policy { min_outcomes: 1 }), changed = Caller.new()
+  changed.breaker.set_thresholds(1, 50, changed.now + 1h)
+  expect changed.send(eu, :failure) == made.send(eu, :failure)
+  expect changed.changes == made.changes and made.blocked() == eu
+}
