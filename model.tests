@@ -28,6 +28,7 @@ data Climb {
   step_began: MonotonicTime,
   admissions: List<Bool> = [],
   outcomes: List<Sent> = [],
+  remembered: List<Sent> = [],
 }
 
 // A part that some trials freed from a scope.
@@ -59,6 +60,22 @@ pub fn Model.pass_time(edit self, now: MonotonicTime) {
   @window.retain(sent => now - sent.at < @policy.window)
   @held.retain(held => now - held.last_matched < @policy.idle_timeout)
   @freed.retain(freed => now - freed.renewed < @policy.window)
+}
+
+// Returns the blocks that have to be withdrawn.
+pub fn Model.set_thresholds(edit self, policy: Policy, now: MonotonicTime) -> List<Block> {
+  @pass_time(now)
+  @policy = policy
+  short = @blocks().filter(block => {
+    block.evidence.outcomes < policy.min_outcomes or not is_over(block.evidence, policy)
+  })
+
+  @held.retain(held => not short.has(held.block))
+  short
+}
+
+pub fn Model.accepts(self, pairs: [(Text, Text)]) -> Bool {
+  1 + @policy.min_outcomes * (@combinations(pairs).size - 1) <= @policy.max_combinations
 }
 
 pub fn Model.check(edit self, pairs: [(Text, Text)], verdict: Verdict, now: MonotonicTime) {
@@ -118,7 +135,7 @@ fn Model.lowest_ramp(self, is_wanted: fn(Held) -> Bool) -> Int? {
 pub fn Model.report(edit self, sent: Sent, asked: MonotonicTime, changes: [Change]) {
   @pass_time(sent.at)
   is_blocked = @is_blocked(sent)
-  if not is_blocked { @window = @newest_that_fit(@window + [sent]) }
+  if not is_blocked { @keep(sent) }
   if sent.outcome is :success { @renew(sent) } else { @excuse(sent) }
   if @held.any(held => held.closes(sent.pairs)) {
     for edit held in @held {
@@ -169,8 +186,12 @@ fn Model.finish_admitted(
     else climb.awaited.find_where(one => one.0 == sent.pairs)
   _ = climb.awaited.remove(place else panic("it's awaited"))
   climb.outcomes.push(sent)
+  climb.remembered = (climb.remembered + [sent]).last_items(memory)
   held.trials = (held.trials + [sent]).last_items(memory)
-  if sent.outcome is :success { climb.successes.push(sent) }
+  if sent.outcome is :success {
+    climb.successes = (climb.successes + [sent]).last_items(memory)
+  }
+
   step = count(climb.outcomes)
   held.block.step = step
 
@@ -185,15 +206,23 @@ fn Model.finish_admitted(
   if level == climb.level { return [] }
   if level == policy.ramp.size { return [:recovered(@held.remove(at).block)] }
   if level < 0 {
-    (scope, outcomes) = (held.block.scope, climb.outcomes)
+    (scope, outcomes, grounds) = (held.block.scope, climb.outcomes, climb.remembered)
     _ = @held.remove(at)
     block = @fresh_block(scope, outcomes, sent.at)
-    @hold(block, outcomes, outcomes.last_items(memory), sent.at, is_wary: true)
+    @hold(block, outcomes, grounds, sent.at, is_wary: true)
     return [:relapsed(block)]
   }
 
   has_fallen = level < climb.level
-  climb = Climb { ..climb, level, step_began: sent.at, admissions: [], outcomes: [] }
+  climb = Climb {
+    ..climb,
+    level,
+    step_began: sent.at,
+    admissions: [],
+    outcomes: [],
+    remembered: [],
+  }
+
   held.block.share = policy.ramp[level]
   held.block.step = Tally {}
   moved = Change.ramping(held.block)
@@ -266,7 +295,7 @@ fn Model.block(edit self, block: Block, now: MonotonicTime) {
   expect not @freed.any(freed => @holds_back(freed, scope, now))
   for held in @held {
     climb = held.ramp else continue
-    for sent in climb.successes.last_items(@memory()) {
+    for sent in climb.successes {
       expect now >= sent.at + @policy.window or not covers(scope, sent.pairs)
     }
   }
@@ -283,8 +312,7 @@ fn Model.block(edit self, block: Block, now: MonotonicTime) {
   }
 
   share = if inner.is_empty() { @memory() } else { @memory() / 2 }
-  is_wary = @passed.last_items(@memory())
-    .any(sent => covers(scope, sent.pairs) and now < sent.at + @policy.idle_timeout)
+  is_wary = @passed.any(sent => covers(scope, sent.pairs) and now < sent.at + @policy.idle_timeout)
   @hold(block, inside, inherited.last_items(share) + inside.last_items(share), now, is_wary)
 }
 
@@ -335,7 +363,7 @@ fn Model.finish_trial(edit self, at: Int, sent: Sent, changes: [Change]) {
   if working.is_empty() { return }
   trials = @held[at].trials.last_items(@policy.recovery_trials)
   successes = trials.map(trial => Sent { ..trial, at: sent.at })
-  if working.has(:having([])) { @passed += successes }
+  if working.has(:having([])) { @passed = (@passed + successes).last_items(memory) }
   if working.has(:having([])) and not @policy.ramp.is_empty() {
     @held[at].ramp = Climb { began: sent.at, step_began: sent.at, successes }
     @held[at].block.share = @policy.ramp[0]
@@ -378,7 +406,7 @@ fn Model.narrow(
 
   passed = wide.trials.filter(sent => sent.outcome is :success and is_in_any(working, sent))
   trials = passed.last_items(@policy.recovery_trials * if working is [:rest(_)] { 2 } else { 1 })
-  @passed += trials.map(trial => Sent { ..trial, at: now })
+  @passed = (@passed + trials.map(trial => Sent { ..trial, at: now })).last_items(@memory())
   @freed.push(Freed {
     scope: wide.block.scope.pairs,
     trials,
@@ -389,9 +417,7 @@ fn Model.narrow(
   })
 
   for sent in trials {
-    if not @is_blocked(sent) {
-      @window = @newest_that_fit(@window + [Sent { ..sent, at: now }])
-    }
+    if not @is_blocked(sent) and @accepts(sent.pairs) { @keep(Sent { ..sent, at: now }) }
   }
 
   :narrowed(wide.block, narrower)
@@ -512,6 +538,16 @@ fn Model.named_parts(self, held: Held, latest: Sent) -> List<Part> {
     inside = held.trials.filter(sent => is_in_any([part], sent))
     is_in_any([part], latest) and count(inside.last_items(needed)) == Tally { outcomes: needed }
   })
+}
+
+fn Model.keep(edit self, sent: Sent) {
+  acceptable = @window.filter(one => @accepts(one.pairs))
+  if acceptable.size < @window.size {
+    tracked = Set.of(@window.flat_map(one => @combinations(one.pairs))).size
+    if tracked + @combinations(sent.pairs).size > @policy.max_combinations { @window = acceptable }
+  }
+
+  @window = @newest_that_fit(@window + [sent])
 }
 
 fn Model.newest_that_fit(self, outcomes: [Sent]) -> List<Sent> {

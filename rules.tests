@@ -5,7 +5,7 @@ import tasks
 import ./helpers { Caller, tags }
 import ./model { Model, Sent }
 import ./scopebreaker {
-  Attributes, Block, Breaker, Change, Outcome, Policy, Tally, TooManyAttributes,
+  Attributes, Block, Breaker, Change, Outcome, Percent, Policy, Tally, TooManyAttributes,
 }
 
 type Value = Int where 0 <= it <= 2
@@ -32,6 +32,7 @@ type Step =
   // Reports one of the latest requests that were asked for, with the time that it was sent.
   | answer(Value, Outcome)
   | wait(Burst)
+  | set_thresholds(Burst, Percent)
 
 const small = Policy {
   min_outcomes: 3,
@@ -41,11 +42,14 @@ const small = Policy {
   max_blocks: 2,
 }
 
-// Two breakers get the same calls, with the attributes in opposite orders.
+// Two breakers get the same calls, with the attributes in opposite orders. The mirror is also made
+// with other thresholds, and is set to those in force before each check (rules 15 and 16).
 data Witness {
   policy: Policy,
   breaker: Breaker,
   mirror: Breaker,
+  // What the mirror has announced sooner, since those extra calls can.
+  early: List<Change> = [],
   model: Model,
   now: MonotonicTime,
   all: List<Sent> = [],
@@ -58,13 +62,10 @@ data Witness {
 }
 
 fn Witness.new(policy: Policy) -> Witness {
-  Witness {
-    policy,
-    breaker: Breaker.new(policy),
-    mirror: Breaker.new(policy),
-    model: Model.new(policy),
-    now: Clock.monotonic(),
-  }
+  now = Clock.monotonic()
+  var mirror = Breaker.new(Policy { ..policy, min_outcomes: 1, failure_percent: 99 })
+  expect mirror.set_thresholds(policy.min_outcomes, policy.failure_percent, now + 1h) == []
+  Witness { policy, breaker: Breaker.new(policy), mirror, model: Model.new(policy), now }
 }
 
 fn Witness.may_send(edit self, pairs: [(Text, Text)]) -> Bool {
@@ -72,6 +73,7 @@ fn Witness.may_send(edit self, pairs: [(Text, Text)]) -> Bool {
   matching =
     @model.blocks().filter(block => matches(block.scope, pairs)).sorted_by(block => block.share)
   verdict = @breaker.check(Attributes.of(pairs), @now)
+  @early += @mirror.set_thresholds(@policy.min_outcomes, @policy.failure_percent, @now)
   expect @mirror.check(Attributes.of(pairs.reversed()), @now) == verdict
   @model.check(pairs, verdict, @now)
   expect @breaker.blocks() == @model.blocks()
@@ -91,13 +93,22 @@ fn Witness.report(
   asked: MonotonicTime? = none,
 ) {
   sent = asked else @now
+  if not @model.accepts(pairs) {
+    expect @breaker.report_sent(Attributes.of(pairs), outcome, sent, @now) fails TooManyAttributes {
+      ..,
+    }
+
+    return
+  }
+
   changes = if asked is none {
     @breaker.report(Attributes.of(pairs), outcome, @now)
   } else {
     @breaker.report_sent(Attributes.of(pairs), outcome, sent, @now)
   }
 
-  expect @mirror.report_sent(Attributes.of(pairs.reversed()), outcome, sent, @now) == changes
+  mirrored = @mirror.report_sent(Attributes.of(pairs.reversed()), outcome, sent, @now)
+  expect replace(edit @early, []) + mirrored == changes
   @changes.extend(changes)
   @all.push(Sent { pairs, outcome, at: @now })
   @model.report(Sent { pairs, outcome, at: @now }, sent, changes)
@@ -119,7 +130,8 @@ fn Witness.report(
         remove(edit scopes, [block])
         scopes.push(block.scope)
       }
-      :recovered(block) | :displaced(block) | :withdrawn(block) => remove(edit scopes, [block])
+      :withdrawn(_) => panic("a report withdrew a block")
+      :recovered(block) | :displaced(block) => remove(edit scopes, [block])
       :blocked(block) => {
         @check_evidence(block)
         scopes.push(block.scope)
@@ -150,11 +162,28 @@ fn Witness.report(
   expect @breaker.tracked_combinations() <= @policy.max_combinations
 }
 
+fn Witness.set_thresholds(edit self, min_outcomes: Burst, failure_percent: Percent) {
+  @policy = Policy { ..@policy, min_outcomes, failure_percent }
+  changes = @breaker.set_thresholds(min_outcomes, failure_percent, @now)
+  mirrored = @mirror.set_thresholds(min_outcomes, failure_percent, @now)
+  expect replace(edit @early, []) + mirrored == changes and @breaker.policy() == @policy
+  @changes.extend(changes)
+
+  withdrawn = @model.set_thresholds(@policy, @now).map(block => Change.withdrawn(block))
+  expect changes == changes.filter(change => change is :expired(_)) + withdrawn
+  expect @breaker.blocks() == @model.blocks()
+  for change in changes {
+    if change is :expired(block) | :withdrawn(block) { remove(edit @announced, [block]) }
+  }
+
+  expect @announced == @breaker.blocks().map(block => block.scope)
+}
+
 // A new block rests on enough real outcomes, and on no failure that's old or already explained.
 fn Witness.check_evidence(edit self, block: Block) {
   evidence = block.evidence
   expect @policy.min_outcomes <= evidence.outcomes <= recount(@all, block).outcomes
-  expect 2 * evidence.failures >= evidence.outcomes
+  expect 100 * evidence.failures >= @policy.failure_percent * evidence.outcomes
 
   recent = recount(@unexplained.filter(sent => @now - sent.at < @policy.window), block)
   expect evidence.failures <= recent.failures
@@ -199,6 +228,7 @@ fn follow(steps: [Step], is_cramped: Bool, ramp: [Int] = []) -> ignorable List<C
       }
       :report(kind, outcome, times) => for _ in 0..times { witness.report(kind.pairs(), outcome) }
       :wait(tens) => witness.now += tens * 10s
+      :set_thresholds(minimum, percent) => witness.set_thresholds(minimum, percent)
     }
   }
 
@@ -274,6 +304,28 @@ test "the rules hold through long runs of ramps that overlap, fall back and lift
   changes = follow(steps, each(false, true), [40, 60, 90])
   expect changes.any(change => change is :relapsed(_))
   expect changes.any(change => change is :recovered(_))
+}
+
+test "the rules hold through long runs in which the thresholds keep changing" {
+  set_time_limit(120s)
+  var rng = random.new(each(0..20)), steps = List<Step>()
+  for _ in 0..20 {
+    faults = List.filled_by(rng.below(3), _ => Attributes.of(random_fault(edit rng)))
+    for _ in 0..80 {
+      kind = random_kind(edit rng)
+      is_failure = faults.any(fault => matches(fault, kind.pairs())) != (rng.below(10) == 0)
+      outcome: Outcome = if is_failure { :failure } else { :success }
+      steps.push(match rng.below(50) {
+        0 => :set_thresholds(Burst(1 + rng.below(6)), Percent(30 + rng.below(71)))
+        1..=5 => :ask(kind, 1)
+        6..=10 => :answer(Value(rng.below(3)), outcome)
+        else => :send(kind, outcome, 2)
+      })
+    }
+  }
+
+  changes = follow(steps, each(false, true), if each(false, true) { [40, 80] } else { [] })
+  expect changes.any(change => change is :withdrawn(_))
 }
 
 test "the rules hold through outages that end for the small tenants and not the big ones" {

@@ -786,7 +786,7 @@ fn Breaker.undoes_recovery(self, scope: Attributes) -> Bool {
 fn Breaker.note_passed(edit self, take trials: List<Report>) {
   for trial in trials {
     @passed.push(Success { request: trial.attributes, at: @now })
-    if @passed.size > @ledger.policy.block_memory() { _ = @passed.remove(0) }
+    @ledger.policy.trim(edit @passed)
   }
 }
 

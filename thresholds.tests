@@ -133,6 +133,27 @@ test "case 8: one task's values apply to another's reports" with Service = Break
   expect Service.blocks().map(block => "{block}") == ["region=eu (5 of 5 failed)"]
 }
 
+test "tasks set thresholds while others have requests under way" with Service = Breaker.new() {
+  simulate(() => {
+    _ = tasks.map(List.filled_by(44, n => n), n => {
+      if n < 4 {
+        _ = tasks.sleep(25ms)
+        expect Service.set_thresholds(41 + n, 60 + n, Clock.monotonic()) == []
+        return
+      }
+
+      sent = Clock.monotonic()
+      expect Service.check(tags(us), sent) is :allow(_)
+      _ = tasks.sleep(n * 1ms)
+      _ = Service.report_sent(tags(us), :success, sent, Clock.monotonic())
+    })
+
+    // One task's pair of numbers is in force, and no outcome was lost.
+    expect Service.policy().failure_percent - Service.policy().min_outcomes == 60 - 41
+    expect Service.check(tags(us), Clock.monotonic()) == :allow(Tally { outcomes: 40 })
+  })
+}
+
 test "an error says what's allowed, and doesn't even move the time on" {
   var caller = blocked(Policy { max_outcomes: 500 }), message = ""
   wild = each(-1, 501, Int.min_value(), Int.max_value())

@@ -87,7 +87,12 @@ pub fn Clearance.note_success(
 
   if not @includes(request) { return }
   @successes.push_back(request)
-  if @successes.size > ledger.policy.block_memory() { @successes.pop_front() }
+  while @successes.size > ledger.policy.block_memory() {
+    decreases @successes.size
+
+    @successes.pop_front()
+  }
+
   if ledger.running_count(@freed_from, now).is_failing(ledger.policy) {
     @ends = now + ledger.policy.window
   }

@@ -187,7 +187,7 @@ fn Hold.remember(edit self, report: Report, policy: Policy) {
   proved require @covers(report.attributes)
 
   @trials.push(report)
-  if @trials.size > policy.block_memory() { _ = @trials.remove(0) }
+  policy.trim(edit @trials)
 }
 
 // Trials favor quiet traffic, so they can all pass while most of the scope is broken. This finds

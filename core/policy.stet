@@ -42,6 +42,12 @@ pub data Policy {
 // enough to judge several of its parts.
 pub fn Policy.block_memory(self) -> Int { 10 * max(@min_outcomes, @recovery_trials) }
 
+// Cuts a list down to what a block remembers. It can be far over, if `min_outcomes` has been
+// lowered.
+pub fn Policy.trim<T>(self, edit latest: List<T>) {
+  if latest.size > @block_memory() { latest.remove_range(0, latest.size - @block_memory()) }
+}
+
 // How many broken parts the rest of a scope can be told apart from. That may be more than can be
 // blocked, since the traffic that works comes first.
 pub fn Policy.max_broken(self) -> Int { max(@max_blocks, 16) }

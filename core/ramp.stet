@@ -146,10 +146,10 @@ pub fn Ramp.finish(
   _ = @awaited.remove(at else panic("the outcome is awaited"))
   @step.tally = @step.tally.plus(report.outcome)
   @step.reports.push(report)
-  if @step.reports.size > policy.block_memory() { _ = @step.reports.remove(0) }
+  policy.trim(edit @step.reports)
   if report.outcome is :success {
     @successes.push(Success { request, at: now })
-    if @successes.size > policy.block_memory() { _ = @successes.remove(0) }
+    policy.trim(edit @successes)
   }
 
   @judge(now, policy)
