@@ -123,13 +123,18 @@ pub fn Ledger.add(edit self, take report: Report, now: MonotonicTime) -> ignorab
     @forget_too_wide()
   }
 
+  spec kept = @entries.size
   if @entries.size >= @policy.max_outcomes {
     forget_oldest(edit @entries, edit @tallies, edit @watches, @policy)
   }
 
   var is_failing = false
   for at, combination in combinations {
-    invariant @entries.size >= min(old @entries.size, @policy.min_outcomes - 1)
+    invariant if @may_hold_too_wide {
+      @tallies.size + combinations.size - at <= @policy.max_combinations
+    }
+
+    invariant @entries.size >= min(kept, @policy.min_outcomes - 1)
     invariant has_no_empty_tally(@tallies) and are_counts_of(@watches, reports_of(@entries))
     invariant is_drawn_from(reports_of(@entries), reports_of(old @entries))
     invariant is_partly_counted(
@@ -142,7 +147,11 @@ pub fn Ledger.add(edit self, take report: Report, now: MonotonicTime) -> ignorab
 
     while @tallies.size >= @policy.max_combinations and not @tallies.has(combination) {
       decreases @entries.size
-      invariant @entries.size >= min(old @entries.size, @policy.min_outcomes - 1)
+      invariant if @may_hold_too_wide {
+        @tallies.size + combinations.size - at <= @policy.max_combinations
+      }
+
+      invariant @entries.size >= min(kept, @policy.min_outcomes - 1)
       invariant has_no_empty_tally(@tallies) and are_counts_of(@watches, reports_of(@entries))
       invariant is_drawn_from(reports_of(@entries), reports_of(old @entries))
       invariant is_partly_counted(
@@ -276,6 +285,8 @@ pub fn Ledger.discount(edit self, scope: Attributes) {
 // Outcomes that are too wide could fill the table before there are `min_outcomes`, and making room
 // would then cost the others their place.
 fn Ledger.forget_too_wide(edit self) {
+  claim @reports() == (old self).reports().filter(each => not is_too_wide(each.attributes, @policy))
+
   policy = @policy
   @forget_where(request => not is_acceptable(request, policy))
   @may_hold_too_wide = false
