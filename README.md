@@ -41,9 +41,10 @@ demo/main.stet follows a fault as it spreads and is mended, and then a ramp. To 
 | `check(request, now)` | Returns `:allow(tally)` with the recent outcomes that no block explains, or else `:trial(block)`, `:admit(block)` or `:refuse(block)`. Send the request unless it's refused. A block has its `scope`, the `evidence` for it, its `trials`, `since` and `next_trial`. While it ramps, it also has its `share` and the tally of its `step`, which are otherwise 0 and empty. |
 | `report_sent(request, outcome, sent, now)` | Records a `:success` or a `:failure`, and returns any changes to the blocks. `sent` is the time that you gave to `check`. Report every request that you send, trials and timeouts included. It fails with `TooManyAttributes`, and changes nothing, if the request is too wide for the policy (19 attributes or more, by default). |
 | `report(request, outcome, now)` | The same, for requests that never overlap. Here a slow request from before a block can pass for a trial that has the very same attributes. `recovery_trials` such late successes lift the block, if they all come before a trial's failure does. |
+| `set_thresholds(min_outcomes, failure_percent, now)` | Changes those two settings of a running breaker, and returns any changes to the blocks. It fails with `InvalidThresholds`, and changes nothing, unless they're from 1 to `max_outcomes` and from 1 to 100. |
 | `blocks()`, `tracked_combinations()`, `policy()` | Show the breaker's state. |
 
-The package reads no clock and uses no ports. To share a breaker among tasks, declare `shared port Service = Breaker`, provide it by `with Service = Breaker.new() { … }`, and call `Service.check` and `Service.report_sent`.
+The package reads no clock and uses no ports. To share a breaker among tasks, declare `shared port Service = Breaker`, provide it by `with Service = Breaker.new() { … }`, and call `Service.check`, `Service.report_sent` and `Service.set_thresholds`.
 
 ## Policy
 Change any of these, as in `Breaker.new(Policy { min_outcomes: 50, window: 30s })`. A policy that makes no sense, such as an empty window or a `min_outcomes` above `max_outcomes`, panics where it's built.
@@ -66,6 +67,28 @@ Change any of these, as in `Breaker.new(Policy { min_outcomes: 50, window: 30s }
 At either of the last two limits, the oldest outcomes are forgotten early. So leave out attributes that never repeat, such as a request id: they shorten the breaker's memory, and a small slice may then never reach the minimum.
 
 The window always has room for `min_outcomes`. To keep that so, a report is rejected if 1 + `min_outcomes` × C exceeds `max_combinations`, where C counts the request's combinations of 1 to `max_width` attributes. The defaults admit 18 attributes, and a `max_width` of 2 admits 44. For more, lower `max_width` or raise `max_combinations`. `check` takes any request.
+
+## Changing the thresholds
+A service that's flaky all over can get slices blocked by luck. To ask for more evidence, or for less, without a restart:
+
+```stet
+import local/scopebreaker { Breaker }
+
+fn on_admin_form(edit breaker: Breaker, min_outcomes: Int, failure_percent: Int) {
+  changes = breaker.set_thresholds(min_outcomes, failure_percent, Clock.monotonic()) catch e {
+    Console.print("not changed: {e}")
+    return
+  }
+
+  for change in changes { Console.print("{change}") }
+}
+```
+The new values apply at once, to the outcomes that the breaker has and to those still under way. The call blocks nothing new, which is left to later reports.
+
+- **Raising either number can lift blocks.** One whose evidence falls short of the new values is `:withdrawn`, even if it's ramping or its trials keep failing. If the fault is real, it's blocked again on `min_outcomes` new outcomes. Other blocks keep their evidence, trials, ramps and times.
+- **A higher `min_outcomes` admits fewer attributes,** by the rule above. With the default limits, 100 admits ten, and 800 only four. Reports of wider requests then fail with `TooManyAttributes`, even if they were under way, and a block with only such traffic can't recover. Those that are already in the window still count, until the tracked combinations are about to reach their limit. They're then all forgotten, so that they can't crowd out the rest.
+
+With full tables, test/thresholds.stet measures a few µs for the call, and about 20 ms for the slowest report after it.
 
 ## How it decides
 - **Blocking.** A combination is blocked if it's over the threshold, no one part of it explains that, and no part does better than luck would allow. The requests that lack some name count as a part. The scope is every attribute that those outcomes share, so it can be longer than `max_width`. A block on everything needs no extra evidence, so if two failing users are all the traffic in a window, everyone is blocked until trials show otherwise.
@@ -109,9 +132,9 @@ With five attributes, test/ramps.stet measures about 10 µs a request during a r
 
 ## What's proved
 - **Refusals.** A request is refused only if it matches an active block, which the verdict names. It's allowed, other than as a trial or by a ramp, exactly when it matches none. A block that has gone idle isn't active, though when it goes idle is only tested.
-- **Evidence.** Every block's evidence shows at least `min_outcomes` outcomes, failing at the threshold or above. It never shows more failures or more successes than were reported in its scope, however often the block has widened, narrowed or relapsed. A new or widened block's evidence is the exact count of the window's outcomes in its scope. Which outcomes stay in the window, and which ones a narrowed or relapsed block counts, are only tested.
+- **Evidence.** Every block's evidence shows at least `min_outcomes` outcomes, failing at the threshold or above, by the values now in force. It never shows more failures or more successes than were reported in its scope, however often the block has widened, narrowed or relapsed. A new or widened block's evidence is the exact count of the window's outcomes in its scope. Which outcomes stay in the window, and which ones a narrowed or relapsed block counts, are only tested.
 - **Discounting.** The window only holds outcomes that were reported, and none from a scope that's blocked. Every tracked combination's tally is a true count of the window, as is the one in `:allow`. That a narrowing leaves out what other blocks explain is only tested.
-- **Limits.** The tracked combinations never exceed `max_combinations`, nor the blocks `max_blocks`. (A search or a narrowing briefly counts in tables of its own, and a scope wider than `max_width` gets one tally while a part freed from it is succeeding. Those aren't included.) Making room for an outcome never leaves the window with fewer than `min_outcomes`. A report is rejected exactly when it's too wide by the rule above, and then changes nothing.
+- **Limits.** The tracked combinations never exceed `max_combinations`, nor the blocks `max_blocks`. (A search or a narrowing briefly counts in tables of its own, and a scope wider than `max_width` gets one tally while a part freed from it is succeeding. Those aren't included.) Making room for an outcome never leaves the window with fewer than `min_outcomes`, except by the loss of those that a higher `min_outcomes` has made too wide. A report is rejected exactly when it's too wide by the rule above, and then changes nothing.
 - **Sparing.** While a freed part is being spared, no new or widened block matches any of the successes that it remembers, unless the window's outcomes in both fail at the threshold or above. How long a part is spared, which requests are in it and which successes it remembers are only tested, as is the wider protection of its first window.
 - **Order.** The same attributes in any order make identical `Attributes`, which is all that a breaker sees of a request.
 - **Spacing.** A trial is let through only when every closed block that it matches is due for one, and it puts their next trials off by `trial_interval`. No call brings a trial forward, and a new block, even one that replaces others, waits a whole interval for its first.
@@ -119,11 +142,12 @@ With five attributes, test/ramps.stet measures about 10 µs a request during a r
 - **Shares.** A step has always admitted its share of the requests that it has decided, rounded up or down. A request is decided by the oldest matching block with the lowest share, and uses no other's share. With no `ramp`, no block ever ramps.
 - **Moves.** A ramp is announced at the first step. It's only reported to move, lift or relapse on an outcome with the exact attributes of an admitted request that's unanswered, and a `sent` after its start. The move is then by one step, and is the one that the step's tally and age call for. A ramping block is only reported to narrow on an outcome that moves it down a step. That every move is announced, that a closed block keeps an outcome from the ramps, and which of two overlapping ramps gets one, are only tested.
 - **Faults beside a ramp.** No new or widened block matches a success that a ramp remembers from less than a window ago. Which successes it remembers is only tested. A relapse or a narrowing isn't held back by them.
+- **Thresholds.** `set_thresholds` fails exactly when a number is out of range, and then changes nothing. Otherwise it changes just those two settings, and no other call changes any. It makes no block, leaves untouched each active one that meets the new values, and announces the others as withdrawn. On a new breaker, it gives the very state of one that was made with those values. That the call keeps the window and the freed parts, and that setting the values in force changes no later answer, are only tested.
 
 No proof says that a fault ever gets blocked, or that a block ever gets a trial, moves up, narrows or lifts.
 
 ## What's only tested
-- Every block's exact evidence, trials and step, and when it has to lift, narrow, move on its ramp or expire, against a plain model (model.tests). A trial that's due comes within an interval of the first request that could have had it.
+- Every block's exact evidence, trials and step, and when it has to lift, narrow, move on its ramp or expire, against a plain model (model.tests), also while the thresholds change. A trial that's due comes within an interval of the first request that could have had it.
 - Which scopes are chosen. One test moves random faults around every 240 s, with and without stray failures, slow outcomes and lost ones. From 90 s on (180 s with a ramp), it expects exactly the failing requests to be blocked, and traffic that keeps working is never refused. Another checks that a lone fault gets nothing outside it blocked, at any `max_width` up to 3. With two faults or stray failures, a slice that works can be blocked until trials clear it, most often in a breaker's first outcomes.
 - That a part which recovers gets its traffic back while up to seven others stay down, or in one shape of outage, 30. With up to 40 down, no new block refuses what it has just sent. The model checks each new block against the rules for sparing.
 - That quiet traffic gets through, and just the broken requests end up blocked, while up to eight busy values or two pairings stay broken. The requests come at random, in rotation or in runs, with and without a ramp. Regions that are overloaded or fail throughout are still protected.
