@@ -191,7 +191,7 @@ pub fn narrow(
   remaining.set_thresholds(policy.min_outcomes, policy.failure_percent)
   var narrower = List<Hold>()
   while narrower.size < room {
-    invariant every each in narrower { is_cut_from(each, wide) }
+    invariant every each in narrower { is_cut_from(each, wide) and each.is_closed() }
 
     suspect = search.worst(remaining, each => {
       scope = search.narrowest_scope(remaining.reports_in(each.combination))
