@@ -131,20 +131,27 @@ A scope that flaps, failing and recovering whatever its load, will serve less wi
 With five attributes, test/ramps.stet measures about 10 µs a request during a ramp. While a ramp holds back a fault, searches keep running. That took 40 µs to about 1 ms a request, and with 18 attributes a search took up to 0.2 s.
 
 ## What's proved
-- **Refusals.** A request is refused only if it matches an active block, which the verdict names. It's allowed, other than as a trial or by a ramp, exactly when it matches none. A block that has gone idle isn't active, though when it goes idle is only tested.
-- **Evidence.** Every block's evidence shows at least `min_outcomes` outcomes, failing at the threshold or above, by the values now in force. It never shows more failures or more successes than were reported in its scope, however often the block has widened, narrowed or relapsed. A new or widened block's evidence is the exact count of the window's outcomes in its scope. Which outcomes stay in the window, and which ones a narrowed or relapsed block counts, are only tested.
-- **Discounting.** The window only holds outcomes that were reported, and none from a scope that's blocked. Every tracked combination's tally is a true count of the window, as is the one in `:allow`. That a narrowing leaves out what other blocks explain is only tested.
-- **Limits.** The tracked combinations never exceed `max_combinations`, nor the blocks `max_blocks`. (A search or a narrowing briefly counts in tables of its own, and a scope wider than `max_width` gets one tally while a part freed from it is succeeding. Those aren't included.) Making room for an outcome never leaves the window with fewer than `min_outcomes`, except by the loss of those that a higher `min_outcomes` has made too wide. A report is rejected exactly when it's too wide by the rule above, and then changes nothing.
-- **Sparing.** While a freed part is being spared, no new or widened block matches any of the successes that it remembers, unless the window's outcomes in both fail at the threshold or above. How long a part is spared, which requests are in it and which successes it remembers are only tested, as is the wider protection of its first window.
-- **Order.** The same attributes in any order make identical `Attributes`, which is all that a breaker sees of a request.
-- **Spacing.** A trial is let through only when every closed block that it matches is due for one, and it puts their next trials off by `trial_interval`. No call brings a trial forward, and a new block, even one that replaces others, waits a whole interval for its first.
-- **Lifting.** A closed block is only reported as recovered, ramping or narrowed on a success that has the exact attributes of one of its unanswered trials. With `report_sent`, its `sent` is also later than the block's start. That it takes `recovery_trials` of those in a row, and that the changes name every block that goes, are only tested.
-- **Shares.** A step has always admitted its share of the requests that it has decided, rounded up or down. A request is decided by the oldest matching block with the lowest share, and uses no other's share. With no `ramp`, no block ever ramps.
-- **Moves.** A ramp is announced at the first step. It's only reported to move, lift or relapse on an outcome with the exact attributes of an admitted request that's unanswered, and a `sent` after its start. The move is then by one step, and is the one that the step's tally and age call for. A ramping block is only reported to narrow on an outcome that moves it down a step. That every move is announced, that a closed block keeps an outcome from the ramps, and which of two overlapping ramps gets one, are only tested.
-- **Faults beside a ramp.** No new or widened block matches a success that a ramp remembers from less than a window ago. Which successes it remembers is only tested. A relapse or a narrowing isn't held back by them.
-- **Thresholds.** `set_thresholds` fails exactly when a number is out of range, and then changes nothing. Otherwise it changes just those two settings, and no other call changes any. It makes no block, leaves untouched each active one that meets the new values, and announces the others as withdrawn. On a new breaker, it gives the very state of one that was made with those values. That the call keeps the window and the freed parts, and that setting the values in force changes no later answer, are only tested.
+Here a *new* block is one that's announced as `:blocked` or `:widened`, and not one that a narrowing or a relapse makes.
 
-No proof says that a fault ever gets blocked, or that a block ever gets a trial, moves up, narrows or lifts.
+- **Refusals.** A request is refused only if it matches an active block, which the verdict names. It gets `:allow` exactly when it matches none. When a block goes idle, and so stops being active, is only tested.
+- **Evidence.** Every block's evidence has at least `min_outcomes` outcomes and fails at the threshold or above, by the values now in force. It never shows more failures or more successes than have ever been reported in its scope. A new block's evidence is the exact count of the window's outcomes in its scope. Which outcomes a narrowed or relapsed block counts is only tested.
+- **Discounting.** The window only holds outcomes that were reported, and none from a blocked scope. Each tracked combination's tally is a true count of the window, as is the one in `:allow`. That a narrowing leaves out what other blocks explain is only tested.
+- **Limits.** There are never more than `max_blocks` blocks, or `max_combinations` tracked combinations. That leaves out the temporary tables of a search or a narrowing, and one tally for each scope wider than `max_width` that a part was lately freed from.
+- **Room.** Making room for an outcome never takes the window below `min_outcomes`, except by dropping outcomes that a higher `min_outcomes` has made too wide. A report is rejected exactly when it has too many attributes, by the rule under Policy, and it then changes nothing.
+- **Sparing.** No new block matches a success that a spared part remembers, unless the window shows the part failing where the two overlap. How long a part is spared, which requests are in it, and the wider protection of its first window are only tested.
+- **Order.** The same attributes in any order make identical `Attributes`, which is all that a breaker sees of a request.
+- **Spacing.** A trial is let through only when every closed block that it matches is due for one, and it puts their next trials off by `trial_interval`. No call brings a trial forward. A block on a scope that had none waits a whole interval for its first trial. That a relapsed block does is only tested.
+- **Lifting.** A closed block is only announced as recovered, ramping or narrowed on a success with the exact attributes of one of its unanswered trials. With `report_sent`, that request was also sent after the block began. That it takes `recovery_trials` of those in a row is only tested.
+- **Shares.** A ramp's step admits its share of the requests that it decides, rounded up or down. Of the blocks that match a request, the oldest with the lowest share decides, and no other's share is used up. With no `ramp`, no block ever ramps.
+- **Moves.** A ramp starts at its first step. It only moves, lifts or relapses on an outcome that was sent after it began, with the exact attributes of an admitted request that's unanswered. It then moves one step, in the direction that the step's tally and age call for. It only narrows as it moves down. Which ramp gets an outcome that several blocks match, if any does, is only tested.
+- **Faults beside a ramp.** No new block matches a success that a ramp remembers from less than a window ago.
+- **Thresholds.** `set_thresholds` fails exactly when a number is out of range, and then changes nothing. Otherwise it changes just those two settings, and no other call changes any. It blocks nothing. Active blocks that meet the new values are untouched, and the others are announced as withdrawn. A breaker that's set before any other call is identical to one that was made with those values. That the call keeps the window and the freed parts, and that setting the values in force changes no later answer, are only tested.
+
+These gaps apply throughout, and are only tested:
+- **That anything happens.** No proof says that a fault ever gets blocked, or that a block ever gets a trial, moves up, narrows or lifts.
+- **That the changes tell the whole story.** The rules on new blocks, lifting and moves are proved of the changes that a report returns. That the blocks change in just those ways isn't proved.
+- **What's remembered.** That's which outcomes stay in the window, and which successes a freed part or a ramp keeps.
+- **That no call panics.** The proofs cover the calls that return.
 
 ## What's only tested
 - Every block's exact evidence, trials and step, and when it has to lift, narrow, move on its ramp or expire, against a plain model (model.tests), also while the thresholds change. A trial that's due comes within an interval of the first request that could have had it.
@@ -156,4 +163,4 @@ No proof says that a fault ever gets blocked, or that a block ever gets a trial,
 - Tasks that share a breaker, heavy traffic, and the cost of requests with up to 30 attributes.
 
 ## What's checked at run time
-A `Policy` is checked where it's built. The counts are also checked against each other as they're subtracted, and a mismatch would panic. The proofs cover the calls that return.
+A `Policy` is checked where it's built. The counts are also checked against each other as they're subtracted, and a mismatch would panic.
