@@ -2,7 +2,9 @@
 import tasks
 
 import ./helpers { Caller, tags }
-import ./scopebreaker { Breaker, Change, InvalidThresholds, Outcome, Policy, Tally, Verdict }
+import ./scopebreaker {
+  Breaker, Change, InvalidThresholds, Outcome, Policy, Tally, TooManyAttributes, Verdict,
+}
 
 const eu = "region=eu"
 const us = "region=us"
@@ -216,4 +218,49 @@ test "a breaker that's set before its first request takes that request's time as
   changed.breaker.set_thresholds(1, 50, changed.now + 1h)
   expect changed.send(eu, :failure) == made.send(eu, :failure)
   expect changed.changes == made.changes and made.blocked() == eu
+}
+
+// A region, and enough other attributes to make up this width.
+fn request_of(width: Int, region: Str = eu) -> Text {
+  "{region} " + List.filled_by(width - 1, at => "name{at}=x").join(" ")
+}
+
+// Returns the message of the error that this minimum gives, which has to change nothing.
+fn Caller.refusal(edit self, min_outcomes: Int) -> Text {
+  var message = ""
+  before = (@breaker.policy(), @breaker.blocks())
+  @set(min_outcomes, 50) catch e { message = "{e}" }
+  expect (@breaker.policy(), @breaker.blocks()) == before
+  message
+}
+
+test "a minimum that would make the usual requests too wide is refused, and a block recovers" {
+  var caller = healthy()
+  caller.allowed(50, request_of(11), :success)
+  caller.allowed(50, request_of(11), :failure)
+  expect caller.evidence().ends_with("(50 of 100 failed)")
+  for minimum in [100, 87, 10_001] { expect caller.refusal(minimum).contains("from 1 to 86 ") }
+  expect caller.breaker.policy() == Policy {}
+  expect caller.set(86, 50) == []
+  for _ in 0..5 {
+    expect caller.blocked() != ""
+    while caller.send(request_of(11), :success) is :refuse(_) {}
+  }
+
+  expect caller.changes is [:blocked(_), :recovered(_)]
+}
+
+test "a request that's under way limits the minimum" {
+  var caller = Caller.new()
+  request = tags(request_of(5))
+  _ = caller.breaker.check(request, caller.now)
+  expect caller.refusal(800).contains("from 1 to 799 ")
+  expect caller.set(799, 50) == []
+  expect caller.report(request, :success) succeeds
+}
+
+test "a request that was too wide at the time doesn't limit the minimum" {
+  var caller = Caller.new()
+  expect caller.send(request_of(19), :success) fails TooManyAttributes { .. }
+  expect caller.set(800, 50) == []
 }
