@@ -2,7 +2,7 @@
 import random
 
 import ./helpers { Caller, tags }
-import ./scopebreaker { Attributes, Policy, Tally, TooManyAttributes }
+import ./scopebreaker { Attributes, Outcome, Policy, Tally, TooManyAttributes }
 
 // No two ids have an attribute in common.
 fn unique_request(width: Int, id: Int) -> Attributes {
@@ -135,4 +135,42 @@ test "whatever the policy, a total outage is either blocked or rejected from the
 
   for id in 0..min_outcomes { caller.report(unique_request(width, id), :failure) }
   expect caller.breaker.blocks().map(block => block.evidence.outcomes) == [Int(min_outcomes)]
+}
+
+type Call = check(Few) | report(Few, Outcome) | set(Minimum) | wait
+
+test "no change of thresholds makes the breaker reject a request that it has accepted" (
+  calls: List<Call>,
+  max_width: Few,
+  spare: Spare,
+) {
+  policy = Policy { min_outcomes: 2, max_outcomes: 7, max_width, max_combinations: 3 * spare + 4 }
+  var caller = Caller.new(policy), accepted = Set<Int>(), highest = 7
+  for call in calls {
+    match call {
+      :check(width) => _ = caller.breaker.check(unique_request(width, 0), caller.now)
+      :report(width, outcome) => caller.report(unique_request(width, 0), outcome) catch _ {}
+      :set(minimum) => if minimum <= highest {
+        expect caller.set(minimum, 50) succeeds
+      } else {
+        var message = ""
+        caller.set(minimum, 50) catch e { message = "{e}" }
+        expect message.contains("from 1 to {highest} ")
+      }
+      :wait => caller.now += 1h
+    }
+
+    if call is :check(width) | :report(width, _) {
+      own = combination_count(width, max_width)
+      if 1 + caller.breaker.policy().min_outcomes * own <= policy.max_combinations {
+        accepted.add(width)
+        while 1 + highest * own > policy.max_combinations { highest -= 1 }
+      }
+    }
+
+    for width in accepted {
+      var twin = copy caller
+      expect twin.report(unique_request(width, 1), :failure) succeeds
+    }
+  }
 }
