@@ -1,21 +1,13 @@
 # Notes
 
 ## Open questions
-- Should a block outlast thresholds that its evidence doesn't meet? `set_thresholds` isn't meant to
-  start afresh, but rule 2 outranks that. So such a block is withdrawn, even if it's ramping or its
-  trials keep failing. Raising `min_outcomes` in a real outage lets that many more requests fail.
-- Should `set_thresholds` refuse a `min_outcomes` that makes my usual requests too wide (rule 8)? With
-  five attributes and the default limits, that's 800 or more. It's accepted, and their reports are
-  then rejected, even for requests under way. A block with only such traffic can't pass its trials.
-- The window may already have such outcomes, and `min_outcomes` of them may not fit. They count until
-  the table of combinations is about to fill. Then they're all forgotten, so that rule 3 holds for the
-  others. Is that better than forgetting them at once?
+None.
 
 ## Rules that must always hold
 1. My request is refused only if it matches an active scope, and the verdict names that scope.
 2. No scope is blocked on fewer than the minimum number of outcomes that's now in force.
 3. The breaker never tracks more combinations than its limit, and that limit never forces the window
-   below `min_outcomes`, counting the outcomes that the values in force would accept.
+   below `min_outcomes`.
 4. The order in which I list attributes never changes a decision.
 5. Failures that a block explains are never held against other traffic.
 6. A slice that has recovered gets its traffic back, and until then trials stay occasional. But
@@ -41,6 +33,7 @@
     does.
 17. Setting the thresholds blocks nothing new. Numbers that are out of range give an error, and change
     nothing.
+18. A change of thresholds never makes the breaker reject a request that it has accepted before.
 
 ## Other rules
 - Names and values are compared exactly, so `EU` isn't `eu`.
@@ -52,6 +45,7 @@
   them, before its other changes. Only those calls make any other change to the scopes.
 - New thresholds judge a block by its `evidence` alone, and not by its trials or its ramp. The outcomes
   of a block that's withdrawn don't return to the window, but those still under way count there.
+- A request that's checked limits `min_outcomes` even if it's refused.
 - A ramp's step is judged by new thresholds on its next outcome.
 - What's remembered up to ten times `min_outcomes` is cut to a lower limit when it's next added to. A
   block keeps the outcomes that it was made on, and a waiting list only stops growing.
@@ -100,8 +94,7 @@
 - A block's evidence leaves out what the blocks inside it explained, even those that a narrowing
   chose and then widened in the same report.
 - What a narrowing leaves without enough evidence, or without room, is let through until it fails
-  again. The successful trials that led to it count as new outcomes in the window, unless they're too
-  wide by now.
+  again. The successful trials that led to it count as new outcomes in the window.
 - The part that a narrowing frees has the attributes that its last `recovery_trials` trials share
   (twice as many for a rest), and no name that they all lack. Those trials are its first successes.
 - A freed part's window starts afresh with each success that's reported in it, even of a blocked

@@ -41,7 +41,7 @@ demo/main.stet follows a fault as it spreads and is mended, and then a ramp. To 
 | `check(request, now)` | Returns `:allow(tally)` with the recent outcomes that no block explains, or else `:trial(block)`, `:admit(block)` or `:refuse(block)`. Send the request unless it's refused. A block has its `scope`, the `evidence` for it, its `trials`, `since` and `next_trial`. While it ramps, it also has its `share` and the tally of its `step`, which are otherwise 0 and empty. |
 | `report_sent(request, outcome, sent, now)` | Records a `:success` or a `:failure`, and returns any changes to the blocks. `sent` is the time that you gave to `check`. Report every request that you send, trials and timeouts included. It fails with `TooManyAttributes`, and changes nothing, if the request is too wide for the policy (19 attributes or more, by default). |
 | `report(request, outcome, now)` | The same, for requests that never overlap. Here a slow request from before a block can pass for a trial that has the very same attributes. `recovery_trials` such late successes lift the block, if they all come before a trial's failure does. |
-| `set_thresholds(min_outcomes, failure_percent, now)` | Changes those two settings of a running breaker, and returns any changes to the blocks. It fails with `InvalidThresholds`, and changes nothing, unless they're from 1 to `max_outcomes` and from 1 to 100. |
+| `set_thresholds(min_outcomes, failure_percent, now)` | Changes those two settings of a running breaker, and returns any changes to the blocks. It fails with `InvalidThresholds`, and changes nothing, unless they're from 1 to the error's `highest_min_outcomes` and from 1 to 100. |
 | `blocks()`, `tracked_combinations()`, `policy()` | Show the breaker's state. |
 
 The package reads no clock and uses no ports. To share a breaker among tasks, declare `shared port Service = Breaker`, provide it by `with Service = Breaker.new() { … }`, and call `Service.check`, `Service.report_sent` and `Service.set_thresholds`.
@@ -86,7 +86,8 @@ fn on_admin_form(edit breaker: Breaker, min_outcomes: Int, failure_percent: Int)
 The new values apply at once, to the outcomes that the breaker has and to those still under way. The call blocks nothing new, which is left to later reports.
 
 - **Raising either number can lift blocks.** One whose evidence falls short of the new values is `:withdrawn`, even if it's ramping or its trials keep failing. If the fault is real, it's blocked again on `min_outcomes` new outcomes. Other blocks keep their evidence, trials, ramps and times.
-- **A higher `min_outcomes` admits fewer attributes,** by the rule above. With the default limits, 100 admits ten, and 800 only four. Reports of wider requests then fail with `TooManyAttributes`, even if they were under way, and a block with only such traffic can't recover. Those that are already in the window still count, until the tracked combinations are about to reach their limit. They're then all forgotten, so that they can't crowd out the rest.
+- **A higher `min_outcomes` admits fewer attributes,** by the rule above. With the default limits, 100 admits ten, and 800 only four. So a value is refused if it would make too wide any request that this breaker has checked or recorded, leaving out those that were too wide at the time. The error's `highest_min_outcomes` is the most that would do, and is never above `max_outcomes`.
+- **One wide request sets that ceiling for good.** After a single request with 11 attributes it's 86, and after one with 18 it's 20. Only a new breaker starts afresh.
 
 With full tables, test/thresholds.stet measures a few µs for the call, and about 20 ms for the slowest report after it.
 

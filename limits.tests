@@ -68,47 +68,6 @@ test "a request with 19 attributes is checked as any other, but its report chang
   expect (caller.breaker.blocks(), caller.breaker.tracked_combinations()) == before
 }
 
-test "outcomes that a higher minimum makes too wide still count, but new ones are rejected" {
-  var caller = Caller.new()
-  wide = unique_request(11, 0)
-  caller.report(wide, :success, 30)
-  caller.set(100, 50)
-  expect caller.report(wide, :success) fails TooManyAttributes { .. }
-  caller.report(tags("eu"), :failure, 100)
-  expect caller.blocked() == "eu"
-  expect caller.breaker.check(wide, caller.now) == :allow(Tally { outcomes: 30 })
-  expect caller.breaker.check(wide, caller.now + 10s) == :allow(Tally {})
-}
-
-test "outcomes that have become too wide can't crowd out an outage" {
-  var caller = Caller.new()
-  for id in 0..10 { caller.report(unique_request(10, id), :failure) }
-  for id in 10..28 { caller.report(unique_request(18, id), :success) }
-  caller.now += 100ms  // Those led to a search, and the next one waits this long.
-  caller.set(100, 50)
-  for id in 100..190 {
-    expect caller.blocked() == ""
-    caller.report(unique_request(10, id), :failure)
-  }
-
-  expect caller.breaker.blocks().map(block => "{block}") == ["everything (100 of 100 failed)"]
-}
-
-test "a block narrows on outcomes and trials that have become too wide" {
-  // Three attributes are too many for a minimum of 21.
-  var caller = Caller.new(Policy { max_combinations: 141 })
-  caller.set(30, 50)
-  caller.report(tags("eu"), :failure, 30)
-  caller.set(20, 50)
-  for _ in 0..21 { caller.try_once("eu v2 shop", :failure) }
-  for _ in 0..4 { caller.try_once("eu v1 shop", :success) }
-  caller.try_once("eu v2 shop", :failure)
-  expect caller.set(21, 50) == []
-  caller.try_once("eu v1", :success)
-  expect caller.breaker.blocks().map(block => "{block}") == ["eu, shop, v2 (22 of 22 failed)"]
-  expect caller.breaker.check(tags("eu v1"), caller.now) == :allow(Tally { outcomes: 1 })
-}
-
 type Few = Int where 0 <= it <= 6
 type Minimum = Int where 1 <= it <= 8
 type Spare = Int where -1 <= it <= 40

@@ -49,6 +49,8 @@ pub type Model {
   freed: List<Freed> = [],
   // The trials that have given traffic back, with the time that they did.
   passed: List<Sent> = [],
+  // The most combinations of a request that was accepted, apart from the empty one.
+  widest: Int = 0,
 }
 
 pub fn Model.new(policy: Policy) -> Model { Model { policy } }
@@ -78,7 +80,16 @@ pub fn Model.accepts(self, pairs: [(Text, Text)]) -> Bool {
   1 + @policy.min_outcomes * (@combinations(pairs).size - 1) <= @policy.max_combinations
 }
 
+pub fn Model.allows_minimum(self, min_outcomes: Int) -> Bool {
+  1 + min_outcomes * @widest <= @policy.max_combinations
+}
+
+fn Model.note_width(edit self, pairs: [(Text, Text)]) {
+  if @accepts(pairs) { @widest = max(@widest, @combinations(pairs).size - 1) }
+}
+
 pub fn Model.check(edit self, pairs: [(Text, Text)], verdict: Verdict, now: MonotonicTime) {
+  @note_width(pairs)
   @pass_time(now)
   expect (verdict is :allow(_)) == not @held.any(held => held.matches(pairs))
   if verdict is :allow(tally) { expect tally == count(@window) }
@@ -133,6 +144,7 @@ fn Model.lowest_ramp(self, is_wanted: fn(Held) -> Bool) -> Int? {
 
 // `asked` is the time that the request was checked at.
 pub fn Model.report(edit self, sent: Sent, asked: MonotonicTime, changes: [Change]) {
+  @note_width(sent.pairs)
   @pass_time(sent.at)
   is_blocked = @is_blocked(sent)
   if not is_blocked { @keep(sent) }
@@ -417,7 +429,7 @@ fn Model.narrow(
   })
 
   for sent in trials {
-    if not @is_blocked(sent) and @accepts(sent.pairs) { @keep(Sent { ..sent, at: now }) }
+    if not @is_blocked(sent) { @keep(Sent { ..sent, at: now }) }
   }
 
   :narrowed(wide.block, narrower)
@@ -540,15 +552,7 @@ fn Model.named_parts(self, held: Held, latest: Sent) -> List<Part> {
   })
 }
 
-fn Model.keep(edit self, sent: Sent) {
-  acceptable = @window.filter(one => @accepts(one.pairs))
-  if acceptable.size < @window.size {
-    tracked = Set.of(@window.flat_map(one => @combinations(one.pairs))).size
-    if tracked + @combinations(sent.pairs).size > @policy.max_combinations { @window = acceptable }
-  }
-
-  @window = @newest_that_fit(@window + [sent])
-}
+fn Model.keep(edit self, sent: Sent) { @window = @newest_that_fit(@window + [sent]) }
 
 fn Model.newest_that_fit(self, outcomes: [Sent]) -> List<Sent> {
   var seen = Set<Pairs>()

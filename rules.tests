@@ -5,7 +5,8 @@ import tasks
 import ./helpers { Caller, tags }
 import ./model { Model, Sent }
 import ./scopebreaker {
-  Attributes, Block, Breaker, Change, Outcome, Percent, Policy, Tally, TooManyAttributes,
+  Attributes, Block, Breaker, Change, InvalidThresholds, Outcome, Percent, Policy, Tally,
+  TooManyAttributes,
 }
 
 type Value = Int where 0 <= it <= 2
@@ -163,6 +164,14 @@ fn Witness.report(
 }
 
 fn Witness.set_thresholds(edit self, min_outcomes: Burst, failure_percent: Percent) {
+  if not @model.allows_minimum(min_outcomes) {
+    expect @breaker.set_thresholds(min_outcomes, failure_percent, @now) fails InvalidThresholds {
+      ..,
+    }
+
+    return
+  }
+
   @policy = Policy { ..@policy, min_outcomes, failure_percent }
   changes = @breaker.set_thresholds(min_outcomes, failure_percent, @now)
   mirrored = @mirror.set_thresholds(min_outcomes, failure_percent, @now)

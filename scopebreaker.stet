@@ -9,7 +9,7 @@ import ./core/attributes
 import ./core/clearance { Clearance, Shield }
 import ./core/counting { is_backed_by, is_count_in, is_drawn_from, stays_backed }
 import ./core/hold { Hold }
-import ./core/ledger { Ledger, Report, is_too_wide }
+import ./core/ledger { Ledger, Report, fits, is_too_wide }
 import ./core/pacer { Pacer }
 import ./core/policy as policies
 import ./core/quota { Share }
@@ -79,13 +79,26 @@ pub Change is Shown {
 
 fn scopes_of(blocks: [Block]) -> Text { blocks.map(block => "{block.scope}").join(" and ") }
 
-// The numbers that `set_thresholds` refused, and the most that `min_outcomes` may be.
-pub data InvalidThresholds { min_outcomes: Int, failure_percent: Int, max_outcomes: Int }
+// The numbers that `set_thresholds` refused.
+pub data InvalidThresholds {
+  min_outcomes: Int,
+  failure_percent: Int,
+  max_outcomes: Int,
+  // The most that `min_outcomes` may be. It's below `max_outcomes` if any more would make a request
+  // that the breaker has accepted too wide.
+  highest_min_outcomes: Int,
+}
 
 pub InvalidThresholds is Shown {
   fn text(self) -> Text {
-    "min_outcomes must be from 1 to {@max_outcomes} and failure_percent from 1 to 100, "
-      + "but they're {@min_outcomes} and {@failure_percent}"
+    reason = if @highest_min_outcomes < min(@min_outcomes, @max_outcomes) {
+      ": a higher min_outcomes would reject requests as wide as one that the breaker has accepted"
+    } else {
+      ""
+    }
+
+    "min_outcomes must be from 1 to {@highest_min_outcomes} and failure_percent from 1 to 100, "
+      + "but they're {@min_outcomes} and {@failure_percent}{reason}"
   }
 }
 
@@ -236,6 +249,7 @@ pub fn Breaker.check(edit self, request: Attributes, now: MonotonicTime) -> Verd
     }
   }
 
+  @ledger.note_request(request)
   @advance(now)
   named = @find_strictest(each => each.covers(request)) else return :allow(@ledger.total())
   time = @now
@@ -369,6 +383,7 @@ pub fn Breaker.report_sent(
   // Rejecting it up front gives the same answer whether or not a block matches.
   _ = ledger.combinations_of(request, @ledger.policy)
 
+  @ledger.note_request(request)
   @advance(now)
   var changes = @announce_expired()
   report = Report { attributes: request, outcome }
@@ -472,7 +487,10 @@ pub fn Breaker.set_thresholds(
   spec was = (old self).policy()
   spec active = (old self).active_at(now)
 
-  claim succeeds == (1 <= min_outcomes <= was.max_outcomes and 1 <= failure_percent <= 100)
+  claim succeeds
+    == (1 <= min_outcomes <= was.max_outcomes
+      and 1 <= failure_percent <= 100
+      and fits(old @ledger.widest, min_outcomes, was))
   claim if succeeds {
     @policy() == Policy { ..was, min_outcomes, failure_percent }
   } else {
@@ -500,8 +518,9 @@ pub fn Breaker.set_thresholds(
   }
 
   max_outcomes = @ledger.policy.max_outcomes
-  if not (1 <= min_outcomes <= max_outcomes and 1 <= failure_percent <= 100) {
-    fail InvalidThresholds { min_outcomes, failure_percent, max_outcomes }
+  highest_min_outcomes = @ledger.highest_min_outcomes()
+  if not (1 <= min_outcomes <= highest_min_outcomes and 1 <= failure_percent <= 100) {
+    fail InvalidThresholds { min_outcomes, failure_percent, max_outcomes, highest_min_outcomes }
   }
 
   // A new breaker has seen no time, so its first request's would be taken as it's given.

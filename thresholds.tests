@@ -240,6 +240,7 @@ test "a minimum that would make the usual requests too wide is refused, and a bl
   caller.allowed(50, request_of(11), :failure)
   expect caller.evidence().ends_with("(50 of 100 failed)")
   for minimum in [100, 87, 10_001] { expect caller.refusal(minimum).contains("from 1 to 86 ") }
+  expect caller.set(100, 50) fails InvalidThresholds { highest_min_outcomes: 86, .. }
   expect caller.breaker.policy() == Policy {}
   expect caller.set(86, 50) == []
   for _ in 0..5 {

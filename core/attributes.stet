@@ -128,7 +128,47 @@ pub spec fn choices(count: Int, width: Int) -> Int {
   if count <= 0 { 1 } else { choices(count - 1, width) + choices(count - 1, width - 1) }
 }
 
-proof fn choices_grow(fewer: Int, more: Int, width: Int) {
+// Counts the combinations of this many attributes without building them. Returns none if there are
+// more than `limit`.
+pub fn count_choices(count: Size, max_width: Size, limit: Size) -> Int? {
+  claim (result is none) == (choices(count, max_width) > limit)
+  claim if result is some(total) { total == choices(count, max_width) }
+
+  // The count so far for each width, which stops just past the limit.
+  widest = min(max_width, count)
+  var row: List<Int> = List.filled(widest + 1, 1)
+  for done in 0..count {
+    invariant row.size == widest + 1
+    invariant every at in 0..row.size { row[at] == min(choices(done, at), limit + 1) }
+
+    for next in reverse 1..row.size {
+      invariant row.size == widest + 1
+      invariant every at in 0..row.size {
+        row[at] == min(choices(if at < next { done } else { done + 1 }, at), limit + 1)
+      }
+
+      row[next] = min(row[next] + row[next - 1], limit + 1)
+    }
+  }
+
+  proof spare_width(count, widest, max_width)
+  if row[widest] <= limit { row[widest] } else { none }
+}
+
+// Nobody can choose more things than there are.
+proof fn spare_width(count: Int, narrower: Int, wider: Int) {
+  require 0 <= count and min(count, wider) <= narrower <= wider
+  decreases count
+
+  claim choices(count, narrower) == choices(count, wider)
+
+  if count > 0 {
+    spare_width(count - 1, narrower, wider)
+    spare_width(count - 1, narrower - 1, wider - 1)
+  }
+}
+
+pub proof fn choices_grow(fewer: Int, more: Int, width: Int) {
   require fewer <= more
   decreases more - fewer
 

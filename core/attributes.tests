@@ -26,3 +26,9 @@ test "each combination comes once, and only if they all fit" {
 test "a huge set is given up on early" {
   expect Attributes.of(List.filled_by(1000, n => ("{n}", ""))).combinations(1000, 500) is none
 }
+
+test "combinations are counted as they'd be built" {
+  (count, max_width, limit) = (each(0..=6), each(0, 1, 3, 9), each(0, 1, 25, 26, 64))
+  all = Attributes.of(List.filled_by(count, at => ("name{at}", copy "")))
+  expect count_choices(count, max_width, limit) == all.combinations(max_width, limit)?.size
+}

@@ -4,7 +4,7 @@
 // grow old or a block explains them. Room is made by forgetting whole outcomes and never a single
 // combination, so all the tallies describe the same traffic and can be subtracted from each other.
 
-import ./attributes { Attributes, choices }
+import ./attributes { Attributes, choices, choices_grow, count_choices }
 import ./counting { counts_split, failures_in, few_scopes, is_count_in, is_drawn_from, outcomes_in }
 import ./policy { Percent, Policy, Positive }
 import ./tally { Outcome, Tally }
@@ -34,6 +34,8 @@ pub type Ledger {
   pub readonly tallies: Map<Attributes, Tally>,
   entries: Deque<Entry>,
   watches: List<Watch> = [],
+  // The most attributes of any request that has been accepted.
+  pub readonly widest: Size = 0,
   // Whether `min_outcomes` has risen since some outcomes came, so that they may be too wide for it.
   may_hold_too_wide: Bool = false,
 }
@@ -98,6 +100,28 @@ pub fn Ledger.set_thresholds(edit self, min_outcomes: Positive, failure_percent:
   @policy = Policy { ..@policy, min_outcomes, failure_percent }
 }
 
+// The highest `min_outcomes` that leaves room for every request that has been accepted.
+pub fn Ledger.highest_min_outcomes(self) -> Int {
+  claim every minimum: Positive {
+    (minimum <= result) == (minimum <= @policy.max_outcomes and fits(@widest, minimum, @policy))
+  }
+
+  min(most_that_fit(@widest, @policy), @policy.max_outcomes)
+}
+
+// Keeps room for requests like this one for good, unless it's too wide already.
+pub fn Ledger.note_request(edit self, request: Attributes) {
+  claim @widest == (old self).widest_after(request)
+  claim @reports() == (old self).reports() and @policy == old @policy
+
+  width = request.pairs.size
+  if width > @widest and @policy.min_outcomes <= most_that_fit(width, @policy) { @widest = width }
+}
+
+pub spec fn Ledger.widest_after(self, request: Attributes) -> Int {
+  if is_too_wide(request, @policy) { @widest } else { max(@widest, request.pairs.size) }
+}
+
 // The tally of every outcome that's kept.
 pub fn Ledger.total(self) -> Tally {
   claim result.outcomes == @reports().size
@@ -119,6 +143,7 @@ pub fn Ledger.add(edit self, take report: Report, now: MonotonicTime) -> ignorab
   }
 
   combinations = combinations_of(report.attributes, @policy)
+  @note_request(report.attributes)
   if @may_hold_too_wide and @tallies.size + combinations.size > @policy.max_combinations {
     @forget_too_wide()
   }
@@ -332,6 +357,20 @@ fn Ledger.forget_where(edit self, is_unwanted: pure fn(Attributes) -> Bool) {
 pub spec fn is_too_wide(request: Attributes, policy: Policy) -> Bool {
   own = choices(request.pairs.size, policy.max_width) - 1
   1 + policy.min_outcomes * own > policy.max_combinations
+}
+
+// Whether there's room for this many requests of a width, by the same rule.
+pub spec fn fits(width: Int, requests: Int, policy: Policy) -> Bool {
+  1 + requests * (choices(width, policy.max_width) - 1) <= policy.max_combinations
+}
+
+// How many requests of this width there's room for.
+fn most_that_fit(width: Size, policy: Policy) -> Int {
+  claim every requests: Positive { (requests <= result) == fits(width, requests, policy) }
+
+  room = policy.max_combinations
+  all = count_choices(width, policy.max_width, room) else return 0
+  if all == 1 { Int.max_value() } else { (room - 1) / (all - 1) }
 }
 
 pub fn combinations_of(attributes: Attributes, policy: Policy) -> List<Attributes>

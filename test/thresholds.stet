@@ -43,7 +43,14 @@ fn outcomes(edit breaker: Breaker, request: Attributes, now: MonotonicTime) -> I
 }
 
 fn main() {
-  for (width, values) in [(5, 10), (5, 10_000), (10, 114), (18, 20)] {
-    for min_outcomes in [100, 10_000] { run(width, values, min_outcomes) }
+  // The last number is the highest minimum that such requests allow.
+  for (width, values, highest) in [
+    (1, 10_000, 10_000),
+    (5, 10, 799),
+    (5, 10_000, 799),
+    (10, 114, 114),
+    (18, 20, 20),
+  ] {
+    for min_outcomes in [highest / 2, highest] { run(width, values, min_outcomes) }
   }
 }
