@@ -138,7 +138,7 @@ Here a *new* block is one that's announced as `:blocked` or `:widened`, and not 
 - **Evidence.** Every block's evidence has at least `min_outcomes` outcomes and fails at the threshold or above, by the values now in force. It never shows more failures or more successes than have ever been reported in its scope. A new block's evidence is the exact count of the window's outcomes in its scope. Which outcomes a narrowed or relapsed block counts is only tested.
 - **Discounting.** The window only holds outcomes that were reported, and none from a blocked scope. Each tracked combination's tally is a true count of the window, as is the one in `:allow`. That a narrowing leaves out what other blocks explain is only tested.
 - **Limits.** There are never more than `max_blocks` blocks, or `max_combinations` tracked combinations. That leaves out the temporary tables of a search or a narrowing, and one tally for each scope wider than `max_width` that a part was lately freed from.
-- **Room.** Making room for an outcome never takes the window below `min_outcomes`, except by dropping outcomes that a higher `min_outcomes` has made too wide. A report is rejected exactly when it has too many attributes, by the rule under Policy, and it then changes nothing.
+- **Room.** Making room for an outcome never takes the window below `min_outcomes`. A report is rejected exactly when it has too many attributes, by the rule under Policy, and it then changes nothing.
 - **Sparing.** No new block matches a success that a spared part remembers, unless the window shows the part failing where the two overlap. How long a part is spared, which requests are in it, and the wider protection of its first window are only tested.
 - **Order.** The same attributes in any order make identical `Attributes`, which is all that a breaker sees of a request.
 - **Spacing.** A trial is let through only when every closed block that it matches is due for one, and it puts their next trials off by `trial_interval`. No call brings a trial forward. A block on a scope that had none waits a whole interval for its first trial. That a relapsed block does is only tested.

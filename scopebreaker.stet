@@ -942,10 +942,7 @@ fn Breaker.narrow(edit self, at: Size, recovered: [Part]) -> Change {
     invariant every each in @holds { is_discounted(each, @ledger.reports()) }
 
     if @is_blocked(trial.attributes) { continue }
-
-    // Like any new outcome, it's left out if it's too wide for the thresholds that are now in
-    // force.
-    _ = @ledger.add(trial, @now) catch TooManyAttributes(_) { continue }
+    @ledger.add(trial, @now) catch _ { panic("a request that was accepted stays so") }
   }
 
   :narrowed(wide.block, narrower.map(each => each.block))

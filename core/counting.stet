@@ -64,9 +64,9 @@ proof fn counts_no_more(part: [Report], whole: [Report], test: fn(Report) -> Boo
   }
 }
 
-pub proof fn counts_split(reports: [Report], is_inside: fn(Attributes) -> Bool, other: Attributes) {
-  spec inside = reports.filter(report => is_inside(report.attributes))
-  spec outside = reports.filter(report => not is_inside(report.attributes))
+pub proof fn counts_split(reports: [Report], scope: Attributes, other: Attributes) {
+  spec inside = reports.filter(report => scope.covers(report.attributes))
+  spec outside = reports.filter(report => not scope.covers(report.attributes))
 
   claim outcomes_in(reports, other) == outcomes_in(inside, other) + outcomes_in(outside, other)
   claim failures_in(reports, other) == failures_in(inside, other) + failures_in(outside, other)

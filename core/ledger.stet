@@ -36,17 +36,16 @@ pub type Ledger {
   watches: List<Watch> = [],
   // The most attributes of any request that has been accepted.
   pub readonly widest: Size = 0,
-  // Whether `min_outcomes` has risen since some outcomes came, so that they may be too wide for it.
-  may_hold_too_wide: Bool = false,
 }
   claim are_counts_of(@watches, reports_of(@entries))
   claim @tallies.size <= @policy.max_combinations
   claim @entries.size <= @policy.max_outcomes
   claim every report: Report {
-    if is_too_wide(report.attributes, @policy) and not @may_hold_too_wide {
+    if report.attributes.pairs.size > @widest or is_too_wide(report.attributes, @policy) {
       reports_of(@entries).count_of(report) == 0
     }
   }
+  claim fits(@widest, @policy.min_outcomes, @policy)
   claim has_no_empty_tally(@tallies)
   // Every combination that's narrow enough has the true count of its outcomes, and no other is
   // kept.
@@ -91,13 +90,19 @@ pub fn Ledger.new(policy: Policy) -> Ledger {
 
 // Judges the outcomes that are kept, and any that follow, by new thresholds.
 pub fn Ledger.set_thresholds(edit self, min_outcomes: Positive, failure_percent: Percent) {
-  proved require min_outcomes <= @policy.max_outcomes
+  proved require min_outcomes <= @policy.max_outcomes and fits(@widest, min_outcomes, @policy)
 
   claim @policy == Policy { ..old @policy, min_outcomes, failure_percent }
   claim @reports() == (old self).reports()
 
-  if min_outcomes > @policy.min_outcomes and not @entries.is_empty() { @may_hold_too_wide = true }
-  @policy = Policy { ..@policy, min_outcomes, failure_percent }
+  policy = Policy { ..@policy, min_outcomes, failure_percent }
+  prove every request: Attributes {
+    request.pairs.size > @widest or not is_too_wide(request, policy)
+  } by {
+    narrower_fits(request, @widest, policy)
+  }
+
+  @policy = policy
 }
 
 // The highest `min_outcomes` that leaves room for every request that has been accepted.
@@ -136,30 +141,20 @@ pub fn Ledger.add(edit self, take report: Report, now: MonotonicTime) -> ignorab
   claim is_drawn_from(@reports(), (old self).reports() + [report])
   claim fails == is_too_wide(report.attributes, @policy)
 
-  // No limit leaves too few outcomes to block on, unless it's for want of those that are too wide.
+  // No limit leaves too few outcomes to block on.
   claim if succeeds {
-    acceptable = (old self).reports().count(each => not is_too_wide(each.attributes, @policy))
-    @reports().size >= min(acceptable + 1, @policy.min_outcomes)
+    @reports().size >= min((old self).reports().size + 1, @policy.min_outcomes)
   }
 
   combinations = combinations_of(report.attributes, @policy)
   @note_request(report.attributes)
-  if @may_hold_too_wide and @tallies.size + combinations.size > @policy.max_combinations {
-    @forget_too_wide()
-  }
-
-  spec kept = @entries.size
   if @entries.size >= @policy.max_outcomes {
     forget_oldest(edit @entries, edit @tallies, edit @watches, @policy)
   }
 
   var is_failing = false
   for at, combination in combinations {
-    invariant if @may_hold_too_wide {
-      @tallies.size + combinations.size - at <= @policy.max_combinations
-    }
-
-    invariant @entries.size >= min(kept, @policy.min_outcomes - 1)
+    invariant @entries.size >= min(old @entries.size, @policy.min_outcomes - 1)
     invariant has_no_empty_tally(@tallies) and are_counts_of(@watches, reports_of(@entries))
     invariant is_drawn_from(reports_of(@entries), reports_of(old @entries))
     invariant is_partly_counted(
@@ -172,11 +167,7 @@ pub fn Ledger.add(edit self, take report: Report, now: MonotonicTime) -> ignorab
 
     while @tallies.size >= @policy.max_combinations and not @tallies.has(combination) {
       decreases @entries.size
-      invariant if @may_hold_too_wide {
-        @tallies.size + combinations.size - at <= @policy.max_combinations
-      }
-
-      invariant @entries.size >= min(kept, @policy.min_outcomes - 1)
+      invariant @entries.size >= min(old @entries.size, @policy.min_outcomes - 1)
       invariant has_no_empty_tally(@tallies) and are_counts_of(@watches, reports_of(@entries))
       invariant is_drawn_from(reports_of(@entries), reports_of(old @entries))
       invariant is_partly_counted(
@@ -304,26 +295,10 @@ pub fn Ledger.running_count(edit self, scope: Attributes, now: MonotonicTime) ->
 pub fn Ledger.discount(edit self, scope: Attributes) {
   claim @reports() == (old self).reports().filter(report => not scope.covers(report.attributes))
 
-  @forget_where(request => scope.covers(request))
-}
-
-// Outcomes that are too wide could fill the table before there are `min_outcomes`, and making room
-// would then cost the others their place.
-fn Ledger.forget_too_wide(edit self) {
-  claim @reports() == (old self).reports().filter(each => not is_too_wide(each.attributes, @policy))
-
-  policy = @policy
-  @forget_where(request => not is_acceptable(request, policy))
-  @may_hold_too_wide = false
-}
-
-fn Ledger.forget_where(edit self, is_unwanted: pure fn(Attributes) -> Bool) {
-  claim @reports() == (old self).reports().filter(report => not is_unwanted(report.attributes))
-
   spec before = @reports()
-  inside = @reports_where(is_unwanted)
+  inside = @reports_in(scope)
 
-  // This is rare, so these can be counted afresh.
+  // Blocks are rare, so these can be counted afresh.
   @watches.clear()
   for at, report in inside {
     invariant @tallies.size <= old @tallies.size and has_no_empty_tally(@tallies)
@@ -341,14 +316,14 @@ fn Ledger.forget_where(edit self, is_unwanted: pure fn(Attributes) -> Bool) {
     subtract(edit @tallies, report, @policy)
   }
 
-  @entries.retain(entry => not is_unwanted(entry.report.attributes))
-  spec outside = reports_of(@entries)
-  prove outside == before.filter(report => not is_unwanted(report.attributes))
+  @entries.retain(entry => not scope.covers(entry.report.attributes))
+  spec outside = before.filter(report => not scope.covers(report.attributes))
+  prove reports_of(@entries) == outside
   prove every other: Attributes {
     outcomes_in(before, other) == outcomes_in(inside, other) + outcomes_in(outside, other)
       and failures_in(before, other) == failures_in(inside, other) + failures_in(outside, other)
   } by {
-    counts_split(before, is_unwanted, other)
+    counts_split(before, scope, other)
   }
 }
 
@@ -362,6 +337,14 @@ pub spec fn is_too_wide(request: Attributes, policy: Policy) -> Bool {
 // Whether there's room for this many requests of a width, by the same rule.
 pub spec fn fits(width: Int, requests: Int, policy: Policy) -> Bool {
   1 + requests * (choices(width, policy.max_width) - 1) <= policy.max_combinations
+}
+
+proof fn narrower_fits(request: Attributes, width: Int, policy: Policy) {
+  require fits(width, policy.min_outcomes, policy)
+
+  claim request.pairs.size > width or not is_too_wide(request, policy)
+
+  if request.pairs.size <= width { choices_grow(request.pairs.size, width, policy.max_width) }
 }
 
 // How many requests of this width there's room for.
@@ -388,23 +371,6 @@ pub fn combinations_of(attributes: Attributes, policy: Policy) -> List<Attribute
     attributes: attributes.pairs.size,
     max_combinations: policy.max_combinations,
   }
-}
-
-fn is_acceptable(request: Attributes, policy: Policy) -> Bool {
-  claim result == not is_too_wide(request, policy)
-
-  _ = combinations_of(request, policy) catch _ { return false }
-  true
-}
-
-// The combinations of attributes that have been counted, though they may be too wide by now.
-pub fn counted_combinations(attributes: Attributes, policy: Policy) -> List<Attributes> {
-  claim every scope: Attributes {
-    result.count_of(scope) == Int(scope.pairs.size <= policy.max_width and scope.covers(attributes))
-  }
-
-  attributes.combinations(policy.max_width, policy.max_combinations)
-    else panic("the combinations fit when they were counted")
 }
 
 fn forget_oldest(
@@ -449,7 +415,10 @@ fn subtract(edit tallies: Map<Attributes, Tally>, report: Report, policy: Policy
     differs_by(tally_at(old tallies, scope), tally_at(tallies, scope), report.outcome, times)
   }
 
-  combinations = counted_combinations(report.attributes, policy)
+  combinations = combinations_of(report.attributes, policy) catch _ {
+    panic("the combinations fit when they were counted")
+  }
+
   for at, combination in combinations {
     invariant if has_no_empty_tally(old tallies) { has_no_empty_tally(tallies) }
     invariant every scope: Attributes {

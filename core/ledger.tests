@@ -32,18 +32,6 @@ test "a request that could never fit is rejected, and changes nothing" {
   expect ledger == before
 }
 
-test "outcomes that have become too wide count until their room is needed, and then only they go" {
-  var ledger = Ledger.new(Policy { min_outcomes: 1, max_combinations: 12 })
-  now = Clock.monotonic()
-  for text in ["first", "a b c"] { ledger.add(failure(text), now) }
-  ledger.set_thresholds(6, 50)
-  for id in 0..2 { ledger.add(failure("id={id}"), now) }
-  expect ledger.total().outcomes == 4 and ledger.tallies.has(tags("a b c"))
-  ledger.add(failure("id=2"), now)
-  expect ledger.total().outcomes == 4 and ledger.tallies.has(tags("first"))
-  expect not ledger.tallies.has(tags("a"))
-}
-
 // Each bit of a Mask stands for one attribute, which lets the model count without the real code.
 type Mask = u8 where it < 16
 type Step = add(Mask, Outcome) | discount(Mask) | wait | set_minimum(Minimum)
@@ -85,7 +73,7 @@ test "the tallies equal a recount of the newest outcomes that fit" (steps: List<
   }
 
   start = Clock.monotonic()
-  var ledger = Ledger.new(policy), kept = List<Kept>(), second = 0
+  var ledger = Ledger.new(policy), kept = List<Kept>(), second = 0, widest = 0
   for step in steps {
     match step {
       :add(mask, outcome) => {
@@ -96,10 +84,7 @@ test "the tallies equal a recount of the newest outcomes that fit" (steps: List<
         }
 
         ledger.add(report, start + second * 1s)
-        if recount(kept).size + 1 + own_count(mask) > room {
-          kept.retain(each => 1 + min_outcomes * own_count(each.mask) <= room)
-        }
-
+        widest = max(widest, own_count(mask))
         kept.push(Kept { mask, outcome, second })
         while kept.size > 6 or recount(kept).size > room { _ = kept.remove(0) }
       }
@@ -108,6 +93,9 @@ test "the tallies equal a recount of the newest outcomes that fit" (steps: List<
         kept.retain(each => (each.mask & mask) != mask)
       }
       :set_minimum(minimum) => {
+        is_allowed = minimum <= ledger.highest_min_outcomes()
+        expect is_allowed == (1 + minimum * widest <= room)
+        if not is_allowed { continue }
         ledger.set_thresholds(minimum, 50)
         min_outcomes = minimum
       }

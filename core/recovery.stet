@@ -176,8 +176,7 @@ pub fn narrow(
     every request: Attributes { each.unanswered(request) == 0 }
   }
 
-  // Some outcomes may have become too wide for `min_outcomes`, but with 1, none is rejected.
-  var spared = List<Attributes>(), remaining = Ledger.new(Policy { ..policy, min_outcomes: 1 })
+  var spared = List<Attributes>(), remaining = Ledger.new(policy)
   for at, report in wide.history() {
     invariant is_drawn_from(remaining.reports(), wide.remembered()[..at])
 
@@ -188,7 +187,6 @@ pub fn narrow(
     }
   }
 
-  remaining.set_thresholds(policy.min_outcomes, policy.failure_percent)
   var narrower = List<Hold>()
   while narrower.size < room {
     invariant every each in narrower { is_cut_from(each, wide) and each.is_closed() }

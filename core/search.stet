@@ -7,7 +7,7 @@
 
 import ./attributes { Attribute, Attributes }
 import ./counting { is_count_in }
-import ./ledger { Ledger, Report, counted_combinations }
+import ./ledger { Ledger, Report, combinations_of }
 import ./policy { Policy }
 import ./tally { Tally }
 
@@ -186,7 +186,11 @@ type Survey {
 fn survey_of(ledger: Ledger) -> Survey {
   var survey = Survey {}
   for part, tally in ledger.tallies {
-    for whole in counted_combinations(part, ledger.policy) {
+    wholes = combinations_of(part, ledger.policy) catch _ {
+      panic("a part has no more combinations than the outcome that it came from")
+    }
+
+    for whole in wholes {
       whole_tally = ledger.tallies.get(whole) else panic("a part's outcomes count in the whole")
       if whole == part or not whole_tally.is_failing(ledger.policy) { continue }
       if tally.outcomes == whole_tally.outcomes {

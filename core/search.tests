@@ -90,13 +90,3 @@ test "a part that works is spared, whether it has its own value for a name or no
   rows.push((working, 0, successes))
   expect best(rows) == if failures >= 20 { "tenant=0" } else { "nothing" }
 }
-
-test "outcomes that have become too wide are judged like any others" {
-  var ledger = Ledger.new(Policy { min_outcomes: 1, max_combinations: 20 })
-  report = Report { attributes: tags("eu v2 shop"), outcome: :failure }
-  for _ in 0..10 { ledger.add(report, MonotonicTime.distant_past()) }
-  ledger.set_thresholds(10, 50)
-  expect worst(ledger, _ => true)?.tally == Tally { outcomes: 10, failures: 10 }
-  ledger.set_thresholds(11, 50)
-  expect worst(ledger, _ => true) is none
-}
