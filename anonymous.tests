@@ -1,0 +1,59 @@
+// Tests of rule 19: requests that have a name aren't blocked for the failures of those without it.
+import random
+
+import ./helpers { Caller, tags }
+import ./scopebreaker { Attributes, Change }
+
+// Makes the next request, 10 ms after the last, and returns whether it was sent.
+fn Caller.send(edit self, text: Str, is_failure: Bool) -> ignorable Bool {
+  @now += 10ms
+  request = tags(text)
+  if @breaker.check(request, @now) is :refuse(_) { return false }
+  @changes += @breaker.report_sent(
+    request,
+    if is_failure { :failure } else { :success },
+    @now,
+    @now,
+  )
+  true
+}
+
+// Every fifth request is signed in. The others fail from 30 s on.
+fn shop(users: Int, anonymous: Str, users_fail: Bool, length: Duration) -> Caller {
+  var caller = Caller.new()
+  for n in 0..=length / 10ms {
+    if n % 5 != 0 {
+      caller.send(anonymous, n >= 3000)
+    } else {
+      expect caller.send("app=shop user={n / 5 % users}", users_fail and n >= 3000) or users_fail
+    }
+  }
+
+  caller
+}
+
+test "nothing is blocked when anonymous requests fail, however many users are signed in" {
+  set_time_limit(120s)
+  expect shop(each(20, 30, 1000), "app=shop", false, 630s).changes == []
+}
+
+test "no signed-in request is refused when requests and their routes are drawn at random" {
+  set_time_limit(120s)
+  var caller = Caller.new(), rng = random.new(1)
+  for n in 0..630s / 10ms {
+    kind = "app=shop route={rng.below(4)}"
+    if rng.below(100) < 60 {
+      caller.send(kind, n >= 3000)
+    } else {
+      expect caller.send("{kind} user={rng.below(100)}", false)
+    }
+  }
+}
+
+test "the scope is blocked if the signed-in requests fail too" {
+  expect shop(30, "app=shop", true, 36s).blocked() == "app=shop"
+}
+
+test "a value such as user=none lets just the anonymous requests be blocked" {
+  expect shop(30, "app=shop user=none", false, each(36s, 120s)).blocked() == "app=shop, user=none"
+}
