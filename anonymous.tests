@@ -57,3 +57,53 @@ test "the scope is blocked if the signed-in requests fail too" {
 test "a value such as user=none lets just the anonymous requests be blocked" {
   expect shop(30, "app=shop user=none", false, each(36s, 120s)).blocked() == "app=shop, user=none"
 }
+
+// A minute of traffic in three regions. From 15 s on, anonymous requests fail in the first few.
+data Incident {
+  signed_in_percent: Int,
+  users: Int,
+  routes: Int,
+  failing_regions: Int,
+  stray_percent: Int,
+}
+
+fn Incident.draw(edit rng: random.Rng) -> Incident {
+  Incident {
+    signed_in_percent: 10 + rng.below(55),
+    users: [1, 10, 100, 10_000][rng.below(4)],
+    routes: [1, 4, 10, 25, 50][rng.below(5)],
+    failing_regions: 1 + rng.below(3),
+    stray_percent: rng.below(2),
+  }
+}
+
+// The requests in the `faults` fail too, whoever sends them.
+fn Incident.follow(self, faults: [Attributes], edit rng: random.Rng) -> Caller {
+  var caller = Caller.new()
+  for n in 0..60s / 10ms {
+    region = rng.below(3)
+    is_signed_in = rng.below(100) < @signed_in_percent
+    text = "app=shop region={region} route={rng.below(@routes)}"
+      + if is_signed_in { " user={rng.below(@users)}" } else { "" }
+    is_broken = n >= 3000 and tags(text).is_in_any(faults)
+    is_hit = n >= 1500 and not is_signed_in and region < @failing_regions
+    is_sent = caller.send(text, is_broken or is_hit or rng.below(100) < @stray_percent)
+    expect is_sent or is_broken or not is_signed_in
+  }
+
+  caller
+}
+
+test "whatever the mix of traffic, requests that work with a name are never refused" {
+  set_time_limit(120s)
+  var rng = random.new(each(0..40))
+  _ = Incident.draw(edit rng).follow([], edit rng)
+}
+
+test "while anonymous requests fail, a fault that a scope can name is still blocked" {
+  set_time_limit(120s)
+  var rng = random.new(each(0..20))
+  fault = tags("app=shop region={rng.below(3)}")
+  caller = Incident.draw(edit rng).follow([fault], edit rng)
+  expect caller.blocked() == "{fault}"
+}
