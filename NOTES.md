@@ -34,6 +34,8 @@ None.
 17. Setting the thresholds blocks nothing new. Numbers that are out of range give an error, and change
     nothing.
 18. A change of thresholds never makes the breaker reject a request that it has accepted before.
+19. Requests that have a name, and clearly work, aren't newly blocked for the failures of those that
+    lack it.
 
 ## Other rules
 - Names and values are compared exactly, so `EU` isn't `eu`.
@@ -54,10 +56,15 @@ None.
   If it blocks nothing while some block ramps, that count is at least one per 8 of the window's
   failures beyond the first 256.
 - Before it's blocked, a combination is judged again on parts that are counted from its outcomes,
-  which include those beyond `max_width` and the requests that lack some name. If it doesn't fail
-  throughout, its worst part is judged in its place. A search gives up once it has turned down 16
+  which include those beyond `max_width` and the requests that have or lack some name. If it doesn't
+  fail throughout, its worst part is judged in its place. If it's only a name that works, that's the
+  worst part of the requests with the name. A search gives up once it has turned down 16
   suspects in this way. Those that a freed part holds back come last, and are only blocked if the
   scope that this leads to isn't held back.
+- A name also works in a slice if it clearly does in the slice's peers, which have other values for
+  its names, while requests that lack it fail beside it there. That's unless the slice differs from
+  those peers at odds of a billion to one, or its own requests with the name are failing on
+  `min_outcomes`.
 - A part that could be blocked by itself is preferred to the whole, until the rest has a quarter of
   `min_outcomes`.
 - When every place is taken, a new fault displaces the block with the fewest failures in its

@@ -92,7 +92,8 @@ The new values apply at once, to the outcomes that the breaker has and to those 
 With full tables, test/thresholds.stet measures a few µs for the call, and about 20 ms for the slowest report after it.
 
 ## How it decides
-- **Blocking.** A combination is blocked if it's over the threshold, no one part of it explains that, and no part does better than luck would allow. The requests that lack some name count as a part. The scope is every attribute that those outcomes share, so it can be longer than `max_width`. A block on everything needs no extra evidence, so if two failing users are all the traffic in a window, everyone is blocked until trials show otherwise.
+- **Blocking.** A combination is blocked if it's over the threshold, no one part of it explains that, and no part does better than luck would allow. The requests that have some name count as a part, however many values it has, and so do those that lack it. The scope is every attribute that those outcomes share, so it can be longer than `max_width`. A block on everything needs no extra evidence, so if two failing users are all the traffic in a window, everyone is blocked until trials show otherwise.
+- **Failures that no scope can name.** A scope can't say that a name is missing. So if anonymous requests fail while those with a `user` work, nothing is blocked, and the failing requests get through. To have them blocked, give them a value such as `user=none`. A small slice, such as one route, is judged along with the other routes, since it may have had no signed-in request by luck. A flag with a single value has no such peers, so its own outcomes decide.
 - **Discounting.** A block takes its outcomes out of every other count. A broken region doesn't make the versions that run there look bad.
 - **Widening.** If the rest of a wider scope fails too, one block replaces those inside it.
 - **Narrowing.** Trials are spread over the kinds of request in a scope. When those in one part succeed, the block is replaced by narrower ones around what still fails.

@@ -104,6 +104,10 @@ test "while anonymous requests fail, a fault that a scope can name is still bloc
   set_time_limit(120s)
   var rng = random.new(each(0..20))
   fault = tags("app=shop region={rng.below(3)}")
-  caller = Incident.draw(edit rng).follow([fault], edit rng)
-  expect caller.blocked() == "{fault}"
+  incident = Incident.draw(edit rng)
+  scopes = incident.follow([fault], edit rng).breaker.blocks().map(block => block.scope)
+  expect scopes.all(scope => fault.covers(scope))
+  for route in 0..incident.routes {
+    expect Attributes.of(fault.pairs + tags("route={route}").pairs).is_in_any(scopes)
+  }
 }

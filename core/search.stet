@@ -17,6 +17,10 @@ must only panic explicitly
 // tries.
 const odds_against_luck = 20.0
 
+// A slice is only told from its peers at far longer odds, since an incident gives every slice a new
+// try in each window.
+const odds_against_a_fluke = 1e9
+
 // The most suspects that a search turns down on a closer look, since each look reads every outcome.
 const max_closer_looks = 16
 
@@ -58,8 +62,8 @@ pub spec fn is_sound(suspect: Suspect, ledger: Ledger) -> Bool {
 }
 
 // Judges a suspect on its own outcomes, which show the parts that aren't tracked: those beyond
-// `max_width`, and those that lack a name. If it doesn't fail throughout, its worst part takes its
-// place. A part also does if a block on the whole would match some of the `spared` requests.
+// `max_width`, and those that have a name or lack it. If it doesn't fail throughout, its worst part
+// takes its place. A part also does if a block on the whole would match some `spared` requests.
 fn narrowed_down(suspect: Suspect, ledger: Ledger, spared: [Attributes]) -> Suspect? {
   proved require is_sound(suspect, ledger)
 
@@ -73,15 +77,23 @@ fn narrowed_down(suspect: Suspect, ledger: Ledger, spared: [Attributes]) -> Susp
     if name_that_fails(reports, found.tally, parts.size, policy) is some(name) {
       parts.retain((pair, _) => pair.0 == name)
     } else if fails_throughout(found.tally, parts.values(), policy) {
-      if spared.is_empty() { return found }
-      scope = narrowest_scope(reports)
-      matched = spared.filter(request => scope.covers(request))
-      if matched.is_empty() { return found }
+      working = name_that_works(reports, found.tally, policy)
+        else name_that_works_nearby(found, reports, ledger)
+      if working is some(name) {
+        // No scope names the requests that lack it, but they may hide a fault among the others.
+        parts = parts_by_attribute(reports.filter(report => report.attributes.has_name(name)))
+      } else {
+        if spared.is_empty() { return found }
+        scope = narrowest_scope(reports)
+        matched = spared.filter(request => scope.covers(request))
+        if matched.is_empty() { return found }
 
-      // One attribute has to set it apart. With several, some slice would miss them all by chance.
-      parts.retain((pair, tally) => {
-        tally.is_failing(policy) and not matched.any(request => request.pairs.has(pair))
-      })
+        // One attribute has to set it apart. With several, some slice would miss them all by
+        // chance.
+        parts.retain((pair, tally) => {
+          tally.is_failing(policy) and not matched.any(request => request.pairs.has(pair))
+        })
+      }
     }
 
     part = try parts.entry_list().max_by(each => each.value.excess(policy))
@@ -112,6 +124,104 @@ fn name_that_fails(reports: [Report], whole: Tally, part_count: Size, policy: Po
   }
 
   none
+}
+
+// Returns a name with which these requests are healthy, if there is one. Each name is one part, so
+// it has as good a chance with a thousand values as with one.
+fn name_that_works(reports: [Report], whole: Tally, policy: Policy) -> Text? {
+  names = optional_names(reports)
+  for name, tally in names {
+    if is_healthy(tally, whole, names.size, policy) { return name }
+  }
+
+  none
+}
+
+// When the requests without a name fail all over, some small slice will have had too few with it to
+// show that they work. This finds such a name in the suspect's peers, which have other values for
+// its names, unless the suspect differs from them by more than luck.
+fn name_that_works_nearby(suspect: Suspect, reports: [Report], ledger: Ledger) -> Text? {
+  (combination, policy) = (suspect.combination, ledger.policy)
+  peers = ledger.reports_where(request => {
+    not combination.covers(request) and combination.pairs.all(pair => request.has_name(pair.0))
+  })
+
+  if optional_names(peers).is_empty() { return none }
+
+  // They may only fail in one region, say, so the peers in each wider scope are asked in turn.
+  common = narrowest_scope(peers)
+  own = Attributes.of(narrowest_scope(reports).pairs.filter(pair => not common.pairs.has(pair)))
+  wider_scopes = combinations_of(own, policy) catch _ {
+    panic("a scope has no more combinations than its outcomes")
+  }
+
+  own_names = tallies_by_name(reports)
+  for wider in wider_scopes {
+    near = peers.filter(peer => wider.covers(peer.attributes))
+    names = optional_names(near)
+    for name, named in names {
+      own_named = own_names.get(name) else Tally {}
+      if not own_named.is_failing(policy)
+          and is_healthy(named, tally_beside(name, near, combination), names.size, policy)
+          and contrast(suspect.tally, own_named, tally_of(near), named)
+            < odds_against_a_fluke.ln() {
+        return name
+      }
+    }
+  }
+
+  none
+}
+
+// Tallies the peers in just the slices where some have this name. A scope can name the other
+// slices, so their failures don't show that lacking it matters.
+fn tally_beside(name: Str, peers: [Report], combination: Attributes) -> Tally {
+  var slices = Set<List<Attribute>>(), tally = Tally {}
+  for peer in peers {
+    if peer.attributes.has_name(name) { slices.add(slice_of(peer, combination)) }
+  }
+
+  for peer in peers {
+    if slices.has(slice_of(peer, combination)) { tally = tally.plus(peer.outcome) }
+  }
+
+  tally
+}
+
+fn slice_of(peer: Report, combination: Attributes) -> List<Attribute> {
+  peer.attributes.pairs.filter(pair => combination.has_name(pair.0))
+}
+
+fn tally_of(reports: [Report]) -> Tally {
+  Tally { outcomes: reports.size, failures: reports.count(report => report.outcome is :failure) }
+}
+
+// How unlikely it is that two slices are samples of the same traffic, as for `is_healthy`. Each has
+// a tally of all its outcomes, and one of those with a name.
+fn contrast(first: Tally, first_named: Tally, second: Tally, second_named: Tally) -> F64 {
+  (ones, others) = (kinds_in(first, first_named), kinds_in(second, second_named))
+  total = first.outcomes + second.outcomes
+  var surprise = 0.0
+  for at in 0..4 {
+    both = ones[at] + others[at]
+    surprise += log_ratio(ones[at], first.outcomes, both, total)
+      + log_ratio(others[at], second.outcomes, both, total)
+  }
+
+  surprise
+}
+
+// Counts the failures and the successes that have a name, and then those that lack it.
+fn kinds_in(whole: Tally, named: Tally) -> [Size; 4] {
+  rest = whole.minus(named)
+  [named.failures, named.successes(), rest.failures, rest.successes()]
+}
+
+// Tallies the outcomes that have each name, apart from those that they all have.
+fn optional_names(reports: [Report]) -> Map<Text, Tally> {
+  var names = tallies_by_name(reports)
+  names.retain((_, tally) => tally.outcomes < reports.size)
+  names
 }
 
 // Tallies the outcomes that have each name, whatever its value.
@@ -224,15 +334,15 @@ fn is_healthy(part: Tally, whole: Tally, part_count: Size, policy: Policy) -> Bo
 
   // By the Chernoff bound, a part like the whole does this well with a chance of at most
   // e^-surprise.
-  surprise = log_ratio(part.failures, part, whole.failures, whole)
-    + log_ratio(part.outcomes - part.failures, part, whole.outcomes - whole.failures, whole)
+  surprise = log_ratio(part.failures, part.outcomes, whole.failures, whole.outcomes)
+    + log_ratio(part.successes(), part.outcomes, whole.successes(), whole.outcomes)
   surprise >= (odds_against_luck * F64(part_count)).ln()
 }
 
 // What one kind of outcome adds to the log of the likelihood ratio between a part and its whole.
-fn log_ratio(in_part: Int, part: Tally, in_whole: Int, whole: Tally) -> F64 {
+fn log_ratio(in_part: Int, part_size: Int, in_whole: Int, whole_size: Int) -> F64 {
   if in_part == 0 { return 0.0 }
-  part_share = F64(in_part) / F64(part.outcomes)
-  whole_share = F64(in_whole) / F64(whole.outcomes)
+  part_share = F64(in_part) / F64(part_size)
+  whole_share = F64(in_whole) / F64(whole_size)
   F64(in_part) * (part_share / whole_share).ln()
 }

@@ -90,3 +90,35 @@ test "a part that works is spared, whether it has its own value for a name or no
   rows.push((working, 0, successes))
   expect best(rows) == if failures >= 20 { "tenant=0" } else { "nothing" }
 }
+
+// Ten routes, on which 20 anonymous requests fail and 5 signed-in ones work.
+fn anonymous_outage() -> List<(Text, Int, Int)> {
+  List.filled_by(10, route => ("route={route}", 20, 0))
+    + List.filled_by(50, user => ("route={user % 10} user={user}", 0, 1))
+}
+
+test "a slice that had no signed-in request by luck isn't blamed, but one that never has is" {
+  (failures, blamed) = each((30, "nothing"), (300, "route=signup"))
+  expect best(anonymous_outage() + [("route=signup", failures, 0)]) == blamed
+}
+
+test "a stray failure of its only signed-in request doesn't get a slice blamed" {
+  rows: List<(Text, Int, Int)> = [("route=rare", 20, 0), ("route=rare user=1", 1, 0)]
+  expect best(anonymous_outage() + rows) == "nothing"
+}
+
+test "slices with only anonymous requests are blamed as usual, if those work elsewhere" {
+  rows: List<(Text, Int, Int)> = [
+    ("route=login", 20, 0),
+    ("route=signup", 19, 0),
+    ("route=home", 0, 200),
+  ]
+  expect best(rows + [("route=home user=1", 0, 50)]) == "route=login"
+}
+
+test "a small fault among the signed-in requests is found behind many failing slices" {
+  rows = List.filled_by(20, route => ("route={route}", 40, 0))
+    + List.filled_by(200, user => ("route={user % 20} user={user}", 0, 1))
+    + List.filled_by(20, route => ("route={route} user=broken", 1, 0))
+  expect best(rows) == "user=broken"
+}

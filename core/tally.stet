@@ -12,6 +12,8 @@ pub Tally is Shown {
   fn text(self) -> Text { "{@failures} of {@outcomes} failed" }
 }
 
+pub fn Tally.successes(self) -> Size { @outcomes - @failures }
+
 pub fn Tally.plus(self, outcome: Outcome) -> Tally {
   outcomes = Size.of(@outcomes + 1) else panic("a tally counts fewer than 2^56 outcomes")
   Tally { outcomes, failures: if outcome is :failure { @failures + 1 } else { @failures } }
