@@ -1,3 +1,5 @@
+import random
+
 import ./helpers { Caller, grid, tags, wide_grid }
 
 test "just the failing slice is blocked, whether or not it had been healthy" {
@@ -428,4 +430,43 @@ test "each way for a block to go without a recovery says why" {
   expect "{Change.narrowed(block, [])}" == "lifted eu, since a part of it works"
   expect "{Change.expired(block)}" == "lifted eu, which has no traffic"
   expect "{Change.displaced(block)}" == "lifted eu, to make room"
+}
+
+// Traffic that keeps searches running without a block: 80% of it is anonymous, and fails.
+fn stubborn_request(n: Int, users: Int, edit rng: random.Rng) -> (Attributes, Outcome) {
+  if n % 5 != 0 { return (tags("shop"), :failure) }
+  (tags("shop user={rng.below(users)}"), :success)
+}
+
+// Reports an outcome, and returns whether that led to a search.
+fn Breaker.searches(edit self, request: Attributes, outcome: Outcome, now: MonotonicTime) -> Bool {
+  before = @pacer.resumes
+  expect @report(request, outcome, now) == []
+  @pacer.resumes != before
+}
+
+test "however slow searches are, they leave most of the time, and they keep coming" {
+  set_time_limit(120s)
+  (users, gap) = (each(20, 2000), each(1ms, 10ms))
+  cost = each(gap - 100us, 30ms, 150ms, 1s)
+  var breaker = Breaker.new(Policy { window: 1h, max_outcomes: 1000 }), rng = random.new(1)
+  start = Clock.monotonic()
+  for n in 0..1000 {
+    (request, outcome) = stubborn_request(n, users, edit rng)
+    breaker.report(request, outcome, start)
+  }
+
+  var now = start, searches = 0, n = 0
+  while now < start + 100 * cost {
+    n += 1
+    now = max(now, start + n * gap)
+    (request, outcome) = stubborn_request(n, users, edit rng)
+    if breaker.searches(request, outcome, now) {
+      searches += 1
+      now += cost
+    }
+  }
+
+  // There's time for a hundred.
+  expect 100 * cost / (5 * cost + 150ms) <= searches < 35
 }

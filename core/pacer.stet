@@ -12,7 +12,7 @@ const max_pause = 100ms
 const few_failures = 256
 const failures_per_outcome = 8
 
-pub type Pacer { outcomes_left: Size, resumes: MonotonicTime }
+pub type Pacer { outcomes_left: Size, pub readonly resumes: MonotonicTime }
 
 pub fn Pacer.new() -> Pacer {
   Pacer { outcomes_left: 0, resumes: MonotonicTime.distant_past() }
