@@ -36,6 +36,7 @@ None.
 18. A change of thresholds never makes the breaker reject a request that it has accepted before.
 19. Requests that have a name, and clearly work, aren't newly blocked for the failures of those that
     lack it.
+20. However slow searches are, they leave my program most of its time.
 
 ## Other rules
 - Names and values are compared exactly, so `EU` isn't `eu`.
@@ -53,8 +54,11 @@ None.
   block keeps the outcomes that it was made on, and a waiting list only stops growing.
 - A search for a new block follows an outcome in a failing combination, and blocks one scope at
   most. The next waits for 100 ms, or for one outcome per 64 tracked combinations if that's sooner.
-  If it blocks nothing while some block ramps, that count is at least one per 8 of the window's
-  failures beyond the first 256.
+  If it blocks nothing, that count is at least one per 8 of the window's failures beyond the first 256.
+- The next search also waits until four times as long as the last one seems to have taken, from its
+  start. That's the longest step in my times, of 10 µs or more, within the next 32 outcomes. A step
+  counts for at most 10 µs for each tracked combination and outcome. If there are 256 of those or more,
+  one that comes before any other outcome can count for as long as the last such wait.
 - Before it's blocked, a combination is judged again on parts that are counted from its outcomes,
   which include those beyond `max_width` and the requests that have or lack some name. If it doesn't
   fail throughout, its worst part is judged in its place. If it's only a name that works, that's the

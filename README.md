@@ -117,6 +117,11 @@ Recovery has these limits:
 - A freed part is the requests with all the attributes that its trials share. If they share one by chance, such as a route, the rest has to be freed by its own trials. That's rare with two other attributes of four values, but usual with a dozen flags.
 - Only a freed part's latest successes count. After its first window, a value that's missing from them can be blocked, even if an older success in the window had it. So a part with hundreds of users loses some of them for a while.
 
+## Costs
+Searching for a block gets at most about a quarter of your time, since each search is followed by a rest three times as long. So where searches are slow, a block may come later by up to four times one search. That's up to 0.2 s with the default policy and five attributes, about 1 s with 14 attributes, and 2 s with ten times the default limits. A fault that takes several searches to settle pays that for each. The report that searches still takes as long as its search, and one that blocks a full window of 14 attributes took 0.8 s. slow/clock.stet measures these on the real clock.
+
+The breaker only sees a search's time in the readings that you give it, so give each call a fresh one. A lull just after a search looks the same, and can put off the next by up to about a second with the default limits. Searches that are far slower than their tables suggest take a few tries to be believed.
+
 With five attributes and full tables, test/load.stet measures about 15 µs a request and 14 MB. A report that searches for a scope to block took up to 40 ms. While a service fails at just under the threshold, searches keep running, and a request costs about ten times as much. They also keep running while a freed part lets failing traffic through, where test/freed.stet measures 50 to 120 µs a request. With 14 attributes, that was about 1 ms, and a search took up to 0.2 s. With 18 of 30 values each, the window is too short to block a broken tenant at all, and at 20 requests a second, each cost about 20 ms.
 
 ## Ramps

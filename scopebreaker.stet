@@ -404,12 +404,10 @@ pub fn Breaker.report_sent(
   @update_clearances(report)
   @pacer.note_outcome()
   if is_failing and @pacer.is_ready(@now) {
+    items = @ledger.tallies.size + @ledger.total().outcomes
     found = @block_worst_suspect()
-    @pacer.note_search(@ledger.tallies.size, @now)
-    if found.is_empty() and @holds.any(each => not each.is_closed()) {
-      @pacer.note_failed_search(@ledger.total().failures)
-    }
-
+    @pacer.note_search(items, @ledger.tallies.size, @now)
+    if found.is_empty() { @pacer.note_failed_search(@ledger.total().failures) }
     changes.append(found)
   }
 
@@ -565,6 +563,7 @@ fn Breaker.advance(edit self, now: MonotonicTime) {
     any was in old @holds { identical(was, each) }
   }
 
+  if now > @now { @pacer.note_step(now - @now) }
   @now = max(@now, now)
   time = @now
   @ledger.expire(time)
