@@ -1,0 +1,70 @@
+// Tests of rule 21: outcomes that were sent before a block, and come after its recovery.
+import ./helpers { Caller, tags }
+import ./scopebreaker { Attributes, Outcome, Policy }
+
+data Hung { request: Attributes, sent: MonotonicTime }
+
+// A caller whose requests may hang, and are then reported as failures when they time out.
+data Client { caller: Caller, start: MonotonicTime, timeout: Duration, hung: Deque<Hung> = Deque() }
+
+type Fate = works | breaks | hangs
+
+fn Client.new(policy: Policy, timeout: Duration) -> Client {
+  caller = Caller.new(policy)
+  Client { caller, start: caller.now, timeout }
+}
+
+fn Client.report(edit self, request: Attributes, outcome: Outcome, sent: MonotonicTime) {
+  @caller.changes += @caller.breaker.report_sent(request, outcome, sent, @caller.now)
+}
+
+// Returns whether the request was sent.
+fn Client.send(edit self, text: Str, fate: Fate, at: Duration) -> Bool {
+  (request, now) = (tags(text), @start + at)
+  @caller.now = now
+  while @hung.first() is some(oldest) and oldest.sent + @timeout <= now {
+    @report(oldest.request, :failure, oldest.sent)
+    @hung.pop_front()
+  }
+
+  if @caller.breaker.check(request, now) is :refuse(_) { return false }
+  match fate {
+    :works => @report(request, :success, now)
+    :breaks => @report(request, :failure, now)
+    :hangs => @hung.push_back(Hung { request, sent: now })
+  }
+
+  true
+}
+
+// Region eu hangs from 30 s until 90 s, and fails at once from the time that it `breaks`. Nothing
+// may be refused from the time that it's `clear` until then. Returns when eu was blocked.
+fn hang(ramp: [Int], clear: Duration, breaks: Duration, length: Duration) -> List<Duration> {
+  var client = Client.new(Policy { ramp }, 60s)
+  for n in 0..=length / 10ms {
+    (at, is_eu) = (n * 10ms, n % 2 == 1)
+    var fate = Fate.works
+    if is_eu and 30s <= at < 90s { fate = :hangs }
+    if is_eu and at >= breaks { fate = :breaks }
+    is_sent = client.send(if is_eu { "region=eu" } else { "region=us" }, fate, at)
+    expect is_sent or (is_eu and not (clear <= at < breaks))
+  }
+
+  client.caller.changes.filter_map(change => {
+    if change is :blocked(block) | :relapsed(block) { block.since - client.start } else { none }
+  })
+}
+
+test "a region that hung for a minute is blocked once, though its timeouts keep coming" {
+  times = if each(false, true) {
+    hang([10, 25, 50], 115s, 1h, 180s)
+  } else {
+    hang([], 97s, 1h, 180s)
+  }
+
+  expect times is [first] and 90s < first < 91s
+}
+
+test "requests that are sent after its recovery count as usual" {
+  expect hang([], 97s, 110s, 116s) is [_, second] and second > 110s
+}
