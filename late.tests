@@ -1,4 +1,6 @@
 // Tests of rule 21: outcomes that were sent before a block, and come after its recovery.
+import random
+
 import ./helpers { Caller, tags }
 import ./scopebreaker { Attributes, Outcome, Policy }
 
@@ -67,4 +69,43 @@ test "a region that hung for a minute is blocked once, though its timeouts keep 
 
 test "requests that are sent after its recovery count as usual" {
   expect hang([], 97s, 110s, 116s) is [_, second] and second > 110s
+}
+
+test "whatever hung, its timeouts never block again what trials have cleared" {
+  set_time_limit(120s)
+  var rng = random.new(each(0..30)), cleared = List<Attributes>()
+  fault = tags(["", "region=0", "version=0", "region=0 version=0"][rng.below(4)])
+  (timeout, broken_routes) = ((15 + rng.below(60)) * 1s, rng.below(3))
+  var client = Client.new(Policy { ramp: if rng.below(2) == 0 { [25, 50] } else { [] } }, timeout)
+  for n in 0..(30s + 2 * timeout) / 20ms {
+    (at, route) = (n * 20ms, rng.below(4))
+    text = "region={rng.below(2)} version={rng.below(2)} route={route}"
+
+    // It hangs until the first timeouts come, and then all but its broken routes work.
+    var fate = Fate.works
+    if fault.covers(tags(text)) and at >= 10s {
+      fate = if at < 10s + timeout {
+        :hangs
+      } else if route < broken_routes {
+        :breaks
+      } else {
+        :works
+      }
+    }
+
+    _ = client.send(text, fate, at)
+    for change in replace(edit client.caller.changes, []) {
+      match change {
+        :recovered(_) | :ramping(_) | :narrowed(_, _) => if fate is :works {
+          cleared.push(tags(text))
+        }
+        :blocked(block) | :widened(block, _) | :relapsed(block) => {
+          expect not block.scope.covers_any(cleared)
+        }
+        else => {}
+      }
+    }
+  }
+
+  expect not cleared.is_empty() or broken_routes > 0
 }

@@ -5,7 +5,13 @@ import ./scopebreaker { Attributes, Block, Change, Outcome, Policy, Tally, Verdi
 
 type Pairs = List<(Text, Text)>
 
-pub data Sent { pairs: List<(Text, Text)>, outcome: Outcome, at: MonotonicTime }
+pub data Sent {
+  pairs: List<(Text, Text)>,
+  outcome: Outcome,
+  at: MonotonicTime,
+  // The time that the request was checked at.
+  asked: MonotonicTime,
+}
 
 data Held {
   block: Block,
@@ -42,6 +48,9 @@ data Freed {
   left_out: List<List<Pairs>>,
 }
 
+// The parts of a block's scope that its trials have cleared.
+data Cleared { block: Block, parts: List<Part>, trials: List<Sent>, at: MonotonicTime }
+
 pub type Model {
   policy: Policy,
   window: List<Sent> = [],
@@ -49,6 +58,7 @@ pub type Model {
   freed: List<Freed> = [],
   // The trials that have given traffic back, with the time that they did.
   passed: List<Sent> = [],
+  cleared: List<Cleared> = [],
   // The most combinations of a request that was accepted, apart from the empty one.
   widest: Int = 0,
 }
@@ -62,6 +72,7 @@ pub fn Model.pass_time(edit self, now: MonotonicTime) {
   @window.retain(sent => now - sent.at < @policy.window)
   @held.retain(held => now - held.last_matched < @policy.idle_timeout)
   @freed.retain(freed => now - freed.renewed < @policy.window)
+  @cleared.retain(cleared => now - cleared.at < @policy.idle_timeout)
 }
 
 // Returns the blocks that have to be withdrawn.
@@ -142,14 +153,31 @@ fn Model.lowest_ramp(self, is_wanted: fn(Held) -> Bool) -> Int? {
   none
 }
 
-// `asked` is the time that the request was checked at.
-pub fn Model.report(edit self, sent: Sent, asked: MonotonicTime, changes: [Change]) {
+// Whether a request was sent before a block that has since been cleared of its kind.
+pub fn Model.is_stale(self, sent: Sent) -> Bool {
+  @cleared.any(cleared => {
+    sent.at < cleared.at + @policy.idle_timeout
+      and sent.asked <= cleared.block.since
+      and covers(cleared.block.scope.pairs, sent.pairs)
+      and is_in_any(cleared.parts, sent)
+  })
+}
+
+fn Model.clear_whole(edit self, held: Held, now: MonotonicTime) {
+  trials = held.trials.last_items(@policy.recovery_trials)
+  @cleared.push(Cleared { block: held.block, parts: [:having([])], trials, at: now })
+}
+
+pub fn Model.report(edit self, sent: Sent, changes: [Change]) {
   @note_width(sent.pairs)
   @pass_time(sent.at)
-  is_blocked = @is_blocked(sent)
-  if not is_blocked { @keep(sent) }
-  if sent.outcome is :success { @renew(sent) } else { @excuse(sent) }
-  if @held.any(held => held.closes(sent.pairs)) {
+  (asked, is_blocked, is_stale) = (sent.asked, @is_blocked(sent), @is_stale(sent))
+  if not is_stale {
+    if not is_blocked { @keep(sent) }
+    if sent.outcome is :success { @renew(sent) } else { @excuse(sent) }
+  }
+
+  if is_stale or @held.any(held => held.closes(sent.pairs)) {
     for edit held in @held {
       edit climb = held.ramp else continue
       if climb.awaited.find((sent.pairs, asked)) is some(place) { _ = climb.awaited.remove(place) }
@@ -216,7 +244,11 @@ fn Model.finish_admitted(
   }
 
   if level == climb.level { return [] }
-  if level == policy.ramp.size { return [:recovered(@held.remove(at).block)] }
+  if level == policy.ramp.size {
+    @clear_whole(@held[at], sent.at)
+    return [:recovered(@held.remove(at).block)]
+  }
+
   if level < 0 {
     (scope, outcomes, grounds) = (held.block.scope, climb.outcomes, climb.remembered)
     _ = @held.remove(at)
@@ -315,6 +347,15 @@ fn Model.block(edit self, block: Block, now: MonotonicTime) {
   inside = @window.filter(sent => covers(scope, sent.pairs))
   @window.retain(sent => not covers(scope, sent.pairs))
 
+  // It may only take back what trials have cleared on failures that weren't under way before them.
+  undone = @cleared.filter(cleared => cleared.trials.any(trial => covers(scope, trial.pairs)))
+  fresh = count(inside.filter(sent => {
+    sent.outcome is :success
+      or not undone.any(cleared => sent.asked <= cleared.block.since < sent.at)
+  }))
+
+  expect fresh.outcomes >= @policy.min_outcomes and is_over(fresh, @policy)
+
   inner = @held.filter(held => covers(scope, held.block.scope.pairs))
   @held.retain(held => not covers(scope, held.block.scope.pairs))
   var inherited = List<Sent>()
@@ -375,7 +416,11 @@ fn Model.finish_trial(edit self, at: Int, sent: Sent, changes: [Change]) {
   if working.is_empty() { return }
   trials = @held[at].trials.last_items(@policy.recovery_trials)
   successes = trials.map(trial => Sent { ..trial, at: sent.at })
-  if working.has(:having([])) { @passed = (@passed + successes).last_items(memory) }
+  if working.has(:having([])) {
+    @passed = (@passed + successes).last_items(memory)
+    @clear_whole(@held[at], sent.at)
+  }
+
   if working.has(:having([])) and not @policy.ramp.is_empty() {
     @held[at].ramp = Climb { began: sent.at, step_began: sent.at, successes }
     @held[at].block.share = @policy.ramp[0]
@@ -419,6 +464,7 @@ fn Model.narrow(
   passed = wide.trials.filter(sent => sent.outcome is :success and is_in_any(working, sent))
   trials = passed.last_items(@policy.recovery_trials * if working is [:rest(_)] { 2 } else { 1 })
   @passed = (@passed + trials.map(trial => Sent { ..trial, at: now })).last_items(@memory())
+  @cleared.push(Cleared { block: wide.block, parts: working, trials, at: now })
   @freed.push(Freed {
     scope: wide.block.scope.pairs,
     trials,

@@ -32,6 +32,8 @@ type Step =
   | report(Kind, Outcome, Burst)
   // Reports one of the latest requests that were asked for, with the time that it was sent.
   | answer(Value, Outcome)
+  // The same for the oldest few, if there are so many.
+  | time_out(Burst)
   | wait(Burst)
   | set_thresholds(Burst, Percent)
 
@@ -111,8 +113,10 @@ fn Witness.report(
   mirrored = @mirror.report_sent(Attributes.of(pairs.reversed()), outcome, sent, @now)
   expect replace(edit @early, []) + mirrored == changes
   @changes.extend(changes)
-  @all.push(Sent { pairs, outcome, at: @now })
-  @model.report(Sent { pairs, outcome, at: @now }, sent, changes)
+  reported = Sent { pairs, outcome, at: @now, asked: sent }
+  is_stale = @model.is_stale(reported)
+  @all.push(reported)
+  @model.report(reported, changes)
   expect @breaker.blocks() == @model.blocks()
 
   // The changes tell the whole story of the blocks.
@@ -121,8 +125,8 @@ fn Witness.report(
     if change is :expired(block) { remove(edit scopes, [block]) }
   }
 
-  is_explained = scopes.any(scope => matches(scope, pairs))
-  if not is_explained { @unexplained.push(Sent { pairs, outcome, at: @now }) }
+  is_explained = is_stale or scopes.any(scope => matches(scope, pairs))
+  if not is_explained { @unexplained.push(reported) }
   for change in changes {
     match change {
       :expired(_) => {}
@@ -235,6 +239,10 @@ fn follow(steps: [Step], is_cramped: Bool, ramp: [Int] = []) -> ignorable List<C
         (pairs, sent) = witness.under_way.remove(at)
         witness.report(pairs, outcome, sent)
       }
+      :time_out(times) => for _ in 0..times {
+        (pairs, sent) = witness.under_way.pop() else break
+        witness.report(pairs, :failure, sent)
+      }
       :report(kind, outcome, times) => for _ in 0..times { witness.report(kind.pairs(), outcome) }
       :wait(tens) => witness.now += tens * 10s
       :set_thresholds(minimum, percent) => witness.set_thresholds(minimum, percent)
@@ -313,6 +321,25 @@ test "the rules hold through long runs of ramps that overlap, fall back and lift
   changes = follow(steps, each(false, true), [40, 60, 90])
   expect changes.any(change => change is :relapsed(_))
   expect changes.any(change => change is :recovered(_))
+}
+
+test "the rules hold through long runs in which requests hang, and time out during a recovery" {
+  set_time_limit(120s)
+  var rng = random.new(each(0..10)), steps = List<Step>()
+  for _ in 0..10 {
+    for _ in 0..40 { steps.push(:ask(random_kind(edit rng), 1)) }
+    for length in [15, 60] {
+      fault = Attributes.of(random_fault(edit rng))
+      for n in 0..length {
+        kind = random_kind(edit rng)
+        is_failure = n < 30 and matches(fault, kind.pairs())
+        steps.push(:send(kind, if is_failure { :failure } else { :success }, 1))
+        if length == 60 and rng.below(5) == 0 { steps.push(:time_out(Burst(1 + rng.below(6)))) }
+      }
+    }
+  }
+
+  follow(steps, each(false, true), if each(false, true) { [40, 80] } else { [] })
 }
 
 test "the rules hold through long runs in which the thresholds keep changing" {
