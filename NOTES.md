@@ -37,6 +37,7 @@ None.
 19. Requests that have a name, and clearly work, aren't newly blocked for the failures of those that
     lack it.
 20. However slow searches are, they leave my program most of its time.
+21. Failures that were sent before a block began never block again what its trials have cleared.
 
 ## Other rules
 - Names and values are compared exactly, so `EU` isn't `eu`.
@@ -133,3 +134,10 @@ None.
 - If a suspect's scope would match a ramp's recent successes, its worst part with an attribute that
   they all lack is judged in its place. Such suspects come last in a search, unless one is the worst.
   The new block takes in each block inside its suspect, oldest first, that it can without matching one.
+- A recovery is remembered from a ramp's start, and again from its lift. A narrowing only clears the
+  parts that it frees. A request that was sent at the very time that a block began was sent before it.
+- An outcome from before a cleared block counts for no ramp or freed part, even another block's. It can
+  still answer the trial of an older closed block.
+- A new block that matches one of a recovery's trials has to be failing without the failures that were
+  under way when that recovery's block began. Its evidence still shows them. It takes in no block that
+  would break this.

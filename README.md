@@ -40,7 +40,7 @@ demo/main.stet follows a fault as it spreads and is mended, and then a ramp. To 
 | `Breaker.new(policy)` | Makes a breaker. The policy can be left out. |
 | `check(request, now)` | Returns `:allow(tally)` with the recent outcomes that no block explains, or else `:trial(block)`, `:admit(block)` or `:refuse(block)`. Send the request unless it's refused. A block has its `scope`, the `evidence` for it, its `trials`, `since` and `next_trial`. While it ramps, it also has its `share` and the tally of its `step`, which are otherwise 0 and empty. |
 | `report_sent(request, outcome, sent, now)` | Records a `:success` or a `:failure`, and returns any changes to the blocks. `sent` is the time that you gave to `check`. Report every request that you send, trials and timeouts included. It fails with `TooManyAttributes`, and changes nothing, if the request is too wide for the policy (19 attributes or more, by default). |
-| `report(request, outcome, now)` | The same, for requests that never overlap. Here a slow request from before a block can pass for a trial that has the very same attributes. `recovery_trials` such late successes lift the block, if they all come before a trial's failure does. |
+| `report(request, outcome, now)` | The same, for requests that never overlap. Here a slow request from before a block can pass for a trial that has the very same attributes. `recovery_trials` such late successes lift the block, if they all come before a trial's failure does. Late failures also count against a scope that has recovered. |
 | `set_thresholds(min_outcomes, failure_percent, now)` | Changes those two settings of a running breaker, and returns any changes to the blocks. It fails with `InvalidThresholds`, and changes nothing, unless they're from 1 to the error's `highest_min_outcomes` and from 1 to 100. |
 | `blocks()`, `tracked_combinations()`, `policy()` | Show the breaker's state. |
 
@@ -102,6 +102,7 @@ With full tables, test/thresholds.stet measures a few µs for the call, and abou
   - A block may overlap the part if the window has outcomes in both, however few, and these fail at `failure_percent` or more.
   - After the first window, a block may name a value that none of the part's latest successes had. It remembers ten times the larger of `min_outcomes` and `recovery_trials`, which is 200 by default.
 - **Lifting.** A block lifts, or starts its ramp, when `recovery_trials` trials in a row succeed. If they all lack a name that most of its traffic had, it only narrows. A trial with no outcome means nothing, since it may have hung. So it slows a recovery down, and a block stays for as long as all of its traffic is unreported or rejected. While trials go unanswered, every other one is drawn from all of the scope's traffic, so that such a kind of request can't take them all.
+- **Late outcomes.** Once trials have cleared a kind of request, by a lift, a ramp or a narrowing, an outcome whose `sent` is from before that block began no longer counts. So the timeouts of a hang don't block a region again after it has recovered. Late failures of other kinds still count, but can't be why a block takes back the requests that passed those trials. A recovery is remembered for `idle_timeout`, and at most the latest `max_outcomes` of them are (10,000 by default). This needs `report_sent`.
 - **A second recovery.** Quiet traffic can pass the trials for a scope that's mostly broken. So a block that has relapsed, or come back within `idle_timeout`, aims the last trial of a run at the busy attribute or pairing that has failed most. If that fails or doesn't come, only the rest is freed. An overloaded scope passes that trial like any other.
 
 Recovery has these limits:

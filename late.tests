@@ -109,3 +109,79 @@ test "whatever hung, its timeouts never block again what trials have cleared" {
 
   expect not cleared.is_empty() or broken_routes > 0
 }
+
+fn Client.timeouts(edit self, text: Str, times: Int, sent: MonotonicTime) {
+  for _ in 0..times { @report(tags(text), :failure, sent) }
+}
+
+// Blocks eu at the start, and lifts the block or starts its ramp.
+fn recovered(policy: Policy = Policy {}) -> Client {
+  var client = Client.new(policy, 1h)
+  client.caller.report(tags("eu"), :failure, policy.min_outcomes)
+  for _ in 0..5 { client.caller.try_once("eu", :success) }
+  client
+}
+
+test "a recovery is remembered for the idle timeout, and only for what was sent before its block" {
+  (sent, wait, blocked) = each((0s, 5m - 1us, ""), (0s, 5m, "eu"), (1us, 0s, "eu"))
+  var client = recovered()
+  client.caller.now += wait
+  client.timeouts("eu", 20, client.start + sent)
+  expect client.caller.blocked() == blocked
+}
+
+test "reports that don't say when they were sent count as usual" {
+  var client = recovered()
+  client.caller.report(tags("eu"), :failure, 20)
+  expect client.caller.blocked() == "eu"
+}
+
+test "late failures of another scope count as usual" {
+  var client = recovered()
+  client.timeouts("us", 20, client.start)
+  expect client.caller.blocked() == "us"
+}
+
+test "a ramp's recovery is remembered though the ramp is withdrawn" {
+  var client = recovered(Policy { ramp: [50] })
+  expect client.caller.set(21, 50) is [:withdrawn(_)]
+  client.timeouts("eu", 50, client.start)
+  expect client.caller.blocked() == ""
+}
+
+test "only the latest max_outcomes recoveries are remembered" {
+  var client = recovered(Policy { min_outcomes: 2, max_outcomes: 2 })
+  others = each(1, 2)
+  for n in 0..others {
+    client.caller.report(tags("other={n}"), :failure, 2)
+    for _ in 0..5 { client.caller.try_once("other={n}", :success) }
+  }
+
+  client.timeouts("eu", 2, client.start)
+  expect client.caller.blocked() == if others == 1 { "" } else { "eu" }
+}
+
+test "after a narrowing, the rest's late failures count, but can't block a quiet part that's cleared" {
+  var client = Client.new(Policy {}, 1h)
+  for version in [2, 3] {
+    client.caller.report(tags("eu version={version}"), :failure, 10)
+  }
+
+  for _ in 0..5 {
+    client.caller.try_once("eu version=2", :failure)
+    client.caller.try_once("eu version=1", :success)
+  }
+
+  expect client.caller.changes is [:blocked(_), :narrowed(_, [])]
+  client.caller.now += 1m
+  is_late = each(true, false)
+  for n in 0..60 {
+    client.timeouts(
+      "eu version={1 + n % 3}",
+      1,
+      if is_late { client.start } else { client.caller.now },
+    )
+  }
+
+  expect client.caller.blocked() == if is_late { "eu, version=2; eu, version=3" } else { "eu" }
+}

@@ -316,9 +316,20 @@ test "of two ramps, the one with the lower share decides, and counts the outcome
 test "a late outcome goes to the ramp that admitted it, though another decides by now" {
   var run = with_v2_closed()
   run.pass_trials(both, 12s)
+  expect run.ask(100, both, 18s) == 10
+  expect run.report(5, both, :success, 18s, 22s) is [:ramping(_)]
+  expect run.check(both, 23s) is :admit(block) | :refuse(block) and block.scope == tags(eu)
+  run.ask(100, both, 23s)
+  run.report(5, both, :failure, 18s, 24s)
+  expect run.block(v2).step.failures == 5 and run.block(eu).step == Tally {}
+}
+
+test "no ramp counts an outcome from before another block that has been cleared of its kind" {
+  var run = with_v2_closed()
+  run.pass_trials(both, 12s)
   run.ask(100, both, 18s)
   run.report(5, both, :failure, 11s, 19s)
-  expect run.block(eu).step.failures == 5 and run.block(v2).step == Tally {}
+  expect run.block(eu).step == Tally {} and run.block(v2).step == Tally {}
 }
 
 test "an outcome that a closed block kept from a ramp leaves no place for another" {

@@ -14,6 +14,7 @@ import ./core/pacer { Pacer }
 import ./core/policy as policies
 import ./core/quota { Share }
 import ./core/ramp { Success }
+import ./core/recovered { Recovered }
 import ./core/recovery { Part }
 import ./core/search { Suspect }
 import ./core/tally
@@ -111,6 +112,7 @@ pub port type Breaker {
   clearances: List<Clearance> = [],
   // The latest trials that have lifted, ramped or narrowed a block, oldest first.
   passed: List<Success> = [],
+  recoveries: Recovered = Recovered.new(),
   // The idle blocks that have been dropped and not yet announced.
   expired: List<Block> = [],
   // Every report that has been accepted.
@@ -387,6 +389,14 @@ pub fn Breaker.report_sent(
   @advance(now)
   var changes = @announce_expired()
   report = Report { attributes: request, outcome }
+
+  // It's treated as it would have been while its block stood, when only older blocks could use it.
+  if @recoveries.outdates(report, sent) {
+    changes.append(@finish_trials(report, sent))
+    @give_up_admitted(request, sent)
+    return changes
+  }
+
   if @find_strictest(each => each.covers(request)) is some(at) {
     @update_clearances(report)
     if @holds[at].is_closed() {
@@ -400,7 +410,7 @@ pub fn Breaker.report_sent(
   }
 
   @reported = proof_only(@reported + [report])
-  is_failing = @ledger.add(report, @now)
+  is_failing = @ledger.add(report, @now, sent)
   @update_clearances(report)
   @pacer.note_outcome()
   if is_failing and @pacer.is_ready(@now) {
@@ -569,6 +579,7 @@ fn Breaker.advance(edit self, now: MonotonicTime) {
   @ledger.expire(time)
   policy = @ledger.policy
   @clearances.retain(each => time < each.ends)
+  @recoveries.expire(time, policy)
 
   // Without traffic there are no trials, so a retired version would keep its place forever.
   for each in @holds {
@@ -665,7 +676,7 @@ fn Breaker.worst_suspect(self, spared: [Attributes]) -> Suspect? {
     every each in @clearances { not each.is_cut_by(@scope_for(suspect, spared), @ledger) }
   }
 
-  claim if result is some(suspect) and not spared.is_empty() {
+  claim if result is some(suspect) and not (spared.is_empty() and @recoveries.latest.is_empty()) {
     scope = @scope_for(suspect, spared)
     @can_place(suspect, scope) and not scope.covers_any(spared)
   }
@@ -694,17 +705,25 @@ fn Breaker.worst_suspect(self, spared: [Attributes]) -> Suspect? {
     _ => true,
     found => {
       if not @can_place(found, found.combination) { return false }
-      if shields.is_empty() and spared.is_empty() { return true }
+      if shields.is_empty() and spared.is_empty() and @recoveries.latest.is_empty() { return true }
       scope = @scope_for(found, spared)
       @can_place(found, scope)
         and not scope.covers_any(spared)
         and not @is_held_back(scope, shields)
+        and not @rests_on_late_failures(scope)
     },
   )
 }
 
 fn Breaker.is_held_back(self, scope: Attributes, shields: [Shield]) -> Bool {
   shields.any(each => each.holds_back(scope, @now, @ledger))
+}
+
+// Late failures still count if trials haven't cleared their own kind. But they can't be why a wider
+// block takes back what was cleared.
+fn Breaker.rests_on_late_failures(self, scope: Attributes) -> Bool {
+  starts = @recoveries.starts_undone_by(scope)
+  not (starts.is_empty() or @ledger.count_without_late(scope, starts).is_failing(@ledger.policy))
 }
 
 fn Breaker.can_place(self, suspect: Suspect, scope: Attributes) -> Bool {
@@ -725,11 +744,13 @@ fn Breaker.outweighed_by(self, suspect: Suspect) -> Int? {
 }
 
 // The narrowest scope that has all of a suspect's outcomes, and each block inside it that can be
-// taken in without matching any of the `spared` requests.
+// taken in without matching any of the `spared` requests, or resting on late failures.
 fn Breaker.scope_for(self, suspect: Suspect, spared: [Attributes]) -> Attributes {
+  spec is_free = spared.is_empty() and @recoveries.latest.is_empty()
+
   claim @is_scope_for(result, suspect)
   claim every each in @holds {
-    if spared.is_empty() and each.is_inside(suspect.combination) { each.is_inside(result) }
+    if is_free and each.is_inside(suspect.combination) { each.is_inside(result) }
   }
 
   reports = @ledger.reports_in(suspect.combination)
@@ -737,12 +758,12 @@ fn Breaker.scope_for(self, suspect: Suspect, spared: [Attributes]) -> Attributes
   for at, each in @holds {
     invariant suspect.combination.covers(scope)
     invariant every done in @holds[..at] {
-      if spared.is_empty() and done.is_inside(suspect.combination) { done.is_inside(scope) }
+      if is_free and done.is_inside(suspect.combination) { done.is_inside(scope) }
     }
 
     if not each.is_inside(suspect.combination) { continue }
     wider = scope.shared_with(each.block.scope)
-    if not wider.covers_any(spared) { scope = wider }
+    if not wider.covers_any(spared) and not @rests_on_late_failures(wider) { scope = wider }
   }
 
   scope
@@ -808,6 +829,14 @@ fn Breaker.note_passed(edit self, take trials: List<Report>) {
   }
 }
 
+fn Breaker.note_whole_recovery(edit self, at: Size) {
+  proved require at < @holds.size
+
+  policy = @ledger.policy
+  trials = @holds[at].trials.last_items(policy.recovery_trials)
+  @recoveries.add(@holds[at].block, [Part.whole()], trials, @now, policy)
+}
+
 // Gives an outcome to each closed block that covers it, and lifts, ramps or narrows those that it
 // clears.
 fn Breaker.finish_trials(edit self, report: Report, sent: MonotonicTime) -> List<Change> {
@@ -849,6 +878,7 @@ fn Breaker.reopen(edit self, at: Size) -> Change {
   }
 
   @note_passed(@holds[at].trials.last_items(@ledger.policy.recovery_trials))
+  @note_whole_recovery(at)
   share = @ledger.policy.ramp.first() else return :recovered(@holds.remove(at).block)
   @holds[at].start_ramp(Share(share), @now, @ledger.policy)
   :ramping(@holds[at].block)
@@ -877,7 +907,10 @@ fn Breaker.finish_admitted(edit self, report: Report, sent: MonotonicTime) -> Li
         [:ramping(block)]
       }
     }
-    :lift => [:recovered(@holds.remove(at).block)]
+    :lift => {
+      @note_whole_recovery(at)
+      [:recovered(@holds.remove(at).block)]
+    }
     :relapse => {
       closed = @holds.remove(at).relapsed(@now, @ledger.policy)
       @holds.push(closed)
@@ -918,6 +951,7 @@ fn Breaker.narrow(edit self, at: Size, recovered: [Part]) -> Change {
   narrower = recovery.narrow(wide, recovered, clearance, @holds, room, @now, policy)
   @keep_clear(clearance)
   @note_passed(latest)
+  @recoveries.add(wide.block, recovered, latest, @now, policy)
   prove rests_on(wide, @reported) and is_discounted(wide, @ledger.reports())
   prove every each in narrower { rests_on(each, @reported) } by {
     stays_backed(each.block.evidence, wide.remembered(), @reported, each.block.scope)

@@ -24,7 +24,7 @@ pub TooManyAttributes is Shown {
   }
 }
 
-type Entry { report: Report, expires: MonotonicTime }
+type Entry { report: Report, sent: MonotonicTime, reported: MonotonicTime }
 
 // A scope that's too wide to be tracked, and is counted anyway while it's being asked about.
 type Watch { scope: Attributes, tally: Tally, expires: MonotonicTime }
@@ -136,8 +136,12 @@ pub fn Ledger.total(self) -> Tally {
 }
 
 // Counts an outcome, and returns whether any of its combinations is now failing.
-pub fn Ledger.add(edit self, take report: Report, now: MonotonicTime) -> ignorable Bool
-    fails TooManyAttributes {
+pub fn Ledger.add(
+  edit self,
+  take report: Report,
+  now: MonotonicTime,
+  sent: MonotonicTime? = none,
+) -> ignorable Bool fails TooManyAttributes {
   claim is_drawn_from(@reports(), (old self).reports() + [report])
   claim fails == is_too_wide(report.attributes, @policy)
 
@@ -191,7 +195,7 @@ pub fn Ledger.add(edit self, take report: Report, now: MonotonicTime) -> ignorab
     if watch.scope.covers(report.attributes) { watch.tally = watch.tally.plus(report.outcome) }
   }
 
-  @entries.push_back(Entry { report, expires: now + @policy.window })
+  @entries.push_back(Entry { report, sent: sent else now, reported: now })
   is_failing
 }
 
@@ -243,7 +247,7 @@ pub fn Ledger.expire(edit self, now: MonotonicTime) {
   claim is_drawn_from(@reports(), (old self).reports())
 
   @watches.retain(watch => now < watch.expires)
-  while @entries.first() is some(oldest) and oldest.expires <= now {
+  while @entries.first() is some(oldest) and oldest.reported + @policy.window <= now {
     decreases @entries.size
 
     forget_oldest(edit @entries, edit @tallies, edit @watches, @policy)
@@ -271,6 +275,20 @@ pub fn Ledger.count_in(self, scope: Attributes) -> Tally {
 
   reports = @reports_in(scope)
   Tally { outcomes: reports.size, failures: reports.count(report => report.outcome is :failure) }
+}
+
+// Counts the outcomes in a scope, apart from failures that were under way at any of these times.
+pub fn Ledger.count_without_late(self, scope: Attributes, times: [MonotonicTime]) -> Tally {
+  var tally = Tally {}
+  for entry in @entries {
+    is_late =
+      entry.report.outcome is :failure and times.any(time => entry.sent <= time < entry.reported)
+    if not is_late and scope.covers(entry.report.attributes) {
+      tally = tally.plus(entry.report.outcome)
+    }
+  }
+
+  tally
 }
 
 // The same as `count_in`, for a scope that will be asked about again and again. Only the first call

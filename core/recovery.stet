@@ -16,6 +16,8 @@ must only panic explicitly
 // in common but that they aren't the big ones.
 pub type Part = having(Attributes) | lacking(Text) | rest(List<Attributes>)
 
+pub fn Part.whole() -> Part { :having(Attributes.of([])) }
+
 pub fn Part.is_whole(self) -> Bool {
   self is :having(combination) and combination.pairs.is_empty()
 }
