@@ -153,7 +153,9 @@ Here a *new* block is one that's announced as `:blocked` or `:widened`, and not 
 - **Shares.** A ramp's step admits its share of the requests that it decides, rounded up or down. Of the blocks that match a request, the oldest with the lowest share decides, and no other's share is used up. With no `ramp`, no block ever ramps.
 - **Moves.** A ramp starts at its first step. It only moves, lifts or relapses on an outcome that was sent after it began, with the exact attributes of an admitted request that's unanswered. It then moves one step, in the direction that the step's tally and age call for. It only narrows as it moves down. Which ramp gets an outcome that several blocks match, if any does, is only tested.
 - **Faults beside a ramp.** No new block matches a success that a ramp remembers from less than a window ago.
-- **Thresholds.** `set_thresholds` fails exactly when a number is out of range, and then changes nothing. Otherwise it changes just those two settings, and no other call changes any. It blocks nothing. Active blocks that meet the new values are untouched, and the others are announced as withdrawn. A breaker that's set before any other call is identical to one that was made with those values. That the call keeps the window and the freed parts, and that setting the values in force changes no later answer, are only tested.
+- **Thresholds.** `set_thresholds` fails exactly when a number is out of range, or `min_outcomes` is too high for the widest request that the breaker has noted, and then changes nothing. Otherwise it changes just those two settings, and no other call changes any. It blocks nothing. Active blocks that meet the new values are untouched, and the others are announced as withdrawn. A breaker that's set before any other call is identical to one that was made with those values. That the call keeps the window and the freed parts, and that setting the values in force changes no later answer, are only tested.
+- **Accepted requests.** Once a request has been checked or recorded without being too wide, no report of it, or of one with no more attributes, is ever rejected. That no other request lowers the ceiling, and the number in the error, are only tested.
+- **Late failures.** A failure that was sent before a block, and is of a kind that a remembered recovery cleared, stays out of the window, and blocks and relapses nothing. That each recovery is remembered, and that late failures of other kinds can't take one back, are only tested.
 
 These gaps apply throughout, and are only tested:
 - **That anything happens.** No proof says that a fault ever gets blocked, or that a block ever gets a trial, moves up, narrows or lifts.
@@ -168,7 +170,11 @@ These gaps apply throughout, and are only tested:
 - That quiet traffic gets through, and just the broken requests end up blocked, while up to eight busy values or two pairings stay broken. The requests come at random, in rotation or in runs, with and without a ramp. Regions that are overloaded or fail throughout are still protected.
 - That a recovered slice gets its traffic back when some outcomes are late, rejected or never reported, or the traffic comes in bursts.
 - That kinds of request in rotation all get a turn, for every share and up to 64 kinds, and some rotations of up to 1,000. That an overloaded region serves more with a ramp, and that a fault beside one is still blocked.
+- That signed-in requests which work are never refused while anonymous ones fail, with up to 10,000 users and 50 routes, and that a fault beside them is still blocked.
+- That searches which are made to take 1 ms to 1 s leave most of the time, and that the timeouts of a hang never block again what has passed its trials.
 - Tasks that share a breaker, heavy traffic, and the cost of requests with up to 30 attributes.
+
+Two checks take minutes, so `stet test` leaves them out. Before you hand out a new version, run `slow/import.sh`, which adds the package to a new project and releases the first example. `stet build slow/clock.stet -o tmp/clock && tmp/clock` checks that a loop keeps up on the real clock.
 
 ## What's checked at run time
 A `Policy` is checked where it's built. The counts are also checked against each other as they're subtracted, and a mismatch would panic.

@@ -9,7 +9,7 @@ import ./core/attributes
 import ./core/clearance { Clearance, Shield }
 import ./core/counting { is_backed_by, is_count_in, is_drawn_from, stays_backed }
 import ./core/hold { Hold }
-import ./core/ledger { Ledger, Report, fits, is_too_wide }
+import ./core/ledger { Ledger, Report, fits, is_too_wide, narrower_fits }
 import ./core/pacer { Pacer }
 import ./core/policy as policies
 import ./core/quota { Share }
@@ -129,6 +129,8 @@ pub port type Breaker {
     each.is_closed() or @ledger.policy.ramp.has(each.block.share)
   }
   claim every pub method except [set_thresholds] { @policy() == (old self).policy() }
+  // Rule 18. Once it keeps room for a request, it always will.
+  claim every method { @ledger.widest >= old @ledger.widest }
   claim every method except [report, report_sent, finish_trials, finish_admitted] {
     @reported == old @reported
   }
@@ -190,6 +192,20 @@ pub fn Breaker.new(policy: Policy = Policy {}) -> Breaker {
   Breaker { ledger: Ledger.new(policy), holds: [], now: MonotonicTime.distant_past() }
 }
 
+// Whether the breaker keeps room for this request, whatever its thresholds become.
+spec fn Breaker.keeps_room_for(self, request: Attributes) -> Bool {
+  request.pairs.size <= @ledger.widest
+}
+
+// Rule 18. A report only fails if its request is too wide.
+pub proof fn room_is_kept(breaker: Breaker, request: Attributes) {
+  require breaker.keeps_room_for(request)
+
+  claim not is_too_wide(request, breaker.policy())
+
+  narrower_fits(request, breaker.ledger.widest, breaker.ledger.policy)
+}
+
 // The blocks that won't have gone idle by this time.
 spec fn Breaker.active_at(self, now: MonotonicTime) -> [Hold] {
   @holds.filter(each => not each.is_idle(max(@now, now), @ledger.policy))
@@ -223,6 +239,7 @@ pub fn Breaker.check(edit self, request: Attributes, now: MonotonicTime) -> Verd
 
   claim if result is :allow(total) { is_count_in(total, @ledger.reports(), Attributes.of([])) }
   claim @now == max(old @now, now)
+  claim is_too_wide(request, @policy()) or @keeps_room_for(request)
 
   // Asking never adds, removes or changes an active scope.
   claim @blocks().size == before.size
@@ -267,50 +284,73 @@ pub fn Breaker.check(edit self, request: Attributes, now: MonotonicTime) -> Verd
     block == asked[at].block and (block.share == 0) == asked[at].is_closed()
   }
 
-  for at, edit each in @holds {
-    invariant every done in 0..at {
-      is_rescheduled(
-        asked[done],
-        @holds[done],
-        if is_trial and asked[done].is_closed() and asked[done].covers(request) {
-          time + policy.trial_interval
-        } else {
-          asked[done].block.next_trial
-        },
-      )
-    }
+  tell_blocks(edit @holds, request, is_trial, time, policy)
+  is_admitted = not is_closed and @holds[named].decide(request, now, policy)
 
+  // Without these two steps, the proof takes a search that a user's project may not finish.
+  prove every at, each in @holds { has_same_outcomes(asked[at], each) }
+  prove every at, each in @holds { rests_on(each, @reported) } by {
+    prove rests_on(asked[at], @reported)
+  }
+
+  block = @holds[named].block
+  if is_trial { :trial(block) } else if is_admitted { :admit(block) } else { :refuse(block) }
+}
+
+spec fn has_same_outcomes(was: Hold, each: Hold) -> Bool {
+  each.block == Block { ..was.block, next_trial: each.block.next_trial }
+    and identical(each.remembered(), was.remembered())
+    and identical(hold.reports_of(each.ramp), hold.reports_of(was.ramp))
+}
+
+// Tells each block that matches a request about it.
+fn tell_blocks(
+  edit holds: List<Hold>,
+  request: Attributes,
+  is_trial: Bool,
+  now: MonotonicTime,
+  policy: Policy,
+) {
+  claim holds.size == old holds.size
+  claim every at, was in old holds { has_noted(was, holds[at], request, is_trial, now, policy) }
+
+  for at, edit each in holds {
     invariant every done in 0..at {
-      every other: Attributes {
-        @holds[done].unanswered(other)
-          <= asked[done].unanswered(other) + Int(
-            is_trial
-              and asked[done].is_closed()
-              and asked[done].covers(request)
-              and other == request
-          )
-      }
+      has_noted((old holds)[done], holds[done], request, is_trial, now, policy)
     }
 
     if not each.covers(request) { continue }
     if not each.is_closed() {
-      each.note_match(time)
+      each.note_match(now)
     } else if is_trial {
-      each.start_trial(request, time, policy)
+      each.start_trial(request, now, policy)
     } else {
-      each.note_refusal(request, time)
+      each.note_refusal(request, now)
     }
   }
+}
 
-  is_admitted = not is_closed and @holds[named].decide(request, now, policy)
-  block = @holds[named].block
-  if is_trial { :trial(block) } else if is_admitted { :admit(block) } else { :refuse(block) }
+// Only a closed block that lets a trial through puts off its next, and waits for one more request.
+spec fn has_noted(
+  was: Hold,
+  each: Hold,
+  request: Attributes,
+  is_trial: Bool,
+  now: MonotonicTime,
+  policy: Policy,
+) -> Bool {
+  is_tried = is_trial and was.is_closed() and was.covers(request)
+  next_trial = if is_tried { now + policy.trial_interval } else { was.block.next_trial }
+  is_rescheduled(was, each, next_trial) and every other: Attributes {
+    each.unanswered(other) <= was.unanswered(other) + Int(is_tried and other == request)
+  }
 }
 
 // Whether a block and what it remembers are as they were, apart from its next trial.
 spec fn is_rescheduled(was: Hold, each: Hold, next_trial: MonotonicTime) -> Bool {
   each.block == Block { ..was.block, next_trial }
-    and each.remembered() == was.remembered()
+    and identical(each.grounds, was.grounds)
+    and identical(each.trials, was.trials)
     and identical(each.ramp, was.ramp)
 }
 
@@ -334,6 +374,7 @@ pub fn Breaker.report(
   claim fails == is_too_wide(request, (old self).policy())
   claim if succeeds {
     @reported == old @reported + [Report { attributes: request, outcome }]
+      and @keeps_room_for(request)
   } else {
     identical(self, old self)
   }
@@ -365,6 +406,7 @@ pub fn Breaker.report_sent(
   claim fails == is_too_wide(request, (old self).policy())
   claim if succeeds {
     @reported == old @reported + [Report { attributes: request, outcome }]
+      and @keeps_room_for(request)
   } else {
     identical(self, old self)
   }
@@ -380,6 +422,13 @@ pub fn Breaker.report_sent(
         @policy(),
       )
     }
+  }
+
+  // Rule 21. A failure from before a block that has been cleared of its kind is held against
+  // nobody.
+  claim if succeeds and outcome is :failure and (old self).is_outdated(request, sent, now) {
+    is_drawn_from(@ledger.reports(), (old @ledger).reports())
+      and every change in result { change is :expired(_) }
   }
 
   // Rejecting it up front gives the same answer whether or not a block matches.
@@ -422,6 +471,22 @@ pub fn Breaker.report_sent(
   }
 
   changes
+}
+
+spec fn Breaker.is_outdated(
+  self,
+  request: Attributes,
+  sent: MonotonicTime,
+  now: MonotonicTime,
+) -> Bool {
+  any each in @recoveries.latest {
+    max(@now, now) - each.at < @ledger.policy.idle_timeout
+      and sent <= each.since
+      and each.scope.covers(request)
+      and any part in each.parts {
+        part.holds(Report { attributes: request, outcome: :failure })
+      }
+  }
 }
 
 // A block only narrows, lifts or changes its share on the outcome of a request that it let through.
@@ -571,6 +636,11 @@ fn Breaker.advance(edit self, now: MonotonicTime) {
   claim @now == max(old @now, now) and identical(@holds, (old self).active_at(now))
   claim every each in @holds {
     any was in old @holds { identical(was, each) }
+  }
+
+  claim is_drawn_from(@ledger.reports(), (old @ledger).reports())
+  claim every each in old @recoveries.latest {
+    @now - each.at >= @ledger.policy.idle_timeout or @recoveries.latest.has(each)
   }
 
   if now > @now { @pacer.note_step(now - @now) }
@@ -842,6 +912,9 @@ fn Breaker.note_whole_recovery(edit self, at: Size) {
 fn Breaker.finish_trials(edit self, report: Report, sent: MonotonicTime) -> List<Change> {
   claim @reported == old @reported + [report]
   claim every change in result { is_earned(change, old @holds, report, sent, @now, @policy()) }
+  claim if report.outcome is :failure {
+    result.is_empty() and @ledger.reports() == (old @ledger).reports()
+  }
 
   var changes = List<Change>()
   @reported = proof_only(@reported + [report])
@@ -849,6 +922,9 @@ fn Breaker.finish_trials(edit self, report: Report, sent: MonotonicTime) -> List
   // Going backward, a change only moves the blocks that are done, and new ones are never reached.
   for at in reverse 0..@holds.size {
     invariant at <= @holds.size and identical(@holds[..at], (old @holds)[..at])
+    invariant if report.outcome is :failure {
+      changes.is_empty() and @ledger.reports() == (old @ledger).reports()
+    }
 
     policy = @ledger.policy
     edit each = @holds[at]

@@ -144,6 +144,7 @@ pub fn Ledger.add(
 ) -> ignorable Bool fails TooManyAttributes {
   claim is_drawn_from(@reports(), (old self).reports() + [report])
   claim fails == is_too_wide(report.attributes, @policy)
+  claim @widest >= old @widest
 
   // No limit leaves too few outcomes to block on.
   claim if succeeds {
@@ -357,7 +358,7 @@ pub spec fn fits(width: Int, requests: Int, policy: Policy) -> Bool {
   1 + requests * (choices(width, policy.max_width) - 1) <= policy.max_combinations
 }
 
-proof fn narrower_fits(request: Attributes, width: Int, policy: Policy) {
+pub proof fn narrower_fits(request: Attributes, width: Int, policy: Policy) {
   require fits(width, policy.min_outcomes, policy)
 
   claim request.pairs.size > width or not is_too_wide(request, policy)
