@@ -85,7 +85,7 @@ fn on_admin_form(edit breaker: Breaker, min_outcomes: Int, failure_percent: Int)
 ```
 The new values apply at once, to the outcomes that the breaker has and to those still under way. The call blocks nothing new, which is left to later reports.
 
-- **Raising either number can lift blocks.** One whose evidence falls short of the new values is `:withdrawn`, even if it's ramping or its trials keep failing. If the fault is real, it's blocked again on `min_outcomes` new outcomes. Other blocks keep their evidence, trials, ramps and times.
+- **Raising either number can lift blocks.** One whose evidence falls short of the new values is `:withdrawn`, even if it's ramping or its trials keep failing. Its outcomes are lost, so a real fault is only blocked again on `min_outcomes` new ones, which a quiet slice may never get into a window. A ramp that's withdrawn gets all its traffic at once. Other blocks keep their evidence, trials, ramps and times.
 - **A higher `min_outcomes` admits fewer attributes,** by the rule above. With the default limits, 100 admits ten, and 800 only four. So a value is refused if it would make too wide any request that this breaker has checked or recorded, leaving out those that were too wide at the time. The error's `highest_min_outcomes` is the most that would do, and is never above `max_outcomes`.
 - **One wide request sets that ceiling for good.** After a single request with 11 attributes it's 86, and after one with 18 it's 20. Only a new breaker starts afresh.
 
@@ -94,11 +94,12 @@ With full tables, test/thresholds.stet measures a few µs for the call, and abou
 ## How it decides
 - **Blocking.** A combination is blocked if it's over the threshold, no one part of it explains that, and no part does better than luck would allow. The requests that have some name count as a part, however many values it has, and so do those that lack it. The scope is every attribute that those outcomes share, so it can be longer than `max_width`. A block on everything needs no extra evidence, so if two failing users are all the traffic in a window, everyone is blocked until trials show otherwise.
 - **Failures that no scope can name.** A scope can't say that a name is missing. So if anonymous requests fail while those with a `user` work, nothing is blocked, and the failing requests get through. To have them blocked, give them a value such as `user=none`. A small slice, such as one route, is judged along with the other routes, since it may have had no signed-in request by luck. A flag with a single value has no such peers, so its own outcomes decide.
+- **Just under the threshold.** Slices of a service that fails 45% of its requests evenly get blocked by luck, which refused up to 82% of its traffic. Raise the thresholds for such a service.
 - **Discounting.** A block takes its outcomes out of every other count. A broken region doesn't make the versions that run there look bad.
 - **Widening.** If the rest of a wider scope fails too, one block replaces those inside it.
 - **Narrowing.** Trials are spread over the kinds of request in a scope. When those in one part succeed, the block is replaced by narrower ones around what still fails.
 - **Busy parts that stay broken.** A part can also be the rest of a scope, such as every tenant but a few big ones. It's freed by twice `recovery_trials` successes, if each trial that failed among them has an attribute, or a pairing, that keeps failing. The broken parts are then blocked one by one, each on `min_outcomes` of its own. With five broken tenants and 200 small ones, that typically takes 30 s.
-- **Sparing.** A part that trials have freed comes first, even if failing traffic then gets through. New and widened blocks keep off it for one window. That starts afresh with each of its successes, if the scope that it was freed from is then still failing. There are two exceptions:
+- **Sparing.** A part that trials have freed comes first, even if failing traffic then gets through, so one freed tenant can leave an outage unblocked. New and widened blocks keep off it for one window. That starts afresh with each of its successes, if the scope that it was freed from is then still failing. There are two exceptions:
   - A block may overlap the part if the window has outcomes in both, however few, and these fail at `failure_percent` or more.
   - After the first window, a block may name a value that none of the part's latest successes had. It remembers ten times the larger of `min_outcomes` and `recovery_trials`, which is 200 by default.
 - **Lifting.** A block lifts, or starts its ramp, when `recovery_trials` trials in a row succeed. If they all lack a name that most of its traffic had, it only narrows. A trial with no outcome means nothing, since it may have hung. So it slows a recovery down, and a block stays for as long as all of its traffic is unreported or rejected. While trials go unanswered, every other one is drawn from all of the scope's traffic, so that such a kind of request can't take them all.
@@ -106,7 +107,8 @@ With full tables, test/thresholds.stet measures a few µs for the call, and abou
 - **A second recovery.** Quiet traffic can pass the trials for a scope that's mostly broken. So a block that has relapsed, or come back within `idle_timeout`, aims the last trial of a run at the busy attribute or pairing that has failed most. If that fails or doesn't come, only the rest is freed. An overloaded scope passes that trial like any other.
 
 Recovery has these limits:
-- A working part that's one of very many values, such as one user in a hundred, may never be found by trials. The same goes for one that only comes in short bursts, more than two trial intervals apart, amid steady traffic that fails.
+- A working part that's one of very many values, such as one user in a hundred, may never be found by trials. Even a working tenth of 200 users stayed shut out for an hour. The same goes for one that only comes in short bursts, more than two trial intervals apart, amid steady traffic that fails.
+- A little junk slows a recovery. If 0.5% to 5% of requests are for routes that never repeat and always fail, it can take 85 s in place of 6 s.
 - Outcomes can't always tell the broken parts from the rest:
   - If the broken requests only lack an attribute, no scope names them, and the rest may stay shut out with them. It also may if they're in more than 16 parts (or `max_blocks`, if that's more), or if only three or more attributes together set them apart.
   - A part that fails only three times in four often passes a trial, so settling can take minutes.
@@ -123,7 +125,7 @@ Searching for a block gets at most about a quarter of your time, since each sear
 
 The breaker only sees a search's time in the readings that you give it, so give each call a fresh one. A lull just after a search looks the same, and can put off the next by up to about a second with the default limits. Searches that are far slower than their tables suggest take a few tries to be believed.
 
-With five attributes and full tables, test/load.stet measures about 15 µs a request and 14 MB. A report that searches for a scope to block took up to 40 ms. While a service fails at just under the threshold, searches keep running, and a request costs about ten times as much. They also keep running while a freed part lets failing traffic through, where test/freed.stet measures 50 to 120 µs a request. With 14 attributes, that was about 1 ms, and a search took up to 0.2 s. With 18 of 30 values each, the window is too short to block a broken tenant at all, and at 20 requests a second, each cost about 20 ms.
+With five attributes and full tables, test/load.stet measures about 15 µs a request and 14 MB. A report that searches for a scope to block took up to 40 ms. While a service fails at just under the threshold, searches keep running, and a request costs about ten times as much. They also keep running while a freed part lets failing traffic through, where test/freed.stet measures 50 to 120 µs a request. With 14 attributes, that was about 1 ms, and a search took up to 0.2 s. With 18 of 30 values each, the window is too short to block a broken tenant at all, and at 20 requests a second, each cost about 20 ms. With a window of 60 s, the cost can keep growing through a long incident, and passed 1 ms a request in its second hour.
 
 ## Ramps
 Use a ramp if a scope can fail from too much load. An overloaded region passes its trials because it's idle, gets all its traffic at once, and falls over again. `Policy { ramp: [10, 25, 50] }` gives that traffic back in steps. Offered 200 requests a second, a region with room for 80 serves 14 without a ramp, and 34 with that one.

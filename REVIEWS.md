@@ -1,5 +1,8 @@
 # Reviews
 
+The bugs below have been fixed, and so have the first of each review's points for the owner. The owner
+accepts the other points as limits, which README.md gives.
+
 ## 2027-01-08, at 60d8220
 
 ### Bug: a program that imports the package can't be released
