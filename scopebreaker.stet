@@ -1041,6 +1041,7 @@ fn Breaker.narrow(edit self, at: Size, recovered: [Part]) -> Change {
   prove every trial: Report {
     wide.covers(trial.attributes) or wide.trials.count_of(trial) == 0
   } by {
+    // What's counted is one of its trials, and it covers those.
     count_of_positive(wide.trials, trial)
   }
 

@@ -138,11 +138,10 @@ pub fn count_choices(count: Size, max_width: Size, limit: Size) -> Int? {
   widest = min(max_width, count)
   var row: List<Int> = List.filled(widest + 1, 1)
   for done in 0..count {
-    invariant row.size == widest + 1
     invariant every at in 0..row.size { row[at] == min(choices(done, at), limit + 1) }
 
     for next in reverse 1..row.size {
-      invariant row.size == widest + 1
+      // Going backward, each sum reads a count that doesn't have this attribute yet.
       invariant every at in 0..row.size {
         row[at] == min(choices(if at < next { done } else { done + 1 }, at), limit + 1)
       }

@@ -363,6 +363,7 @@ pub proof fn narrower_fits(request: Attributes, width: Int, policy: Policy) {
 
   claim request.pairs.size > width or not is_too_wide(request, policy)
 
+  // Fewer attributes have no more combinations.
   if request.pairs.size <= width { choices_grow(request.pairs.size, width, policy.max_width) }
 }
 
