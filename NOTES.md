@@ -57,9 +57,10 @@ None.
   most. The next waits for 100 ms, or for one outcome per 64 tracked combinations if that's sooner.
   If it blocks nothing, that count is at least one per 8 of the window's failures beyond the first 256.
 - The next search also waits until four times as long as the last one seems to have taken, from its
-  start. That's the longest step in my times, of 10 µs or more, within the next 32 outcomes. A step
-  counts for at most 10 µs for each tracked combination and outcome. If there are 256 of those or more,
-  one that comes before any other outcome can count for as long as the last such wait.
+  start. That's the longest step in my times within the next 32 outcomes. A step counts for at most
+  10 µs for each tracked combination and outcome. With 256 of those or more, it's ignored below 10 µs,
+  and if it comes before any other outcome, it can count for as long as the last such wait. With fewer,
+  it's ignored if it counts for less than 0.5 ms.
 - Before it's blocked, a combination is judged again on parts that are counted from its outcomes,
   which include those beyond `max_width` and the requests that have or lack some name. If it doesn't
   fail throughout, its worst part is judged in its place. If it's only a name that works, that's the

@@ -470,3 +470,16 @@ test "however slow searches are, they leave most of the time, and they keep comi
   // There's time for a hundred.
   expect 100 * cost / (5 * cost + 150ms) <= searches < 35
 }
+
+test "the README's first example blocks on its twentieth failure, however the clock moves" {
+  var caller = Caller.new(), rng = random.new(each(0..20))
+  for _ in 0..20 {
+    expect caller.blocked() == ""
+    caller.report(tags("region=eu version=v2"), :failure)
+    caller.now += [0us, 2us, 20us, 1ms][rng.below(4)]
+    caller.report(tags("region=us version=v2"), :success)
+    caller.now += [0us, 2us, 20us, 1ms][rng.below(4)]
+  }
+
+  expect caller.blocked() == "region=eu, version=v2"
+}

@@ -18,6 +18,10 @@ const plausible_per_item = 10us
 // With fewer than this, a long step is quiet traffic, however often it comes.
 const few_items = 256
 
+// So few only need a rest after a search this slow. A breaker's first outcomes then block at the
+// same point on any machine.
+const negligible_for_few = 500us
+
 // Other cores may report this many outcomes with readings from before the search ended.
 const stale_outcomes = 32
 
@@ -25,6 +29,8 @@ pub type Rest {
   began: MonotonicTime,
   // How long the search seems to have taken.
   taken: Duration = 0s,
+  // The least that's worth a rest.
+  least: Duration = negligible,
   // The most that a step counts for, and the most if it comes before any other outcome.
   plausible: Duration = 0s,
   plausible_at_once: Duration = 0s,
@@ -37,18 +43,23 @@ pub fn Rest.new() -> Rest { Rest { began: MonotonicTime.distant_past() } }
 // The rest for the next search, which had this many combinations and outcomes to read.
 pub fn Rest.next(self, items: Int, now: MonotonicTime) -> Rest {
   plausible = items * plausible_per_item
-
-  // If long steps keep following the searches, they're believed more each time. So a few searches
-  // are enough to learn any speed.
-  learned = if items < few_items { 0s } else { parts * @taken }
-  plausible_at_once = max(plausible, learned)
-  Rest { began: now, plausible, plausible_at_once, outcomes_left: stale_outcomes }
+  is_few = items < few_items
+  Rest {
+    began: now,
+    least: if is_few { negligible_for_few } else { negligible },
+    plausible,
+    // If long steps keep following the searches, they're believed more each time. So a few
+    // searches are enough to learn any speed.
+    plausible_at_once: if is_few { plausible } else { max(plausible, parts * @taken) },
+    outcomes_left: stale_outcomes,
+  }
 }
 
 pub fn Rest.note_step(edit self, step: Duration) {
-  if @outcomes_left == 0 or step < negligible { return }
+  if @outcomes_left == 0 { return }
   most = if @outcomes_left == stale_outcomes { @plausible_at_once } else { @plausible }
-  @taken = max(@taken, min(step, most))
+  counted = min(step, most)
+  if counted >= @least { @taken = max(@taken, counted) }
 }
 
 pub fn Rest.note_outcome(edit self) {
