@@ -148,29 +148,40 @@ fn name_that_works_nearby(suspect: Suspect, reports: [Report], ledger: Ledger) -
 
   if optional_names(peers).is_empty() { return none }
 
-  // They may only fail in one region, say, so the peers in each wider scope are asked in turn.
-  common = narrowest_scope(peers)
-  own = Attributes.of(narrowest_scope(reports).pairs.filter(pair => not common.pairs.has(pair)))
-  wider_scopes = combinations_of(own, policy) catch _ {
-    panic("a scope has no more combinations than its outcomes")
-  }
-
   own_names = tallies_by_name(reports)
-  for wider in wider_scopes {
+  for wider in wider_scopes(combination, narrowest_scope(reports), narrowest_scope(peers)) {
+    // A fault of its own usually stands out by its failures alone, which is quick to see.
+    around = tally_in(wider, peers)
+    if not are_alike(suspect.tally, Tally {}, around, Tally {}) { continue }
+
     near = peers.filter(peer => wider.covers(peer.attributes))
     names = optional_names(near)
     for name, named in names {
-      own_named = own_names.get(name) else Tally {}
-      if not own_named.is_failing(policy)
-          and is_healthy(named, tally_beside(name, near, combination), names.size, policy)
-          and contrast(suspect.tally, own_named, tally_of(near), named)
-            < odds_against_a_fluke.ln() {
+      own = own_names.get(name) else Tally {}
+      if not own.is_failing(policy)
+          and are_alike(suspect.tally, own, around, named)
+          and is_healthy(named, tally_beside(name, near, combination), names.size, policy) {
         return name
       }
     }
   }
 
   none
+}
+
+// The requests without a name may only fail in one region, say. So besides all of a slice's peers,
+// it's compared with those that share one of its attributes, or all but one of its combination.
+fn wider_scopes(combination: Attributes, scope: Attributes, common: Attributes) -> Set<Attributes> {
+  var scopes = Set.of([Attributes.of([])])
+  for pair in scope.pairs {
+    if not common.pairs.has(pair) { scopes.add(Attributes.of([pair])) }
+  }
+
+  for pair in combination.pairs {
+    scopes.add(Attributes.of(combination.pairs.filter(other => other != pair)))
+  }
+
+  scopes
 }
 
 // Tallies the peers in just the slices where some have this name. A scope can name the other
@@ -192,13 +203,18 @@ fn slice_of(peer: Report, combination: Attributes) -> List<Attribute> {
   peer.attributes.pairs.filter(pair => combination.has_name(pair.0))
 }
 
-fn tally_of(reports: [Report]) -> Tally {
-  Tally { outcomes: reports.size, failures: reports.count(report => report.outcome is :failure) }
+fn tally_in(scope: Attributes, reports: [Report]) -> Tally {
+  var tally = Tally {}
+  for report in reports {
+    if scope.covers(report.attributes) { tally = tally.plus(report.outcome) }
+  }
+
+  tally
 }
 
-// How unlikely it is that two slices are samples of the same traffic, as for `is_healthy`. Each has
-// a tally of all its outcomes, and one of those with a name.
-fn contrast(first: Tally, first_named: Tally, second: Tally, second_named: Tally) -> F64 {
+// Whether two slices could be samples of the same traffic, judged as for `is_healthy`. Each has a
+// tally of all its outcomes, and one of those with a name.
+fn are_alike(first: Tally, first_named: Tally, second: Tally, second_named: Tally) -> Bool {
   (ones, others) = (kinds_in(first, first_named), kinds_in(second, second_named))
   total = first.outcomes + second.outcomes
   var surprise = 0.0
@@ -208,7 +224,7 @@ fn contrast(first: Tally, first_named: Tally, second: Tally, second_named: Tally
       + log_ratio(others[at], second.outcomes, both, total)
   }
 
-  surprise
+  surprise < odds_against_a_fluke.ln()
 }
 
 // Counts the failures and the successes that have a name, and then those that lack it.
