@@ -16,7 +16,11 @@ first_block() {
     "$package/README.md"
 }
 
-cd "$project"
+# This machine's cache could also hold a proof that a user wouldn't find.
+export STET_CACHE="$project/cache"
+
+mkdir "$project/example"
+cd "$project/example"
 stet new . tool
 rm -r src/* test
 first_block stet > src/main.stet
