@@ -1,7 +1,9 @@
 # Notes
 
 ## Open questions
-None.
+- Should a ramp count an outcome that it admitted before an overlapping block began, once that block's
+  trials have cleared the request's kind? It used to. It now doesn't, since such failures could relapse
+  the ramp, against rule 21.
 
 ## Rules that must always hold
 1. My request is refused only if it matches an active scope, and the verdict names that scope.
@@ -37,7 +39,8 @@ None.
 19. Requests that have a name, and clearly work, aren't newly blocked for the failures of those that
     lack it.
 20. However slow searches are, they leave my program most of its time.
-21. Failures that were sent before a block began never block again what its trials have cleared.
+21. Failures that were sent before a block began never block again what its trials have cleared, for
+    as long as that recovery is remembered.
 
 ## Other rules
 - Names and values are compared exactly, so `EU` isn't `eu`.
@@ -64,9 +67,9 @@ None.
 - Before it's blocked, a combination is judged again on parts that are counted from its outcomes,
   which include those beyond `max_width` and the requests that have or lack some name. If it doesn't
   fail throughout, its worst part is judged in its place. If it's only a name that works, that's the
-  worst part of the requests with the name. A search gives up once it has turned down 16
-  suspects in this way. Those that a freed part holds back come last, and are only blocked if the
-  scope that this leads to isn't held back.
+  worst part of the requests with the name. A search gives up once it has turned down 16 suspects in
+  this way. Those that a freed part holds back come last, and are only blocked if the scope that this
+  leads to isn't held back.
 - A name also works in a slice if it clearly does in the slice's peers, which have other values for
   its names, while requests that lack it fail beside it there. That's unless the slice differs from
   those peers at odds of a billion to one, or its own requests with the name are failing on

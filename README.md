@@ -121,11 +121,11 @@ Recovery has these limits:
 - Only a freed part's latest successes count. After its first window, a value that's missing from them can be blocked, even if an older success in the window had it. So a part with hundreds of users loses some of them for a while.
 
 ## Costs
-Searching for a block gets at most about a quarter of your time, since each search is followed by a rest three times as long. So where searches are slow, a block may come later by up to four times one search. That's up to 0.2 s with the default policy and five attributes, about 1 s with 14 attributes, and 2 s with ten times the default limits. A fault that takes several searches to settle pays that for each. The report that searches still takes as long as its search, and one that blocks a full window of 14 attributes took 0.8 s. slow/clock.stet measures these on the real clock.
+Searching for a block gets at most about a quarter of your time, since each search is followed by a rest three times as long. So where searches are slow, a block may come later by up to four times one search. That's about 0.2 s with the default policy and five attributes, 1 to 2 s with 14 attributes, and 2 s with ten times the default limits. A fault that takes several searches to settle pays that for each. The report that searches still takes as long as its search, and one that blocks a full window of 14 attributes took 0.8 s. slow/clock.stet measures these on the real clock.
 
 The breaker only sees a search's time in the readings that you give it, so give each call a fresh one. A lull just after a search looks the same, and can put off the next by up to about a second with the default limits. Searches that are far slower than their tables suggest take a few tries to be believed.
 
-With five attributes and full tables, test/load.stet measures about 15 µs a request and 14 MB. A report that searches for a scope to block took up to 40 ms. While a service fails at just under the threshold, searches keep running, and a request costs about ten times as much. They also keep running while a freed part lets failing traffic through, where test/freed.stet measures 50 to 120 µs a request. With 14 attributes, that was about 1 ms, and a search took up to 0.2 s. With 18 of 30 values each, the window is too short to block a broken tenant at all, and at 20 requests a second, each cost about 20 ms. With a window of 60 s, the cost can keep growing through a long incident, and passed 1 ms a request in its second hour.
+With five attributes and full tables, test/load.stet measures about 15 µs a request and 14 MB. A report that searches for a scope to block took up to 40 ms. While a service fails at just under the threshold, searches keep running, and a request costs about ten times as much. They also keep running while a freed part lets failing traffic through, where test/freed.stet measures 10 to 50 µs a request. With 14 attributes, that was about 0.3 ms, and a search took 0.2 s or more. With 18 of 30 values each, the window is too short to block a broken tenant at all, and at 20 requests a second, each cost about 20 ms. With a window of 60 s, the cost can keep growing through a long incident, and passed 1 ms a request in its second hour.
 
 ## Ramps
 Use a ramp if a scope can fail from too much load. An overloaded region passes its trials because it's idle, gets all its traffic at once, and falls over again. `Policy { ramp: [10, 25, 50] }` gives that traffic back in steps. Offered 200 requests a second, a region with room for 80 serves 14 without a ramp, and 34 with that one.
@@ -157,7 +157,7 @@ Here a *new* block is one that's announced as `:blocked` or `:widened`, and not 
 - **Faults beside a ramp.** No new block matches a success that a ramp remembers from less than a window ago.
 - **Thresholds.** `set_thresholds` fails exactly when a number is out of range, or `min_outcomes` is too high for the widest request that the breaker has noted, and then changes nothing. Otherwise it changes just those two settings, and no other call changes any. It blocks nothing. Active blocks that meet the new values are untouched, and the others are announced as withdrawn. A breaker that's set before any other call is identical to one that was made with those values. That the call keeps the window and the freed parts, and that setting the values in force changes no later answer, are only tested.
 - **Accepted requests.** Once a request has been checked or recorded without being too wide, no report of it, or of one with no more attributes, is ever rejected. That no other request lowers the ceiling, and the number in the error, are only tested.
-- **Late failures.** A failure that was sent before a block, and is of a kind that a remembered recovery cleared, stays out of the window, and blocks and relapses nothing. That each recovery is remembered, and that late failures of other kinds can't take one back, are only tested.
+- **Late failures.** A failure that was sent before a block, and is of a kind that a remembered recovery cleared, stays out of the window, and blocks and relapses nothing. That each recovery is remembered, which kinds it clears, and that late failures of other kinds can't take one back, are only tested.
 
 These gaps apply throughout, and are only tested:
 - **That anything happens.** No proof says that a fault ever gets blocked, or that a block ever gets a trial, moves up, narrows or lifts.
@@ -176,7 +176,7 @@ These gaps apply throughout, and are only tested:
 - That searches which are made to take 1 ms to 1 s leave most of the time, and that the timeouts of a hang never block again what has passed its trials.
 - Tasks that share a breaker, heavy traffic, and the cost of requests with up to 30 attributes.
 
-Two checks take minutes, so `stet test` leaves them out. Before you hand out a new version, run `slow/import.sh`, which adds the package to a new project and releases the first example. `stet build slow/clock.stet -o tmp/clock && tmp/clock` checks that a loop keeps up on the real clock.
+Two checks take over a minute, so `stet test` leaves them out. Before you hand out a new version, run `slow/import.sh`, which adds the package to a new project and releases the first example. `stet build slow/clock.stet -o tmp/clock && tmp/clock` checks that a loop keeps up on the real clock.
 
 ## What's checked at run time
 A `Policy` is checked where it's built. The counts are also checked against each other as they're subtracted, and a mismatch would panic.
