@@ -1,45 +1,33 @@
 # Notes
 
-## Open questions
-- Should a ramp count an outcome that it admitted before an overlapping block began, once that block's
-  trials have cleared the request's kind? It used to. It now doesn't, since such failures could relapse
-  the ramp, against rule 21.
-
 ## Rules that must always hold
 1. My request is refused only if it matches an active scope, and the verdict names that scope.
 2. No scope is blocked on fewer than the minimum number of outcomes that's now in force.
 3. The breaker never tracks more combinations than its limit, and that limit never forces the window
-   below `min_outcomes`.
+   below `min_outcomes`. To keep both, it rejects my report if `min_outcomes` such requests, with no
+   attribute in common, wouldn't fit, and only then. A rejected report changes nothing, and no change
+   of thresholds makes it reject a request that it has accepted before.
 4. The order in which I list attributes never changes a decision.
 5. Failures that a block explains are never held against other traffic.
-6. A slice that has recovered gets its traffic back, and until then trials stay occasional. But
-   trials may never find a working part that's one of very many values, and one that's too quiet to
-   succeed in every window may be blocked again. A stray failure can cost a freed part a slice for a
-   while.
+6. A slice that has recovered gets its traffic back, with or without a ramp, and until then trials
+   stay occasional. That holds even if a few busier parts of its scope stay broken, and rule 2 holds
+   for each of those. But trials may never find a working part that's one of very many values, and
+   one that's too quiet to succeed in every window may be blocked again. A stray failure can cost a
+   freed part a slice for a while.
 7. An outcome that can be told apart from a block's trials never passes for its recovery.
-8. My report is rejected only if `min_outcomes` such requests, with no attribute in common, wouldn't
-   fit in `max_combinations`. It then changes nothing.
-9. While the outage around it lasts, no new block cuts across what a freed part is successfully
+8. While the outage around it lasts, no new block cuts across what a freed part is successfully
    sending, unless that overlap is failing. What it's sending is judged by its latest successes. A
    relapse isn't a new block, and nothing holds it back.
-10. A step never admits more than its share of the requests that it has decided, rounded up.
-11. A ramp moves only on outcomes of requests that it admitted, and never moves up early or skips a
-    step.
-12. No new or widened block matches a success that a ramp remembers from less than a window ago.
-13. With no `ramp`, no block ever ramps, and I pay nothing for the feature.
-14. Traffic that keeps passing its trials gets through in the end, even if a few busier parts of its
-    scope stay broken, with or without a ramp. Rule 2 holds for each of those parts.
-15. A breaker whose thresholds are set before its first request answers exactly as one that was made
-    with them.
-16. Setting the thresholds that are already in force changes nothing, beyond what the passing of time
-    does.
-17. Setting the thresholds blocks nothing new. Numbers that are out of range give an error, and change
-    nothing.
-18. A change of thresholds never makes the breaker reject a request that it has accepted before.
-19. Requests that have a name, and clearly work, aren't newly blocked for the failures of those that
+9. A ramp's step never admits more than its share of the requests that it has decided, rounded up. A
+   ramp moves only on outcomes of requests that it admitted, and never moves up early or skips a step.
+10. No new or widened block matches a success that a ramp remembers from less than a window ago.
+11. Setting the thresholds blocks nothing new. If that's done before a breaker's first request, it
+    answers exactly as one that was made with them. Numbers that are out of range give an error, and
+    change nothing. Those already in force change nothing either, beyond what the passing of time does.
+12. Requests that have a name, and clearly work, aren't newly blocked for the failures of those that
     lack it.
-20. However slow searches are, they leave my program most of its time.
-21. Failures that were sent before a block began never block again what its trials have cleared, for
+13. However slow searches are, they leave my program most of its time.
+14. Failures that were sent before a block began never block again what its trials have cleared, for
     as long as that recovery is remembered.
 
 ## Other rules

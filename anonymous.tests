@@ -1,4 +1,4 @@
-// Tests of rule 19: requests that have a name aren't blocked for the failures of those without it.
+// Tests of rule 12: requests that have a name aren't blocked for the failures of those without it.
 import random
 
 import ./helpers { Caller, tags }

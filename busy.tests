@@ -1,4 +1,4 @@
-// Tests of rule 14: quiet traffic that works gets through, though busier parts stay broken.
+// Tests of rule 6: quiet traffic that works gets through, though busier parts stay broken.
 import random
 
 import ./helpers { Caller, tags }

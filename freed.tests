@@ -1,4 +1,4 @@
-// Tests of rule 9: what keeps new blocks off a part that trials have freed, and for how long.
+// Tests of rule 8: what keeps new blocks off a part that trials have freed, and for how long.
 import random
 
 import ./helpers { Caller, tags }

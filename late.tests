@@ -1,4 +1,4 @@
-// Tests of rule 21: outcomes that were sent before a block, and come after its recovery.
+// Tests of rule 14: outcomes that were sent before a block, and come after its recovery.
 import random
 
 import ./helpers { Caller, tags }

@@ -1,4 +1,4 @@
-// Tests of rules 3 and 8: a breaker either copes with wide requests, or says that it can't.
+// Tests of rule 3: a breaker either copes with wide requests, or says that it can't.
 import random
 
 import ./helpers { Caller, tags }

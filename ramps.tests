@@ -1,4 +1,4 @@
-// Tests of rules 10 to 13: how a recovered scope gets its traffic back in steps.
+// Tests of rules 9 and 10: how a recovered scope gets its traffic back in steps.
 import tasks
 
 import ./helpers { tags }

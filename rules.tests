@@ -46,7 +46,7 @@ const small = Policy {
 }
 
 // Two breakers get the same calls, with the attributes in opposite orders. The mirror is also made
-// with other thresholds, and is set to those in force before each check (rules 15 and 16).
+// with other thresholds, and is set to those in force before each check (rule 11).
 data Witness {
   policy: Policy,
   breaker: Breaker,

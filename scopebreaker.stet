@@ -129,7 +129,7 @@ pub port type Breaker {
     each.is_closed() or @ledger.policy.ramp.has(each.block.share)
   }
   claim every pub method except [set_thresholds] { @policy() == (old self).policy() }
-  // Rule 18. Once it keeps room for a request, it always will.
+  // Rule 3. Once it keeps room for a request, it always will.
   claim every method { @ledger.widest >= old @ledger.widest }
   claim every method except [report, report_sent, finish_trials, finish_admitted] {
     @reported == old @reported
@@ -197,7 +197,7 @@ spec fn Breaker.keeps_room_for(self, request: Attributes) -> Bool {
   request.pairs.size <= @ledger.widest
 }
 
-// Rule 18. A report only fails if its request is too wide.
+// Rule 3. A report only fails if its request is too wide.
 pub proof fn room_is_kept(breaker: Breaker, request: Attributes) {
   require breaker.keeps_room_for(request)
 
@@ -224,7 +224,7 @@ pub fn Breaker.check(edit self, request: Attributes, now: MonotonicTime) -> Verd
     :trial(block) => matches(request, block) and @blocks().has(block) and block.share == 0
   }
 
-  // Rule 10. The block that's named decides, and only its step counts the request.
+  // Rule 9. The block that's named decides, and only its step counts the request.
   claim if result is :refuse(block) | :admit(block) | :trial(block) {
     any at in 0..active.size { decides(at, active, request) and @holds[at].block == block }
   }
@@ -424,7 +424,7 @@ pub fn Breaker.report_sent(
     }
   }
 
-  // Rule 21. A failure from before a block that has been cleared of its kind is held against
+  // Rule 14. A failure from before a block that has been cleared of its kind is held against
   // nobody.
   claim if succeeds and outcome is :failure and (old self).is_outdated(request, sent, now) {
     is_drawn_from(@ledger.reports(), (old @ledger).reports())
@@ -585,7 +585,7 @@ pub fn Breaker.set_thresholds(
     every change in result { change is :expired(_) | :withdrawn(_) }
   }
 
-  // Rule 15.
+  // Rule 11.
   claim if succeeds and identical(old self, Breaker.new(was)) {
     result.is_empty() and identical(self, Breaker.new(@policy()))
   }
@@ -715,7 +715,7 @@ fn Breaker.update_clearances(edit self, report: Report) {
 fn Breaker.block_worst_suspect(edit self) -> List<Change> {
   claim every change in result { change is :blocked(_) | :widened(_, _) | :displaced(_) }
 
-  // Rule 9, for the parts that are being spared, and rule 12.
+  // Rule 8, for the parts that are being spared, and rule 10.
   claim every change in result {
     if change is :blocked(block) | :widened(block, _) {
       every each in @clearances { not each.is_cut_by(block.scope, old @ledger) }

@@ -1,4 +1,5 @@
-// Tests of rules 15 to 17: changing the thresholds of a breaker that's running.
+// Tests of changing the thresholds of a breaker that's running: rule 11, and the part of rule 3
+// that keeps an accepted request accepted.
 import tasks
 
 import ./helpers { Caller, tags }

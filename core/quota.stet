@@ -17,7 +17,7 @@ pub type Quota {
   // The next request is admitted once more than this many hundredths of one are owed.
   lot: Int = 0,
 }
-  // Rule 10, and the same from below.
+  // Rule 9, and the same from below.
   claim -100 < @share * @decided - 100 * @admitted < 100
   claim 0 <= @lot < 100
 

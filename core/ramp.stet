@@ -33,7 +33,7 @@ fn Step.new(share: Share, now: MonotonicTime) -> Step {
   Step { quota: Quota.new(share), since: now }
 }
 
-// Rule 11: whether one more outcome should take a step to the `next` share, where 0 means closed
+// Rule 9: whether one more outcome should take a step to the `next` share, where 0 means closed
 // and 100 means lifted.
 pub spec fn Step.leads_to(
   self,
