@@ -1,31 +1,18 @@
 // Tests of rule 12: requests that have a name aren't blocked for the failures of those without it.
 import random
 
-import ./helpers { Caller, tags }
-import ./scopebreaker { Attributes, Change }
-
-// Makes the next request, 10 ms after the last, and returns whether it was sent.
-fn Caller.send(edit self, text: Str, is_failure: Bool) -> ignorable Bool {
-  @now += 10ms
-  request = tags(text)
-  if @breaker.check(request, @now) is :refuse(_) { return false }
-  @changes += @breaker.report_sent(
-    request,
-    if is_failure { :failure } else { :success },
-    @now,
-    @now,
-  )
-  true
-}
+import ./helpers { Caller, failure_if, tags }
+import ./scopebreaker { Attributes }
 
 // Every fifth request is signed in. The others fail from 30 s on.
 fn shop(users: Int, anonymous: Str, users_fail: Bool, length: Duration) -> Caller {
   var caller = Caller.new()
   for n in 0..=length / 10ms {
     if n % 5 != 0 {
-      caller.send(anonymous, n >= 3000)
+      caller.send(anonymous, failure_if(n >= 3000))
     } else {
-      expect caller.send("app=shop user={n / 5 % users}", users_fail and n >= 3000) or users_fail
+      verdict = caller.send("app=shop user={n / 5 % users}", failure_if(users_fail and n >= 3000))
+      expect verdict is not :refuse(_) or users_fail
     }
   }
 
@@ -43,9 +30,9 @@ test "no signed-in request is refused when requests and their routes are drawn a
   for n in 0..630s / 10ms {
     kind = "app=shop route={rng.below(4)}"
     if rng.below(100) < 60 {
-      caller.send(kind, n >= 3000)
+      caller.send(kind, failure_if(n >= 3000))
     } else {
-      expect caller.send("{kind} user={rng.below(100)}", false)
+      expect caller.send("{kind} user={rng.below(100)}", :success) is not :refuse(_)
     }
   }
 }
@@ -87,8 +74,8 @@ fn Incident.follow(self, faults: [Attributes], edit rng: random.Rng) -> Caller {
       + if is_signed_in { " user={rng.below(@users)}" } else { "" }
     is_broken = n >= 3000 and tags(text).is_in_any(faults)
     is_hit = n >= 1500 and not is_signed_in and region < @failing_regions
-    is_sent = caller.send(text, is_broken or is_hit or rng.below(100) < @stray_percent)
-    expect is_sent or is_broken or not is_signed_in
+    verdict = caller.send(text, failure_if(is_broken or is_hit or rng.below(100) < @stray_percent))
+    expect verdict is not :refuse(_) or is_broken or not is_signed_in
   }
 
   caller

@@ -1,22 +1,47 @@
 import ./core/helpers as core
-import ./scopebreaker { Attributes, Breaker, Change, Outcome, Policy }
+import ./scopebreaker { Attributes, Breaker, Change, Outcome, Policy, Verdict }
 
 pub fn tags(text: Str) -> Attributes { core.tags(text) }
+
+pub fn failure_if(is_failure: Bool) -> Outcome {
+  if is_failure { :failure } else { :success }
+}
 
 pub const grid: List<Text> = ["eu v1", "eu v2", "us v1", "us v2"]
 pub const wide_grid: List<Text> = grid + ["eu v3", "us v3", "ap v1", "ap v2", "ap v3"]
 
-// A caller that sends 100 requests a second through a breaker.
-pub data Caller { breaker: Breaker, now: MonotonicTime, changes: List<Change> = [] }
+// Drives a breaker on a clock that the test moves, and keeps the changes that its reports return.
+pub data Caller {
+  breaker: Breaker,
+  start: MonotonicTime,
+  now: MonotonicTime,
+  changes: List<Change> = [],
+}
 
 // What became of some traffic.
 pub data Totals { failed: Int = 0, wrongly_refused: Int = 0 }
 
 pub fn Caller.new(policy: Policy = Policy {}) -> Caller {
-  Caller { breaker: Breaker.new(policy), now: Clock.monotonic() }
+  start = Clock.monotonic()
+  Caller { breaker: Breaker.new(policy), start, now: start }
 }
 
-// Sends each kind of request in turn. A request fails if it has all the attributes of some fault.
+// Makes a request this long after the last call, and reports it at once unless it's refused.
+pub fn Caller.send(
+  edit self,
+  text: Str,
+  outcome: Outcome,
+  after: Duration = 10ms,
+) -> ignorable Verdict {
+  @now += after
+  request = tags(text)
+  verdict = @breaker.check(request, @now)
+  if verdict is not :refuse(_) { @report(request, outcome) }
+  verdict
+}
+
+// Sends each kind of request in turn, at 100 a second. A request fails if it has all the attributes
+// of some fault.
 pub fn Caller.run(edit self, kinds: [Text], faults: [Text], length: Duration) -> ignorable Totals {
   requests = kinds.map(kind => tags(kind))
   broken = faults.map(fault => tags(fault))
@@ -41,18 +66,78 @@ pub fn Caller.report(edit self, request: Attributes, outcome: Outcome, times: In
   for _ in 0..times { @changes.append(@breaker.report(request, outcome, @now)) }
 }
 
+// Returns the changes that this one report made.
+pub fn Caller.report_sent(
+  edit self,
+  request: Attributes,
+  outcome: Outcome,
+  sent: MonotonicTime,
+) -> ignorable List<Change> {
+  changes = @breaker.report_sent(request, outcome, sent, @now)
+  @changes.extend(changes)
+  changes
+}
+
 pub fn Caller.set(edit self, min_outcomes: Int, failure_percent: Int) -> ignorable List<Change> {
   @breaker.set_thresholds(min_outcomes, failure_percent, @now)
 }
 
 // Waits long enough for a trial of any kind of request, and reports how it went.
 pub fn Caller.try_once(edit self, text: Str, outcome: Outcome) {
-  @now += 2 * @breaker.policy().trial_interval
-  expect @breaker.check(tags(text), @now) is :trial(_)
-  @report(tags(text), outcome)
+  expect @send(text, outcome, 2 * @breaker.policy().trial_interval) is :trial(_)
 }
 
 // The blocked scopes, as in "eu, v1; us".
 pub fn Caller.blocked(self) -> Text {
   @breaker.blocks().map(block => "{block.scope}").sorted().join("; ")
+}
+
+// The calls below take their times as offsets from the caller's start.
+
+pub fn Caller.check_at(edit self, text: Str, at: Duration) -> Verdict {
+  @now = @start + at
+  @breaker.check(tags(text), @now)
+}
+
+// Returns how many of the checks were admitted. The rest have to be refused.
+pub fn Caller.ask_at(edit self, times: Int, text: Str, at: Duration) -> ignorable Int {
+  var admitted = 0
+  for _ in 0..times {
+    verdict = @check_at(text, at)
+    expect verdict is :admit(_) | :refuse(_)
+    if verdict is :admit(_) { admitted += 1 }
+  }
+
+  admitted
+}
+
+// Returns the last report's changes. The others have to make none.
+pub fn Caller.report_at(
+  edit self,
+  times: Int,
+  text: Str,
+  outcome: Outcome,
+  sent: Duration,
+  at: Duration,
+) -> ignorable List<Change> {
+  @now = @start + at
+  var changes = List<Change>()
+  for _ in 0..times {
+    expect changes == []
+    changes = @report_sent(tags(text), outcome, @start + sent)
+  }
+
+  changes
+}
+
+// Makes a successful trial in each of the five seconds after this time.
+pub fn Caller.pass_trials(edit self, text: Str, after: Duration) -> ignorable List<Change> {
+  var changes = List<Change>()
+  for n in 1..=5 {
+    at = after + n * 1s
+    expect changes == [] and @check_at(text, at) is :trial(_)
+    changes = @report_at(1, text, :success, at, at)
+  }
+
+  changes
 }

@@ -2,38 +2,28 @@
 import random
 
 import ./helpers { Caller, tags }
-import ./scopebreaker { Attributes, Outcome, Policy }
+import ./scopebreaker { Attributes, Policy }
 
 data Hung { request: Attributes, sent: MonotonicTime }
 
-// A caller whose requests may hang, and are then reported as failures when they time out.
-data Client { caller: Caller, start: MonotonicTime, timeout: Duration, hung: Deque<Hung> = Deque() }
+// The requests that are hanging, oldest first. Each is reported as a failure when it times out.
+data Hangs { timeout: Duration, requests: Deque<Hung> = Deque() }
 
 type Fate = works | breaks | hangs
 
-fn Client.new(policy: Policy, timeout: Duration) -> Client {
-  caller = Caller.new(policy)
-  Client { caller, start: caller.now, timeout }
-}
-
-fn Client.report(edit self, request: Attributes, outcome: Outcome, sent: MonotonicTime) {
-  @caller.changes += @caller.breaker.report_sent(request, outcome, sent, @caller.now)
-}
-
-// Returns whether the request was sent.
-fn Client.send(edit self, text: Str, fate: Fate, at: Duration) -> Bool {
-  (request, now) = (tags(text), @start + at)
-  @caller.now = now
-  while @hung.first() is some(oldest) and oldest.sent + @timeout <= now {
-    @report(oldest.request, :failure, oldest.sent)
-    @hung.pop_front()
+// Reports the timeouts that are due, and makes a request. Returns whether that was sent.
+fn Caller.send_or_hang(edit self, text: Str, fate: Fate, at: Duration, edit hangs: Hangs) -> Bool {
+  @now = @start + at
+  while hangs.requests.first() is some(oldest) and oldest.sent + hangs.timeout <= @now {
+    @report_sent(oldest.request, :failure, oldest.sent)
+    hangs.requests.pop_front()
   }
 
-  if @caller.breaker.check(request, now) is :refuse(_) { return false }
+  if @check_at(text, at) is :refuse(_) { return false }
   match fate {
-    :works => @report(request, :success, now)
-    :breaks => @report(request, :failure, now)
-    :hangs => @hung.push_back(Hung { request, sent: now })
+    :works => @report_sent(tags(text), :success, @now)
+    :breaks => @report_sent(tags(text), :failure, @now)
+    :hangs => hangs.requests.push_back(Hung { request: tags(text), sent: @now })
   }
 
   true
@@ -42,18 +32,19 @@ fn Client.send(edit self, text: Str, fate: Fate, at: Duration) -> Bool {
 // Region eu hangs from 30 s until 90 s, and fails at once from the time that it `breaks`. Nothing
 // may be refused from the time that it's `clear` until then. Returns when eu was blocked.
 fn hang(ramp: [Int], clear: Duration, breaks: Duration, length: Duration) -> List<Duration> {
-  var client = Client.new(Policy { ramp }, 60s)
+  var caller = Caller.new(Policy { ramp }), hangs = Hangs { timeout: 60s }
   for n in 0..=length / 10ms {
     (at, is_eu) = (n * 10ms, n % 2 == 1)
     var fate = Fate.works
     if is_eu and 30s <= at < 90s { fate = :hangs }
     if is_eu and at >= breaks { fate = :breaks }
-    is_sent = client.send(if is_eu { "region=eu" } else { "region=us" }, fate, at)
+    is_sent =
+      caller.send_or_hang(if is_eu { "region=eu" } else { "region=us" }, fate, at, edit hangs)
     expect is_sent or (is_eu and not (clear <= at < breaks))
   }
 
-  client.caller.changes.filter_map(change => {
-    if change is :blocked(block) | :relapsed(block) { block.since - client.start } else { none }
+  caller.changes.filter_map(change => {
+    if change is :blocked(block) | :relapsed(block) { block.since - caller.start } else { none }
   })
 }
 
@@ -76,7 +67,8 @@ test "whatever hung, its timeouts never block again what trials have cleared" {
   var rng = random.new(each(0..30)), cleared = List<Attributes>()
   fault = tags(["", "region=0", "version=0", "region=0 version=0"][rng.below(4)])
   (timeout, broken_routes) = ((15 + rng.below(60)) * 1s, rng.below(3))
-  var client = Client.new(Policy { ramp: if rng.below(2) == 0 { [25, 50] } else { [] } }, timeout)
+  var caller = Caller.new(Policy { ramp: if rng.below(2) == 0 { [25, 50] } else { [] } })
+  var hangs = Hangs { timeout }
   for n in 0..(30s + 2 * timeout) / 20ms {
     (at, route) = (n * 20ms, rng.below(4))
     text = "region={rng.below(2)} version={rng.below(2)} route={route}"
@@ -93,8 +85,8 @@ test "whatever hung, its timeouts never block again what trials have cleared" {
       }
     }
 
-    _ = client.send(text, fate, at)
-    for change in replace(edit client.caller.changes, []) {
+    _ = caller.send_or_hang(text, fate, at, edit hangs)
+    for change in replace(edit caller.changes, []) {
       match change {
         :recovered(_) | :ramping(_) | :narrowed(_, _) => if fate is :works {
           cleared.push(tags(text))
@@ -110,78 +102,72 @@ test "whatever hung, its timeouts never block again what trials have cleared" {
   expect not cleared.is_empty() or broken_routes > 0
 }
 
-fn Client.timeouts(edit self, text: Str, times: Int, sent: MonotonicTime) {
-  for _ in 0..times { @report(tags(text), :failure, sent) }
+fn Caller.timeouts(edit self, text: Str, times: Int, sent: MonotonicTime) {
+  for _ in 0..times { @report_sent(tags(text), :failure, sent) }
 }
 
 // Blocks eu at the start, and lifts the block or starts its ramp.
-fn recovered(policy: Policy = Policy {}) -> Client {
-  var client = Client.new(policy, 1h)
-  client.caller.report(tags("eu"), :failure, policy.min_outcomes)
-  for _ in 0..5 { client.caller.try_once("eu", :success) }
-  client
+fn recovered(policy: Policy = Policy {}) -> Caller {
+  var caller = Caller.new(policy)
+  caller.report(tags("eu"), :failure, policy.min_outcomes)
+  for _ in 0..5 { caller.try_once("eu", :success) }
+  caller
 }
 
 test "a recovery is remembered for the idle timeout, and only for what was sent before its block" {
   (sent, wait, blocked) = each((0s, 5m - 1us, ""), (0s, 5m, "eu"), (1us, 0s, "eu"))
-  var client = recovered()
-  client.caller.now += wait
-  client.timeouts("eu", 20, client.start + sent)
-  expect client.caller.blocked() == blocked
+  var caller = recovered()
+  caller.now += wait
+  caller.timeouts("eu", 20, caller.start + sent)
+  expect caller.blocked() == blocked
 }
 
 test "reports that don't say when they were sent count as usual" {
-  var client = recovered()
-  client.caller.report(tags("eu"), :failure, 20)
-  expect client.caller.blocked() == "eu"
+  var caller = recovered()
+  caller.report(tags("eu"), :failure, 20)
+  expect caller.blocked() == "eu"
 }
 
 test "late failures of another scope count as usual" {
-  var client = recovered()
-  client.timeouts("us", 20, client.start)
-  expect client.caller.blocked() == "us"
+  var caller = recovered()
+  caller.timeouts("us", 20, caller.start)
+  expect caller.blocked() == "us"
 }
 
 test "a ramp's recovery is remembered though the ramp is withdrawn" {
-  var client = recovered(Policy { ramp: [50] })
-  expect client.caller.set(21, 50) is [:withdrawn(_)]
-  client.timeouts("eu", 50, client.start)
-  expect client.caller.blocked() == ""
+  var caller = recovered(Policy { ramp: [50] })
+  expect caller.set(21, 50) is [:withdrawn(_)]
+  caller.timeouts("eu", 50, caller.start)
+  expect caller.blocked() == ""
 }
 
 test "only the latest max_outcomes recoveries are remembered" {
-  var client = recovered(Policy { min_outcomes: 2, max_outcomes: 2 })
+  var caller = recovered(Policy { min_outcomes: 2, max_outcomes: 2 })
   others = each(1, 2)
   for n in 0..others {
-    client.caller.report(tags("other={n}"), :failure, 2)
-    for _ in 0..5 { client.caller.try_once("other={n}", :success) }
+    caller.report(tags("other={n}"), :failure, 2)
+    for _ in 0..5 { caller.try_once("other={n}", :success) }
   }
 
-  client.timeouts("eu", 2, client.start)
-  expect client.caller.blocked() == if others == 1 { "" } else { "eu" }
+  caller.timeouts("eu", 2, caller.start)
+  expect caller.blocked() == if others == 1 { "" } else { "eu" }
 }
 
 test "after a narrowing, the rest's late failures count, but can't block a quiet part that's cleared" {
-  var client = Client.new(Policy {}, 1h)
-  for version in [2, 3] {
-    client.caller.report(tags("eu version={version}"), :failure, 10)
-  }
+  var caller = Caller.new()
+  for version in [2, 3] { caller.report(tags("eu version={version}"), :failure, 10) }
 
   for _ in 0..5 {
-    client.caller.try_once("eu version=2", :failure)
-    client.caller.try_once("eu version=1", :success)
+    caller.try_once("eu version=2", :failure)
+    caller.try_once("eu version=1", :success)
   }
 
-  expect client.caller.changes is [:blocked(_), :narrowed(_, [])]
-  client.caller.now += 1m
+  expect caller.changes is [:blocked(_), :narrowed(_, [])]
+  caller.now += 1m
   is_late = each(true, false)
   for n in 0..60 {
-    client.timeouts(
-      "eu version={1 + n % 3}",
-      1,
-      if is_late { client.start } else { client.caller.now },
-    )
+    caller.timeouts("eu version={1 + n % 3}", 1, if is_late { caller.start } else { caller.now })
   }
 
-  expect client.caller.blocked() == if is_late { "eu, version=2; eu, version=3" } else { "eu" }
+  expect caller.blocked() == if is_late { "eu, version=2; eu, version=3" } else { "eu" }
 }

@@ -1,92 +1,39 @@
 // Tests of rules 9 and 10: how a recovered scope gets its traffic back in steps.
 import tasks
 
-import ./helpers { tags }
-import ./scopebreaker { Block, Breaker, Change, Outcome, Policy, Tally, Verdict }
+import ./helpers { Caller, tags }
+import ./scopebreaker { Block, Breaker, Change, Outcome, Policy, Tally }
 
 const eu = "region=eu"
 const two_steps = Policy { ramp: [10, 50] }
 
-// A breaker whose calls are given their times from a common zero.
-data Run { breaker: Breaker, zero: MonotonicTime }
-
-fn Run.new(policy: Policy = two_steps) -> Run {
-  Run { breaker: Breaker.new(policy), zero: Clock.monotonic() }
-}
-
-fn Run.check(edit self, text: Str, at: Duration) -> Verdict {
-  @breaker.check(tags(text), @zero + at)
-}
-
-// Returns how many of the checks were admitted. The rest have to be refused.
-fn Run.ask(edit self, times: Int, text: Str, at: Duration) -> ignorable Int {
-  var admitted = 0
-  for _ in 0..times {
-    verdict = @check(text, at)
-    expect verdict is :admit(_) | :refuse(_)
-    if verdict is :admit(_) { admitted += 1 }
-  }
-
-  admitted
-}
-
-// Returns the last report's changes. The others have to make none.
-fn Run.report(
-  edit self,
-  times: Int,
-  text: Str,
-  outcome: Outcome,
-  sent: Duration,
-  at: Duration,
-) -> ignorable List<Change> {
-  var changes = List<Change>()
-  for _ in 0..times {
-    expect changes == []
-    changes = @breaker.report_sent(tags(text), outcome, @zero + sent, @zero + at)
-  }
-
-  changes
-}
-
-// Makes a successful trial in each of the five seconds after this time.
-fn Run.pass_trials(edit self, text: Str, after: Duration) -> ignorable List<Change> {
-  var changes = List<Change>()
-  for n in 1..=5 {
-    at = after + n * 1s
-    expect changes == [] and @check(text, at) is :trial(_)
-    changes = @report(1, text, :success, at, at)
-  }
-
-  changes
-}
-
-fn Run.block(self, scope: Str) -> Block {
+fn Caller.block(self, scope: Str) -> Block {
   @breaker.blocks().first_where(block => block.scope == tags(scope)) else panic("it isn't blocked")
 }
 
 // The blocks in order, as in "region=eu at 10; region=us at 0".
-fn Run.shares(self) -> Text {
+fn Caller.shares(self) -> Text {
   @breaker.blocks().map(block => "{block.scope} at {block.share}").join("; ")
 }
 
 // region=eu starts ramping at 5 s.
-fn started(policy: Policy = two_steps) -> Run {
-  var run = Run.new(policy)
-  run.report(20, eu, :failure, 0s, 0s)
-  expect run.pass_trials(eu, 0s) is [:ramping(block)] and block == run.block(eu)
-  run
+fn started(policy: Policy = two_steps) -> Caller {
+  var caller = Caller.new(policy)
+  caller.report_at(20, eu, :failure, 0s, 0s)
+  expect caller.pass_trials(eu, 0s) is [:ramping(block)] and block == caller.block(eu)
+  caller
 }
 
 // region=eu moves up to 50 at 10 s.
-fn at_half() -> Run {
-  var run = started()
-  expect run.ask(100, eu, 6s) == 10
-  expect run.report(9, eu, :success, 6s, 9999ms) == []
-  expect run.block(eu).step == Tally { outcomes: 9 }
-  expect run.report(1, eu, :success, 6s, 10s) is [:ramping(block)]
+fn at_half() -> Caller {
+  var caller = started()
+  expect caller.ask_at(100, eu, 6s) == 10
+  expect caller.report_at(9, eu, :success, 6s, 9999ms) == []
+  expect caller.block(eu).step == Tally { outcomes: 9 }
+  expect caller.report_at(1, eu, :success, 6s, 10s) is [:ramping(block)]
     and block.share == 50
     and block.step == Tally {}
-  run
+  caller
 }
 
 test "trials start a ramp, or lift the block if there's none" {
@@ -95,84 +42,87 @@ test "trials start a ramp, or lift the block if there's none" {
   expect block.evidence == Tally { outcomes: 20, failures: 20 }
   expect "{Change.ramping(block)}" == "ramping region=eu at 10%"
 
-  var run = Run.new(Policy {})
-  run.report(20, eu, :failure, 0s, 0s)
-  expect run.block(eu).share == 0 and run.block(eu).step == Tally {}
-  expect run.pass_trials(eu, 0s) is [:recovered(_)]
+  var caller = Caller.new(Policy {})
+  caller.report_at(20, eu, :failure, 0s, 0s)
+  expect caller.block(eu).share == 0 and caller.block(eu).step == Tally {}
+  expect caller.pass_trials(eu, 0s) is [:recovered(_)]
 }
 
 test "a ramp climbs each step and then lifts" {
-  var run = at_half()
-  expect run.ask(100, eu, 11s) == 50
-  expect run.report(4, eu, :success, 11s, 15s) == []
-  expect run.report(1, eu, :success, 11s, 15s) is [:recovered(_)]
-  expect run.check(eu, 15s) == :allow(Tally {})
+  var caller = at_half()
+  expect caller.ask_at(100, eu, 11s) == 50
+  expect caller.report_at(4, eu, :success, 11s, 15s) == []
+  expect caller.report_at(1, eu, :success, 11s, 15s) is [:recovered(_)]
+  expect caller.check_at(eu, 15s) == :allow(Tally {})
 }
 
 test "a failing step moves down, and the first one closes the block again" {
-  var run = at_half()
-  expect run.ask(100, eu, 11s) == 50
-  expect run.report(20, eu, :failure, 11s, 12s) is [:ramping(lower)] and lower.share == 10
-  expect run.report(10, eu, :success, 11s, 12s) == []
+  var caller = at_half()
+  expect caller.ask_at(100, eu, 11s) == 50
+  expect caller.report_at(20, eu, :failure, 11s, 12s) is [:ramping(lower)] and lower.share == 10
+  expect caller.report_at(10, eu, :success, 11s, 12s) == []
   closed = Block {
     scope: tags(eu),
     evidence: Tally { outcomes: 20, failures: 10 },
-    since: run.zero + 12s,
+    since: caller.start + 12s,
     trials: Tally {},
-    next_trial: run.zero + 13s,
+    next_trial: caller.start + 13s,
     share: 0,
     step: Tally {},
   }
 
-  expect run.report(10, eu, :failure, 11s, 12s) == [:relapsed(closed)]
-  expect run.report(10, eu, each(Outcome.all), 11s, 12s) == []
-  expect run.breaker.blocks() == [closed]
+  expect caller.report_at(10, eu, :failure, 11s, 12s) == [:relapsed(closed)]
+  expect caller.report_at(10, eu, each(Outcome.all), 11s, 12s) == []
+  expect caller.breaker.blocks() == [closed]
   expect "{Change.relapsed(closed)}" == "closed region=eu (10 of 20 failed) again"
 }
 
 test "a ramp ignores the outcomes of requests that it didn't admit" {
-  var run = started()
-  expect run.ask(100, eu, 6s) == 10
-  run.report(30, eu, :failure, each(4s, 5s), 11s)
-  run.report(30, "region=eu route=1", :success, 6s, 11s)
-  expect run.block(eu).share == 10 and run.block(eu).step == Tally {}
-  expect run.check("region=us", 11s) == :allow(Tally {})
+  var caller = started()
+  expect caller.ask_at(100, eu, 6s) == 10
+  caller.report_at(30, eu, :failure, each(4s, 5s), 11s)
+  caller.report_at(30, "region=eu route=1", :success, 6s, 11s)
+  expect caller.block(eu).share == 10 and caller.block(eu).step == Tally {}
+  expect caller.check_at("region=us", 11s) == :allow(Tally {})
 }
 
 test "a ramp counts one outcome for each request, and nothing else moves it" {
-  var run = started()
-  run.ask(100, eu, 6s)
-  run.report(30, eu, :success, 6s, 7s)
-  expect run.report(30, eu, each(Outcome.all), 6s, 60s) == []
-  expect run.ask(100, eu, 60s) == 10
-  expect run.block(eu).share == 10 and run.block(eu).step == Tally { outcomes: 10 }
+  var caller = started()
+  caller.ask_at(100, eu, 6s)
+  caller.report_at(30, eu, :success, 6s, 7s)
+  expect caller.report_at(30, eu, each(Outcome.all), 6s, 60s) == []
+  expect caller.ask_at(100, eu, 60s) == 10
+  expect caller.block(eu).share == 10 and caller.block(eu).step == Tally { outcomes: 10 }
 }
 
 test "a step that's at the threshold on too few outcomes stays where it is" {
-  var run = started()
-  run.ask(200, eu, 6s)
-  run.report(5, eu, :failure, 6s, 20s)
-  expect run.report(5, eu, :success, 6s, 20s) == []
-  expect run.report(1, eu, :success, 6s, 20s) is [:ramping(_)]
+  var caller = started()
+  caller.ask_at(200, eu, 6s)
+  caller.report_at(5, eu, :failure, 6s, 20s)
+  expect caller.report_at(5, eu, :success, 6s, 20s) == []
+  expect caller.report_at(1, eu, :success, 6s, 20s) is [:ramping(_)]
 }
 
 test "a ramp gives up on its oldest requests once too many are unanswered" {
-  var run = started(Policy { ..two_steps, max_outcomes: 300 })
-  for id in 0..=300 { expect run.ask(10, "region=eu id={id}", 6s) == 1 }
+  var caller = started(Policy { ..two_steps, max_outcomes: 300 })
+  for id in 0..=300 { expect caller.ask_at(10, "region=eu id={id}", 6s) == 1 }
   for id in 0..=1 {
-    run.report(1, "region=eu id={id}", :success, 6s, 6s)
-    expect run.block(eu).step.outcomes == id
+    caller.report_at(1, "region=eu id={id}", :success, 6s, 6s)
+    expect caller.block(eu).step.outcomes == id
   }
 }
 
 test "kinds of request in strict rotation all get a turn" {
-  var run = started(), routes = List.filled(10, 0)
-  for n in 0..2000 { routes[n % 10] += run.ask(1, "region=eu route={n % 10}", 6s) }
+  var caller = started(), routes = List.filled(10, 0)
+  for n in 0..2000 {
+    routes[n % 10] += caller.ask_at(1, "region=eu route={n % 10}", 6s)
+  }
+
   expect routes.sum() == 200 and routes.all(admitted => admitted >= 1)
 
   var half = at_half(), versions = List.filled(2, 0)
   for n in 0..1000 {
-    versions[n % 2] += half.ask(1, "region=eu version={n % 2}", 11s)
+    versions[n % 2] += half.ask_at(1, "region=eu version={n % 2}", 11s)
   }
 
   expect versions.sum() == 500 and versions.all(admitted => admitted >= 100)
@@ -181,10 +131,10 @@ test "kinds of request in strict rotation all get a turn" {
 // Offers 200 requests a second to a region that has room for 80 from 20 s to 320 s. Returns how
 // many succeed in that time.
 fn served_in_overload(policy: Policy) -> Int {
-  var run = Run.new(policy), recent = Deque<Duration>(), served = 0
+  var caller = Caller.new(policy), recent = Deque<Duration>(), served = 0
   for n in 0..400s / 5ms {
     at = n * 5ms
-    verdict = run.check(eu, at)
+    verdict = caller.check_at(eu, at)
     if at >= 360s { expect verdict is :allow(_) }
     if verdict is :refuse(_) { continue }
 
@@ -193,7 +143,7 @@ fn served_in_overload(policy: Policy) -> Int {
     is_failure = is_limited and recent.size >= 80
     recent.push_back(at)
     if is_limited and not is_failure { served += 1 }
-    run.report(1, eu, if is_failure { :failure } else { :success }, at, at)
+    caller.report_at(1, eu, if is_failure { :failure } else { :success }, at, at)
   }
 
   served
@@ -205,22 +155,22 @@ test "an overloaded region serves far more with a ramp" {
 }
 
 test "a fault beside a ramp gets a block of its own, until the ramp's successes are a window old" {
-  var run = started()
+  var caller = started()
   at = each(6s, 15s - 1us, 15s)
-  changes = run.report(20, "region=us", :failure, at, at)
+  changes = caller.report_at(20, "region=us", :failure, at, at)
   if at < 15s {
-    expect changes is [:blocked(_)] and run.shares() == "region=eu at 10; region=us at 0"
+    expect changes is [:blocked(_)] and caller.shares() == "region=eu at 10; region=us at 0"
   } else {
-    expect changes is [:widened(_, [_])] and run.shares() == "everything at 0"
+    expect changes is [:widened(_, [_])] and caller.shares() == "everything at 0"
   }
 }
 
 test "a success that a ramp counts is spared for a window from its report, in later steps too" {
-  var run = at_half()
-  run.report(1, eu, :success, 19s, 19s)
+  var caller = at_half()
+  caller.report_at(1, eu, :success, 19s, 19s)
   (at, expected) = each((20s - 1us, "region=eu at 50; region=us at 0"), (20s, "everything at 0"))
-  run.report(20, "region=us", :failure, at, at)
-  expect run.shares() == expected
+  caller.report_at(20, "region=us", :failure, at, at)
+  expect caller.shares() == expected
 }
 
 test "a ramp spares only its latest 200 successes, and none of its failures" {
@@ -230,145 +180,147 @@ test "a ramp spares only its latest 200 successes, and none of its failures" {
     (Outcome.failure, 0, "region=eu at 10; beta at 0"),
   )
 
-  var run = started()
-  run.ask(10, "region=eu beta", 6s)
-  run.ask(2000, eu, 6s)
-  run.report(1, "region=eu beta", outcome, 6s, 6s)
-  run.report(later, eu, :success, 6s, 6s)
-  run.report(20, "beta", :failure, 6s, 6s)
-  expect run.shares() == expected
+  var caller = started()
+  caller.ask_at(10, "region=eu beta", 6s)
+  caller.ask_at(2000, eu, 6s)
+  caller.report_at(1, "region=eu beta", outcome, 6s, 6s)
+  caller.report_at(later, eu, :success, 6s, 6s)
+  caller.report_at(20, "beta", :failure, 6s, 6s)
+  expect caller.shares() == expected
 }
 
 test "a block beside a ramp still widens, as far as the ramp's successes let it" {
-  var run = started(Policy { ..two_steps, max_blocks: each(2, 8) })
-  run.report(20, "region=us version=v1", :failure, 6s, 6s)
-  expect run.report(20, "region=us version=v2", :failure, 6s, 6s) is [:widened(_, [_])]
-  expect run.shares() == "region=eu at 10; region=us at 0"
+  var caller = started(Policy { ..two_steps, max_blocks: each(2, 8) })
+  caller.report_at(20, "region=us version=v1", :failure, 6s, 6s)
+  expect caller.report_at(20, "region=us version=v2", :failure, 6s, 6s) is [:widened(_, [_])]
+  expect caller.shares() == "region=eu at 10; region=us at 0"
 }
 
 test "a ramp keeps its place until a much larger fault displaces it" {
-  var run = started(Policy { ..two_steps, max_blocks: 1 })
-  expect run.report(41, "region=us", :failure, 6s, 6s) is [:displaced(_), :blocked(_)]
-  expect run.shares() == "region=us at 0"
+  var caller = started(Policy { ..two_steps, max_blocks: 1 })
+  expect caller.report_at(41, "region=us", :failure, 6s, 6s) is [:displaced(_), :blocked(_)]
+  expect caller.shares() == "region=us at 0"
 }
 
 test "a ramp expires once no request has matched it for the idle timeout" {
-  var run = started()
-  run.ask(1, eu, 300s)
-  expect run.report(1, "region=us", :success, 599s, 599s) == []
-  expect run.report(1, "region=us", :success, 600s, 600s) is [:expired(block)] and block.share == 10
+  var caller = started()
+  caller.ask_at(1, eu, 300s)
+  expect caller.report_at(1, "region=us", :success, 599s, 599s) == []
+  expect caller.report_at(1, "region=us", :success, 600s, 600s) is [:expired(block)]
+    and block.share == 10
 }
 
 test "a fault beside a ramp is blocked, even if no tracked combination keeps off its successes" {
-  var run = Run.new(Policy { ..two_steps, max_width: each(0, 1, 3) })
-  for version in ["v1", "v2"] { run.report(10, "eu {version}", :failure, 0s, 0s) }
-  run.pass_trials("eu v2", 0s)
-  for region in ["us", "ap"] { run.report(10, "{region} v1", :success, 6s, 6s) }
+  var caller = Caller.new(Policy { ..two_steps, max_width: each(0, 1, 3) })
+  for version in ["v1", "v2"] { caller.report_at(10, "eu {version}", :failure, 0s, 0s) }
+  caller.pass_trials("eu v2", 0s)
+  for region in ["us", "ap"] { caller.report_at(10, "{region} v1", :success, 6s, 6s) }
   for _ in 0..20 {
-    for region in ["us", "ap"] { run.report(1, "{region} v2", :failure, 6s, 6s) }
+    for region in ["us", "ap"] { caller.report_at(1, "{region} v2", :failure, 6s, 6s) }
   }
 
-  expect run.shares() == "eu at 10; us, v2 at 0; ap, v2 at 0"
+  expect caller.shares() == "eu at 10; us, v2 at 0; ap, v2 at 0"
 }
 
 const v2 = "version=v2"
 const both = "region=eu version=v2"
 
 // region=eu is at 50, and has admitted five requests with both when version=v2 is blocked at 12 s.
-fn with_v2_closed() -> Run {
-  var run = at_half()
-  expect run.ask(10, both, 11s) == 5
-  run.report(20, v2, :failure, 12s, 12s)
-  expect run.shares() == "region=eu at 50; version=v2 at 0"
-  run
+fn with_v2_closed() -> Caller {
+  var caller = at_half()
+  expect caller.ask_at(10, both, 11s) == 5
+  caller.report_at(20, v2, :failure, 12s, 12s)
+  expect caller.shares() == "region=eu at 50; version=v2 at 0"
+  caller
 }
 
 test "a closed block decides alone, and no ramp counts what it matches" {
-  var run = with_v2_closed()
-  expect run.check(both, 12s) == :refuse(run.block(v2))
-  before = run.block(eu)
-  expect run.check(both, 13s) is :trial(block) and block.scope == tags(v2)
-  run.report(1, both, :failure, 13s, 13s)
-  run.report(5, both, :failure, 11s, 13s)
-  expect run.block(eu) == before
-  expect run.block(v2).trials == Tally { outcomes: 1, failures: 1 }
+  var caller = with_v2_closed()
+  expect caller.check_at(both, 12s) == :refuse(caller.block(v2))
+  before = caller.block(eu)
+  expect caller.check_at(both, 13s) is :trial(block) and block.scope == tags(v2)
+  caller.report_at(1, both, :failure, 13s, 13s)
+  caller.report_at(5, both, :failure, 11s, 13s)
+  expect caller.block(eu) == before
+  expect caller.block(v2).trials == Tally { outcomes: 1, failures: 1 }
 }
 
 test "of two ramps, the one with the lower share decides, and counts the outcomes" {
-  var run = with_v2_closed()
-  expect run.pass_trials(both, 12s) is [:ramping(_)]
+  var caller = with_v2_closed()
+  expect caller.pass_trials(both, 12s) is [:ramping(_)]
   var admitted = 0, in_eu = 0
   for n in 1..=100 {
-    verdict = run.check(both, 18s)
+    verdict = caller.check_at(both, 18s)
     expect verdict is :admit(block) | :refuse(block) and block.scope == tags(v2)
     if verdict is :admit(_) { admitted += 1 }
 
     // They use none of the other's share.
-    in_eu += run.ask(1, eu, 18s)
+    in_eu += caller.ask_at(1, eu, 18s)
     expect n / 2 <= in_eu <= n.ceil_div(2)
   }
 
   expect admitted == 10
-  run.report(10, both, :failure, each(18s, 19s), 19s)
-  expect run.block(eu).step == Tally {} and run.block(v2).step.failures == 10
+  caller.report_at(10, both, :failure, each(18s, 19s), 19s)
+  expect caller.block(eu).step == Tally {} and caller.block(v2).step.failures == 10
 }
 
 test "a late outcome goes to the ramp that admitted it, though another decides by now" {
-  var run = with_v2_closed()
-  run.pass_trials(both, 12s)
-  expect run.ask(100, both, 18s) == 10
-  expect run.report(5, both, :success, 18s, 22s) is [:ramping(_)]
-  expect run.check(both, 23s) is :admit(block) | :refuse(block) and block.scope == tags(eu)
-  run.ask(100, both, 23s)
-  run.report(5, both, :failure, 18s, 24s)
-  expect run.block(v2).step.failures == 5 and run.block(eu).step == Tally {}
+  var caller = with_v2_closed()
+  caller.pass_trials(both, 12s)
+  expect caller.ask_at(100, both, 18s) == 10
+  expect caller.report_at(5, both, :success, 18s, 22s) is [:ramping(_)]
+  expect caller.check_at(both, 23s) is :admit(block) | :refuse(block) and block.scope == tags(eu)
+  caller.ask_at(100, both, 23s)
+  caller.report_at(5, both, :failure, 18s, 24s)
+  expect caller.block(v2).step.failures == 5 and caller.block(eu).step == Tally {}
 }
 
 test "no ramp counts an outcome from before another block that has been cleared of its kind" {
-  var run = with_v2_closed()
-  run.pass_trials(both, 12s)
-  run.ask(100, both, 18s)
-  run.report(5, both, :failure, 11s, 19s)
-  expect run.block(eu).step == Tally {} and run.block(v2).step == Tally {}
+  var caller = with_v2_closed()
+  caller.pass_trials(both, 12s)
+  caller.ask_at(100, both, 18s)
+  caller.report_at(5, both, :failure, 11s, 19s)
+  expect caller.block(eu).step == Tally {} and caller.block(v2).step == Tally {}
 }
 
 test "an outcome that a closed block kept from a ramp leaves no place for another" {
-  var run = with_v2_closed()
-  run.report(5, both, :failure, 11s, 12s)
-  expect run.check(both, 13s) is :trial(_)
-  run.pass_trials(both, 13s)
-  run.report(1, both, :success, 13s, 19s)
-  expect run.block(eu).step == Tally {} and run.block(v2).step == Tally {}
+  var caller = with_v2_closed()
+  caller.report_at(5, both, :failure, 11s, 12s)
+  expect caller.check_at(both, 13s) is :trial(_)
+  caller.pass_trials(both, 13s)
+  caller.report_at(1, both, :success, 13s, 19s)
+  expect caller.block(eu).step == Tally {} and caller.block(v2).step == Tally {}
 }
 
 test "of two ramps at the same share the oldest decides, and a relapse makes it the youngest" {
-  var run = started()
-  run.report(20, v2, :failure, 6s, 6s)
-  run.pass_trials(both, 6s)
-  expect run.check(both, 12s) == :admit(run.block(eu))
+  var caller = started()
+  caller.report_at(20, v2, :failure, 6s, 6s)
+  caller.pass_trials(both, 6s)
+  expect caller.check_at(both, 12s) == :admit(caller.block(eu))
 
   // The successes of version=v2 don't hold it back.
-  run.ask(200, both, 12s)
-  expect run.report(20, both, :failure, 12s, 12s) is [:relapsed(_)]
-  expect run.shares() == "version=v2 at 10; region=eu at 0"
+  caller.ask_at(200, both, 12s)
+  expect caller.report_at(20, both, :failure, 12s, 12s) is [:relapsed(_)]
+  expect caller.shares() == "version=v2 at 10; region=eu at 0"
 }
 
 test "a request that another block decides keeps a ramp from going idle" {
-  var run = with_v2_closed()
-  _ = run.check(both, 300s)
-  _ = run.check(both, 500s)
-  expect run.shares() == "region=eu at 50; version=v2 at 0"
+  var caller = with_v2_closed()
+  _ = caller.check_at(both, 300s)
+  _ = caller.check_at(both, 500s)
+  expect caller.shares() == "region=eu at 50; version=v2 at 0"
 }
 
 test "a relapsed block narrows on its step's outcomes, and the freed part has no ramp" {
-  var run = started()
-  run.ask(200, both, 6s)
-  expect run.report(20, both, :failure, 6s, 6s) is [:relapsed(block)] and block.scope == tags(eu)
-  expect run.check(both, 7s) is :trial(_)
-  run.report(1, both, :failure, 7s, 7s)
-  expect run.pass_trials(eu, 7s) is [:narrowed(_, [narrower])]
+  var caller = started()
+  caller.ask_at(200, both, 6s)
+  expect caller.report_at(20, both, :failure, 6s, 6s) is [:relapsed(block)]
+    and block.scope == tags(eu)
+  expect caller.check_at(both, 7s) is :trial(_)
+  caller.report_at(1, both, :failure, 7s, 7s)
+  expect caller.pass_trials(eu, 7s) is [:narrowed(_, [narrower])]
     and "{narrower}" == "region=eu, version=v2 (21 of 21 failed)"
-  expect run.check(eu, 12s) is :allow(_)
+  expect caller.check_at(eu, 12s) is :allow(_)
 }
 
 shared port Service = Breaker
@@ -390,14 +342,17 @@ test "tasks that share a breaker get one share between them" with Service = take
 }
 
 test "a fault isn't cut into slices that only miss a ramp's successes by chance" {
-  var run = started(Policy { ..two_steps, max_width: 0 })
+  var caller = started(Policy { ..two_steps, max_width: 0 })
   for kind in ["a=0 b=0", "a=1 b=1"] {
-    run.ask(10, "region=eu {kind}", 6s)
-    run.report(1, "region=eu {kind}", :success, 6s, 6s)
+    caller.ask_at(10, "region=eu {kind}", 6s)
+    caller.report_at(1, "region=eu {kind}", :success, 6s, 6s)
   }
 
-  for n in 0..100 { run.report(1, "a={n % 2} b={n / 2 % 2}", :failure, 6s, 6s) }
-  expect run.shares() == "region=eu at 10"
+  for n in 0..100 {
+    caller.report_at(1, "a={n % 2} b={n / 2 % 2}", :failure, 6s, 6s)
+  }
+
+  expect caller.shares() == "region=eu at 10"
 }
 
 test "a ramp that falls back narrows, if one tenant only fails, and others succeed meanwhile" {
@@ -407,17 +362,17 @@ test "a ramp that falls back narrows, if one tenant only fails, and others succe
     (Outcome.success, 1, "region=eu at 10"),
   )
 
-  var run = at_half()
-  run.ask(50, "region=eu tenant=a", 11s)
-  run.ask(50, eu, 11s)
-  run.report(20 - between - Int(first is :success), eu, :success, 11s, 11s)
-  run.report(1, "region=eu tenant=a", first, 11s, 11s)
-  run.report(between, eu, :success, 11s, 11s)
-  changes = run.report(19 + Int(first is :success), "region=eu tenant=a", :failure, 11s, 11s)
+  var caller = at_half()
+  caller.ask_at(50, "region=eu tenant=a", 11s)
+  caller.ask_at(50, eu, 11s)
+  caller.report_at(20 - between - Int(first is :success), eu, :success, 11s, 11s)
+  caller.report_at(1, "region=eu tenant=a", first, 11s, 11s)
+  caller.report_at(between, eu, :success, 11s, 11s)
+  changes = caller.report_at(19 + Int(first is :success), "region=eu tenant=a", :failure, 11s, 11s)
   expect changes[0] is :ramping(lower) and lower.share == 10
-  expect run.shares() == expected
+  expect caller.shares() == expected
   if changes is [_, :narrowed(_, [block])] {
     expect "{block}" == "region=eu, tenant=a (20 of 20 failed)"
-    expect run.check(eu, 11s) is :allow(_)
+    expect caller.check_at(eu, 11s) is :allow(_)
   }
 }

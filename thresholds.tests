@@ -4,19 +4,11 @@ import tasks
 
 import ./helpers { Caller, tags }
 import ./scopebreaker {
-  Breaker, Change, InvalidThresholds, Outcome, Policy, Tally, TooManyAttributes, Verdict,
+  Breaker, Change, InvalidThresholds, Outcome, Policy, Tally, TooManyAttributes,
 }
 
 const eu = "region=eu"
 const us = "region=us"
-
-// Makes the next request, 10 ms after the last, and reports it unless it's refused.
-fn Caller.send(edit self, text: Str, outcome: Outcome) -> Verdict {
-  @now += 10ms
-  verdict = @breaker.check(tags(text), @now)
-  if verdict is not :refuse(_) { @report(tags(text), outcome) }
-  verdict
-}
 
 // Sends requests that all have to be allowed.
 fn Caller.allowed(edit self, times: Int, text: Str, outcome: Outcome) {

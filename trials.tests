@@ -30,10 +30,6 @@ fn Caller.send_silent(edit self, silent: Silent, id: Int) {
   }
 }
 
-fn Caller.send(edit self, text: Str, outcome: Outcome) {
-  if @breaker.check(tags(text), @now) is not :refuse(_) { @report(tags(text), outcome) }
-}
-
 test "requests whose outcomes are never counted don't keep a recovered scope blocked" {
   silent = each(Silent.all)
   place = each(0, 1, 25, 49)
@@ -43,7 +39,7 @@ test "requests whose outcomes are never counted don't keep a recovered scope blo
     if n % 50 == place {
       caller.send_silent(silent, n)
     } else {
-      caller.send("region=eu route=page", :success)
+      caller.send("region=eu route=page", :success, after: 0s)
     }
   }
 
@@ -58,7 +54,7 @@ test "a scope recovers though each of its bursts begins with requests that are n
     if caller.blocked() == "" { break }
     caller.now += 10s
     for n in 0..leading { caller.send_silent(silent, 100 * burst + n) }
-    for _ in 0..50 { caller.send("region=eu route=page", :success) }
+    for _ in 0..50 { caller.send("region=eu route=page", :success, after: 0s) }
   }
 
   expect caller.changes is [:blocked(_), :recovered(_)]
@@ -68,8 +64,8 @@ test "a part recovers though each burst begins with a part that still fails" {
   var caller = with_eu_blocked()
   for _ in 0..10 {
     caller.now += 10s
-    for _ in 0..50 { caller.send("region=eu route=0", :failure) }
-    caller.send("region=eu route=1", :success)
+    for _ in 0..50 { caller.send("region=eu route=0", :failure, after: 0s) }
+    caller.send("region=eu route=1", :success, after: 0s)
   }
 
   expect caller.breaker.check(tags("region=eu route=1"), caller.now) is :allow(_)
@@ -173,7 +169,7 @@ test "a scope recovers wherever in its bursts the only counted requests come" {
     caller.now += 10s
     for n in 0..50 {
       if n / 10 == place {
-        caller.send("region=eu route=page", :success)
+        caller.send("region=eu route=page", :success, after: 0s)
       } else {
         caller.send_silent(:never_repeated, 100 * burst + n)
       }
