@@ -1,7 +1,7 @@
 // Tests of rule 6: quiet traffic that works gets through, though busier parts stay broken.
 import random
 
-import ./helpers { Caller, tags }
+import ./helpers { Caller, outcomes_in_trouble, tags }
 import ./scopebreaker { Attributes, Outcome, Policy }
 
 const no_ramp: List<Int> = []
@@ -172,45 +172,27 @@ test "the same holds if the busy values still work in one cell" {
   })
 }
 
-// From 20 s to 320 s, `is_failure` decides each outcome from how many requests were sent in the
-// second before it. Returns those outcomes.
-fn outcomes_in_trouble(ramp: [Int], is_failure: fn(Int) -> Bool) -> List<Outcome> {
-  var caller = Caller.new(Policy { ramp }), rng = random.new(1)
-  var recent = Deque<Duration>(), outcomes = List<Outcome>()
-  for i in 0..400s / 5ms {
-    caller.now += 5ms
-    (at, request) = (i * 5ms, Mix.two_big.request(i, edit rng))
-    verdict = caller.breaker.check(request, caller.now)
-    if at >= 360s { expect verdict is :allow(_) }
-    if verdict is :refuse(_) { continue }
-
-    while recent.first() is some(oldest) and at - oldest >= 1s { recent.pop_front() }
-    is_troubled = 20s <= at < 320s
-    outcome: Outcome = if is_troubled and is_failure(recent.size) { :failure } else { :success }
-    recent.push_back(at)
-    if is_troubled { outcomes.push(outcome) }
-    caller.breaker.report_sent(request, outcome, caller.now, caller.now)
-  }
-
-  outcomes
+fn big_and_small_in_trouble(ramp: [Int], is_failure: fn(Int) -> Bool) -> List<Outcome> {
+  var rng = random.new(1)
+  outcomes_in_trouble(ramp, i => Mix.two_big.request(i, edit rng), is_failure)
 }
 
 test "an overloaded region with big and small tenants is still protected" {
   set_time_limit(120s)
   (ramp, least) = each((no_ramp, 12), (three_steps, 30))
-  outcomes = outcomes_in_trouble(ramp, load => load >= 80)
+  outcomes = big_and_small_in_trouble(ramp, load => load >= 80)
   expect outcomes.count(outcome => outcome is :success) >= 300 * least
 }
 
 test "a region that fails whatever the tenant is still protected" {
   set_time_limit(120s)
   var rng = random.new(each(0..2))
-  outcomes = outcomes_in_trouble(each(no_ramp, three_steps), _ => rng.below(100) < 70)
+  outcomes = big_and_small_in_trouble(each(no_ramp, three_steps), _ => rng.below(100) < 70)
   expect outcomes.count(outcome => outcome is :failure) <= 2000
 }
 
 // region=eu is blocked on ten failures each of tenants a and b.
-fn with_eu_blocked(policy: Policy = Policy {}) -> Caller {
+fn with_big_tenants_failed(policy: Policy = Policy {}) -> Caller {
   var caller = Caller.new(policy)
   caller.fail_big_tenants()
   caller
@@ -231,21 +213,21 @@ fn Caller.alternate_trials(edit self, failing: fn(Int) -> Text) {
 }
 
 test "the rest of a scope is freed by ten trials, though a stuck tenant breaks every run" {
-  var caller = with_eu_blocked(Policy { ramp: each(no_ramp, three_steps) })
+  var caller = with_big_tenants_failed(Policy { ramp: each(no_ramp, three_steps) })
   caller.alternate_trials(_ => "a")
   expect caller.changes.last() is some(:narrowed(_, [block]))
     and "{block}" == "region=eu, tenant=a (20 of 20 failed)"
 }
 
 test "a failed trial counts against the rest, unless its tenant has failed three times running" {
-  var caller = with_eu_blocked()
+  var caller = with_big_tenants_failed()
   (tenants, expected) = each((3, ""), (4, "region=eu"))
   caller.alternate_trials(n => "new{n % tenants}")
   expect caller.blocked() == expected
 }
 
 test "broken tenants that the trials never met are each blocked on outcomes of their own" {
-  var caller = with_eu_blocked()
+  var caller = with_big_tenants_failed()
   caller.alternate_trials(_ => "a")
   for _ in 0..20 {
     expect caller.blocked() == "region=eu, tenant=a"
@@ -256,7 +238,7 @@ test "broken tenants that the trials never met are each blocked on outcomes of t
 }
 
 test "a freed rest is blocked again once more than a few of its tenants fail" {
-  var caller = with_eu_blocked()
+  var caller = with_big_tenants_failed()
   caller.alternate_trials(_ => "a")
 
   // The first 16 are left out, and the others have to match its ten trials.
@@ -274,7 +256,7 @@ fn Caller.pass_small_tenants(edit self, count: Int) {
 
 // Small tenants have passed the trials of region=eu, and then a and b have failed its first step.
 fn with_eu_relapsed() -> Caller {
-  var caller = with_eu_blocked(Policy { ramp: [10] })
+  var caller = with_big_tenants_failed(Policy { ramp: [10] })
   caller.pass_small_tenants(5)
   caller.run(["region=eu tenant=a"], ["tenant=a"], 1200ms)
   caller.run(["region=eu tenant=b"], ["tenant=b"], 800ms)
@@ -318,7 +300,7 @@ test "if the tenant in doubt is away or slow to fail, just the rest is freed" {
 }
 
 test "small tenants can't lift a block that has come back within the idle timeout" {
-  var caller = with_eu_blocked()
+  var caller = with_big_tenants_failed()
   caller.pass_small_tenants(5)
   expect caller.blocked() == ""
   (pause, expected) = each((5m - 1us, "region=eu"), (5m, ""))

@@ -92,6 +92,14 @@ pub fn Caller.blocked(self) -> Text {
   @breaker.blocks().map(block => "{block.scope}").sorted().join("; ")
 }
 
+// region=eu is blocked at the start, on the fewest failures that will do.
+pub fn with_eu_blocked(policy: Policy = Policy {}) -> Caller {
+  var caller = Caller.new(policy)
+  caller.report(tags("region=eu"), :failure, policy.min_outcomes)
+  expect caller.blocked() == "region=eu"
+  caller
+}
+
 // The calls below take their times as offsets from the caller's start.
 
 pub fn Caller.check_at(edit self, text: Str, at: Duration) -> Verdict {
@@ -140,4 +148,31 @@ pub fn Caller.pass_trials(edit self, text: Str, after: Duration) -> ignorable Li
   }
 
   changes
+}
+
+// Offers a region 200 requests a second. From 20 s to 320 s, `is_failure` decides each outcome from
+// how many requests were sent in the second before it. Returns those outcomes. From 360 s on, every
+// request has to be allowed.
+pub fn outcomes_in_trouble(
+  ramp: [Int],
+  request_at: fn(Int) -> Attributes,
+  is_failure: fn(Int) -> Bool,
+) -> List<Outcome> {
+  var caller = Caller.new(Policy { ramp }), recent = Deque<Duration>(), outcomes = List<Outcome>()
+  for i in 0..400s / 5ms {
+    (at, request) = (i * 5ms, request_at(i))
+    caller.now = caller.start + at
+    verdict = caller.breaker.check(request, caller.now)
+    if at >= 360s { expect verdict is :allow(_) }
+    if verdict is :refuse(_) { continue }
+
+    while recent.first() is some(oldest) and at - oldest >= 1s { recent.pop_front() }
+    is_troubled = 20s <= at < 320s
+    outcome = failure_if(is_troubled and is_failure(recent.size))
+    recent.push_back(at)
+    if is_troubled { outcomes.push(outcome) }
+    caller.report_sent(request, outcome, caller.now)
+  }
+
+  outcomes
 }

@@ -1,7 +1,7 @@
 // Tests of rules 9 and 10: how a recovered scope gets its traffic back in steps.
 import tasks
 
-import ./helpers { Caller, tags }
+import ./helpers { Caller, outcomes_in_trouble, tags, with_eu_blocked }
 import ./scopebreaker { Block, Breaker, Change, Outcome, Policy, Tally }
 
 const eu = "region=eu"
@@ -18,8 +18,7 @@ fn Caller.shares(self) -> Text {
 
 // region=eu starts ramping at 5 s.
 fn started(policy: Policy = two_steps) -> Caller {
-  var caller = Caller.new(policy)
-  caller.report_at(20, eu, :failure, 0s, 0s)
+  var caller = with_eu_blocked(policy)
   expect caller.pass_trials(eu, 0s) is [:ramping(block)] and block == caller.block(eu)
   caller
 }
@@ -42,8 +41,7 @@ test "trials start a ramp, or lift the block if there's none" {
   expect block.evidence == Tally { outcomes: 20, failures: 20 }
   expect "{Change.ramping(block)}" == "ramping region=eu at 10%"
 
-  var caller = Caller.new(Policy {})
-  caller.report_at(20, eu, :failure, 0s, 0s)
+  var caller = with_eu_blocked()
   expect caller.block(eu).share == 0 and caller.block(eu).step == Tally {}
   expect caller.pass_trials(eu, 0s) is [:recovered(_)]
 }
@@ -128,30 +126,14 @@ test "kinds of request in strict rotation all get a turn" {
   expect versions.sum() == 500 and versions.all(admitted => admitted >= 100)
 }
 
-// Offers 200 requests a second to a region that has room for 80 from 20 s to 320 s. Returns how
-// many succeed in that time.
-fn served_in_overload(policy: Policy) -> Int {
-  var caller = Caller.new(policy), recent = Deque<Duration>(), served = 0
-  for n in 0..400s / 5ms {
-    at = n * 5ms
-    verdict = caller.check_at(eu, at)
-    if at >= 360s { expect verdict is :allow(_) }
-    if verdict is :refuse(_) { continue }
-
-    while recent.first() is some(oldest) and at - oldest >= 1s { recent.pop_front() }
-    is_limited = 20s <= at < 320s
-    is_failure = is_limited and recent.size >= 80
-    recent.push_back(at)
-    if is_limited and not is_failure { served += 1 }
-    caller.report_at(1, eu, if is_failure { :failure } else { :success }, at, at)
-  }
-
-  served
+// How many requests succeed in the 300 s for which a region only has room for 80 a second.
+fn served_in_overload(ramp: [Int]) -> Int {
+  outcomes_in_trouble(ramp, _ => tags(eu), load => load >= 80).count(each => each is :success)
 }
 
 test "an overloaded region serves far more with a ramp" {
-  expect (served_in_overload(Policy {}) + 150) / 300 == 14
-  expect served_in_overload(Policy { ramp: [10, 25, 50] }) >= 25 * 300
+  expect (served_in_overload([]) + 150) / 300 == 14
+  expect served_in_overload([10, 25, 50]) >= 25 * 300
 }
 
 test "a fault beside a ramp gets a block of its own, until the ramp's successes are a window old" {

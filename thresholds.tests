@@ -30,14 +30,14 @@ fn healthy(policy: Policy = Policy {}) -> Caller {
   caller
 }
 
-fn blocked(policy: Policy = Policy {}) -> Caller {
+fn healthy_but_eu(policy: Policy = Policy {}) -> Caller {
   var caller = healthy(policy)
   caller.allowed(20, eu, :failure)
   expect caller.evidence() == "region=eu (20 of 20 failed)"
   caller
 }
 
-test "case 1: a lower minimum blocks nothing until the next report" {
+test "a lower minimum blocks nothing until the next report" {
   var caller = healthy()
   caller.allowed(10, eu, :failure)
   expect caller.set(10, 50) == [] and caller.blocked() == ""
@@ -45,7 +45,7 @@ test "case 1: a lower minimum blocks nothing until the next report" {
   expect caller.evidence() == "region=eu (11 of 11 failed)"
 }
 
-test "case 2: the outcomes so far count toward a higher minimum" {
+test "the outcomes so far count toward a higher minimum" {
   var caller = healthy()
   caller.allowed(19, eu, :failure)
   expect caller.set(50, 50) == []
@@ -53,7 +53,7 @@ test "case 2: the outcomes so far count toward a higher minimum" {
   expect caller.evidence() == "region=eu (50 of 50 failed)"
 }
 
-test "case 3: the outcomes so far count toward a higher percentage" {
+test "the outcomes so far count toward a higher percentage" {
   var caller = healthy()
   caller.allowed(10, eu, :success)
   caller.allowed(9, eu, :failure)
@@ -62,7 +62,7 @@ test "case 3: the outcomes so far count toward a higher percentage" {
   expect caller.evidence() == "region=eu (40 of 50 failed)"
 }
 
-test "case 4: a lower percentage blocks nothing until the next report" {
+test "a lower percentage blocks nothing until the next report" {
   var caller = healthy()
   caller.allowed(18, eu, :success)
   caller.allowed(12, eu, :failure)
@@ -71,8 +71,8 @@ test "case 4: a lower percentage blocks nothing until the next report" {
   expect caller.evidence() == "region=eu (13 of 31 failed)"
 }
 
-test "case 5: a block that meets the new values keeps its trials" {
-  var caller = blocked()
+test "a block that meets the new values keeps its trials" {
+  var caller = healthy_but_eu()
   caller.let_through(3, :success)
   before = caller.breaker.blocks()
   expect caller.set(10, 80) == [] and caller.breaker.blocks() == before
@@ -82,8 +82,8 @@ test "case 5: a block that meets the new values keeps its trials" {
     and caller.now == block.since + 5s
 }
 
-test "case 6: a ramp carries on, and relapses by the new values" {
-  var caller = blocked(Policy { ramp: [10, 25, 50] })
+test "a ramp carries on, and relapses by the new values" {
+  var caller = healthy_but_eu(Policy { ramp: [10, 25, 50] })
   caller.let_through(5, :success)
   expect caller.set(10, 50) == []
   for _ in 0..10 {
@@ -95,7 +95,7 @@ test "case 6: a ramp carries on, and relapses by the new values" {
   expect caller.evidence() == "region=eu (10 of 10 failed)"
 }
 
-test "case 7: numbers that are out of range give an error" {
+test "numbers that are out of range give an error" {
   var caller = Caller.new()
   (min_outcomes, failure_percent) = each((0, 50), (10_001, 50), (10, 0), (10, 101))
   expect caller.set(min_outcomes, failure_percent) fails InvalidThresholds { .. }
@@ -108,7 +108,7 @@ test "case 7: numbers that are out of range give an error" {
 
 shared port Service = Breaker
 
-test "case 8: one task's values apply to another's reports" with Service = Breaker.new() {
+test "one task's values apply to another's reports" with Service = Breaker.new() {
   _ = tasks.map([true, false], is_admin => {
     if is_admin {
       expect Service.set_thresholds(0, 50, Clock.monotonic()) fails InvalidThresholds { .. }
@@ -150,7 +150,7 @@ test "tasks set thresholds while others have requests under way" with Service = 
 }
 
 test "an error says what's allowed, and doesn't even move the time on" {
-  var caller = blocked(Policy { max_outcomes: 500 }), message = ""
+  var caller = healthy_but_eu(Policy { max_outcomes: 500 }), message = ""
   wild = each(-1, 501, Int.min_value(), Int.max_value())
   caller.now += 1h
   expect caller.set(50, wild) fails InvalidThresholds { .. }
@@ -164,7 +164,7 @@ test "an error says what's allowed, and doesn't even move the time on" {
 test "just the blocks whose evidence falls short of the new values are withdrawn" {
   (min_outcomes, failure_percent, left) =
     each((20, 50, "region=ap; region=eu"), (21, 50, "region=ap"), (20, 51, eu), (31, 50, ""))
-  var caller = blocked()
+  var caller = healthy_but_eu()
   caller.allowed(15, "region=ap", :success)
   caller.allowed(15, "region=ap", :failure)
   before = caller.breaker.blocks()
@@ -175,7 +175,7 @@ test "just the blocks whose evidence falls short of the new values are withdrawn
 }
 
 test "a withdrawn block, closed or ramping, returns on enough new outcomes" {
-  var caller = blocked(Policy { ramp: [10] })
+  var caller = healthy_but_eu(Policy { ramp: [10] })
   caller.let_through(each(0, 5), :success)
   expect caller.set(50, 50).map(change => "{change}")
     == ["lifted region=eu (20 of 20 failed), which is short of the new thresholds"]
@@ -184,7 +184,7 @@ test "a withdrawn block, closed or ramping, returns on enough new outcomes" {
 }
 
 test "a trial that's under way counts for its block, or in the window if that's withdrawn" {
-  var caller = blocked()
+  var caller = healthy_but_eu()
   sent = caller.now + 1s
   expect caller.breaker.check(tags(eu), sent) is :trial(_)
   is_withdrawn = each(false, true)
@@ -198,7 +198,7 @@ test "a trial that's under way counts for its block, or in the window if that's 
 }
 
 test "the call announces an idle block as expired, and only once" {
-  var caller = blocked()
+  var caller = healthy_but_eu()
   block = caller.breaker.blocks()[0]
   caller.now += 5m
   if each(false, true) { _ = caller.breaker.check(tags(us), caller.now) }

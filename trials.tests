@@ -2,15 +2,8 @@
 // requests that keep step with the trials.
 import random
 
-import ./helpers { Caller, tags }
+import ./helpers { Caller, tags, with_eu_blocked }
 import ./scopebreaker { Attributes, Outcome, Policy, Tally, TooManyAttributes }
-
-fn with_eu_blocked(policy: Policy = Policy {}) -> Caller {
-  var caller = Caller.new(policy)
-  caller.report(tags("region=eu"), :failure, policy.min_outcomes)
-  expect caller.blocked() == "region=eu"
-  caller
-}
 
 // The kinds of request whose outcome the breaker never learns.
 type Silent = oversized | stream | never_repeated
