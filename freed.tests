@@ -2,7 +2,7 @@
 import random
 
 import ./helpers { Caller, tags }
-import ./scopebreaker { Attributes, Policy }
+import ./scopebreaker { Attributes, Policy, freed_part_count }
 
 // 50 requests a second, to 30 regions that are down. One in twenty goes to region=ok instead.
 data Outage {
@@ -61,6 +61,13 @@ test "if a freed region fails outright again, everything is blocked within 15 s"
   expect outage.caller.blocked() == "everything"
 }
 
+fn Caller.free_region(edit self) {
+  for n in 0..5 {
+    @try_once("region=0 route={n}", :failure)
+    @try_once("region=ok route={n}", :success)
+  }
+}
+
 // Everything was blocked, and trials on routes 0 to 4 have just freed region=ok.
 fn with_region_freed(policy: Policy = Policy {}) -> Caller {
   var caller = Caller.new(policy)
@@ -68,13 +75,63 @@ fn with_region_freed(policy: Policy = Policy {}) -> Caller {
     caller.report(tags("region={n % 4} route={n % 5}"), :failure)
   }
 
+  caller.free_region()
+  expect caller.changes is [:blocked(_), :narrowed(_, [])]
+  caller
+}
+
+test "a part that trials have cleared isn't blocked again for the failures around it" {
+  var caller = Caller.new()
+  for n in 0..20 {
+    caller.report(tags("region={n % 4} route={n % 5} user={n}"), :failure)
+  }
+
   for n in 0..5 {
-    caller.try_once("region=0 route={n}", :failure)
-    caller.try_once("region=ok route={n}", :success)
+    caller.try_once("region=0 route={n} user={n}", :failure)
+    caller.try_once("region=ok route={n} user={n}", :success)
   }
 
   expect caller.changes is [:blocked(_), :narrowed(_, [])]
-  caller
+  for n in 0..80 {
+    caller.report(tags("region={n % 4} route={n % 5} user={n}"), :failure)
+  }
+
+  expect caller.breaker.check(tags("region=ok route=0 user=0"), caller.now) is :allow(_)
+}
+
+test "new blocks keep off a cleared part until it fails, or for a window" {
+  var caller = with_region_freed()
+
+  // Nothing is known of route 9 in the region that works.
+  caller.now += 10s - 1us
+  for n in 0..40 { caller.report(tags("region={n % 4} route=9"), :failure) }
+  expect caller.blocked() == ""
+  if each(true, false) {
+    caller.now += 1us
+  } else {
+    caller.report(tags("region=ok route=9"), :failure)
+  }
+
+  caller.report(tags("region=0 route=9"), :failure)
+  expect caller.blocked() == "route=9"
+}
+
+test "a part that's freed again and again is kept once, and gets a new first window" {
+  var caller = Caller.new(Policy { trial_interval: 10ms })
+  for _ in 0..20 {
+    for n in 0..20 { caller.report(tags("region=ok route={n % 5}"), :failure) }
+    for n in 0..60 {
+      caller.report(tags("region={n % 30} route={n % 5}"), :failure)
+    }
+
+    expect caller.blocked() == "everything"
+    caller.free_region()
+    caller.now += 4s
+    for n in 0..30 { caller.report(tags("region={n} route=9"), :failure) }
+    caller.report(tags("region=ok route=0"), :success)
+    expect not caller.breaker.blocks().any(block => block.scope == tags("route=9"))
+    expect freed_part_count(caller.breaker) == 1
+  }
 }
 
 test "after the first window, a value that the freed part doesn't send can be blocked" {

@@ -1,9 +1,80 @@
-// Tests of rule 6 when a caller's traffic is awkward: outcomes that are late or never come, and
-// requests that keep step with the trials.
+// Tests of rules 6 and 7: how trials lift a block, even when outcomes are late or never come, or
+// requests keep step with the trials.
 import random
 
-import ./helpers { Caller, tags, with_eu_blocked }
+import ./helpers { Caller, grid, tags, wide_grid, with_eu_blocked }
 import ./scopebreaker { Attributes, Outcome, Policy, Tally, TooManyAttributes }
+
+test "a block lets one trial through in each interval" {
+  var caller = Caller.new()
+  caller.report(tags("eu"), :failure, 20)
+  expect caller.breaker.check(tags("eu"), caller.now + 1s - 1us) is :refuse(_)
+  expect caller.run(["eu"], ["eu"], 60s).failed == 60
+  expect caller.breaker.blocks()[0].trials == Tally { outcomes: 60, failures: 60 }
+}
+
+test "a block is lifted by five successful trials in a row" {
+  var caller = Caller.new()
+  caller.report(tags("eu"), :failure, 20)
+  for _ in 0..4 { caller.try_once("eu", :success) }
+  caller.try_once("eu", :failure)
+  for _ in 0..4 { caller.try_once("eu", :success) }
+  expect caller.blocked() == "eu"
+  caller.try_once("eu", :success)
+  expect caller.blocked() == "" and caller.changes.last() is some(:recovered(_))
+
+  // The failures from before don't bring it back.
+  caller.report(tags("eu"), :failure, 4)
+  expect caller.blocked() == ""
+}
+
+test "requests that were already under way don't lift a block" {
+  var caller = Caller.new()
+  caller.report(tags("eu"), :failure, 20)
+  caller.try_once("eu", :success)
+  caller.report(tags("eu"), :success, 100)
+  expect caller.blocked() == "eu"
+}
+
+test "trials that are slow or never reported don't stop a recovery" {
+  var caller = Caller.new()
+  caller.report(tags("eu"), :failure, 20)
+  for n in 1..=8 {
+    expect caller.breaker.check(tags("eu"), caller.now + n * 2s) is :trial(_)
+  }
+
+  caller.report(tags("eu"), :success, 5)
+  expect caller.blocked() == ""
+}
+
+test "a request in two blocks is only a trial if both are due for one" {
+  var caller = Caller.new()
+  caller.run(wide_grid, ["eu", "v2"], 10s)
+  caller.try_once("eu v1", :failure)
+  expect caller.blocked() == "eu; v2"
+  expect caller.breaker.check(tags("eu v2"), caller.now) is :refuse(_)
+  for _ in 0..5 { caller.try_once("eu v2", :success) }
+  expect caller.blocked() == ""
+}
+
+test "trials reach every pairing, even if the traffic is in step with their interval" {
+  var caller = Caller.new()
+  caller.run(grid, [""], 1s)
+  working = each(0..4)
+  caller.run(grid, grid.filter(kind => kind != grid[working]), 30s)
+  for at, kind in grid {
+    expect (caller.breaker.check(tags(kind), caller.now) is :allow(_)) == (at == working)
+  }
+}
+
+test "a trial doesn't wait long for a kind of request that has stopped" {
+  var caller = Caller.new()
+  caller.run(["eu v1", "eu v2"], ["eu"], 1s)
+  caller.try_once("eu v1", :failure)
+  expect caller.breaker.check(tags("eu v2"), caller.now) is :refuse(_)
+  expect caller.breaker.check(tags("eu v1"), caller.now + 1s) is :refuse(_)
+  expect caller.breaker.check(tags("eu v1"), caller.now + 2s) is :trial(_)
+}
 
 // The kinds of request whose outcome the breaker never learns.
 type Silent = oversized | stream | never_repeated
