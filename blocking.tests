@@ -1,5 +1,5 @@
 // Tests of which scopes are blocked and widened, and of how blocks get and lose their places.
-import ./helpers { Caller, grid, tags }
+import ./helpers { Caller, grid, tags, with_eu_blocked }
 import ./scopebreaker { Policy, Tally }
 
 test "just the failing slice is blocked, whether or not it had been healthy" {
@@ -111,4 +111,31 @@ test "more faults than blocks settle down, and what works is spared" {
   caller.changes.clear()
   caller.run(kinds, kinds[..4], 30s)
   expect caller.changes == [] and caller.breaker.blocks().size == 2
+}
+
+test "a name may have several values, and each is compared exactly" {
+  var caller = Caller.new()
+  expect caller.report_at(10, "feature=a feature=b", :failure, 0s, 0s) == []
+  expect caller.report_at(10, "feature=c feature=b", :failure, 0s, 0s) is [:blocked(block)]
+    and "{block}" == "feature=b (20 of 20 failed)"
+  expect caller.check_at("feature=z feature=b", 0s) is :refuse(_)
+  expect caller.check_at(each("feature=a", "feature=B"), 0s) is :allow(_)
+}
+
+test "a report announces an idle block before the one that it makes" {
+  var caller = with_eu_blocked()
+  expect caller.report_at(19, "region=us", :failure, 299s, 299s) == []
+  expect caller.report_at(1, "region=us", :failure, 300s, 300s) is [:expired(idle), :blocked(block)]
+    and idle.scope == tags("region=eu")
+    and "{block}" == "region=us (20 of 20 failed)"
+}
+
+test "a recovery elsewhere doesn't keep a block from widening" {
+  var caller = Caller.new()
+  expect caller.report_at(20, "region=ap", :failure, 0s, 0s) is [:blocked(_)]
+  expect caller.pass_trials("region=ap", 0s) is [:recovered(_)]
+  expect caller.report_at(20, "region=eu version=v2", :failure, 6s, 6s) is [:blocked(_)]
+  expect caller.report_at(20, "region=eu version=v1", :failure, 7s, 7s) is [:widened(wide, [inner])]
+    and "{wide}" == "region=eu (20 of 20 failed)"
+    and inner.scope == tags("region=eu version=v2")
 }

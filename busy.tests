@@ -323,3 +323,25 @@ test "small tenants keep their traffic, though the big ones are away for whole r
 
   expect caller.blocked() == blocks_on(["a", "b"])
 }
+
+test "only the latest 200 passed trials make a block wary, though older recoveries are remembered" {
+  (jobs, expected) = each((39, "region=eu"), (40, ""))
+  var caller = with_big_tenants_failed()
+  for n in 0..5 {
+    expect caller.send("region=eu tenant={n}", :success, after: 1s) is :trial(_)
+  }
+
+  expect caller.blocked() == ""
+  for k in 0..jobs {
+    at = 5s + k * 5s
+    expect caller.report_at(20, "job={k}", :failure, at, at) is [:blocked(_)]
+    expect caller.pass_trials("job={k}", at) is [:recovered(_)]
+  }
+
+  expect caller.report_at(20, "region=eu tenant=a", :failure, 0s, 210s) == []
+  caller.fail_big_tenants()
+  caller.pass_small_tenants(4)
+  expect caller.blocked() == "region=eu"
+  caller.try_once("region=eu tenant=4", :success)
+  expect caller.now == caller.start + 220s and caller.blocked() == expected
+}

@@ -1,7 +1,7 @@
 // Tests of rule 14: outcomes that were sent before a block, and come after its recovery.
 import random
 
-import ./helpers { Caller, tags }
+import ./helpers { Caller, tags, with_eu_blocked }
 import ./scopebreaker { Attributes, Policy }
 
 data Hung { request: Attributes, sent: MonotonicTime }
@@ -170,4 +170,14 @@ test "after a narrowing, the rest's late failures count, but can't block a quiet
   }
 
   expect caller.blocked() == if is_late { "eu, version=2; eu, version=3" } else { "eu" }
+}
+
+test "a recovery is remembered again from the end of its ramp" {
+  var caller = with_eu_blocked(Policy { ramp: [50] })
+  expect caller.pass_trials("region=eu", 0s) is [:ramping(_)]
+  expect caller.ask_at(10, "region=eu", 100s) == 5
+  expect caller.report_at(5, "region=eu", :success, 100s, 100s) is [:recovered(_)]
+  (at, expected) = each((399s, ""), (400s, "region=eu"))
+  caller.report_at(20, "region=eu", :failure, 0s, at)
+  expect caller.blocked() == expected
 }

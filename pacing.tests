@@ -72,3 +72,13 @@ test "the README's first example blocks on its twentieth failure, however the cl
 
   expect caller.blocked() == "region=eu, version=v2"
 }
+
+test "a search that seems to have taken 10 ms puts off the next until 40 ms" {
+  var caller = Caller.new()
+  for user in 0..640 { caller.report(tags("region=us user={user}"), :success) }
+  expect caller.report_at(20, "region=ap", :failure, 0s, 0s) is [:blocked(_)]
+  expect caller.report_at(40, "region=eu", :failure, 10ms, 10ms) == []
+  expect caller.report_at(1, "region=eu", :failure, 39ms, 39ms) == []
+  expect caller.report_at(1, "region=eu", :failure, 40ms, 40ms) is [:blocked(block)]
+    and "{block}" == "region=eu (42 of 42 failed)"
+}

@@ -2,7 +2,7 @@
 // that keeps an accepted request accepted.
 import tasks
 
-import ./helpers { Caller, tags }
+import ./helpers { Caller, tags, with_eu_blocked }
 import ./scopebreaker {
   Breaker, Change, InvalidThresholds, Outcome, Policy, Tally, TooManyAttributes,
 }
@@ -257,4 +257,11 @@ test "a request that was too wide at the time doesn't limit the minimum" {
   var caller = Caller.new()
   expect caller.send(request_of(19), :success) fails TooManyAttributes { .. }
   expect caller.set(800, 50) == []
+}
+
+test "a request limits the minimum even if it's refused" {
+  var caller = with_eu_blocked()
+  expect caller.check_at(request_of(11), 0s) is :refuse(_)
+  expect caller.set(87, 50) fails InvalidThresholds { highest_min_outcomes: 86, .. }
+  expect caller.set(86, 50) is [:withdrawn(block)] and block.scope == tags(eu)
 }
