@@ -9,7 +9,7 @@ import ./core/attributes
 import ./core/clearance { Clearance, Shield }
 import ./core/counting { is_backed_by, is_count_in, is_drawn_from, stays_backed }
 import ./core/hold { Hold }
-import ./core/ledger { Ledger, Report, fits, is_too_wide, narrower_fits }
+import ./core/ledger { Ledger, Report }
 import ./core/pacer { Pacer }
 import ./core/policy as policies
 import ./core/quota { Share }
@@ -18,6 +18,7 @@ import ./core/recovered { Recovered }
 import ./core/recovery { Part }
 import ./core/search { Suspect }
 import ./core/tally
+import ./core/width { fits, is_too_wide, narrower_fits }
 
 must only panic explicitly
 
@@ -28,7 +29,7 @@ pub type Percent = policies.Percent
 pub type Policy = policies.Policy
 pub type Positive = policies.Positive
 pub type Tally = tally.Tally
-pub type TooManyAttributes = ledger.TooManyAttributes
+pub type TooManyAttributes = width.TooManyAttributes
 
 pub type Verdict =
   // No block matches. The tally is of the recent outcomes that no block explains.
@@ -268,7 +269,8 @@ pub fn Breaker.check(edit self, request: Attributes, now: MonotonicTime) -> Verd
     }
   }
 
-  @ledger.note_request(request)
+  // A request that's too wide still gets a verdict, and only its report is rejected.
+  @ledger.accept(request) catch _ {}
   @advance(now)
   named = @find_strictest(each => each.covers(request)) else return :allow(@ledger.total())
   time = @now
@@ -432,9 +434,7 @@ pub fn Breaker.report_sent(
   }
 
   // Rejecting it up front gives the same answer whether or not a block matches.
-  _ = ledger.combinations_of(request, @ledger.policy)
-
-  @ledger.note_request(request)
+  @ledger.accept(request)
   @advance(now)
   var changes = @announce_expired()
   report = Report { attributes: request, outcome }

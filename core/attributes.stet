@@ -58,14 +58,11 @@ pub fn Attributes.shared_with(self, other: Attributes) -> Attributes {
 }
 
 // Returns each way to choose up to `max_width` of the attributes, starting with the empty one.
-// Returns none, without building them all, if there are more than `limit`.
-pub fn Attributes.combinations(self, max_width: Size, limit: Size) -> List<Attributes>? {
-  claim (result is none) == (choices(@pairs.size, max_width) > limit)
-  claim if result is some(found) { found.size == choices(@pairs.size, max_width) }
-  claim if result is some(found) {
-    every scope: Attributes {
-      found.count_of(scope) == Int(is_choice(scope, @pairs, max_width))
-    }
+// There can be very many, so `count_choices` should have been asked first.
+pub fn Attributes.combinations(self, max_width: Size) -> List<Attributes> {
+  claim result.size == choices(@pairs.size, max_width)
+  claim every scope: Attributes {
+    result.count_of(scope) == Int(scope.pairs.size <= max_width and scope.covers(self))
   }
 
   var found: List<Attributes> = [Attributes { pairs: [] }]
@@ -98,15 +95,7 @@ pub fn Attributes.combinations(self, max_width: Size, limit: Size) -> List<Attri
       }
 
       if found[at].pairs.size >= max_width { continue }
-      if found.size >= limit {
-        prove narrow_count(before[..at], max_width - 1) < narrow_count(before, max_width - 1)
-        prove found.size < choices(done + 1, max_width)
-        proof choices_grow(done + 1, @pairs.size, max_width)
-        return none
-      }
-
       longer = Attributes { pairs: found[at].pairs + [pair] }
-
       found.push(longer)
     }
 
@@ -117,7 +106,7 @@ pub fn Attributes.combinations(self, max_width: Size, limit: Size) -> List<Attri
     }
   }
 
-  if found.size <= limit { found } else { none }
+  found
 }
 
 // How many ways there are to choose up to `width` of `count` things, by Pascal's rule.
@@ -136,6 +125,7 @@ pub fn count_choices(count: Size, max_width: Size, limit: Size) -> Int? {
 
   // The count so far for each width, which stops just past the limit.
   widest = min(max_width, count)
+  proof spare_width(count, widest, max_width)
   var row: List<Int> = List.filled(widest + 1, 1)
   for done in 0..count {
     invariant every at in 0..row.size { row[at] == min(choices(done, at), limit + 1) }
@@ -148,9 +138,14 @@ pub fn count_choices(count: Size, max_width: Size, limit: Size) -> Int? {
 
       row[next] = min(row[next] + row[next - 1], limit + 1)
     }
+
+    // The count only grows, so a huge request is given up on early.
+    if row[widest] > limit {
+      proof choices_grow(done + 1, count, widest)
+      return none
+    }
   }
 
-  proof spare_width(count, widest, max_width)
   if row[widest] <= limit { row[widest] } else { none }
 }
 

@@ -17,18 +17,19 @@ test "a name and a value can't be mistaken for another pair that prints the same
 
 expect tags("a=1 b=1 c=1").shared_with(tags("a=1 b=2 c=1 d=1")) == tags("a=1 c=1")
 
-test "each combination comes once, and only if they all fit" {
+test "each combination comes once, and they're only counted if they all fit" {
   expected = ["", "a", "b", "c", "a b", "a c", "b c"].map(text => tags(text))
-  expect tags("a b c").combinations(2, 7).map(found => found.sorted()) == expected.sorted()
-  expect tags("a b c").combinations(2, each(0..7)) is none
+  expect tags("a b c").combinations(2).sorted() == expected.sorted()
+  expect count_choices(3, 2, 7) == 7 and count_choices(3, 2, each(0..7)) is none
 }
 
 test "a huge set is given up on early" {
-  expect Attributes.of(List.filled_by(1000, n => ("{n}", ""))).combinations(1000, 500) is none
+  expect count_choices(each(1000, 1_000_000), 1000, 500) is none
 }
 
 test "combinations are counted as they'd be built" {
   (count, max_width, limit) = (each(0..=6), each(0, 1, 3, 9), each(0, 1, 25, 26, 64))
   all = Attributes.of(List.filled_by(count, at => ("name{at}", copy "")))
-  expect count_choices(count, max_width, limit) == all.combinations(max_width, limit)?.size
+  built = all.combinations(max_width).size
+  expect count_choices(count, max_width, limit) == if built <= limit { built } else { none }
 }

@@ -4,25 +4,15 @@
 // grow old or a block explains them. Room is made by forgetting whole outcomes and never a single
 // combination, so all the tallies describe the same traffic and can be subtracted from each other.
 
-import ./attributes { Attributes, choices, choices_grow, count_choices }
+import ./attributes { Attributes }
 import ./counting { counts_split, failures_in, few_scopes, is_count_in, is_drawn_from, outcomes_in }
 import ./policy { Percent, Policy, Positive }
 import ./tally { Outcome, Tally }
+import ./width { TooManyAttributes, fits, is_too_wide, most_that_fit, narrower_fits }
 
 must only panic explicitly
 
 pub data Report { attributes: Attributes, outcome: Outcome }
-
-// A request has so many combinations of attributes that the window might not hold `min_outcomes`
-// like it. Then even a total outage would never be blocked.
-pub data TooManyAttributes { attributes: Size, max_combinations: Size }
-
-pub TooManyAttributes is Shown {
-  fn text(self) -> Text {
-    "min_outcomes requests with {@attributes.with_noun("attribute", "attributes")} may not fit in "
-      + "{@max_combinations} combinations: lower max_width or raise max_combinations"
-  }
-}
 
 type Entry { report: Report, sent: MonotonicTime, reported: MonotonicTime }
 
@@ -114,13 +104,21 @@ pub fn Ledger.highest_min_outcomes(self) -> Int {
   min(most_that_fit(@widest, @policy), @policy.max_outcomes)
 }
 
-// Keeps room for requests like this one for good, unless it's too wide already.
-pub fn Ledger.note_request(edit self, request: Attributes) {
+// Keeps room for requests like this one for good, or fails if it's too wide already.
+pub fn Ledger.accept(edit self, request: Attributes) fails TooManyAttributes {
+  claim fails == is_too_wide(request, @policy)
+  claim if fails { identical(self, old self) }
   claim @widest == (old self).widest_after(request)
   claim @reports() == (old self).reports() and @policy == old @policy
 
-  width = request.pairs.size
-  if width > @widest and @policy.min_outcomes <= most_that_fit(width, @policy) { @widest = width }
+  attributes = request.pairs.size
+  proof narrower_fits(request, @widest, @policy)
+  if attributes <= @widest { return }
+  if @policy.min_outcomes > most_that_fit(attributes, @policy) {
+    fail TooManyAttributes { attributes, max_combinations: @policy.max_combinations }
+  }
+
+  @widest = attributes
 }
 
 pub spec fn Ledger.widest_after(self, request: Attributes) -> Int {
@@ -151,8 +149,8 @@ pub fn Ledger.add(
     @reports().size >= min((old self).reports().size + 1, @policy.min_outcomes)
   }
 
-  combinations = combinations_of(report.attributes, @policy)
-  @note_request(report.attributes)
+  @accept(report.attributes)
+  combinations = report.attributes.combinations(@policy.max_width)
   if @entries.size >= @policy.max_outcomes {
     forget_oldest(edit @entries, edit @tallies, edit @watches, @policy)
   }
@@ -346,53 +344,6 @@ pub fn Ledger.discount(edit self, scope: Attributes) {
   }
 }
 
-// Whether `min_outcomes` such requests wouldn't fit, if all that they shared was the empty
-// combination.
-pub spec fn is_too_wide(request: Attributes, policy: Policy) -> Bool {
-  own = choices(request.pairs.size, policy.max_width) - 1
-  1 + policy.min_outcomes * own > policy.max_combinations
-}
-
-// Whether there's room for this many requests of a width, by the same rule.
-pub spec fn fits(width: Int, requests: Int, policy: Policy) -> Bool {
-  1 + requests * (choices(width, policy.max_width) - 1) <= policy.max_combinations
-}
-
-pub proof fn narrower_fits(request: Attributes, width: Int, policy: Policy) {
-  require fits(width, policy.min_outcomes, policy)
-
-  claim request.pairs.size > width or not is_too_wide(request, policy)
-
-  // Fewer attributes have no more combinations.
-  if request.pairs.size <= width { choices_grow(request.pairs.size, width, policy.max_width) }
-}
-
-// How many requests of this width there's room for.
-fn most_that_fit(width: Size, policy: Policy) -> Int {
-  claim every requests: Positive { (requests <= result) == fits(width, requests, policy) }
-
-  room = policy.max_combinations
-  all = count_choices(width, policy.max_width, room) else return 0
-  if all == 1 { Int.max_value() } else { (room - 1) / (all - 1) }
-}
-
-pub fn combinations_of(attributes: Attributes, policy: Policy) -> List<Attributes>
-    fails TooManyAttributes {
-  claim fails == is_too_wide(attributes, policy)
-  claim if succeeds {
-    every scope: Attributes {
-      result.count_of(scope)
-        == Int(scope.pairs.size <= policy.max_width and scope.covers(attributes))
-    }
-  }
-
-  share = (policy.max_combinations - 1) / policy.min_outcomes
-  attributes.combinations(policy.max_width, 1 + share) else fail TooManyAttributes {
-    attributes: attributes.pairs.size,
-    max_combinations: policy.max_combinations,
-  }
-}
-
 fn forget_oldest(
   edit entries: Deque<Entry>,
   edit tallies: Map<Attributes, Tally>,
@@ -435,10 +386,7 @@ fn subtract(edit tallies: Map<Attributes, Tally>, report: Report, policy: Policy
     differs_by(tally_at(old tallies, scope), tally_at(tallies, scope), report.outcome, times)
   }
 
-  combinations = combinations_of(report.attributes, policy) catch _ {
-    panic("the combinations fit when they were counted")
-  }
-
+  combinations = report.attributes.combinations(policy.max_width)
   for at, combination in combinations {
     invariant if has_no_empty_tally(old tallies) { has_no_empty_tally(tallies) }
     invariant every scope: Attributes {

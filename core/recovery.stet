@@ -4,7 +4,7 @@ import ./attributes { Attributes }
 import ./clearance { Clearance }
 import ./counting { is_backed_by, is_count_in, is_drawn_from, stays_backed }
 import ./hold { Hold }
-import ./ledger { Ledger, Report, combinations_of }
+import ./ledger { Ledger, Report }
 import ./policy { Policy }
 import ./search
 import ./streaks { stuck_in }
@@ -74,10 +74,7 @@ pub fn recovered_parts(hold: Hold, policy: Policy) -> List<Part> {
 // attributes or names set apart.
 fn named_parts(hold: Hold, latest: Report, policy: Policy) -> List<Part> {
   trials = hold.trials
-  combinations = combinations_of(latest.attributes, policy) catch _ {
-    panic("a report with too many attributes is rejected")
-  }
-
+  combinations = latest.attributes.combinations(policy.max_width)
   var parts = combinations.map(combination => Part.having(combination))
 
   // If the trials that still fail all have some name, the requests without it may work.

@@ -7,7 +7,7 @@
 
 import ./attributes { Attribute, Attributes }
 import ./counting { is_count_in }
-import ./ledger { Ledger, Report, combinations_of }
+import ./ledger { Ledger, Report }
 import ./policy { Policy }
 import ./tally { Tally }
 
@@ -312,11 +312,7 @@ type Survey {
 fn survey_of(ledger: Ledger) -> Survey {
   var survey = Survey {}
   for part, tally in ledger.tallies {
-    wholes = combinations_of(part, ledger.policy) catch _ {
-      panic("a part has no more combinations than the outcome that it came from")
-    }
-
-    for whole in wholes {
+    for whole in part.combinations(ledger.policy.max_width) {
       whole_tally = ledger.tallies.get(whole) else panic("a part's outcomes count in the whole")
       if whole == part or not whole_tally.is_failing(ledger.policy) { continue }
       if tally.outcomes == whole_tally.outcomes {
