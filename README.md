@@ -121,7 +121,7 @@ Recovery has these limits:
 - Only a freed part's latest successes count. After its first window, a value that's missing from them can be blocked, even if an older success in the window had it. So a part with hundreds of users loses some of them for a while.
 
 ## Costs
-Searching for a block gets at most about a quarter of your time, since each search is followed by a rest three times as long. So where searches are slow, a block may come later by up to four times one search. That's about 0.2 s with the default policy and five attributes, 1 to 2 s with 14 attributes, and 2 s with ten times the default limits. A fault that takes several searches to settle pays that for each. The report that searches still takes as long as its search, and one that blocks a full window of 14 attributes took 0.8 s. slow/clock.stet measures these on the real clock.
+Searching for a block gets at most about a quarter of your time, since each search is followed by a pause three times as long. So where searches are slow, a block may come later by up to four times one search. That's about 0.2 s with the default policy and five attributes, 1 to 2 s with 14 attributes, and 2 s with ten times the default limits. A fault that takes several searches to settle pays that for each. The report that searches still takes as long as its search, and one that blocks a full window of 14 attributes took 0.8 s. slow/clock.stet measures these on the real clock.
 
 The breaker only sees a search's time in the readings that you give it, so give each call a fresh one. A lull just after a search looks the same, and can put off the next by up to about a second with the default limits. Searches that are far slower than their tables suggest take a few tries to be believed.
 

@@ -2,7 +2,7 @@
 import random
 
 import ./helpers { Caller, tags }
-import ./scopebreaker { Attributes, Breaker, Outcome, Policy, search_mark }
+import ./scopebreaker { Attributes, Breaker, Outcome, Policy, last_search }
 
 test "a search that was put off is made within 100 ms, or once enough outcomes have come" {
   var caller = Caller.new()
@@ -29,9 +29,9 @@ fn stubborn_request(n: Int, users: Int, edit rng: random.Rng) -> (Attributes, Ou
 
 // Reports an outcome, and returns whether that led to a search.
 fn Breaker.searches(edit self, request: Attributes, outcome: Outcome, now: MonotonicTime) -> Bool {
-  before = search_mark(self)
+  before = last_search(self)
   expect @report(request, outcome, now) == []
-  search_mark(self) != before
+  last_search(self) != before
 }
 
 test "however slow searches are, they leave most of the time, and they keep coming" {

@@ -10,7 +10,7 @@ import ./core/clearance { Clearance, Shield }
 import ./core/counting { is_backed_by, is_count_in, is_drawn_from, stays_backed }
 import ./core/hold { Hold }
 import ./core/ledger { Ledger, Report }
-import ./core/pacer { Pacer }
+import ./core/pacer { Pacer, Search }
 import ./core/policy as policies
 import ./core/quota { Share }
 import ./core/ramp { Success }
@@ -461,12 +461,13 @@ pub fn Breaker.report_sent(
   @reported = proof_only(@reported + [report])
   is_failing = @ledger.add(report, @now, sent)
   @update_clearances(report)
-  @pacer.note_outcome()
-  if is_failing and @pacer.is_ready(@now) {
+  may_search = @pacer.count_outcome(@now)
+  if is_failing and may_search {
     items = @ledger.tallies.size + @ledger.total().outcomes
     found = @block_worst_suspect()
-    @pacer.note_search(items, @ledger.tallies.size, @now)
-    if found.is_empty() { @pacer.note_failed_search(@ledger.total().failures) }
+    failures_in_vain = if found.is_empty() { @ledger.total().failures } else { 0 }
+    combinations_left = @ledger.tallies.size
+    @pacer.pause_after(Search { items, combinations_left, failures_in_vain }, @now)
     changes.append(found)
   }
 

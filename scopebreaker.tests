@@ -1,12 +1,12 @@
 // Tests of what the public calls take and return. The other test files each have one subject.
+import ./core/pacer { last_search_of }
 import ./helpers { Caller, tags }
 
 // Two things that other files' tests need, and that no public call shows.
 
 pub fn freed_part_count(breaker: Breaker) -> Size { breaker.clearances.size }
 
-// This changes with each search.
-pub fn search_mark(breaker: Breaker) -> MonotonicTime { breaker.pacer.resumes }
+pub fn last_search(breaker: Breaker) -> MonotonicTime { last_search_of(breaker.pacer) }
 
 test "a refusal names the scope and its evidence" {
   var caller = Caller.new()
