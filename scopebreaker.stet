@@ -9,13 +9,14 @@ import ./core/attributes
 import ./core/clearance { Clearance, Shield }
 import ./core/counting { is_backed_by, is_count_in, is_drawn_from, stays_backed }
 import ./core/hold { Hold }
-import ./core/ledger { Ledger, Report }
+import ./core/ledger { Ledger }
 import ./core/pacer { Pacer, Search }
 import ./core/policy as policies
 import ./core/quota { Share }
 import ./core/ramp { Success }
 import ./core/recovered { Recovered }
 import ./core/recovery { Part }
+import ./core/reports { Report, narrowest_scope }
 import ./core/search { Suspect }
 import ./core/tally
 import ./core/width { fits, is_too_wide, narrower_fits }
@@ -794,7 +795,7 @@ fn Breaker.is_held_back(self, scope: Attributes, shields: [Shield]) -> Bool {
 // block takes back what was cleared.
 fn Breaker.rests_on_late_failures(self, scope: Attributes) -> Bool {
   starts = @recoveries.starts_undone_by(scope)
-  not (starts.is_empty() or @ledger.count_without_late(scope, starts).is_failing(@ledger.policy))
+  not (starts.is_empty() or @ledger.count_in(scope, late_for: starts).is_failing(@ledger.policy))
 }
 
 fn Breaker.can_place(self, suspect: Suspect, scope: Attributes) -> Bool {
@@ -825,7 +826,7 @@ fn Breaker.scope_for(self, suspect: Suspect, spared: [Attributes]) -> Attributes
   }
 
   reports = @ledger.reports_in(suspect.combination)
-  var scope = search.narrowest_scope(reports)
+  var scope = narrowest_scope(reports)
   for at, each in @holds {
     invariant suspect.combination.covers(scope)
     invariant every done in @holds[..at] {

@@ -6,11 +6,10 @@
 // that cut across the part.
 
 import ./attributes { Attribute, Attributes }
-import ./counting { failures_in, is_count_in, outcomes_in }
-import ./ledger { Ledger, Report }
+import ./counting { failures_in, outcomes_in }
+import ./ledger { Ledger }
 import ./policy { Policy }
-import ./search
-import ./tally { Tally }
+import ./reports { Report, narrowest_scope, tallies_by_name, tally_in }
 
 must only panic explicitly
 
@@ -37,8 +36,8 @@ pub fn Clearance.new(
   policy: Policy,
 ) -> Clearance {
   Clearance {
-    scope: search.narrowest_scope(trials),
-    names: Set.of(search.tallies_by_name(trials).keys()),
+    scope: narrowest_scope(trials),
+    names: Set.of(tallies_by_name(trials).keys()),
     left_out,
     excuses: if left_out.is_empty() { 0 } else { policy.max_broken() },
     freed_from,
@@ -158,12 +157,6 @@ pub fn Shield.holds_back(self, scope: Attributes, now: MonotonicTime, ledger: Le
   // A part that works has few failures, so they settle most suspects without a count.
   if not @failures.any(report => scope.covers(report.attributes)) { return true }
 
-  var overlap = Tally {}
-  for at, report in @reports {
-    invariant is_count_in(overlap, @reports[..at], scope)
-
-    if scope.covers(report.attributes) { overlap = overlap.plus(report.outcome) }
-  }
-
+  overlap = tally_in(scope, @reports)
   overlap.outcomes == 0 or overlap.excess(ledger.policy) < 0
 }

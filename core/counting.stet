@@ -1,7 +1,7 @@
 // Terms and lemmas for claims about lists of outcomes. None of this runs.
 
 import ./attributes { Attributes, choices, few_choices }
-import ./ledger { Report }
+import ./reports { Report }
 import ./tally { Tally }
 
 pub spec fn outcomes_in(reports: [Report], scope: Attributes) -> Int {

@@ -2,11 +2,11 @@
 
 import ./attributes { Attributes }
 import ./counting { is_drawn_from }
-import ./ledger { Report }
 import ./picker { Picker }
 import ./policy { Policy }
 import ./quota { Share }
 import ./ramp { Move, Ramp }
+import ./reports { Report }
 import ./streaks { Streak, streaks_in }
 import ./tally { Tally }
 

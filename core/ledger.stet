@@ -7,12 +7,11 @@
 import ./attributes { Attributes }
 import ./counting { counts_split, failures_in, few_scopes, is_count_in, is_drawn_from, outcomes_in }
 import ./policy { Percent, Policy, Positive }
+import ./reports { Report, count_if_in }
 import ./tally { Outcome, Tally }
 import ./width { TooManyAttributes, fits, is_too_wide, most_that_fit, narrower_fits }
 
 must only panic explicitly
-
-pub data Report { attributes: Attributes, outcome: Outcome }
 
 type Entry { report: Report, sent: MonotonicTime, reported: MonotonicTime }
 
@@ -268,23 +267,18 @@ pub fn Ledger.reports_where(self, is_wanted: pure fn(Attributes) -> Bool) -> Lis
   })
 }
 
-// Counts the outcomes in a scope, which needn't be tracked.
-pub fn Ledger.count_in(self, scope: Attributes) -> Tally {
-  claim is_count_in(result, @reports(), scope)
+// Counts the outcomes in a scope, which needn't be tracked. It leaves out the failures that were
+// under way at any of the times in `late_for`.
+pub fn Ledger.count_in(self, scope: Attributes, late_for: [MonotonicTime] = []) -> Tally {
+  claim if late_for.is_empty() { is_count_in(result, @reports(), scope) }
 
-  reports = @reports_in(scope)
-  Tally { outcomes: reports.size, failures: reports.count(report => report.outcome is :failure) }
-}
-
-// Counts the outcomes in a scope, apart from failures that were under way at any of these times.
-pub fn Ledger.count_without_late(self, scope: Attributes, times: [MonotonicTime]) -> Tally {
   var tally = Tally {}
-  for entry in @entries {
+  for at, entry in @entries {
+    invariant if late_for.is_empty() { is_count_in(tally, @reports()[..at], scope) }
+
     is_late =
-      entry.report.outcome is :failure and times.any(time => entry.sent <= time < entry.reported)
-    if not is_late and scope.covers(entry.report.attributes) {
-      tally = tally.plus(entry.report.outcome)
-    }
+      entry.report.outcome is :failure and late_for.any(time => entry.sent <= time < entry.reported)
+    if not is_late { count_if_in(edit tally, scope, entry.report) }
   }
 
   tally

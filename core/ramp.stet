@@ -2,9 +2,9 @@
 
 import ./attributes { Attributes }
 import ./counting { is_drawn_from }
-import ./ledger { Report }
 import ./policy { Policy }
 import ./quota { Quota, Share }
+import ./reports { Report }
 import ./tally { Outcome, Tally }
 
 must only panic explicitly

@@ -5,9 +5,9 @@
 
 import ./attributes { Attributes }
 import ./hold { Block }
-import ./ledger { Report }
 import ./policy { Policy }
 import ./recovery { Part }
+import ./reports { Report }
 
 must only panic explicitly
 

@@ -4,8 +4,9 @@ import ./attributes { Attributes }
 import ./clearance { Clearance }
 import ./counting { is_backed_by, is_count_in, is_drawn_from, stays_backed }
 import ./hold { Hold }
-import ./ledger { Ledger, Report }
+import ./ledger { Ledger }
 import ./policy { Policy }
+import ./reports { Report, narrowest_scope, tallies_by_name }
 import ./search
 import ./streaks { stuck_in }
 
@@ -79,7 +80,7 @@ fn named_parts(hold: Hold, latest: Report, policy: Policy) -> List<Part> {
 
   // If the trials that still fail all have some name, the requests without it may work.
   failed = trials.filter(trial => trial.outcome is :failure).last_items(policy.recovery_trials)
-  for name, tally in search.tallies_by_name(failed) {
+  for name, tally in tallies_by_name(failed) {
     if tally.outcomes == policy.recovery_trials { parts.push(:lacking(name)) }
   }
 
@@ -93,7 +94,7 @@ fn named_parts(hold: Hold, latest: Report, policy: Policy) -> List<Part> {
 
 // The names that most of the outcomes behind a block had, and none of these trials has.
 fn usual_names_missed(hold: Hold, trials: [Report]) -> List<Text> {
-  var names = search.tallies_by_name(hold.grounds)
+  var names = tallies_by_name(hold.grounds)
   names.retain((_, tally) => 2 * tally.outcomes > hold.grounds.size)
   names.keys().filter(name => not trials.any(trial => trial.attributes.has_name(name)))
 }
@@ -191,12 +192,12 @@ pub fn narrow(
     invariant every each in narrower { is_cut_from(each, wide) and each.is_closed() }
 
     suspect = search.worst(remaining, each => {
-      scope = search.narrowest_scope(remaining.reports_in(each.combination))
+      scope = narrowest_scope(remaining.reports_in(each.combination))
       not clearance.overlaps(scope, now) and not spared.any(request => scope.covers(request))
     }) else break
 
     reports = remaining.reports_in(suspect.combination)
-    added = Hold.new(search.narrowest_scope(reports), suspect.tally, reports, now, policy)
+    added = Hold.new(narrowest_scope(reports), suspect.tally, reports, now, policy)
     proof search.narrowing_keeps_count(suspect, remaining.reports(), added.block.scope)
     proof stays_backed(suspect.tally, remaining.reports(), wide.remembered(), added.block.scope)
     prove every report in reports { wide.covers(report.attributes) } by {

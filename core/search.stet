@@ -7,8 +7,9 @@
 
 import ./attributes { Attribute, Attributes }
 import ./counting { is_count_in }
-import ./ledger { Ledger, Report }
+import ./ledger { Ledger }
 import ./policy { Policy }
+import ./reports { Report, narrowest_scope, optional_names, tallies_by_name, tally_in }
 import ./tally { Tally }
 
 must only panic explicitly
@@ -203,15 +204,6 @@ fn slice_of(peer: Report, combination: Attributes) -> List<Attribute> {
   peer.attributes.pairs.filter(pair => combination.has_name(pair.0))
 }
 
-fn tally_in(scope: Attributes, reports: [Report]) -> Tally {
-  var tally = Tally {}
-  for report in reports {
-    if scope.covers(report.attributes) { tally = tally.plus(report.outcome) }
-  }
-
-  tally
-}
-
 // Whether two slices could be samples of the same traffic, judged as for `is_healthy`. Each has a
 // tally of all its outcomes, and one of those with a name.
 fn are_alike(first: Tally, first_named: Tally, second: Tally, second_named: Tally) -> Bool {
@@ -233,29 +225,6 @@ fn kinds_in(whole: Tally, named: Tally) -> [Size; 4] {
   [named.failures, named.successes(), rest.failures, rest.successes()]
 }
 
-// Tallies the outcomes that have each name, apart from those that they all have.
-fn optional_names(reports: [Report]) -> Map<Text, Tally> {
-  var names = tallies_by_name(reports)
-  names.retain((_, tally) => tally.outcomes < reports.size)
-  names
-}
-
-// Tallies the outcomes that have each name, whatever its value.
-pub fn tallies_by_name(reports: [Report]) -> Map<Text, Tally> {
-  var tallies = Map<Text, Tally>()
-  for report in reports {
-    pairs = report.attributes.pairs
-    for at, pair in pairs {
-      // The pairs are sorted, so this counts a name once, however many values it has.
-      if at > 0 and pairs[at - 1].0 == pair.0 { continue }
-      edit tally = tallies.get_or_insert(pair.0, Tally {})
-      tally = tally.plus(report.outcome)
-    }
-  }
-
-  tallies
-}
-
 // Returns the suspects, starting with the one whose failures are furthest above the threshold.
 pub fn suspects(ledger: Ledger) -> List<Suspect> {
   claim every suspect in result { is_sound(suspect, ledger) }
@@ -270,20 +239,6 @@ pub fn suspects(ledger: Ledger) -> List<Suspect> {
   }
 
   found.sorted_by(suspect => (-suspect.tally.excess(ledger.policy), suspect.combination))
-}
-
-// Returns the attributes that all of a suspect's outcomes share. They have the same evidence
-// against them as the suspect's own, and blocking them spares requests unlike any that were seen.
-pub fn narrowest_scope(reports: [Report]) -> Attributes {
-  claim every report in reports { result.covers(report.attributes) }
-  claim every wider: Attributes {
-    if every report in reports { wider.covers(report.attributes) } { wider.covers(result) }
-  }
-
-  first = reports.first() else panic("a suspect has outcomes")
-  var scope = first.attributes
-  for report in reports { scope = scope.shared_with(report.attributes) }
-  scope
 }
 
 // A suspect's tally is also the count of any narrower scope that has all of its outcomes.

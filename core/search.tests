@@ -1,5 +1,5 @@
 import ./helpers { tags }
-import ./ledger { Report }
+import ./reports { Report }
 import ./tally { Outcome }
 
 // Each row is some attributes, their number of failures and their number of successes.

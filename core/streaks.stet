@@ -1,8 +1,8 @@
 // Finds the attributes, and the pairings of two, that go on failing whatever other requests do.
 
 import ./attributes { Attribute, Attributes }
-import ./ledger { Report }
 import ./policy { Policy }
+import ./reports { Report }
 
 must only panic explicitly
 
