@@ -8,19 +8,13 @@
 import ./attributes { Attribute, Attributes }
 import ./counting { is_count_in }
 import ./ledger { Ledger }
+import ./luck { is_healthy }
+import ./peers { name_that_works_in_peers }
 import ./policy { Policy }
-import ./reports { Report, narrowest_scope, optional_names, tallies_by_name, tally_in }
+import ./reports { Report, narrowest_scope, optional_names, tallies_by_name }
 import ./tally { Tally }
 
 must only panic explicitly
-
-// A part is called healthy if luck would make any part look as good less than once in this many
-// tries.
-const odds_against_luck = 20.0
-
-// A slice is only told from its peers at far longer odds, since an incident gives every slice a new
-// try in each window.
-const odds_against_a_fluke = 1e9
 
 // The most suspects that a search turns down on a closer look, since each look reads every outcome.
 const max_closer_looks = 16
@@ -79,7 +73,7 @@ fn narrowed_down(suspect: Suspect, ledger: Ledger, spared: [Attributes]) -> Susp
       parts.retain((pair, _) => pair.0 == name)
     } else if fails_throughout(found.tally, parts.values(), policy) {
       working = name_that_works(reports, found.tally, policy)
-        else name_that_works_nearby(found, reports, ledger)
+        else name_that_works_in_peers(found, reports, ledger)
       if working is some(name) {
         // No scope names the requests that lack it, but they may hide a fault among the others.
         parts = parts_by_attribute(reports.filter(report => report.attributes.has_name(name)))
@@ -136,93 +130,6 @@ fn name_that_works(reports: [Report], whole: Tally, policy: Policy) -> Text? {
   }
 
   none
-}
-
-// When the requests without a name fail all over, some small slice will have had too few with it to
-// show that they work. This finds such a name in the suspect's peers, which have other values for
-// its names, unless the suspect differs from them by more than luck.
-fn name_that_works_nearby(suspect: Suspect, reports: [Report], ledger: Ledger) -> Text? {
-  (combination, policy) = (suspect.combination, ledger.policy)
-  peers = ledger.reports_where(request => {
-    not combination.covers(request) and combination.pairs.all(pair => request.has_name(pair.0))
-  })
-
-  if optional_names(peers).is_empty() { return none }
-
-  own_names = tallies_by_name(reports)
-  for wider in wider_scopes(combination, narrowest_scope(reports), narrowest_scope(peers)) {
-    // A fault of its own usually stands out by its failures alone, which is quick to see.
-    around = tally_in(wider, peers)
-    if not are_alike(suspect.tally, Tally {}, around, Tally {}) { continue }
-
-    near = peers.filter(peer => wider.covers(peer.attributes))
-    names = optional_names(near)
-    for name, named in names {
-      own = own_names.get(name) else Tally {}
-      if not own.is_failing(policy)
-          and are_alike(suspect.tally, own, around, named)
-          and is_healthy(named, tally_beside(name, near, combination), names.size, policy) {
-        return name
-      }
-    }
-  }
-
-  none
-}
-
-// The requests without a name may only fail in one region, say. So besides all of a slice's peers,
-// it's compared with those that share one of its attributes, or all but one of its combination.
-fn wider_scopes(combination: Attributes, scope: Attributes, common: Attributes) -> Set<Attributes> {
-  var scopes = Set.of([Attributes.of([])])
-  for pair in scope.pairs {
-    if not common.pairs.has(pair) { scopes.add(Attributes.of([pair])) }
-  }
-
-  for pair in combination.pairs {
-    scopes.add(Attributes.of(combination.pairs.filter(other => other != pair)))
-  }
-
-  scopes
-}
-
-// Tallies the peers in just the slices where some have this name. A scope can name the other
-// slices, so their failures don't show that lacking it matters.
-fn tally_beside(name: Str, peers: [Report], combination: Attributes) -> Tally {
-  var slices = Set<List<Attribute>>(), tally = Tally {}
-  for peer in peers {
-    if peer.attributes.has_name(name) { slices.add(slice_of(peer, combination)) }
-  }
-
-  for peer in peers {
-    if slices.has(slice_of(peer, combination)) { tally = tally.plus(peer.outcome) }
-  }
-
-  tally
-}
-
-fn slice_of(peer: Report, combination: Attributes) -> List<Attribute> {
-  peer.attributes.pairs.filter(pair => combination.has_name(pair.0))
-}
-
-// Whether two slices could be samples of the same traffic, judged as for `is_healthy`. Each has a
-// tally of all its outcomes, and one of those with a name.
-fn are_alike(first: Tally, first_named: Tally, second: Tally, second_named: Tally) -> Bool {
-  (ones, others) = (kinds_in(first, first_named), kinds_in(second, second_named))
-  total = first.outcomes + second.outcomes
-  var surprise = 0.0
-  for at in 0..4 {
-    both = ones[at] + others[at]
-    surprise += log_ratio(ones[at], first.outcomes, both, total)
-      + log_ratio(others[at], second.outcomes, both, total)
-  }
-
-  surprise < odds_against_a_fluke.ln()
-}
-
-// Counts the failures and the successes that have a name, and then those that lack it.
-fn kinds_in(whole: Tally, named: Tally) -> [Size; 4] {
-  rest = whole.minus(named)
-  [named.failures, named.successes(), rest.failures, rest.successes()]
 }
 
 // Returns the suspects, starting with the one whose failures are furthest above the threshold.
@@ -292,24 +199,4 @@ fn fails_throughout(whole: Tally, parts: [Tally], policy: Policy) -> Bool {
 fn explains(part: Tally, whole: Tally, policy: Policy) -> Bool {
   rest = whole.minus(part)
   rest.excess(policy) < 0 or (part.is_failing(policy) and 4 * rest.outcomes < policy.min_outcomes)
-}
-
-// Whether a part is below the threshold, and does too much better than the whole for that to be
-// luck. Among the thousand users of a flaky service, a few will always have had a good run.
-fn is_healthy(part: Tally, whole: Tally, part_count: Size, policy: Policy) -> Bool {
-  if part.excess(policy) >= 0 { return false }
-
-  // By the Chernoff bound, a part like the whole does this well with a chance of at most
-  // e^-surprise.
-  surprise = log_ratio(part.failures, part.outcomes, whole.failures, whole.outcomes)
-    + log_ratio(part.successes(), part.outcomes, whole.successes(), whole.outcomes)
-  surprise >= (odds_against_luck * F64(part_count)).ln()
-}
-
-// What one kind of outcome adds to the log of the likelihood ratio between a part and its whole.
-fn log_ratio(in_part: Int, part_size: Int, in_whole: Int, whole_size: Int) -> F64 {
-  if in_part == 0 { return 0.0 }
-  part_share = F64(in_part) / F64(part_size)
-  whole_share = F64(in_whole) / F64(whole_size)
-  F64(in_part) * (part_share / whole_share).ln()
 }
