@@ -32,7 +32,7 @@ pub fn worst(ledger: Ledger, is_usable: pure fn(Suspect) -> Bool) -> Suspect? {
 pub fn first_upheld(
   ranked: [Suspect],
   ledger: Ledger,
-  spared: [Attributes],
+  ramp_successes: [Attributes],
   is_worth_a_look: pure fn(Suspect) -> Bool,
   is_usable: pure fn(Suspect) -> Bool,
 ) -> Suspect? {
@@ -43,7 +43,10 @@ pub fn first_upheld(
   var looks = 0
   for suspect in ranked {
     if not is_worth_a_look(suspect) { continue }
-    if narrowed_down(suspect, ledger, spared) is some(found) and is_usable(found) { return found }
+    if closer_look(suspect, ledger, ramp_successes) is some(found) and is_usable(found) {
+      return found
+    }
+
     looks += 1
     if looks == max_closer_looks { break }
   }
@@ -57,9 +60,9 @@ pub spec fn is_sound(suspect: Suspect, ledger: Ledger) -> Bool {
 }
 
 // Judges a suspect on its own outcomes, which show the parts that aren't tracked: those beyond
-// `max_width`, and those that have a name or lack it. If it doesn't fail throughout, its worst part
-// takes its place. A part also does if a block on the whole would match some `spared` requests.
-fn narrowed_down(suspect: Suspect, ledger: Ledger, spared: [Attributes]) -> Suspect? {
+// `max_width`, and those that have a name or lack it. While it has a flaw, its worst part takes its
+// place.
+fn closer_look(suspect: Suspect, ledger: Ledger, ramp_successes: [Attributes]) -> Suspect? {
   proved require is_sound(suspect, ledger)
 
   claim if result is some(found) { is_sound(found, ledger) }
@@ -68,38 +71,73 @@ fn narrowed_down(suspect: Suspect, ledger: Ledger, spared: [Attributes]) -> Susp
   var found = suspect
   loop {
     reports = ledger.reports_in(found.combination)
-    var parts = parts_by_attribute(reports)
-    if name_that_fails(reports, found.tally, parts.size, policy) is some(name) {
-      parts.retain((pair, _) => pair.0 == name)
-    } else if fails_throughout(found.tally, parts.values(), policy) {
-      working = name_that_works(reports, found.tally, policy)
-        else name_that_works_in_peers(found, reports, ledger)
-      if working is some(name) {
-        // No scope names the requests that lack it, but they may hide a fault among the others.
-        parts = parts_by_attribute(reports.filter(report => report.attributes.has_name(name)))
-      } else {
-        if spared.is_empty() { return found }
-        scope = narrowest_scope(reports)
-        matched = spared.filter(request => scope.covers(request))
-        if matched.is_empty() { return found }
-
-        // One attribute has to set it apart. With several, some slice would miss them all by
-        // chance.
-        parts.retain((pair, tally) => {
-          tally.is_failing(policy) and not matched.any(request => request.pairs.has(pair))
-        })
-      }
-    }
-
-    part = try parts.entry_list().max_by(each => each.value.excess(policy))
-    combination = Attributes.of(found.combination.pairs + [part.key])
+    parts = parts_by_attribute(reports)
+    flaw = flaw_in(found, reports, parts, ledger, ramp_successes) else return found
+    worst_part = try flaw.parts_to_try(parts, reports, policy)
+      .entry_list()
+      .max_by(part => part.value.excess(policy))
+    combination = Attributes.of(found.combination.pairs + [worst_part.key])
     found = Suspect { combination, tally: ledger.count_in(combination) }
     if not found.tally.is_failing(policy) { return none }
   }
 }
 
+// The tally of the outcomes that have each attribute.
+type Parts = Map<Attribute, Tally>
+
+// Why a suspect can't be blocked as it is.
+type Flaw =
+  // The requests without this name are healthy.
+  | name_fails(Text)
+  // One part explains its failures, or is healthy.
+  | uneven
+  // The requests with this name are healthy.
+  | name_works(Text)
+  // A block on it would match these successes of a ramp.
+  | cuts_ramp(List<Attributes>)
+
+fn flaw_in(
+  suspect: Suspect,
+  reports: [Report],
+  parts: Parts,
+  ledger: Ledger,
+  ramp_successes: [Attributes],
+) -> Flaw? {
+  (whole, policy) = (suspect.tally, ledger.policy)
+  if name_that_fails(reports, whole, parts.size, policy) is some(name) { return :name_fails(name) }
+  if not fails_throughout(whole, parts.values(), policy) { return :uneven }
+
+  working =
+    name_that_works(reports, whole, policy) else name_that_works_in_peers(suspect, reports, ledger)
+  if working is some(name) { return :name_works(name) }
+
+  if ramp_successes.is_empty() { return none }
+  scope = narrowest_scope(reports)
+  matched = ramp_successes.filter(request => scope.covers(request))
+  if matched.is_empty() { none } else { :cuts_ramp(matched) }
+}
+
+// Returns the parts that may be free of this flaw.
+fn Flaw.parts_to_try(self, take parts: Parts, reports: [Report], policy: Policy) -> Parts {
+  match self {
+    :name_fails(name) => parts.retain((pair, _) => pair.0 == name)
+    :uneven => {}
+    // No scope names the requests that lack it, but they may hide a fault among the others.
+    :name_works(name) => {
+      parts = parts_by_attribute(reports.filter(report => report.attributes.has_name(name)))
+    }
+    // One attribute has to set a part apart. With several, some slice would miss them all by
+    // chance.
+    :cuts_ramp(matched) => parts.retain((pair, tally) => {
+      tally.is_failing(policy) and not matched.any(request => request.pairs.has(pair))
+    })
+  }
+
+  parts
+}
+
 // Tallies the outcomes that have each attribute, apart from those that they all have.
-fn parts_by_attribute(reports: [Report]) -> Map<Attribute, Tally> {
+fn parts_by_attribute(reports: [Report]) -> Parts {
   var parts = Map<Attribute, Tally>()
   for report in reports {
     for pair in report.attributes.pairs {
