@@ -13,12 +13,11 @@ import ./core/ledger { Ledger }
 import ./core/pacer { Pacer, Search }
 import ./core/policy as policies
 import ./core/quota { Share }
-import ./core/ramp { Success }
-import ./core/recovered { Recovered }
-import ./core/recovery { Part }
+import ./core/recovery { Recoveries }
 import ./core/reports { Report, narrowest_scope }
 import ./core/search { Suspect }
 import ./core/tally
+import ./core/trials { Part, narrower_blocks, passed_trials, recovered_parts, working_rest }
 import ./core/width { fits, is_too_wide, narrower_fits }
 
 must only panic explicitly
@@ -112,9 +111,7 @@ pub port type Breaker {
   pacer: Pacer = Pacer.new(),
   // The parts that have lately been shown to work, oldest first.
   clearances: List<Clearance> = [],
-  // The latest trials that have lifted, ramped or narrowed a block, oldest first.
-  passed: List<Success> = [],
-  recoveries: Recovered = Recovered.new(),
+  recoveries: Recoveries = Recoveries.new(),
   // The idle blocks that have been dropped and not yet announced.
   expired: List<Block> = [],
   // Every report that has been accepted.
@@ -875,7 +872,8 @@ fn Breaker.block(edit self, suspect: Suspect, scope: Attributes) -> Change {
   // No outcome is remembered twice, since the window has none of the old blocks'.
   prove is_drawn_from(inherited + window, @reported)
   prove is_drawn_from(history, inherited + reports)
-  added = Hold.new(scope, suspect.tally, history, @now, @ledger.policy, @undoes_recovery(scope))
+  is_wary = @recoveries.make_wary(scope, @now, @ledger.policy)
+  added = Hold.new(scope, suspect.tally, history, @now, @ledger.policy, is_wary)
   @ledger.discount(suspect.combination)
   prove rests_on(added, @reported) and is_discounted(added, @ledger.reports())
   @holds.retain(each => not each.is_inside(scope))
@@ -885,28 +883,6 @@ fn Breaker.block(edit self, suspect: Suspect, scope: Attributes) -> Change {
   } else {
     :widened(added.block, inner.map(each => each.block))
   }
-}
-
-// Whether a block on this scope would take back traffic that has lately passed its trials.
-fn Breaker.undoes_recovery(self, scope: Attributes) -> Bool {
-  @passed.any(
-    trial => @now - trial.at < @ledger.policy.idle_timeout and scope.covers(trial.request)
-  )
-}
-
-fn Breaker.note_passed(edit self, take trials: List<Report>) {
-  for trial in trials {
-    @passed.push(Success { request: trial.attributes, at: @now })
-    @ledger.policy.trim(edit @passed)
-  }
-}
-
-fn Breaker.note_whole_recovery(edit self, at: Size) {
-  proved require at < @holds.size
-
-  policy = @ledger.policy
-  trials = @holds[at].trials.last_items(policy.recovery_trials)
-  @recoveries.add(@holds[at].block, [Part.whole()], trials, @now, policy)
 }
 
 // Gives an outcome to each closed block that covers it, and lifts, ramps or narrows those that it
@@ -933,7 +909,7 @@ fn Breaker.finish_trials(edit self, report: Report, sent: MonotonicTime) -> List
     if not each.is_closed() or sent <= each.block.since { continue }
     if not (each.covers(report.attributes) and each.finish_trial(report, policy)) { continue }
 
-    recovered = recovery.recovered_parts(each, policy)
+    recovered = recovered_parts(each, policy)
     if recovered.any(part => part.is_whole()) {
       changes.push(@reopen(at))
     } else if not recovered.is_empty() {
@@ -955,10 +931,10 @@ fn Breaker.reopen(edit self, at: Size) -> Change {
     result == :recovered((old @holds)[at].block)
   }
 
-  @note_passed(@holds[at].trials.last_items(@ledger.policy.recovery_trials))
-  @note_whole_recovery(at)
-  share = @ledger.policy.ramp.first() else return :recovered(@holds.remove(at).block)
-  @holds[at].start_ramp(Share(share), @now, @ledger.policy)
+  policy = @ledger.policy
+  @recoveries.add(@holds[at].block, [Part.whole()], @holds[at].last_run(policy), @now, policy)
+  share = policy.ramp.first() else return :recovered(@holds.remove(at).block)
+  @holds[at].start_ramp(Share(share), @now, policy)
   :ramping(@holds[at].block)
 }
 
@@ -979,14 +955,14 @@ fn Breaker.finish_admitted(edit self, report: Report, sent: MonotonicTime) -> Li
       block = @holds[at].block
 
       // A broken part may keep failing the higher steps, and never the first.
-      if block.share < share and recovery.working_rest(@holds[at], @ledger.policy) is some(rest) {
+      if block.share < share and working_rest(@holds[at], @ledger.policy) is some(rest) {
         [:ramping(block), @narrow(at, [rest])]
       } else {
         [:ramping(block)]
       }
     }
     :lift => {
-      @note_whole_recovery(at)
+      @recoveries.add_end_of_ramp(@holds[at], @now, @ledger.policy)
       [:recovered(@holds.remove(at).block)]
     }
     :relapse => {
@@ -1022,13 +998,12 @@ fn Breaker.narrow(edit self, at: Size, recovered: [Part]) -> Change {
 
   policy = @ledger.policy
   wide = @holds.remove(at)
-  latest = recovery.passed_trials(wide, recovered, policy)
+  latest = passed_trials(wide, recovered, policy)
   left_out: List<Attributes> = if recovered is [:rest(broken)] { broken } else { [] }
   clearance = Clearance.new(wide.block.scope, latest, left_out, @now, policy)
   room = policy.max_blocks - @holds.size
-  narrower = recovery.narrow(wide, recovered, clearance, @holds, room, @now, policy)
+  narrower = narrower_blocks(wide, recovered, clearance, @holds, room, @now, policy)
   @keep_clear(clearance)
-  @note_passed(latest)
   @recoveries.add(wide.block, recovered, latest, @now, policy)
   prove rests_on(wide, @reported) and is_discounted(wide, @ledger.reports())
   prove every each in narrower { rests_on(each, @reported) } by {

@@ -97,6 +97,11 @@ pub fn Hold.new(
 // The outcomes that the block remembers.
 pub fn Hold.history(self) -> List<Report> { @grounds + @trials }
 
+// Its latest trials, as many as have to succeed in a row.
+pub fn Hold.last_run(self, policy: Policy) -> [Report] {
+  @trials.last_items(policy.recovery_trials)
+}
+
 // The outcomes that these blocks remember. Those that overlap have had trials in common, so to
 // count none twice, only the first block to cover a request speaks for it.
 pub fn joint_history(holds: [Hold]) -> List<Report> {
@@ -231,7 +236,7 @@ pub fn Hold.start_ramp(edit self, share: Share, now: MonotonicTime, policy: Poli
 
   claim @ramp is some(current) and current.since == now and current.step.since == now
 
-  @ramp = Ramp.new(share, @trials.last_items(policy.recovery_trials), now)
+  @ramp = Ramp.new(share, @last_run(policy), now)
   @block.share = share
   @awaited.clear()
 }
