@@ -104,7 +104,7 @@ test "small faults can't keep a large one from being blocked" {
   expect caller.changes.last_items(2) is [:displaced(_), :blocked(_)]
 }
 
-test "more faults than blocks settle down, and what works is spared" {
+test "more faults than blocks settle down, and what works isn't blocked" {
   kinds: List<Text> = ["a", "b", "c", "d", "fine"]
   var caller = Caller.new(Policy { max_blocks: 2 })
   expect caller.run(kinds, kinds[..4], 30s).wrongly_refused == 0

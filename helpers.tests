@@ -107,7 +107,7 @@ pub fn Caller.check_at(edit self, text: Str, at: Duration) -> Verdict {
   @breaker.check(tags(text), @now)
 }
 
-// Returns how many of the checks were admitted. The rest have to be refused.
+// Returns how many of the checks were admitted. The others have to be refused.
 pub fn Caller.ask_at(edit self, times: Int, text: Str, at: Duration) -> ignorable Int {
   var admitted = 0
   for _ in 0..times {

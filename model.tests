@@ -446,12 +446,12 @@ fn Model.narrow(
   found = changes.first_where(change => change is :narrowed(block, _) and block == wide.block)
   some(:narrowed(_, narrower)) = found else panic("{wide.block} should have been narrowed")
   history = wide.grounds + wide.trials
-  spared = history.filter(sent => is_in_any(working, sent))
+  exempt = history.filter(sent => is_in_any(working, sent))
   var left =
-    @newest_that_fit(history.filter(sent => not spared.has(sent) and not @is_blocked(sent)))
+    @newest_that_fit(history.filter(sent => not exempt.has(sent) and not @is_blocked(sent)))
   for at, block in narrower {
     scope = block.scope.pairs
-    expect not spared.any(sent => covers(scope, sent.pairs))
+    expect not exempt.any(sent => covers(scope, sent.pairs))
     if @swallowed(left, narrower[at..]) is some(inner) {
       left.retain(sent => not covers(inner, sent.pairs))
     }
@@ -508,16 +508,16 @@ fn is_in_any(parts: [Part], sent: Sent) -> Bool {
 }
 
 // The longest streak among the attributes and pairings of these requests, apart from those in
-// anything that's `spared`.
+// anything that's `exempt`.
 fn Model.longest_streak(
   self,
   requests: [Sent],
   history: [Sent],
-  spared: [Pairs] = [],
+  exempt: [Pairs] = [],
 ) -> (Int, Pairs) {
   var longest: (Int, Int, Pairs) = (0, 0, [])
   for pairs in Set.of(requests.flat_map(sent => @combinations(sent.pairs))) {
-    if pairs.size is not 1 | 2 or spared.any(other => covers(pairs, other)) { continue }
+    if pairs.size is not 1 | 2 or exempt.any(other => covers(pairs, other)) { continue }
     own = history.filter(sent => covers(pairs, sent.pairs))
     failures = own.size - 1 - (own.find_last_where(sent => sent.outcome is :success) else -1)
     rank = (failures / pairs.size, -pairs.size, pairs)
@@ -551,19 +551,19 @@ fn Model.untried(self, held: Held, latest: Sent) -> List<Pairs> {
   if length >= 3 and is_busy and not covers(worst, latest.pairs) { [worst] } else { [] }
 }
 
-// Nothing that a `spared` request has may be left out.
+// Nothing that an `exempt` request has may be left out.
 fn Model.working_rest(
   self,
   held: Held,
   take broken: List<Pairs>,
   needed: Int,
-  spared: [Pairs],
+  exempt: [Pairs],
 ) -> List<Part> {
   while broken.size <= @few() {
     run = held.trials.filter(sent => is_in_any([:rest(broken)], sent)).last_items(needed)
     if run.size < needed { break }
     failure = run.last_where(sent => sent.outcome is :failure) else return [:rest(broken)]
-    (length, worst) = @longest_streak([failure], held.grounds + held.trials, spared)
+    (length, worst) = @longest_streak([failure], held.grounds + held.trials, exempt)
     if length < 3 { break }
     broken.push(worst)
   }

@@ -147,7 +147,7 @@ test "a fault beside a ramp gets a block of its own, until the ramp's successes 
   }
 }
 
-test "a success that a ramp counts is spared for a window from its report, in later steps too" {
+test "a success that a ramp counts holds blocks back for a window from its report, in later steps too" {
   var caller = at_half()
   caller.report_at(1, eu, :success, 19s, 19s)
   (at, expected) = each((20s - 1us, "region=eu at 50; region=us at 0"), (20s, "everything at 0"))
@@ -155,7 +155,7 @@ test "a success that a ramp counts is spared for a window from its report, in la
   expect caller.shares() == expected
 }
 
-test "a ramp spares only its latest 200 successes, and none of its failures" {
+test "only a ramp's latest 200 successes hold a block back, and none of its failures" {
   (outcome, later, expected) = each(
     (Outcome.success, 199, "region=eu at 10"),
     (Outcome.success, 200, "region=eu at 10; beta at 0"),

@@ -6,8 +6,8 @@
 pub module
 
 import ./core/attributes
-import ./core/clearance { Clearance, Shield }
 import ./core/counting { is_backed_by, is_count_in, is_drawn_from, stays_backed }
+import ./core/freed { FreedPart, Shield }
 import ./core/hold { Hold }
 import ./core/ledger { Ledger }
 import ./core/pacer { Pacer, Search }
@@ -109,8 +109,8 @@ pub port type Breaker {
   holds: List<Hold>,
   now: MonotonicTime,
   pacer: Pacer = Pacer.new(),
-  // The parts that have lately been shown to work, oldest first.
-  clearances: List<Clearance> = [],
+  // The freed parts that are being spared, oldest first.
+  freed_parts: List<FreedPart> = [],
   recoveries: Recoveries = Recoveries.new(),
   // The idle blocks that have been dropped and not yet announced.
   expired: List<Block> = [],
@@ -445,7 +445,7 @@ pub fn Breaker.report_sent(
   }
 
   if @find_strictest(each => each.covers(request)) is some(at) {
-    @update_clearances(report)
+    @tell_freed_parts(report)
     if @holds[at].is_closed() {
       changes.append(@finish_trials(report, sent))
       @give_up_admitted(request, sent)
@@ -458,7 +458,7 @@ pub fn Breaker.report_sent(
 
   @reported = proof_only(@reported + [report])
   is_failing = @ledger.add(report, @now, sent)
-  @update_clearances(report)
+  @tell_freed_parts(report)
   may_search = @pacer.count_outcome(@now)
   if is_failing and may_search {
     items = @ledger.tallies.size + @ledger.total().outcomes
@@ -647,7 +647,7 @@ fn Breaker.advance(edit self, now: MonotonicTime) {
   time = @now
   @ledger.expire(time)
   policy = @ledger.policy
-  @clearances.retain(each => time < each.ends)
+  @freed_parts.retain(each => time < each.ends)
   @recoveries.expire(time, policy)
 
   // Without traffic there are no trials, so a retired version would keep its place forever.
@@ -700,8 +700,8 @@ fn Breaker.find_strictest(self, is_wanted: pure fn(Hold) -> Bool) -> Int? {
   found
 }
 
-fn Breaker.update_clearances(edit self, report: Report) {
-  for edit each in @clearances {
+fn Breaker.tell_freed_parts(edit self, report: Report) {
+  for edit each in @freed_parts {
     match report.outcome {
       :success => each.note_success(report.attributes, edit @ledger, @now)
       :failure => each.note_failure(report.attributes)
@@ -717,14 +717,14 @@ fn Breaker.block_worst_suspect(edit self) -> List<Change> {
   // Rule 8, for the parts that are being spared, and rule 10.
   claim every change in result {
     if change is :blocked(block) | :widened(block, _) {
-      every each in @clearances { not each.is_cut_by(block.scope, old @ledger) }
+      every each in @freed_parts { not each.is_cut_by(block.scope, old @ledger) }
         and every each in old @holds { not each.is_cut_by(block.scope, @now, @policy()) }
     }
   }
 
-  spared = hold.recent_successes(@holds, @now, @ledger.policy)
-  suspect = @worst_suspect(spared) else return []
-  scope = @scope_for(suspect, spared)
+  ramp_successes = hold.recent_successes(@holds, @now, @ledger.policy)
+  suspect = @worst_suspect(ramp_successes) else return []
+  scope = @scope_for(suspect, ramp_successes)
 
   var changes = List<Change>()
   if not @has_room_for(scope) and @outweighed_by(suspect) is some(at) {
@@ -735,22 +735,25 @@ fn Breaker.block_worst_suspect(edit self) -> List<Change> {
   changes
 }
 
-// Finds the worst suspect that can be blocked without matching any of the `spared` requests.
-fn Breaker.worst_suspect(self, spared: [Attributes]) -> Suspect? {
+// Finds the worst suspect that can be blocked without matching any of the `ramp_successes`.
+fn Breaker.worst_suspect(self, ramp_successes: [Attributes]) -> Suspect? {
   claim if result is some(suspect) {
     search.is_sound(suspect, @ledger) and @can_place(suspect, suspect.combination)
   }
 
   claim if result is some(suspect) {
-    every each in @clearances { not each.is_cut_by(@scope_for(suspect, spared), @ledger) }
+    every each in @freed_parts {
+      not each.is_cut_by(@scope_for(suspect, ramp_successes), @ledger)
+    }
   }
 
-  claim if result is some(suspect) and not (spared.is_empty() and @recoveries.latest.is_empty()) {
-    scope = @scope_for(suspect, spared)
-    @can_place(suspect, scope) and not scope.covers_any(spared)
+  claim if result is some(suspect)
+      and not (ramp_successes.is_empty() and @recoveries.latest.is_empty()) {
+    scope = @scope_for(suspect, ramp_successes)
+    @can_place(suspect, scope) and not scope.covers_any(ramp_successes)
   }
 
-  shields = @clearances.map(each => each.shield(@ledger))
+  shields = @freed_parts.map(each => each.shield(@ledger))
 
   // A suspect that's held back may hide a narrower fault that isn't. But it can be held back for a
   // whole outage, so it mustn't use up the closer looks before the others have had theirs.
@@ -760,7 +763,7 @@ fn Breaker.worst_suspect(self, spared: [Attributes]) -> Suspect? {
 
     // The worst often stands for a narrower scope that keeps off the ramps, so it keeps its place.
     if @is_held_back(suspect.combination, shields)
-        or (not ranked.is_empty() and suspect.combination.covers_any(spared)) {
+        or (not ranked.is_empty() and suspect.combination.covers_any(ramp_successes)) {
       held_back.push(suspect)
     } else {
       ranked.push(suspect)
@@ -770,14 +773,17 @@ fn Breaker.worst_suspect(self, spared: [Attributes]) -> Suspect? {
   search.first_upheld(
     ranked + held_back,
     @ledger,
-    spared,
+    ramp_successes,
     _ => true,
     found => {
       if not @can_place(found, found.combination) { return false }
-      if shields.is_empty() and spared.is_empty() and @recoveries.latest.is_empty() { return true }
-      scope = @scope_for(found, spared)
+      if shields.is_empty() and ramp_successes.is_empty() and @recoveries.latest.is_empty() {
+        return true
+      }
+
+      scope = @scope_for(found, ramp_successes)
       @can_place(found, scope)
-        and not scope.covers_any(spared)
+        and not scope.covers_any(ramp_successes)
         and not @is_held_back(scope, shields)
         and not @rests_on_late_failures(scope)
     },
@@ -813,9 +819,9 @@ fn Breaker.outweighed_by(self, suspect: Suspect) -> Int? {
 }
 
 // The narrowest scope that has all of a suspect's outcomes, and each block inside it that can be
-// taken in without matching any of the `spared` requests, or resting on late failures.
-fn Breaker.scope_for(self, suspect: Suspect, spared: [Attributes]) -> Attributes {
-  spec is_free = spared.is_empty() and @recoveries.latest.is_empty()
+// taken in without matching any of the `ramp_successes`, or resting on late failures.
+fn Breaker.scope_for(self, suspect: Suspect, ramp_successes: [Attributes]) -> Attributes {
+  spec is_free = ramp_successes.is_empty() and @recoveries.latest.is_empty()
 
   claim @is_scope_for(result, suspect)
   claim every each in @holds {
@@ -832,7 +838,7 @@ fn Breaker.scope_for(self, suspect: Suspect, spared: [Attributes]) -> Attributes
 
     if not each.is_inside(suspect.combination) { continue }
     wider = scope.shared_with(each.block.scope)
-    if not wider.covers_any(spared) and not @rests_on_late_failures(wider) { scope = wider }
+    if not wider.covers_any(ramp_successes) and not @rests_on_late_failures(wider) { scope = wider }
   }
 
   scope
@@ -1000,10 +1006,10 @@ fn Breaker.narrow(edit self, at: Size, recovered: [Part]) -> Change {
   wide = @holds.remove(at)
   latest = passed_trials(wide, recovered, policy)
   left_out: List<Attributes> = if recovered is [:rest(broken)] { broken } else { [] }
-  clearance = Clearance.new(wide.block.scope, latest, left_out, @now, policy)
+  freed = FreedPart.new(wide.block.scope, latest, left_out, @now, policy)
   room = policy.max_blocks - @holds.size
-  narrower = narrower_blocks(wide, recovered, clearance, @holds, room, @now, policy)
-  @keep_clear(clearance)
+  narrower = narrower_blocks(wide, recovered, freed, @holds, room, @now, policy)
+  @spare(freed)
   @recoveries.add(wide.block, recovered, latest, @now, policy)
   prove rests_on(wide, @reported) and is_discounted(wide, @ledger.reports())
   prove every each in narrower { rests_on(each, @reported) } by {
@@ -1036,10 +1042,10 @@ fn Breaker.narrow(edit self, at: Size, recovered: [Part]) -> Change {
 }
 
 // A part that keeps being blocked and freed would otherwise be kept once for each time.
-fn Breaker.keep_clear(edit self, take clearance: Clearance) {
-  if @clearances.find_where(each => each.is_same_as(clearance)) is some(at) {
-    @clearances[at].restart(@now, @ledger.policy)
+fn Breaker.spare(edit self, take freed: FreedPart) {
+  if @freed_parts.find_where(each => each.is_same_as(freed)) is some(at) {
+    @freed_parts[at].restart(@now, @ledger.policy)
   } else {
-    @clearances.push(clearance)
+    @freed_parts.push(freed)
   }
 }

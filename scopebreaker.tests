@@ -4,7 +4,7 @@ import ./helpers { Caller, tags }
 
 // Two things that other files' tests need, and that no public call shows.
 
-pub fn freed_part_count(breaker: Breaker) -> Size { breaker.clearances.size }
+pub fn freed_part_count(breaker: Breaker) -> Size { breaker.freed_parts.size }
 
 pub fn last_search(breaker: Breaker) -> MonotonicTime { last_search_of(breaker.pacer) }
 

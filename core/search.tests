@@ -31,7 +31,7 @@ test "everything is blamed if everything fails" {
   expect best([("eu v1", 5, 0), ("eu v2", 5, 0), ("us v1", 5, 0), ("us v2", 5, 0)]) == "everything"
 }
 
-test "a small part that works is spared" {
+test "a small part that works isn't blamed" {
   expect best([("eu v1", 100, 0), ("eu v2", 90, 0), ("eu v3", 0, 3)]) == "v1"
 }
 
@@ -40,7 +40,7 @@ test "a stray failure elsewhere doesn't widen the blame" {
   expect best([("eu", 100, 0), ("us", 5, 0)]) == "everything"
 }
 
-test "requests that work without an attribute are spared" {
+test "requests that work without an attribute aren't blamed" {
   expect best([("eu beta", 100, 0), ("eu", 1, 9)]) == "beta"
 }
 
@@ -79,7 +79,7 @@ test "a slice that always fails is found, if it has enough outcomes" (
 type Tenants = Int where 1 <= it <= 40
 type Successes = Int where 10 <= it <= 60
 
-test "a part that works is spared, whether it has its own value for a name or none" (
+test "a part that works isn't blamed, whether it has its own value for a name or none" (
   tenants: Tenants,
   failures: Amount,
   successes: Successes,

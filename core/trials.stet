@@ -1,8 +1,8 @@
 // Reads a block's trials, to see whether all of its scope or a part of it works again.
 
 import ./attributes { Attributes }
-import ./clearance { Clearance }
 import ./counting { is_backed_by, is_count_in, is_drawn_from, stays_backed }
+import ./freed { FreedPart }
 import ./hold { Hold }
 import ./ledger { Ledger }
 import ./policy { Policy }
@@ -161,7 +161,7 @@ pub fn passed_trials(hold: Hold, recovered: [Part], policy: Policy) -> List<Repo
 pub fn narrower_blocks(
   wide: Hold,
   recovered: [Part],
-  clearance: Clearance,
+  freed: FreedPart,
   others: [Hold],
   room: Size,
   now: MonotonicTime,
@@ -193,7 +193,7 @@ pub fn narrower_blocks(
 
     suspect = search.worst(remaining, each => {
       scope = narrowest_scope(remaining.reports_in(each.combination))
-      not clearance.overlaps(scope, now) and not cleared.any(request => scope.covers(request))
+      not freed.overlaps(scope, now) and not cleared.any(request => scope.covers(request))
     }) else break
 
     reports = remaining.reports_in(suspect.combination)

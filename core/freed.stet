@@ -1,5 +1,5 @@
-// A part of a scope that trials have shown to work, which new blocks keep off for as long as it
-// succeeds and the outage around it lasts.
+// A part of a scope that trials have shown to work, which is spared for as long as it succeeds and
+// the outage around it lasts: new blocks keep off it (rule 8).
 //
 // When the rest of the scope can't all be blocked by name, the window is mostly failures, and the
 // part's few successes look like luck. The scope would then be blocked again, whole or in slices
@@ -13,7 +13,7 @@ import ./reports { Report, narrowest_scope, tallies_by_name, tally_in }
 
 must only panic explicitly
 
-pub type Clearance {
+pub type FreedPart {
   // The part is the requests in this scope that have none but these names, and nothing left out.
   scope: Attributes,
   names: Set<Text>,
@@ -28,14 +28,14 @@ pub type Clearance {
   pub readonly ends: MonotonicTime,
 }
 
-pub fn Clearance.new(
+pub fn FreedPart.new(
   take freed_from: Attributes,
   trials: [Report],
   left_out: [Attributes],
   now: MonotonicTime,
   policy: Policy,
-) -> Clearance {
-  Clearance {
+) -> FreedPart {
+  FreedPart {
     scope: narrowest_scope(trials),
     names: Set.of(tallies_by_name(trials).keys()),
     left_out,
@@ -47,7 +47,7 @@ pub fn Clearance.new(
   }
 }
 
-pub fn Clearance.is_same_as(self, other: Clearance) -> Bool {
+pub fn FreedPart.is_same_as(self, other: FreedPart) -> Bool {
   @scope == other.scope
     and @names == other.names
     and @left_out == other.left_out
@@ -55,12 +55,12 @@ pub fn Clearance.is_same_as(self, other: Clearance) -> Bool {
 }
 
 // Gives a part that's been freed again a new first window.
-pub fn Clearance.restart(edit self, now: MonotonicTime, policy: Policy) {
+pub fn FreedPart.restart(edit self, now: MonotonicTime, policy: Policy) {
   @first_window_ends = now + policy.window
   @ends = now + policy.window
 }
 
-pub fn Clearance.includes(self, request: Attributes) -> Bool {
+pub fn FreedPart.includes(self, request: Attributes) -> Bool {
   @scope.covers(request)
     and request.pairs.all(pair => @names.has(pair.0))
     and not request.is_in_any(@left_out)
@@ -68,7 +68,7 @@ pub fn Clearance.includes(self, request: Attributes) -> Bool {
 
 // The trials that freed the rest of a scope may not have met every broken attribute, and a busy one
 // that they missed would make the whole part look as if it had failed.
-pub fn Clearance.note_failure(edit self, request: Attributes) {
+pub fn FreedPart.note_failure(edit self, request: Attributes) {
   if @excuses <= 0 or not @includes(request) { return }
   untried = request.pairs.filter(pair => not @has_sent(pair))
   if untried.is_empty() { return }
@@ -76,7 +76,7 @@ pub fn Clearance.note_failure(edit self, request: Attributes) {
   @excuses -= 1
 }
 
-pub fn Clearance.note_success(
+pub fn FreedPart.note_success(
   edit self,
   request: Attributes,
   edit ledger: Ledger,
@@ -98,7 +98,7 @@ pub fn Clearance.note_success(
 }
 
 // Whether a block on this scope could refuse some of the part.
-pub fn Clearance.overlaps(self, scope: Attributes, now: MonotonicTime) -> Bool {
+pub fn FreedPart.overlaps(self, scope: Attributes, now: MonotonicTime) -> Bool {
   claim every success in @successes.items() {
     if scope.covers(success) { result }
   }
@@ -108,18 +108,18 @@ pub fn Clearance.overlaps(self, scope: Attributes, now: MonotonicTime) -> Bool {
 }
 
 // In its first window, the part hasn't had time to show which values it sends.
-fn Clearance.may_send(self, pair: Attribute, now: MonotonicTime) -> Bool {
+fn FreedPart.may_send(self, pair: Attribute, now: MonotonicTime) -> Bool {
   (now < @first_window_ends and @names.has(pair.0) and not @scope.has_name(pair.0))
     or @has_sent(pair)
 }
 
-fn Clearance.has_sent(self, pair: Attribute) -> Bool {
+fn FreedPart.has_sent(self, pair: Attribute) -> Bool {
   @successes.any(request => request.pairs.has(pair))
 }
 
 // Whether a block on this scope would refuse one of the part's latest successes, though the window
 // doesn't show the part to be failing there.
-pub spec fn Clearance.is_cut_by(self, scope: Attributes, ledger: Ledger) -> Bool {
+pub spec fn FreedPart.is_cut_by(self, scope: Attributes, ledger: Ledger) -> Bool {
   reports = ledger.reports().filter(report => @includes(report.attributes))
   not fails_in(reports, scope, ledger.policy)
     and any success in @successes.items() { scope.covers(success) }
@@ -130,29 +130,29 @@ spec fn fails_in(reports: [Report], scope: Attributes, policy: Policy) -> Bool {
   outcomes > 0 and 100 * failures_in(reports, scope) >= policy.failure_percent * outcomes
 }
 
-// A clearance and its part's outcomes in the window, which are gathered once for a whole search.
-pub type Shield { clearance: read Clearance, reports: List<Report>, failures: List<Report> }
+// A freed part and its outcomes in the window, which are gathered once for a whole search.
+pub type Shield { freed: read FreedPart, reports: List<Report>, failures: List<Report> }
 
-pub spec fn Shield.stands_for(self, clearance: Clearance, ledger: Ledger) -> Bool {
-  identical(@clearance, clearance)
-    and @reports == ledger.reports().filter(report => clearance.includes(report.attributes))
+pub spec fn Shield.stands_for(self, freed: FreedPart, ledger: Ledger) -> Bool {
+  identical(@freed, freed)
+    and @reports == ledger.reports().filter(report => freed.includes(report.attributes))
 }
 
-pub fn Clearance.shield(self, ledger: Ledger) -> Shield {
+pub fn FreedPart.shield(self, ledger: Ledger) -> Shield {
   claim result.stands_for(self, ledger)
 
   reports = ledger.reports_where(request => @includes(request))
   failures = reports.filter(report => report.outcome is :failure)
-  Shield { clearance: self, reports, failures }
+  Shield { freed: self, reports, failures }
 }
 
 // A block may only overlap the part where that's failing, on however few outcomes.
 pub fn Shield.holds_back(self, scope: Attributes, now: MonotonicTime, ledger: Ledger) -> Bool {
-  claim every clearance: Clearance {
-    if @stands_for(clearance, ledger) and clearance.is_cut_by(scope, ledger) { result }
+  claim every freed: FreedPart {
+    if @stands_for(freed, ledger) and freed.is_cut_by(scope, ledger) { result }
   }
 
-  if not @clearance.overlaps(scope, now) { return false }
+  if not @freed.overlaps(scope, now) { return false }
 
   // A part that works has few failures, so they settle most suspects without a count.
   if not @failures.any(report => scope.covers(report.attributes)) { return true }
