@@ -7,7 +7,7 @@ pub module
 
 import ./core/attributes
 import ./core/counting { is_backed_by, is_count_in, is_drawn_from, stays_backed }
-import ./core/freed { FreedPart, Shield }
+import ./core/freed { FreedPart }
 import ./core/hold { Hold }
 import ./core/ledger { Ledger }
 import ./core/pacer { Pacer, Search }
@@ -15,6 +15,7 @@ import ./core/policy as policies
 import ./core/quota { Share }
 import ./core/recovery { Recoveries }
 import ./core/reports { Report, narrowest_scope }
+import ./core/restraints { Restraints }
 import ./core/search { Suspect }
 import ./core/tally
 import ./core/trials { Part, narrower_blocks, passed_trials, recovered_parts, working_rest }
@@ -722,10 +723,7 @@ fn Breaker.block_worst_suspect(edit self) -> List<Change> {
     }
   }
 
-  ramp_successes = hold.recent_successes(@holds, @now, @ledger.policy)
-  suspect = @worst_suspect(ramp_successes) else return []
-  scope = @scope_for(suspect, ramp_successes)
-
+  Choice { suspect, scope } = @choose() else return []
   var changes = List<Change>()
   if not @has_room_for(scope) and @outweighed_by(suspect) is some(at) {
     changes.push(:displaced(@holds.remove(at).block))
@@ -735,70 +733,51 @@ fn Breaker.block_worst_suspect(edit self) -> List<Change> {
   changes
 }
 
-// Finds the worst suspect that can be blocked without matching any of the `ramp_successes`.
-fn Breaker.worst_suspect(self, ramp_successes: [Attributes]) -> Suspect? {
-  claim if result is some(suspect) {
-    search.is_sound(suspect, @ledger) and @can_place(suspect, suspect.combination)
+// A suspect, and the scope that it's to be blocked by.
+data Choice { suspect: Suspect, scope: Attributes }
+
+// Finds the worst suspect that has a place, and a scope that nothing holds back.
+fn Breaker.choose(self) -> Choice? {
+  claim if result is some(Choice { suspect, scope }) {
+    search.is_sound(suspect, @ledger)
+      and @is_scope_for(scope, suspect)
+      and @can_place(suspect, suspect.combination)
+      and @can_place(suspect, scope)
   }
 
-  claim if result is some(suspect) {
-    every each in @freed_parts {
-      not each.is_cut_by(@scope_for(suspect, ramp_successes), @ledger)
-    }
+  claim if result is some(choice) {
+    every each in @freed_parts { not each.is_cut_by(choice.scope, @ledger) }
+      and every each in @holds { not each.is_cut_by(choice.scope, @now, @policy()) }
   }
 
-  claim if result is some(suspect)
-      and not (ramp_successes.is_empty() and @recoveries.latest.is_empty()) {
-    scope = @scope_for(suspect, ramp_successes)
-    @can_place(suspect, scope) and not scope.covers_any(ramp_successes)
+  restraints = Restraints.new(@ledger, @freed_parts, @holds, @recoveries, @now)
+  for ranked in @ranked_suspects(restraints).first_items(search.max_closer_looks) {
+    suspect = search.closer_look(ranked, @ledger, restraints.ramp_successes) else continue
+
+    // Its scope can only be narrower, so this saves working that out.
+    if not @can_place(suspect, suspect.combination) { continue }
+    scope = @scope_for(suspect, restraints)
+    if @can_place(suspect, scope) and restraints.allow(scope) { return Choice { suspect, scope } }
   }
 
-  shields = @freed_parts.map(each => each.shield(@ledger))
+  none
+}
 
-  // A suspect that's held back may hide a narrower fault that isn't. But it can be held back for a
-  // whole outage, so it mustn't use up the closer looks before the others have had theirs.
-  var ranked = List<Suspect>(), held_back = List<Suspect>()
+// The suspects that could get a place, in the order that they're looked at.
+fn Breaker.ranked_suspects(self, restraints: Restraints) -> List<Suspect> {
+  claim every suspect in result { search.is_sound(suspect, @ledger) }
+
+  var first = List<Suspect>(), last = List<Suspect>()
   for suspect in search.suspects(@ledger) {
     if not @can_place(suspect, suspect.combination) { continue }
-
-    // The worst often stands for a narrower scope that keeps off the ramps, so it keeps its place.
-    if @is_held_back(suspect.combination, shields)
-        or (not ranked.is_empty() and suspect.combination.covers_any(ramp_successes)) {
-      held_back.push(suspect)
+    if restraints.put_last(suspect.combination, is_first: first.is_empty()) {
+      last.push(suspect)
     } else {
-      ranked.push(suspect)
+      first.push(suspect)
     }
   }
 
-  search.first_upheld(
-    ranked + held_back,
-    @ledger,
-    ramp_successes,
-    _ => true,
-    found => {
-      if not @can_place(found, found.combination) { return false }
-      if shields.is_empty() and ramp_successes.is_empty() and @recoveries.latest.is_empty() {
-        return true
-      }
-
-      scope = @scope_for(found, ramp_successes)
-      @can_place(found, scope)
-        and not scope.covers_any(ramp_successes)
-        and not @is_held_back(scope, shields)
-        and not @rests_on_late_failures(scope)
-    },
-  )
-}
-
-fn Breaker.is_held_back(self, scope: Attributes, shields: [Shield]) -> Bool {
-  shields.any(each => each.holds_back(scope, @now, @ledger))
-}
-
-// Late failures still count if trials haven't cleared their own kind. But they can't be why a wider
-// block takes back what was cleared.
-fn Breaker.rests_on_late_failures(self, scope: Attributes) -> Bool {
-  starts = @recoveries.starts_undone_by(scope)
-  not (starts.is_empty() or @ledger.count_in(scope, late_for: starts).is_failing(@ledger.policy))
+  first + last
 }
 
 fn Breaker.can_place(self, suspect: Suspect, scope: Attributes) -> Bool {
@@ -818,10 +797,10 @@ fn Breaker.outweighed_by(self, suspect: Suspect) -> Int? {
   if suspect.tally.failures > 2 * @holds[weakest].block.evidence.failures { weakest } else { none }
 }
 
-// The narrowest scope that has all of a suspect's outcomes, and each block inside it that can be
-// taken in without matching any of the `ramp_successes`, or resting on late failures.
-fn Breaker.scope_for(self, suspect: Suspect, ramp_successes: [Attributes]) -> Attributes {
-  spec is_free = ramp_successes.is_empty() and @recoveries.latest.is_empty()
+// The narrowest scope that has all of a suspect's outcomes, and each block inside it that the
+// restraints let it take in.
+fn Breaker.scope_for(self, suspect: Suspect, restraints: Restraints) -> Attributes {
+  spec is_free = restraints.never_stop_widening()
 
   claim @is_scope_for(result, suspect)
   claim every each in @holds {
@@ -838,7 +817,7 @@ fn Breaker.scope_for(self, suspect: Suspect, ramp_successes: [Attributes]) -> At
 
     if not each.is_inside(suspect.combination) { continue }
     wider = scope.shared_with(each.block.scope)
-    if not wider.covers_any(ramp_successes) and not @rests_on_late_failures(wider) { scope = wider }
+    if restraints.allow_widening(wider) { scope = wider }
   }
 
   scope

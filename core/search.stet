@@ -17,7 +17,7 @@ import ./tally { Tally }
 must only panic explicitly
 
 // The most suspects that a search turns down on a closer look, since each look reads every outcome.
-const max_closer_looks = 16
+pub const max_closer_looks = 16
 
 pub data Suspect { combination: Attributes, tally: Tally }
 
@@ -25,28 +25,10 @@ pub data Suspect { combination: Attributes, tally: Tally }
 pub fn worst(ledger: Ledger, is_usable: pure fn(Suspect) -> Bool) -> Suspect? {
   claim if result is some(suspect) { is_usable(suspect) and is_sound(suspect, ledger) }
 
-  first_upheld(suspects(ledger), ledger, [], is_usable, is_usable)
-}
-
-// Takes a closer look at each suspect that's worth one, until that finds one the caller can use.
-pub fn first_upheld(
-  ranked: [Suspect],
-  ledger: Ledger,
-  ramp_successes: [Attributes],
-  is_worth_a_look: pure fn(Suspect) -> Bool,
-  is_usable: pure fn(Suspect) -> Bool,
-) -> Suspect? {
-  proved require every suspect in ranked { is_sound(suspect, ledger) }
-
-  claim if result is some(suspect) { is_usable(suspect) and is_sound(suspect, ledger) }
-
   var looks = 0
-  for suspect in ranked {
-    if not is_worth_a_look(suspect) { continue }
-    if closer_look(suspect, ledger, ramp_successes) is some(found) and is_usable(found) {
-      return found
-    }
-
+  for suspect in suspects(ledger) {
+    if not is_usable(suspect) { continue }
+    if closer_look(suspect, ledger) is some(found) and is_usable(found) { return found }
     looks += 1
     if looks == max_closer_looks { break }
   }
@@ -62,7 +44,11 @@ pub spec fn is_sound(suspect: Suspect, ledger: Ledger) -> Bool {
 // Judges a suspect on its own outcomes, which show the parts that aren't tracked: those beyond
 // `max_width`, and those that have a name or lack it. While it has a flaw, its worst part takes its
 // place.
-fn closer_look(suspect: Suspect, ledger: Ledger, ramp_successes: [Attributes]) -> Suspect? {
+pub fn closer_look(
+  suspect: Suspect,
+  ledger: Ledger,
+  ramp_successes: [Attributes] = [],
+) -> Suspect? {
   proved require is_sound(suspect, ledger)
 
   claim if result is some(found) { is_sound(found, ledger) }
