@@ -131,7 +131,7 @@ pub port type Breaker {
   claim every pub method except [set_thresholds] { @policy() == (old self).policy() }
   // Rule 3. Once it keeps room for a request, it always will.
   claim every method { @ledger.widest >= old @ledger.widest }
-  claim every method except [report, report_sent, finish_trials, finish_admitted] {
+  claim every method except [report, report_sent, add_to_window, finish_trials, finish_admitted] {
     @reported == old @reported
   }
   // Only `check` gives a block a request to wait for.
@@ -437,39 +437,60 @@ pub fn Breaker.report_sent(
   @advance(now)
   var changes = @announce_expired()
   report = Report { attributes: request, outcome }
-
-  // It's treated as it would have been while its block stood, when only older blocks could use it.
-  if @recoveries.outdates(report, sent) {
-    changes.append(@finish_trials(report, sent))
-    @give_up_admitted(request, sent)
-    return changes
-  }
-
-  if @find_strictest(each => each.covers(request)) is some(at) {
-    @tell_freed_parts(report)
-    if @holds[at].is_closed() {
+  destination = @destination_of(report, sent)
+  if destination is :closed_blocks | :ramp { @tell_freed_parts(report) }
+  match destination {
+    :window => changes.append(@add_to_window(report, sent))
+    :ramp => changes.append(@finish_admitted(report, sent))
+    :closed_blocks | :outdated => {
       changes.append(@finish_trials(report, sent))
       @give_up_admitted(request, sent)
-    } else {
-      changes.append(@finish_admitted(report, sent))
     }
+  }
 
-    return changes
+  changes
+}
+
+// Where an outcome can count.
+type Destination =
+  // No block matches it.
+  | window
+  // A closed block matches it, so it can only be a trial's.
+  | closed_blocks
+  // Only ramping blocks match it.
+  | ramp
+  // It's from before a block that has been cleared of its kind. As when that block stood, it can
+  // only answer an older block's trial, and no freed part hears of it.
+  | outdated
+
+fn Breaker.destination_of(self, report: Report, sent: MonotonicTime) -> Destination {
+  if @recoveries.outdates(report, sent) { return :outdated }
+  at = @find_strictest(each => each.covers(report.attributes)) else return :window
+  if @holds[at].is_closed() { :closed_blocks } else { :ramp }
+}
+
+// Counts an outcome that no block explains, and searches for a scope to block if that's due.
+fn Breaker.add_to_window(edit self, report: Report, sent: MonotonicTime) -> List<Change>
+    fails TooManyAttributes {
+  proved require every each in @holds { not each.covers(report.attributes) }
+
+  claim fails == is_too_wide(report.attributes, @policy())
+  claim @reported == old @reported + [report]
+  claim if succeeds {
+    every change in result { change is :blocked(_) | :widened(_, _) | :displaced(_) }
   }
 
   @reported = proof_only(@reported + [report])
   is_failing = @ledger.add(report, @now, sent)
   @tell_freed_parts(report)
   may_search = @pacer.count_outcome(@now)
-  if is_failing and may_search {
-    items = @ledger.tallies.size + @ledger.total().outcomes
-    found = @block_worst_suspect()
-    failures_in_vain = if found.is_empty() { @ledger.total().failures } else { 0 }
-    combinations_left = @ledger.tallies.size
-    @pacer.pause_after(Search { items, combinations_left, failures_in_vain }, @now)
-    changes.append(found)
-  }
+  if not (is_failing and may_search) { return [] }
 
+  items = @ledger.tallies.size + @ledger.total().outcomes
+  changes = @block_worst_suspect()
+  failures_in_vain = if changes.is_empty() { @ledger.total().failures } else { 0 }
+  combinations_left = @ledger.tallies.size
+  @pacer.pause_after(Search { items, combinations_left, failures_in_vain }, @now)
   changes
 }
 
@@ -969,7 +990,7 @@ fn Breaker.find_admitter(self, request: Attributes, sent: MonotonicTime) -> Int?
   if @holds[at].awaits_admitted(request, sent) { at } else { none }
 }
 
-// No ramp counts an outcome that a closed block matches.
+// Has the ramps stop waiting for an outcome that they won't count.
 fn Breaker.give_up_admitted(edit self, request: Attributes, sent: MonotonicTime) {
   if @ledger.policy.ramp.is_empty() { return }
   for edit each in @holds { each.give_up_admitted(request, sent) }
