@@ -1,6 +1,6 @@
 // A plain account of which outcomes a breaker should be holding, written from README.md and
-// NOTES.md. It's told which scopes were chosen, and works out every count, when a block has to lift, narrow or move
-// on its ramp, and which scopes may not be blocked.
+// NOTES.md. It's told which scopes were chosen, and works out every count, when a block has to
+// lift, narrow or move on its ramp, and which scopes may not be blocked.
 import ./scopebreaker { Attributes, Block, Change, Outcome, Policy, Tally, Verdict }
 
 type Pairs = List<(Text, Text)>

@@ -128,6 +128,7 @@ pub fn count_choices(count: Size, max_width: Size, limit: Size) -> Int? {
   proof spare_width(count, widest, max_width)
   var row: List<Int> = List.filled(widest + 1, 1)
   for done in 0..count {
+    // The row is one of Pascal's triangle, summed up to each width.
     invariant every at in 0..row.size { row[at] == min(choices(done, at), limit + 1) }
 
     for next in reverse 1..row.size {

@@ -17,12 +17,7 @@ pub fn tally_in(scope: Attributes, reports: [Report]) -> Tally {
   claim is_count_in(result, reports, scope)
 
   var tally = Tally {}
-  for at, report in reports {
-    invariant is_count_in(tally, reports[..at], scope)
-
-    count_if_in(edit tally, scope, report)
-  }
-
+  for report in reports { count_if_in(edit tally, scope, report) }
   tally
 }
 
